@@ -1,0 +1,49 @@
+// Handles one connection, which is one scale. Connections share nothing.
+import net
+import tasks
+import server/listener
+import ./protocol
+import ./settling { Rate, Window }
+
+const max_line_size = 256
+
+pub const options: listener.Options = listener.Options {
+  files_per_connection: 0,
+  shutdown_timeout: 4s,
+  limits: tasks.Limits { cpu: :per_slice(10s), memory: 2 << 20 },
+}
+
+pub fn handle_connection(edit connection: listener.Connection, rate: Rate) {
+  var window = Window.new(rate), was_settled = false
+  loop {
+    connection.mark_idle()  // A shutdown doesn't wait for a connection that is between lines.
+    line = connection.read_line(max_line_size)
+
+    // A bad line closes the connection, since the client may be speaking some other protocol.
+    request = protocol.parse(line) else return connection.send("BYE bad_line\n")
+    match request {
+      :reading(grams) => window.add(grams)
+      :out_of_range => {
+        window.interrupt()
+        connection.send("ERROR out_of_range\n")
+      }
+    }
+
+    level = window.level(1)
+    if level is some(settled) and not was_settled { connection.send("LEVEL {settled.grams}\n") }
+    was_settled = level is not none
+  }
+}
+
+// The listener calls this whenever a connection ends, unless handle_connection returned normally.
+pub fn send_goodbye(socket: net.Conn, reason: listener.EndReason) {
+  word = match reason {
+    :full => "full"
+    :idle => "idle"
+    :draining => "shutdown"
+    :too_long => "bad_line"
+    :stopped(_) | :closed | :aborted => return
+  }
+
+  _ = Net.write(socket, "BYE {word}\n")
+}
