@@ -14,17 +14,17 @@ fn receive(connection: Str) -> Text { send(connection, "") }
 
 fn readings(grams: Int, count: Size) -> Text { "{grams}\n".repeat(count) }
 
-test "a level is reported once it has settled" with scenarios {
+test "a level is reported once it has been held" with scenarios {
   with_server(() => {
-    expect send("a", readings(70_000, 9)) == ""
+    expect send("a", readings(70_000, 29)) == ""
     expect send("a", readings(70_000, 5)) == "LEVEL 70000\n"
   })
 }
 
 test "a reading out of range is refused, and settling starts again" with scenarios {
   with_server(() => {
-    expect send("a", readings(70_000, 9) + "9999999\n") == "ERROR out_of_range\n"
-    expect send("a", readings(70_000, 9)) == ""
+    expect send("a", readings(70_000, 29) + "9999999\n") == "ERROR out_of_range\n"
+    expect send("a", readings(70_000, 29)) == ""
     expect send("a", readings(70_000, 1)) == "LEVEL 70000\n"
   })
 }

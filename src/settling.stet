@@ -5,13 +5,16 @@ import ./weights { Reading, noise }
 // How many readings the scale makes in a second.
 pub type Rate = Int where 5 <= it <= 100
 
-const remembered_seconds = 3
+// A level has settled after the first of these, and is held after the second. A brief lean can
+// settle, but it's never held.
+pub const settle_seconds = 1
+pub const hold_seconds = 3
 
-type Seconds = Int where 1 <= it <= remembered_seconds
+type Seconds = Int where settle_seconds <= it <= hold_seconds
 
 // A level at which the scale stood still. Only this module can make one, and the rest of the
 // program weighs with nothing else.
-pub type Settled { pub readonly grams: Reading }
+pub type Settled { pub readonly grams: Reading, pub readonly is_held: Bool }
 
 // The latest readings, oldest first.
 pub type Window { rate: Rate, readings: List<Reading> = [] }
@@ -21,9 +24,9 @@ pub fn Window.new(rate: Rate) -> Window { Window { rate } }
 pub fn Window.add(edit self, reading: Reading) {
   // The window holds the latest readings in order, with none left out.
   claim @readings == (old @readings + [reading]).last_items(@readings.size)
-  claim @readings.size >= min(old @readings.size + 1, remembered_seconds * @rate)
+  claim @readings.size >= min(old @readings.size + 1, hold_seconds * @rate)
 
-  if @readings.size >= remembered_seconds * @rate { @readings.remove(0) }
+  if @readings.size >= hold_seconds * @rate { @readings.remove(0) }
   @readings.push(reading)
 }
 
@@ -43,10 +46,11 @@ pub fn Window.level(self, seconds: Seconds) -> Settled? {
   claim (result is not none)
     == (@readings.size >= needed and is_steady(@readings.last_items(needed)))
   claim if result is some(level) { @readings.last_items(needed).has(level.grams) }
+  claim if result is some(level) { level.is_held == (seconds == hold_seconds) }
 
   count = seconds * @rate
   if @readings.size < count { return none }
   sorted = @readings.last_items(count).sorted()
   if sorted[count - 1] - sorted[0] > noise { return none }
-  Settled { grams: sorted[count / 2] }
+  Settled { grams: sorted[count / 2], is_held: seconds == hold_seconds }
 }

@@ -2,8 +2,9 @@
 import net
 import tasks
 import server/listener
+import ./levels { LevelFilter }
 import ./protocol
-import ./settling { Rate, Window }
+import ./settling { Rate }
 
 const max_line_size = 256
 
@@ -14,7 +15,7 @@ pub const options: listener.Options = listener.Options {
 }
 
 pub fn handle_connection(edit connection: listener.Connection, rate: Rate) {
-  var window = Window.new(rate), was_settled = false
+  var filter = LevelFilter.new(rate), reported = 0
   loop {
     connection.mark_idle()  // A shutdown doesn't wait for a connection that is between lines.
     line = connection.read_line(max_line_size)
@@ -22,16 +23,15 @@ pub fn handle_connection(edit connection: listener.Connection, rate: Rate) {
     // A bad line closes the connection, since the client may be speaking some other protocol.
     request = protocol.parse(line) else return connection.send("BYE bad_line\n")
     match request {
-      :reading(grams) => window.add(grams)
+      :reading(grams) => for level in filter.read(grams) {
+        if level.grams != reported { connection.send("LEVEL {level.grams}\n") }
+        reported = level.grams
+      }
       :out_of_range => {
-        window.interrupt()
+        filter.interrupt()
         connection.send("ERROR out_of_range\n")
       }
     }
-
-    level = window.level(1)
-    if level is some(settled) and not was_settled { connection.send("LEVEL {settled.grams}\n") }
-    was_settled = level is not none
   }
 }
 

@@ -7,3 +7,7 @@ pub type Reading = Int where -capacity <= it <= capacity
 
 // Readings of a load that's at rest differ by no more than this.
 pub const noise = 100
+
+// A smaller step isn't a sack of its own, and a larger one is several sacks.
+pub const lightest_sack = 5_000
+pub const heaviest_sack = 80_000

@@ -25,7 +25,7 @@ fn main() {
 fn serve_many_scales(port: net.Port) {
   var terminals = List<net.Conn>()
   for _ in 0..100 { terminals.push(net.connect("127.0.0.1", port)) }
-  for _ in 0..10 {
+  for _ in 0..30 {
     for i, terminal in terminals { terminal.add("{60_000 + i}\n".bytes) }
   }
 

@@ -1,0 +1,58 @@
+// Picks the settled levels that count, and leaves out brief leaning.
+//
+// Leaning only adds weight, so a rise has to be held before it counts. A drop of a sack or more
+// counts as soon as it settles, so that a platform that's empty for just a moment still ends its
+// delivery.
+import ./settling { Rate, Settled, Window, hold_seconds, settle_seconds }
+import ./weights { Reading, heaviest_sack, lightest_sack }
+
+pub type LevelFilter {
+  window: Window,
+  counted: Reading = 0,  // the last level that counted
+  // The levels that have settled since then without being held, lowest first. They separate sacks
+  // that are piled on quickly, and count only if the pile is then held.
+  pauses: List<Settled> = [],
+}
+
+pub fn LevelFilter.new(rate: Rate) -> LevelFilter { LevelFilter { window: Window.new(rate) } }
+
+pub fn LevelFilter.interrupt(edit self) { @window.interrupt() }
+
+// Returns the levels that count as of this reading, oldest first. A level that's held is returned
+// again for each reading that it lasts.
+pub fn LevelFilter.read(edit self, reading: Reading) -> List<Settled> {
+  // A held level always counts, and nothing heavier counts along with it.
+  claim if @window.level(hold_seconds) is some(held) {
+    result.last() == held and every level in result { level.grams <= held.grams }
+  }
+
+  // Until a level is held, all that can count is a drop that has just settled.
+  claim if @window.level(hold_seconds) is none {
+    every level in result {
+      @window.level(settle_seconds) == level and level.grams <= old @counted - lightest_sack
+    }
+  }
+
+  claim @counted == (result.last()?.grams else old @counted)
+
+  @window.add(reading)
+  level = @window.level(hold_seconds) else @window.level(settle_seconds) else return []
+  @keep_pauses_below(level.grams)
+  @pauses.push(level)
+  if not level.is_held and level.grams > @counted - lightest_sack { return [] }
+
+  @counted = level.grams
+  replace(edit @pauses, [])
+}
+
+// Keeps the pauses that lie between two sacks on the way up to `grams`.
+fn LevelFilter.keep_pauses_below(edit self, grams: Reading) {
+  @pauses.retain(pause => @counted + lightest_sack <= pause.grams <= grams - lightest_sack)
+
+  // A pause partway up what could be a single sack may have been a lean.
+  while not @pauses.is_empty() {
+    below = @pauses.get(@pauses.size - 2)?.grams else @counted
+    if grams - below > heaviest_sack { break }
+    @pauses.pop()
+  }
+}
