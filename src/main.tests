@@ -14,10 +14,10 @@ fn receive(connection: Str) -> Text { send(connection, "") }
 
 fn readings(grams: Int, count: Size) -> Text { "{grams}\n".repeat(count) }
 
-test "a level is reported once it has been held" with scenarios {
+test "a sack is reported once it has been held" with scenarios {
   with_server(() => {
     expect send("a", readings(70_000, 29)) == ""
-    expect send("a", readings(70_000, 5)) == "LEVEL 70000\n"
+    expect send("a", readings(70_000, 5)) == "ADDED gross=70000\n"
   })
 }
 
@@ -25,7 +25,7 @@ test "a reading out of range is refused, and settling starts again" with scenari
   with_server(() => {
     expect send("a", readings(70_000, 29) + "9999999\n") == "ERROR out_of_range\n"
     expect send("a", readings(70_000, 29)) == ""
-    expect send("a", readings(70_000, 1)) == "LEVEL 70000\n"
+    expect send("a", readings(70_000, 1)) == "ADDED gross=70000\n"
   })
 }
 

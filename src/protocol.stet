@@ -1,11 +1,30 @@
 // The lines that a terminal sends and receives. README.md describes them.
-import ./weights { Reading }
+import ./load { Change }
+import ./receipt { Entry, Receipt }
+import ./weights { Bag, Reading }
 
-pub type Request = reading(Reading) | out_of_range
+// The terminal's name for a delivery. It's sent back, so it can't hold a space or a control code.
+pub type Name = Text
+  where 1 <= it.size <= 64 and not it.chars.any(c => c.is_space() or c.is_unsafe_to_print())
+
+pub data Mark { name: Name, bag: Bag }
+
+pub type Request = reading(Reading) | out_of_range | mark(Mark) | bad_mark
+
+pub type Problem = out_of_range | bad_mark | busy
+
+pub type Reply =
+  | ready(Name)
+  | change(Change, bag: Bag?)
+  | receipt(Name, Receipt)
+  | unmarked(gross: Int)
+  | error(Problem)
 
 // Returns none for a line that isn't part of the protocol.
 pub fn parse(line: [u8]) -> Request? {
   match (try line.utf8()).words().list() {
+    ["DELIVERY", name, bag] => :mark(parse_mark(name, bag) else return :bad_mark)
+    ["DELIVERY", ..] => :bad_mark
     [number] if is_integer(number) => parse_reading(number)
     else => none
   }
@@ -20,4 +39,37 @@ fn is_integer(word: Str) -> Bool {
 fn parse_reading(number: Str) -> Request {
   grams = number.to_int() else return :out_of_range
   :reading(Reading.of(grams) else return :out_of_range)
+}
+
+fn parse_mark(name: Str, bag: Str) -> Mark? {
+  Mark { name: try Name.of(name), bag: try Bag.of(try bag.parse_digits(10)) }
+}
+
+// Returns the reply's lines, each with its newline.
+pub fn format(reply: Reply) -> Text {
+  match reply {
+    :ready(name) => "READY {name}\n"
+    :change(change, bag) => "{format_change(change, bag)}\n"
+    :receipt(name, paid) => {
+      listing = paid.entries.map(entry => format_entry(entry)).join("\n")
+      "{listing}\nTOTAL {name} sacks={paid.sacks()} net={paid.net}\n"
+    }
+    :unmarked(gross) => "UNMARKED gross={gross}\n"
+    :error(problem) => "ERROR {problem.name}\n"
+  }
+}
+
+fn format_change(change: Change, bag: Bag?) -> Text {
+  match change {
+    :added(gross) if bag is some(known) =>
+      "ADDED gross={gross} net={receipt.entry_for(gross, known).net}"
+    :added(gross) => "ADDED gross={gross}"
+    :adjusted(gross) => "ADJUSTED gross={gross}"
+    :removed(gross) => "REMOVED gross={gross}"
+  }
+}
+
+fn format_entry(entry: Entry) -> Text {
+  kind = if entry.sacks == 1 { "SACK" } else { "PILE sacks={entry.sacks}" }
+  "{kind} gross={entry.gross} tare={entry.tare} net={entry.net}"
 }

@@ -12,3 +12,12 @@ test parse {
   "70.25"                   => none
   "70 250"                  => none
 }
+
+test "a mark has a name and a bag's weight" {
+  expect parse("DELIVERY Muñoz-17 3000") == :mark(Mark { name: "Muñoz-17", bag: 3000 })
+  expect parse("DELIVERY {"a".repeat(64)} 0") is :mark(_)
+  expect parse("DELIVERY {"a".repeat(65)} 0") == :bad_mark
+
+  rest = each("", "ana", "ana 3001", "ana -1", "ana 0.7", "ana maria 700", "a\u{1b}a 700")
+  expect parse("DELIVERY {rest}") == :bad_mark
+}

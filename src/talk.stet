@@ -2,7 +2,7 @@
 import net
 import tasks
 import server/listener
-import ./levels { LevelFilter }
+import ./counter { Counter }
 import ./protocol
 import ./settling { Rate }
 
@@ -15,23 +15,14 @@ pub const options: listener.Options = listener.Options {
 }
 
 pub fn handle_connection(edit connection: listener.Connection, rate: Rate) {
-  var filter = LevelFilter.new(rate), reported = 0
+  var scale = Counter.new(rate)
   loop {
     connection.mark_idle()  // A shutdown doesn't wait for a connection that is between lines.
     line = connection.read_line(max_line_size)
 
     // A bad line closes the connection, since the client may be speaking some other protocol.
     request = protocol.parse(line) else return connection.send("BYE bad_line\n")
-    match request {
-      :reading(grams) => for level in filter.read(grams) {
-        if level.grams != reported { connection.send("LEVEL {level.grams}\n") }
-        reported = level.grams
-      }
-      :out_of_range => {
-        filter.interrupt()
-        connection.send("ERROR out_of_range\n")
-      }
-    }
+    for reply in scale.handle(request) { connection.send(protocol.format(reply)) }
   }
 }
 

@@ -11,3 +11,9 @@ pub const noise = 100
 // A smaller step isn't a sack of its own, and a larger one is several sacks.
 pub const lightest_sack = 5_000
 pub const heaviest_sack = 80_000
+
+// What one or more sacks weigh, bags and all.
+pub type Gross = Int where lightest_sack <= it <= capacity
+
+// What an empty bag weighs.
+pub type Bag = Int where 0 <= it <= 3_000

@@ -29,7 +29,7 @@ fn serve_many_scales(port: net.Port) {
     for i, terminal in terminals { terminal.add("{60_000 + i}\n".bytes) }
   }
 
-  for i, terminal in terminals { expect_reply(terminal, "LEVEL {60_000 + i}\n") }
+  for i, terminal in terminals { expect_reply(terminal, "ADDED gross={60_000 + i}\n") }
 }
 
 fn expect_reply(terminal: net.Conn, expected: Str) {

@@ -1,0 +1,70 @@
+// Plays a script of lines, and returns the replies. A number stands for a level that's held.
+fn play(script: [Str]) -> Text {
+  var counter = Counter.new(10), replies = ""
+  for line in script {
+    request = protocol.parse(line) else panic("not a request")
+    for _ in 0..(if request is :reading(_) { 30 } else { 1 }) {
+      for reply in counter.handle(request) { replies.add(protocol.format(reply)) }
+    }
+  }
+
+  replies.trim_end()
+}
+
+test "a delivery lists each sack less its bag, and then the total" {
+  expect play(["DELIVERY ana 700", "0", "70700", "133910", "70700", "0", "0"]) == """
+    READY ana
+    ADDED gross=70700 net=70000
+    ADDED gross=63210 net=62510
+    REMOVED gross=63210
+    SACK gross=70700 tare=700 net=70000
+    SACK gross=63210 tare=700 net=62510
+    TOTAL ana sacks=2 net=132510
+    """
+}
+
+test "sacks that go on and off together are listed as a pile" {
+  expect play(["DELIVERY ana 700", "141400", "141900", "0"]) == """
+    READY ana
+    ADDED gross=141400 net=140000
+    ADJUSTED gross=500
+    PILE sacks=2 gross=141900 tare=1400 net=140500
+    TOTAL ana sacks=2 net=140500
+    """
+}
+
+test "a mark can be corrected before the first sack, but not after it" {
+  expect play(["DELIVERY anna 0", "DELIVERY ana 700", "70700", "DELIVERY luis 200", "0"]) == """
+    READY anna
+    READY ana
+    ADDED gross=70700 net=70000
+    ERROR busy
+    SACK gross=70700 tare=700 net=70000
+    TOTAL ana sacks=1 net=70000
+    """
+}
+
+test "a late mark takes the sacks that are on, and no mark is used twice" {
+  expect play(["70700", "DELIVERY ana 700", "0", "40200", "0"]) == """
+    ADDED gross=70700
+    READY ana
+    SACK gross=70700 tare=700 net=70000
+    TOTAL ana sacks=1 net=70000
+    ADDED gross=40200
+    UNMARKED gross=40200
+    """
+}
+
+test "a mistyped mark doesn't leave the one before it waiting for the sacks" {
+  expect play(["DELIVERY ana 700", "DELIVERY luis 70000", "40200", "0"]) == """
+    READY ana
+    ERROR bad_mark
+    ADDED gross=40200
+    UNMARKED gross=40200
+    """
+}
+
+test "a mistyped mark doesn't disturb a delivery that's on the platform" {
+  replies = play(["DELIVERY ana 700", "70700", "DELIVERY luis", "0"])
+  expect replies.ends_with("TOTAL ana sacks=1 net=70000")
+}
