@@ -68,3 +68,20 @@ test "a mistyped mark doesn't disturb a delivery that's on the platform" {
   replies = play(["DELIVERY ana 700", "70700", "DELIVERY luis", "0"])
   expect replies.ends_with("TOTAL ana sacks=1 net=70000")
 }
+
+test "the terminal is told of each sack that comes back or is withdrawn" {
+  expect play(["DELIVERY ana 0", "70000", "130000", "70000", "130000", "60000", "100000", "0"])
+    == """
+      READY ana
+      ADDED gross=70000 net=70000
+      ADDED gross=60000 net=60000
+      REMOVED gross=60000
+      RETURNED gross=60000
+      REMOVED gross=70000
+      WITHDRAWN gross=70000
+      ADDED gross=40000 net=40000
+      SACK gross=60000 tare=0 net=60000
+      SACK gross=40000 tare=0 net=40000
+      TOTAL ana sacks=2 net=100000
+      """
+}

@@ -1,24 +1,86 @@
 // Follows one load from its first sack until the platform clears, and reads its steps as sacks.
+//
+// A sack that comes off may be the start of unloading, so it stays in the load. It's withdrawn only
+// if something else goes on before the platform clears.
+import ./unloading { Stop, is_same_weight }
 import ./weights { Gross, lightest_sack, noise }
 
 // What a step between two levels was taken to be, and its size in grams.
-pub type Change = added(Gross) | adjusted(Int) | removed(Int)
+pub type Change = added(Gross) | adjusted(Int) | removed(Int) | returned(Int) | withdrawn(Int)
 
 pub type Load {
   pub readonly sacks: List<Gross>,  // in the order that they went on
-  pub readonly weight: Gross,       // what's on the platform now
+  stops: List<Stop> = [],           // the levels since sacks began to come off
+}
+  claim every stop in @stops { stop.weight <= @sacks.sum() }
+
+pub fn Load.new(first: Gross) -> Load {
+  claim result.sacks == [first]
+
+  Load { sacks: [first] }
 }
 
-pub fn Load.new(first: Gross) -> Load { Load { sacks: [first], weight: first } }
+// What's on the platform now.
+fn Load.weight(self) -> Int {
+  if @stops.last() is some(stop) { stop.weight } else { @sacks.sum() }
+}
 
 pub fn Load.move_to(edit self, weight: Gross) -> List<Change> {
-  step = weight - @weight
-  if step.abs() <= noise { return [] }
-  was_unloading = @weight < @sacks.sum()
-  @weight = weight
-  if step <= -lightest_sack { return [:removed(-step)] }
-  if was_unloading and weight <= @sacks.sum() { return [] }
-  [stack_to(edit @sacks, weight)]
+  spec step = weight - old @weight()
+
+  // The sacks always add up to a weight that was on the platform at one time.
+  claim @sacks == old @sacks or @sacks.sum() == weight
+
+  // They never add up to less than what's on it now, apart from noise.
+  claim weight <= @sacks.sum() + 2 * noise
+
+  // A step up on a full pile is one more sack, and taking sacks off loses none.
+  claim if old @stops.is_empty() and step >= lightest_sack { @sacks == old @sacks + [step] }
+  claim if step <= -lightest_sack { @sacks == old @sacks }
+
+  grams = weight - @weight()
+  if grams <= -lightest_sack {
+    @stop_at(Stop { weight })
+    return [:removed(-grams)]
+  }
+
+  if @stops.is_empty() {
+    return if grams.abs() <= noise { [] } else { [stack_to(edit @sacks, weight)] }
+  }
+
+  // A small change while sacks are off only tells us more about the last stop.
+  if grams < lightest_sack and weight < @sacks.sum() and not is_same_weight(weight, @sacks.sum()) {
+    @stop_at(Stop { weight })
+    return []
+  }
+
+  if @put_back(weight) { return [:returned(grams)] }
+
+  before = @sacks.sum()
+  @sacks = unloading.still_on(@sacks, @stops)
+  @stops.clear()
+  withdrawn = before - @sacks.sum()
+  [:withdrawn(withdrawn), stack_to(edit @sacks, weight)]
+}
+
+// Stops stay at least a sack apart, which bounds how many a load can have.
+fn Load.stop_at(edit self, stop: Stop) {
+  proved require stop.weight <= @sacks.sum()
+
+  @stops.retain(earlier => earlier.weight >= stop.weight + lightest_sack)
+  @stops.push(stop)
+}
+
+// If the platform is back at a level that it came down from, forgets the stops since then.
+fn Load.put_back(edit self, weight: Gross) -> Bool {
+  if is_same_weight(weight, @sacks.sum()) {
+    @stops.clear()
+    return true
+  }
+
+  earlier = @stops.find_where(stop => is_same_weight(weight, stop.weight)) else return false
+  @stops.truncate(earlier + 1)
+  true
 }
 
 // Makes the sacks add up to `weight`. The difference is a new sack if it's large enough. Otherwise

@@ -27,3 +27,39 @@ test "a scoop in or out belongs to the top sack" {
 test "what's left of a top sack that's nearly emptied joins the one below" {
   expect sacks_after([70_000, 76_000, 73_000]) == [73_000]
 }
+
+test "a sack that's taken off before another goes on is withdrawn" {
+  var load = load_after([70_000, 132_000, 172_000])
+  expect load.move_to(110_000) == [:removed(62_000)]
+  expect load.move_to(160_000) == [:withdrawn(62_000), :added(50_000)]
+  expect load.sacks == [70_000, 40_000, 50_000]
+}
+
+test "a sack that's lifted and put back counts once" {
+  var load = load_after([70_000, 132_000, 70_000])
+  expect load.move_to(132_040) == [:returned(62_040)]
+  expect load.move_to(172_000) == [:added(40_000)]
+  expect load.sacks == [70_000, 62_000, 40_000]
+}
+
+test "a sack that's set down again during unloading doesn't withdraw those before it" {
+  levels: List<Gross> = [70_000, 132_000, 172_000, 132_000, 70_000, 132_050, 70_000]
+  expect sacks_after(levels) == [70_000, 62_000, 40_000]
+}
+
+test "a spill during unloading costs nothing" {
+  expect sacks_after([70_000, 132_000, 70_000, 69_000]) == [70_000, 62_000]
+}
+
+test "coffee that's taken out and poured back a scoop at a time is all weighed" {
+  expect sacks_after([70_000, 64_000, 68_000, 72_000]).sum() == 72_000
+}
+
+test "wandering up and down doesn't pile up stops" {
+  var load = Load.new(70_000)
+  for _ in 0..1_000 {
+    for level in [60_000, 64_000, 68_000] { _ = load.move_to(level) }
+  }
+
+  expect load.stops.size == 1
+}

@@ -66,6 +66,8 @@ fn format_change(change: Change, bag: Bag?) -> Text {
     :added(gross) => "ADDED gross={gross}"
     :adjusted(gross) => "ADJUSTED gross={gross}"
     :removed(gross) => "REMOVED gross={gross}"
+    :returned(gross) => "RETURNED gross={gross}"
+    :withdrawn(gross) => "WITHDRAWN gross={gross}"
   }
 }
 
