@@ -54,12 +54,12 @@ fn Counter.weigh(edit self, level: Settled) -> List<Reply> {
     return [:change(:added(weight), bag)]
   }
 
-  load.move_to(weight).map(change => Reply.change(change, bag))
+  load.move_to(weight, level.is_held).map(change => Reply.change(change, bag))
 }
 
 // Ends the delivery, if there was a load.
 fn Counter.clear(edit self) -> List<Reply> {
   load = @load.take() else return []
   mark = @mark.take() else return [:unmarked(load.sacks.sum())]
-  [:receipt(mark.name, Receipt.new(load.sacks, mark.bag))]
+  [:receipt(mark.name, Receipt.new(load.final_sacks(), mark.bag))]
 }

@@ -85,3 +85,14 @@ test "the terminal is told of each sack that comes back or is withdrawn" {
       TOTAL ana sacks=2 net=100000
       """
 }
+
+test "sacks that go on together and come off separately each get their own weight" {
+  expect play(["DELIVERY ana 700", "133900", "70700", "0"]) == """
+    READY ana
+    ADDED gross=133900 net=132500
+    REMOVED gross=63200
+    SACK gross=70700 tare=700 net=70000
+    SACK gross=63200 tare=700 net=62500
+    TOTAL ana sacks=2 net=132500
+    """
+}

@@ -20,12 +20,19 @@ pub fn Load.new(first: Gross) -> Load {
   Load { sacks: [first] }
 }
 
+// The weights to list when the platform has cleared.
+pub fn Load.final_sacks(self) -> List<Gross> {
+  claim result.sum() == @sacks.sum() and result.size >= @sacks.size
+
+  unloading.separated(@sacks, @stops)
+}
+
 // What's on the platform now.
 fn Load.weight(self) -> Int {
   if @stops.last() is some(stop) { stop.weight } else { @sacks.sum() }
 }
 
-pub fn Load.move_to(edit self, weight: Gross) -> List<Change> {
+pub fn Load.move_to(edit self, weight: Gross, is_held: Bool) -> List<Change> {
   spec step = weight - old @weight()
 
   // The sacks always add up to a weight that was on the platform at one time.
@@ -40,7 +47,7 @@ pub fn Load.move_to(edit self, weight: Gross) -> List<Change> {
 
   grams = weight - @weight()
   if grams <= -lightest_sack {
-    @stop_at(Stop { weight })
+    @stop_at(Stop { weight, is_held })
     return [:removed(-grams)]
   }
 
@@ -50,7 +57,7 @@ pub fn Load.move_to(edit self, weight: Gross) -> List<Change> {
 
   // A small change while sacks are off only tells us more about the last stop.
   if grams < lightest_sack and weight < @sacks.sum() and not is_same_weight(weight, @sacks.sum()) {
-    @stop_at(Stop { weight })
+    @stop_at(Stop { weight, is_held })
     return []
   }
 

@@ -1,7 +1,7 @@
 // The load after these levels, of which the first is its first sack.
 fn load_after(levels: [Gross]) -> Load {
   var load = Load.new(levels[0])
-  for level in levels[1..] { _ = load.move_to(level) }
+  for level in levels[1..] { _ = load.move_to(level, is_held: true) }
   load
 }
 
@@ -19,8 +19,8 @@ test "noise changes nothing, but a slow pour adds up" {
 
 test "a scoop in or out belongs to the top sack" {
   var load = load_after([70_000, 130_000])
-  expect load.move_to(132_500) == [:adjusted(2_500)]
-  expect load.move_to(132_000) == [:adjusted(-500)]
+  expect load.move_to(132_500, is_held: true) == [:adjusted(2_500)]
+  expect load.move_to(132_000, is_held: true) == [:adjusted(-500)]
   expect load.sacks == [70_000, 62_000]
 }
 
@@ -30,15 +30,15 @@ test "what's left of a top sack that's nearly emptied joins the one below" {
 
 test "a sack that's taken off before another goes on is withdrawn" {
   var load = load_after([70_000, 132_000, 172_000])
-  expect load.move_to(110_000) == [:removed(62_000)]
-  expect load.move_to(160_000) == [:withdrawn(62_000), :added(50_000)]
+  expect load.move_to(110_000, is_held: true) == [:removed(62_000)]
+  expect load.move_to(160_000, is_held: true) == [:withdrawn(62_000), :added(50_000)]
   expect load.sacks == [70_000, 40_000, 50_000]
 }
 
 test "a sack that's lifted and put back counts once" {
   var load = load_after([70_000, 132_000, 70_000])
-  expect load.move_to(132_040) == [:returned(62_040)]
-  expect load.move_to(172_000) == [:added(40_000)]
+  expect load.move_to(132_040, is_held: true) == [:returned(62_040)]
+  expect load.move_to(172_000, is_held: true) == [:added(40_000)]
   expect load.sacks == [70_000, 62_000, 40_000]
 }
 
@@ -58,8 +58,12 @@ test "coffee that's taken out and poured back a scoop at a time is all weighed" 
 test "wandering up and down doesn't pile up stops" {
   var load = Load.new(70_000)
   for _ in 0..1_000 {
-    for level in [60_000, 64_000, 68_000] { _ = load.move_to(level) }
+    for level in [60_000, 64_000, 68_000] { _ = load.move_to(level, is_held: true) }
   }
 
   expect load.stops.size == 1
+}
+
+test "one sack of a pile can be withdrawn" {
+  expect sacks_after([132_000, 70_000, 110_000]) == [70_000, 40_000]
 }

@@ -1,4 +1,6 @@
-fn stops_at(levels: [Gross]) -> List<Stop> { levels.map(weight => Stop { weight }) }
+fn stops_at(levels: [Gross], is_held: Bool = false) -> List<Stop> {
+  levels.map(weight => Stop { weight, is_held })
+}
 
 test "a sack is recognized wherever it is in the pile" {
   expect still_on([70_000, 62_000, 40_000], stops_at([102_150])) == [62_000, 40_000]
@@ -21,4 +23,26 @@ test "a sack that's partly lifted on its way off is still recognized" {
 test "what's left after a drop that nothing explains is known only by its weight" {
   sacks: List<Gross> = [70_000, 62_000, 45_000, 31_000, 50_000]
   expect still_on(sacks, stops_at([132_000])) == [132_000]
+}
+
+test "sacks that went on together are separated as they come off" {
+  expect separated([132_000], stops_at([70_000])) == [70_000, 62_000]
+  expect separated([177_000, 50_000], stops_at([177_000, 132_000, 70_000]))
+    == [70_000, 62_000, 45_000, 50_000]
+}
+
+test "a sack is taken from the pile whose other sack comes off later" {
+  expect separated([130_000, 127_000], stops_at([197_000, 134_000, 64_000]))
+    == [70_000, 60_000, 64_000, 63_000]
+  expect separated([62_000, 70_000], stops_at([102_000, 32_000], is_held: true))
+    == [32_000, 30_000, 70_000]
+}
+
+test "what could be one sack is separated only by a level that's held" {
+  expect separated([70_000], stops_at([30_000])) == [70_000]
+  expect separated([70_000], stops_at([30_000], is_held: true)) == [30_000, 40_000]
+}
+
+test "a lean as a pile comes off doesn't make a third sack" {
+  expect separated([132_000], stops_at([85_000, 70_000])) == [70_000, 62_000]
 }
