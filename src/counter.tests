@@ -96,3 +96,45 @@ test "sacks that go on together and come off separately each get their own weigh
     TOTAL ana sacks=2 net=132500
     """
 }
+
+test "a sack is weighed from where the empty platform had drifted to" {
+  drift = each(-250, -40, 250)
+  expect play(["DELIVERY ana 0", "{drift}", "{70_000 + drift}", "0"])
+    .ends_with("TOTAL ana sacks=1 net=70000")
+}
+
+test "coffee that trickles onto the platform isn't zeroed away beyond the limit" {
+  trickle = List.filled_by(41, i => "{i * 50}")
+  script = (trickle + ["DELIVERY ana 0", "72000", "0"]).join("\n")
+  expect play(script.lines()) == """
+    ZERO high
+    READY ana
+    ZERO high
+    ADDED gross=71750 net=71750
+    SACK gross=71750 tare=0 net=71750
+    TOTAL ana sacks=1 net=71750
+    ZERO ok
+    """
+}
+
+test "spilled beans don't hold up the total" {
+  expect play(["DELIVERY ana 0", "70000", "600"])
+    .ends_with("TOTAL ana sacks=1 net=70000\nZERO high")
+}
+
+test "a scale that reads low weighs nothing until it's put right, and the mark waits" {
+  expect play(["DELIVERY ana 0", "-251", "69749", "2000", "72000", "0", "70000", "0"]) == """
+    READY ana
+    ZERO low
+    ERROR below_zero
+    ERROR below_zero
+    ZERO ok
+    ADDED gross=70000 net=70000
+    SACK gross=70000 tare=0 net=70000
+    TOTAL ana sacks=1 net=70000
+    """
+}
+
+test "the highest reading on the lowest zero is still a load" {
+  expect play(["-250", "2000000"]) == "ADDED gross=2000250"
+}

@@ -2,6 +2,7 @@
 import ./load { Change }
 import ./receipt { Entry, Receipt }
 import ./weights { Bag, Reading }
+import ./zero { Standing }
 
 // The terminal's name for a delivery. It's sent back, so it can't hold a space or a control code.
 pub type Name = Text
@@ -11,13 +12,14 @@ pub data Mark { name: Name, bag: Bag }
 
 pub type Request = reading(Reading) | out_of_range | mark(Mark) | bad_mark
 
-pub type Problem = out_of_range | bad_mark | busy
+pub type Problem = out_of_range | bad_mark | busy | below_zero
 
 pub type Reply =
   | ready(Name)
   | change(Change, bag: Bag?)
   | receipt(Name, Receipt)
   | unmarked(gross: Int)
+  | zero(Standing)
   | error(Problem)
 
 // Returns none for a line that isn't part of the protocol.
@@ -55,6 +57,7 @@ pub fn format(reply: Reply) -> Text {
       "{listing}\nTOTAL {name} sacks={paid.sacks()} net={paid.net}\n"
     }
     :unmarked(gross) => "UNMARKED gross={gross}\n"
+    :zero(standing) => "ZERO {standing.name}\n"
     :error(problem) => "ERROR {problem.name}\n"
   }
 }

@@ -12,8 +12,11 @@ pub const noise = 100
 pub const lightest_sack = 5_000
 pub const heaviest_sack = 80_000
 
+// The furthest that the zero point may move from the scale's own.
+pub const zero_limit = 250
+
 // What one or more sacks weigh, bags and all.
-pub type Gross = Int where lightest_sack <= it <= capacity
+pub type Gross = Int where lightest_sack <= it <= capacity + zero_limit
 
 // What an empty bag weighs.
 pub type Bag = Int where 0 <= it <= 3_000

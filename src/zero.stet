@@ -1,0 +1,38 @@
+// The zero point, which is what the scale shows with nothing on it.
+import ./settling { Settled }
+import ./weights { Gross, zero_limit }
+
+// How the platform last read without a load, compared with the limit.
+pub type Standing = ok | high | low
+
+pub type Zero { pub readonly grams: Int = 0, pub readonly standing: Standing = :ok }
+  // The limit is from the scale's own zero, so small moves can't add up to a large one.
+  claim -zero_limit <= @grams <= zero_limit
+
+pub fn Zero.new() -> Zero { Zero {} }
+
+// Returns what's on the platform, or none if that's less than a sack.
+pub fn Zero.gross(self, level: Settled) -> Gross? {
+  spec grams = level.grams - @grams
+
+  claim if grams >= weights.lightest_sack { result == grams } else { result is none }
+
+  Gross.of(level.grams - @grams)
+}
+
+// Takes note of a level without a load. A scale that was low stays so until it's back within the
+// limit, since a higher reading may only mean that something was put on it.
+pub fn Zero.follow(edit self, level: Settled) {
+  spec is_empty = -zero_limit <= level.grams <= zero_limit
+
+  claim @grams == if is_empty { level.grams } else { old @grams }
+  claim (@standing is :ok) == is_empty
+  claim if level.grams < -zero_limit { @standing is :low }
+
+  if level.grams.abs() <= zero_limit {
+    @grams = level.grams
+    @standing = :ok
+  } else {
+    @standing = if level.grams < 0 or @standing is :low { :low } else { :high }
+  }
+}
