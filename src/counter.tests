@@ -1,3 +1,7 @@
+import random
+import ./fake_scale { FakeScale }
+import ./weights { Bag }
+
 // Plays a script of lines, and returns the replies. A number stands for a level that's held.
 fn play(script: [Str]) -> Text {
   var counter = Counter.new(10), replies = ""
@@ -137,4 +141,131 @@ test "a scale that reads low weighs nothing until it's put right, and the mark w
 
 test "the highest reading on the lowest zero is still a load" {
   expect play(["-250", "2000000"]) == "ADDED gross=2000250"
+}
+
+// ## Deliveries on a noisy scale
+
+type SackWeight = Int where 41_000 <= it <= 79_000
+type Drift = Int where -200 <= it <= 200
+type Nuisance = nothing | bump | brief_lean | swaying_lean
+data Turn { gross: SackWeight, nuisance: Nuisance }
+type Turns = List<Turn> where 1 <= it.size <= 12
+
+fn FakeScale.suffer(edit self, nuisance: Nuisance) {
+  match nuisance {
+    :nothing => {}
+    :bump => @bump()
+    :brief_lean => @lean_briefly()
+    :swaying_lean => @lean_swaying()
+  }
+
+  @rest(3)
+}
+
+// Expects one receipt, which lists just these sacks in some order.
+fn expect_sacks(scale: FakeScale, rate: Rate, sacks: [Int], error: Int) {
+  var counter = Counter.new(rate), receipts = List<Receipt>()
+  _ = counter.handle(:mark(Mark { name: "ana", bag: 700 }))
+  for grams in scale.readings {
+    for reply in counter.handle(:reading(grams)) {
+      if reply is :receipt(_, paid) { receipts.push(paid) }
+    }
+  }
+
+  expect receipts.size == 1
+  nets = receipts[0].entries.map(entry => entry.net).sorted()
+  expect nets.size == sacks.size
+  for i, gross in sacks.sorted() { expect (nets[i] - (gross - 700)).abs() <= error }
+  expect (receipts[0].net - (sacks.sum() - 700 * sacks.size)).abs() <= 2 * fake_scale.jitter
+}
+
+test "bumps, leaning and the order of unloading don't change the sacks" (
+  turns: Turns,
+  rate: Rate,
+  drift: Drift,
+  seed: Int,
+) {
+  var scale = FakeScale(rate, seed, drift), rng = random.new(seed)
+  scale.rest(3)
+  for turn in turns {
+    scale.suffer(turn.nuisance)
+    scale.heave(turn.gross)
+    scale.rest(3)
+  }
+
+  var unloading = copy turns[..]
+  rng.shuffle(edit unloading)
+  for turn in unloading {
+    scale.suffer(turn.nuisance)
+    scale.heave(-turn.gross)
+    scale.rest(1)
+  }
+
+  expect_sacks(scale, rate, turns.map(turn => turn.gross), error: 2 * fake_scale.jitter)
+}
+
+test "sacks that are thrown on in twos and taken off singly each get their weight" (seed: Int) {
+  for round in 0..20 {
+    var scale = FakeScale(10, seed, 0), rng = random.stream(seed, round), sacks = List<Int>()
+    scale.rest(3)
+    for _ in 0..rng.between(1, 4) {
+      together = List.filled_by(rng.between(1, 2), _ => rng.between(41_000, 79_000))
+      scale.heave(together.sum())
+      scale.rest(3)
+      sacks.extend(together)
+    }
+
+    rng.shuffle(edit sacks)
+    for gross in sacks {
+      scale.heave(-gross)
+      scale.rest(1)
+    }
+
+    expect_sacks(scale, 10, sacks, error: 4 * fake_scale.jitter)
+  }
+}
+
+// ## Any readings at all
+
+type Kilograms = Int where -10 <= it <= 300
+type Offset = Int where -300 <= it <= 300
+type Action = mark(Bag) | hold(Kilograms, Offset) | pause(Kilograms, Offset) | clear(Offset)
+
+fn field(line: Str, name: Str) -> Int {
+  line.words().filter_map(word => word.strip_prefix("{name}=")?.to_int()).first()
+    else panic("no such field")
+}
+
+test "the printed total adds up, and is never more than was on the platform" (
+  actions: List<Action>,
+) {
+  var counter = Counter.new(5), highest = 0, listed_net = 0, listed_gross = 0
+  for action in actions + [:clear(0)] {
+    (request, count): (Request, Int) = match action {
+      :mark(bag) => (:mark(Mark { name: "ana", bag }), 1)
+      :hold(kilograms, grams) => (:reading(kilograms * 1000 + grams), 15)
+      :pause(kilograms, grams) => (:reading(kilograms * 1000 + grams), 5)
+      :clear(grams) => (:reading(grams), 15)
+    }
+
+    if request is :reading(grams) { highest = max(highest, grams) }
+    var text = ""
+    for _ in 0..count {
+      for reply in counter.handle(request) { text.add(protocol.format(reply)) }
+    }
+
+    for line in text.lines() {
+      if line.starts_with("SACK") or line.starts_with("PILE") {
+        expect field(line, "net") == field(line, "gross") - field(line, "tare")
+        listed_net += field(line, "net")
+        listed_gross += field(line, "gross")
+      } else if line.starts_with("TOTAL") {
+        expect field(line, "net") == listed_net
+        expect listed_gross <= highest + 250
+        highest = 0
+        listed_net = 0
+        listed_gross = 0
+      }
+    }
+  }
 }

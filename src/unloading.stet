@@ -17,7 +17,28 @@ pub fn separated(sacks: [Gross], stops: [Stop]) -> List<Gross> {
   // Separating sacks neither gains nor loses a gram, and never joins two.
   claim result.sum() == sacks.sum() and result.size >= sacks.size
 
-  follow(sacks, stops).map(item => item.gross)
+  traced = follow(sacks, stops).map(item => item.gross)
+
+  // Tracing has to guess between piles of similar weights. If every sack came off by itself, the
+  // drops are the sacks, and there's no need.
+  drops = single_drops(sacks.sum(), stops) else return traced
+  if drops.size > sacks.size and drops.size >= traced.size { drops.reversed() } else { traced }
+}
+
+// Returns the drops from `full` to the empty platform, if each of them looks like one sack.
+fn single_drops(full: Int, stops: [Stop]) -> List<Gross>? {
+  claim if result is some(drops) { drops.sum() == full }
+
+  var drops = List<Gross>(), above = full
+  for at, stop in stops {
+    grams = above - stop.weight
+    if may_be_lean(stop, grams, drop_after(stops, at)) { return none }
+    drops.push(try Gross.of(grams))
+    above = stop.weight
+  }
+
+  drops.push(try Gross.of(above))
+  if drops.all(drop => drop <= heaviest_sack) { drops } else { none }
 }
 
 // Returns the sacks that are still on at the last stop. If no sacks explain that level, what's left
@@ -32,55 +53,71 @@ pub fn still_on(sacks: [Gross], stops: [Stop]) -> List<Gross> {
 fn follow(sacks: [Gross], stops: [Stop]) -> List<Item> {
   claim result.sum(item => item.gross) == sacks.sum() and result.size >= sacks.size
 
-  var items = sacks.map(gross => Item { gross })
+  var items = sacks.map(gross => Item { gross }), above = sacks.sum()
   for at, stop in stops {
     invariant items.sum(item => item.gross) == sacks.sum() and items.size >= sacks.size
 
-    missing = items.sum(item => if item.is_on { item.gross } else { 0 }) - stop.weight
-    if find_one(items, missing) is some(i) {
-      items[i].is_on = false
-    } else if find_two(items, missing) is some((i, j)) {
-      items[i].is_on = false
-      items[j].is_on = false
-    } else if find_pile(items, missing, stops[at..]) is some(i) {
-      items[i].gross -= missing
-      items.insert(i + 1, Item { gross: missing, is_on: false })
+    grams = above - stop.weight
+    match explain(items, grams, stops[at..]) else continue {
+      :one(i) => items[i].is_on = false
+      :two(i, j) => {
+        items[i].is_on = false
+        items[j].is_on = false
+      }
+      :part_of(i) => {
+        items[i].gross -= grams
+        items.insert(i + 1, Item { gross: grams, is_on: false })
+      }
     }
+
+    above = stop.weight
   }
 
   items
 }
 
+// Which items a drop took off.
+type Explanation = one(Size) | two(Size, Size) | part_of(Size)
+
+// Explains the drop of `grams` that ended at the first of `stops`.
+fn explain(items: [Item], grams: Int, stops: [Stop]) -> Explanation? {
+  if find_one(items, grams) is some(i) { return :one(i) }
+  if find_two(items, grams) is some((i, j)) { return :two(i, j) }
+  :part_of(try find_pile(items, grams, stops))
+}
+
 // Finds the item that a sack of `grams` was part of, when it came off at the first of `stops`.
 fn find_pile(items: [Item], grams: Int, stops: [Stop]) -> Size? {
-  // The drops that follow, down to the empty platform.
-  later = List.filled_by(stops.size, i => stops[i].weight - (stops.get(i + 1)?.weight else 0))
+  later = List.filled_by(stops.size, at => drop_after(stops, at))
+  if grams < lightest_sack or may_be_lean(stops[0], grams, later[0]) { return none }
 
-  // A brief stop partway down what could be a single sack may have been a lean.
-  is_held = stops[0].is_held
-  if grams < lightest_sack or (not is_held and grams + later[0] <= heaviest_sack) { return none }
-
-  // The best sign is that the rest of it comes off later, and the next best is its size.
-  var best: Size? = none, best_rank = 0
+  var best: Size? = none, best_rank = (Int.max_value(), true)
   for i, item in items {
     rest = item.gross - grams
-    is_too_heavy = item.gross > heaviest_sack
-    if not item.is_on or rest < lightest_sack or not (is_held or is_too_heavy) { continue }
-    rank = if later.any(drop => is_same_weight(drop, rest)) {
-      2
-    } else if is_too_heavy {
-      1
-    } else {
-      0
-    }
+    may_be_one_sack = item.gross <= heaviest_sack
+    if not item.is_on or rest < lightest_sack { continue }
+    if may_be_one_sack and not stops[0].is_held { continue }
 
-    if rank >= best_rank {
+    // The best sign is that the rest of it comes off later, and the next best is its size.
+    var error = tolerance + 1
+    for drop in later { error = min(error, (drop - rest).abs()) }
+    if (error, may_be_one_sack) <= best_rank {
       best = i
-      best_rank = rank
+      best_rank = (error, may_be_one_sack)
     }
   }
 
   best
+}
+
+// The step down from a stop to the next one, or to the empty platform.
+fn drop_after(stops: [Stop], at: Size) -> Int {
+  if at + 1 < stops.size { stops[at].weight - stops[at + 1].weight } else { stops[at].weight }
+}
+
+// Whether a stop between these two drops was brief, and partway down what could be a single sack.
+fn may_be_lean(stop: Stop, drop_before: Int, next_drop: Int) -> Bool {
+  not stop.is_held and drop_before + next_drop <= heaviest_sack
 }
 
 // Finds the sack on the platform that's closest to `grams`, and the highest if several are.

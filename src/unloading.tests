@@ -33,9 +33,9 @@ test "sacks that went on together are separated as they come off" {
 
 test "a sack is taken from the pile whose other sack comes off later" {
   expect separated([130_000, 127_000], stops_at([197_000, 134_000, 64_000]))
-    == [70_000, 60_000, 64_000, 63_000]
+    == [64_000, 70_000, 63_000, 60_000]
   expect separated([62_000, 70_000], stops_at([102_000, 32_000], is_held: true))
-    == [32_000, 30_000, 70_000]
+    == [32_000, 70_000, 30_000]
 }
 
 test "what could be one sack is separated only by a level that's held" {
@@ -45,4 +45,22 @@ test "what could be one sack is separated only by a level that's held" {
 
 test "a lean as a pile comes off doesn't make a third sack" {
   expect separated([132_000], stops_at([85_000, 70_000])) == [70_000, 62_000]
+}
+
+test "a sack from a pile isn't mistaken for a single one that weighs nearly the same" {
+  sacks: List<Gross> = [103_214, 45_193, 48_497]
+  expected: List<Gross> = [45_091, 45_193, 48_497, 58_123]
+  expect separated(sacks, stops_at([151_813, 93_690, 48_497])).sorted() == expected
+  expect separated(sacks, stops_at([151_813, 106_620, 48_497])).sorted() == expected
+}
+
+test "piles that weigh nearly the same aren't mixed up" {
+  sacks: List<Gross> = [123_878, 125_087, 133_754]
+  stops = stops_at([313_913, 249_103, 194_031, 129_688, 69_411])
+  expect separated(sacks, stops) == [69_411, 60_277, 64_343, 55_072, 64_810, 68_806]
+}
+
+test "a pile is separated even if the other sacks come off together" {
+  expect separated([130_000, 127_000, 45_000, 48_000], stops_at([290_000, 220_000]))
+    == [70_000, 60_000, 127_000, 45_000, 48_000]
 }
