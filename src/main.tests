@@ -1,5 +1,6 @@
 // These tests run the real main on a simulated network and clock.
-import server/scenarios { checkpoint, send_sigterm, wait, write_bytes }
+import tasks
+import server/scenarios { checkpoint, close, send_sigterm, wait, write_bytes }
 
 fn with_server(scenario: fn()) {
   scenarios.run(main, settings: ["--listen", "127.0.0.1:8090"], scenario)
@@ -18,6 +19,55 @@ test "a sack is reported once it has been held" with scenarios {
   with_server(() => {
     expect send("a", readings(70_000, 29)) == ""
     expect send("a", readings(70_000, 5)) == "ADDED gross=70000\n"
+  })
+}
+
+test "lines may end in CR LF, and arrive in any pieces" with scenarios {
+  with_server(() => {
+    expect send("a", "DELIVERY an") == ""
+    expect send("a", "a 700\r\n{"70700\r\n".repeat(29)}70") == "READY ana\n"
+    expect send("a", "700\r\n") == "ADDED gross=70700 net=70000\n"
+    expect send("a", "0\r\n".repeat(10))
+      == "SACK gross=70700 tare=700 net=70000\nTOTAL ana sacks=1 net=70000\n"
+  })
+}
+
+test "a faster scale needs more readings to hold a level" with scenarios {
+  scenarios.run(main, settings: ["--listen", "127.0.0.1:8090", "--rate", "50"], () => {
+    expect send("a", readings(70_000, 149)) == ""
+    expect send("a", readings(70_000, 1)) == "ADDED gross=70000\n"
+  })
+}
+
+fn deliver(name: Str, drift: Int, grams: Int) -> Text {
+  _ = send(name, "DELIVERY {name} 0\n{readings(drift, 30)}")
+  _ = send(name, readings(drift + grams, 30))
+  send(name, readings(drift, 10))
+}
+
+test "counters that work at once keep their own zero points and sacks" with scenarios {
+  with_server(() => {
+    replies =
+      simulate(only: [], () => tasks.map_index(3, i => deliver("c{i}", 100 * i, 60_000 + i)))
+    for i, reply in replies {
+      expect reply == "SACK gross=6000{i} tare=0 net=6000{i}\nTOTAL c{i} sacks=1 net=6000{i}\n"
+    }
+  })
+}
+
+test "a terminal that reconnects under a load can mark it again and finish" with scenarios {
+  with_server(() => {
+    _ = send("a", "DELIVERY ana 0\n{readings(70_000, 30)}{readings(132_000, 30)}")
+    close("a")
+    expect send("a", "DELIVERY ana 0\n{readings(132_000, 30)}")
+      == "READY ana\nADDED gross=132000 net=132000\n"
+    expect send("a", readings(70_000, 10) + readings(0, 10)) == """
+      REMOVED gross=62000
+      SACK gross=70000 tare=0 net=70000
+      SACK gross=62000 tare=0 net=62000
+      TOTAL ana sacks=2 net=132000
+
+      """
   })
 }
 

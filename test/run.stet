@@ -14,6 +14,8 @@ fn main() {
   if Exec.stream(server, :output)?.next() is none { panic("the server didn't start") }
 
   serve_many_scales(port)
+  weigh_largest_load(port)
+  listen_for_a_day(port)
 
   // On Windows, :term is a kill.
   stopped = exec.stop(server, :term, 10s)
@@ -24,12 +26,60 @@ fn main() {
 
 fn serve_many_scales(port: net.Port) {
   var terminals = List<net.Conn>()
-  for _ in 0..100 { terminals.push(net.connect("127.0.0.1", port)) }
-  for _ in 0..30 {
-    for i, terminal in terminals { terminal.add("{60_000 + i}\n".bytes) }
+  for i in 0..100 {
+    terminals.push(net.connect("127.0.0.1", port))
+    terminals[i].add("DELIVERY farmer-{i} 700\n".bytes)
   }
 
-  for i, terminal in terminals { expect_reply(terminal, "ADDED gross={60_000 + i}\n") }
+  for tick in 0..40 {
+    for i, terminal in terminals {
+      terminal.add("{if tick < 30 { 60_700 + i } else { 0 }}\n".bytes)
+    }
+  }
+
+  for i, terminal in terminals {
+    gross = 60_700 + i
+    net_grams = 60_000 + i
+    expect_reply(terminal, """
+      READY farmer-{i}
+      ADDED gross={gross} net={net_grams}
+      SACK gross={gross} tare=700 net={net_grams}
+      TOTAL farmer-{i} sacks=1 net={net_grams}
+
+      """)
+  }
+}
+
+// Fills the scale with the lightest sacks. It then comes down by steps that match no sack, which
+// makes the search for them as long as it can be.
+fn weigh_largest_load(port: net.Port) {
+  var lines = "DELIVERY most 700\n", expected = "READY most\n"
+  for count in 1..=400 {
+    lines.add("{5_000 * count}\n".repeat(30))
+    expected.add("ADDED gross=5000 net=4300\n")
+  }
+
+  for count in 1..=380 {
+    lines.add("{2_000_000 - 5_250 * count}\n".repeat(10))
+    expected.add("REMOVED gross=5250\n")
+  }
+
+  lines.add("0\n".repeat(10))
+  expected.add("SACK gross=5000 tare=700 net=4300\n".repeat(400))
+  expected.add("TOTAL most sacks=400 net=1720000\n")
+
+  terminal = net.connect("127.0.0.1", port)
+  terminal.add(lines.bytes)
+  expect_reply(terminal, expected)
+}
+
+// A day of readings from an empty platform has to fit in one connection's memory.
+fn listen_for_a_day(port: net.Port) {
+  terminal = net.connect("127.0.0.1", port)
+  hour = "-20\n0\n20\n".repeat(12_000)
+  for _ in 0..24 { terminal.add(hour.bytes) }
+  terminal.add("70000\n".repeat(30).bytes)
+  expect_reply(terminal, "ADDED gross=70000\n")
 }
 
 fn expect_reply(terminal: net.Conn, expected: Str) {
