@@ -62,6 +62,9 @@ fn Counter.weigh(edit self, level: Settled) -> List<Reply> {
       and level.grams.abs() <= weights.zero_limit
       and @platform is :clear)
 
+  // The platform is clear exactly when it holds less than a sack.
+  claim (@platform is :clear) == (level.grams - old @zero.grams < weights.lightest_sack)
+
   // No load is started on a scale that reads low.
   claim if old @zero.standing is :low and old @platform is not :loaded(_) {
     @platform is not :loaded(_)
@@ -95,6 +98,14 @@ fn Counter.clear(edit self, level: Settled) -> List<Reply> {
 }
 
 fn close(load: Load, mark: Mark?) -> Reply {
+  // A marked load is listed in full, under its own name and with its own bags.
+  claim if mark is some(marked) {
+    result is :receipt(name, paid)
+      and name == marked.name
+      and paid.entries.sum(entry => entry.gross) == load.sacks.sum()
+      and paid.entries.all(entry => entry.net == entry.gross - entry.sacks * marked.bag)
+  }
+
   Mark { name, bag } = mark else return :unmarked(load.sacks.sum())
   :receipt(name, Receipt.new(load.final_sacks(), bag))
 }

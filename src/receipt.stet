@@ -26,6 +26,7 @@ pub fn Receipt.new(grosses: [Gross], bag: Bag) -> Receipt {
   // Each weight is listed once, in order.
   claim result.entries.size == grosses.size
   claim every i in 0..grosses.size { result.entries[i] == entry_for(grosses[i], bag) }
+  claim result.entries.sum(entry => entry.gross) == grosses.sum()
 
   entries = grosses.map(gross => entry_for(gross, bag))
   net = entries.sum(entry => entry.net)
