@@ -85,6 +85,7 @@ the open questions and the finer rules.
 - Which sack a drop is matched to, and so how piles are separated and which sack is withdrawn.
 - That bumps and leaning leave the list unchanged from end to end. That's tried on a simulated noisy
   scale, and not on a real one.
+- That `counter` hands each step's result to the next, and sends the list when the platform clears.
 - Reading and printing lines, including that the printed total adds up, and keeping counters apart.
 - The built server, with 100 scales at once, a load of 400 sacks, and a day of readings.
 

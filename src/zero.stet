@@ -27,7 +27,8 @@ pub fn Zero.follow(edit self, level: Settled) {
 
   claim @grams == if is_empty { level.grams } else { old @grams }
   claim (@standing is :ok) == is_empty
-  claim if level.grams < -zero_limit { @standing is :low }
+  claim (@standing is :low)
+    == (level.grams < -zero_limit or (old @standing is :low and not is_empty))
 
   if level.grams.abs() <= zero_limit {
     @grams = level.grams
