@@ -143,6 +143,53 @@ test "the highest reading on the lowest zero is still a load" {
   expect play(["-250", "2000000"]) == "ADDED gross=2000250"
 }
 
+// ## Piles
+
+// The list and the total of a delivery with these levels, each of which is held.
+fn list_after(levels: [Int]) -> List<Text> {
+  script = "0\nDELIVERY ana 700\n{levels.map(grams => "{grams}").join("\n")}"
+  list_in(play(script.lines()))
+}
+
+fn list_in(replies: Str) -> List<Text> {
+  replies.lines()
+    .filter(line => ["SACK", "PILE", "TOTAL"].any(word => line.starts_with(word)))
+    .map(line => "{line}")
+}
+
+// The list and the total that these sacks should get.
+fn list_of(sacks: [Int]) -> List<Text> {
+  sacks.map(gross => "SACK gross={gross} tare=700 net={gross - 700}")
+    + ["TOTAL ana sacks={sacks.size} net={sacks.sum() - 700 * sacks.size}"]
+}
+
+test "piles that come off one sack at a time are listed as those sacks" {
+  expect list_after([196_300, 320_000, 249_000, 194_300, 123_700, 66_100, 0])
+    == list_of([66_100, 57_600, 70_600, 54_700, 71_000])
+  expect list_after([135_100, 279_000, 225_700, 183_900, 143_900, 70_000, 0])
+    == list_of([70_000, 73_900, 40_000, 41_800, 53_300])
+}
+
+test "nine full sacks that went on in threes are nine sacks" {
+  up: List<Int> = [210_600, 423_800, 633_900]
+  down: List<Int> = [562_000, 491_300, 422_000, 352_500, 282_500, 211_900, 142_700, 71_600, 0]
+  expect list_after(up + down)
+    == list_of([71_600, 71_100, 69_200, 70_600, 70_000, 69_500, 69_300, 70_700, 71_900])
+}
+
+test "piles among single sacks are listed as the sacks that came off" {
+  up: List<Int> = [104_000, 227_200, 364_800, 390_500, 449_200]
+  down: List<Int> = [391_100, 319_600, 270_900, 196_400, 130_300, 71_600, 25_700, 0]
+  expect list_after(up + down)
+    == list_of([25_700, 45_900, 58_700, 66_100, 74_500, 48_700, 71_500, 58_100])
+}
+
+test "two small sacks that went on separately and come off together are still two" {
+  levels = [130_000, 270_000, 300_000, 335_000, 270_000, 208_000, 140_000, 71_000, 0]
+  expect list_after(levels).sorted()
+    == list_of([68_000, 62_000, 71_000, 69_000, 30_000, 35_000]).sorted()
+}
+
 // ## Deliveries on a noisy scale
 
 type SackWeight = Int where 41_000 <= it <= 79_000
