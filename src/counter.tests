@@ -190,6 +190,70 @@ test "two small sacks that went on separately and come off together are still tw
     == list_of([68_000, 62_000, 71_000, 69_000, 30_000, 35_000]).sorted()
 }
 
+// The levels as these groups of sacks go on, and then as those come off.
+fn levels_of(on: [List<Int>], off: [List<Int>]) -> List<Int> {
+  var levels = List<Int>()
+  for group in on { levels.push((levels.last() else 0) + group.sum()) }
+  for group in off { levels.push((levels.last() else 0) - group.sum()) }
+  levels
+}
+
+// Draws piles of up to five sacks, and leaves room on the scale for a few more.
+fn draw_piles(edit rng: random.Rng, lightest: Int, heaviest: Int) -> List<List<Int>> {
+  var piles = List<List<Int>>()
+  for _ in 0..rng.between(2, 10) {
+    piles.push(List.filled_by(rng.between(1, 5), _ => rng.between(lightest, heaviest)))
+    if piles.sum(pile => pile.sum()) > 1_400_000 { break }
+  }
+
+  piles
+}
+
+fn singly(groups: [List<Int>]) -> List<List<Int>> {
+  groups.flat_map(group => group.map(gross => [gross]))
+}
+
+fn shuffled(edit rng: random.Rng, take groups: List<List<Int>>) -> List<List<Int>> {
+  rng.shuffle(edit groups)
+  groups
+}
+
+fn grosses_in(list: [Text]) -> List<Int> {
+  list[..list.size - 1].map(line => field(line, "gross")).sorted()
+}
+
+// Expects a line for each of these sacks, within 200 g, and one bag for each.
+fn expect_just(list: [Text], groups: [List<Int>]) {
+  sacks = groups.flat_map(group => group).sorted()
+  listed = grosses_in(list)
+  expect listed.size == sacks.size and field(list[sacks.size], "sacks") == sacks.size
+  for i, gross in sacks { expect (listed[i] - gross).abs() <= 200 }
+}
+
+test "any piles that come off singly, in any order, are listed as just their sacks" (seed: Int) {
+  var rng = random.new(seed)
+  for (lightest, heaviest) in [
+    (40_000, 78_000),
+    (5_100, 79_900),
+    (5_100, 30_000),
+    (69_000, 71_000),
+  ] {
+    piles = draw_piles(edit rng, lightest, heaviest)
+    levels = levels_of(piles, shuffled(edit rng, singly(piles)))
+    expect_just(list_after(levels.map(grams => grams + rng.between(-50, 50))), piles)
+  }
+}
+
+test "small sacks that come off together stay separate among any piles" (seed: Int) {
+  var rng = random.new(seed)
+  piles = draw_piles(edit rng, 40_000, 78_000)
+  count = rng.between(2, 3)
+  small = [List.filled_by(count, _ => rng.between(5_000, 78_000 / count))]
+  on = shuffled(edit rng, piles + singly(small))
+  off = shuffled(edit rng, singly(piles) + small)
+  expect_just(list_after(levels_of(on, off)), on)
+}
+
 // ## Deliveries on a noisy scale
 
 type SackWeight = Int where 41_000 <= it <= 79_000
