@@ -2,8 +2,8 @@
 //
 // A sack that comes off may be the start of unloading, so it stays in the load. It's withdrawn only
 // if something else goes on before the platform clears.
-import ./unloading { Stop, is_same_weight }
-import ./weights { Gross, lightest_sack, noise }
+import ./unloading { Stop }
+import ./weights { Gross, is_same_weight, lightest_sack, noise }
 
 // What a step between two levels was taken to be, and its size in grams.
 pub type Change = added(Gross) | adjusted(Int) | removed(Int) | returned(Int) | withdrawn(Int)

@@ -1,11 +1,7 @@
 // Works out which sacks have come off, in whatever order, from the levels on the way down.
 // Those levels also show the separate weights of sacks that went on together.
-import ./weights { Gross, heaviest_sack, lightest_sack, noise }
-
-// A step is the difference of two levels, so it has the noise of both.
-const tolerance = 2 * noise
-
-pub fn is_same_weight(a: Int, b: Int) -> Bool { (a - b).abs() <= tolerance }
+import ./matching { Match }
+import ./weights { Gross, heaviest_sack, is_same_weight, lightest_sack, tolerance }
 
 // A level at which the platform stood on the way down.
 pub data Stop { weight: Gross, is_held: Bool }
@@ -17,28 +13,81 @@ pub fn separated(sacks: [Gross], stops: [Stop]) -> List<Gross> {
   // Separating sacks neither gains nor loses a gram, and never joins two.
   claim result.sum() == sacks.sum() and result.size >= sacks.size
 
-  traced = follow(sacks, stops).map(item => item.gross)
+  drops = drops_from(sacks.sum(), without_leans(sacks, stops))
+  look_single = matching.look_single(sacks, drops)
 
-  // Tracing has to guess between piles of similar weights. If every sack came off by itself, the
-  // drops are the sacks, and there's no need.
-  drops = single_drops(sacks.sum(), stops) else return traced
-  if drops.size > sacks.size and drops.size >= traced.size { drops.reversed() } else { traced }
+  // If every sack may have come off by itself, no other reading of the drops is considered.
+  if look_single and matching.may_add_up(drops, sacks) { return one_by_one(sacks, drops) }
+
+  if matching.find(sacks, drops) is some(Match { is_whole, parts }) {
+    // The last part is left to be the remainder, which takes up the noise.
+    return split(sacks, is_whole, parts[..max(parts.size - 1, 0)])
+  }
+
+  // After a scoop or a spill, single sacks don't quite add up to the entries.
+  if look_single { return one_by_one(sacks, drops) }
+  follow(sacks, stops).map(item => item.gross)
 }
 
-// Returns the drops from `full` to the empty platform, if each of them looks like one sack.
-fn single_drops(full: Int, stops: [Stop]) -> List<Gross>? {
-  claim if result is some(drops) { drops.sum() == full }
+// Returns the drops from `full` to the empty platform. One that's less than a sack joins the next.
+fn drops_from(full: Int, stops: [Stop]) -> List<Gross> {
+  claim result.sum() == full
 
   var drops = List<Gross>(), above = full
-  for at, stop in stops {
-    grams = above - stop.weight
-    if may_be_lean(stop, grams, drop_after(stops, at)) { return none }
-    drops.push(try Gross.of(grams))
+  for stop in stops {
+    drops.push(Gross.of(above - stop.weight) else continue)
     above = stop.weight
   }
 
-  drops.push(try Gross.of(above))
-  if drops.all(drop => drop <= heaviest_sack) { drops } else { none }
+  drops.push(Gross(above))
+  drops
+}
+
+fn without_leans(sacks: [Gross], stops: [Stop]) -> List<Stop> {
+  var kept = List<Stop>()
+  for at, stop in stops {
+    before = (kept.last()?.weight else sacks.sum()) - stop.weight
+    after = drop_after(stops, at)
+    if not may_be_lean(stop, before, after) or is_backed_up(sacks, stops, before, after) {
+      kept.push(stop)
+    }
+  }
+
+  kept
+}
+
+// Whether the entries show that two drops in a row are separate: there's an entry to spare for one
+// of them, and none for their sum.
+fn is_backed_up(sacks: [Gross], stops: [Stop], before: Int, after: Int) -> Bool {
+  drops = drops_from(sacks.sum(), stops)
+  count_of(before + after, sacks) <= count_of(before + after, drops)
+    and [before, after].any(drop => count_of(drop, sacks) >= max(count_of(drop, drops), 1))
+}
+
+fn count_of(grams: Int, steps: [Gross]) -> Int { steps.count(step => is_same_weight(grams, step)) }
+
+// Lists sacks that each came off by itself. If they're the entries, give or take a scoop or a
+// spill, they keep the weights and the order that they went on with.
+fn one_by_one(sacks: [Gross], drops: [Gross]) -> List<Gross> {
+  on = sacks.sorted()
+  off = drops.sorted()
+  are_entries = on.size == off.size
+    and every i in 0..on.size { (on[i] - off[i]).abs() < lightest_sack }
+  if are_entries { copy sacks } else { drops.reversed() }
+}
+
+// Replaces the entries that aren't whole with `parts` and a remainder, if that separates anything.
+fn split(sacks: [Gross], is_whole: [Bool], parts: [Gross]) -> List<Gross> {
+  first = is_whole.find(false) else return copy sacks
+  var listed = List<Gross>()
+  for at, gross in sacks {
+    if is_whole[at] { listed.push(gross) }
+  }
+
+  for part in parts { listed.insert(first, part) }
+  remainder = Gross.of(sacks.sum() - listed.sum()) else return copy sacks
+  listed.insert(first, remainder)
+  if listed.size > sacks.size { listed } else { copy sacks }
 }
 
 // Returns the sacks that are still on at the last stop. If no sacks explain that level, what's left

@@ -64,3 +64,24 @@ test "a pile is separated even if the other sacks come off together" {
   expect separated([130_000, 127_000, 45_000, 48_000], stops_at([290_000, 220_000]))
     == [70_000, 60_000, 127_000, 45_000, 48_000]
 }
+
+test "sacks that may all have come off singly did, though two small entries weigh as much as one" {
+  stops = stops_at([130_000, 115_000, 98_000, 83_000, 65_000], is_held: true)
+  expect separated([30_000, 35_000, 130_000], stops)
+    == [65_000, 18_000, 15_000, 17_000, 15_000, 65_000]
+}
+
+test "a small sack that comes off quickly isn't taken for a lean" {
+  expect separated([30_000, 75_000, 115_000], stops_at([190_000, 145_000, 75_000]))
+    == [75_000, 70_000, 45_000, 30_000]
+}
+
+test "a spill between single sacks makes no new sack, and doesn't stop piles being separated" {
+  expect separated([70_000, 62_000], stops_at([69_000], is_held: true)) == [70_000, 62_000]
+  expect separated([130_000, 127_000], stops_at([196_000, 134_000, 64_000], is_held: true))
+    == [64_000, 70_000, 62_000, 61_000]
+}
+
+test "a pile is separated after coffee was taken out and nearly all poured back" {
+  expect separated([140_000], stops_at([138_000, 68_000], is_held: true)) == [68_000, 72_000]
+}

@@ -8,9 +8,16 @@ pub type Reading = Int where -capacity <= it <= capacity
 // Readings of a load that's at rest differ by no more than this.
 pub const noise = 100
 
+// A step is the difference of two levels, so it has the noise of both.
+pub const tolerance = 2 * noise
+
+pub fn is_same_weight(a: Int, b: Int) -> Bool { (a - b).abs() <= tolerance }
+
 // A smaller step isn't a sack of its own, and a larger one is several sacks.
 pub const lightest_sack = 5_000
 pub const heaviest_sack = 80_000
+
+pub fn fewest_bags(grams: Int) -> Int { grams.ceil_div(heaviest_sack) }
 
 // The furthest that the zero point may move from the scale's own.
 pub const zero_limit = 250

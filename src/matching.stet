@@ -1,0 +1,135 @@
+// Matches the entries that went onto the platform with the drops by which they came off.
+//
+// This is a search among subsets, so it's cut short on a large load.
+import ./weights { Gross, fewest_bags, heaviest_sack, is_same_weight, lightest_sack, noise }
+
+// How many steps one search may try, so that no load holds up its total.
+const max_tries = 100_000
+
+// The entries that came off whole, and the drops that the other entries were split into.
+pub data Match { is_whole: List<Bool>, parts: List<Gross> }
+
+// Whether the drops look like one sack each, going only by their sizes and their number.
+pub fn look_single(entries: [Gross], drops: [Gross]) -> Bool {
+  drops.all(drop => drop <= heaviest_sack)
+    and drops.size >= entries.sum(entry => fewest_bags(entry - noise))
+    and entries.all(entry => drops.any(drop => drop < entry + lightest_sack))
+}
+
+// Whether each of `totals` may be the sum of some of `parts`, with no part used twice. It's false
+// only if that has been ruled out.
+pub fn may_add_up(parts: [Gross], totals: [Gross]) -> Bool {
+  var search = Search.new(totals, parts, error: noise, may_join: false)
+  search.match_rest()
+}
+
+// Finds a match in which each entry came off whole, alone or with others, or in drops of its own.
+pub fn find(entries: [Gross], drops: [Gross]) -> Match? {
+  // A close match is likelier than one that needs all the noise.
+  for error in [0, noise / 4, noise] {
+    var search = Search.new(entries, drops, error, may_join: true)
+    if not search.match_rest() { continue }
+
+    // A search that was cut short hasn't checked the split entries, so they need to look right.
+    parts = not_whole(search.drops)
+    if search.tries_left > 0 or look_single(not_whole(search.entries), parts) {
+      is_whole = search.entries.sorted_by(step => step.at).map(step => step.fate is :whole)
+      return Match { is_whole, parts }
+    }
+  }
+
+  none
+}
+
+// A drop is `whole` if it's made of whole entries, and `split` if it's part of one.
+type Fate = open | whole | split
+
+// An entry or a drop.
+data Step {
+  grams: Gross,
+  at: Size,        // its place in the order that they happened
+  has_twin: Bool,  // whether a step the other way weighs the same
+  fate: Fate = :open,
+}
+
+fn Step.is_lone_pile(self) -> Bool { @grams > heaviest_sack and not @has_twin }
+
+// Puts those with no twin first, since they're the likeliest to have come off together.
+fn steps_of(weights: [Gross], others: [Gross]) -> List<Step> {
+  var steps = List<Step>()
+  for at, grams in weights {
+    steps.push(Step { grams, at, has_twin: others.any(other => is_same_weight(grams, other)) })
+  }
+
+  steps.sorted_by(step => (step.has_twin, step.grams))
+}
+
+fn not_whole(steps: [Step]) -> List<Gross> {
+  steps.filter(step => step.fate is not :whole).sorted_by(step => step.at).map(step => step.grams)
+}
+
+type Search {
+  entries: List<Step>,
+  drops: List<Step>,
+  error: Int,      // how far off each step may be
+  may_join: Bool,  // whether a drop may be several entries
+  tries_left: Int = max_tries,
+}
+
+fn Search.new(entries: [Gross], drops: [Gross], error: Int, may_join: Bool) -> Search {
+  Search {
+    entries: steps_of(entries, drops),
+    drops: steps_of(drops, entries).sorted_by(step => step.grams),
+    error,
+    may_join,
+  }
+}
+
+// Matches the entries that are still open, or returns false and leaves them so.
+fn Search.match_rest(edit self) -> Bool {
+  // A pile with no twin can be split in many ways, so those are left until last.
+  next = @entries.find_where(step => step.fate is :open and not step.is_lone_pile())
+    else @entries.find_where(step => step.fate is :open)
+    else return true
+  grams = @entries[next].grams
+
+  // It came off whole. The drops are tried from the lightest, so its twin comes first.
+  if @may_join {
+    @entries[next].fate = :whole
+    for i in 0..@drops.size {
+      if @drops[i].fate is not :open { continue }
+      @drops[i].fate = :whole
+      if @fill(@drops[i].grams - grams, slack: 2 * @error, from: 0, fate: :whole) { return true }
+      @drops[i].fate = :open
+    }
+  }
+
+  // Or it came off in drops of its own.
+  @entries[next].fate = :split
+  if @fill(grams, slack: @error, from: 0, fate: :split) { return true }
+  @entries[next].fate = :open
+  false
+}
+
+// Fills `gap` with whole entries or with split drops, and then matches the rest. Once the tries
+// have run out, what's still open is taken to be split.
+fn Search.fill(edit self, gap: Int, slack: Int, from: Size, fate: Fate) -> Bool {
+  if gap.abs() <= slack { return @match_rest() }
+
+  for i in from..@candidates(fate).size {
+    if @tries_left <= 0 { return fate is :split }
+    @tries_left -= 1
+    step = @candidates(fate)[i]
+    if step.fate is not :open or step.grams > gap + slack + @error { continue }
+
+    @candidates(fate)[i].fate = fate
+    if @fill(gap - step.grams, slack + @error, i + 1, fate) { return true }
+    @candidates(fate)[i].fate = :open
+  }
+
+  false
+}
+
+fn Search.candidates(self, fate: Fate) -> edit List<Step> {
+  if fate is :whole { @entries } else { @drops }
+}
