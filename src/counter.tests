@@ -190,6 +190,16 @@ test "two small sacks that went on separately and come off together are still tw
     == list_of([68_000, 62_000, 71_000, 69_000, 30_000, 35_000]).sorted()
 }
 
+test "piles that come off in other groups give no sack that wasn't there" {
+  list = list_after([150_200, 267_100, 300_900, 204_300, 150_200, 0])
+  expect not grosses_in(list).has(20_300)
+  expect list.last() == "TOTAL ana sacks=5 net=297400"
+}
+
+test "a sack is taken out of the only pile that it could have come from" {
+  expect list_after([133_900, 193_900, 130_700, 0]) == list_of([70_700, 63_200, 60_000])
+}
+
 // The levels as these groups of sacks go on, and then as those come off.
 fn levels_of(on: [List<Int>], off: [List<Int>]) -> List<Int> {
   var levels = List<Int>()
