@@ -264,6 +264,46 @@ test "small sacks that come off together stay separate among any piles" (seed: I
   expect_just(list_after(levels_of(on, off)), on)
 }
 
+// No two sets of these weigh within 2 kg of each other, so a weight shows which sacks it's of. And
+// no two of them are light enough together to pass for one.
+const telltale_sacks: List<Int> = [33_800, 52_800, 62_700, 68_700, 71_500, 74_400]
+
+fn in_any_groups(edit rng: random.Rng, sacks: [Int]) -> List<List<Int>> {
+  var groups = List.filled(rng.between(2, 6), List<Int>())
+  for gross in sacks { groups[rng.below(groups.size)].push(gross) }
+  groups.filter(group => not group.is_empty())
+}
+
+// Finds the sacks that add up to `grams`.
+fn sacks_in(grams: Int, sacks: [Int]) -> List<Int>? {
+  if grams == 0 { return [] }
+  first = try sacks.first()
+  if sacks_in(grams - first, sacks[1..]) is some(others) { return others + [first] }
+  sacks_in(grams, sacks[1..])
+}
+
+// Expects each line to be of real sacks, with each sack in one line and no bag too many.
+fn expect_nothing_made_up(list: [Text], sacks: [Int]) {
+  var listed = List<Int>()
+  for gross in grosses_in(list) {
+    found = sacks_in(gross, sacks)
+    expect found is not none
+    listed.extend(found else [])
+  }
+
+  expect listed.sorted() == sacks.sorted()
+  expect field(list[list.size - 1], "sacks") <= sacks.size
+}
+
+test "however sacks are grouped going on and coming off, each line is of real sacks" (seed: Int) {
+  var rng = random.new(seed)
+  for _ in 0..10 {
+    on = in_any_groups(edit rng, telltale_sacks)
+    off = in_any_groups(edit rng, telltale_sacks)
+    expect_nothing_made_up(list_after(levels_of(on, off)), telltale_sacks)
+  }
+}
+
 // ## Deliveries on a noisy scale
 
 type SackWeight = Int where 41_000 <= it <= 79_000
