@@ -25,8 +25,7 @@ pub fn separated(sacks: [Gross], stops: [Stop]) -> List<Gross> {
   }
 
   // After a scoop or a spill, single sacks don't quite add up to the entries.
-  if look_single { return one_by_one(sacks, drops) }
-  follow(sacks, stops).map(item => item.gross)
+  if look_single { one_by_one(sacks, drops) } else { split_only_pile(sacks, drops) }
 }
 
 // Returns the drops from `full` to the empty platform. One that's less than a sack joins the next.
@@ -74,6 +73,15 @@ fn one_by_one(sacks: [Gross], drops: [Gross]) -> List<Gross> {
   are_entries = on.size == off.size
     and every i in 0..on.size { (on[i] - off[i]).abs() < lightest_sack }
   if are_entries { copy sacks } else { drops.reversed() }
+}
+
+// Sacks came off in other groups than they went on in. So piles are left as they went on, unless
+// there's only one that the single sacks could have come from.
+fn split_only_pile(sacks: [Gross], drops: [Gross]) -> List<Gross> {
+  is_whole = sacks.map(gross => gross <= heaviest_sack or count_of(gross, drops) > 0)
+  if is_whole.count(whole => not whole) != 1 { return copy sacks }
+  parts = drops.filter(drop => drop <= heaviest_sack and not matching.may_add_up(sacks, [drop]))
+  split(sacks, is_whole, parts)
 }
 
 // Replaces the entries that aren't whole with `parts` and a remainder, if that separates anything.

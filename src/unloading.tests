@@ -85,3 +85,25 @@ test "a spill between single sacks makes no new sack, and doesn't stop piles bei
 test "a pile is separated after coffee was taken out and nearly all poured back" {
   expect separated([140_000], stops_at([138_000, 68_000], is_held: true)) == [68_000, 72_000]
 }
+
+test "piles are left as they went on if a sack could have come from either" {
+  sacks: List<Gross> = [133_900, 120_000, 60_000]
+  expect separated(sacks, stops_at([250_700], is_held: true)) == sacks
+}
+
+test "a pile that came off whole isn't one that a sack could have come from" {
+  expect separated([133_900, 120_000, 60_000], stops_at([250_700, 130_700], is_held: true))
+    == [70_700, 63_200, 120_000, 60_000]
+}
+
+test "small sacks that came off together aren't taken out of the only pile" {
+  stops = stops_at([193_900, 130_700], is_held: true)
+  expect separated([133_900, 60_000, 30_000, 35_000], stops)
+    == [70_700, 63_200, 60_000, 30_000, 35_000]
+}
+
+test "a small sack that came off with one from a pile is still listed" {
+  expect separated([116_900, 33_800], stops_at([74_900], is_held: true)) == [116_900, 33_800]
+  expect separated([147_000, 30_000], stops_at([100_000, 49_000], is_held: true))
+    == [147_000, 30_000]
+}
