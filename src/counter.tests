@@ -200,6 +200,25 @@ test "a sack is taken out of the only pile that it could have come from" {
   expect list_after([133_900, 193_900, 130_700, 0]) == list_of([70_700, 63_200, 60_000])
 }
 
+// The same as list_after, with a level that lasts a second and a half between the held ones.
+fn list_after_lean(on: [Int], leaning: Int, off: [Int]) -> List<Text> {
+  var counter = Counter.new(10), replies = ""
+  _ = counter.handle(:mark(Mark { name: "ana", bag: 700 }))
+  levels = on.map(grams => (grams, 30)) + [(leaning, 15)] + off.map(grams => (grams, 30))
+  for (grams, count) in levels {
+    for _ in 0..count {
+      for reply in counter.handle(:reading(grams)) { replies.add(protocol.format(reply)) }
+    }
+  }
+
+  list_in(replies)
+}
+
+test "a brief lean as a pile is lifted off isn't a sack" {
+  expect list_after_lean([0, 140_000], leaning: 20_000, [0])
+    == ["PILE sacks=2 gross=140000 tare=1400 net=138600", "TOTAL ana sacks=2 net=138600"]
+}
+
 // The levels as these groups of sacks go on, and then as those come off.
 fn levels_of(on: [List<Int>], off: [List<Int>]) -> List<Int> {
   var levels = List<Int>()
