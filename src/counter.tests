@@ -323,6 +323,22 @@ test "however sacks are grouped going on and coming off, each line is of real sa
   }
 }
 
+test "a brief lean as anything is lifted off never changes the total" (seed: Int) {
+  var rng = random.new(seed)
+  for _ in 0..10 {
+    below = rng.between(0, 1) * rng.between(5_000, 200_000)
+    lifted = rng.between(10_000, 320_000)
+    lean = rng.between(5_000, min(lifted - 5_000, 90_000))
+    on: List<Int> = [0, below, below + lifted]
+    plain = list_after(on + [below, 0])
+    leaned_on = list_after_lean(on, leaning: below + lean, [below, 0])
+    expect leaned_on.last() == plain.last()
+
+    // The lines can differ only where the drop before the lean looks like one sack of a pile.
+    if not (lifted - lean <= 80_000 < lifted) { expect leaned_on == plain }
+  }
+}
+
 // ## Deliveries on a noisy scale
 
 type SackWeight = Int where 41_000 <= it <= 79_000
