@@ -1,7 +1,7 @@
 // Works out which sacks have come off, in whatever order, from the levels on the way down.
 // Those levels also show the separate weights of sacks that went on together.
 import ./matching { Match }
-import ./weights { Gross, heaviest_sack, is_same_weight, lightest_sack, tolerance }
+import ./weights { Gross, fewest_bags, heaviest_sack, is_same_weight, lightest_sack, tolerance }
 
 // A level at which the platform stood on the way down.
 pub data Stop { weight: Gross, is_held: Bool }
@@ -42,14 +42,17 @@ fn drops_from(full: Int, stops: [Stop]) -> List<Gross> {
   drops
 }
 
+// Leaves out the brief stops that may be someone leaning on the platform as a load was lifted:
+// those that would cost a bag, and those that follow a drop of several sacks.
 fn without_leans(sacks: [Gross], stops: [Stop]) -> List<Stop> {
   var kept = List<Stop>()
   for at, stop in stops {
     before = (kept.last()?.weight else sacks.sum()) - stop.weight
     after = drop_after(stops, at)
-    if not may_be_lean(stop, before, after) or is_backed_up(sacks, stops, before, after) {
-      kept.push(stop)
-    }
+    costs_bag = fewest_bags(before) + fewest_bags(after) > fewest_bags(before + after)
+    follows_group = (stops.get(at - 1)?.weight else sacks.sum()) - stop.weight > heaviest_sack
+    is_doubtful = not stop.is_held and (costs_bag or follows_group)
+    if not is_doubtful or is_backed_up(sacks, stops, before, after) { kept.push(stop) }
   }
 
   kept

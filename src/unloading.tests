@@ -107,3 +107,13 @@ test "a small sack that came off with one from a pile is still listed" {
   expect separated([147_000, 30_000], stops_at([100_000, 49_000], is_held: true))
     == [147_000, 30_000]
 }
+
+test "a sack that's left behind by the rest of its pile counts only if it's held" {
+  expect separated([210_000], stops_at([70_000])) == [210_000]
+  expect separated([210_000], stops_at([70_000], is_held: true)) == [70_000, 140_000]
+}
+
+test "piles are separated after another comes off whole, however quickly" {
+  expect separated([130_000, 127_000, 140_000], stops_at([257_000, 195_000, 127_000, 67_000]))
+    == [67_000, 60_000, 68_000, 62_000, 140_000]
+}
