@@ -200,6 +200,19 @@ test "a sack is taken out of the only pile that it could have come from" {
   expect list_after([133_900, 193_900, 130_700, 0]) == list_of([70_700, 63_200, 60_000])
 }
 
+test "a sack that's withdrawn from one of two piles leaves no made-up sack behind" {
+  up: List<Int> = [196_300, 320_000, 249_000, 309_000]
+  expect play(["DELIVERY ana 700", "196300", "320000", "249000", "309000"])
+    .ends_with("REMOVED gross=71000\nWITHDRAWN gross=71000\nADDED gross=60000 net=59300")
+  expect list_after(up + [0]) == [
+    "PILE sacks=4 gross=249000 tare=2800 net=246200",
+    "SACK gross=60000 tare=700 net=59300",
+    "TOTAL ana sacks=5 net=305500",
+  ]
+  expect list_after(up + [249_000, 194_300, 123_700, 66_100, 0])
+    == list_of([66_100, 57_600, 70_600, 54_700, 60_000])
+}
+
 // The same as list_after, with a level that lasts a second and a half between the held ones.
 fn list_after_lean(on: [Int], leaning: Int, off: [Int]) -> List<Text> {
   var counter = Counter.new(10), replies = ""
