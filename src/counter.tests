@@ -336,6 +336,24 @@ test "however sacks are grouped going on and coming off, each line is of real sa
   }
 }
 
+test "whatever is withdrawn, each line is of real sacks that stayed on" (seed: Int) {
+  var rng = random.new(seed)
+  for _ in 0..10 {
+    var sacks = copy telltale_sacks
+    rng.shuffle(edit sacks)
+    count = rng.between(1, 2)
+    withdrawn = in_any_groups(edit rng, sacks[..count])
+    kept = sacks[count..]
+
+    // The last sack goes on after the others are withdrawn.
+    before = levels_of(in_any_groups(edit rng, sacks[..5]), withdrawn)
+    in_groups = levels_of([copy kept], in_any_groups(edit rng, kept))
+    expect_nothing_made_up(list_after(before + in_groups), kept)
+    one_at_a_time = levels_of([copy kept], shuffled(edit rng, singly([copy kept])))
+    expect_just(list_after(before + one_at_a_time), [copy kept])
+  }
+}
+
 test "a brief lean as anything is lifted off never changes the total" (seed: Int) {
   var rng = random.new(seed)
   for _ in 0..10 {
