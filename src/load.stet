@@ -11,20 +11,24 @@ pub type Change = added(Gross) | adjusted(Int) | removed(Int) | returned(Int) | 
 pub type Load {
   pub readonly sacks: List<Gross>,  // in the order that they went on
   stops: List<Stop> = [],           // the levels since sacks began to come off
+  // What the list is made from. It differs from `sacks` once a sack has been withdrawn from a pile
+  // that had to be guessed.
+  entries: List<Gross>,
 }
+  claim @entries.sum() == @sacks.sum()
   claim every stop in @stops { stop.weight <= @sacks.sum() }
 
 pub fn Load.new(first: Gross) -> Load {
   claim result.sacks == [first]
 
-  Load { sacks: [first] }
+  Load { sacks: [first], entries: [first] }
 }
 
 // The weights to list when the platform has cleared.
 pub fn Load.final_sacks(self) -> List<Gross> {
-  claim result.sum() == @sacks.sum() and result.size >= @sacks.size
+  claim result.sum() == @sacks.sum() and result.size >= @entries.size
 
-  unloading.separated(@sacks, @stops)
+  unloading.separated(@entries, @stops)
 }
 
 // What's on the platform now.
@@ -52,7 +56,9 @@ pub fn Load.move_to(edit self, weight: Gross, is_held: Bool) -> List<Change> {
   }
 
   if @stops.is_empty() {
-    return if grams.abs() <= noise { [] } else { [stack_to(edit @sacks, weight)] }
+    if grams.abs() <= noise { return [] }
+    _ = stack_to(edit @entries, weight)
+    return [stack_to(edit @sacks, weight)]
   }
 
   // A small change while sacks are off only tells us more about the last stop.
@@ -65,6 +71,8 @@ pub fn Load.move_to(edit self, weight: Gross, is_held: Bool) -> List<Change> {
 
   before = @sacks.sum()
   @sacks = unloading.still_on(@sacks, @stops)
+  @entries = unloading.surely_on(@entries, @stops)
+  _ = stack_to(edit @entries, weight)
   @stops.clear()
   withdrawn = before - @sacks.sum()
   [:withdrawn(withdrawn), stack_to(edit @sacks, weight)]

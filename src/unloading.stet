@@ -83,8 +83,12 @@ fn one_by_one(sacks: [Gross], drops: [Gross]) -> List<Gross> {
 fn split_only_pile(sacks: [Gross], drops: [Gross]) -> List<Gross> {
   is_whole = sacks.map(gross => gross <= heaviest_sack or count_of(gross, drops) > 0)
   if is_whole.count(whole => not whole) != 1 { return copy sacks }
-  parts = drops.filter(drop => drop <= heaviest_sack and not matching.may_add_up(sacks, [drop]))
-  split(sacks, is_whole, parts)
+  split(sacks, is_whole, drops.filter(drop => is_from_pile(drop, sacks)))
+}
+
+// Whether a drop looks like one sack, and can't be made of whole entries.
+fn is_from_pile(drop: Gross, sacks: [Gross]) -> Bool {
+  drop <= heaviest_sack and not matching.may_add_up(sacks, [drop])
 }
 
 // Replaces the entries that aren't whole with `parts` and a remainder, if that separates anything.
@@ -107,6 +111,25 @@ pub fn still_on(sacks: [Gross], stops: [Stop]) -> List<Gross> {
   last = stops.last() else return copy sacks
   left = follow(sacks, stops).filter(item => item.is_on).map(item => item.gross)
   if is_same_weight(left.sum(), last.weight) { left } else { [last.weight] }
+}
+
+// Like still_on, without its guess at which pile a sack came out of. What's left of all the piles
+// is one entry. If a drop may have been several sacks, the single sacks are in that entry too.
+pub fn surely_on(sacks: [Gross], stops: [Stop]) -> List<Gross> {
+  left = still_on(sacks, stops)
+  first_cut = left.find_where(gross => is_cut(gross, left, sacks)) else return left
+
+  drops = drops_from(sacks.sum(), stops)
+  came_singly =
+    drops[..drops.size - 1].all(drop => count_of(drop, sacks) > 0 or is_from_pile(drop, sacks))
+  var sure =
+    left.filter(gross => came_singly and gross <= heaviest_sack and not is_cut(gross, left, sacks))
+  sure.insert(min(first_cut, sure.size), Gross(left.sum() - sure.sum()))
+  sure
+}
+
+fn is_cut(gross: Gross, left: [Gross], sacks: [Gross]) -> Bool {
+  left.count(other => other == gross) > sacks.count(other => other == gross)
 }
 
 // A stop that nothing explains is passed over, since a sack may have been only partly lifted.

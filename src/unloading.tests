@@ -117,3 +117,13 @@ test "piles are separated after another comes off whole, however quickly" {
   expect separated([130_000, 127_000, 140_000], stops_at([257_000, 195_000, 127_000, 67_000]))
     == [67_000, 60_000, 68_000, 62_000, 140_000]
 }
+
+test "single sacks stay separate when a sack is withdrawn from a pile" {
+  stops = stops_at([256_000], is_held: true)
+  expect surely_on([70_000, 130_000, 120_000], stops) == [70_000, 186_000]
+  expect surely_on([70_000, 62_000, 188_000], stops) == [70_000, 62_000, 124_000]
+}
+
+test "what's left of a guessed pile isn't mistaken for a sack of the same weight" {
+  expect surely_on([70_000, 140_000, 130_000], stops_at([280_000], is_held: true)) == [280_000]
+}
