@@ -99,6 +99,8 @@ fn Search.match_rest(edit self) -> Bool {
     for i in 0..@drops.size {
       if @drops[i].fate is not :open { continue }
       @drops[i].fate = :whole
+
+      // allow(may-not-terminate): each level of the recursion closes an open step.
       if @fill(@drops[i].grams - grams, slack: 2 * @error, from: 0, fate: :whole) { return true }
       @drops[i].fate = :open
     }

@@ -34,6 +34,8 @@ fn drops_from(full: Int, stops: [Stop]) -> List<Gross> {
 
   var drops = List<Gross>(), above = full
   for stop in stops {
+    invariant drops.sum() + above == full
+
     drops.push(Gross.of(above - stop.weight) else continue)
     above = stop.weight
   }
