@@ -2,6 +2,7 @@
 //
 // A sack that comes off may be the start of unloading, so it stays in the load. It's withdrawn only
 // if something else goes on before the platform clears.
+import ./separating
 import ./unloading { Stop }
 import ./weights { Gross, is_same_weight, lightest_sack, noise }
 
@@ -28,7 +29,7 @@ pub fn Load.new(first: Gross) -> Load {
 pub fn Load.final_sacks(self) -> List<Gross> {
   claim result.sum() == @sacks.sum() and result.size >= @entries.size
 
-  unloading.separated(@entries, @stops)
+  separating.separated(@entries, @stops)
 }
 
 // What's on the platform now.
@@ -71,7 +72,7 @@ pub fn Load.move_to(edit self, weight: Gross, is_held: Bool) -> List<Change> {
 
   before = @sacks.sum()
   @sacks = unloading.still_on(@sacks, @stops)
-  @entries = unloading.surely_on(@entries, @stops)
+  @entries = separating.surely_on(@entries, @stops)
   _ = stack_to(edit @entries, weight)
   @stops.clear()
   withdrawn = before - @sacks.sum()

@@ -1,111 +1,12 @@
 // Works out which sacks have come off, in whatever order, from the levels on the way down.
-// Those levels also show the separate weights of sacks that went on together.
-import ./matching { Match }
-import ./weights { Gross, fewest_bags, heaviest_sack, is_same_weight, lightest_sack, tolerance }
+// That's what the terminal is told was withdrawn. It takes guessing, so the list is made by
+// `separating` instead.
+import ./weights { Gross, heaviest_sack, is_same_weight, lightest_sack, tolerance }
 
 // A level at which the platform stood on the way down.
 pub data Stop { weight: Gross, is_held: Bool }
 
 data Item { gross: Gross, is_on: Bool = true }
-
-// Returns the sacks, with any that went on together and came off separately listed separately.
-pub fn separated(sacks: [Gross], stops: [Stop]) -> List<Gross> {
-  // Separating sacks neither gains nor loses a gram, and never joins two.
-  claim result.sum() == sacks.sum() and result.size >= sacks.size
-
-  drops = drops_from(sacks.sum(), without_leans(sacks, stops))
-  look_single = matching.look_single(sacks, drops)
-
-  // If every sack may have come off by itself, no other reading of the drops is considered.
-  if look_single and matching.may_add_up(drops, sacks) { return one_by_one(sacks, drops) }
-
-  if matching.find(sacks, drops) is some(Match { is_whole, parts }) {
-    // The last part is left to be the remainder, which takes up the noise.
-    return split(sacks, is_whole, parts[..max(parts.size - 1, 0)])
-  }
-
-  // After a scoop or a spill, single sacks don't quite add up to the entries.
-  if look_single { one_by_one(sacks, drops) } else { split_only_pile(sacks, drops) }
-}
-
-// Returns the drops from `full` to the empty platform. One that's less than a sack joins the next.
-fn drops_from(full: Int, stops: [Stop]) -> List<Gross> {
-  claim result.sum() == full
-
-  var drops = List<Gross>(), above = full
-  for stop in stops {
-    invariant drops.sum() + above == full
-
-    drops.push(Gross.of(above - stop.weight) else continue)
-    above = stop.weight
-  }
-
-  drops.push(Gross(above))
-  drops
-}
-
-// Leaves out the brief stops that may be someone leaning on the platform as a load was lifted:
-// those that would cost a bag, and those that follow a drop of several sacks.
-fn without_leans(sacks: [Gross], stops: [Stop]) -> List<Stop> {
-  var kept = List<Stop>()
-  for at, stop in stops {
-    before = (kept.last()?.weight else sacks.sum()) - stop.weight
-    after = drop_after(stops, at)
-    costs_bag = fewest_bags(before) + fewest_bags(after) > fewest_bags(before + after)
-    follows_group = (stops.get(at - 1)?.weight else sacks.sum()) - stop.weight > heaviest_sack
-    is_doubtful = not stop.is_held and (costs_bag or follows_group)
-    if not is_doubtful or is_backed_up(sacks, stops, before, after) { kept.push(stop) }
-  }
-
-  kept
-}
-
-// Whether the entries show that two drops in a row are separate: there's an entry to spare for one
-// of them, and none for their sum.
-fn is_backed_up(sacks: [Gross], stops: [Stop], before: Int, after: Int) -> Bool {
-  drops = drops_from(sacks.sum(), stops)
-  count_of(before + after, sacks) <= count_of(before + after, drops)
-    and [before, after].any(drop => count_of(drop, sacks) >= max(count_of(drop, drops), 1))
-}
-
-fn count_of(grams: Int, steps: [Gross]) -> Int { steps.count(step => is_same_weight(grams, step)) }
-
-// Lists sacks that each came off by itself. If they're the entries, give or take a scoop or a
-// spill, they keep the weights and the order that they went on with.
-fn one_by_one(sacks: [Gross], drops: [Gross]) -> List<Gross> {
-  on = sacks.sorted()
-  off = drops.sorted()
-  are_entries = on.size == off.size
-    and every i in 0..on.size { (on[i] - off[i]).abs() < lightest_sack }
-  if are_entries { copy sacks } else { drops.reversed() }
-}
-
-// Sacks came off in other groups than they went on in. So piles are left as they went on, unless
-// there's only one that the single sacks could have come from.
-fn split_only_pile(sacks: [Gross], drops: [Gross]) -> List<Gross> {
-  is_whole = sacks.map(gross => gross <= heaviest_sack or count_of(gross, drops) > 0)
-  if is_whole.count(whole => not whole) != 1 { return copy sacks }
-  split(sacks, is_whole, drops.filter(drop => is_from_pile(drop, sacks)))
-}
-
-// Whether a drop looks like one sack, and can't be made of whole entries.
-fn is_from_pile(drop: Gross, sacks: [Gross]) -> Bool {
-  drop <= heaviest_sack and not matching.may_add_up(sacks, [drop])
-}
-
-// Replaces the entries that aren't whole with `parts` and a remainder, if that separates anything.
-fn split(sacks: [Gross], is_whole: [Bool], parts: [Gross]) -> List<Gross> {
-  first = is_whole.find(false) else return copy sacks
-  var listed = List<Gross>()
-  for at, gross in sacks {
-    if is_whole[at] { listed.push(gross) }
-  }
-
-  for part in parts { listed.insert(first, part) }
-  remainder = Gross.of(sacks.sum() - listed.sum()) else return copy sacks
-  listed.insert(first, remainder)
-  if listed.size > sacks.size { listed } else { copy sacks }
-}
 
 // Returns the sacks that are still on at the last stop. If no sacks explain that level, what's left
 // is known only by its weight, and is returned as one.
@@ -113,25 +14,6 @@ pub fn still_on(sacks: [Gross], stops: [Stop]) -> List<Gross> {
   last = stops.last() else return copy sacks
   left = follow(sacks, stops).filter(item => item.is_on).map(item => item.gross)
   if is_same_weight(left.sum(), last.weight) { left } else { [last.weight] }
-}
-
-// Like still_on, without its guess at which pile a sack came out of. What's left of all the piles
-// is one entry. If a drop may have been several sacks, the single sacks are in that entry too.
-pub fn surely_on(sacks: [Gross], stops: [Stop]) -> List<Gross> {
-  left = still_on(sacks, stops)
-  first_cut = left.find_where(gross => is_cut(gross, left, sacks)) else return left
-
-  drops = drops_from(sacks.sum(), stops)
-  came_singly =
-    drops[..drops.size - 1].all(drop => count_of(drop, sacks) > 0 or is_from_pile(drop, sacks))
-  var sure =
-    left.filter(gross => came_singly and gross <= heaviest_sack and not is_cut(gross, left, sacks))
-  sure.insert(min(first_cut, sure.size), Gross(left.sum() - sure.sum()))
-  sure
-}
-
-fn is_cut(gross: Gross, left: [Gross], sacks: [Gross]) -> Bool {
-  left.count(other => other == gross) > sacks.count(other => other == gross)
 }
 
 // A stop that nothing explains is passed over, since a sack may have been only partly lifted.
@@ -196,7 +78,7 @@ fn find_pile(items: [Item], grams: Int, stops: [Stop]) -> Size? {
 }
 
 // The step down from a stop to the next one, or to the empty platform.
-fn drop_after(stops: [Stop], at: Size) -> Int {
+pub fn drop_after(stops: [Stop], at: Size) -> Int {
   if at + 1 < stops.size { stops[at].weight - stops[at + 1].weight } else { stops[at].weight }
 }
 
