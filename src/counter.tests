@@ -213,6 +213,16 @@ test "a sack that's withdrawn from one of two piles leaves no made-up sack behin
     == list_of([66_100, 57_600, 70_600, 54_700, 60_000])
 }
 
+test "a sack that's withdrawn from a light pile isn't taken out of a single sack" {
+  levels = [54_100, 64_600, 129_300, 117_800, 163_800, 121_200, 110_700, 46_000, 0]
+  expect list_after(levels) == list_of([46_000, 64_700, 10_500, 42_600])
+}
+
+test "a sack that's withdrawn from a light pile isn't taken out of a heavy one" {
+  levels = [74_500, 151_200, 295_200, 219_400, 160_200, 225_400, 150_900, 85_700, 68_200, 0]
+  expect list_after(levels) == list_of([68_200, 17_500, 65_200, 74_500])
+}
+
 // The same as list_after, with a level that lasts a second and a half between the held ones.
 fn list_after_lean(on: [Int], leaning: Int, off: [Int]) -> List<Text> {
   var counter = Counter.new(10), replies = ""

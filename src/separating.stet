@@ -102,22 +102,25 @@ fn split(sacks: [Gross], is_whole: [Bool], parts: [Gross]) -> List<Gross> {
   if listed.size > sacks.size { listed } else { copy sacks }
 }
 
-// Returns the sacks that are still on, with no guess at which pile a sack came out of. What's left
-// of all the piles is one entry. If a drop may have been several sacks, the single sacks are in
-// that entry too.
+// Returns the sacks that are still on, with no guess at which entry a withdrawn sack was part of.
+// The entries that it may have been part of become one.
 pub fn surely_on(sacks: [Gross], stops: [Stop]) -> List<Gross> {
   left = unloading.still_on(sacks, stops)
   first_cut = left.find_where(gross => is_cut(gross, left, sacks)) else return left
 
+  // An entry is untouched if it's too light to have held any of the drops. But a drop of several
+  // sacks may have taken any entry with it.
   drops = drops_from(sacks.sum(), stops)
-  came_singly =
-    drops[..drops.size - 1].all(drop => count_of(drop, sacks) > 0 or is_from_pile(drop, sacks))
-  var sure =
-    left.filter(gross => came_singly and gross <= heaviest_sack and not is_cut(gross, left, sacks))
+  withdrawn = drops[..drops.size - 1]
+  var sure = left.filter(gross => withdrawn.all(drop => gross < drop + lightest_sack))
+  sure.retain(gross => not is_cut(gross, left, sacks))
+  if not withdrawn.all(drop => is_from_pile(drop, sacks)) { sure.clear() }
+
   sure.insert(min(first_cut, sure.size), Gross(left.sum() - sure.sum()))
   sure
 }
 
+// Whether tracing made this weight, by cutting a drop out of an entry.
 fn is_cut(gross: Gross, left: [Gross], sacks: [Gross]) -> Bool {
   left.count(other => other == gross) > sacks.count(other => other == gross)
 }

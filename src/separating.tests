@@ -95,10 +95,11 @@ test "piles are separated after another comes off whole, however quickly" {
     == [67_000, 60_000, 68_000, 62_000, 140_000]
 }
 
-test "single sacks stay separate when a sack is withdrawn from a pile" {
+test "entries that are too light to have held a withdrawn sack stay separate" {
   stops = stops_at([256_000], is_held: true)
-  expect surely_on([70_000, 130_000, 120_000], stops) == [70_000, 186_000]
-  expect surely_on([70_000, 62_000, 188_000], stops) == [70_000, 62_000, 124_000]
+  expect surely_on([68_000, 132_000, 120_000], stops) == [68_000, 188_000]
+  expect surely_on([68_000, 62_000, 190_000], stops) == [68_000, 62_000, 126_000]
+  expect surely_on([70_000, 62_000, 188_000], stops) == [62_000, 194_000]
 }
 
 test "what's left of a guessed pile isn't mistaken for a sack of the same weight" {
