@@ -15,6 +15,7 @@ fn main() {
 
   serve_many_scales(port)
   weigh_largest_load(port)
+  separate_most_piles(port)
   listen_for_a_day(port)
 
   // On Windows, :term is a kill.
@@ -67,6 +68,24 @@ fn weigh_largest_load(port: net.Port) {
   lines.add("0\n".repeat(10))
   expected.add("SACK gross=5000 tare=700 net=4300\n".repeat(400))
   expected.add("TOTAL most sacks=400 net=1720000\n")
+
+  terminal = net.connect("127.0.0.1", port)
+  terminal.add(lines.bytes)
+  expect_reply(terminal, expected)
+}
+
+// Fills the scale with piles of four of the lightest sacks, and takes those off one at a time.
+fn separate_most_piles(port: net.Port) {
+  var lines = "DELIVERY piles 700\n", expected = "READY piles\n"
+  for count in 1..=100 {
+    lines.add("{20_000 * count}\n".repeat(30))
+    expected.add("ADDED gross=20000 net=19300\n")
+  }
+
+  for count in reverse 0..400 { lines.add("{5_000 * count}\n".repeat(30)) }
+  expected.add("REMOVED gross=5000\n".repeat(399))
+  expected.add("SACK gross=5000 tare=700 net=4300\n".repeat(400))
+  expected.add("TOTAL piles sacks=400 net=1720000\n")
 
   terminal = net.connect("127.0.0.1", port)
   terminal.add(lines.bytes)
