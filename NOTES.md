@@ -1,20 +1,7 @@
 # Notes
 
 ## Open questions
-- **Does a sack that comes off early belong to the delivery?** The scale can't tell unloading from
-  turning a sack down. We take the delivery to be what was on the platform when its last sack went
-  on. So a sack that comes off before another goes on is withdrawn, and the terminal is told. To turn
-  down the last sack, clear the platform and weigh the rest again.
-- **Can a delivery fill the platform more than once?** We take it that clearing ends the delivery.
-  The terminal can mark the next load with the same name, and add the totals.
-- **What about sacks that go on together and also come off together?** Nothing shows their separate
-  weights, and we don't invent them. They're listed as one pile, less the fewest bags that could
-  hold it.
-- **Is three seconds the right end of "brief"?** A lean that stays within 100 g for longer looks just
-  like a sack, and is listed if no sack follows it. One that settles for a second and runs straight into
-  sacks going on or off can still move the line between two entries, or cost a bag.
-- **Are the limits right for this scale?** SPEC.md gives no numbers. Ours are in README.md, and
-  haven't been tried on a recording of a real scale.
+None.
 
 ## Rules that must always hold
 1. No weight is taken from a reading that hasn't settled.
@@ -25,8 +12,18 @@
 6. The zero point moves only on an empty platform and within a small limit, so drift never swallows
    coffee.
 7. One counter's readings never reach another counter's delivery.
+8. When the sacks come off one at a time, the list is those sacks and no others, with one bag charged
+   for each.
+9. Separating piles neither gains nor loses a gram.
 
 ## Other rules
+- A sack that comes off before another goes on is withdrawn. To turn down the last sack, clear the
+  platform and weigh the rest again.
+- Clearing the platform ends a delivery. The terminal can mark the next load with the same name, and add
+  the totals.
+- Sacks that go on and come off together are one `PILE`, less the fewest bags that could hold it.
+- "Brief" is under three seconds, and the other limits are those in README.md. A lean that settles for a
+  second and runs straight into sacks going on can still move the line between two entries, or cost a bag.
 - A mark may come after the first sacks, and takes the load that's on. Before the first sack, a new mark
   replaces the one that's waiting, and a malformed one cancels it.
 - After `ZERO high`, whatever lies on the platform is weighed with the first sack, since it may be the
@@ -37,10 +34,17 @@
 - A rise to within 200 g of a level that the load came down from is `RETURNED`, even if it's another
   sack. Sacks that are still off then stay in the delivery, unless a new one goes on.
 - Swapping sacks with no settled level between them looks like one step, of their difference.
-- A step of up to 80 kg is cut into two sacks only by a level that was held.
-- If a drop matches no sack, pair of sacks or part of one, and a new sack then goes on, what stayed on is
-  listed as one entry, unless it's separated as it comes off.
-- Sacks are listed in the order that they went on. If a pile was separated and every sack came off by
-  itself, they're in the reverse of the order that they came off.
+- If the drops could all be single sacks, they're taken to be, even where one of them weighs as much as
+  two small sacks that went on separately.
+- If single sacks are each within 5 kg of an entry, as after a scoop or a spill, they're listed at the
+  weights that they went on with.
+- On the way down, a level that isn't held is passed over if it would cost a bag, or if over 80 kg has just
+  come off. It counts after all if the drop before or after it is an entry, and their sum isn't.
+- When part of an entry is withdrawn, the entries that were heavy enough to have held it become one. If
+  that part may have been several sacks, or other sacks were withdrawn with it, all that stayed on becomes
+  one entry. Either can still be separated as it comes off.
+- Sacks are listed in the order that they went on. Those that were separated take the place of the first
+  pile that was, in the reverse of the order that they came off. If a pile was separated and every sack
+  came off by itself, the whole list is in that order.
 - A connection that ends under a load gets no total. A new one starts from the scale's own zero, and
   sees what's on the platform as one step.

@@ -61,13 +61,33 @@ One connection is one scale. Lines are UTF-8, up to 256 bytes, and every weight 
   median. It's **held** after three seconds.
 - Weight that goes on counts once it's held, so wait for `ADDED` before unloading. Sacks can still be
   piled on a second apart. A drop of a sack or more counts once it has settled.
-- A sack weighs from 5 to 80 kg. A larger step is a pile, and its sacks get their own weights if they
-  come off one at a time. The platform is clear when it holds under 5 kg.
+- A lean of under three seconds is brief, and is ignored. **A longer lean, if it's steady, is taken for a
+  sack,** so keep people off the platform.
+- A sack weighs from 5 to 80 kg, and a larger step is a pile. The platform is clear when it holds under
+  5 kg.
 - The zero point follows a clear platform, to at most 250 g from the scale's own zero.
 
 Those numbers are in src/weights.stet and src/settling.stet. A reading passes through `settling`,
-`levels`, `zero`, `load` (with `unloading`) and `receipt`, which `counter` ties together. NOTES.md has
-the open questions and the finer rules.
+`levels`, `zero`, `load` (with `unloading`), `separating` (with `matching`) and `receipt`, which
+`counter` ties together. NOTES.md has the finer rules.
+
+## Piles
+Take the sacks off one at a time, and let each level be held. The list is then just those sacks, each
+within 200 g, however they were piled on. Sacks that were weighed separately as they went on stay separate
+if they come off together.
+
+**If part of a pile comes off together with a sack from outside it, the piles are left as they went on.**
+The exception is a load with only one pile that didn't come off whole. The single sacks can only have
+come from that one, so they're taken out of it, and its remainder is listed too.
+
+The limit of that rule is that the scale shows only weights:
+- A pile that's left is charged the fewest bags that could hold it, which may be too few.
+- Sacks that weigh 80 kg or less together can pass for one, unless each was weighed by itself. So can a
+  sack and a spill. If that's taken out of the only pile, the remainder is wrong too.
+- Different sacks that happen to weigh the same, within a few hundred grams, can be mixed up when some
+  come off together.
+- A brief lean as a pile is lifted can look like the last of its sacks, if the drop before it is 80 kg or
+  less. The pile is then cut in the wrong place, though it's charged the same bags.
 
 ## What's proved
 - A settled level is one of the latest readings, and those all agreed within 100 g for a second, or for
@@ -82,12 +102,13 @@ the open questions and the finer rules.
 - A new mark can't take over a marked delivery that's on the platform.
 
 ## What's only tested
-- Which sack a drop is matched to, and so how piles are separated and which sack is withdrawn.
+- Which sacks a drop is matched to, and so which sack is withdrawn, and all that "Piles" says above.
+  That's tried on drawn loads, unloaded singly and in groups.
 - That bumps and leaning leave the list unchanged from end to end. That's tried on a simulated noisy
   scale, and not on a real one.
 - That `counter` hands each step's result to the next, and sends the list when the platform clears.
 - Reading and printing lines, including that the printed total adds up, and keeping counters apart.
-- The built server, with 100 scales at once, a load of 400 sacks, and a day of readings.
+- The built server, with 100 scales at once, loads of 400 sacks, and a day of readings.
 
 Overflow and indexes that aren't proved safe are checked at run time, where a failure would end only
 that connection.
