@@ -20,7 +20,7 @@ pub type Load {
   claim every stop in @stops { stop.weight <= @sacks.sum() }
 
 pub fn Load.new(first: Gross) -> Load {
-  claim result.sacks == [first]
+  claim result.sacks == [first] and result.entries == [first]
 
   Load { sacks: [first], entries: [first] }
 }
@@ -49,6 +49,10 @@ pub fn Load.move_to(edit self, weight: Gross, is_held: Bool) -> List<Change> {
   // A step up on a full pile is one more sack, and taking sacks off loses none.
   claim if old @stops.is_empty() and step >= lightest_sack { @sacks == old @sacks + [step] }
   claim if step <= -lightest_sack { @sacks == old @sacks }
+
+  // The same goes for the entries that the list is made from.
+  claim if old @stops.is_empty() and step >= lightest_sack { @entries == old @entries + [step] }
+  claim if step <= -lightest_sack { @entries == old @entries }
 
   grams = weight - @weight()
   if grams <= -lightest_sack {
