@@ -13,7 +13,7 @@ None.
    coffee.
 7. One counter's readings never reach another counter's delivery.
 8. When the sacks come off one at a time, the list is those sacks and no others, with one bag charged
-   for each.
+   for each. Where a level wasn't held and may have been a lean, rule 2 comes first.
 9. Separating piles neither gains nor loses a gram.
 
 ## Other rules
@@ -23,7 +23,8 @@ None.
   the totals.
 - Sacks that go on and come off together are one `PILE`, less the fewest bags that could hold it.
 - "Brief" is under three seconds, and the other limits are those in README.md. A lean that settles for a
-  second and runs straight into sacks going on can still move the line between two entries, or cost a bag.
+  second and runs straight into sacks going on or off can still move the line between two entries, or
+  cost a bag.
 - A mark may come after the first sacks, and takes the load that's on. Before the first sack, a new mark
   replaces the one that's waiting, and a malformed one cancels it.
 - After `ZERO high`, whatever lies on the platform is weighed with the first sack, since it may be the
@@ -34,6 +35,7 @@ None.
 - A rise to within 200 g of a level that the load came down from is `RETURNED`, even if it's another
   sack. Sacks that are still off then stay in the delivery, unless a new one goes on.
 - Swapping sacks with no settled level between them looks like one step, of their difference.
+- A step up of 80 kg or less is cut into two sacks only by a level that was held.
 - If the drops could all be single sacks, they're taken to be, even where one of them weighs as much as
   two small sacks that went on separately.
 - If single sacks are each within 5 kg of an entry, as after a scoop or a spill, they're listed at the
