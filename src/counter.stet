@@ -80,7 +80,7 @@ fn Counter.weigh(edit self, level: Settled) -> List<Reply> {
       [:error(:below_zero)]
     }
     :clear => {
-      @platform = :loaded(Load.new(weight))
+      @platform = :loaded(Load.new(weight, level.is_held))
       [:change(:added(weight), bag)]
     }
   }

@@ -223,18 +223,29 @@ test "a sack that's withdrawn from a light pile isn't taken out of a heavy one" 
   expect list_after(levels) == list_of([68_200, 17_500, 65_200, 74_500])
 }
 
-// The same as list_after, with a level that lasts a second and a half between the held ones.
-fn list_after_lean(on: [Int], leaning: Int, off: [Int]) -> List<Text> {
+// A level, and how many readings it lasts.
+data Stretch { grams: Int, count: Size }
+
+fn held(levels: [Int]) -> List<Stretch> { levels.map(grams => Stretch { grams, count: 30 }) }
+
+fn brief(levels: [Int]) -> List<Stretch> { levels.map(grams => Stretch { grams, count: 15 }) }
+
+// The same as list_after, for levels that needn't be held.
+fn list_after_stretches(stretches: [Stretch]) -> List<Text> {
   var counter = Counter.new(10), replies = ""
   _ = counter.handle(:mark(Mark { name: "ana", bag: 700 }))
-  levels = on.map(grams => (grams, 30)) + [(leaning, 15)] + off.map(grams => (grams, 30))
-  for (grams, count) in levels {
+  for Stretch { grams, count } in stretches {
     for _ in 0..count {
       for reply in counter.handle(:reading(grams)) { replies.add(protocol.format(reply)) }
     }
   }
 
   list_in(replies)
+}
+
+// The same as list_after, with a level that lasts a second and a half between the held ones.
+fn list_after_lean(on: [Int], leaning: Int, off: [Int]) -> List<Text> {
+  list_after_stretches(held(on) + brief([leaning]) + held(off))
 }
 
 test "a brief lean as a pile is lifted off isn't a sack" {
@@ -378,6 +389,41 @@ test "a brief lean as anything is lifted off never changes the total" (seed: Int
     // The lines can differ only where the drop before the lean looks like one sack of a pile.
     if not (lifted - lean <= 80_000 < lifted) { expect leaned_on == plain }
   }
+}
+
+// ## Entries that are in doubt
+
+test "sacks that come off singly are the list, though one was partly lifted as the next went on" {
+  off: List<Int> = [190_000, 130_000, 70_000, 0]
+  expect list_after_lean([70_000, 130_000], leaning: 100_000, off)
+    == list_of([70_000, 60_000, 60_000])
+  expect list_after([70_000, 130_000, 100_000] + off) == list_of([70_000, 60_000, 60_000])
+}
+
+test "sacks that come off singly are the list, though a lean ran into their pile" {
+  expect list_after_lean([0], leaning: each(20_000, 45_000, 62_000), [121_000, 60_000, 0])
+    == list_of([60_000, 61_000])
+}
+
+test "sacks that are piled on a second apart keep their order, however they come off" {
+  off = each(held([0]), brief([0]), held([95_000, 44_000, 0]), brief([95_000, 44_000, 0]))
+  expect list_after_stretches(brief([45_000, 89_000]) + held([140_000]) + off)
+    == list_of([45_000, 44_000, 51_000])
+}
+
+test "a lean as those sacks are lifted together doesn't make them fewer" {
+  on = brief([45_000, 89_000]) + held([140_000])
+  expect list_after_stretches(on + brief([65_000, 0])) == list_of([45_000, 44_000, 51_000])
+}
+
+test "small sacks that were weighed separately stay so beside an entry that's in doubt" {
+  on = held([30_000, 65_000]) + brief([135_000]) + held([197_000])
+  expect list_after_stretches(on + held([135_000, 65_000, 0]))
+    == list_of([30_000, 35_000, 70_000, 62_000])
+}
+
+test "what's left of a pile and a small sack put on after it stay two, if lifted together" {
+  expect list_after([100_000, 35_000, 75_000, 0]) == list_of([35_000, 40_000])
 }
 
 // ## Deliveries on a noisy scale

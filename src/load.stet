@@ -2,6 +2,7 @@
 //
 // A sack that comes off may be the start of unloading, so it stays in the load. It's withdrawn only
 // if something else goes on before the platform clears.
+import ./loading { Entry, grosses }
 import ./separating
 import ./unloading { Stop }
 import ./weights { Gross, is_same_weight, lightest_sack, noise }
@@ -14,22 +15,25 @@ pub type Load {
   stops: List<Stop> = [],           // the levels since sacks began to come off
   // What the list is made from. It differs from `sacks` once a sack has been withdrawn from a pile
   // that had to be guessed.
-  entries: List<Gross>,
+  entries: List<Entry>,
 }
-  claim @entries.sum() == @sacks.sum()
+  claim loading.total(@entries) == @sacks.sum()
   claim every stop in @stops { stop.weight <= @sacks.sum() }
 
-pub fn Load.new(first: Gross) -> Load {
-  claim result.sacks == [first] and result.entries == [first]
+pub fn Load.new(first: Gross, is_held: Bool) -> Load {
+  claim result.sacks == [first] and grosses(result.entries) == [first]
 
-  Load { sacks: [first], entries: [first] }
+  Load {
+    sacks: [first],
+    entries: [Entry { gross: first, basis: if is_held { :weighed } else { :paused } }],
+  }
 }
 
 // The weights to list when the platform has cleared.
 pub fn Load.final_sacks(self) -> List<Gross> {
   claim result.sum() == @sacks.sum() and result.size >= @entries.size
 
-  separating.separated(@entries, @stops)
+  separating.listed(@entries, @stops)
 }
 
 // What's on the platform now.
@@ -51,7 +55,10 @@ pub fn Load.move_to(edit self, weight: Gross, is_held: Bool) -> List<Change> {
   claim if step <= -lightest_sack { @sacks == old @sacks }
 
   // The same goes for the entries that the list is made from.
-  claim if old @stops.is_empty() and step >= lightest_sack { @entries == old @entries + [step] }
+  claim if old @stops.is_empty() and step >= lightest_sack {
+    grosses(@entries) == grosses(old @entries) + [step]
+  }
+
   claim if step <= -lightest_sack { @entries == old @entries }
 
   grams = weight - @weight()
@@ -62,7 +69,7 @@ pub fn Load.move_to(edit self, weight: Gross, is_held: Bool) -> List<Change> {
 
   if @stops.is_empty() {
     if grams.abs() <= noise { return [] }
-    _ = stack_to(edit @entries, weight)
+    loading.stack_to(edit @entries, weight, is_held)
     return [stack_to(edit @sacks, weight)]
   }
 
@@ -76,8 +83,15 @@ pub fn Load.move_to(edit self, weight: Gross, is_held: Bool) -> List<Change> {
 
   before = @sacks.sum()
   @sacks = unloading.still_on(@sacks, @stops)
-  @entries = separating.surely_on(@entries, @stops)
-  _ = stack_to(edit @entries, weight)
+  left = separating.surely_on(grosses(@entries), @stops)
+  @entries = left.map(gross => @entries.first_where(entry => entry.gross == gross)
+    else Entry { gross, basis: :guessed })
+  loading.stack_to(
+    edit @entries,
+    weight,
+    is_held,
+    is_guess: @entries.any(entry => entry.basis is :guessed),
+  )
   @stops.clear()
   withdrawn = before - @sacks.sum()
   [:withdrawn(withdrawn), stack_to(edit @sacks, weight)]

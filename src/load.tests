@@ -1,6 +1,6 @@
 // The load after these levels, of which the first is its first sack.
 fn load_after(levels: [Gross]) -> Load {
-  var load = Load.new(levels[0])
+  var load = Load.new(levels[0], is_held: true)
   for level in levels[1..] { _ = load.move_to(level, is_held: true) }
   load
 }
@@ -56,7 +56,7 @@ test "coffee that's taken out and poured back a scoop at a time is all weighed" 
 }
 
 test "wandering up and down doesn't pile up stops" {
-  var load = Load.new(70_000)
+  var load = Load.new(70_000, is_held: true)
   for _ in 0..1_000 {
     for level in [60_000, 64_000, 68_000] { _ = load.move_to(level, is_held: true) }
   }

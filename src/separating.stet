@@ -1,7 +1,23 @@
 // Makes the list of a load's sacks, from the entries that went on and the drops as it came off.
+import ./loading { Entry, grosses }
 import ./matching { Match }
 import ./unloading { Stop, drop_after }
-import ./weights { Gross, fewest_bags, heaviest_sack, is_same_weight, lightest_sack }
+import ./weights { Gross, fewest_bags, heaviest_sack, is_same_weight, lightest_sack, tolerance }
+
+// Returns the weights to list. An entry that's in doubt can't stand against sacks that came off one
+// at a time.
+pub fn listed(entries: [Entry], stops: [Stop]) -> List<Gross> {
+  claim result.sum() == loading.total(entries) and result.size >= entries.size
+
+  sacks = grosses(entries)
+  sure = loading.weighed(entries)
+  drops = drops_from(sacks.sum(), without_leans(sacks, stops))
+  if sure.size < sacks.size <= drops.size and may_be_single(sure, drops) {
+    return one_by_one(sacks, drops, error: tolerance)
+  }
+
+  separated(sacks, stops)
+}
 
 // Returns the sacks, with any that went on together and came off separately listed separately.
 pub fn separated(sacks: [Gross], stops: [Stop]) -> List<Gross> {
@@ -9,10 +25,9 @@ pub fn separated(sacks: [Gross], stops: [Stop]) -> List<Gross> {
   claim result.sum() == sacks.sum() and result.size >= sacks.size
 
   drops = drops_from(sacks.sum(), without_leans(sacks, stops))
-  look_single = matching.look_single(sacks, drops)
 
   // If every sack may have come off by itself, no other reading of the drops is considered.
-  if look_single and matching.may_add_up(drops, sacks) { return one_by_one(sacks, drops) }
+  if may_be_single(sacks, drops) { return one_by_one(sacks, drops) }
 
   if matching.find(sacks, drops) is some(Match { is_whole, parts }) {
     // The last part is left to be the remainder, which takes up the noise.
@@ -20,7 +35,15 @@ pub fn separated(sacks: [Gross], stops: [Stop]) -> List<Gross> {
   }
 
   // After a scoop or a spill, single sacks don't quite add up to the entries.
-  if look_single { one_by_one(sacks, drops) } else { split_only_pile(sacks, drops) }
+  if matching.look_single(sacks, drops) {
+    one_by_one(sacks, drops)
+  } else {
+    split_only_pile(sacks, drops)
+  }
+}
+
+fn may_be_single(sacks: [Gross], drops: [Gross]) -> Bool {
+  matching.look_single(sacks, drops) and matching.may_add_up(drops, sacks)
 }
 
 // Returns the drops from `full` to the empty platform. One that's less than a sack joins the next.
@@ -65,13 +88,12 @@ fn is_backed_up(sacks: [Gross], stops: [Stop], before: Int, after: Int) -> Bool 
 
 fn count_of(grams: Int, steps: [Gross]) -> Int { steps.count(step => is_same_weight(grams, step)) }
 
-// Lists sacks that each came off by itself. If they're the entries, give or take a scoop or a
-// spill, they keep the weights and the order that they went on with.
-fn one_by_one(sacks: [Gross], drops: [Gross]) -> List<Gross> {
+// Lists sacks that each came off by itself. If they're the entries, give or take `error`, they keep
+// the weights and the order that they went on with. By default that allows for a scoop or a spill.
+fn one_by_one(sacks: [Gross], drops: [Gross], error: Int = lightest_sack - 1) -> List<Gross> {
   on = sacks.sorted()
   off = drops.sorted()
-  are_entries = on.size == off.size
-    and every i in 0..on.size { (on[i] - off[i]).abs() < lightest_sack }
+  are_entries = on.size == off.size and every i in 0..on.size { (on[i] - off[i]).abs() <= error }
   if are_entries { copy sacks } else { drops.reversed() }
 }
 
