@@ -223,6 +223,25 @@ test "a sack that's withdrawn from a light pile isn't taken out of a heavy one" 
   expect list_after(levels) == list_of([68_200, 17_500, 65_200, 74_500])
 }
 
+test "sacks that were weighed separately stay so when a sack is withdrawn from a pile" {
+  expect list_after([52_000, 107_000, 160_000, 270_000, 225_000, 285_000, 0])
+    == list_of([52_000, 55_000, 53_000, 65_000, 60_000])
+}
+
+test "any single sacks stay on the list when any sack is withdrawn from a pile" (seed: Int) {
+  var rng = random.new(seed)
+  for _ in 0..10 {
+    // Each sack weighs a different number of kilograms, so that none passes for another.
+    var sacks = List.filled_by(39, i => 41_000 + 1_000 * i)
+    rng.shuffle(edit sacks)
+    (withdrawn, partner, next) = (sacks[0], sacks[1], sacks[2])
+    singles = singly([copy sacks[3..rng.between(4, 12)]])
+    before = levels_of(shuffled(edit rng, singles + [[withdrawn, partner]]), [[withdrawn]])
+    list = list_after(before + [before[before.size - 1] + next, 0])
+    expect_just(list, singles + [[partner, next]])
+  }
+}
+
 // A level, and how many readings it lasts.
 data Stretch { grams: Int, count: Size }
 

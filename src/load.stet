@@ -5,6 +5,7 @@
 import ./loading { Entry, grosses }
 import ./separating
 import ./unloading { Stop }
+import ./withdrawing
 import ./weights { Gross, is_same_weight, lightest_sack, noise }
 
 // What a step between two levels was taken to be, and its size in grams.
@@ -83,15 +84,7 @@ pub fn Load.move_to(edit self, weight: Gross, is_held: Bool) -> List<Change> {
 
   before = @sacks.sum()
   @sacks = unloading.still_on(@sacks, @stops)
-  left = separating.surely_on(grosses(@entries), @stops)
-  @entries = left.map(gross => @entries.first_where(entry => entry.gross == gross)
-    else Entry { gross, basis: :guessed })
-  loading.stack_to(
-    edit @entries,
-    weight,
-    is_held,
-    is_guess: @entries.any(entry => entry.basis is :guessed),
-  )
+  @entries = withdrawing.replaced(@entries, @stops, weight, is_held)
   @stops.clear()
   withdrawn = before - @sacks.sum()
   [:withdrawn(withdrawn), stack_to(edit @sacks, weight)]

@@ -106,7 +106,7 @@ fn split_only_pile(sacks: [Gross], drops: [Gross]) -> List<Gross> {
 }
 
 // Whether a drop looks like one sack, and can't be made of whole entries.
-fn is_from_pile(drop: Gross, sacks: [Gross]) -> Bool {
+pub fn is_from_pile(drop: Gross, sacks: [Gross]) -> Bool {
   drop <= heaviest_sack and not matching.may_add_up(sacks, [drop])
 }
 
@@ -124,25 +124,10 @@ fn split(sacks: [Gross], is_whole: [Bool], parts: [Gross]) -> List<Gross> {
   if listed.size > sacks.size { listed } else { copy sacks }
 }
 
-// Returns the sacks that are still on, with no guess at which entry a withdrawn sack was part of.
-// The entries that it may have been part of become one.
-pub fn surely_on(sacks: [Gross], stops: [Stop]) -> List<Gross> {
-  left = unloading.still_on(sacks, stops)
-  first_cut = left.find_where(gross => is_cut(gross, left, sacks)) else return left
-
-  // An entry is untouched if it's too light to have held any of the drops. But a drop of several
-  // sacks may have taken any entry with it.
-  drops = drops_from(sacks.sum(), stops)
-  withdrawn = drops[..drops.size - 1]
-  var sure = left.filter(gross => withdrawn.all(drop => gross < drop + lightest_sack))
-  sure.retain(gross => not is_cut(gross, left, sacks))
-  if not withdrawn.all(drop => is_from_pile(drop, sacks)) { sure.clear() }
-
-  sure.insert(min(first_cut, sure.size), Gross(left.sum() - sure.sum()))
-  sure
-}
-
-// Whether tracing made this weight, by cutting a drop out of an entry.
-fn is_cut(gross: Gross, left: [Gross], sacks: [Gross]) -> Bool {
-  left.count(other => other == gross) > sacks.count(other => other == gross)
+// Returns the drops down to the last stop, which counts however brief it was.
+pub fn withdrawn_drops(sacks: [Gross], stops: [Stop]) -> List<Gross> {
+  last = stops.last() else return []
+  counted = without_leans(sacks, stops[..stops.size - 1] + [Stop { ..last, is_held: true }])
+  drops = drops_from(sacks.sum(), counted)
+  copy drops[..drops.size - 1]
 }

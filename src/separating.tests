@@ -94,14 +94,3 @@ test "piles are separated after another comes off whole, however quickly" {
   expect separated([130_000, 127_000, 140_000], stops_at([257_000, 195_000, 127_000, 67_000]))
     == [67_000, 60_000, 68_000, 62_000, 140_000]
 }
-
-test "entries that are too light to have held a withdrawn sack stay separate" {
-  stops = stops_at([256_000], is_held: true)
-  expect surely_on([68_000, 132_000, 120_000], stops) == [68_000, 188_000]
-  expect surely_on([68_000, 62_000, 190_000], stops) == [68_000, 62_000, 126_000]
-  expect surely_on([70_000, 62_000, 188_000], stops) == [62_000, 194_000]
-}
-
-test "what's left of a guessed pile isn't mistaken for a sack of the same weight" {
-  expect surely_on([70_000, 140_000, 130_000], stops_at([280_000], is_held: true)) == [280_000]
-}
