@@ -445,6 +445,28 @@ test "what's left of a pile and a small sack put on after it stay two, if lifted
   expect list_after([100_000, 35_000, 75_000, 0]) == list_of([35_000, 40_000])
 }
 
+test "a sack that's partly lifted as the next goes on isn't withdrawn" {
+  next = each(40_000, 60_000)
+  expect list_after_lean([70_000, 130_000], leaning: 100_000, [130_000 + next, 0])
+    == list_of([70_000, 60_000, next])
+}
+
+test "a sack that's partly lifted beside a pile costs no bag" {
+  expect list_after_lean([70_000, 200_000], leaning: 170_000, [260_000, 0])
+    == list_after([70_000, 200_000, 260_000, 0])
+}
+
+test "a sack that's swapped quickly is withdrawn, by itself or from a pile" {
+  expect list_after_lean([70_000, 110_000], leaning: 70_000, [145_000, 0])
+    == list_of([70_000, 75_000])
+  expect list_after_lean([130_000], leaning: 70_000, [145_000, 0]) == list_of([70_000, 75_000])
+}
+
+test "a sack that's swapped quickly from a light pile is put right as they come off singly" {
+  expect list_after_lean([70_000, 130_000], leaning: 105_000, [150_000, 105_000, 70_000, 0])
+    == list_of([70_000, 35_000, 45_000])
+}
+
 // ## Deliveries on a noisy scale
 
 type SackWeight = Int where 41_000 <= it <= 79_000

@@ -1,5 +1,5 @@
 // The entries of a load, which are its steps up, and how far each can be trusted.
-import ./weights { Gross, lightest_sack }
+import ./weights { Gross, fewest_bags, lightest_sack }
 
 // An entry that was `weighed` lies between two held levels, so it's made of whole sacks. One that's
 // `paused` ends at a level that wasn't held, and may be a lean. One that's `guessed` may not be
@@ -11,6 +11,8 @@ pub data Entry { gross: Gross, basis: Basis }
 pub fn total(entries: [Entry]) -> Int { entries.sum(entry => entry.gross) }
 
 pub fn grosses(entries: [Entry]) -> List<Gross> { entries.map(entry => entry.gross) }
+
+pub fn bags(entries: [Entry]) -> Int { entries.sum(entry => fewest_bags(entry.gross)) }
 
 // The weights of the entries that are known to be whole sacks.
 pub fn weighed(entries: [Entry]) -> List<Gross> {

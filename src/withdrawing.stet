@@ -1,5 +1,6 @@
 // Works out which entries are left when sacks are withdrawn from a load.
 import ./loading { Entry, grosses }
+import ./matching
 import ./separating
 import ./unloading { Stop }
 import ./weights { Gross, heaviest_sack, is_same_weight, lightest_sack, noise }
@@ -12,7 +13,33 @@ pub fn replaced(entries: [Entry], stops: [Stop], weight: Gross, is_held: Bool) -
   is_exact = stops.last() is some(last) and (loading.total(left) - last.weight).abs() <= noise
   is_guess = not is_exact or left.any(entry => entry.basis is :guessed)
   loading.stack_to(edit left, weight, is_held, is_guess)
+  if not is_guess { return left }
+
+  // Where it could be either, a sack came out of a pile, unless that would cost a bag.
+  lifted = after_lift(entries, stops, weight, is_held) else return left
+  has_pile = entries.any(entry => entry.gross > heaviest_sack)
+  if has_pile and loading.bags(left) <= loading.bags(lifted) { left } else { lifted }
+}
+
+// Returns the entries if the last stop was only a sack that was partly lifted as the next went on.
+// It can have been if it was brief, and the drop to it was no entry but less than one.
+fn after_lift(entries: [Entry], stops: [Stop], weight: Gross, is_held: Bool) -> List<Entry>? {
+  last = try stops.last()
+  earlier = stops[..stops.size - 1]
+  above = earlier.last()?.weight else loading.total(entries)
+  drop = above - last.weight
+  if last.is_held or weight < above + lightest_sack { return none }
+
+  var left = doubted(left_on(entries, earlier), drop)
+  if not left.any(entry => entry.gross > drop) { return none }
+  if matching.may_add_up(grosses(left), [try Gross.of(drop)]) { return none }
+  loading.stack_to(edit left, weight, is_held, is_guess: true)
   left
+}
+
+// Puts in doubt each entry that a drop may have been part of.
+fn doubted(entries: [Entry], drop: Int) -> List<Entry> {
+  entries.map(entry => if entry.gross > drop { Entry { ..entry, basis: :guessed } } else { entry })
 }
 
 // Returns the entries that are still on at the last stop.
@@ -51,15 +78,10 @@ fn without_parts(entries: [Entry], parts: [Gross], weight: Gross) -> List<Entry>
   // A drop of several sacks may have taken any entry with it.
   if not parts.all(part => separating.is_from_pile(part, grosses(entries))) { return [all_as_one] }
 
-  doubted = entries.map(entry => if entry.gross > lightest {
-    Entry { ..entry, basis: :guessed }
-  } else {
-    entry
-  })
-
+  left = doubted(entries, lightest)
   holds_part = lightest + lightest_sack
-  joined(doubted, max(holds_part, heaviest_sack + 1), weight)
-    else joined(doubted, holds_part, weight)
+  joined(left, max(holds_part, heaviest_sack + 1), weight)
+    else joined(left, holds_part, weight)
     else [all_as_one]
 }
 
