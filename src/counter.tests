@@ -272,6 +272,16 @@ test "a brief lean as a pile is lifted off isn't a sack" {
     == ["PILE sacks=2 gross=140000 tare=1400 net=138600", "TOTAL ana sacks=2 net=138600"]
 }
 
+test "a brief lean as two single sacks are lifted together doesn't move the line between them" {
+  expect list_after_lean([50_000, 101_000, 153_000], leaning: 80_000, [50_000, 0])
+    == list_of([50_000, 51_000, 52_000])
+}
+
+test "leans as two sacks in a row are lifted don't make a third" {
+  expect list_after_stretches(held([76_957, 125_650]) + brief([80_001, 32_783, 0]))
+    == list_of([76_957, 48_693])
+}
+
 // The levels as these groups of sacks go on, and then as those come off.
 fn levels_of(on: [List<Int>], off: [List<Int>]) -> List<Int> {
   var levels = List<Int>()
@@ -467,23 +477,81 @@ test "a sack that's swapped quickly from a light pile is put right as they come 
     == list_of([70_000, 35_000, 45_000])
 }
 
+// ## Leans that run into a step up
+
+test "a brief lean that runs into a pile isn't a sack" {
+  for off in [held([0]), held([70_000, 0]), held([90_000, 0])] {
+    expect list_after_stretches(held([70_000]) + brief([90_000]) + held([160_000]) + off) == [
+      "SACK gross=70000 tare=700 net=69300",
+      "PILE sacks=2 gross=90000 tare=1400 net=88600",
+      "TOTAL ana sacks=3 net=157900",
+    ]
+  }
+}
+
+test "a hand that stays on a sack until the next lands costs no bag" {
+  expect list_after_lean([0], leaning: 85_000, [140_000, 0]) == list_after([140_000, 0])
+}
+
+test "a small sack that's piled on quickly is listed if it comes off by itself" {
+  on = held([60_000]) + brief([80_000]) + held([150_000])
+  off = each(held([130_000, 0]), brief([80_000, 60_000, 0]))
+  expect list_after_stretches(on + off) == list_of([60_000, 20_000, 70_000])
+}
+
+test "a lean stays out of the list when a sack is then withdrawn" {
+  expect list_after_lean([0], leaning: 20_000, [140_000, 75_000, 125_000, 0])
+    == list_of([75_000, 50_000])
+}
+
+test "a small sack that's piled on quickly stays when the next is withdrawn" {
+  expect list_after_lean([0], leaning: 20_000, [90_000, 20_000, 70_000, 0])
+    == list_of([20_000, 50_000])
+}
+
+test "a lean within the noise of the sack that follows it is part of that sack's level" {
+  expect list_after_lean([0], leaning: 70_100, [70_000, 0]) == list_of([70_100])
+  expect list_after_lean([0], leaning: 69_950, [70_000, 0]) == list_of([70_000])
+  expect list_after_lean([0], leaning: 70_101, [70_000, 0]) == list_of([70_000])
+}
+
+test "a brief lean as anything goes on never changes the total" (seed: Int) {
+  var rng = random.new(seed)
+  for _ in 0..10 {
+    below = rng.between(0, 1) * rng.between(5_000, 200_000)
+    added = rng.between(5_000, 320_000)
+    lean = rng.between(300, 90_000)
+
+    // A lean within the noise of the pile is half of its level, whose median is the higher half.
+    plain = list_after([below, below + (if added < lean <= added + 100 { lean } else { added }), 0])
+    leaned_on = list_after_lean([0, below], leaning: below + lean, [below + added, 0])
+    expect leaned_on.last() == plain.last()
+
+    // The lines can differ only where a heavy lean looks like the first sack of a pile.
+    if lean < 40_000 or added <= 80_000 { expect leaned_on == plain }
+  }
+}
+
 // ## Deliveries on a noisy scale
 
 type SackWeight = Int where 41_000 <= it <= 79_000
 type Drift = Int where -200 <= it <= 200
-type Nuisance = nothing | bump | brief_lean | swaying_lean
-data Turn { gross: SackWeight, nuisance: Nuisance }
+type Nuisance = nothing | bump | brief_lean | swaying_lean | lean_through
+data Turn { gross: SackWeight, nuisance: Nuisance, rests_first: Bool }
 type Turns = List<Turn> where 1 <= it.size <= 12
 
-fn FakeScale.suffer(edit self, nuisance: Nuisance) {
-  match nuisance {
+// Puts `grams` on or takes it off, after the turn's nuisance or in the middle of it.
+fn FakeScale.take_turn(edit self, turn: Turn, grams: Int) {
+  match turn.nuisance {
     :nothing => {}
     :bump => @bump()
     :brief_lean => @lean_briefly()
     :swaying_lean => @lean_swaying()
+    :lean_through => return @heave_leaning(grams)
   }
 
-  @rest(3)
+  if turn.rests_first { @rest(3) }
+  @heave(grams)
 }
 
 // Expects one receipt, which lists just these sacks in some order.
@@ -512,20 +580,41 @@ test "bumps, leaning and the order of unloading don't change the sacks" (
   var scale = FakeScale(rate, seed, drift), rng = random.new(seed)
   scale.rest(3)
   for turn in turns {
-    scale.suffer(turn.nuisance)
-    scale.heave(turn.gross)
+    scale.take_turn(turn, turn.gross)
     scale.rest(3)
   }
 
   var unloading = copy turns[..]
   rng.shuffle(edit unloading)
   for turn in unloading {
-    scale.suffer(turn.nuisance)
-    scale.heave(-turn.gross)
+    scale.take_turn(turn, -turn.gross)
     scale.rest(1)
   }
 
   expect_sacks(scale, rate, turns.map(turn => turn.gross), error: 2 * fake_scale.jitter)
+}
+
+test "a lean that runs into a pile on a noisy scale changes no sack that comes off singly" (
+  piles: Turns,
+  rate: Rate,
+  seed: Int,
+) {
+  var scale = FakeScale(rate, seed, 0), rng = random.new(seed), sacks = List<Int>()
+  scale.rest(3)
+  for turn in piles {
+    together = [turn.gross, rng.between(41_000, 79_000)]
+    scale.take_turn(turn, together.sum())
+    scale.rest(3)
+    sacks.extend(together)
+  }
+
+  rng.shuffle(edit sacks)
+  for gross in sacks {
+    scale.heave(-gross)
+    scale.rest(3)
+  }
+
+  expect_sacks(scale, rate, sacks, error: 4 * fake_scale.jitter)
 }
 
 test "sacks that are thrown on in twos and taken off singly each get their weight" (seed: Int) {

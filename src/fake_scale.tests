@@ -47,6 +47,17 @@ pub fn FakeScale.lean_briefly(edit self) {
   for _ in 0..@rng.between(1, 3 * @rate - 1) { @show(force) }
 }
 
+// Heaves while leaning, from a second before until a second after the ringing.
+pub fn FakeScale.heave_leaning(edit self, grams: Int) {
+  force = @rng.between(300, 40_000)
+  @resting += force
+  @rest(1)
+  @heave(grams)
+  @rest(1)
+  @resting -= force
+  @rest(1)
+}
+
 // Leans for ten seconds, swaying as a person does.
 pub fn FakeScale.lean_swaying(edit self) {
   force = @rng.between(2_000, 40_000)

@@ -32,7 +32,8 @@ pub fn Load.new(first: Gross, is_held: Bool) -> Load {
 
 // The weights to list when the platform has cleared.
 pub fn Load.final_sacks(self) -> List<Gross> {
-  claim result.sum() == @sacks.sum() and result.size >= @entries.size
+  claim result.sum() == @sacks.sum()
+    and result.size >= @entries.count(entry => entry.basis is not :paused)
 
   separating.listed(@entries, @stops)
 }

@@ -1,5 +1,5 @@
 // The entries of a load, which are its steps up, and how far each can be trusted.
-import ./weights { Gross, fewest_bags, lightest_sack }
+import ./weights { Gross, costs_bag, count_of, lightest_quick_sack, lightest_sack }
 
 // An entry that was `weighed` lies between two held levels, so it's made of whole sacks. One that's
 // `paused` ends at a level that wasn't held, and may be a lean. One that's `guessed` may not be
@@ -11,8 +11,6 @@ pub data Entry { gross: Gross, basis: Basis }
 pub fn total(entries: [Entry]) -> Int { entries.sum(entry => entry.gross) }
 
 pub fn grosses(entries: [Entry]) -> List<Gross> { entries.map(entry => entry.gross) }
-
-pub fn bags(entries: [Entry]) -> Int { entries.sum(entry => fewest_bags(entry.gross)) }
 
 // The weights of the entries that are known to be whole sacks.
 pub fn weighed(entries: [Entry]) -> List<Gross> {
@@ -42,4 +40,30 @@ pub fn stack_to(edit entries: List<Entry>, weight: Gross, is_held: Bool, is_gues
   }
 
   entries.push(Entry { gross: weight - total(entries), basis })
+}
+
+// Joins each paused entry to the next if it may have been a lean that ran into it. That's one that
+// is light or would cost a bag, unless the drops show that the two are separate.
+pub fn without_leans(entries: [Entry], drops: [Gross]) -> List<Entry> {
+  sacks = grosses(entries)
+  var kept = List<Entry>(), lean = 0
+  for at, entry in entries {
+    gross = Gross(lean + entry.gross)
+    lean = 0
+    if entry.basis is not :paused {
+      kept.push(Entry { ..entry, gross })
+    } else if entries.get(at + 1) is some(next) and may_be_lean(gross, next.gross, sacks, drops) {
+      lean = gross
+    } else {
+      kept.push(Entry { gross, basis: :guessed })
+    }
+  }
+
+  kept
+}
+
+fn may_be_lean(paused: Gross, next: Gross, sacks: [Gross], drops: [Gross]) -> Bool {
+  came_off_apart = count_of(paused + next, drops) <= count_of(paused + next, sacks)
+    and [paused, next].any(gross => count_of(gross, drops) >= max(count_of(gross, sacks), 1))
+  (paused < lightest_quick_sack or costs_bag(paused, next)) and not came_off_apart
 }

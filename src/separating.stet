@@ -2,12 +2,13 @@
 import ./loading { Entry, grosses }
 import ./matching { Match }
 import ./unloading { Stop, drop_after }
-import ./weights { Gross, fewest_bags, heaviest_sack, is_same_weight, lightest_sack, tolerance }
+import ./weights { Gross, bags_for, costs_bag, count_of, heaviest_sack, lightest_sack, tolerance }
 
 // Returns the weights to list. An entry that's in doubt can't stand against sacks that came off one
 // at a time.
 pub fn listed(entries: [Entry], stops: [Stop]) -> List<Gross> {
-  claim result.sum() == loading.total(entries) and result.size >= entries.size
+  claim result.sum() == loading.total(entries)
+    and result.size >= entries.count(entry => entry.basis is not :paused)
 
   sacks = grosses(entries)
   sure = loading.weighed(entries)
@@ -16,7 +17,7 @@ pub fn listed(entries: [Entry], stops: [Stop]) -> List<Gross> {
     return one_by_one(sacks, drops, error: tolerance)
   }
 
-  separated(sacks, stops)
+  separated(grosses(loading.without_leans(entries, drops)), stops)
 }
 
 // Returns the sacks, with any that went on together and came off separately listed separately.
@@ -25,16 +26,29 @@ pub fn separated(sacks: [Gross], stops: [Stop]) -> List<Gross> {
   claim result.sum() == sacks.sum() and result.size >= sacks.size
 
   drops = drops_from(sacks.sum(), without_leans(sacks, stops))
+  if exactly(sacks, drops) is some(found) { return found }
+  rough = roughly(sacks, drops)
+  held_drops = drops_from(sacks.sum(), stops.filter(stop => stop.is_held))
+  if held_drops == drops { return rough }
 
+  // Leans are one reason why drops don't fit. So brief stops may cut only a pile, for no more bags.
+  by_held = exactly(sacks, held_drops) else roughly(sacks, held_drops)
+  has_pile = sacks.any(gross => gross > heaviest_sack)
+  if has_pile and bags_for(rough) <= bags_for(by_held) { rough } else { by_held }
+}
+
+// Returns the sacks if the drops fit the entries, to within the noise.
+fn exactly(sacks: [Gross], drops: [Gross]) -> List<Gross>? {
   // If every sack may have come off by itself, no other reading of the drops is considered.
   if may_be_single(sacks, drops) { return one_by_one(sacks, drops) }
 
-  if matching.find(sacks, drops) is some(Match { is_whole, parts }) {
-    // The last part is left to be the remainder, which takes up the noise.
-    return split(sacks, is_whole, parts[..max(parts.size - 1, 0)])
-  }
+  // The last part is left to be the remainder, which takes up the noise.
+  Match { is_whole, parts } = try matching.find(sacks, drops)
+  split(sacks, is_whole, parts[..max(parts.size - 1, 0)])
+}
 
-  // After a scoop or a spill, single sacks don't quite add up to the entries.
+// After a scoop or a spill, single sacks don't quite add up to the entries.
+fn roughly(sacks: [Gross], drops: [Gross]) -> List<Gross> {
   if matching.look_single(sacks, drops) {
     one_by_one(sacks, drops)
   } else {
@@ -69,9 +83,8 @@ fn without_leans(sacks: [Gross], stops: [Stop]) -> List<Stop> {
   for at, stop in stops {
     before = (kept.last()?.weight else sacks.sum()) - stop.weight
     after = drop_after(stops, at)
-    costs_bag = fewest_bags(before) + fewest_bags(after) > fewest_bags(before + after)
     follows_group = (stops.get(at - 1)?.weight else sacks.sum()) - stop.weight > heaviest_sack
-    is_doubtful = not stop.is_held and (costs_bag or follows_group)
+    is_doubtful = not stop.is_held and (costs_bag(before, after) or follows_group)
     if not is_doubtful or is_backed_up(sacks, stops, before, after) { kept.push(stop) }
   }
 
@@ -85,8 +98,6 @@ fn is_backed_up(sacks: [Gross], stops: [Stop], before: Int, after: Int) -> Bool 
   count_of(before + after, sacks) <= count_of(before + after, drops)
     and [before, after].any(drop => count_of(drop, sacks) >= max(count_of(drop, drops), 1))
 }
-
-fn count_of(grams: Int, steps: [Gross]) -> Int { steps.count(step => is_same_weight(grams, step)) }
 
 // Lists sacks that each came off by itself. If they're the entries, give or take `error`, they keep
 // the weights and the order that they went on with. By default that allows for a scoop or a spill.

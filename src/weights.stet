@@ -13,11 +13,25 @@ pub const tolerance = 2 * noise
 
 pub fn is_same_weight(a: Int, b: Int) -> Bool { (a - b).abs() <= tolerance }
 
+pub fn count_of(grams: Int, steps: [Gross]) -> Int {
+  steps.count(step => is_same_weight(grams, step))
+}
+
 // A smaller step isn't a sack of its own, and a larger one is several sacks.
 pub const lightest_sack = 5_000
 pub const heaviest_sack = 80_000
 
 pub fn fewest_bags(grams: Int) -> Int { grams.ceil_div(heaviest_sack) }
+
+pub fn bags_for(steps: [Gross]) -> Int { steps.sum(step => fewest_bags(step)) }
+
+// Whether a step is charged more bags if it's cut into these two.
+pub fn costs_bag(first: Int, second: Int) -> Bool {
+  fewest_bags(first) + fewest_bags(second) > fewest_bags(first + second)
+}
+
+// A lighter step up that runs straight into another may well be someone leaning.
+pub const lightest_quick_sack = heaviest_sack / 2
 
 // The furthest that the zero point may move from the scale's own.
 pub const zero_limit = 250

@@ -3,7 +3,7 @@ import ./loading { Entry, grosses }
 import ./matching
 import ./separating
 import ./unloading { Stop }
-import ./weights { Gross, heaviest_sack, is_same_weight, lightest_sack, noise }
+import ./weights { Gross, bags_for, heaviest_sack, is_same_weight, lightest_sack, noise }
 
 // Returns the entries once the platform has risen to `weight` from the last of `stops`.
 pub fn replaced(entries: [Entry], stops: [Stop], weight: Gross, is_held: Bool) -> List<Entry> {
@@ -18,7 +18,7 @@ pub fn replaced(entries: [Entry], stops: [Stop], weight: Gross, is_held: Bool) -
   // Where it could be either, a sack came out of a pile, unless that would cost a bag.
   lifted = after_lift(entries, stops, weight, is_held) else return left
   has_pile = entries.any(entry => entry.gross > heaviest_sack)
-  if has_pile and loading.bags(left) <= loading.bags(lifted) { left } else { lifted }
+  if has_pile and bags_for(grosses(left)) <= bags_for(grosses(lifted)) { left } else { lifted }
 }
 
 // Returns the entries if the last stop was only a sack that was partly lifted as the next went on.
@@ -45,11 +45,11 @@ fn doubted(entries: [Entry], drop: Int) -> List<Entry> {
 // Returns the entries that are still on at the last stop.
 fn left_on(entries: [Entry], stops: [Stop]) -> List<Entry> {
   last = stops.last() else return copy entries
-  sacks = grosses(entries)
-  if picked(entries, unloading.still_on(sacks, stops)) is some(whole) { return whole }
+  drops = separating.withdrawn_drops(grosses(entries), stops)
+  var left = loading.without_leans(entries, drops), parts = List<Gross>()
+  if picked(left, unloading.still_on(grosses(left), stops)) is some(whole) { return whole }
 
-  var left = copy entries, parts = List<Gross>()
-  for drop in separating.withdrawn_drops(sacks, stops) {
+  for drop in drops {
     match left.find_last_where(entry => is_same_weight(entry.gross, drop)) {
       some(at) => _ = left.remove(at)
       none => parts.push(drop)
