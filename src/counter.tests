@@ -282,6 +282,11 @@ test "leans as two sacks in a row are lifted don't make a third" {
     == list_of([76_957, 48_693])
 }
 
+test "a sack that's just starting to lift isn't taken to have been scooped" {
+  // The brief level is a sack below the last that was held, but not below the sack's weight.
+  expect list_after_lean([70_000, 70_100], leaning: 65_100, [0]) == list_of([70_000])
+}
+
 // The levels as these groups of sacks go on, and then as those come off.
 fn levels_of(on: [List<Int>], off: [List<Int>]) -> List<Int> {
   var levels = List<Int>()
@@ -475,6 +480,10 @@ test "a sack that's swapped quickly is withdrawn, by itself or from a pile" {
 test "a sack that's swapped quickly from a light pile is put right as they come off singly" {
   expect list_after_lean([70_000, 130_000], leaning: 105_000, [150_000, 105_000, 70_000, 0])
     == list_of([70_000, 35_000, 45_000])
+}
+
+test "a sack that was a few grams over 80 kg going on, and under it coming off, has one bag" {
+  expect list_after([80_040, 140_000, 79_960, 0]) == list_of([79_960, 60_040])
 }
 
 // ## Leans that run into a step up

@@ -69,6 +69,9 @@ pub fn Load.move_to(edit self, weight: Gross, is_held: Bool) -> List<Change> {
     return [:removed(-grams)]
   }
 
+  // The filter measures from the last level and not from the load, so noise can let such a step by.
+  if grams < lightest_sack and not is_held { return [] }
+
   if @stops.is_empty() {
     if grams.abs() <= noise { return [] }
     loading.stack_to(edit @entries, weight, is_held)

@@ -105,7 +105,14 @@ fn one_by_one(sacks: [Gross], drops: [Gross], error: Int = lightest_sack - 1) ->
   on = sacks.sorted()
   off = drops.sorted()
   are_entries = on.size == off.size and every i in 0..on.size { (on[i] - off[i]).abs() <= error }
-  if are_entries { copy sacks } else { drops.reversed() }
+
+  // Noise can make a full sack weigh as much as a pile going on, and it mustn't be charged two
+  // bags.
+  if are_entries and sacks.all(gross => gross <= heaviest_sack) {
+    copy sacks
+  } else {
+    drops.reversed()
+  }
 }
 
 // Sacks came off in other groups than they went on in. So piles are left as they went on, unless
