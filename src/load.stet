@@ -49,8 +49,12 @@ pub fn Load.move_to(edit self, weight: Gross, is_held: Bool) -> List<Change> {
   // The sacks always add up to a weight that was on the platform at one time.
   claim @sacks == old @sacks or @sacks.sum() == weight
 
-  // They never add up to less than what's on it now, apart from noise.
-  claim weight <= @sacks.sum() + 2 * noise
+  // They never add up to less than a level that's held, apart from noise.
+  claim if is_held {
+    weight <= @sacks.sum() + 2 * noise
+  } else {
+    weight < @sacks.sum() + lightest_sack
+  }
 
   // A step up on a full pile is one more sack, and taking sacks off loses none.
   claim if old @stops.is_empty() and step >= lightest_sack { @sacks == old @sacks + [step] }

@@ -8,9 +8,19 @@ pub type Basis = weighed | paused | guessed
 
 pub data Entry { gross: Gross, basis: Basis }
 
-pub fn total(entries: [Entry]) -> Int { entries.sum(entry => entry.gross) }
+pub spec fn total(entries: [Entry]) -> Int { entries.sum(entry => entry.gross) }
 
-pub fn grosses(entries: [Entry]) -> List<Gross> { entries.map(entry => entry.gross) }
+pub fn weight_of(entries: [Entry]) -> Int {
+  claim result == total(entries)
+
+  entries.sum(entry => entry.gross)
+}
+
+pub fn grosses(entries: [Entry]) -> List<Gross> {
+  claim result.sum() == total(entries)
+
+  entries.map(entry => entry.gross)
+}
 
 // The weights of the entries that are known to be whole sacks.
 pub fn weighed(entries: [Entry]) -> List<Gross> {
@@ -34,25 +44,45 @@ pub fn stack_to(edit entries: List<Entry>, weight: Gross, is_held: Bool, is_gues
     :weighed
   }
 
-  while weight - total(entries) < lightest_sack {
+  while weight - weight_of(entries) < lightest_sack {
     top = entries.pop() else panic("a weight is at least a sack")
     if top.basis is not :weighed { basis = :guessed }
   }
 
-  entries.push(Entry { gross: weight - total(entries), basis })
+  entries.push(Entry { gross: weight - weight_of(entries), basis })
 }
 
 // Joins each paused entry to the next if it may have been a lean that ran into it. That's one that
 // is light or would cost a bag, unless the drops show that the two are separate.
 pub fn without_leans(entries: [Entry], drops: [Gross]) -> List<Entry> {
+  claim total(result) == total(entries)
+
+  // An entry that ended at a held level keeps its line, and one that was weighed is untouched.
+  claim result.size >= entries.count(entry => entry.basis is not :paused)
+  claim result.filter(entry => entry.basis is :weighed)
+    == entries.filter(entry => entry.basis is :weighed)
+  claim if entries.all(entry => entry.basis is not :paused) { result == entries }
+
   sacks = grosses(entries)
   var kept = List<Entry>(), lean = 0
   for at, entry in entries {
+    invariant total(kept) + lean == total(entries[..at])
+    invariant lean == 0
+      or (0 < at < entries.size
+        and entries[at - 1].basis is :paused
+        and entries[at].basis is not :weighed)
+    invariant kept.size >= entries[..at].count(each => each.basis is not :paused)
+    invariant kept.filter(each => each.basis is :weighed)
+      == entries[..at].filter(each => each.basis is :weighed)
+    invariant if entries.all(each => each.basis is not :paused) { kept == entries[..at] }
+
     gross = Gross(lean + entry.gross)
     lean = 0
     if entry.basis is not :paused {
       kept.push(Entry { ..entry, gross })
-    } else if entries.get(at + 1) is some(next) and may_be_lean(gross, next.gross, sacks, drops) {
+    } else if entries.get(at + 1) is some(next)
+        and next.basis is not :weighed
+        and may_be_lean(gross, next.gross, sacks, drops) {
       lean = gross
     } else {
       kept.push(Entry { gross, basis: :guessed })

@@ -11,6 +11,8 @@ pub data Match { is_whole: List<Bool>, parts: List<Gross> }
 
 // Whether the drops look like one sack each, going only by their sizes and their number.
 pub fn look_single(entries: [Gross], drops: [Gross]) -> Bool {
+  claim if result { drops.size >= entries.size }
+
   drops.all(drop => drop <= heaviest_sack)
     and drops.size >= entries.sum(entry => fewest_bags(entry - noise))
     and entries.all(entry => drops.any(drop => drop < entry + lightest_sack))

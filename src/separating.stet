@@ -39,6 +39,9 @@ pub fn separated(sacks: [Gross], stops: [Stop]) -> List<Gross> {
 
 // Returns the sacks if the drops fit the entries, to within the noise.
 fn exactly(sacks: [Gross], drops: [Gross]) -> List<Gross>? {
+  proved require drops.sum() == sacks.sum()
+  claim if result is some(found) { found.sum() == sacks.sum() and found.size >= sacks.size }
+
   // If every sack may have come off by itself, no other reading of the drops is considered.
   if may_be_single(sacks, drops) { return one_by_one(sacks, drops) }
 
@@ -49,6 +52,9 @@ fn exactly(sacks: [Gross], drops: [Gross]) -> List<Gross>? {
 
 // After a scoop or a spill, single sacks don't quite add up to the entries.
 fn roughly(sacks: [Gross], drops: [Gross]) -> List<Gross> {
+  proved require drops.sum() == sacks.sum()
+  claim result.sum() == sacks.sum() and result.size >= sacks.size
+
   if matching.look_single(sacks, drops) {
     one_by_one(sacks, drops)
   } else {
@@ -102,6 +108,8 @@ fn is_backed_up(sacks: [Gross], stops: [Stop], before: Int, after: Int) -> Bool 
 // Lists sacks that each came off by itself. If they're the entries, give or take `error`, they keep
 // the weights and the order that they went on with. By default that allows for a scoop or a spill.
 fn one_by_one(sacks: [Gross], drops: [Gross], error: Int = lightest_sack - 1) -> List<Gross> {
+  claim result == drops.reversed() or (result == sacks and sacks.size == drops.size)
+
   on = sacks.sorted()
   off = drops.sorted()
   are_entries = on.size == off.size and every i in 0..on.size { (on[i] - off[i]).abs() <= error }
@@ -130,6 +138,8 @@ pub fn is_from_pile(drop: Gross, sacks: [Gross]) -> Bool {
 
 // Replaces the entries that aren't whole with `parts` and a remainder, if that separates anything.
 fn split(sacks: [Gross], is_whole: [Bool], parts: [Gross]) -> List<Gross> {
+  claim result.sum() == sacks.sum() and result.size >= sacks.size
+
   first = is_whole.find(false) else return copy sacks
   var listed = List<Gross>()
   for at, gross in sacks {

@@ -10,7 +10,7 @@ pub fn replaced(entries: [Entry], stops: [Stop], weight: Gross, is_held: Bool) -
   claim loading.total(result) == weight
 
   var left = left_on(entries, stops)
-  is_exact = stops.last() is some(last) and (loading.total(left) - last.weight).abs() <= noise
+  is_exact = stops.last() is some(last) and (loading.weight_of(left) - last.weight).abs() <= noise
   is_guess = not is_exact or left.any(entry => entry.basis is :guessed)
   loading.stack_to(edit left, weight, is_held, is_guess)
   if not is_guess { return left }
@@ -26,7 +26,7 @@ pub fn replaced(entries: [Entry], stops: [Stop], weight: Gross, is_held: Bool) -
 fn after_lift(entries: [Entry], stops: [Stop], weight: Gross, is_held: Bool) -> List<Entry>? {
   last = try stops.last()
   earlier = stops[..stops.size - 1]
-  above = earlier.last()?.weight else loading.total(entries)
+  above = earlier.last()?.weight else loading.weight_of(entries)
   drop = above - last.weight
   if last.is_held or weight < above + lightest_sack { return none }
 
@@ -89,7 +89,7 @@ fn without_parts(entries: [Entry], parts: [Gross], weight: Gross) -> List<Entry>
 fn joined(entries: [Entry], from: Int, weight: Gross) -> List<Entry>? {
   first = try entries.find_where(entry => entry.gross >= from)
   var kept = entries.filter(entry => entry.gross < from)
-  remainder = try Gross.of(weight - loading.total(kept))
+  remainder = try Gross.of(weight - loading.weight_of(kept))
   kept.insert(first, Entry { gross: remainder, basis: :guessed })
   kept
 }
