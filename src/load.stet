@@ -67,6 +67,15 @@ pub fn Load.move_to(edit self, weight: Gross, is_held: Bool) -> List<Change> {
 
   claim if step <= -lightest_sack { @entries == old @entries }
 
+  // While sacks are off, the entries change only by a withdrawal.
+  claim if not old @stops.is_empty() {
+    if result is [:withdrawn(_), _] {
+      @entries == withdrawing.replaced(old @entries, old @stops, weight, is_held)
+    } else {
+      @entries == old @entries
+    }
+  }
+
   grams = weight - @weight()
   if grams <= -lightest_sack {
     @stop_at(Stop { weight, is_held })

@@ -66,13 +66,34 @@ fn may_be_single(sacks: [Gross], drops: [Gross]) -> Bool {
   matching.look_single(sacks, drops) and matching.may_add_up(drops, sacks)
 }
 
+// What's on the platform after `count` drops from `full`.
+spec fn level_at(count: Int, full: Int, stops: [Stop]) -> Int {
+  if count <= 0 { full } else if count <= stops.size { stops[count - 1].weight } else { 0 }
+}
+
+pub spec fn drop_at(at: Int, full: Int, stops: [Stop]) -> Int {
+  level_at(at, full, stops) - level_at(at + 1, full, stops)
+}
+
 // Returns the drops from `full` to the empty platform. One that's less than a sack joins the next.
 fn drops_from(full: Int, stops: [Stop]) -> List<Gross> {
+  spec are_apart = every i in 0..=stops.size {
+    lightest_sack <= drop_at(i, full, stops) <= weights.capacity + weights.zero_limit
+  }
+
   claim result.sum() == full
+  claim if are_apart {
+    result.size == stops.size + 1 and every i, drop in result { drop == drop_at(i, full, stops) }
+  }
 
   var drops = List<Gross>(), above = full
-  for stop in stops {
+  for at, stop in stops {
     invariant drops.sum() + above == full
+    invariant if are_apart {
+      drops.size == at
+        and above == level_at(at, full, stops)
+        and every i, drop in drops { drop == drop_at(i, full, stops) }
+    }
 
     drops.push(Gross.of(above - stop.weight) else continue)
     above = stop.weight
@@ -85,8 +106,12 @@ fn drops_from(full: Int, stops: [Stop]) -> List<Gross> {
 // Leaves out the brief stops that may be someone leaning on the platform as a load was lifted:
 // those that would cost a bag, and those that follow a drop of several sacks.
 fn without_leans(sacks: [Gross], stops: [Stop]) -> List<Stop> {
+  claim if stops.all(stop => stop.is_held) { result == stops }
+
   var kept = List<Stop>()
   for at, stop in stops {
+    invariant if stops.all(each => each.is_held) { kept == stops[..at] }
+
     before = (kept.last()?.weight else sacks.sum()) - stop.weight
     after = drop_after(stops, at)
     follows_group = (stops.get(at - 1)?.weight else sacks.sum()) - stop.weight > heaviest_sack
@@ -154,6 +179,10 @@ fn split(sacks: [Gross], is_whole: [Bool], parts: [Gross]) -> List<Gross> {
 
 // Returns the drops down to the last stop, which counts however brief it was.
 pub fn withdrawn_drops(sacks: [Gross], stops: [Stop]) -> List<Gross> {
+  claim if stops is [stop] and lightest_sack <= sacks.sum() - stop.weight <= weights.capacity {
+    result == [sacks.sum() - stop.weight]
+  }
+
   last = stops.last() else return []
   counted = without_leans(sacks, stops[..stops.size - 1] + [Stop { ..last, is_held: true }])
   drops = drops_from(sacks.sum(), counted)

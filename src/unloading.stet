@@ -11,6 +11,8 @@ data Item { gross: Gross, is_on: Bool = true }
 // Returns the sacks that are still on at the last stop. If no sacks explain that level, what's left
 // is known only by its weight, and is returned as one.
 pub fn still_on(sacks: [Gross], stops: [Stop]) -> List<Gross> {
+  claim if stops.last() is some(last) { (result.sum() - last.weight).abs() <= tolerance }
+
   last = stops.last() else return copy sacks
   left = follow(sacks, stops).filter(item => item.is_on).map(item => item.gross)
   if is_same_weight(left.sum(), last.weight) { left } else { [last.weight] }

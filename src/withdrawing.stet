@@ -5,9 +5,45 @@ import ./separating
 import ./unloading { Stop }
 import ./weights { Gross, bags_for, heaviest_sack, is_same_weight, lightest_sack, noise }
 
+// How many of the entries weigh just this.
+spec fn lines_of(grams: Int, entries: [Entry]) -> Int {
+  entries.count(entry => entry.gross == grams)
+}
+
+// Whether `left` is some of the entries as they were, and is what the platform shows at `level`.
+spec fn are_untouched(left: [Entry], entries: [Entry], level: Int) -> Bool {
+  (loading.total(left) - level).abs() <= weights.tolerance
+    and every grams: Gross { lines_of(grams, left) <= lines_of(grams, entries) }
+}
+
+// Whether each entry that's light enough to be one sack still has a line of its own in `left`.
+spec fn keeps_singles(left: [Entry], entries: [Entry]) -> Bool {
+  every grams: Gross {
+    if grams <= heaviest_sack { lines_of(grams, left) >= lines_of(grams, entries) }
+  }
+}
+
+spec fn are_weighed_in(left: [Entry], entries: [Entry]) -> Bool {
+  every entry in left { entry.basis is not :weighed or entries.has(entry) }
+}
+
+// Whether a drop can be one sack out of a pile, and is no entry of its own.
+spec fn is_of_pile(drop: Int, entries: [Entry]) -> Bool {
+  lightest_sack <= drop <= heaviest_sack
+    and entries.any(entry => entry.gross > heaviest_sack and entry.gross - drop >= lightest_sack)
+    and entries.all(entry => (entry.gross - drop).abs() > weights.tolerance)
+}
+
 // Returns the entries once the platform has risen to `weight` from the last of `stops`.
 pub fn replaced(entries: [Entry], stops: [Stop], weight: Gross, is_held: Bool) -> List<Entry> {
   claim loading.total(result) == weight
+
+  // After a level that was held, they're those that were left and one more.
+  claim if stops.last() is some(last) and last.is_held and left_on(entries, stops) returns left {
+    if weight - loading.total(left) >= lightest_sack {
+      grosses(result) == grosses(left) + [weight - loading.total(left)]
+    }
+  }
 
   var left = left_on(entries, stops)
   is_exact = stops.last() is some(last) and (loading.weight_of(left) - last.weight).abs() <= noise
@@ -39,30 +75,86 @@ fn after_lift(entries: [Entry], stops: [Stop], weight: Gross, is_held: Bool) -> 
 
 // Puts in doubt each entry that a drop may have been part of.
 fn doubted(entries: [Entry], drop: Int) -> List<Entry> {
+  claim result.size == entries.size and every i, entry in entries { result[i].gross == entry.gross }
+  claim loading.total(result) == loading.total(entries) and are_weighed_in(result, entries)
+  claim every grams: Gross { lines_of(grams, result) == lines_of(grams, entries) }
+
   entries.map(entry => if entry.gross > drop { Entry { ..entry, basis: :guessed } } else { entry })
 }
 
 // Returns the entries that are still on at the last stop.
 fn left_on(entries: [Entry], stops: [Stop]) -> List<Entry> {
+  spec has_no_pause = entries.all(entry => entry.basis is not :paused)
+  spec level = stops.last()?.weight else 0
+  spec drop = loading.total(entries) - level
+  spec is_one_drop = has_no_pause and stops.size == 1 and lightest_sack <= drop <= weights.capacity
+
+  // Whatever is withdrawn, nothing passes for weighed that wasn't.
+  claim are_weighed_in(result, entries)
+
+  // A sack that went on by itself leaves the other entries as they were.
+  claim if is_one_drop and entries.any(entry => (entry.gross - drop).abs() <= weights.tolerance) {
+    are_untouched(result, entries, level)
+  }
+
+  // A sack from a pile leaves the single sacks separate, unless some of those weigh just as much.
+  claim if is_one_drop
+      and is_of_pile(drop, entries)
+      and separating.is_from_pile(drop, grosses(entries)) {
+    are_untouched(result, entries, level)
+      or (keeps_singles(result, entries) and loading.total(result) == level)
+  }
+
   last = stops.last() else return copy entries
   drops = separating.withdrawn_drops(grosses(entries), stops)
-  var left = loading.without_leans(entries, drops), parts = List<Gross>()
-  if picked(left, unloading.still_on(grosses(left), stops)) is some(whole) { return whole }
+  settled = loading.without_leans(entries, drops)
+  if picked(settled, unloading.still_on(grosses(settled), stops)) is some(whole) { return whole }
 
-  for drop in drops {
+  (left, parts) = without_entries(settled, drops)
+  without_parts(left, parts, last.weight)
+}
+
+// Takes out the drops that are entries. Returns the entries and the drops that are left.
+fn without_entries(entries: [Entry], drops: [Gross]) -> (List<Entry>, List<Gross>) {
+  claim are_weighed_in(result.0, entries)
+  claim if drops is [drop] { is_without(result.0, result.1, entries, drop) }
+
+  var left = copy entries, parts = List<Gross>()
+  for done, drop in drops {
+    invariant are_weighed_in(left, entries)
+    invariant if done == 0 { left == entries and parts.is_empty() }
+    invariant if done == 1 { is_without(left, parts, entries, drops[0]) }
+
     match left.find_last_where(entry => is_same_weight(entry.gross, drop)) {
       some(at) => _ = left.remove(at)
       none => parts.push(drop)
     }
   }
 
-  without_parts(left, parts, last.weight)
+  (left, parts)
+}
+
+spec fn is_without(left: [Entry], parts: [Gross], entries: [Entry], drop: Gross) -> Bool {
+  if entries.any(entry => (entry.gross - drop).abs() <= weights.tolerance) {
+    parts.is_empty() and are_untouched(left, entries, loading.total(entries) - drop)
+  } else {
+    left == entries and parts == [drop]
+  }
 }
 
 // Finds the entries with these weights, in this order. There are none if tracing had to cut one.
 fn picked(entries: [Entry], sacks: [Gross]) -> List<Entry>? {
+  claim if result is some(found) {
+    loading.total(found) == sacks.sum()
+      and are_weighed_in(found, entries)
+      and every grams: Gross { lines_of(grams, found) <= lines_of(grams, entries) }
+  }
+
   var found = List<Entry>()
-  for entry in entries {
+  for at, entry in entries {
+    invariant found.size <= sacks.size and loading.total(found) == sacks[..found.size].sum()
+    invariant every grams: Gross { lines_of(grams, found) <= lines_of(grams, entries[..at]) }
+
     if sacks.get(found.size) == entry.gross { found.push(entry) }
   }
 
@@ -72,6 +164,16 @@ fn picked(entries: [Entry], sacks: [Gross]) -> List<Entry>? {
 // Takes out drops that aren't entries, which leaves `weight`. They came out of the piles if they
 // can have, and else out of any entry that's heavy enough. There's no guess at which one.
 fn without_parts(entries: [Entry], parts: [Gross], weight: Gross) -> List<Entry> {
+  claim if parts is [part]
+      and is_of_pile(part, entries)
+      and loading.total(entries) - part == weight
+      and separating.is_from_pile(part, grosses(entries)) {
+    keeps_singles(result, entries) and loading.total(result) == weight
+  }
+
+  claim if parts.is_empty() { result == entries }
+  claim are_weighed_in(result, entries)
+
   lightest = parts.min() else return copy entries
   all_as_one = Entry { gross: weight, basis: :guessed }
 
@@ -80,6 +182,7 @@ fn without_parts(entries: [Entry], parts: [Gross], weight: Gross) -> List<Entry>
 
   left = doubted(entries, lightest)
   holds_part = lightest + lightest_sack
+  proof leaves_a_pile(left, max(holds_part, heaviest_sack + 1))
   joined(left, max(holds_part, heaviest_sack + 1), weight)
     else joined(left, holds_part, weight)
     else [all_as_one]
@@ -87,9 +190,31 @@ fn without_parts(entries: [Entry], parts: [Gross], weight: Gross) -> List<Entry>
 
 // Replaces the entries of `from` grams or more with one that makes up `weight`, if that's a sack.
 fn joined(entries: [Entry], from: Int, weight: Gross) -> List<Entry>? {
+  claim (result is not none)
+    == (entries.any(entry => entry.gross >= from)
+      and weights.lightest_sack
+        <= weight - loading.total(entries.filter(entry => entry.gross < from)))
+  claim if result is some(left) {
+    loading.total(left) == weight and are_weighed_in(left, entries) and every grams: Gross {
+      if grams < from { lines_of(grams, left) >= lines_of(grams, entries) }
+    }
+  }
+
   first = try entries.find_where(entry => entry.gross >= from)
   var kept = entries.filter(entry => entry.gross < from)
   remainder = try Gross.of(weight - loading.weight_of(kept))
   kept.insert(first, Entry { gross: remainder, basis: :guessed })
   kept
+}
+
+// The entries that are under `from` grams fall short of the total by each of the others.
+proof fn leaves_a_pile(entries: [Entry], from: Int) {
+  claim every entry in entries {
+    if entry.gross >= from {
+      loading.total(entries.filter(each => each.gross < from)) + entry.gross
+        <= loading.total(entries)
+    }
+  }
+
+  claim loading.total(entries.filter(each => each.gross < from)) <= loading.total(entries)
 }
