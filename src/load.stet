@@ -22,7 +22,8 @@ pub type Load {
   claim every stop in @stops { stop.weight <= @sacks.sum() }
 
 pub fn Load.new(first: Gross, is_held: Bool) -> Load {
-  claim result.sacks == [first] and grosses(result.entries) == [first]
+  claim result.sacks == [first]
+    and result.entries == [Entry { gross: first, basis: loading.basis_above([], is_held) }]
 
   Load {
     sacks: [first],
@@ -66,6 +67,12 @@ pub fn Load.move_to(edit self, weight: Gross, is_held: Bool) -> List<Change> {
   }
 
   claim if step <= -lightest_sack { @entries == old @entries }
+
+  // The new entry is weighed only if the levels above and below it were both held.
+  claim if old @stops.is_empty() and step >= lightest_sack {
+    @entries
+      == old @entries + [Entry { gross: step, basis: loading.basis_above(old @entries, is_held) }]
+  }
 
   // While sacks are off, the entries change only by a withdrawal.
   claim if not old @stops.is_empty() {

@@ -27,6 +27,12 @@ pub fn weighed(entries: [Entry]) -> List<Gross> {
   grosses(entries.filter(entry => entry.basis is :weighed))
 }
 
+// The basis of a step up from these entries, when nothing was withdrawn.
+pub spec fn basis_above(entries: [Entry], is_held: Bool) -> Basis {
+  if not is_held { return :paused }
+  if entries.last() is some(top) and top.basis is :paused { :guessed } else { :weighed }
+}
+
 // Makes the entries add up to `weight`, with a new entry or else a scoop into or out of the top
 // one.
 pub fn stack_to(edit entries: List<Entry>, weight: Gross, is_held: Bool, is_guess: Bool = false) {
@@ -34,6 +40,9 @@ pub fn stack_to(edit entries: List<Entry>, weight: Gross, is_held: Bool, is_gues
 
   claim total(entries) == weight
   claim if step >= lightest_sack { grosses(entries) == grosses(old entries) + [step] }
+  claim if step >= lightest_sack and not is_guess {
+    entries == old entries + [Entry { gross: step, basis: basis_above(old entries, is_held) }]
+  }
 
   follows_pause = entries.last()?.basis == :paused
   var basis: Basis = if not is_held {
@@ -52,9 +61,43 @@ pub fn stack_to(edit entries: List<Entry>, weight: Gross, is_held: Bool, is_gues
   entries.push(Entry { gross: weight - weight_of(entries), basis })
 }
 
+spec fn bags_in(grams: Int) -> Int { (grams + weights.heaviest_sack - 1) / weights.heaviest_sack }
+
+spec fn bags(entries: [Entry]) -> Int { entries.sum(entry => bags_in(entry.gross)) }
+
+spec fn pause_before(at: Int, entries: [Entry]) -> Int {
+  if 0 < at <= entries.size and entries[at - 1].basis is :paused {
+    entries[at - 1].gross
+  } else {
+    0
+  }
+}
+
+// The bags that there would have been with only the held levels, if no two pauses are in a row.
+spec fn bags_when_held(entries: [Entry]) -> Int {
+  last = entries.last() else return 0
+  below = entries[..entries.size - 1]
+  lean = pause_before(below.size, entries)
+  bags_when_held(below) + if last.basis is :paused { 0 } else { bags_in(lean + last.gross) }
+}
+
+// Whether each pause is followed by a held level, and neither of their steps came off by itself.
+spec fn are_lone_leans(entries: [Entry], drops: [Gross]) -> Bool {
+  every at, entry in entries {
+    if entry.basis is :paused {
+      at + 1 < entries.size and entries[at + 1].basis is :guessed and every drop in drops {
+        (drop - entry.gross).abs() > weights.tolerance
+          and (drop - entries[at + 1].gross).abs() > weights.tolerance
+      }
+    }
+  }
+}
+
 // Joins each paused entry to the next if it may have been a lean that ran into it. That's one that
 // is light or would cost a bag, unless the drops show that the two are separate.
 pub fn without_leans(entries: [Entry], drops: [Gross]) -> List<Entry> {
+  spec is_lone = are_lone_leans(entries, drops)
+
   claim total(result) == total(entries)
 
   // An entry that ended at a held level keeps its line, and one that was weighed is untouched.
@@ -62,6 +105,9 @@ pub fn without_leans(entries: [Entry], drops: [Gross]) -> List<Entry> {
   claim result.filter(entry => entry.basis is :weighed)
     == entries.filter(entry => entry.basis is :weighed)
   claim if entries.all(entry => entry.basis is not :paused) { result == entries }
+
+  // Leans that each run into a held level are charged no bag, unless a drop seems to back one up.
+  claim if is_lone { bags(result) == bags_when_held(entries) }
 
   sacks = grosses(entries)
   var kept = List<Entry>(), lean = 0
@@ -75,6 +121,22 @@ pub fn without_leans(entries: [Entry], drops: [Gross]) -> List<Entry> {
     invariant kept.filter(each => each.basis is :weighed)
       == entries[..at].filter(each => each.basis is :weighed)
     invariant if entries.all(each => each.basis is not :paused) { kept == entries[..at] }
+
+    invariant if is_lone { lean == 0 or lean == pause_before(at, entries) }
+    invariant if is_lone {
+      bags(kept) == bags_when_held(entries[..at]) + bags_in(pause_before(at, entries) - lean)
+    }
+
+    invariant if is_lone and lean == 0 and at < entries.size {
+      bags_in(pause_before(at, entries)) + bags_in(entries[at].gross)
+        == bags_in(pause_before(at, entries) + entries[at].gross)
+    }
+
+    prove entries[..at + 1][..at] == entries[..at]
+    prove bags_when_held(entries[..at + 1])
+      == bags_when_held(entries[..at])
+        + if entry.basis is :paused { 0 } else { bags_in(pause_before(at, entries) + entry.gross) }
+    prove if is_lone and entry.basis is :paused { pause_before(at, entries) == 0 }
 
     gross = Gross(lean + entry.gross)
     lean = 0
@@ -93,6 +155,13 @@ pub fn without_leans(entries: [Entry], drops: [Gross]) -> List<Entry> {
 }
 
 fn may_be_lean(paused: Gross, next: Gross, sacks: [Gross], drops: [Gross]) -> Bool {
+  claim if every drop in drops {
+    (drop - paused).abs() > weights.tolerance and (drop - next).abs() > weights.tolerance
+  } {
+    result
+      == (paused < lightest_quick_sack or bags_in(paused) + bags_in(next) != bags_in(paused + next))
+  }
+
   came_off_apart = count_of(paused + next, drops) <= count_of(paused + next, sacks)
     and [paused, next].any(gross => count_of(gross, drops) >= max(count_of(gross, sacks), 1))
   (paused < lightest_quick_sack or costs_bag(paused, next)) and not came_off_apart
