@@ -1,6 +1,8 @@
 // Matches the entries that went onto the platform with the drops by which they came off.
 //
 // This is a search among subsets, so it's cut short on a large load.
+part proofs/matching
+
 import ./weights { Gross, fewest_bags, heaviest_sack, is_same_weight, lightest_sack, noise }
 
 // How many steps one search may try, so that no load holds up its total.
@@ -8,6 +10,19 @@ const max_tries = 100_000
 
 // The entries that came off whole, and the drops that the other entries were split into.
 pub data Match { is_whole: List<Bool>, parts: List<Gross> }
+
+// What the parts that belong to total number `id` add up to, with `error` added to each.
+// `owners` has such a number for each part.
+pub spec fn share(parts: [Gross], owners: [Int], id: Int, error: Int) -> Int {
+  range_list(0, parts.size).sum(at => if owners.get(at) == id { parts[at] + error } else { 0 })
+}
+
+// Whether each total is the sum of its own parts, if it and each of them may be off by the noise.
+pub spec fn add_up(parts: [Gross], totals: [Gross], owners: [Int]) -> Bool {
+  every id, total in totals {
+    share(parts, owners, id, -noise) - noise <= total <= share(parts, owners, id, noise) + noise
+  }
+}
 
 // Whether the drops look like one sack each, going only by their sizes and their number.
 pub fn look_single(entries: [Gross], drops: [Gross]) -> Bool {
@@ -21,7 +36,15 @@ pub fn look_single(entries: [Gross], drops: [Gross]) -> Bool {
 // Whether each of `totals` may be the sum of some of `parts`, with no part used twice. It's false
 // only if that has been ruled out.
 pub fn may_add_up(parts: [Gross], totals: [Gross]) -> Bool {
+  claim every owners: List<Int> {
+    if add_up(parts, totals, owners) { result }
+  }
+
   var search = Search.new(totals, parts, error: noise, may_join: false)
+  prove every owners: List<Int> {
+    if add_up(parts, totals, owners) { can_match(search.entries, search.drops, owners) }
+  }
+
   search.match_rest()
 }
 
@@ -58,8 +81,22 @@ fn Step.is_lone_pile(self) -> Bool { @grams > heaviest_sack and not @has_twin }
 
 // Puts those with no twin first, since they're the likeliest to have come off together.
 fn steps_of(weights: [Gross], others: [Gross]) -> List<Step> {
+  claim are_distinct(result)
+  claim every step in result { step.at < weights.size and step.grams == weights[step.at] }
+  claim every owners: List<Int> {
+    every id: Int {
+      every error: Int {
+        open_share(result, owners, id, error) == share(weights, owners, id, error)
+      }
+    }
+  }
+
   var steps = List<Step>()
   for at, grams in weights {
+    invariant steps.size == at and every i, step in steps {
+      step.at == i and step.grams == weights[i] and step.fate is :open
+    }
+
     steps.push(Step { grams, at, has_twin: others.any(other => is_same_weight(grams, other)) })
   }
 
@@ -89,6 +126,14 @@ fn Search.new(entries: [Gross], drops: [Gross], error: Int, may_join: Bool) -> S
 
 // Matches the entries that are still open, or returns false and leaves them so.
 fn Search.match_rest(edit self) -> Bool {
+  claim @error == old @error and @may_join == old @may_join
+  claim if not result and not @may_join { @entries == old @entries and @drops == old @drops }
+  claim if (old self).is_sharing() {
+    every owners: List<Int> {
+      if can_match(old @entries, old @drops, owners) { result }
+    }
+  }
+
   // A pile with no twin can be split in many ways, so those are left until last.
   next = @entries.find_where(step => step.fate is :open and not step.is_lone_pile())
     else @entries.find_where(step => step.fate is :open)
@@ -110,6 +155,14 @@ fn Search.match_rest(edit self) -> Bool {
 
   // Or it came off in drops of its own.
   @entries[next].fate = :split
+  prove if (old self).is_sharing() {
+    @is_sharing() and every owners: List<Int> {
+      if can_match(old @entries, old @drops, owners) {
+        can_go_on(@entries, @drops, grams, noise, 0, owners, @entries[next].at)
+      }
+    }
+  }
+
   if @fill(grams, slack: @error, from: 0, fate: :split) { return true }
   @entries[next].fate = :open
   false
@@ -118,12 +171,43 @@ fn Search.match_rest(edit self) -> Bool {
 // Fills `gap` with whole entries or with split drops, and then matches the rest. Once the tries
 // have run out, what's still open is taken to be split.
 fn Search.fill(edit self, gap: Int, slack: Int, from: Size, fate: Fate) -> Bool {
+  spec is_sharing = (old self).is_sharing() and fate is :split
+
+  claim @error == old @error and @may_join == old @may_join
+  claim if not result and not @may_join and fate is :split {
+    @entries == old @entries and @drops == old @drops
+  }
+
+  claim if is_sharing {
+    every owners: List<Int> {
+      every id: Int {
+        if can_go_on(old @entries, old @drops, gap, slack, from, owners, id) { result }
+      }
+    }
+  }
+
   if gap.abs() <= slack { return @match_rest() }
 
   for i in from..@candidates(fate).size {
+    invariant @error == old @error and @may_join == old @may_join
+    invariant if not @may_join and fate is :split {
+      @entries == old @entries and @drops == old @drops
+    }
+
+    invariant if is_sharing {
+      every owners: List<Int> {
+        every id: Int {
+          if can_go_on(old @entries, old @drops, gap, slack, from, owners, id) {
+            can_go_on(old @entries, old @drops, gap, slack, i, owners, id)
+          }
+        }
+      }
+    }
+
     if @tries_left <= 0 { return fate is :split }
     @tries_left -= 1
     step = @candidates(fate)[i]
+    proof next_drop_for_all(old @entries, old @drops, i, gap, slack)
     if step.fate is not :open or step.grams > gap + slack + @error { continue }
 
     @candidates(fate)[i].fate = fate

@@ -1,0 +1,143 @@
+// Why `may_add_up` can't miss a way to share the parts out. Each part has an owner, and the search
+// either succeeds or gets to try giving each entry just the drops that it owns.
+part of matching
+
+spec fn is_owned(drop: Step, owners: [Int], id: Int) -> Bool {
+  drop.fate is :open and owners.get(drop.at) == id
+}
+
+spec fn open_share(drops: [Step], owners: [Int], id: Int, error: Int) -> Int {
+  drops.sum(drop => if is_owned(drop, owners, id) { drop.grams + error } else { 0 })
+}
+
+spec fn can_fill(gap: Int, slack: Int, drops: [Step], owners: [Int], id: Int) -> Bool {
+  open_share(drops, owners, id, -noise) - slack
+    <= gap
+    <= open_share(drops, owners, id, noise) + slack
+}
+
+spec fn can_match(entries: [Step], drops: [Step], owners: [Int]) -> Bool {
+  every entry in entries {
+    if entry.fate is :open { can_fill(entry.grams, noise, drops, owners, entry.at) }
+  }
+}
+
+spec fn is_closed(id: Int, entries: [Step]) -> Bool {
+  every entry in entries { entry.fate is not :open or entry.at != id }
+}
+
+spec fn are_distinct(steps: [Step]) -> Bool {
+  every i in 0..steps.size {
+    every j in 0..steps.size { i == j or steps[i].at != steps[j].at }
+  }
+}
+
+// Whether this is a search that `may_add_up` makes.
+spec fn Search.is_sharing(self) -> Bool {
+  not @may_join and @error == noise and are_distinct(@entries)
+}
+
+// Whether entry `id` can be filled from the drops from `from` on, and the others matched after it.
+spec fn can_go_on(
+  entries: [Step],
+  drops: [Step],
+  gap: Int,
+  slack: Int,
+  from: Int,
+  owners: [Int],
+  id: Int,
+) -> Bool {
+  0 <= from <= drops.size
+    and slack >= 0
+    and is_closed(id, entries)
+    and can_match(entries, drops, owners)
+    and can_fill(gap, slack, drops[from..], owners, id)
+}
+
+proof fn share_from(drops: [Step], at: Int, owners: [Int], id: Int, error: Int) {
+  require 0 <= at < drops.size, -noise <= error
+  claim open_share(drops[at..], owners, id, error)
+    == open_share(drops[at + 1..], owners, id, error)
+      + if is_owned(drops[at], owners, id) { drops[at].grams + error } else { 0 }
+  claim open_share(drops[at + 1..], owners, id, error) >= 0
+}
+
+// Using a drop leaves alone the shares of the entries that don't own it.
+proof fn others_unharmed(
+  entries: [Step],
+  drops: [Step],
+  at: Int,
+  used: Step,
+  owners: [Int],
+  id: Int,
+) {
+  require 0 <= at < drops.size, is_owned(drops[at], owners, id), used.fate is not :open
+  require is_closed(id, entries), can_match(entries, drops, owners)
+  claim can_match(entries, drops.with_item_at(at, used), owners)
+
+  prove every entry in entries {
+    if entry.fate is :open {
+      can_fill(entry.grams, noise, drops.with_item_at(at, used), owners, entry.at)
+    }
+  } by {
+    prove open_share(drops.with_item_at(at, used), owners, entry.at, noise)
+      == open_share(drops, owners, entry.at, noise)
+    prove open_share(drops.with_item_at(at, used), owners, entry.at, -noise)
+      == open_share(drops, owners, entry.at, -noise)
+  }
+}
+
+// A drop is either passed over with nothing lost, or fits and can be used.
+spec fn is_step_safe(
+  entries: [Step],
+  drops: [Step],
+  at: Int,
+  gap: Int,
+  slack: Int,
+  owners: [Int],
+  id: Int,
+) -> Bool {
+  if not (0 <= at < drops.size and can_go_on(entries, drops, gap, slack, at, owners, id)) {
+    return true
+  }
+
+  if not is_owned(drops[at], owners, id) {
+    return can_go_on(entries, drops, gap, slack, at + 1, owners, id)
+  }
+
+  after = drops.with_item_at(at, Step { ..drops[at], fate: :split })
+  drops[at].grams <= gap + slack + noise
+    and can_go_on(entries, after, gap - drops[at].grams, slack + noise, at + 1, owners, id)
+}
+
+proof fn next_drop(
+  entries: [Step],
+  drops: [Step],
+  at: Int,
+  gap: Int,
+  slack: Int,
+  owners: [Int],
+  id: Int,
+) {
+  claim is_step_safe(entries, drops, at, gap, slack, owners, id)
+
+  if 0 <= at < drops.size and can_go_on(entries, drops, gap, slack, at, owners, id) {
+    used = Step { ..drops[at], fate: :split }
+    share_from(drops, at, owners, id, noise)
+    share_from(drops, at, owners, id, -noise)
+    prove drops.with_item_at(at, used)[at + 1..] == drops[at + 1..]
+    if is_owned(drops[at], owners, id) { others_unharmed(entries, drops, at, used, owners, id) }
+  }
+}
+
+proof fn next_drop_for_all(entries: [Step], drops: [Step], at: Int, gap: Int, slack: Int) {
+  claim every owners: List<Int> {
+    every id: Int { is_step_safe(entries, drops, at, gap, slack, owners, id) }
+  }
+
+  prove every owners: List<Int> {
+    every id: Int { is_step_safe(entries, drops, at, gap, slack, owners, id) }
+  } by {
+    next_drop(entries, drops, at, gap, slack, owners, id)
+  }
+}
