@@ -103,6 +103,7 @@ fn close(load: Load, mark: Mark?) -> Reply {
     result is :receipt(name, paid)
       and name == marked.name
       and paid.entries.sum(entry => entry.gross) == load.sacks.sum()
+      and paid.entries.map(entry => entry.gross) == load.final_sacks()
       and paid.entries.all(entry => entry.net == entry.gross - entry.sacks * marked.bag)
   }
 

@@ -228,12 +228,17 @@ test "sacks that were weighed separately stay so when a sack is withdrawn from a
     == list_of([52_000, 55_000, 53_000, 65_000, 60_000])
 }
 
+// Each weighs a different number of kilograms, so that none passes for another or for two.
+fn unlike_sacks(edit rng: random.Rng) -> List<Int> {
+  var sacks = List.filled_by(39, i => 41_000 + 1_000 * i)
+  rng.shuffle(edit sacks)
+  sacks
+}
+
 test "any single sacks stay on the list when any sack is withdrawn from a pile" (seed: Int) {
   var rng = random.new(seed)
   for _ in 0..10 {
-    // Each sack weighs a different number of kilograms, so that none passes for another.
-    var sacks = List.filled_by(39, i => 41_000 + 1_000 * i)
-    rng.shuffle(edit sacks)
+    sacks = unlike_sacks(edit rng)
     (withdrawn, partner, next) = (sacks[0], sacks[1], sacks[2])
     singles = singly([copy sacks[3..rng.between(4, 12)]])
     before = levels_of(shuffled(edit rng, singles + [[withdrawn, partner]]), [[withdrawn]])
@@ -484,6 +489,32 @@ test "a sack that's swapped quickly from a light pile is put right as they come 
 
 test "a sack that was a few grams over 80 kg going on, and under it coming off, has one bag" {
   expect list_after([80_040, 140_000, 79_960, 0]) == list_of([79_960, 60_040])
+}
+
+type Mishap = lean | partial_lift | withdrawal
+
+test "sacks that come off singly are the list, whatever happened as one pile went on" (seed: Int) {
+  var rng = random.new(seed)
+  for mishap in Mishap.all {
+    var spare = unlike_sacks(edit rng)
+    piles = List.filled_by(rng.between(2, 6), _ => spare.split_off(spare.size - rng.between(1, 3)))
+    at = rng.between(1, piles.size - 1)
+    var on = piles[..at].flat_map(pile => pile), stretches = held(levels_of(piles[..at], []))
+    level = match mishap {
+      :lean => on.sum() + rng.between(300, 90_000)
+      :partial_lift => on.sum() - rng.between(5_000, 36_000)
+      :withdrawal => {
+        if on.size > 1 { on.remove(rng.below(on.size)) }
+        on.sum()
+      }
+    }
+
+    is_held = mishap is not :lean and rng.below(2) == 0
+    stretches.append(if is_held { held([level]) } else { brief([level]) })
+    off = shuffled(edit rng, singly([on] + piles[at..]))
+    stretches.append(held(levels_of([on] + piles[at..], off)[1..]))
+    expect_just(list_after_stretches(stretches), off)
+  }
 }
 
 // ## Leans that run into a step up

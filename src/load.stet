@@ -20,6 +20,9 @@ pub type Load {
 }
   claim loading.total(@entries) == @sacks.sum()
   claim every stop in @stops { stop.weight <= @sacks.sum() }
+  claim every lower in 0..@stops.size {
+    every upper in 0..lower { @stops[upper].weight - @stops[lower].weight >= lightest_sack }
+  }
 
 pub fn Load.new(first: Gross, is_held: Bool) -> Load {
   claim result.sacks == [first]
@@ -35,6 +38,7 @@ pub fn Load.new(first: Gross, is_held: Bool) -> Load {
 pub fn Load.final_sacks(self) -> List<Gross> {
   claim result.sum() == @sacks.sum()
     and result.size >= @entries.count(entry => entry.basis is not :paused)
+  claim result == separating.listed(@entries, @stops)
 
   separating.listed(@entries, @stops)
 }
@@ -72,6 +76,12 @@ pub fn Load.move_to(edit self, weight: Gross, is_held: Bool) -> List<Change> {
   claim if old @stops.is_empty() and step >= lightest_sack {
     @entries
       == old @entries + [Entry { gross: step, basis: loading.basis_above(old @entries, is_held) }]
+  }
+
+  // Each drop is one more stop, and the last stop is marked as held once it has been.
+  claim if step <= -lightest_sack { @stops == old @stops + [Stop { weight, is_held }] }
+  claim if is_held and step.abs() <= noise and weight < old @sacks.sum() - 2 * noise {
+    @stops.last() == Stop { weight, is_held }
   }
 
   // While sacks are off, the entries change only by a withdrawal.
@@ -117,6 +127,9 @@ pub fn Load.move_to(edit self, weight: Gross, is_held: Bool) -> List<Change> {
 // Stops stay at least a sack apart, which bounds how many a load can have.
 fn Load.stop_at(edit self, stop: Stop) {
   proved require stop.weight <= @sacks.sum()
+  claim @sacks == old @sacks and @entries == old @entries
+  claim @stops
+    == (old @stops).filter(earlier => earlier.weight >= stop.weight + lightest_sack) + [stop]
 
   @stops.retain(earlier => earlier.weight >= stop.weight + lightest_sack)
   @stops.push(stop)

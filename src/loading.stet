@@ -24,6 +24,11 @@ pub fn grosses(entries: [Entry]) -> List<Gross> {
 
 // The weights of the entries that are known to be whole sacks.
 pub fn weighed(entries: [Entry]) -> List<Gross> {
+  claim result.size <= entries.size
+  claim if result.size == entries.size {
+    entries.all(entry => entry.basis is :weighed) and result == grosses(entries)
+  }
+
   grosses(entries.filter(entry => entry.basis is :weighed))
 }
 

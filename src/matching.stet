@@ -24,9 +24,37 @@ pub spec fn add_up(parts: [Gross], totals: [Gross], owners: [Int]) -> Bool {
   }
 }
 
+pub spec fn owned(parts: [Gross], owners: [Int], id: Int) -> Int {
+  range_list(0, parts.size).count(at => owners.get(at) == id)
+}
+
+// Whether the drops are single sacks, and each entry is some of them. No drop is in two entries.
+pub spec fn are_single(drops: [Gross], entries: [Gross], owners: [Int]) -> Bool {
+  drops.all(drop => drop <= heaviest_sack)
+    and add_up(drops, entries, owners)
+    and every id, entry in entries { entry - noise <= heaviest_sack * owned(drops, owners, id) }
+}
+
 // Whether the drops look like one sack each, going only by their sizes and their number.
 pub fn look_single(entries: [Gross], drops: [Gross]) -> Bool {
-  claim if result { drops.size >= entries.size }
+  claim if result {
+    drops.size >= entries.size and drops.all(drop => drop <= heaviest_sack)
+  }
+
+  claim every owners: List<Int> {
+    if are_single(drops, entries, owners) { result }
+  }
+
+  prove every owners: List<Int> {
+    if are_single(drops, entries, owners) {
+      entries.sum(entry => (entry - noise + heaviest_sack - 1) / heaviest_sack) <= drops.size
+        and every entry in entries {
+          any drop in drops { drop <= entry + 2 * noise }
+        }
+    }
+  } by {
+    single_drops(entries, drops, owners)
+  }
 
   drops.all(drop => drop <= heaviest_sack)
     and drops.size >= entries.sum(entry => fewest_bags(entry - noise))

@@ -4,11 +4,29 @@ import ./matching { Match }
 import ./unloading { Stop, drop_after }
 import ./weights { Gross, bags_for, costs_bag, count_of, heaviest_sack, lightest_sack, tolerance }
 
+// Whether the list has a line for each drop, and each line is one sack within 200 g of a drop.
+spec fn is_just(list: [Gross], drops: [Gross]) -> Bool {
+  list.size == drops.size and every gross in list {
+    gross <= heaviest_sack and any drop in drops { (drop - gross).abs() <= tolerance }
+  }
+}
+
 // Returns the weights to list. An entry that's in doubt can't stand against sacks that came off one
 // at a time.
 pub fn listed(entries: [Entry], stops: [Stop]) -> List<Gross> {
   claim result.sum() == loading.total(entries)
     and result.size >= entries.count(entry => entry.basis is not :paused)
+
+  // Sacks that come off one at a time are the list, however they went on. `owners` says which
+  // entry each of them was in, and can say anything of those that were in an entry that's in doubt.
+  claim if stops.all(stop => stop.is_held)
+      and drops_from(grosses(entries).sum(), stops) returns off {
+    every owners: List<Int> {
+      if off.size >= entries.size and matching.are_single(off, loading.weighed(entries), owners) {
+        is_just(result, off) and (result == off.reversed() or result == grosses(entries))
+      }
+    }
+  }
 
   sacks = grosses(entries)
   sure = loading.weighed(entries)
@@ -24,6 +42,13 @@ pub fn listed(entries: [Entry], stops: [Stop]) -> List<Gross> {
 pub fn separated(sacks: [Gross], stops: [Stop]) -> List<Gross> {
   // Separating sacks neither gains nor loses a gram, and never joins two.
   claim result.sum() == sacks.sum() and result.size >= sacks.size
+  claim if stops.all(stop => stop.is_held) and drops_from(sacks.sum(), stops) returns off {
+    every owners: List<Int> {
+      if matching.are_single(off, sacks, owners) {
+        is_just(result, off) and (result == off.reversed() or result == sacks)
+      }
+    }
+  }
 
   drops = drops_from(sacks.sum(), without_leans(sacks, stops))
   if exactly(sacks, drops) is some(found) { return found }
@@ -41,6 +66,23 @@ pub fn separated(sacks: [Gross], stops: [Stop]) -> List<Gross> {
 fn exactly(sacks: [Gross], drops: [Gross]) -> List<Gross>? {
   proved require drops.sum() == sacks.sum()
   claim if result is some(found) { found.sum() == sacks.sum() and found.size >= sacks.size }
+  claim every owners: List<Int> {
+    if matching.are_single(drops, sacks, owners) {
+      result is some(found)
+        and is_just(found, drops)
+        and (found == drops.reversed() or found == sacks)
+    }
+  }
+
+  prove every owners: List<Int> {
+    if matching.are_single(drops, sacks, owners) and sacks.size == drops.size {
+      every gross in sacks {
+        any drop in drops { (drop - gross).abs() <= tolerance }
+      }
+    }
+  } by {
+    matching.single_drops(sacks, drops, owners)
+  }
 
   // If every sack may have come off by itself, no other reading of the drops is considered.
   if may_be_single(sacks, drops) { return one_by_one(sacks, drops) }
@@ -63,6 +105,14 @@ fn roughly(sacks: [Gross], drops: [Gross]) -> List<Gross> {
 }
 
 fn may_be_single(sacks: [Gross], drops: [Gross]) -> Bool {
+  claim if result {
+    drops.size >= sacks.size and drops.all(drop => drop <= heaviest_sack)
+  }
+
+  claim every owners: List<Int> {
+    if matching.are_single(drops, sacks, owners) { result }
+  }
+
   matching.look_single(sacks, drops) and matching.may_add_up(drops, sacks)
 }
 
@@ -133,7 +183,13 @@ fn is_backed_up(sacks: [Gross], stops: [Stop], before: Int, after: Int) -> Bool 
 // Lists sacks that each came off by itself. If they're the entries, give or take `error`, they keep
 // the weights and the order that they went on with. By default that allows for a scoop or a spill.
 fn one_by_one(sacks: [Gross], drops: [Gross], error: Int = lightest_sack - 1) -> List<Gross> {
-  claim result == drops.reversed() or (result == sacks and sacks.size == drops.size)
+  claim result == drops.reversed()
+    or (result == sacks and sacks.size == drops.size and sacks.all(gross => gross <= heaviest_sack))
+  claim if error >= 0 {
+    every gross in result {
+      any drop in drops { (drop - gross).abs() <= error }
+    }
+  }
 
   on = sacks.sorted()
   off = drops.sorted()

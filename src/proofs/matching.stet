@@ -141,3 +141,78 @@ proof fn next_drop_for_all(entries: [Step], drops: [Step], at: Int, gap: Int, sl
     next_drop(entries, drops, at, gap, slack, owners, id)
   }
 }
+
+// ## Counting the drops
+
+// No drop has two owners, so the first `count` entries own no more drops than there are.
+proof fn owned_in_all(entries: [Gross], drops: [Gross], owners: [Int], count: Int) {
+  require 0 <= count <= entries.size, are_single(drops, entries, owners)
+  claim entries[..count].sum(entry => (entry - noise + heaviest_sack - 1) / heaviest_sack)
+    <= owned_below(drops, owners, count)
+  claim count <= owned_below(drops, owners, count) <= drops.size
+  claim every id in 0..count {
+    owned(drops, owners, id) + count - 1 <= owned_below(drops, owners, count)
+  }
+
+  if count > 0 {
+    owned_in_all(entries, drops, owners, count - 1)
+    one_more_owner(drops.size, owners, count - 1)
+    prove owned(drops, owners, count - 1) >= 1
+    prove entries[..count] == entries[..count - 1] + [entries[count - 1]]
+  }
+}
+
+spec fn owned_below(drops: [Gross], owners: [Int], count: Int) -> Int {
+  range_list(0, drops.size).count(at => 0 <= (owners.get(at) else -1) < count)
+}
+
+proof fn one_more_owner(size: Int, owners: [Int], id: Int) {
+  require size >= 0, id >= 0
+  claim range_list(0, size).count(at => 0 <= (owners.get(at) else -1) < id + 1)
+    == range_list(0, size).count(at => 0 <= (owners.get(at) else -1) < id)
+      + range_list(0, size).count(at => owners.get(at) == id)
+}
+
+// A share is at least each of its drops, and just that drop if it has only one.
+proof fn some_drop(drops: [Gross], owners: [Int], id: Int, size: Int) {
+  require 0 <= size <= drops.size
+
+  spec count = range_list(0, size).count(at => owners.get(at) == id)
+  spec low =
+    range_list(0, size).sum(at => if owners.get(at) == id { drops[at] + -noise } else { 0 })
+  spec high =
+    range_list(0, size).sum(at => if owners.get(at) == id { drops[at] + noise } else { 0 })
+
+  claim low >= 0 and (count > 0 or (low == 0 and high == 0))
+  claim if count > 0 {
+    any drop in drops {
+      drop - noise <= low and (count > 1 or (drop - noise == low and drop + noise == high))
+    }
+  }
+
+  if size > 0 { some_drop(drops, owners, id, size - 1) }
+}
+
+pub proof fn single_drops(entries: [Gross], drops: [Gross], owners: [Int]) {
+  require are_single(drops, entries, owners)
+  claim entries.sum(entry => (entry - noise + heaviest_sack - 1) / heaviest_sack) <= drops.size
+  claim every entry in entries {
+    any drop in drops { drop <= entry + 2 * noise }
+  }
+
+  claim if entries.size == drops.size {
+    every entry in entries {
+      any drop in drops { (drop - entry).abs() <= 2 * noise }
+    }
+  }
+
+  owned_in_all(entries, drops, owners, entries.size)
+  prove every id, entry in entries {
+    any drop in drops {
+      drop <= entry + 2 * noise
+        and (entries.size != drops.size or (drop - entry).abs() <= 2 * noise)
+    }
+  } by {
+    some_drop(drops, owners, id, drops.size)
+  }
+}
