@@ -5,42 +5,170 @@ import ./protocol { Mark, Reply, Request }
 import ./receipt { Receipt }
 import ./settling { Rate, Settled }
 import ./zero { Zero }
-import ./weights
+import ./weights { Reading, lightest_sack, tolerance }
 
 // A load is refused if the scale was low when it went on, since it would weigh short.
 type Platform = clear | loaded(Load) | refused
 
-pub type Counter {
-  filter: LevelFilter,
+// All that's known of the delivery. It's told of levels, and never sees a reading.
+type Desk {
   zero: Zero = Zero.new(),
   mark: Mark? = none,  // whose delivery this is, until its total is sent
   platform: Platform = :clear,
 }
 
+pub type Counter {
+  filter: LevelFilter,
+  desk: Desk = Desk {},
+  // The levels that have been held since the load went on.
+  held: ProofOnly<List<Reading>> = proof_only([]),
+}
+  // A load always adds up to one of those levels, so no lean adds a gram to it.
+  claim if @desk.platform is :loaded(load) { @held.has(load.sacks.sum() + @desk.zero.grams) }
+
+  // The desk keeps up with the last level that counted.
+  claim (@desk.platform is :clear) == (@filter.counted - @desk.zero.grams < lightest_sack)
+  claim if @desk.platform is :loaded(load) {
+    @filter.counted - @desk.zero.grams <= load.level() + tolerance
+  }
+
 pub fn Counter.new(rate: Rate) -> Counter { Counter { filter: LevelFilter.new(rate) } }
 
+spec fn is_list(reply: Reply) -> Bool { reply is :receipt(_, _) | :unmarked(_) }
+
 pub fn Counter.handle(edit self, request: Request) -> List<Reply> {
+  // Each reading goes through `read`, and nothing else weighs anything or ends a delivery.
+  claim never uses Desk.weigh except [Counter.read]
+  claim if request is :reading(grams) { last Counter.read(_, grams) returned result }
+  claim Counter.read.calls.size == if request is :reading(_) { 1 } else { 0 }
+  claim if request is not :reading(_) {
+    identical(@desk.platform, old @desk.platform)
+      and @desk.zero == old @desk.zero
+      and result.all(reply => not is_list(reply) and reply is not :change(_, _))
+  }
+
+  // After a reading that's out of range, settling starts again.
+  claim if request is :out_of_range { @filter.window.readings.is_empty() }
+
   match request {
-    :reading(grams) => {
-      var replies = List<Reply>()
-      for level in @filter.read(grams) { replies.append(@weigh(level)) }
-      replies
-    }
+    :reading(grams) => @read(grams)
     :out_of_range => {
       @filter.interrupt()
       [:error(:out_of_range)]
     }
-    :mark(mark) => @begin(mark)
+    :mark(mark) => @desk.begin(mark)
     :bad_mark => {
       // The buyer has moved on, so the next sacks mustn't go to a mark that was still waiting.
-      if @platform is not :loaded(_) { @mark = none }
+      if @desk.platform is not :loaded(_) { @desk.mark = none }
       [:error(:bad_mark)]
     }
   }
 }
 
+fn Counter.read(edit self, reading: Reading) -> List<Reply> {
+  claim @filter.window.readings
+    == (old @filter.window.readings + [reading]).last_items(@filter.window.readings.size)
+  claim @filter.window.readings.size
+    >= min(old @filter.window.readings.size + 1, settling.hold_seconds * @filter.window.rate)
+
+  // Until then, a reading gets no reply and changes nothing.
+  claim if not counts(old @filter, @filter) { result.is_empty() and identical(@desk, old @desk) }
+
+  // A load gets one list, just when the platform clears, and that uses up its mark.
+  claim if old @desk.platform is :loaded(load) and clears(old @filter, @filter, old @desk.zero) {
+    result.count(reply => is_list(reply)) == 1
+      and identical(result[0], close(load, old @desk.mark))
+      and @desk.platform is :clear
+      and @desk.mark is none
+  } else {
+    result.count(reply => is_list(reply)) == 0 and @desk.mark == old @desk.mark
+  }
+
+  // While it's on, it stays a load and the zero point stays put.
+  claim if old @desk.platform is :loaded(_) and not clears(old @filter, @filter, old @desk.zero) {
+    @desk.platform is :loaded(_) and @desk.zero == old @desk.zero
+  }
+
+  claim @held == if @desk.platform is :loaded(_) { old @held + held_now(@filter) } else { [] }
+
+  var replies = List<Reply>()
+  counted = @filter.read(reading)
+  spec held = @held + held_now(@filter)
+  for at, level in counted {
+    spec previous = if at == 0 { old @filter.counted } else { counted[at - 1].grams }
+
+    invariant if at == 0 { replies.is_empty() and identical(@desk, old @desk) }
+    invariant (@desk.platform is :clear) == (previous - @desk.zero.grams < lightest_sack)
+    invariant if @desk.platform is :loaded(load) {
+      (held.has(load.sacks.sum() + @desk.zero.grams)
+          or (0 < at < counted.size
+            and load.stops.is_empty()
+            and load.sacks.sum() + @desk.zero.grams == previous))
+        and (0 < at < counted.size or previous - @desk.zero.grams <= load.level() + tolerance)
+    }
+
+    invariant if at > 0
+        and old @desk.platform is :loaded(load)
+        and clears(old @filter, @filter, old @desk.zero) {
+      replies.count(reply => is_list(reply)) == 1
+        and identical(replies[0], close(load, old @desk.mark))
+        and @desk.platform is :clear
+        and @desk.mark is none
+    } else {
+      replies.count(reply => is_list(reply)) == 0 and @desk.mark == old @desk.mark
+    }
+
+    invariant if old @desk.platform is :loaded(_)
+        and not clears(old @filter, @filter, old @desk.zero) {
+      @desk.platform is :loaded(_) and @desk.zero == old @desk.zero
+    }
+
+    prove @filter.settled.has(level)
+    prove at == 0 or level.grams >= previous + lightest_sack
+    prove if at == counted.size - 1 {
+      (level.is_held and held.has(level.grams))
+        or (at == 0 and not level.is_held and level.grams <= previous - lightest_sack)
+    }
+
+    replies.append(@desk.weigh(level))
+  }
+
+  @held = proof_only(if @desk.platform is :loaded(_) { held } else { [] })
+  replies
+}
+
+// Whether the scale's level is held, or has settled at least a sack below the last that counted.
+spec fn counts(before: LevelFilter, after: LevelFilter) -> Bool {
+  after.level() is some(level) and (level.is_held or level.grams <= before.counted - lightest_sack)
+}
+
+// Whether such a level shows less than a sack on the platform.
+spec fn clears(before: LevelFilter, after: LevelFilter, zero: Zero) -> Bool {
+  counts(before, after)
+    and after.level() is some(level)
+    and level.grams - zero.grams < lightest_sack
+}
+
+// How a load's sum and level follow from a level of `weight`.
+spec fn follows(before: Platform, load: Load, weight: Int, is_held: Bool) -> Bool {
+  is_topped = load.sacks.sum() == weight and load.stops.is_empty()
+  :loaded(earlier) = before else return before is :clear and is_topped
+  is_kept = load.sacks.sum() == earlier.sacks.sum()
+  step = weight - earlier.level()
+  if is_held or step <= 0 {
+    if weight > load.level() + tolerance { return false }
+  }
+
+  if not is_held and step < lightest_sack { return is_kept }
+  is_topped or (is_kept and not (earlier.stops.is_empty() and step >= lightest_sack))
+}
+
+spec fn held_now(filter: LevelFilter) -> [Reading] {
+  if filter.level() is some(level) and level.is_held { [level.grams] } else { [] }
+}
+
 // A mark may come after the first sacks, since farmers don't wait for the buyer to type.
-fn Counter.begin(edit self, mark: Mark) -> List<Reply> {
+fn Desk.begin(edit self, mark: Mark) -> List<Reply> {
   // Sacks that are being weighed for one farmer never pass to another.
   spec is_busy = old @mark is not none and old @platform is :loaded(_)
 
@@ -55,7 +183,7 @@ fn Counter.begin(edit self, mark: Mark) -> List<Reply> {
   }
 }
 
-fn Counter.weigh(edit self, level: Settled) -> List<Reply> {
+fn Desk.weigh(edit self, level: Settled) -> List<Reply> {
   // The zero point moves only to a level within the limit, and that leaves the platform clear.
   claim @zero.grams == old @zero.grams
     or (@zero.grams == level.grams
@@ -68,6 +196,27 @@ fn Counter.weigh(edit self, level: Settled) -> List<Reply> {
   // No load is started on a scale that reads low.
   claim if old @zero.standing is :low and old @platform is not :loaded(_) {
     @platform is not :loaded(_)
+  }
+
+  // A load is given this level, less the zero point, and no other weight.
+  claim before Load.new(first, is_held) {
+    first == level.grams - old @zero.grams and is_held == level.is_held
+  }
+
+  claim before Load.move_to(_, weight, is_held) {
+    weight == level.grams - old @zero.grams and is_held == level.is_held
+  }
+
+  claim if old @platform is :loaded(load) and @platform is :clear {
+    result.count(reply => is_list(reply)) == 1
+      and identical(result[0], close(load, old @mark))
+      and @mark is none
+  } else {
+    result.count(reply => is_list(reply)) == 0 and @mark == old @mark
+  }
+
+  claim if @platform is :loaded(load) {
+    @zero == old @zero and follows(old @platform, load, level.grams - @zero.grams, level.is_held)
   }
 
   weight = @zero.gross(level) else return @clear(level)
@@ -87,7 +236,7 @@ fn Counter.weigh(edit self, level: Settled) -> List<Reply> {
 }
 
 // Handles a level with no sack on the platform, which ends the delivery if there was a load.
-fn Counter.clear(edit self, level: Settled) -> List<Reply> {
+fn Desk.clear(edit self, level: Settled) -> List<Reply> {
   var replies = List<Reply>()
   if replace(edit @platform, :clear) is :loaded(load) { replies.push(close(load, @mark.take())) }
 

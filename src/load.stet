@@ -12,8 +12,8 @@ import ./weights { Gross, is_same_weight, lightest_sack, noise }
 pub type Change = added(Gross) | adjusted(Int) | removed(Int) | returned(Int) | withdrawn(Int)
 
 pub type Load {
-  pub readonly sacks: List<Gross>,  // in the order that they went on
-  stops: List<Stop> = [],           // the levels since sacks began to come off
+  pub readonly sacks: List<Gross>,      // in the order that they went on
+  pub readonly stops: List<Stop> = [],  // the levels since sacks began to come off
   // What the list is made from. It differs from `sacks` once a sack has been withdrawn from a pile
   // that had to be guessed.
   entries: List<Entry>,
@@ -25,7 +25,8 @@ pub type Load {
   }
 
 pub fn Load.new(first: Gross, is_held: Bool) -> Load {
-  claim result.sacks == [first]
+  claim result.stops.is_empty()
+    and result.sacks == [first]
     and result.entries == [Entry { gross: first, basis: loading.basis_above([], is_held) }]
 
   Load {
@@ -44,15 +45,28 @@ pub fn Load.final_sacks(self) -> List<Gross> {
 }
 
 // What's on the platform now.
+pub spec fn Load.level(self) -> Int { @stops.last()?.weight else @sacks.sum() }
+
 fn Load.weight(self) -> Int {
+  claim result == @level()
+
   if @stops.last() is some(stop) { stop.weight } else { @sacks.sum() }
 }
 
 pub fn Load.move_to(edit self, weight: Gross, is_held: Bool) -> List<Change> {
-  spec step = weight - old @weight()
+  spec step = weight - old @level()
 
   // The sacks always add up to a weight that was on the platform at one time.
-  claim @sacks == old @sacks or @sacks.sum() == weight
+  claim @sacks == old @sacks or (@sacks.sum() == weight and @stops.is_empty())
+
+  // A brief level changes them only by a step up of a sack or more.
+  claim if not is_held and step < lightest_sack {
+    @sacks == old @sacks and @entries == old @entries
+  }
+
+  // The load keeps up with the platform, apart from noise and a brief rise.
+  claim if is_held or step <= 0 { weight <= @level() + 2 * noise }
+  claim if old @stops.is_empty() and step > -lightest_sack { @stops.is_empty() }
 
   // They never add up to less than a level that's held, apart from noise.
   claim if is_held {

@@ -17,7 +17,7 @@ type Seconds = Int where settle_seconds <= it <= hold_seconds
 pub type Settled { pub readonly grams: Reading, pub readonly is_held: Bool }
 
 // The latest readings, oldest first.
-pub type Window { rate: Rate, readings: List<Reading> = [] }
+pub type Window { pub readonly rate: Rate, pub readonly readings: List<Reading> = [] }
 
 pub fn Window.new(rate: Rate) -> Window { Window { rate } }
 
@@ -31,7 +31,11 @@ pub fn Window.add(edit self, reading: Reading) {
 }
 
 // Starts over, so that readings on the two sides of a gap don't count as one steady stretch.
-pub fn Window.interrupt(edit self) { @readings.clear() }
+pub fn Window.interrupt(edit self) {
+  claim @readings.is_empty()
+
+  @readings.clear()
+}
 
 spec fn is_steady(readings: [Reading]) -> Bool {
   every a in readings {
