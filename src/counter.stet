@@ -39,12 +39,21 @@ spec fn is_list(reply: Reply) -> Bool { reply is :receipt(_, _) | :unmarked(_) }
 pub fn Counter.handle(edit self, request: Request) -> List<Reply> {
   // Each reading goes through `read`, and nothing else weighs anything or ends a delivery.
   claim never uses Desk.weigh except [Counter.read]
+  claim never uses Load.new except [Desk.weigh]
+  claim never uses Load.move_to except [Desk.weigh]
   claim if request is :reading(grams) { last Counter.read(_, grams) returned result }
   claim Counter.read.calls.size == if request is :reading(_) { 1 } else { 0 }
   claim if request is not :reading(_) {
     identical(@desk.platform, old @desk.platform)
       and @desk.zero == old @desk.zero
       and result.all(reply => not is_list(reply) and reply is not :change(_, _))
+  }
+
+  // A marked delivery that's on the platform keeps its mark until it's listed.
+  claim if request is not :reading(_)
+      and old @desk.platform is :loaded(_)
+      and old @desk.mark is not none {
+    @desk.mark == old @desk.mark
   }
 
   // After a reading that's out of range, settling starts again.
@@ -71,7 +80,12 @@ fn Counter.read(edit self, reading: Reading) -> List<Reply> {
   claim @filter.window.readings.size
     >= min(old @filter.window.readings.size + 1, settling.hold_seconds * @filter.window.rate)
 
-  // Until then, a reading gets no reply and changes nothing.
+  // The desk is told only of the levels that the filter lets through.
+  claim before Desk.weigh(_, level) {
+    last LevelFilter.read returned counted and counted.has(level)
+  }
+
+  // Unless the scale's level counts, a reading gets no reply and changes nothing.
   claim if not counts(old @filter, @filter) { result.is_empty() and identical(@desk, old @desk) }
 
   // A load gets one list, just when the platform clears, and that uses up its mark.
@@ -99,6 +113,8 @@ fn Counter.read(edit self, reading: Reading) -> List<Reply> {
 
     invariant if at == 0 { replies.is_empty() and identical(@desk, old @desk) }
     invariant (@desk.platform is :clear) == (previous - @desk.zero.grams < lightest_sack)
+
+    // A pause may be the load's sum for now, since a higher level is sure to follow.
     invariant if @desk.platform is :loaded(load) {
       (held.has(load.sacks.sum() + @desk.zero.grams)
           or (0 < at < counted.size
@@ -123,7 +139,6 @@ fn Counter.read(edit self, reading: Reading) -> List<Reply> {
       @desk.platform is :loaded(_) and @desk.zero == old @desk.zero
     }
 
-    prove @filter.settled.has(level)
     prove at == 0 or level.grams >= previous + lightest_sack
     prove if at == counted.size - 1 {
       (level.is_held and held.has(level.grams))
@@ -207,6 +222,7 @@ fn Desk.weigh(edit self, level: Settled) -> List<Reply> {
     weight == level.grams - old @zero.grams and is_held == level.is_held
   }
 
+  // Only clearing a load makes a list, or uses up the mark.
   claim if old @platform is :loaded(load) and @platform is :clear {
     result.count(reply => is_list(reply)) == 1
       and identical(result[0], close(load, old @mark))

@@ -17,6 +17,33 @@ pub const options: listener.Options = listener.Options {
 }
 
 pub fn handle_connection(edit connection: listener.Connection, rate: Rate) {
+  // Each line is handled once, by the connection's one counter.
+  claim Counter.new.calls.size <= 1
+  claim before protocol.parse(line) {
+    last listener.Connection.read_line returned read and read == line
+  }
+
+  claim before Counter.handle(_, request) {
+    last protocol.parse returned some(parsed) and parsed == request
+  }
+
+  // Nothing is sent but its replies, or a goodbye.
+  claim before protocol.format(reply) {
+    last Counter.handle returned replies and replies.has(reply)
+  }
+
+  claim before listener.Connection.send(_, text) {
+    (last protocol.parse returned none and text == "BYE bad_line\n")
+      or (last protocol.format returned formatted and text == formatted)
+  }
+
+  // There's been one send for each reply before the next line is read.
+  claim before listener.Connection.read_line(_, _) {
+    Counter.handle.calls.size == listener.Connection.read_line.calls.size
+      and listener.Connection.send.calls.size == protocol.format.calls.size
+      and protocol.format.calls.size == Counter.handle.calls.sum(call => call.result?.size else 0)
+  }
+
   var scale = Counter.new(rate)
   loop {
     connection.mark_idle()  // A shutdown doesn't wait for a connection that is between lines.
