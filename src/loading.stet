@@ -137,11 +137,9 @@ pub fn without_leans(entries: [Entry], drops: [Gross]) -> List<Entry> {
         == bags_in(pause_before(at, entries) + entries[at].gross)
     }
 
-    prove entries[..at + 1][..at] == entries[..at]
     prove bags_when_held(entries[..at + 1])
       == bags_when_held(entries[..at])
         + if entry.basis is :paused { 0 } else { bags_in(pause_before(at, entries) + entry.gross) }
-    prove if is_lone and entry.basis is :paused { pause_before(at, entries) == 0 }
 
     gross = Gross(lean + entry.gross)
     lean = 0

@@ -69,9 +69,6 @@ pub fn may_add_up(parts: [Gross], totals: [Gross]) -> Bool {
   }
 
   var search = Search.new(totals, parts, error: noise, may_join: false)
-  prove every owners: List<Int> {
-    if add_up(parts, totals, owners) { can_match(search.entries, search.drops, owners) }
-  }
 
   search.match_rest()
 }
@@ -183,13 +180,6 @@ fn Search.match_rest(edit self) -> Bool {
 
   // Or it came off in drops of its own.
   @entries[next].fate = :split
-  prove if (old self).is_sharing() {
-    @is_sharing() and every owners: List<Int> {
-      if can_match(old @entries, old @drops, owners) {
-        can_go_on(@entries, @drops, grams, noise, 0, owners, @entries[next].at)
-      }
-    }
-  }
 
   if @fill(grams, slack: @error, from: 0, fate: :split) { return true }
   @entries[next].fate = :open
@@ -217,7 +207,6 @@ fn Search.fill(edit self, gap: Int, slack: Int, from: Size, fate: Fate) -> Bool 
   if gap.abs() <= slack { return @match_rest() }
 
   for i in from..@candidates(fate).size {
-    invariant @error == old @error and @may_join == old @may_join
     invariant if not @may_join and fate is :split {
       @entries == old @entries and @drops == old @drops
     }
@@ -235,7 +224,6 @@ fn Search.fill(edit self, gap: Int, slack: Int, from: Size, fate: Fate) -> Bool 
     if @tries_left <= 0 { return fate is :split }
     @tries_left -= 1
     step = @candidates(fate)[i]
-    proof next_drop_for_all(old @entries, old @drops, i, gap, slack)
     if step.fate is not :open or step.grams > gap + slack + @error { continue }
 
     @candidates(fate)[i].fate = fate

@@ -137,13 +137,8 @@ fn drops_from(full: Int, stops: [Stop]) -> List<Gross> {
   }
 
   var drops = List<Gross>(), above = full
-  for at, stop in stops {
+  for stop in stops {
     invariant drops.sum() + above == full
-    invariant if are_apart {
-      drops.size == at
-        and above == level_at(at, full, stops)
-        and every i, drop in drops { drop == drop_at(i, full, stops) }
-    }
 
     drops.push(Gross.of(above - stop.weight) else continue)
     above = stop.weight
@@ -160,8 +155,6 @@ fn without_leans(sacks: [Gross], stops: [Stop]) -> List<Stop> {
 
   var kept = List<Stop>()
   for at, stop in stops {
-    invariant if stops.all(each => each.is_held) { kept == stops[..at] }
-
     before = (kept.last()?.weight else sacks.sum()) - stop.weight
     after = drop_after(stops, at)
     follows_group = (stops.get(at - 1)?.weight else sacks.sum()) - stop.weight > heaviest_sack

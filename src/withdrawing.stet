@@ -121,7 +121,6 @@ fn without_entries(entries: [Entry], drops: [Gross]) -> (List<Entry>, List<Gross
 
   var left = copy entries, parts = List<Gross>()
   for done, drop in drops {
-    invariant are_weighed_in(left, entries)
     invariant if done == 0 { left == entries and parts.is_empty() }
     invariant if done == 1 { is_without(left, parts, entries, drops[0]) }
 

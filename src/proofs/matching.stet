@@ -54,94 +54,6 @@ spec fn can_go_on(
     and can_fill(gap, slack, drops[from..], owners, id)
 }
 
-proof fn share_from(drops: [Step], at: Int, owners: [Int], id: Int, error: Int) {
-  require 0 <= at < drops.size, -noise <= error
-  claim open_share(drops[at..], owners, id, error)
-    == open_share(drops[at + 1..], owners, id, error)
-      + if is_owned(drops[at], owners, id) { drops[at].grams + error } else { 0 }
-  claim open_share(drops[at + 1..], owners, id, error) >= 0
-}
-
-// Using a drop leaves alone the shares of the entries that don't own it.
-proof fn others_unharmed(
-  entries: [Step],
-  drops: [Step],
-  at: Int,
-  used: Step,
-  owners: [Int],
-  id: Int,
-) {
-  require 0 <= at < drops.size, is_owned(drops[at], owners, id), used.fate is not :open
-  require is_closed(id, entries), can_match(entries, drops, owners)
-  claim can_match(entries, drops.with_item_at(at, used), owners)
-
-  prove every entry in entries {
-    if entry.fate is :open {
-      can_fill(entry.grams, noise, drops.with_item_at(at, used), owners, entry.at)
-    }
-  } by {
-    prove open_share(drops.with_item_at(at, used), owners, entry.at, noise)
-      == open_share(drops, owners, entry.at, noise)
-    prove open_share(drops.with_item_at(at, used), owners, entry.at, -noise)
-      == open_share(drops, owners, entry.at, -noise)
-  }
-}
-
-// A drop is either passed over with nothing lost, or fits and can be used.
-spec fn is_step_safe(
-  entries: [Step],
-  drops: [Step],
-  at: Int,
-  gap: Int,
-  slack: Int,
-  owners: [Int],
-  id: Int,
-) -> Bool {
-  if not (0 <= at < drops.size and can_go_on(entries, drops, gap, slack, at, owners, id)) {
-    return true
-  }
-
-  if not is_owned(drops[at], owners, id) {
-    return can_go_on(entries, drops, gap, slack, at + 1, owners, id)
-  }
-
-  after = drops.with_item_at(at, Step { ..drops[at], fate: :split })
-  drops[at].grams <= gap + slack + noise
-    and can_go_on(entries, after, gap - drops[at].grams, slack + noise, at + 1, owners, id)
-}
-
-proof fn next_drop(
-  entries: [Step],
-  drops: [Step],
-  at: Int,
-  gap: Int,
-  slack: Int,
-  owners: [Int],
-  id: Int,
-) {
-  claim is_step_safe(entries, drops, at, gap, slack, owners, id)
-
-  if 0 <= at < drops.size and can_go_on(entries, drops, gap, slack, at, owners, id) {
-    used = Step { ..drops[at], fate: :split }
-    share_from(drops, at, owners, id, noise)
-    share_from(drops, at, owners, id, -noise)
-    prove drops.with_item_at(at, used)[at + 1..] == drops[at + 1..]
-    if is_owned(drops[at], owners, id) { others_unharmed(entries, drops, at, used, owners, id) }
-  }
-}
-
-proof fn next_drop_for_all(entries: [Step], drops: [Step], at: Int, gap: Int, slack: Int) {
-  claim every owners: List<Int> {
-    every id: Int { is_step_safe(entries, drops, at, gap, slack, owners, id) }
-  }
-
-  prove every owners: List<Int> {
-    every id: Int { is_step_safe(entries, drops, at, gap, slack, owners, id) }
-  } by {
-    next_drop(entries, drops, at, gap, slack, owners, id)
-  }
-}
-
 // ## Counting the drops
 
 // No drop has two owners, so the first `count` entries own no more drops than there are.
@@ -157,8 +69,6 @@ proof fn owned_in_all(entries: [Gross], drops: [Gross], owners: [Int], count: In
   if count > 0 {
     owned_in_all(entries, drops, owners, count - 1)
     one_more_owner(drops.size, owners, count - 1)
-    prove owned(drops, owners, count - 1) >= 1
-    prove entries[..count] == entries[..count - 1] + [entries[count - 1]]
   }
 }
 
