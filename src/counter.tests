@@ -544,6 +544,12 @@ test "a lean stays out of the list when a sack is then withdrawn" {
     == list_of([75_000, 50_000])
 }
 
+test "a heavy lean that cut a pile in two makes no sack when one is then withdrawn from it" {
+  off = each(held([0]), held([68_800, 0]))
+  expect list_after_stretches(brief([42_100]) + held([103_400, 51_800, 120_600]) + off)
+    == list_of([51_800, 68_800])
+}
+
 test "a small sack that's piled on quickly stays when the next is withdrawn" {
   expect list_after_lean([0], leaning: 20_000, [90_000, 20_000, 70_000, 0])
     == list_of([20_000, 50_000])

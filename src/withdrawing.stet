@@ -179,28 +179,20 @@ fn without_parts(entries: [Entry], parts: [Gross], weight: Gross) -> List<Entry>
   // A drop of several sacks may have taken any entry with it.
   if not parts.all(part => separating.is_from_pile(part, grosses(entries))) { return [all_as_one] }
 
-  left = doubted(entries, lightest)
   holds_part = lightest + lightest_sack
-  proof leaves_a_pile(left, max(holds_part, heaviest_sack + 1))
-  joined(left, max(holds_part, heaviest_sack + 1), weight)
-    else joined(left, holds_part, weight)
+  proof leaves_a_pile(entries, max(holds_part, heaviest_sack + 1))
+
+  // If no pile held the parts, an entry that's in doubt may be a pile that a lean cut in two.
+  left = joined(entries, weight, entry => entry.gross >= max(holds_part, heaviest_sack + 1))
+    else joined(entries, weight, entry => entry.gross >= holds_part or entry.basis is :guessed)
     else [all_as_one]
+  doubted(left, lightest)
 }
 
-// Replaces the entries of `from` grams or more with one that makes up `weight`, if that's a sack.
-fn joined(entries: [Entry], from: Int, weight: Gross) -> List<Entry>? {
-  claim (result is not none)
-    == (entries.any(entry => entry.gross >= from)
-      and weights.lightest_sack
-        <= weight - loading.total(entries.filter(entry => entry.gross < from)))
-  claim if result is some(left) {
-    loading.total(left) == weight and are_weighed_in(left, entries) and every grams: Gross {
-      if grams < from { lines_of(grams, left) >= lines_of(grams, entries) }
-    }
-  }
-
-  first = try entries.find_where(entry => entry.gross >= from)
-  var kept = entries.filter(entry => entry.gross < from)
+// Replaces the chosen entries with one that makes up `weight`, if that's at least a sack.
+fn joined(entries: [Entry], weight: Gross, is_chosen: fn(Entry) -> Bool) -> List<Entry>? {
+  first = try entries.find_where(entry => is_chosen(entry))
+  var kept = entries.filter(entry => not is_chosen(entry))
   remainder = try Gross.of(weight - loading.weight_of(kept))
   kept.insert(first, Entry { gross: remainder, basis: :guessed })
   kept
