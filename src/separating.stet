@@ -17,6 +17,11 @@ pub fn listed(entries: [Entry], stops: [Stop]) -> List<Gross> {
   claim result.sum() == loading.total(entries)
     and result.size >= entries.count(entry => entry.basis is not :paused)
 
+  // Entries that all come off together stay separate, apart from a pause that may be a lean.
+  claim if stops.is_empty() and entries.all(entry => entry.basis is not :paused) {
+    result == grosses(entries)
+  }
+
   // Sacks that come off one at a time are the list, however they went on. `owners` says which
   // entry each of them was in, and can say anything of those that were in an entry that's in doubt.
   claim if stops.all(stop => stop.is_held)
@@ -42,6 +47,7 @@ pub fn listed(entries: [Entry], stops: [Stop]) -> List<Gross> {
 pub fn separated(sacks: [Gross], stops: [Stop]) -> List<Gross> {
   // Separating sacks neither gains nor loses a gram, and never joins two.
   claim result.sum() == sacks.sum() and result.size >= sacks.size
+  claim if stops.is_empty() { result == sacks }
   claim if stops.all(stop => stop.is_held) and drops_from(sacks.sum(), stops) returns off {
     every owners: List<Int> {
       if matching.are_single(off, sacks, owners) {
@@ -51,6 +57,7 @@ pub fn separated(sacks: [Gross], stops: [Stop]) -> List<Gross> {
   }
 
   drops = drops_from(sacks.sum(), without_leans(sacks, stops))
+  if stops.is_empty() { return copy sacks }
   if exactly(sacks, drops) is some(found) { return found }
   rough = roughly(sacks, drops)
   held_drops = drops_from(sacks.sum(), stops.filter(stop => stop.is_held))
