@@ -1,11 +1,19 @@
 # Notes
 
 ## Open questions
-None.
+- **Is 40 kg the right line between a lean and a sack that's piled on quickly?** The readings are the
+  same. For now, a lighter step that isn't held and runs straight into the next is taken for a lean, so a
+  real small sack is listed with the next one unless it comes off by itself.
+- **What should be listed when part of an entry is withdrawn, and no pile could have held it?** Say 10 kg
+  is taken out of one of three sacks. For now the three become one `PILE`, which may be charged too few
+  bags. The other choice is to guess which sack it was, and risk listing weights that were never there.
 
 ## Rules that must always hold
 1. No weight is taken from a reading that hasn't settled.
-2. A bump or a brief lean never changes what a farmer is paid for.
+2. A bump or a brief lean never changes what a farmer is paid for. The one exception is a lean that
+   settles and runs straight into a step, where the readings are also those of real sacks. It can then
+   change which lines and bags are listed, as README.md says under "Leans", but the gross weight is still
+   a level that was held.
 3. The delivery total equals the listed net weights exactly, in grams.
 4. Each sack is listed once, at its weight less its empty bag.
 5. The cooperative never pays for more than was on the platform at one time.
@@ -15,6 +23,9 @@ None.
 8. When the sacks come off one at a time, the list is those sacks and no others, with one bag charged
    for each. Where a level wasn't held and may have been a lean, rule 2 comes first.
 9. Separating piles neither gains nor loses a gram.
+10. Sacks that were weighed separately stay separate, even if a sack is withdrawn from a pile. They're
+    joined only where what was withdrawn can't be put down to whole entries or to a pile, or where the
+    drops could all be single sacks.
 
 ## Other rules
 - A sack that comes off before another goes on is withdrawn. To turn down the last sack, clear the
@@ -22,9 +33,7 @@ None.
 - Clearing the platform ends a delivery. The terminal can mark the next load with the same name, and add
   the totals.
 - Sacks that go on and come off together are one `PILE`, less the fewest bags that could hold it.
-- "Brief" is under three seconds, and the other limits are those in README.md. A lean that settles for a
-  second and runs straight into sacks going on or off can still move the line between two entries, or
-  cost a bag.
+- "Brief" is under three seconds, and the other limits are those in README.md.
 - A mark may come after the first sacks, and takes the load that's on. Before the first sack, a new mark
   replaces the one that's waiting, and a malformed one cancels it.
 - After `ZERO high`, whatever lies on the platform is weighed with the first sack, since it may be the
@@ -36,15 +45,26 @@ None.
   sack. Sacks that are still off then stay in the delivery, unless a new one goes on.
 - Swapping sacks with no settled level between them looks like one step, of their difference.
 - A step up of 80 kg or less is cut into two sacks only by a level that was held.
+- On the way up, a level that isn't held is passed over if the step to it is under 40 kg, or if it would
+  cost a bag. It counts after all if the step before or after it comes off by itself, and their sum doesn't.
+- A lean of up to 100 g is noise, and one of up to 250 g on a clear platform passes for drift.
 - If the drops could all be single sacks, they're taken to be, even where one of them weighs as much as
   two small sacks that went on separately.
 - If single sacks are each within 5 kg of an entry, as after a scoop or a spill, they're listed at the
   weights that they went on with.
 - On the way down, a level that isn't held is passed over if it would cost a bag, or if over 80 kg has just
   come off. It counts after all if the drop before or after it is an entry, and their sum isn't.
-- When part of an entry is withdrawn, the entries that were heavy enough to have held it become one. If
-  that part may have been several sacks, or other sacks were withdrawn with it, all that stayed on becomes
-  one entry. Either can still be separated as it comes off.
+- Where the drops don't fit the entries, levels that weren't held can cut only a pile, and for no more
+  bags than the held ones give.
+- When part of an entry is withdrawn, the piles that were heavy enough to have held it become one. If no
+  pile could have, the other entries that were heavy enough or in doubt do. If that part may have been several
+  sacks, all that stayed on becomes one entry. Any of these can still be separated as it comes off.
+- A brief dip that's no entry, followed by a rise to a sack or more above where it began, is a sack that
+  was partly lifted. The list withdraws nothing, though the terminal was told `WITHDRAWN`. If the load has a
+  pile, the dip is taken for a withdrawal unless that would cost a bag.
+- An entry is in doubt if a level beside it wasn't held, or if a withdrawn sack may have been part of it or
+  left it inexact. If such a load comes off singly, the list is the drops, unless each is within
+  200 g of an entry.
 - Sacks are listed in the order that they went on. Those that were separated take the place of the first
   pile that was, in the reverse of the order that they came off. If a pile was separated and every sack
   came off by itself, the whole list is in that order.

@@ -68,13 +68,31 @@ One connection is one scale. Lines are UTF-8, up to 256 bytes, and every weight 
 - The zero point follows a clear platform, to at most 250 g from the scale's own zero.
 
 Those numbers are in src/weights.stet and src/settling.stet. A reading passes through `settling`,
-`levels`, `zero`, `load` (with `unloading`), `separating` (with `matching`) and `receipt`, which
-`counter` ties together. NOTES.md has the finer rules.
+`levels`, `zero`, `load` (with `loading`, `unloading` and `withdrawing`), `separating` (with `matching`)
+and `receipt`, which `counter` ties together. NOTES.md has the finer rules.
+
+## Leans
+A brief lean on a level that's held before and after it changes nothing. One that settles and runs
+straight into a step looks like sacks a second apart, so it may be reported as `ADDED` or `REMOVED`.
+It adds no weight, and is kept out of the list, except that:
+- A lean of 40 kg or more as a pile lands can pass for its first sack. As a pile is lifted, a lean can
+  pass for its last sack, if the drop before it is 80 kg or less. The pile is then cut in the wrong
+  place, though it's charged the same bags.
+- A lean can change the number of bags if it's next to another level that wasn't held, if it happens to
+  weigh the same as a sack or a drop, or if sacks come off in other groups than they went on in.
+- A lean can hide a level, such as the empty platform between two deliveries.
+
+Letting each level be held, with nobody on the platform, avoids all of these.
 
 ## Piles
 Take the sacks off one at a time, and let each level be held. The list is then just those sacks, each
-within 200 g, however they were piled on. Sacks that were weighed separately as they went on stay separate
-if they come off together.
+within 200 g, however they were piled on. After a scoop or a spill, they may keep the weights that they
+went on with.
+
+Sacks that were weighed separately as they went on stay separate if they come off together, and when a
+sack is withdrawn from a pile. There are two exceptions. If what's withdrawn isn't whole entries, and is
+either several sacks at once or can't have come from a pile, the entries that it may have come from become
+one. And a sack of under 40 kg that wasn't held is listed with the next, unless it comes off by itself.
 
 **If part of a pile comes off together with a sack from outside it, the piles are left as they went on.**
 The exception is a load with only one pile that didn't come off whole. The single sacks can only have
@@ -82,33 +100,62 @@ come from that one, so they're taken out of it, and its remainder is listed too.
 
 The limit of that rule is that the scale shows only weights:
 - A pile that's left is charged the fewest bags that could hold it, which may be too few.
-- Sacks that weigh 80 kg or less together can pass for one, unless each was weighed by itself. So can a
-  sack and a spill. If that's taken out of the only pile, the remainder is wrong too.
+- Sacks that weigh 80 kg or less together can pass for one, unless each was weighed by itself and is too
+  light to have held a withdrawn sack. So can a sack and a spill. If that's taken out of the only pile, the
+  remainder is wrong too. So it is if a sack is withdrawn from such a light pair, and put down to a pile.
+- A sack that's partly lifted for three seconds, as the next goes on, counts as withdrawn. If a sack is
+  withdrawn after that, or quickly after a heavy lean, one sack can be listed as two.
 - Different sacks that happen to weigh the same, within a few hundred grams, can be mixed up when some
   come off together.
-- A brief lean as a pile is lifted can look like the last of its sacks, if the drop before it is 80 kg or
-  less. The pile is then cut in the wrong place, though it's charged the same bags.
 
 ## What's proved
+An *entry* is a step up, of one sack or a pile. A *drop* is a step down.
+
+**From a reading to a reply**
 - A settled level is one of the latest readings, and those all agreed within 100 g for a second, or for
-  three if it's held. Until a level is held, nothing counts but a drop of 5 kg or more.
+  three if it's held. A reading gets no reply and changes no weight unless the level is then held, or has
+  settled 5 kg or more below the last one that counted.
+- A load is given only settled levels, less the zero point. Its gross weight is always a level that was
+  held since it went on, so no bump or brief lean adds to it.
+- A load gets exactly one list or `UNMARKED`, at the first level that counts and shows under 5 kg. That
+  uses up its mark, which nothing can take over or cancel before then.
+- A connection gives each line once to its own counter. Before it reads the next, it makes one send for
+  each reply, and it sends nothing else but a goodbye.
+
+**Entries**
 - A step of 5 kg or more onto a pile that nothing is off is one more entry of just that weight. A drop of
-  5 kg or more loses no sack. Whenever a load's sacks change, they add up to what's on the platform then.
+  5 kg or more loses no entry. Whenever the entries' sum changes, it's what's on the platform then.
+- Take one withdrawn drop, in a load whose levels have all been held. If it's within 200 g of an
+  entry, what's left is whole entries as they were. If it's a sack that a pile could have held, every entry
+  of 80 kg or less is left too, unless the drop is found to match whole entries.
+- If each brief level on the way up runs into a held one, they add no bag to the entries, unless a drop
+  weighs the same as a step beside one. How the entries are then separated can still change the bags.
+
+**The list**
+- It has at least as many lines as there are entries that ended at a held level. If all of them did, and
+  they come off together, it's just those entries.
+- If the drops are held and 80 kg or less, and can be shared out among the entries to within the noise,
+  there's one `SACK` line for each drop, and each line is within 200 g of a drop. Entries that are in doubt
+  after a brief level or a withdrawal needn't fit, so long as there are as many drops as entries.
 - Separating piles neither gains nor loses a gram, and a marked load is listed in full under its name.
 - Each net weight is its gross weight less its bags, and is above zero. The total is exactly their sum.
-- The zero point is never more than 250 g from the scale's own. Weighing moves it only to a settled
-  level within that limit, with the platform clear. No load is started after `ZERO low`, until that's
-  put right.
-- A new mark can't take over a marked delivery that's on the platform.
+
+**The zero point**
+- It's never more than 250 g from the scale's own. It moves only to a settled level within that limit,
+  with the platform clear. No load is started after `ZERO low`, until that's put right.
 
 ## What's only tested
-- Which sacks a drop is matched to, and so which sack is withdrawn, and all that "Piles" says above.
-  That's tried on drawn loads, unloaded singly and in groups.
-- That bumps and leaning leave the list unchanged from end to end. That's tried on a simulated noisy
-  scale, and not on a real one.
-- That `counter` hands each step's result to the next, and sends the list when the platform clears.
+- That the entries which aren't in doubt are whole sacks, whatever people do at the scale. That's tried on
+  drawn loads with a lean, a partial lift or a withdrawal.
+- Which entries are left when several drops are withdrawn, or after a brief level, and when a dip is taken
+  for a partial lift.
+- The list when sacks come off in groups, too quickly to be held, or after a scoop or a spill. That's
+  tried on drawn loads, and takes in the rest of what "Piles" says above.
+- That bumps and leaning leave the lines and bags unchanged from end to end. That's tried on a simulated
+  noisy scale, with and without a rest after a lean, and not on a real one.
+- The weights in `ADDED` and the other lines before the list.
 - Reading and printing lines, including that the printed total adds up, and keeping counters apart.
 - The built server, with 100 scales at once, loads of 400 sacks, and a day of readings.
 
-Overflow and indexes that aren't proved safe are checked at run time, where a failure would end only
-that connection.
+The proofs cover calls that return. Overflow and indexes that aren't proved safe are checked at run
+time, where a failure would end only that connection.

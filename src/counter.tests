@@ -529,6 +529,11 @@ test "a brief lean that runs into a pile isn't a sack" {
   }
 }
 
+test "a lean of 40 kg or more that runs into a pile passes for its first sack, with the same bags" {
+  expect list_after_lean([0], leaning: 40_000, [110_000, 0]) == list_of([40_000, 70_000])
+  expect list_after_lean([0], leaning: 39_999, [110_000, 0]) == list_after([110_000, 0])
+}
+
 test "a hand that stays on a sack until the next lands costs no bag" {
   expect list_after_lean([0], leaning: 85_000, [140_000, 0]) == list_after([140_000, 0])
 }

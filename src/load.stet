@@ -14,8 +14,8 @@ pub type Change = added(Gross) | adjusted(Int) | removed(Int) | returned(Int) | 
 pub type Load {
   pub readonly sacks: List<Gross>,      // in the order that they went on
   pub readonly stops: List<Stop> = [],  // the levels since sacks began to come off
-  // What the list is made from. It differs from `sacks` once a sack has been withdrawn from a pile
-  // that had to be guessed.
+  // What the list is made from. Unlike `sacks`, it makes no guess at which pile a withdrawn sack
+  // came from, and it says which weights are in doubt.
   entries: List<Entry>,
 }
   claim loading.total(@entries) == @sacks.sum()
