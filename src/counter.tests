@@ -583,6 +583,19 @@ test "a brief lean as anything goes on never changes the total" (seed: Int) {
   }
 }
 
+// ## Sacks that are put back
+
+test "a brief lean as two sacks are put back doesn't withdraw the one that's still off" {
+  unloaded = [70_000, 130_000, 185_000, 235_000, 185_000, 130_000, 70_000]
+  expect list_after_lean(unloaded, leaning: 90_000, [185_000, 0])
+    == list_of([70_000, 60_000, 55_000, 50_000])
+}
+
+test "a brief lean as three sacks are put back doesn't make them a pile" {
+  expect list_after_lean([60_000, 105_000, 151_000, 198_000, 60_000], leaning: 80_000, [198_000, 0])
+    == list_of([60_000, 45_000, 46_000, 47_000])
+}
+
 // ## Deliveries on a noisy scale
 
 type SackWeight = Int where 41_000 <= it <= 79_000
