@@ -103,6 +103,14 @@ fn Counter.read(edit self, reading: Reading) -> List<Reply> {
     @desk.platform is :loaded(_) and @desk.zero == old @desk.zero
   }
 
+  // Putting sacks back withdraws nothing, whatever brief levels there were on the way.
+  claim if old @desk.platform is :loaded(load)
+      and @filter.level() is some(level)
+      and load.came_down_from(level.grams - old @desk.zero.grams)
+      and @desk.platform is :loaded(now) {
+    now.sacks == load.sacks
+  }
+
   claim @held == if @desk.platform is :loaded(_) { old @held + held_now(@filter) } else { [] }
 
   var replies = List<Reply>()

@@ -596,6 +596,43 @@ test "a brief lean as three sacks are put back doesn't make them a pile" {
     == list_of([60_000, 45_000, 46_000, 47_000])
 }
 
+// Draws the levels of a load in which sacks go on, come off and are put back, alone or together.
+// All are whole kilograms.
+fn draw_comings_and_goings(edit rng: random.Rng) -> List<Int> {
+  var levels: List<Int> = [0], earlier = List<Int>()
+  for _ in 0..12 {
+    level = levels[levels.size - 1]
+    grams = 1_000 * rng.between(41, 150)
+    action = rng.below(5)
+    if action < 2 and level > grams + 5_000 {
+      earlier.push(level)
+      levels.push(level - grams)
+    } else if action < 4 and not earlier.is_empty() {
+      levels.push(earlier.split_off(rng.below(earlier.size))[0])
+    } else {
+      earlier.clear()
+      levels.push(level + grams)
+    }
+  }
+
+  levels + [0]
+}
+
+test "a brief lean before any step never changes the gross weight, or a put-back" (seed: Int) {
+  var rng = random.new(seed)
+  levels = draw_comings_and_goings(edit rng)
+  plain = list_after(levels)
+  for at in 1..levels.size {
+    // The odd half kilogram keeps the lean from weighing the same as a real level.
+    leaning = min(levels[at - 1], levels[at]) + 1_000 * rng.between(0, 89) + 500
+    leaned_on = list_after_lean(levels[..at], leaning, levels[at..])
+    expect grosses_in(leaned_on).sum() == grosses_in(plain).sum()
+
+    is_just_put_back = at > 1 and levels[at - 1] < levels[at] and levels[at - 2] == levels[at]
+    if is_just_put_back { expect leaned_on == plain }
+  }
+}
+
 // ## Deliveries on a noisy scale
 
 type SackWeight = Int where 41_000 <= it <= 79_000

@@ -47,6 +47,13 @@ pub fn Load.final_sacks(self) -> List<Gross> {
 // What's on the platform now.
 pub spec fn Load.level(self) -> Int { @stops.last()?.weight else @sacks.sum() }
 
+// Whether sacks are off, and the platform stood at `weight` as they came off, or just before.
+pub spec fn Load.came_down_from(self, weight: Int) -> Bool {
+  not @stops.is_empty()
+    and ((weight - @sacks.sum()).abs() <= 2 * noise
+      or @stops.any(stop => (weight - stop.weight).abs() <= 2 * noise))
+}
+
 fn Load.weight(self) -> Int {
   claim result == @level()
 
@@ -97,6 +104,9 @@ pub fn Load.move_to(edit self, weight: Gross, is_held: Bool) -> List<Change> {
   claim if is_held and step.abs() <= noise and weight < old @sacks.sum() - 2 * noise {
     @stops.last() == Stop { weight, is_held }
   }
+
+  // Putting sacks back withdraws nothing.
+  claim if (old self).came_down_from(weight) { @sacks == old @sacks and @entries == old @entries }
 
   // While sacks are off, the entries change only by a withdrawal.
   claim if not old @stops.is_empty() {
