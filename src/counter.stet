@@ -114,7 +114,7 @@ fn Counter.read(edit self, reading: Reading) -> List<Reply> {
   claim @held == if @desk.platform is :loaded(_) { old @held + held_now(@filter) } else { [] }
 
   var replies = List<Reply>()
-  counted = @filter.read(reading)
+  counted = @desk.needed(@filter.read(reading))
   spec held = @held + held_now(@filter)
   for at, level in counted {
     spec previous = if at == 0 { old @filter.counted } else { counted[at - 1].grams }
@@ -145,6 +145,13 @@ fn Counter.read(edit self, reading: Reading) -> List<Reply> {
     invariant if old @desk.platform is :loaded(_)
         and not clears(old @filter, @filter, old @desk.zero) {
       @desk.platform is :loaded(_) and @desk.zero == old @desk.zero
+    }
+
+    invariant if old @desk.platform is :loaded(load)
+        and @filter.level() is some(last)
+        and load.came_down_from(last.grams - old @desk.zero.grams)
+        and @desk.platform is :loaded(now) {
+      now.sacks == load.sacks
     }
 
     prove at == 0 or level.grams >= previous + lightest_sack
@@ -206,6 +213,16 @@ fn Desk.begin(edit self, mark: Mark) -> List<Reply> {
   }
 }
 
+// Leaves out the pauses on the way up if sacks are only being put back. There's no new sack for
+// them to separate, and one that's a lean would withdraw the sacks that are off.
+fn Desk.needed(self, take levels: List<Settled>) -> List<Settled> {
+  if levels is [_, .., last] and @platform is :loaded(load) and @zero.gross(last) is some(weight) {
+    if load.is_put_back(weight) { return [last] }
+  }
+
+  levels
+}
+
 fn Desk.weigh(edit self, level: Settled) -> List<Reply> {
   // The zero point moves only to a level within the limit, and that leaves the platform clear.
   claim @zero.grams == old @zero.grams
@@ -237,6 +254,12 @@ fn Desk.weigh(edit self, level: Settled) -> List<Reply> {
       and @mark is none
   } else {
     result.count(reply => is_list(reply)) == 0 and @mark == old @mark
+  }
+
+  claim if old @platform is :loaded(load)
+      and load.came_down_from(level.grams - old @zero.grams)
+      and @platform is :loaded(now) {
+    now.sacks == load.sacks
   }
 
   claim if @platform is :loaded(load) {

@@ -138,7 +138,10 @@ pub fn Load.move_to(edit self, weight: Gross, is_held: Bool) -> List<Change> {
     return []
   }
 
-  if @put_back(weight) { return [:returned(grams)] }
+  if @stops_left_at(weight) is some(count) {
+    @stops.truncate(count)
+    return [:returned(grams)]
+  }
 
   before = @sacks.sum()
   @sacks = unloading.still_on(@sacks, @stops)
@@ -159,16 +162,17 @@ fn Load.stop_at(edit self, stop: Stop) {
   @stops.push(stop)
 }
 
-// If the platform is back at a level that it came down from, forgets the stops since then.
-fn Load.put_back(edit self, weight: Gross) -> Bool {
-  if is_same_weight(weight, @sacks.sum()) {
-    @stops.clear()
-    return true
-  }
+// Whether a rise to `weight` would only put back sacks that came off.
+pub fn Load.is_put_back(self, weight: Gross) -> Bool {
+  claim result == @came_down_from(weight)
 
-  earlier = @stops.find_where(stop => is_same_weight(weight, stop.weight)) else return false
-  @stops.truncate(earlier + 1)
-  true
+  not @stops.is_empty() and @stops_left_at(weight) is not none
+}
+
+// If `weight` is a level that the platform came down from, returns how many stops it had then.
+fn Load.stops_left_at(self, weight: Gross) -> Size? {
+  if is_same_weight(weight, @sacks.sum()) { return 0 }
+  @stops.find_where(stop => is_same_weight(weight, stop.weight)).map(at => at + 1)
 }
 
 // Makes the sacks add up to `weight`. The difference is a new sack if it's large enough. Otherwise
