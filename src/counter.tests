@@ -596,6 +596,17 @@ test "a brief lean as three sacks are put back doesn't make them a pile" {
     == list_of([60_000, 45_000, 46_000, 47_000])
 }
 
+test "a small change while sacks are off doesn't hide that the next one is put back" {
+  change = each(-4_000, -500, 2_000)
+  expect list_after([70_000, 130_000, 180_000, 130_000, 130_000 + change, 70_000, 130_000, 0])
+    == list_of([70_000, 60_000, 50_000])
+}
+
+test "a sack that's eased up and set down again withdraws none that are off" {
+  expect list_after([70_000, 130_000, 180_000, 130_000, 127_000, 124_000, 130_000, 0])
+    == list_of([70_000, 60_000, 50_000])
+}
+
 // Draws the levels of a load in which sacks go on, come off and are put back, alone or together.
 // All are whole kilograms.
 fn draw_comings_and_goings(edit rng: random.Rng) -> List<Int> {
