@@ -1,3 +1,5 @@
+import random
+
 // The load after these levels, of which the first is its first sack.
 fn load_after(levels: [Gross]) -> Load {
   var load = Load.new(levels[0], is_held: true)
@@ -66,4 +68,21 @@ test "wandering up and down doesn't pile up stops" {
 
 test "one sack of a pile can be withdrawn" {
   expect sacks_after([132_000, 70_000, 110_000]) == [70_000, 40_000]
+}
+
+test "going back to any level that was held on the way down loses no sack" (seed: Int) {
+  var rng = random.new(seed), load = load_after([70_000, 132_000, 172_000, 240_000])
+  var passed: List<Gross> = [240_000, 200_000]
+  _ = load.move_to(200_000, is_held: true)
+  for _ in 0..20 {
+    level = passed[passed.size - 1]
+    match rng.below(4) {
+      0 => passed.push(Gross(max(level - rng.between(5_000, 60_000), 5_000)))
+      1 | 2 => passed.push(Gross((level + rng.between(-4_999, 4_999)).clamp(5_000, 230_000)))
+      else => passed.truncate(rng.between(2, passed.size))
+    }
+
+    _ = load.move_to(passed[passed.size - 1], is_held: true)
+    expect load.sacks == [70_000, 62_000, 40_000, 68_000]
+  }
 }
