@@ -44,6 +44,8 @@
 - A rise to within 200 g of a level that the load came down from is `RETURNED`, even if it's another
   sack, and whatever brief levels were on the way. Sacks that are still off then stay in the delivery,
   unless a new one goes on.
+- If the platform crept between two drops, by changes of under 5 kg, the load came down from anywhere
+  between the lowest and the highest levels that were held there.
 - Swapping sacks with no settled level between them looks like one step, of their difference.
 - A step up of 80 kg or less is cut into two sacks only by a level that was held.
 - On the way up, a level that isn't held is passed over if the step to it is under 40 kg, or if it would

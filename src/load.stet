@@ -6,7 +6,7 @@ import ./loading { Entry, grosses }
 import ./separating
 import ./unloading { Stop }
 import ./withdrawing
-import ./weights { Gross, is_same_weight, lightest_sack, noise }
+import ./weights { Gross, is_same_weight, lightest_sack, noise, tolerance }
 
 // What a step between two levels was taken to be, and its size in grams.
 pub type Change = added(Gross) | adjusted(Int) | removed(Int) | returned(Int) | withdrawn(Int)
@@ -19,7 +19,7 @@ pub type Load {
   entries: List<Entry>,
 }
   claim loading.total(@entries) == @sacks.sum()
-  claim every stop in @stops { stop.weight <= @sacks.sum() }
+  claim every stop in @stops { stop.above >= 0 and stop.weight + stop.above <= @sacks.sum() }
   claim every lower in 0..@stops.size {
     every upper in 0..lower { @stops[upper].weight - @stops[lower].weight >= lightest_sack }
   }
@@ -51,7 +51,15 @@ pub spec fn Load.level(self) -> Int { @stops.last()?.weight else @sacks.sum() }
 pub spec fn Load.came_down_from(self, weight: Int) -> Bool {
   not @stops.is_empty()
     and ((weight - @sacks.sum()).abs() <= 2 * noise
-      or @stops.any(stop => (weight - stop.weight).abs() <= 2 * noise))
+      or @stops.any(stop => spans(stop, weight, 2 * noise)))
+}
+
+spec fn spans(stop: Stop, weight: Int, error: Int) -> Bool {
+  stop.weight - stop.below - error <= weight <= stop.weight + stop.above + error
+}
+
+spec fn were_held_at(weight: Int, stops: [Stop]) -> Bool {
+  stops.any(stop => stop.is_held and spans(stop, weight, 0))
 }
 
 fn Load.weight(self) -> Int {
@@ -102,7 +110,16 @@ pub fn Load.move_to(edit self, weight: Gross, is_held: Bool) -> List<Change> {
   // Each drop is one more stop, and the last stop is marked as held once it has been.
   claim if step <= -lightest_sack { @stops == old @stops + [Stop { weight, is_held }] }
   claim if is_held and step.abs() <= noise and weight < old @sacks.sum() - 2 * noise {
-    @stops.last() == Stop { weight, is_held }
+    @stops.last() is some(last) and last.weight == weight and last.is_held
+  }
+
+  // Until sacks go back on, the stops remember every level that's held.
+  claim if step < lightest_sack and not @stops.is_empty() {
+    every level: Int {
+      if were_held_at(level, old @stops) or (is_held and level == weight) {
+        were_held_at(level, @stops)
+      }
+    }
   }
 
   // Putting sacks back withdraws nothing.
@@ -119,7 +136,7 @@ pub fn Load.move_to(edit self, weight: Gross, is_held: Bool) -> List<Change> {
 
   grams = weight - @weight()
   if grams <= -lightest_sack {
-    @stop_at(Stop { weight, is_held })
+    @stops.push(Stop { weight, is_held })
     return [:removed(-grams)]
   }
 
@@ -134,12 +151,13 @@ pub fn Load.move_to(edit self, weight: Gross, is_held: Bool) -> List<Change> {
 
   // A small change while sacks are off only tells us more about the last stop.
   if grams < lightest_sack and weight < @sacks.sum() and not is_same_weight(weight, @sacks.sum()) {
-    @stop_at(Stop { weight, is_held })
+    @move_stop(weight)
     return []
   }
 
   if @stops_left_at(weight) is some(count) {
     @stops.truncate(count)
+    if count > 0 and is_held { @move_stop(weight) }
     return [:returned(grams)]
   }
 
@@ -151,15 +169,25 @@ pub fn Load.move_to(edit self, weight: Gross, is_held: Bool) -> List<Change> {
   [:withdrawn(withdrawn), stack_to(edit @sacks, weight)]
 }
 
-// Stops stay at least a sack apart, which bounds how many a load can have.
-fn Load.stop_at(edit self, stop: Stop) {
-  proved require stop.weight <= @sacks.sum()
+// Moves the last stop to a level that's held. It takes in any others that it comes near, so stops
+// stay at least a sack apart, which bounds how many a load can have.
+fn Load.move_stop(edit self, weight: Gross) {
+  proved require weight <= @sacks.sum()
   claim @sacks == old @sacks and @entries == old @entries
-  claim @stops
-    == (old @stops).filter(earlier => earlier.weight >= stop.weight + lightest_sack) + [stop]
+  claim @stops.last() is some(last) and last.weight == weight and last.is_held
+  claim every level: Int {
+    if were_held_at(level, old @stops) or level == weight { were_held_at(level, @stops) }
+  }
 
-  @stops.retain(earlier => earlier.weight >= stop.weight + lightest_sack)
-  @stops.push(stop)
+  var moved = Stop { weight, is_held: true }
+  for stop in @stops {
+    if stop.weight >= weight + lightest_sack or not stop.is_held { continue }
+    moved.below = max(moved.below, weight - stop.weight + stop.below)
+    moved.above = max(moved.above, stop.weight + stop.above - weight)
+  }
+
+  @stops.retain(stop => stop.weight >= weight + lightest_sack)
+  @stops.push(moved)
 }
 
 // Whether a rise to `weight` would only put back sacks that came off.
@@ -171,8 +199,13 @@ pub fn Load.is_put_back(self, weight: Gross) -> Bool {
 
 // If `weight` is a level that the platform came down from, returns how many stops it had then.
 fn Load.stops_left_at(self, weight: Gross) -> Size? {
+  claim if not @stops.is_empty() { (result is not none) == @came_down_from(weight) }
+
   if is_same_weight(weight, @sacks.sum()) { return 0 }
-  @stops.find_where(stop => is_same_weight(weight, stop.weight)).map(at => at + 1)
+  at = try @stops.find_last_where(
+    stop => -stop.below - tolerance <= weight - stop.weight <= stop.above + tolerance
+  )
+  at + 1
 }
 
 // Makes the sacks add up to `weight`. The difference is a new sack if it's large enough. Otherwise

@@ -3,8 +3,13 @@
 // `separating` instead.
 import ./weights { Gross, heaviest_sack, is_same_weight, lightest_sack, tolerance }
 
-// A level at which the platform stood on the way down.
-pub data Stop { weight: Gross, is_held: Bool }
+// A level at which the platform stood on the way down. It follows changes of less than a sack.
+pub data Stop {
+  weight: Gross,
+  is_held: Bool,
+  below: Int = 0,  // how much lower it was held, before such changes
+  above: Int = 0,  // and how much higher
+}
 
 data Item { gross: Gross, is_on: Bool = true }
 
