@@ -644,6 +644,20 @@ test "a brief lean before any step never changes the gross weight, or a put-back
   }
 }
 
+// ## Sacks that are shifted
+
+test "a sack that's partly lifted, and set down 300 g heavier, is still one sack" {
+  dip = each(brief([40_000]), held([40_000]))
+  expect list_after_stretches(held([70_000]) + dip + held([70_300, 0])) == list_of([70_300])
+  expect list_after_lean([70_000, 130_000], leaning: 100_000, [130_300, 0])
+    == list_of([70_000, 60_300])
+}
+
+test "shifting a sack during unloading withdraws none that are off" {
+  expect list_after_lean([70_000, 130_000, 180_000, 130_000], leaning: 100_000, [129_700, 0])
+    == list_of([70_000, 60_000, 50_000])
+}
+
 // ## Deliveries on a noisy scale
 
 type SackWeight = Int where 41_000 <= it <= 79_000
