@@ -658,6 +658,20 @@ test "shifting a sack during unloading withdraws none that are off" {
     == list_of([70_000, 60_000, 50_000])
 }
 
+test "a partial lift that's set down again, at any time, changes nothing in the list" (seed: Int) {
+  var rng = random.new(seed)
+  piles = draw_piles(edit rng, 41_000, 75_000)
+  on = if rng.below(2) == 0 { piles } else { singly(piles) }
+  levels = levels_of(on, shuffled(edit rng, if rng.below(2) == 0 { piles } else { singly(piles) }))
+  for _ in 0..5 {
+    at = rng.between(1, levels.size - 1)
+    change = rng.between(300, 4_999) * (2 * rng.below(2) - 1)
+    after = levels[at - 1..].map(grams => if grams == 0 { 0 } else { grams + change })
+    dip = levels[at - 1] - rng.between(5_000, 35_000)
+    expect list_after_lean(levels[..at], leaning: dip, after) == list_after(levels[..at] + after)
+  }
+}
+
 // ## Deliveries on a noisy scale
 
 type SackWeight = Int where 41_000 <= it <= 79_000
