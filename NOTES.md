@@ -62,6 +62,9 @@
 - When part of an entry is withdrawn, the piles that were heavy enough to have held it become one. If no
   pile could have, the other entries that were heavy enough or in doubt do. If that part may have been several
   sacks, all that stayed on becomes one entry. Any of these can still be separated as it comes off.
+- A dip that's 5 kg or more from every entry, and then comes back to within 5 kg of the held level where
+  it began, is a sack that was shifted. It's `RETURNED`, with a small change. If the load has a pile or an
+  entry in doubt, the dip also has to be brief and under 40 kg, since it could be a swap.
 - A brief dip that's no entry, followed by a rise to a sack or more above where it began, is a sack that
   was partly lifted. The list withdraws nothing, though the terminal was told `WITHDRAWN`. If the load has a
   pile, the dip is taken for a withdrawal unless that would cost a bag.

@@ -658,6 +658,22 @@ test "shifting a sack during unloading withdraws none that are off" {
     == list_of([70_000, 60_000, 50_000])
 }
 
+test "the terminal is told that a shifted sack came back, and by how much it changed" {
+  expect play(["70000", "40000", "70300"]) == """
+    ADDED gross=70000
+    REMOVED gross=30000
+    RETURNED gross=30000
+    ADJUSTED gross=300
+    """
+}
+
+test "sacks that are swapped for one of nearly the last one's weight are withdrawn" {
+  expect list_after([70_000, 130_000, 180_000, 130_000, 70_000, 129_000, 0])
+    == list_of([70_000, 59_000])
+  expect list_after_lean([130_000, 180_000, 130_000], leaning: 70_000, [129_000, 0])
+    == list_of([70_000, 59_000])
+}
+
 test "a partial lift that's set down again, at any time, changes nothing in the list" (seed: Int) {
   var rng = random.new(seed)
   piles = draw_piles(edit rng, 41_000, 75_000)
@@ -667,7 +683,7 @@ test "a partial lift that's set down again, at any time, changes nothing in the 
     at = rng.between(1, levels.size - 1)
     change = rng.between(300, 4_999) * (2 * rng.below(2) - 1)
     after = levels[at - 1..].map(grams => if grams == 0 { 0 } else { grams + change })
-    dip = levels[at - 1] - rng.between(5_000, 35_000)
+    dip = min(levels[at - 1], after[0]) - rng.between(5_000, 31_000)
     expect list_after_lean(levels[..at], leaning: dip, after) == list_after(levels[..at] + after)
   }
 }

@@ -125,10 +125,12 @@ pub fn Load.move_to(edit self, weight: Gross, is_held: Bool) -> List<Change> {
   // Putting sacks back withdraws nothing.
   claim if (old self).came_down_from(weight) { @sacks == old @sacks and @entries == old @entries }
 
-  // While sacks are off, the entries change only by a withdrawal.
+  // While sacks are off, the entries change only by a withdrawal, or by a scoop as they come back.
   claim if not old @stops.is_empty() {
     if result is [:withdrawn(_), _] {
       @entries == withdrawing.replaced(old @entries, old @stops, weight, is_held)
+    } else if result is [:returned(_), :adjusted(_)] {
+      is_held and (weight - old @sacks.sum()).abs() < lightest_sack
     } else {
       @entries == old @entries
     }
@@ -144,9 +146,7 @@ pub fn Load.move_to(edit self, weight: Gross, is_held: Bool) -> List<Change> {
   if grams < lightest_sack and not is_held { return [] }
 
   if @stops.is_empty() {
-    if grams.abs() <= noise { return [] }
-    loading.stack_to(edit @entries, weight, is_held)
-    return [stack_to(edit @sacks, weight)]
+    return if grams.abs() <= noise { [] } else { [@top_up(weight, is_held)] }
   }
 
   // A small change while sacks are off only tells us more about the last stop.
@@ -155,10 +155,12 @@ pub fn Load.move_to(edit self, weight: Gross, is_held: Bool) -> List<Change> {
     return []
   }
 
-  if @stops_left_at(weight) is some(count) {
+  if @stops_left_at(weight, is_held) is some(count) {
+    off = @sacks.sum() - @weight()
     @stops.truncate(count)
     if count > 0 and is_held { @move_stop(weight) }
-    return [:returned(grams)]
+    if count > 0 or is_same_weight(weight, @sacks.sum()) { return [:returned(grams)] }
+    return [:returned(off), @top_up(weight, is_held)]
   }
 
   before = @sacks.sum()
@@ -167,6 +169,14 @@ pub fn Load.move_to(edit self, weight: Gross, is_held: Bool) -> List<Change> {
   @stops.clear()
   withdrawn = before - @sacks.sum()
   [:withdrawn(withdrawn), stack_to(edit @sacks, weight)]
+}
+
+// Takes a step while nothing is off.
+fn Load.top_up(edit self, weight: Gross, is_held: Bool) -> Change {
+  proved require @stops.is_empty()
+
+  loading.stack_to(edit @entries, weight, is_held)
+  stack_to(edit @sacks, weight)
 }
 
 // Moves the last stop to a level that's held. It takes in any others that it comes near, so stops
@@ -190,22 +200,48 @@ fn Load.move_stop(edit self, weight: Gross) {
   @stops.push(moved)
 }
 
-// Whether a rise to `weight` would only put back sacks that came off.
+// Whether a rise to a held `weight` would only put back what came off.
 pub fn Load.is_put_back(self, weight: Gross) -> Bool {
-  claim result == @came_down_from(weight)
+  claim if @came_down_from(weight) { result }
 
-  not @stops.is_empty() and @stops_left_at(weight) is not none
+  not @stops.is_empty() and @stops_left_at(weight, is_held: true) is not none
 }
 
-// If `weight` is a level that the platform came down from, returns how many stops it had then.
-fn Load.stops_left_at(self, weight: Gross) -> Size? {
-  claim if not @stops.is_empty() { (result is not none) == @came_down_from(weight) }
+// If the platform is back at a level that it came down from, returns how many stops it had then.
+fn Load.stops_left_at(self, weight: Gross, is_held: Bool) -> Size? {
+  claim if @came_down_from(weight) {
+    result is some(count) and (count > 0 or is_same_weight(weight, @sacks.sum()))
+  }
+
+  claim if result == 0 and not is_same_weight(weight, @sacks.sum()) {
+    is_held and (weight - @sacks.sum()).abs() < lightest_sack
+  }
 
   if is_same_weight(weight, @sacks.sum()) { return 0 }
-  at = try @stops.find_last_where(
+  at = @stops.find_last_where(
     stop => -stop.below - tolerance <= weight - stop.weight <= stop.above + tolerance
   )
-  at + 1
+  if at is some(found) { return found + 1 }
+  if is_held { @stops_left_after_shift(weight) } else { none }
+}
+
+// The same, if a sack was only partly lifted. It may then be set down with a scoop more or less.
+fn Load.stops_left_after_shift(self, weight: Gross) -> Size? {
+  last = try @stops.last()
+  var count: Size = 0, above = @sacks.sum()
+  if (weight - above).abs() >= lightest_sack {
+    at = try @stops.find_last_where(
+      stop => stop.is_held and (weight - stop.weight).abs() < lightest_sack
+    )
+    count = at + 1
+    above = @stops[at].weight
+  }
+
+  if withdrawing.is_partial_lift(@entries, above - last.weight, last.is_held) {
+    count
+  } else {
+    none
+  }
 }
 
 // Makes the sacks add up to `weight`. The difference is a new sack if it's large enough. Otherwise

@@ -3,7 +3,9 @@ import ./loading { Entry, grosses }
 import ./matching
 import ./separating
 import ./unloading { Stop }
-import ./weights { Gross, bags_for, heaviest_sack, is_same_weight, lightest_sack, noise }
+import ./weights {
+  Gross, bags_for, heaviest_sack, is_same_weight, lightest_quick_sack, lightest_sack, noise,
+}
 
 // How many of the entries weigh just this.
 spec fn lines_of(grams: Int, entries: [Entry]) -> Int {
@@ -55,6 +57,16 @@ pub fn replaced(entries: [Entry], stops: [Stop], weight: Gross, is_held: Bool) -
   lifted = after_lift(entries, stops, weight, is_held) else return left
   has_pile = entries.any(entry => entry.gross > heaviest_sack)
   if has_pile and bags_for(grosses(left)) <= bags_for(grosses(lifted)) { left } else { lifted }
+}
+
+// Whether a dip is too unlike any sack to have been one that was swapped for another. A pile could
+// hold a sack of any weight, so beside one the dip has to be brief and light.
+pub fn is_partial_lift(entries: [Entry], dip: Int, is_held: Bool) -> Bool {
+  drop = Gross.of(dip) else return true
+  sure = loading.weighed(entries)
+  may_have_pile = sure.size < entries.size or sure.any(gross => gross > heaviest_sack)
+  if may_have_pile and (is_held or drop >= lightest_quick_sack) { return false }
+  separating.is_from_pile(drop, sure) and sure.all(gross => (gross - drop).abs() >= lightest_sack)
 }
 
 // Returns the entries if the last stop was only a sack that was partly lifted as the next went on.
