@@ -688,6 +688,13 @@ test "a partial lift that's set down again, at any time, changes nothing in the 
   }
 }
 
+// ## Scoops and spills
+
+test "a scoop into a lower sack doesn't make the top one a pile" {
+  off = each(held([63_000, 0]), held([78_000, 0]), held([0]))
+  expect list_after_stretches(held([60_000, 138_000, 141_000]) + off) == list_of([63_000, 78_000])
+}
+
 // ## Deliveries on a noisy scale
 
 type SackWeight = Int where 41_000 <= it <= 79_000
