@@ -695,6 +695,34 @@ test "a scoop into a lower sack doesn't make the top one a pile" {
   expect list_after_stretches(held([60_000, 138_000, 141_000]) + off) == list_of([63_000, 78_000])
 }
 
+// Puts a scoop into or out of any of the sacks, which stays within 80 kg.
+fn scoop_any(edit rng: random.Rng, edit sacks: List<Int>) {
+  at = rng.below(sacks.size)
+  grams = rng.between(300, 4_500)
+  sacks[at] += if sacks[at] + grams <= 80_000 and rng.below(2) == 0 { grams } else { -grams }
+}
+
+// Expects a line and a bag for each of these sacks, each within a scoop.
+fn expect_nearly(list: [Text], sacks: [Int]) {
+  listed = grosses_in(list)
+  expect listed.size == sacks.size and field(list[sacks.size], "sacks") == sacks.size
+  for i, gross in sacks.sorted() { expect (listed[i] - gross).abs() < 5_000 }
+}
+
+test "a scoop into or out of any sack changes no line but by its weight" (seed: Int) {
+  var rng = random.new(seed)
+  for (lightest, heaviest) in [(41_000, 80_000), (72_000, 80_000)] {
+    piles = draw_piles(edit rng, lightest, heaviest)
+    var sacks = piles.flat_map(pile => pile)
+    one_by_one = levels_of(singly(piles), [])
+    scoop_any(edit rng, edit sacks)
+    off = levels_of([copy sacks], shuffled(edit rng, singly([copy sacks])))
+    expect_nearly(list_after(levels_of(piles, []) + off), sacks)
+    expect_nearly(list_after(one_by_one + off), sacks)
+    expect_nearly(list_after(one_by_one + [sacks.sum(), 0]), sacks)
+  }
+}
+
 // ## Deliveries on a noisy scale
 
 type SackWeight = Int where 41_000 <= it <= 79_000
