@@ -42,7 +42,7 @@ One connection is one scale. Lines are UTF-8, up to 256 bytes, and every weight 
 |-|-|
 | `READY name` | The mark is accepted. |
 | `ADDED gross= net=` | A sack or a pile went on. There's no `net` until the delivery is marked. |
-| `ADJUSTED gross=` | Less than a sack went on or came off, and was put down to the top sack. |
+| `ADJUSTED gross=` | Less than a sack went on or came off. It's put down to the top sack, or to a lower one if that saves a bag. |
 | `REMOVED gross=` | Something came off. It's taken to be unloading, and is still in the delivery. |
 | `RETURNED gross=` | It was put back, and counts once. |
 | `WITHDRAWN gross=` | Something else went on instead, so what came off is out of the delivery. |

@@ -1,5 +1,5 @@
 // The entries of a load, which are its steps up, and how far each can be trusted.
-import ./weights { Gross, costs_bag, count_of, lightest_quick_sack, lightest_sack }
+import ./weights { Gross, costs_bag, count_of, fewest_bags, lightest_quick_sack, lightest_sack }
 
 // An entry that was `weighed` lies between two held levels, so it's made of whole sacks. One that's
 // `paused` ends at a level that wasn't held, and may be a lean. One that's `guessed` may not be
@@ -38,8 +38,8 @@ pub spec fn basis_above(entries: [Entry], is_held: Bool) -> Basis {
   if entries.last() is some(top) and top.basis is :paused { :guessed } else { :weighed }
 }
 
-// Makes the entries add up to `weight`, with a new entry or else a scoop into or out of the top
-// one.
+// Makes the entries add up to `weight`, with a new entry or else a scoop. That's put down to the
+// highest entry that has room for it, or else to the top one.
 pub fn stack_to(edit entries: List<Entry>, weight: Gross, is_held: Bool, is_guess: Bool = false) {
   spec step = weight - total(old entries)
 
@@ -47,6 +47,19 @@ pub fn stack_to(edit entries: List<Entry>, weight: Gross, is_held: Bool, is_gues
   claim if step >= lightest_sack { grosses(entries) == grosses(old entries) + [step] }
   claim if step >= lightest_sack and not is_guess {
     entries == old entries + [Entry { gross: step, basis: basis_above(old entries, is_held) }]
+  }
+
+  // A scoop costs no bag if it can have gone into any entry without one.
+  claim if 0 < step < lightest_sack
+      and (old entries).any(entry => bags_in(entry.gross + step) == bags_in(entry.gross)) {
+    bags(entries) == bags(old entries) and entries.size == old entries.size
+  }
+
+  grams = weight - weight_of(entries)
+  if 0 < grams < lightest_sack
+      and entries.find_last_where(entry => has_room(entry.gross, grams)) is some(at) {
+    entries[at].gross += grams
+    return
   }
 
   follows_pause = entries.last()?.basis == :paused
@@ -65,6 +78,8 @@ pub fn stack_to(edit entries: List<Entry>, weight: Gross, is_held: Bool, is_gues
 
   entries.push(Entry { gross: weight - weight_of(entries), basis })
 }
+
+fn has_room(gross: Gross, grams: Int) -> Bool { fewest_bags(gross + grams) == fewest_bags(gross) }
 
 spec fn bags_in(grams: Int) -> Int { (grams + weights.heaviest_sack - 1) / weights.heaviest_sack }
 
