@@ -723,6 +723,13 @@ test "a scoop into or out of any sack changes no line but by its weight" (seed: 
   }
 }
 
+test "a spill as a sack is withdrawn doesn't cut it out of a heavier one" {
+  // The sack of 69.8 kg is withdrawn, 500 g falls off, and one of 54 kg goes on.
+  on: List<Int> = [77_900, 147_700, 202_200, 132_400, 131_900, 185_900]
+  expect list_after(on + [108_000, 54_000, 0]) == list_of([54_000, 54_000, 77_900])
+  expect grosses_in(list_after(on + [0])).all(gross => gross >= 54_000)
+}
+
 // ## Deliveries on a noisy scale
 
 type SackWeight = Int where 41_000 <= it <= 79_000
