@@ -730,6 +730,32 @@ test "a spill as a sack is withdrawn doesn't cut it out of a heavier one" {
   expect grosses_in(list_after(on + [0])).all(gross => gross >= 54_000)
 }
 
+test "a scoop before or during a withdrawal makes up no sack" (seed: Int) {
+  var rng = random.new(seed)
+  for is_before in [true, false] {
+    for most in [1, 3] {
+      piles = List.filled_by(rng.between(3, 6), _ => {
+        List.filled_by(rng.between(1, most), _ => rng.between(41_000, 75_000))
+      })
+
+      var sacks = piles.flat_map(pile => pile), levels = levels_of(piles, [])
+      if is_before { scoop_any(edit rng, edit sacks) }
+      levels.push(sacks.sum())
+      sacks.remove(rng.below(sacks.size))
+      levels.push(sacks.sum())
+      if not is_before { scoop_any(edit rng, edit sacks) }
+      levels.push(sacks.sum())
+      sacks.push(rng.between(41_000, 75_000))
+      off = levels_of([copy sacks], shuffled(edit rng, singly([copy sacks])))
+      expect_nearly(list_after(levels + off), sacks)
+
+      // If they come off together, no line is lighter than a sack that was there.
+      lightest = grosses_in(list_after(levels + [sacks.sum(), 0]))[0]
+      if most == 1 { expect sacks.any(gross => gross - 5_000 < lightest) }
+    }
+  }
+}
+
 // ## Deliveries on a noisy scale
 
 type SackWeight = Int where 41_000 <= it <= 79_000
