@@ -60,17 +60,18 @@
 - Where the drops don't fit the entries, levels that weren't held can cut only a pile, and for no more
   bags than the held ones give.
 - When part of an entry is withdrawn, the piles that were heavy enough to have held it become one. If no
-  pile could have, the other entries that were heavy enough or in doubt do. If that part may have been several
-  sacks, all that stayed on becomes one entry. Any of these can still be separated as it comes off.
+  pile could have, the other entries do, if they were in doubt or at most a scoop too light. If that part
+  may have been several sacks, all that stayed on becomes one entry. Any of these can still be separated
+  as it comes off.
 - A dip that's 5 kg or more from every entry, and then comes back to within 5 kg of the held level where
   it began, is a sack that was shifted. It's `RETURNED`, with a small change. If the load has a pile or an
   entry in doubt, the dip also has to be brief and under 40 kg, since it could be a swap.
 - A brief dip that's no entry, followed by a rise to a sack or more above where it began, is a sack that
   was partly lifted. The list withdraws nothing, though the terminal was told `WITHDRAWN`. If the load has a
   pile, the dip is taken for a withdrawal unless that would cost a bag.
-- An entry is in doubt if a level beside it wasn't held, or if a withdrawn sack may have been part of it or
-  left it inexact. If such a load comes off singly, the list is the drops, unless each is within
-  200 g of an entry.
+- An entry is in doubt if a level beside it wasn't held, or if it may have been or held a withdrawn sack,
+  or was left inexact by one. If such a load comes off singly, the list is the drops, unless each is
+  within 200 g of an entry.
 - Sacks are listed in the order that they went on. Those that were separated take the place of the first
   pile that was, in the reverse of the order that they came off. If a pile was separated and every sack
   came off by itself, the whole list is in that order.

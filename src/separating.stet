@@ -36,7 +36,8 @@ pub fn listed(entries: [Entry], stops: [Stop]) -> List<Gross> {
   sacks = grosses(entries)
   sure = loading.weighed(entries)
   drops = drops_from(sacks.sum(), without_leans(sacks, stops))
-  if sure.size < sacks.size <= drops.size and may_be_single(sure, drops) {
+  if sure.size < sacks.size <= drops.size
+      and (may_be_single(sure, drops) or are_roughly_single(sure, sacks, drops, stops)) {
     return one_by_one(sacks, drops, error: tolerance)
   }
 
@@ -121,6 +122,14 @@ fn may_be_single(sacks: [Gross], drops: [Gross]) -> Bool {
   }
 
   matching.look_single(sacks, drops) and matching.may_add_up(drops, sacks)
+}
+
+// After a scoop or a spill, even the entries that are `sure` don't quite fit. Held drops that look
+// single are then taken to be, unless they fit all the entries in some other way.
+fn are_roughly_single(sure: [Gross], sacks: [Gross], drops: [Gross], stops: [Stop]) -> Bool {
+  stops.all(stop => stop.is_held)
+    and matching.look_single(sure, drops)
+    and matching.find(sacks, drops) is none
 }
 
 // What's on the platform after `count` drops from `full`.

@@ -85,13 +85,13 @@ fn after_lift(entries: [Entry], stops: [Stop], weight: Gross, is_held: Bool) -> 
   left
 }
 
-// Puts in doubt each entry that a drop may have been part of.
-fn doubted(entries: [Entry], drop: Int) -> List<Entry> {
+// Puts in doubt each entry that's heavier than `limit`.
+fn doubted(entries: [Entry], limit: Int) -> List<Entry> {
   claim result.size == entries.size and every i, entry in entries { result[i].gross == entry.gross }
   claim loading.total(result) == loading.total(entries) and are_weighed_in(result, entries)
   claim every grams: Gross { lines_of(grams, result) == lines_of(grams, entries) }
 
-  entries.map(entry => if entry.gross > drop { Entry { ..entry, basis: :guessed } } else { entry })
+  entries.map(entry => if entry.gross > limit { Entry { ..entry, basis: :guessed } } else { entry })
 }
 
 // Returns the entries that are still on at the last stop.
@@ -173,7 +173,8 @@ fn picked(entries: [Entry], sacks: [Gross]) -> List<Entry>? {
 }
 
 // Takes out drops that aren't entries, which leaves `weight`. They came out of the piles if they
-// can have, and else out of any entry that's heavy enough. There's no guess at which one.
+// can have, and else out of any entry that's heavy enough, or would be but for a scoop or a spill.
+// There's no guess at which one.
 fn without_parts(entries: [Entry], parts: [Gross], weight: Gross) -> List<Entry> {
   claim if parts is [part]
       and is_of_pile(part, entries)
@@ -191,14 +192,15 @@ fn without_parts(entries: [Entry], parts: [Gross], weight: Gross) -> List<Entry>
   // A drop of several sacks may have taken any entry with it.
   if not parts.all(part => separating.is_from_pile(part, grosses(entries))) { return [all_as_one] }
 
-  holds_part = lightest + lightest_sack
-  proof leaves_a_pile(entries, max(holds_part, heaviest_sack + 1))
+  holds_part = max(lightest + lightest_sack, heaviest_sack + 1)
+  too_light = lightest - lightest_sack
+  proof leaves_a_pile(entries, holds_part)
 
   // If no pile held the parts, an entry that's in doubt may be a pile that a lean cut in two.
-  left = joined(entries, weight, entry => entry.gross >= max(holds_part, heaviest_sack + 1))
-    else joined(entries, weight, entry => entry.gross >= holds_part or entry.basis is :guessed)
+  left = joined(entries, weight, entry => entry.gross >= holds_part)
+    else joined(entries, weight, entry => entry.gross > too_light or entry.basis is :guessed)
     else [all_as_one]
-  doubted(left, lightest)
+  doubted(left, too_light)
 }
 
 // Replaces the chosen entries with one that makes up `weight`, if that's at least a sack.

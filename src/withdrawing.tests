@@ -24,8 +24,13 @@ test "several sacks can be withdrawn from a pile, though the last is from a ligh
 }
 
 test "with no pile to have come from, the entries that are heavy enough become one" {
-  expect left_of([20_000, 52_000, 55_000], [109_000]) == [20_000, 89_000]
-  expect left_of([20_000, 52_000, 15_000], [69_000]) == [20_000, 34_000, 15_000]
+  expect left_of([20_000, 52_000, 55_000], [102_000]) == [20_000, 82_000]
+  expect left_of([20_000, 52_000, 15_000], [62_000]) == [20_000, 27_000, 15_000]
+}
+
+test "so does an entry that may be what was withdrawn, but for a scoop" {
+  expect left_of([20_000, 52_000, 55_000], [109_000]) == [109_000]
+  expect left_of([20_000, 52_000, 15_000], [69_000]) == [69_000]
 }
 
 test "a drop that may be several sacks leaves one entry" {
