@@ -756,6 +756,16 @@ test "a scoop before or during a withdrawal makes up no sack" (seed: Int) {
   }
 }
 
+test "a spill just after a nearly full sack comes off doesn't stop piles being separated" {
+  list = list_after([130_000, 209_000, 285_000, 206_000, 204_000, 150_000, 76_000, 0])
+  expect list == list_of([76_000, 74_000, 56_000, 79_000])
+}
+
+test "nor does it cut a sack that wasn't there out of a pile" {
+  list = list_after([62_600, 192_900, 272_200, 192_600, 189_800, 139_200, 59_900, 0])
+  expect list == list_of([59_900, 79_300, 53_400, 79_600])
+}
+
 // ## Deliveries on a noisy scale
 
 type SackWeight = Int where 41_000 <= it <= 79_000
