@@ -766,6 +766,24 @@ test "nor does it cut a sack that wasn't there out of a pile" {
   expect list == list_of([59_900, 79_300, 53_400, 79_600])
 }
 
+test "a spill at any point as piles come off singly changes no line but by its weight" (seed: Int) {
+  var rng = random.new(seed)
+  for (lightest, heaviest) in [(41_000, 80_000), (72_000, 80_000)] {
+    piles = draw_piles(edit rng, lightest, heaviest)
+    off = shuffled(edit rng, singly(piles))
+    levels = levels_of(piles, off)
+
+    // It spills from the sack at `from`, when those before `gone` have come off.
+    gone = rng.between(1, off.size - 1)
+    from = rng.between(gone, off.size - 1)
+    spill = rng.between(300, 4_500)
+    (first, last) = (piles.size + gone - 1, piles.size + from - 1)
+    spilled = levels[first..last + 1].map(grams => grams - spill)
+    list = list_after(levels[..first + 1] + spilled + levels[last + 1..])
+    expect_nearly(list, off.flat_map(group => group))
+  }
+}
+
 // ## Deliveries on a noisy scale
 
 type SackWeight = Int where 41_000 <= it <= 79_000
