@@ -41,6 +41,8 @@
 - `ZERO high` or `ZERO low` is repeated after each `READY` for as long as it holds.
 - Drift under a load isn't corrected. A change of up to 100 g waits for the next step, and a larger one
   is `ADJUSTED`. A change of under 5 kg during unloading costs the farmer nothing.
+- A spill during unloading is counted with the sack that came off before it. If that would take the sack
+  over 80 kg, it's counted with the next one that has room.
 - A rise to within 200 g of a level that the load came down from is `RETURNED`, even if it's another
   sack, and whatever brief levels were on the way. Sacks that are still off then stay in the delivery,
   unless a new one goes on.

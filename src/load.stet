@@ -39,9 +39,13 @@ pub fn Load.new(first: Gross, is_held: Bool) -> Load {
 pub fn Load.final_sacks(self) -> List<Gross> {
   claim result.sum() == @sacks.sum()
     and result.size >= @entries.count(entry => entry.basis is not :paused)
-  claim result == separating.listed(@entries, @stops)
+  claim if every i in 0..@stops.size {
+    separating.drop_at(i, @sacks.sum(), @stops) <= weights.heaviest_sack
+  } {
+    result == separating.listed(@entries, @stops)
+  }
 
-  separating.listed(@entries, @stops)
+  separating.listed(@entries, separating.with_spills_moved(@sacks.sum(), @stops))
 }
 
 // What's on the platform now.

@@ -141,6 +141,29 @@ pub spec fn drop_at(at: Int, full: Int, stops: [Stop]) -> Int {
   level_at(at, full, stops) - level_at(at + 1, full, stops)
 }
 
+// A spill is counted with the drop before it. If that makes a sack too heavy to be one, this moves
+// it to the next drop that has room for it.
+pub fn with_spills_moved(full: Int, stops: [Stop]) -> List<Stop> {
+  spec are_light = every i in 0..stops.size { drop_at(i, full, stops) <= heaviest_sack }
+
+  claim if are_light { result == stops }
+
+  var moved = List<Stop>(), above = full, carried = 0
+  for at, stop in stops {
+    invariant if are_light {
+      moved == stops[..at] and carried == 0 and above == level_at(at, full, stops)
+    }
+
+    drop = above - stop.weight
+    spill = carried + stop.above
+    carried = if spill < lightest_sack and drop - spill <= heaviest_sack < drop { spill } else { 0 }
+    above = stop.weight + carried
+    moved.push(Stop { ..stop, weight: Gross(above) })
+  }
+
+  moved
+}
+
 // Returns the drops from `full` to the empty platform. One that's less than a sack joins the next.
 fn drops_from(full: Int, stops: [Stop]) -> List<Gross> {
   spec are_apart = every i in 0..=stops.size {
