@@ -238,6 +238,20 @@ fn Desk.weigh(edit self, level: Settled) -> List<Reply> {
     @platform is not :loaded(_)
   }
 
+  // Any other load is weighed.
+  claim if @platform is :refused {
+    old @platform is :refused or (old @platform is :clear and old @zero.standing is :low)
+  }
+
+  // The scale counts as low from a level below the limit until it's within the limit again.
+  claim if @platform is :clear {
+    (@zero.standing is :low)
+      == (level.grams < -weights.zero_limit
+        or (old @zero.standing is :low and level.grams > weights.zero_limit))
+  } else {
+    @zero == old @zero
+  }
+
   // A load is given this level, less the zero point, and no other weight.
   claim before Load.new(first, is_held) {
     first == level.grams - old @zero.grams and is_held == level.is_held
