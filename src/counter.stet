@@ -114,7 +114,7 @@ fn Counter.read(edit self, reading: Reading) -> List<Reply> {
   claim @held == if @desk.platform is :loaded(_) { old @held + held_now(@filter) } else { [] }
 
   var replies = List<Reply>()
-  counted = @desk.needed(@filter.read(reading))
+  counted = @desk.levels_to_weigh(@filter.read(reading))
   spec held = @held + held_now(@filter)
   for at, level in counted {
     spec previous = if at == 0 { old @filter.counted } else { counted[at - 1].grams }
@@ -215,7 +215,7 @@ fn Desk.begin(edit self, mark: Mark) -> List<Reply> {
 
 // Leaves out the pauses on the way up if sacks are only being put back. There's no new sack for
 // them to separate, and one that's a lean would withdraw the sacks that are off.
-fn Desk.needed(self, take levels: List<Settled>) -> List<Settled> {
+fn Desk.levels_to_weigh(self, take levels: List<Settled>) -> List<Settled> {
   if levels is [_, .., last] and @platform is :loaded(load) and @zero.gross(last) is some(weight) {
     if load.is_put_back(weight) { return [last] }
   }
