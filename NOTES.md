@@ -1,19 +1,35 @@
 # Notes
 
 ## Open questions
+- **Should a rise during unloading withdraw the sacks that are off?** It's how rejected sacks are left out,
+  but the readings are the same when a sack is put back out of order, or 300 g lighter, or when someone
+  stands still on the platform for three seconds. Levels of 180, 130, 70 and 120 kg pay for 120. It errs
+  the other way too: if two sacks are rejected, and one last sack passes for the second being put back, the
+  first is paid for. A line by which the terminal rejects a sack would settle both.
+- **Should a new mark end a delivery that's being unloaded?** If the next farmer's sack lands before the
+  platform has been still and clear for a second, the first farmer's sacks are withdrawn, and the next one's
+  are listed under the first one's name. For now the only signs are `WITHDRAWN` and `ERROR busy`.
+- **Should what lies on the platform after `ZERO high` be paid for?** For now it is, in every delivery
+  until it's swept, and that's up to 5 kg. The other choice is to refuse the load, as after `ZERO low`.
+- **Do real sacks come within 5 kg of 80?** Such a sack can be tipped over the limit by noise, by what lies
+  on the platform, or by a scoop that no other sack has room for. It's then charged two bags, or stops a pile
+  being separated properly. A higher limit would let two light sacks pass for one more often.
+- **Should coffee that's taken out just before unloading be paid for?** It looks like the start of
+  unloading, so for now it is. A sack that's trimmed from 76 to 70 kg in one go is listed as 70 and 6.
 - **Is 40 kg the right line between a lean and a sack that's piled on quickly?** The readings are the
   same. For now, a lighter step that isn't held and runs straight into the next is taken for a lean, so a
   real small sack is listed with the next one unless it comes off by itself.
 - **What should be listed when part of an entry is withdrawn, and no pile could have held it?** Say 10 kg
   is taken out of one of three sacks. For now the three become one `PILE`, which may be charged too few
-  bags. The other choice is to guess which sack it was, and risk listing weights that were never there.
+  bags. The same can follow a scoop or a spill. The other choice is to guess which sack it was, and risk
+  listing weights that were never there.
 
 ## Rules that must always hold
 1. No weight is taken from a reading that hasn't settled.
 2. A bump or a brief lean never changes what a farmer is paid for. The one exception is a lean that
    settles and runs straight into a step, where the readings are also those of real sacks. It can then
    change which lines and bags are listed, as README.md says under "Leans", but the gross weight is still
-   a level that was held.
+   a level that was held. It's the same level, unless the lean hid a real one or passed for one.
 3. The delivery total equals the listed net weights exactly, in grams.
 4. Each sack is listed once, at its weight less its empty bag.
 5. The cooperative never pays for more than was on the platform at one time.

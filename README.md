@@ -80,9 +80,18 @@ It adds no weight, and is kept out of the list, except that:
   place, though it's charged the same bags.
 - A lean can change the number of bags if it's next to another level that wasn't held, if it happens to
   weigh the same as a sack or a drop, or if sacks come off in other groups than they went on in.
-- A lean can hide a level, such as the empty platform between two deliveries.
+- A lean can hide a level: the empty platform between two deliveries, or one that a sack is later put
+  back to. Sacks that have come off are then withdrawn, and aren't paid for.
 
 Letting each level be held, with nobody on the platform, avoids all of these.
+
+## Unloading
+**Once unloading starts, anything new on the platform withdraws every sack that's off.** So watch for
+`WITHDRAWN`, and wait for `TOTAL` before the next farmer's first sack goes on.
+
+Sacks can be put back in the reverse of the order that they came off, if they weigh the same within 200 g.
+One that's only tilted or partly lifted may be set down with a scoop more or less. Beside a pile, that
+lift has to be brief and under 40 kg.
 
 ## Piles
 Take the sacks off one at a time, and let each level be held. The list is then just those sacks, each
@@ -105,6 +114,8 @@ The limit of that rule is that the scale shows only weights:
   remainder is wrong too. So it is if a sack is withdrawn from such a light pair, and put down to a pile.
 - A sack that's partly lifted for three seconds, as the next goes on, counts as withdrawn. If a sack is
   withdrawn after that, or quickly after a heavy lean, one sack can be listed as two.
+- After a scoop or a spill, a withdrawn sack may no longer match its entry. It's then put down to a pile if
+  there is one, and the lines are wrong unless the sacks come off one at a time.
 - Different sacks that happen to weigh the same, within a few hundred grams, can be mixed up when some
   come off together.
 
@@ -125,6 +136,8 @@ An *entry* is a step up, of one sack or a pile. A *drop* is a step down.
 **Entries**
 - A step of 5 kg or more onto a pile that nothing is off is one more entry of just that weight. A drop of
   5 kg or more loses no entry. Whenever the entries' sum changes, it's what's on the platform then.
+- Going back to within 200 g of a level that the load came down from withdraws nothing, whatever brief
+  levels there were on the way up. Until sacks go back on, no level that was held is forgotten.
 - Take one withdrawn drop, in a load whose levels have all been held. If it's within 200 g of an
   entry, what's left is whole entries as they were. If it's a sack that a pile could have held, every entry
   of 80 kg or less is left too, unless the drop is found to match whole entries.
@@ -142,13 +155,18 @@ An *entry* is a step up, of one sack or a pile. A *drop* is a step down.
 
 **The zero point**
 - It's never more than 250 g from the scale's own. It moves only to a settled level within that limit,
-  with the platform clear. No load is started after `ZERO low`, until that's put right.
+  with the platform clear.
+- Once a clear platform counts as more than 250 g low, no load is started until it's back within the
+  limit. No other load is refused.
 
 ## What's only tested
 - That the entries which aren't in doubt are whole sacks, whatever people do at the scale. That's tried on
   drawn loads with a lean, a partial lift or a withdrawal.
 - Which entries are left when several drops are withdrawn, or after a brief level, and when a dip is taken
   for a partial lift.
+- That a brief lean leaves the gross weight just as it would have been, and that several put-backs in a row
+  lose no sack.
+- Which sack a scoop or a spill is put down to, and that it costs no bag.
 - The list when sacks come off in groups, too quickly to be held, or after a scoop or a spill. That's
   tried on drawn loads, and takes in the rest of what "Piles" says above.
 - That bumps and leaning leave the lines and bags unchanged from end to end. That's tried on a simulated
