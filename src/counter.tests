@@ -254,6 +254,32 @@ fn held(levels: [Int]) -> List<Stretch> { levels.map(grams => Stretch { grams, c
 
 fn brief(levels: [Int]) -> List<Stretch> { levels.map(grams => Stretch { grams, count: 15 }) }
 
+// Sends one line, and returns the lines that come back.
+fn Counter.send(edit self, line: Str) -> List<Text> {
+  request = protocol.parse(line) else panic("not a request")
+  @handle(request).flat_map(reply => protocol.format(reply).lines().map(each => "{each}"))
+}
+
+// The same for the readings of these stretches.
+fn Counter.show(edit self, stretches: [Stretch]) -> List<Text> {
+  var replies = List<Text>()
+  for Stretch { grams, count } in stretches {
+    line = "{grams}"
+    for _ in 0..count { replies.append(@send(line)) }
+  }
+
+  replies
+}
+
+// A counter at which ana's delivery has got as far as these stretches.
+fn counter_after(stretches: [Stretch]) -> Counter {
+  var counter = Counter.new(10)
+  _ = counter.show(held([0]))
+  _ = counter.send("DELIVERY ana 700")
+  _ = counter.show(stretches)
+  counter
+}
+
 // The same as list_after, for levels that needn't be held.
 fn list_after_stretches(stretches: [Stretch]) -> List<Text> {
   var counter = Counter.new(10), replies = ""
@@ -782,6 +808,33 @@ test "a spill at any point as piles come off singly changes no line but by its w
     list = list_after(levels[..first + 1] + spilled + levels[last + 1..])
     expect_nearly(list, off.flat_map(group => group))
   }
+}
+
+// ## Deliveries that are closed by the next mark
+
+test "the next delivery's first sack doesn't wipe out the one that's being unloaded" {
+  var counter = counter_after(held([70_000, 130_000, 180_000, 130_000, 70_000]))
+  waiting = counter.send("DELIVERY beto 700")
+  replies = counter.show(held([125_000, 55_000, 0, 55_000, 0]))
+  expect replies
+    == ["ERROR not_clear"] + list_of([70_000, 60_000, 50_000]) + [
+      "READY beto",
+      "ADDED gross=55000 net=54300",
+      "SACK gross=55000 tare=700 net=54300",
+      "TOTAL beto sacks=1 net=54300",
+    ]
+  expect waiting == ["WAITING beto"]
+}
+
+test "nor do the next delivery's sacks, if the platform was empty for too short a time" {
+  var counter = counter_after(held([70_000, 130_000, 180_000, 130_000, 70_000]))
+  waiting = counter.send("DELIVERY beto 700")
+  replies = counter.show([Stretch { grams: 0, count: 5 }] + held([55_000, 120_000, 0]))
+  expect replies
+    == ["REMOVED gross=15000", "ERROR not_clear"]
+      + list_of([70_000, 60_000, 50_000])
+      + ["READY beto"]
+  expect waiting == ["WAITING beto"]
 }
 
 // ## Deliveries on a noisy scale
