@@ -837,6 +837,51 @@ test "nor do the next delivery's sacks, if the platform was empty for too short 
   expect waiting == ["WAITING beto"]
 }
 
+// Draws the levels of a load, up to a point at which something has just come off.
+fn draw_half_unloaded(edit rng: random.Rng) -> List<Int> {
+  levels = draw_comings_and_goings(edit rng)
+  kept = levels[..rng.between(2, levels.size - 1)]
+  last = kept[kept.size - 1]
+  if last < 10_000 { copy kept } else { kept + [rng.between(5_000, last - 5_000)] }
+}
+
+// Draws whatever may happen after these levels, short of the platform clearing.
+fn draw_disturbance(edit rng: random.Rng, levels: [Int]) -> List<Stretch> {
+  var stretches = List<Stretch>(), grams = levels[levels.size - 1]
+  for _ in 0..rng.between(1, 6) {
+    grams = match rng.below(4) {
+      0 => levels[rng.between(1, levels.size - 1)] + rng.between(0, 1) * rng.between(0, 400)
+      1 => max(grams + rng.between(-5_100, 5_100), 5_000)
+      2 => max(grams - rng.between(5_000, 80_000), 5_000)
+      else => grams + rng.between(5_000, 120_000)
+    }
+
+    if rng.below(5) == 0 {
+      stretches.push(Stretch { grams: 0, count: rng.between(1, 9) })
+    }
+
+    stretches.push(Stretch { grams, count: if rng.below(3) == 0 { 15 } else { 30 } })
+  }
+
+  stretches
+}
+
+test "nothing that follows the next mark changes whose load it is, or its weight" (seed: Int) {
+  var rng = random.new(seed)
+  levels = draw_half_unloaded(edit rng)
+  var counter = counter_after(held(levels)), replies = counter.send("DELIVERY beto 500")
+  for stretch in draw_disturbance(edit rng, levels) {
+    replies.append(counter.show([stretch]))
+    if rng.below(4) == 0 {
+      replies.append(counter.send(if rng.below(2) == 0 { "DELIVERY carla 0" } else { "DELIVERY" }))
+    }
+  }
+
+  list = list_in((replies + counter.show(held([0]))).join("\n"))
+  expect list[list.size - 1].starts_with("TOTAL ana ")
+  expect grosses_in(list).sum() == grosses_in(list_after(levels + [0])).sum()
+}
+
 // ## Deliveries on a noisy scale
 
 type SackWeight = Int where 41_000 <= it <= 79_000
