@@ -6,9 +6,6 @@
   stands still on the platform for three seconds. Levels of 180, 130, 70 and 120 kg pay for 120. It errs
   the other way too: if two sacks are rejected, and one last sack passes for the second being put back, the
   first is paid for. A line by which the terminal rejects a sack would settle both.
-- **Should a new mark end a delivery that's being unloaded?** If the next farmer's sack lands before the
-  platform has been still and clear for a second, the first farmer's sacks are withdrawn, and the next one's
-  are listed under the first one's name. For now the only signs are `WITHDRAWN` and `ERROR busy`.
 - **Should what lies on the platform after `ZERO high` be paid for?** For now it is, in every delivery
   until it's swept, and that's up to 5 kg. The other choice is to refuse the load, as after `ZERO low`.
 - **Do real sacks come within 5 kg of 80?** Such a sack can be tipped over the limit by noise, by what lies
@@ -37,11 +34,14 @@
    coffee.
 7. One counter's readings never reach another counter's delivery.
 8. When the sacks come off one at a time, the list is those sacks and no others, with one bag charged
-   for each. Where a level wasn't held and may have been a lean, rule 2 comes first.
+   for each. Where a level wasn't held and may have been a lean, rule 2 comes first. After
+   `ERROR not_clear` the drops aren't used, so piles stay piles.
 9. Separating piles neither gains nor loses a gram.
 10. Sacks that were weighed separately stay separate, even if a sack is withdrawn from a pile. They're
     joined only where what was withdrawn can't be put down to whole entries or to a pile, or where the
     drops could all be single sacks.
+11. Once a delivery is closed, nothing that happens on the platform changes its gross weight.
+12. No sack is listed under a waiting mark unless the platform has cleared since that mark was sent.
 
 ## Other rules
 - A sack that comes off before another goes on is withdrawn. To turn down the last sack, clear the
@@ -51,7 +51,11 @@
 - Sacks that go on and come off together are one `PILE`, less the fewest bags that could hold it.
 - "Brief" is under three seconds, and the other limits are those in README.md.
 - A mark may come after the first sacks, and takes the load that's on. Before the first sack, a new mark
-  replaces the one that's waiting, and a malformed one cancels it.
+  replaces the last one, and a malformed one cancels it.
+- Something is off a load from its first `REMOVED` until all of it is returned or withdrawn. A malformed
+  mark doesn't close a delivery, and nor does the first mark of a load that had none.
+- Any mark that comes while a delivery is closed gets `WAITING`, even after `ERROR not_clear` or when the
+  one before it was canceled. `ERROR out_of_range` is still sent then.
 - After `ZERO high`, whatever lies on the platform is weighed with the first sack, since it may be the
   farmer's coffee. A scale that was low stays so until it reads within the limit.
 - `ZERO high` or `ZERO low` is repeated after each `READY` for as long as it holds.

@@ -41,6 +41,7 @@ One connection is one scale. Lines are UTF-8, up to 256 bytes, and every weight 
 | The server sends | Meaning |
 |-|-|
 | `READY name` | The mark is accepted. |
+| `WAITING name` | The delivery that's being unloaded is closed. This mark is answered again once that's listed. |
 | `ADDED gross= net=` | A sack or a pile went on. There's no `net` until the delivery is marked. |
 | `ADJUSTED gross=` | Less than a sack went on or came off. It's put down to the top sack, or to a lower one if that saves a bag. |
 | `REMOVED gross=` | Something came off. It's taken to be unloading, and is still in the delivery. |
@@ -52,7 +53,8 @@ One connection is one scale. Lines are UTF-8, up to 256 bytes, and every weight 
 | `UNMARKED gross=` | A load came and went with no mark, so there's no list. |
 | `ZERO high`, `low` or `ok` | The unloaded platform is outside the zero limit, or back in it. Sweep it, or zero the scale. |
 | `ERROR out_of_range` | The reading was dropped, and settling starts again. |
-| `ERROR bad_mark` or `busy` | The mark was malformed, or a marked delivery is still on the platform. |
+| `ERROR bad_mark` or `busy` | The mark was malformed, or a marked delivery is on the platform with nothing off. |
+| `ERROR not_clear` | Weight went onto a closed delivery. It isn't weighed, so take everything off. |
 | `ERROR below_zero` | This load went on after `ZERO low`, and isn't weighed. The mark waits. |
 | `BYE bad_line`, `idle`, `full` or `shutdown` | The connection is closing. `idle` is a minute of silence. |
 
@@ -87,11 +89,32 @@ Letting each level be held, with nobody on the platform, avoids all of these.
 
 ## Unloading
 **Once unloading starts, anything new on the platform withdraws every sack that's off.** So watch for
-`WITHDRAWN`, and wait for `TOTAL` before the next farmer's first sack goes on.
+`WITHDRAWN`, and either wait for `TOTAL` or mark the next delivery before its first sack goes on.
 
 Sacks can be put back in the reverse of the order that they came off, if they weigh the same within 200 g.
 One that's only tilted or partly lifted may be set down with a scoop more or less. Beside a pile, that
 lift has to be brief and under 40 kg.
+
+## The next delivery
+A mark that comes while something is off a marked load **closes** that delivery, and gets `WAITING`. Its
+gross weight can't change after that.
+- Unloading is followed as before, until a level would have given `RETURNED` or `WITHDRAWN`. That gives
+  `ERROR not_clear`, and no more levels get a reply until the platform clears.
+- After `ERROR not_clear`, the load is listed as if it had all come off together. Piles stay piles even if
+  their sacks came off singly, since some drops may have been the next farmer's.
+- When the platform clears, the list and any `ZERO` line come first. The waiting mark is then answered as
+  if it had just been sent. Any of its sacks that went on early have to go on again.
+- A later mark replaces the waiting one, and a malformed one cancels it. Neither reopens the delivery.
+
+The limits are these:
+- **The mark has to come in time:** after the first `REMOVED`, and before the next farmer's sack is held.
+  One that's too early gets `ERROR busy`, and has to be sent again. One that's too late gets it too, and
+  the sacks that were off have already been withdrawn.
+- **A lighter sack that replaces the last one, with no clear second between them, looks like unloading.**
+  If it then comes off, there's no `ERROR not_clear` and it isn't weighed for the next farmer. The gross
+  weight is right, but a last sack of 70 kg that's replaced by one of 55 is listed as 55 and 15, with two bags.
+- A sack that's off for any reason lets a mark close the delivery, even if it was rejected or is only
+  being shifted. It's paid for, and the farmer's other sacks need a delivery of their own.
 
 ## Piles
 Take the sacks off one at a time, and let each level be held. The list is then just those sacks, each

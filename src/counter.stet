@@ -10,12 +10,23 @@ import ./weights { Reading, lightest_sack, tolerance }
 // A load is refused if the scale was low when it went on, since it would weigh short.
 type Platform = clear | loaded(Load) | refused
 
+// A delivery is `closed` by a mark that comes while it's being unloaded, and nothing joins or
+// leaves it after that. If weight still goes on, it's `mixed` with what may be the next farmer's
+// sacks.
+type Stage = open | closed | mixed
+
 // All that's known of the delivery. It's told of levels, and never sees a reading.
 type Desk {
   zero: Zero = Zero.new(),
   mark: Mark? = none,  // whose delivery this is, until its total is sent
   platform: Platform = :clear,
+  stage: Stage = :open,
+  waiting: Mark? = none,  // whose delivery follows one that's closed
 }
+  claim if @stage is :open { @waiting is none } else { @mark is not none }
+  claim if @stage is not :open {
+    @platform is :loaded(load) and load.stops.is_empty() == (@stage is :mixed)
+  }
 
 pub type Counter {
   filter: LevelFilter,
@@ -28,7 +39,7 @@ pub type Counter {
 
   // The desk keeps up with the last level that counted.
   claim (@desk.platform is :clear) == (@filter.counted - @desk.zero.grams < lightest_sack)
-  claim if @desk.platform is :loaded(load) {
+  claim if @desk.platform is :loaded(load) and @desk.stage is not :mixed {
     @filter.counted - @desk.zero.grams <= load.level() + tolerance
   }
 
@@ -69,6 +80,7 @@ pub fn Counter.handle(edit self, request: Request) -> List<Reply> {
     :bad_mark => {
       // The buyer has moved on, so the next sacks mustn't go to a mark that was still waiting.
       if @desk.platform is not :loaded(_) { @desk.mark = none }
+      @desk.waiting = none
       [:error(:bad_mark)]
     }
   }
@@ -88,14 +100,18 @@ fn Counter.read(edit self, reading: Reading) -> List<Reply> {
   // Unless the scale's level counts, a reading gets no reply and changes nothing.
   claim if not counts(old @filter, @filter) { result.is_empty() and identical(@desk, old @desk) }
 
-  // A load gets one list, just when the platform clears, and that uses up its mark.
+  // A load gets one list, just when the platform clears, and its mark then gives way to any that
+  // was waiting.
   claim if old @desk.platform is :loaded(load) and clears(old @filter, @filter, old @desk.zero) {
     result.count(reply => is_list(reply)) == 1
       and identical(result[0], close(load, old @desk.mark))
       and @desk.platform is :clear
-      and @desk.mark is none
+      and @desk.mark == old @desk.waiting
+      and @desk.stage is :open
   } else {
-    result.count(reply => is_list(reply)) == 0 and @desk.mark == old @desk.mark
+    result.count(reply => is_list(reply)) == 0
+      and @desk.mark == old @desk.mark
+      and @desk.waiting == old @desk.waiting
   }
 
   // While it's on, it stays a load and the zero point stays put.
@@ -126,9 +142,12 @@ fn Counter.read(edit self, reading: Reading) -> List<Reply> {
     invariant if @desk.platform is :loaded(load) {
       (held.has(load.sacks.sum() + @desk.zero.grams)
           or (0 < at < counted.size
+            and @desk.stage is :open
             and load.stops.is_empty()
             and load.sacks.sum() + @desk.zero.grams == previous))
-        and (0 < at < counted.size or previous - @desk.zero.grams <= load.level() + tolerance)
+        and (0 < at < counted.size
+          or @desk.stage is :mixed
+          or previous - @desk.zero.grams <= load.level() + tolerance)
     }
 
     invariant if at > 0
@@ -137,9 +156,12 @@ fn Counter.read(edit self, reading: Reading) -> List<Reply> {
       replies.count(reply => is_list(reply)) == 1
         and identical(replies[0], close(load, old @desk.mark))
         and @desk.platform is :clear
-        and @desk.mark is none
+        and @desk.mark == old @desk.waiting
+        and @desk.stage is :open
     } else {
-      replies.count(reply => is_list(reply)) == 0 and @desk.mark == old @desk.mark
+      replies.count(reply => is_list(reply)) == 0
+        and @desk.mark == old @desk.mark
+        and @desk.waiting == old @desk.waiting
     }
 
     invariant if old @desk.platform is :loaded(_)
@@ -204,7 +226,16 @@ fn Desk.begin(edit self, mark: Mark) -> List<Reply> {
 
   claim @mark == if is_busy { old @mark } else { some(mark) }
 
-  if @mark is not none and @platform is :loaded(_) { return [:error(:busy)] }
+  if @mark is not none and @platform is :loaded(load) {
+    if @stage is :open {
+      if load.stops.is_empty() { return [:error(:busy)] }
+      @stage = :closed
+    }
+
+    @waiting = mark
+    return [:waiting(mark.name)]
+  }
+
   @mark = mark
   if @zero.standing is :ok {
     [:ready(mark.name)]
@@ -265,9 +296,9 @@ fn Desk.weigh(edit self, level: Settled) -> List<Reply> {
   claim if old @platform is :loaded(load) and @platform is :clear {
     result.count(reply => is_list(reply)) == 1
       and identical(result[0], close(load, old @mark))
-      and @mark is none
+      and @mark == old @waiting
   } else {
-    result.count(reply => is_list(reply)) == 0 and @mark == old @mark
+    result.count(reply => is_list(reply)) == 0 and @mark == old @mark and @waiting == old @waiting
   }
 
   claim if old @platform is :loaded(load)
@@ -276,13 +307,30 @@ fn Desk.weigh(edit self, level: Settled) -> List<Reply> {
     now.sacks == load.sacks
   }
 
-  claim if @platform is :loaded(load) {
-    @zero == old @zero and follows(old @platform, load, level.grams - @zero.grams, level.is_held)
+  claim if @platform is :loaded(load) and @stage is not :mixed {
+    follows(old @platform, load, level.grams - @zero.grams, level.is_held)
+  }
+
+  // A delivery that's closed stays so, with the same sacks, and no level closes one.
+  claim if old @stage is not :open and @platform is not :clear {
+    old @platform is :loaded(load)
+      and @platform is :loaded(now)
+      and now.sacks == load.sacks
+      and @stage is not :open
+  } else {
+    @stage is :open
   }
 
   weight = @zero.gross(level) else return @clear(level)
   bag = @mark?.bag
   match edit @platform {
+    :loaded(_) if @stage is :mixed => []
+    :loaded(load) if @stage is :closed and load.is_reloaded_at(weight, level.is_held) => {
+      // Some of the drops so far may have been the next farmer's, so none of them can cut a pile.
+      load.forget_stops()
+      @stage = :mixed
+      [:error(:not_clear)]
+    }
     :loaded(load) => load.move_to(weight, level.is_held).map(change => Reply.change(change, bag))
     :refused => []
     :clear if @zero.standing is :low => {
@@ -299,11 +347,13 @@ fn Desk.weigh(edit self, level: Settled) -> List<Reply> {
 // Handles a level with no sack on the platform, which ends the delivery if there was a load.
 fn Desk.clear(edit self, level: Settled) -> List<Reply> {
   var replies = List<Reply>()
+  @stage = :open
   if replace(edit @platform, :clear) is :loaded(load) { replies.push(close(load, @mark.take())) }
 
   before = @zero.standing
   @zero.follow(level)
   if @zero.standing != before { replies.push(:zero(@zero.standing)) }
+  if @waiting.take() is some(next) { replies.append(@begin(next)) }
   replies
 }
 

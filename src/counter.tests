@@ -837,6 +837,44 @@ test "nor do the next delivery's sacks, if the platform was empty for too short 
   expect waiting == ["WAITING beto"]
 }
 
+test "a next delivery that waits its turn leaves the piles to be separated" {
+  var counter = counter_after(held([70_700, 179_600, 134_400]))
+  expect counter.send("DELIVERY beto 500") == ["WAITING beto"]
+  expect counter.show(held([70_700, 0]))
+    == ["REMOVED gross=63700"] + list_of([70_700, 63_700, 45_200]) + ["READY beto"]
+  expect counter.show(held([60_000, 0])) == [
+    "ADDED gross=60000 net=59500",
+    "SACK gross=60000 tare=500 net=59500",
+    "TOTAL beto sacks=1 net=59500",
+  ]
+}
+
+test "a long lean on a closed delivery leaves its piles as they went on" {
+  var counter = counter_after(held([70_700, 179_600, 134_400]))
+  expect counter.send("DELIVERY beto 500") == ["WAITING beto"]
+  expect counter.show(held([159_400, 134_400, 70_700, 3_000])) == [
+    "ERROR not_clear",
+    "SACK gross=70700 tare=700 net=70000",
+    "PILE sacks=2 gross=108900 tare=1400 net=107500",
+    "TOTAL ana sacks=3 net=177500",
+    "ZERO high",
+    "READY beto",
+    "ZERO high",
+  ]
+}
+
+test "a waiting mark can be replaced or canceled, and the delivery stays closed" {
+  var counter = counter_after(held([70_000, 130_000]))
+  expect counter.send("DELIVERY beto 700") == ["ERROR busy"]
+  expect counter.show(held([70_000])) == ["REMOVED gross=60000"]
+  expect counter.send("DELIVERY beto 700") == ["WAITING beto"]
+  expect counter.send("DELIVERY carla 700") == ["WAITING carla"]
+  expect counter.send("DELIVERY dora") == ["ERROR bad_mark"]
+  expect counter.show(held([130_000])) == ["ERROR not_clear"]
+  expect counter.show(held([0])) == list_of([70_000, 60_000])
+  expect counter.show(held([60_000, 0])) == ["ADDED gross=60000", "UNMARKED gross=60000"]
+}
+
 // Draws the levels of a load, up to a point at which something has just come off.
 fn draw_half_unloaded(edit rng: random.Rng) -> List<Int> {
   levels = draw_comings_and_goings(edit rng)

@@ -129,6 +129,10 @@ pub fn Load.move_to(edit self, weight: Gross, is_held: Bool) -> List<Change> {
   // Putting sacks back withdraws nothing.
   claim if (old self).came_down_from(weight) { @sacks == old @sacks and @entries == old @entries }
 
+  // `is_reloaded_at` tells beforehand whether a level puts sacks back or withdraws them.
+  claim (old self).is_reloaded_at(weight, is_held)
+    == result.any(change => change is :returned(_) | :withdrawn(_))
+
   // While sacks are off, the entries change only by a withdrawal, or by a scoop as they come back.
   claim if not old @stops.is_empty() {
     if result is [:withdrawn(_), _] {
@@ -154,7 +158,7 @@ pub fn Load.move_to(edit self, weight: Gross, is_held: Bool) -> List<Change> {
   }
 
   // A small change while sacks are off only tells us more about the last stop.
-  if grams < lightest_sack and weight < @sacks.sum() and not is_same_weight(weight, @sacks.sum()) {
+  if not @is_reloaded_at(weight, is_held) {
     @move_stop(weight)
     return []
   }
@@ -174,6 +178,15 @@ pub fn Load.move_to(edit self, weight: Gross, is_held: Bool) -> List<Change> {
   withdrawn = before - @sacks.sum()
   [:withdrawn(withdrawn), stack_to(edit @sacks, weight)]
 }
+
+// Whether sacks are off, and a level of `weight` would put them back or withdraw them.
+pub fn Load.is_reloaded_at(self, weight: Gross, is_held: Bool) -> Bool {
+  not @stops.is_empty()
+    and (weight - @weight() >= lightest_sack or (is_held and weight >= @sacks.sum() - tolerance))
+}
+
+// Has the load listed as if it all came off together.
+pub fn Load.forget_stops(edit self) { @stops.clear() }
 
 // Takes a step while nothing is off.
 fn Load.top_up(edit self, weight: Gross, is_held: Bool) -> Change {

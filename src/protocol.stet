@@ -12,10 +12,11 @@ pub data Mark { name: Name, bag: Bag }
 
 pub type Request = reading(Reading) | out_of_range | mark(Mark) | bad_mark
 
-pub type Problem = out_of_range | bad_mark | busy | below_zero
+pub type Problem = out_of_range | bad_mark | busy | below_zero | not_clear
 
 pub type Reply =
   | ready(Name)
+  | waiting(Name)
   | change(Change, bag: Bag?)
   | receipt(Name, Receipt)
   | unmarked(gross: Int)
@@ -51,6 +52,7 @@ fn parse_mark(name: Str, bag: Str) -> Mark? {
 pub fn format(reply: Reply) -> Text {
   match reply {
     :ready(name) => "READY {name}\n"
+    :waiting(name) => "WAITING {name}\n"
     :change(change, bag) => "{format_change(change, bag)}\n"
     :receipt(name, paid) => {
       listing = paid.entries.map(entry => format_entry(entry)).join("\n")
