@@ -67,6 +67,35 @@ pub fn Counter.handle(edit self, request: Request) -> List<Reply> {
     @desk.mark == old @desk.mark
   }
 
+  // A mark closes a marked delivery just when something is off it, and then waits.
+  claim if request is :mark(next)
+      and @desk.platform is :loaded(load)
+      and old @desk.mark is not none {
+    if old @desk.stage is :open and load.stops.is_empty() {
+      result is [:error(:busy)] and @desk.stage is :open
+    } else {
+      result == [:waiting(next.name)] and @desk.waiting == next and @desk.stage is not :open
+    }
+  } else {
+    @desk.stage is :open or old @desk.stage is not :open
+  }
+
+  claim if request is :bad_mark { @desk.waiting is none }
+
+  // Whatever comes, a closed delivery keeps its mark and its sacks, or is listed at their weight.
+  // So the waiting mark gets its turn only with the platform clear.
+  claim if old @desk.stage is not :open and old @desk.platform is :loaded(load) {
+    if @desk.platform is :loaded(now) {
+      @desk.stage is not :open and @desk.mark == old @desk.mark and now.sacks == load.sacks
+    } else {
+      @desk.platform is :clear
+        and @desk.mark == old @desk.waiting
+        and result[0] is :receipt(name, paid)
+        and name == (old @desk.mark)?.name
+        and paid.entries.sum(entry => entry.gross) == load.sacks.sum()
+    }
+  }
+
   // After a reading that's out of range, settling starts again.
   claim if request is :out_of_range { @filter.window.readings.is_empty() }
 
@@ -127,6 +156,9 @@ fn Counter.read(edit self, reading: Reading) -> List<Reply> {
     now.sacks == load.sacks
   }
 
+  // No level closes a delivery, or changes the sacks of one that's closed.
+  claim stays_closed(old @desk, @desk)
+
   claim @held == if @desk.platform is :loaded(_) { old @held + held_now(@filter) } else { [] }
 
   var replies = List<Reply>()
@@ -176,6 +208,8 @@ fn Counter.read(edit self, reading: Reading) -> List<Reply> {
       now.sacks == load.sacks
     }
 
+    invariant stays_closed(old @desk, @desk)
+
     prove at == 0 or level.grams >= previous + lightest_sack
     prove if at == counted.size - 1 {
       (level.is_held and held.has(level.grams))
@@ -213,6 +247,15 @@ spec fn follows(before: Platform, load: Load, weight: Int, is_held: Bool) -> Boo
 
   if not is_held and step < lightest_sack { return is_kept }
   is_topped or (is_kept and not (earlier.stops.is_empty() and step >= lightest_sack))
+}
+
+// Whether a delivery is closed just if it was before and is still on, and then has the same sacks.
+spec fn stays_closed(before: Desk, after: Desk) -> Bool {
+  if before.stage is :open or after.platform is :clear { return after.stage is :open }
+  after.stage is not :open
+    and before.platform is :loaded(load)
+    and after.platform is :loaded(now)
+    and now.sacks == load.sacks
 }
 
 spec fn held_now(filter: LevelFilter) -> [Reading] {
@@ -311,15 +354,7 @@ fn Desk.weigh(edit self, level: Settled) -> List<Reply> {
     follows(old @platform, load, level.grams - @zero.grams, level.is_held)
   }
 
-  // A delivery that's closed stays so, with the same sacks, and no level closes one.
-  claim if old @stage is not :open and @platform is not :clear {
-    old @platform is :loaded(load)
-      and @platform is :loaded(now)
-      and now.sacks == load.sacks
-      and @stage is not :open
-  } else {
-    @stage is :open
-  }
+  claim stays_closed(old self, self)
 
   weight = @zero.gross(level) else return @clear(level)
   bag = @mark?.bag
