@@ -920,6 +920,61 @@ test "nothing that follows the next mark changes whose load it is, or its weight
   expect grosses_in(list).sum() == grosses_in(list_after(levels + [0])).sum()
 }
 
+test "a closed delivery is followed like an open one, until weight goes on" (seed: Int) {
+  var rng = random.new(seed)
+  on = levels_of(draw_piles(edit rng, 41_000, 75_000), [])
+  levels = on + [rng.between(5_000, on[on.size - 1] - 5_000)]
+  var open = counter_after(held(levels)), closed = counter_after(held(levels))
+  expect closed.send("DELIVERY beto 500") == ["WAITING beto"]
+
+  stretches = draw_disturbance(edit rng, levels) + held([0])
+  plain = open.show(stretches)
+  rise = plain.find_where(line => line.starts_with("RETURNED") or line.starts_with("WITHDRAWN"))
+  expected = match rise {
+    some(at) => plain[..at] + ["ERROR not_clear"] + list_after(on + [0])
+    none => plain
+  }
+
+  expect closed.show(stretches) == expected + ["READY beto"]
+}
+
+test "a mark waits even after ERROR not_clear, and its delivery can be closed in turn" {
+  var counter = counter_after(held([70_000, 130_000, 70_000]))
+  expect counter.send("DELIVERY beto 700") == ["WAITING beto"]
+  expect counter.show(held([125_000, 190_000])) == ["ERROR not_clear"]
+  expect counter.send("9999999") == ["ERROR out_of_range"]
+  expect counter.send("DELIVERY carla 0") == ["WAITING carla"]
+  expect counter.show(brief([0])) == list_of([70_000, 60_000]) + ["READY carla"]
+  expect counter.show(held([55_000])) == ["ADDED gross=55000 net=55000"]
+  expect counter.send("DELIVERY dora 0") == ["ERROR busy"]
+  _ = counter.show(held([120_000, 55_000]))
+  expect counter.send("DELIVERY dora 0") == ["WAITING dora"]
+  expect counter.show(held([0])).last_items(2) == ["TOTAL carla sacks=2 net=120000", "READY dora"]
+}
+
+test "a brief lean on a closed delivery changes nothing" {
+  var counter = counter_after(held([70_700, 179_600, 134_400]))
+  _ = counter.send("DELIVERY beto 700")
+  expect counter.show(brief([each(159_400, 179_600)]) + held([134_400, 70_700, 0]))
+    == ["REMOVED gross=63700"] + list_of([70_700, 63_700, 45_200]) + ["READY beto"]
+}
+
+test "a malformed mark closes no delivery, and nor does a load's first mark" {
+  var counter = Counter.new(10)
+  _ = counter.show(held([70_000, 130_000, 70_000]))
+  expect counter.send("DELIVERY ana 700") == ["READY ana"]
+  expect counter.send("DELIVERY beto") == ["ERROR bad_mark"]
+  expect counter.show(held([130_000])) == ["RETURNED gross=60000"]
+  expect counter.send("DELIVERY beto 700") == ["ERROR busy"]
+}
+
+test "a lighter sack that replaces the last one looks like unloading" {
+  var counter = counter_after(held([70_000, 130_000, 70_000]))
+  _ = counter.send("DELIVERY beto 700")
+  expect counter.show(held([55_000, 0]))
+    == ["REMOVED gross=15000"] + list_of([55_000, 15_000, 60_000]) + ["READY beto"]
+}
+
 // ## Deliveries on a noisy scale
 
 type SackWeight = Int where 41_000 <= it <= 79_000

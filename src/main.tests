@@ -55,6 +55,15 @@ test "counters that work at once keep their own zero points and sacks" with scen
   })
 }
 
+test "a mark that comes during unloading is answered again after the total" with scenarios {
+  with_server(() => {
+    _ = send("a", "DELIVERY ana 0\n{readings(70_000, 30)}{readings(132_000, 30)}")
+    expect send("a", "{readings(70_000, 10)}DELIVERY beto 0\n{readings(125_000, 30)}")
+      == "REMOVED gross=62000\nWAITING beto\nERROR not_clear\n"
+    expect send("a", readings(0, 10)).ends_with("TOTAL ana sacks=2 net=132000\nREADY beto\n")
+  })
+}
+
 test "a terminal that reconnects under a load can mark it again and finish" with scenarios {
   with_server(() => {
     _ = send("a", "DELIVERY ana 0\n{readings(70_000, 30)}{readings(132_000, 30)}")
