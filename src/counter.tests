@@ -700,6 +700,42 @@ test "sacks that are swapped for one of nearly the last one's weight are withdra
     == list_of([70_000, 59_000])
 }
 
+test "so are two sacks, if a spill keeps the second from matching its entry" {
+  on = held([70_000, 130_000, 180_000, 130_000, 69_500])
+  var counter = counter_after(on)
+  replies = counter.show(held([128_000, 0]))
+  expect replies[0].starts_with("WITHDRAWN")
+  expect replies.last() == "TOTAL ana sacks=2 net=126600"
+}
+
+test "so are three sacks, if the last two come off together" {
+  expect list_after([70_000, 100_000, 135_000, 190_000, 135_000, 70_000, 133_000, 0])
+    == list_of([70_000, 63_000])
+}
+
+test "so are two sacks, if the second went on too quickly to be weighed by itself" {
+  expect list_after_lean([0], leaning: 70_000, [130_000, 180_000, 130_000, 70_000, 128_000, 0])
+    == list_of([70_000, 58_000])
+}
+
+test "no rejected sack is paid for when one replaces the last to within a scoop" (seed: Int) {
+  var rng = random.new(seed)
+  for _ in 0..10 {
+    // The last to be rejected is one sack, which may be piled on quickly or spill, or two small
+    // ones.
+    small = List.filled_by(2, _ => rng.between(10_000, 39_000))
+    is_one = rng.below(3) > 0
+    last = if is_one { [rng.between(45_000, 75_000)] } else { small }
+    spill = if is_one { rng.below(2) * rng.between(300, 4_500) } else { 0 }
+    (kept, first) = (rng.between(45_000, 75_000), rng.between(41_000, 79_000))
+    on = levels_of(singly([[kept] + last + [first]]), [[first]])
+    start = if is_one and rng.below(2) == 0 { brief([kept]) } else { held([kept]) }
+    replaced = kept + last.sum() + rng.between(300, 4_500) * (2 * rng.below(2) - 1)
+    list = list_after_stretches(start + held(on[1..] + [kept - spill, replaced, 0]))
+    expect grosses_in(list).sum() == replaced
+  }
+}
+
 test "a partial lift that's set down again, at any time, changes nothing in the list" (seed: Int) {
   var rng = random.new(seed)
   piles = draw_piles(edit rng, 41_000, 75_000)
