@@ -58,6 +58,20 @@ pub spec fn Load.came_down_from(self, weight: Int) -> Bool {
       or @stops.any(stop => spans(stop, weight, 2 * noise)))
 }
 
+// Whether `weight` is within a scoop of a level that the load came down from, and what has come off
+// since then can't have been whole sacks.
+spec fn Load.was_shifted(self, weight: Int) -> Bool {
+  @is_shift(@sacks.sum(), weight)
+    or @stops.any(stop => stop.is_held and @is_shift(stop.weight, weight))
+}
+
+spec fn Load.is_shift(self, from: Int, to: Int) -> Bool {
+  last = @stops.last() else return false
+  dip = from - last.weight
+  (to - from).abs() < lightest_sack
+    and (dip < lightest_sack or not withdrawing.may_be_sacks(@entries, Gross(dip), last.is_held))
+}
+
 spec fn spans(stop: Stop, weight: Int, error: Int) -> Bool {
   stop.weight - stop.below - error <= weight <= stop.weight + stop.above + error
 }
@@ -128,6 +142,11 @@ pub fn Load.move_to(edit self, weight: Gross, is_held: Bool) -> List<Change> {
 
   // Putting sacks back withdraws nothing.
   claim if (old self).came_down_from(weight) { @sacks == old @sacks and @entries == old @entries }
+
+  // Any other rise is a return only if what was off can't have been sacks that were swapped.
+  claim if result is [:returned(_), ..] and not (old self).came_down_from(weight) {
+    is_held and (old self).was_shifted(weight)
+  }
 
   // `is_reloaded_at` tells beforehand whether a level puts sacks back or withdraws them.
   claim (old self).is_reloaded_at(weight, is_held)
@@ -232,6 +251,10 @@ fn Load.stops_left_at(self, weight: Gross, is_held: Bool) -> Size? {
 
   claim if result == 0 and not is_same_weight(weight, @sacks.sum()) {
     is_held and (weight - @sacks.sum()).abs() < lightest_sack
+  }
+
+  claim if result is not none and not @stops.is_empty() and not @came_down_from(weight) {
+    is_held and @was_shifted(weight)
   }
 
   if is_same_weight(weight, @sacks.sum()) { return 0 }

@@ -59,9 +59,23 @@ pub fn replaced(entries: [Entry], stops: [Stop], weight: Gross, is_held: Bool) -
   if has_pile and bags_for(grosses(left)) <= bags_for(grosses(lifted)) { left } else { lifted }
 }
 
+// Whether what came off in a dip may have been whole sacks: it's heavier than any one, is within a
+// scoop of an entry that was weighed, or is several of those. A pile or an entry that's in doubt
+// may hold a sack of any weight, though a brief and light dip isn't taken for one.
+pub spec fn may_be_sacks(entries: [Entry], dip: Gross, is_held: Bool) -> Bool {
+  sure = entries.filter(entry => entry.basis is :weighed).map(entry => entry.gross)
+  dip > heaviest_sack
+    or sure.any(gross => (gross - dip).abs() < lightest_sack)
+    or any owners: List<Int> { matching.add_up(sure, [dip], owners) }
+    or ((is_held or dip >= lightest_quick_sack)
+      and entries.any(entry => entry.gross > heaviest_sack or entry.basis is not :weighed))
+}
+
 // Whether a dip is too unlike any sack to have been one that was swapped for another. A pile could
 // hold a sack of any weight, so beside one the dip has to be brief and light.
 pub fn is_partial_lift(entries: [Entry], dip: Int, is_held: Bool) -> Bool {
+  claim if Gross.of(dip) is some(off) and may_be_sacks(entries, off, is_held) { not result }
+
   drop = Gross.of(dip) else return true
   sure = loading.weighed(entries)
   may_have_pile = sure.size < entries.size or sure.any(gross => gross > heaviest_sack)
