@@ -679,6 +679,10 @@ test "a sack that's partly lifted, and set down 300 g heavier, is still one sack
     == list_of([70_000, 60_300])
 }
 
+test "a small top sack that's shifted and left under 5 kg joins the one below, as after any scoop" {
+  expect list_after_lean([70_000, 76_000], leaning: 46_000, [73_000, 0]) == list_of([73_000])
+}
+
 test "shifting a sack during unloading withdraws none that are off" {
   expect list_after_lean([70_000, 130_000, 180_000, 130_000], leaning: 100_000, [129_700, 0])
     == list_of([70_000, 60_000, 50_000])

@@ -156,8 +156,11 @@ pub fn Load.move_to(edit self, weight: Gross, is_held: Bool) -> List<Change> {
   claim if not old @stops.is_empty() {
     if result is [:withdrawn(_), _] {
       @entries == withdrawing.replaced(old @entries, old @stops, weight, is_held)
-    } else if result is [:returned(_), :adjusted(_)] {
-      is_held and (weight - old @sacks.sum()).abs() < lightest_sack
+    } else if result is [:returned(_), :adjusted(scoop)] {
+      is_held
+        and scoop == weight - old @sacks.sum()
+        and scoop.abs() < lightest_sack
+        and loading.is_scooped(@entries, old @entries, scoop)
     } else {
       @entries == old @entries
     }

@@ -38,6 +38,29 @@ pub spec fn basis_above(entries: [Entry], is_held: Bool) -> Basis {
   if entries.last() is some(top) and top.basis is :paused { :guessed } else { :weighed }
 }
 
+// Whether `after` is `before` with `scoop` grams put down to one entry, and no other change. If
+// that would leave the top entry lighter than a sack, it's joined to the one below.
+pub spec fn is_scooped(after: [Entry], before: [Entry], scoop: Int) -> Bool {
+  if before is [.., below, top] and top.gross + scoop < lightest_sack {
+    basis: Basis = if below.basis is :weighed and top.basis is :weighed {
+      :weighed
+    } else {
+      :guessed
+    }
+
+    return after is [.., joined]
+      and after[..after.size - 1] == before[..before.size - 2]
+      and joined.gross == below.gross + top.gross + scoop
+      and joined.basis == basis
+  }
+
+  after.size == before.size and any at in 0..before.size {
+    after[at].gross == before[at].gross + scoop
+      and (after[at].basis is :weighed) == (before[at].basis is :weighed)
+      and every other in 0..before.size { other == at or after[other] == before[other] }
+  }
+}
+
 // Makes the entries add up to `weight`, with a new entry or else a scoop. That's put down to the
 // highest entry that has room for it, or else to the top one.
 pub fn stack_to(edit entries: List<Entry>, weight: Gross, is_held: Bool, is_guess: Bool = false) {
@@ -47,6 +70,10 @@ pub fn stack_to(edit entries: List<Entry>, weight: Gross, is_held: Bool, is_gues
   claim if step >= lightest_sack { grosses(entries) == grosses(old entries) + [step] }
   claim if step >= lightest_sack and not is_guess {
     entries == old entries + [Entry { gross: step, basis: basis_above(old entries, is_held) }]
+  }
+
+  claim if step.abs() < lightest_sack and is_held and not is_guess {
+    is_scooped(entries, old entries, step)
   }
 
   // A scoop costs no bag if it can have gone into any entry without one.
@@ -72,6 +99,22 @@ pub fn stack_to(edit entries: List<Entry>, weight: Gross, is_held: Bool, is_gues
   }
 
   while weight - weight_of(entries) < lightest_sack {
+    spec taken = (old entries)[entries.size..]
+
+    invariant entries.size <= (old entries).size and entries == (old entries)[..entries.size]
+    invariant if step.abs() < lightest_sack {
+      taken.size <= 1 or (taken.size == 2 and taken[1].gross + step < lightest_sack)
+    }
+
+    invariant if is_held and not is_guess {
+      basis
+        == if follows_pause or taken.any(each => each.basis is not :weighed) {
+          :guessed
+        } else {
+          :weighed
+        }
+    }
+
     top = entries.pop() else panic("a weight is at least a sack")
     if top.basis is not :weighed { basis = :guessed }
   }
