@@ -16,6 +16,7 @@ fn main() {
   serve_many_scales(port)
   weigh_largest_load(port)
   separate_most_piles(port)
+  close_largest_load(port)
   listen_for_a_day(port)
 
   // On Windows, :term is a kill.
@@ -86,6 +87,28 @@ fn separate_most_piles(port: net.Port) {
   expected.add("REMOVED gross=5000\n".repeat(399))
   expected.add("SACK gross=5000 tare=700 net=4300\n".repeat(400))
   expected.add("TOTAL piles sacks=400 net=1720000\n")
+
+  terminal = net.connect("127.0.0.1", port)
+  terminal.add(lines.bytes)
+  expect_reply(terminal, expected)
+}
+
+// Closes a full scale when all but one sack is off, and then keeps loading and marking it.
+fn close_largest_load(port: net.Port) {
+  var lines = "DELIVERY most 700\n", expected = "READY most\n"
+  for count in 1..=400 { lines.add("{5_000 * count}\n".repeat(30)) }
+  for count in reverse 1..400 { lines.add("{5_000 * count}\n".repeat(10)) }
+  expected.add("ADDED gross=5000 net=4300\n".repeat(400) + "REMOVED gross=5000\n".repeat(399))
+
+  for count in 1..=399 {
+    lines.add("DELIVERY next-{count} 700\n" + "{5_000 * (count + 1)}\n".repeat(30))
+    expected.add("WAITING next-{count}\n")
+    if count == 1 { expected.add("ERROR not_clear\n") }
+  }
+
+  lines.add("0\n".repeat(10))
+  expected.add("SACK gross=5000 tare=700 net=4300\n".repeat(400))
+  expected.add("TOTAL most sacks=400 net=1720000\nREADY next-399\n")
 
   terminal = net.connect("127.0.0.1", port)
   terminal.add(lines.bytes)
