@@ -1,25 +1,7 @@
 # Notes
 
 ## Open questions
-- **Should a rise during unloading withdraw the sacks that are off?** It's how rejected sacks are left out,
-  but the readings are the same when a sack is put back out of order, or 300 g lighter, or when someone
-  stands still on the platform for three seconds. Levels of 180, 130, 70 and 120 kg pay for 120. It errs
-  the other way too: if two sacks are rejected, and one last sack passes for the second being put back, the
-  first is paid for. A line by which the terminal rejects a sack would settle both.
-- **Should what lies on the platform after `ZERO high` be paid for?** For now it is, in every delivery
-  until it's swept, and that's up to 5 kg. The other choice is to refuse the load, as after `ZERO low`.
-- **Do real sacks come within 5 kg of 80?** Such a sack can be tipped over the limit by noise, by what lies
-  on the platform, or by a scoop that no other sack has room for. It's then charged two bags, or stops a pile
-  being separated properly. A higher limit would let two light sacks pass for one more often.
-- **Should coffee that's taken out just before unloading be paid for?** It looks like the start of
-  unloading, so for now it is. A sack that's trimmed from 76 to 70 kg in one go is listed as 70 and 6.
-- **Is 40 kg the right line between a lean and a sack that's piled on quickly?** The readings are the
-  same. For now, a lighter step that isn't held and runs straight into the next is taken for a lean, so a
-  real small sack is listed with the next one unless it comes off by itself.
-- **What should be listed when part of an entry is withdrawn, and no pile could have held it?** Say 10 kg
-  is taken out of one of three sacks. For now the three become one `PILE`, which may be charged too few
-  bags. The same can follow a scoop or a spill. The other choice is to guess which sack it was, and risk
-  listing weights that were never there.
+None.
 
 ## Rules that must always hold
 1. No weight is taken from a reading that hasn't settled.
@@ -44,8 +26,10 @@
 12. No sack is listed under a waiting mark unless the platform has cleared since that mark was sent.
 
 ## Other rules
-- A sack that comes off before another goes on is withdrawn. To turn down the last sack, clear the
-  platform and weigh the rest again.
+- Unless the delivery is closed, a rise during unloading that isn't a put-back withdraws the sacks that
+  are off. To turn down the last sack, clear the platform and weigh the rest again.
+- Coffee that's taken out just before unloading is paid for.
+- A sack weighs 80 kg at most, and 40 kg is the line between a lean and a sack that's piled on quickly.
 - Clearing the platform ends a delivery. The terminal can mark the next load with the same name, and add
   the totals.
 - Sacks that go on and come off together are one `PILE`, less the fewest bags that could hold it.
@@ -81,10 +65,10 @@
   come off. It counts after all if the drop before or after it is an entry, and their sum isn't.
 - Where the drops don't fit the entries, levels that weren't held can cut only a pile, and for no more
   bags than the held ones give.
-- When part of an entry is withdrawn, the piles that were heavy enough to have held it become one. If no
-  pile could have, the other entries do, if they were in doubt or at most a scoop too light. If that part
-  may have been several sacks, all that stayed on becomes one entry. Any of these can still be separated
-  as it comes off.
+- When part of an entry is withdrawn and no pile could have held it, the entries become one. That leaves
+  out any that wasn't in doubt and is over a scoop lighter than that part. If piles could have held it,
+  just those become one. If that part may have been several sacks, all that stayed on becomes one entry.
+  Any of these can still be separated as it comes off.
 - A dip that's 5 kg or more from every entry, and then comes back to within 5 kg of the held level where
   it began, is a sack that was shifted. It's `RETURNED`, with a small change. If the load has a pile or an
   entry in doubt, the dip also has to be brief and under 40 kg, since it could be a swap.

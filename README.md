@@ -65,9 +65,12 @@ One connection is one scale. Lines are UTF-8, up to 256 bytes, and every weight 
   piled on a second apart. A drop of a sack or more counts once it has settled.
 - A lean of under three seconds is brief, and is ignored. **A longer lean, if it's steady, is taken for a
   sack,** so keep people off the platform.
-- A sack weighs from 5 to 80 kg, and a larger step is a pile. The platform is clear when it holds under
-  5 kg.
-- The zero point follows a clear platform, to at most 250 g from the scale's own zero.
+- A sack weighs from 5 to 80 kg, and a larger step is a pile. One that's tipped over 80 kg, by noise, by
+  what lies on the platform or by a scoop, can be charged two bags, or stop its pile being separated.
+- The platform is clear when it holds under 5 kg. The zero point follows a clear platform, to at most 250 g
+  from the scale's own zero.
+- What lies on the platform after `ZERO high` is weighed with the first sack. So up to 5 kg is paid for in
+  every delivery until it's swept.
 
 Those numbers are in src/weights.stet and src/settling.stet. A reading passes through `settling`,
 `levels`, `zero`, `load` (with `loading`, `unloading` and `withdrawing`), `separating` (with `matching`)
@@ -85,15 +88,35 @@ It adds no weight, and is kept out of the list, except that:
 - A lean can hide a level: the empty platform between two deliveries, or one that a sack is later put
   back to. Sacks that have come off are then withdrawn, and aren't paid for.
 
+The line between a lean and a sack that's piled on quickly is 40 kg, since their readings are the same. So
+a real sack that's lighter, and isn't held, is listed with the next unless it comes off by itself.
+
 Letting each level be held, with nobody on the platform, avoids all of these.
 
 ## Unloading
-**Once unloading starts, anything new on the platform withdraws every sack that's off.** So watch for
-`WITHDRAWN`, and either wait for `TOTAL` or mark the next delivery before its first sack goes on.
+**Unless the delivery is closed, a rise during unloading that isn't a put-back withdraws every sack that's
+off.** So watch for `WITHDRAWN`, and either wait for `TOTAL` or mark the next delivery before its first sack
+goes on.
 
 Sacks can be put back in the reverse of the order that they came off, if they weigh the same within 200 g.
 One that's only tilted or partly lifted may be set down with a scoop more or less. Beside a pile, that
 lift has to be brief and under 40 kg.
+
+That rule can err either way. **Good sacks are withdrawn** if one is put back out of order or 300 g lighter,
+or if someone stands still on the platform for three seconds. Levels of 180, 130, 70 and 120 kg pay for 120.
+**A rejected sack is paid for** in these cases:
+- Nothing goes on after it, or the delivery is closed first. To turn down the last sack, clear the platform
+  and weigh the rest again.
+- The next sack brings the platform within 200 g of a level that it came down from. That's a put-back, so
+  any other rejected sack stays in the delivery, unless one more goes on.
+- The last one to be rejected passes for a partial lift, and is replaced by one within 5 kg of it. That can
+  happen if it's from a pile, under 40 kg and swapped quickly, or if it went on with another and the two
+  weighed 80 kg or less. Any other rejected sack then stays in the same way.
+- It's swapped for one that's 5 kg or more lighter, with no settled level between them. That looks like
+  unloading.
+
+Coffee that's taken out just before unloading is paid for, if it's 5 kg or more at once. A sack that's
+trimmed from 76 to 70 kg is listed as 70 and 6, with two bags.
 
 ## The next delivery
 A mark that comes while something is off a marked load **closes** that delivery, and gets `WAITING`. Its
@@ -108,8 +131,8 @@ gross weight can't change after that.
 
 The limits are these:
 - **The mark has to come in time:** after the first `REMOVED`, and before the next farmer's sack is held.
-  One that's too early gets `ERROR busy`, and has to be sent again. One that's too late gets it too, and
-  the sacks that were off have already been withdrawn.
+  One that's too early gets `ERROR busy`, and has to be sent again. One that's too late doesn't undo the
+  withdrawal, so the first farmer loses the sacks that were off and is paid for the next one's.
 - **A lighter sack that replaces the last one, with no clear second between them, looks like unloading.**
   If it then comes off, there's no `ERROR not_clear` and it isn't weighed for the next farmer. The gross
   weight is right, but a last sack of 70 kg that's replaced by one of 55 is listed as 55 and 15, with two bags.
@@ -124,7 +147,9 @@ went on with.
 Sacks that were weighed separately as they went on stay separate if they come off together, and when a
 sack is withdrawn from a pile. There are two exceptions. If what's withdrawn isn't whole entries, and is
 either several sacks at once or can't have come from a pile, the entries that it may have come from become
-one. And a sack of under 40 kg that wasn't held is listed with the next, unless it comes off by itself.
+one. So if 10 kg is taken out of one of three sacks before a fourth goes on, the three are a `PILE` unless
+they come off singly, and may be charged too few bags. The other exception is a sack of under 40 kg that
+wasn't held, as under "Leans".
 
 **If part of a pile comes off together with a sack from outside it, the piles are left as they went on.**
 The exception is a load with only one pile that didn't come off whole. The single sacks can only have
@@ -153,6 +178,11 @@ An *entry* is a step up, of one sack or a pile. A *drop* is a step down.
   held since it went on, so no bump or brief lean adds to it.
 - A load gets exactly one list or `UNMARKED`, at the first level that counts and shows under 5 kg. That
   uses up its mark, which nothing can take over or cancel before then.
+- A mark closes a marked load just when something is off it, and gets `WAITING`. Nothing else closes one,
+  and nothing reopens it. Whatever comes after that, it's listed under its own name, at the gross weight
+  that it had then.
+- The latest mark is the one that waits, unless a malformed one canceled it. It becomes the delivery's mark
+  only as the platform clears, so no sack that was on before then is listed under it.
 - A connection gives each line once to its own counter. Before it reads the next, it makes one send for
   each reply, and it sends nothing else but a goodbye.
 
@@ -161,6 +191,11 @@ An *entry* is a step up, of one sack or a pile. A *drop* is a step down.
   5 kg or more loses no entry. Whenever the entries' sum changes, it's what's on the platform then.
 - Going back to within 200 g of a level that the load came down from withdraws nothing, whatever brief
   levels there were on the way up. Until sacks go back on, no level that was held is forgotten.
+- Any other rise is `RETURNED` only if it's held, and within 5 kg of such a level. What has come off since
+  that level has to be under 5 kg, or else 80 kg or less and unlike a sack: not within 5 kg of an entry that
+  isn't in doubt, not several of those, and beside a pile or an entry in doubt, brief and under 40 kg.
+- While sacks are off, only a withdrawal changes the entries, or else a shifted sack that's set down. That
+  changes one entry by just the scoop. If the top one would be left under 5 kg, it joins the one below.
 - Take one withdrawn drop, in a load whose levels have all been held. If it's within 200 g of an
   entry, what's left is whole entries as they were. If it's a sack that a pile could have held, every entry
   of 80 kg or less is left too, unless the drop is found to match whole entries.
@@ -185,8 +220,10 @@ An *entry* is a step up, of one sack or a pile. A *drop* is a step down.
 ## What's only tested
 - That the entries which aren't in doubt are whole sacks, whatever people do at the scale. That's tried on
   drawn loads with a lean, a partial lift or a withdrawal.
-- Which entries are left when several drops are withdrawn, or after a brief level, and when a dip is taken
-  for a partial lift.
+- Which entries are left when several drops are withdrawn, or after a brief level, and that a real partial
+  lift is taken for one.
+- A closed delivery's replies to levels, their order as the platform clears, and how its weight is split
+  into lines. Those are compared with an open delivery's, on drawn loads.
 - That a brief lean leaves the gross weight just as it would have been, and that several put-backs in a row
   lose no sack.
 - Which sack a scoop or a spill is put down to, and that it costs no bag.
