@@ -86,7 +86,7 @@ It adds no weight, and is kept out of the list, except that:
 - A lean can change the number of bags if it's next to another level that wasn't held, if it happens to
   weigh the same as a sack or a drop, or if sacks come off in other groups than they went on in.
 - A lean can hide a level: the empty platform between two deliveries, or one that a sack is later put
-  back to. Sacks that have come off are then withdrawn, and aren't paid for.
+  back to. Unless the delivery is closed, sacks that have come off are then withdrawn, and aren't paid for.
 
 The line between a lean and a sack that's piled on quickly is 40 kg, since their readings are the same. So
 a real sack that's lighter, and isn't held, is listed with the next unless it comes off by itself.
@@ -142,7 +142,7 @@ The limits are these:
 ## Piles
 Take the sacks off one at a time, and let each level be held. The list is then just those sacks, each
 within 200 g, however they were piled on. After a scoop or a spill, they may keep the weights that they
-went on with.
+went on with. After `ERROR not_clear`, no pile is separated.
 
 Sacks that were weighed separately as they went on stay separate if they come off together, and when a
 sack is withdrawn from a pile. There are two exceptions. If what's withdrawn isn't whole entries, and is
@@ -208,6 +208,7 @@ An *entry* is a step up, of one sack or a pile. A *drop* is a step down.
 - If the drops are held and 80 kg or less, and can be shared out among the entries to within the noise,
   there's one `SACK` line for each drop, and each line is within 200 g of a drop. Entries that are in doubt
   after a brief level or a withdrawal needn't fit, so long as there are as many drops as entries.
+  None of that applies after `ERROR not_clear`, when the drops aren't used.
 - Separating piles neither gains nor loses a gram, and a marked load is listed in full under its name.
 - Each net weight is its gross weight less its bags, and is above zero. The total is exactly their sum.
 

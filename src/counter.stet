@@ -80,7 +80,11 @@ pub fn Counter.handle(edit self, request: Request) -> List<Reply> {
     @desk.stage is :open or old @desk.stage is not :open
   }
 
+  // A malformed mark cancels the waiting one, and no reading does.
   claim if request is :bad_mark { @desk.waiting is none }
+  claim if request is :reading(_) | :out_of_range and @desk.platform is :loaded(_) {
+    @desk.waiting == old @desk.waiting
+  }
 
   // Whatever comes, a closed delivery keeps its mark and its sacks, or is listed at their weight.
   // So the waiting mark gets its turn only with the platform clear.
