@@ -1,7 +1,9 @@
 # Notes
 
 ## Open questions
-None.
+- A lot's commands get an error "whatever follows them". Does that take in a line that isn't UTF-8, or is
+  over 256 bytes? For now such a line gets `BYE bad_line`, as it does after any other word, and the lot
+  ends with the connection.
 
 ## Rules that must always hold
 1. No weight is taken from a reading that hasn't settled.
@@ -9,29 +11,41 @@ None.
    settles and runs straight into a step, where the readings are also those of real sacks. It can then
    change which lines and bags are listed, as README.md says under "Leans", but the gross weight is still
    a level that was held. It's the same level, unless the lean hid a real one or passed for one.
-3. The delivery total equals the listed net weights exactly, in grams.
-4. Each sack is listed once, at its weight less its empty bag.
-5. The cooperative never pays for more than was on the platform at one time.
+3. The delivery total equals the listed net weights exactly, in grams. A lot's total, and each of its
+   subtotals, is exactly the sum of the net weights of the lines that aren't rejected.
+4. Each sack of a load is listed once, at its weight less its empty bag.
+5. For each load, the cooperative never pays for more than was on the platform at one time.
 6. The zero point moves only on an empty platform and within a small limit, so drift never swallows
    coffee.
 7. One counter's readings never reach another counter's delivery.
 8. When the sacks come off one at a time, the list is those sacks and no others, with one bag charged
    for each. Where a level wasn't held and may have been a lean, rule 2 comes first. After
-   `ERROR not_clear` the drops aren't used, so piles stay piles.
+   `ERROR not_clear` the drops aren't used, so piles stay piles. The buyer's count in `BAGS` outranks
+   this and every other rule on bags, and the limit of 80 kg.
 9. Separating piles neither gains nor loses a gram.
 10. Sacks that were weighed separately stay separate, even if a sack is withdrawn from a pile. They're
     joined only where what was withdrawn can't be put down to whole entries or to a pile, or where the
     drops could all be single sacks.
 11. Once a delivery is closed, nothing that happens on the platform changes its gross weight.
 12. No sack is listed under a waiting mark unless the platform has cleared since that mark was sent.
+13. Once a line of a lot is numbered, its gross weight never changes, and only the buyer can take it out.
+14. Nothing is withdrawn from a lot.
+15. A terminal that sends none of a lot's commands gets the answers that it got before there were lots.
 
 ## Other rules
-- Unless the delivery is closed, a rise during unloading that isn't a put-back withdraws the sacks that
-  are off. To turn down the last sack, clear the platform and weigh the rest again.
+- Unless the delivery is closed or is a lot, a rise during unloading that isn't a put-back withdraws the
+  sacks that are off. In a lot it gets `ERROR not_clear`, and the load is listed as it was before the rise.
+- To turn down the last sack, reject its line in a lot. Otherwise clear the platform and weigh the rest again.
 - Coffee that's taken out just before unloading is paid for.
 - A sack weighs 80 kg at most, and 40 kg is the line between a lean and a sack that's piled on quickly.
-- Clearing the platform ends a delivery. The terminal can mark the next load with the same name, and add
-  the totals.
+- Clearing the platform ends a delivery, unless it's a lot. That lasts until `END` or `CANCEL`, and no mark
+  can replace, cancel or close it once it has a load on or a line.
+- A lot that takes an unmarked load takes it as it stands. What was withdrawn before the mark stays out.
+- A lot with 1000 lines takes no more loads. One that went on before then is listed in full.
+- A refused load is no load of a lot, so it keeps no mark out. It stays unweighed until the platform clears,
+  even if the lot ends and another mark comes.
+- A malformed `END` or `CANCEL` gets `ERROR bad_edit`, even under a load. The numbers in a correction are
+  digits with no sign, like a bag's weight. `KEEP` of a line that isn't rejected just gets its `LINE`.
 - Sacks that go on and come off together are one `PILE`, less the fewest bags that could hold it.
 - "Brief" is under three seconds, and the other limits are those in README.md.
 - A mark may come after the first sacks, and takes the load that's on. Before the first sack, a new mark
@@ -81,5 +95,5 @@ None.
 - Sacks are listed in the order that they went on. Those that were separated take the place of the first
   pile that was, in the reverse of the order that they came off. If a pile was separated and every sack
   came off by itself, the whole list is in that order.
-- A connection that ends under a load gets no total. A new one starts from the scale's own zero, and
-  sees what's on the platform as one step.
+- A connection that ends under a load, or during a lot, gets no total. A new one starts from the scale's own
+  zero, and sees what's on the platform as one step.
