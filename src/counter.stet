@@ -1,6 +1,7 @@
 // One buying counter: its scale's platform, and the delivery that's being weighed.
 import ./levels { LevelFilter }
 import ./load { Load }
+import ./lot { Lot }
 import ./protocol { Mark, Reply, Request }
 import ./receipt { Receipt }
 import ./settling { Rate, Settled }
@@ -22,6 +23,7 @@ type Desk {
   platform: Platform = :clear,
   stage: Stage = :open,
   waiting: Mark? = none,  // whose delivery follows one that's closed
+  lot: Lot = Lot.new(),   // It has lines only while the mark is a lot's.
 }
   claim if @stage is :open { @waiting is none } else { @mark is not none }
   claim if @stage is not :open {
@@ -112,7 +114,7 @@ pub fn Counter.handle(edit self, request: Request) -> List<Reply> {
     :mark(mark) => @desk.begin(mark)
     :bad_mark => {
       // The buyer has moved on, so the next sacks mustn't go to a mark that was still waiting.
-      if @desk.platform is not :loaded(_) { @desk.mark = none }
+      if not @desk.has_coffee() { @desk.mark = none }
       @desk.waiting = none
       [:error(:bad_mark)]
     }
@@ -266,6 +268,11 @@ spec fn held_now(filter: LevelFilter) -> [Reading] {
   if filter.level() is some(level) and level.is_held { [level.grams] } else { [] }
 }
 
+fn Desk.is_lot(self) -> Bool { @mark is some(mark) and mark.is_lot }
+
+// Whether anything has been weighed that has yet to get its total.
+fn Desk.has_coffee(self) -> Bool { @platform is :loaded(_) or not @lot.lines.is_empty() }
+
 // A mark may come after the first sacks, since farmers don't wait for the buyer to type.
 fn Desk.begin(edit self, mark: Mark) -> List<Reply> {
   // Sacks that are being weighed for one farmer never pass to another.
@@ -273,6 +280,7 @@ fn Desk.begin(edit self, mark: Mark) -> List<Reply> {
 
   claim @mark == if is_busy { old @mark } else { some(mark) }
 
+  if @is_lot() and @has_coffee() { return [:error(:busy)] }
   if @mark is not none and @platform is :loaded(load) {
     if @stage is :open {
       if load.stops.is_empty() { return [:error(:busy)] }
@@ -383,17 +391,34 @@ fn Desk.weigh(edit self, level: Settled) -> List<Reply> {
   }
 }
 
-// Handles a level with no sack on the platform, which ends the delivery if there was a load.
+// Handles a level with no sack on the platform, which lists the load if there was one.
 fn Desk.clear(edit self, level: Settled) -> List<Reply> {
   var replies = List<Reply>()
   @stage = :open
-  if replace(edit @platform, :clear) is :loaded(load) { replies.push(close(load, @mark.take())) }
+  if replace(edit @platform, :clear) is :loaded(load) { replies = @list(load) }
 
   before = @zero.standing
   @zero.follow(level)
   if @zero.standing != before { replies.push(:zero(@zero.standing)) }
   if @waiting.take() is some(next) { replies.append(@begin(next)) }
   replies
+}
+
+// Lists a load that has come off. That ends its delivery, unless it's a lot.
+fn Desk.list(edit self, load: Load) -> List<Reply> {
+  if @mark is some(mark) and mark.is_lot {
+    before = @lot.lines.size
+    @lot.add(load.final_sacks())
+    entries = @lot.lines[before..].map(line => line.entry(mark.bag))
+    return [:lines(before + 1, entries), subtotal(@lot, mark)]
+  }
+
+  [close(load, @mark.take())]
+}
+
+fn subtotal(lot: Lot, mark: Mark) -> Reply {
+  paid = lot.receipt(mark.bag)
+  :subtotal(mark.name, paid.sacks(), paid.net)
 }
 
 fn close(load: Load, mark: Mark?) -> Reply {
@@ -406,6 +431,6 @@ fn close(load: Load, mark: Mark?) -> Reply {
       and paid.entries.all(entry => entry.net == entry.gross - entry.sacks * marked.bag)
   }
 
-  Mark { name, bag } = mark else return :unmarked(load.sacks.sum())
+  Mark { name, bag, .. } = mark else return :unmarked(load.sacks.sum())
   :receipt(name, Receipt.new(load.final_sacks(), bag))
 }

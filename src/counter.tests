@@ -1015,6 +1015,95 @@ test "a lighter sack that replaces the last one looks like unloading" {
     == ["REMOVED gross=15000"] + list_of([55_000, 15_000, 60_000]) + ["READY beto"]
 }
 
+// ## Lots
+
+// A counter at which ana's lot has just been marked.
+fn counter_with_lot() -> Counter {
+  var counter = Counter.new(10)
+  _ = counter.show(held([0]))
+  expect counter.send("LOT ana 700") == ["READY ana"]
+  counter
+}
+
+// The lines that these sacks should get in ana's lot, numbered from `first`.
+fn lines_of(first: Int, sacks: [Int]) -> List<Text> {
+  List.filled_by(
+    sacks.size,
+    at => "LINE {first + at} sacks=1 gross={sacks[at]} tare=700 net={sacks[at] - 700}",
+  )
+}
+
+test "each load joins the lot, and gets its lines and a subtotal" {
+  var counter = counter_with_lot()
+  expect counter.show(held([70_000, 0, 60_000, 0])) == [
+    "ADDED gross=70000 net=69300",
+    "LINE 1 sacks=1 gross=70000 tare=700 net=69300",
+    "SUBTOTAL ana sacks=1 net=69300",
+    "ADDED gross=60000 net=59300",
+    "LINE 2 sacks=1 gross=60000 tare=700 net=59300",
+    "SUBTOTAL ana sacks=2 net=128600",
+  ]
+}
+
+test "a lot's mark is replaced or canceled like any other, until it has a load" {
+  var counter = counter_with_lot()
+  expect counter.send("LOT beto 500") == ["READY beto"]
+  expect counter.send("LOT carla") == ["ERROR bad_mark"]
+  expect counter.show(held([60_000, 0])) == ["ADDED gross=60000", "UNMARKED gross=60000"]
+
+  _ = counter.send("LOT dora 0")
+  expect counter.show(held([-400, 50_000])) == ["ZERO low", "ERROR below_zero"]
+  expect counter.send("LOT eva 0") == ["READY eva", "ZERO low"]
+}
+
+test "no mark disturbs a lot that has a load on or a line" {
+  var counter = counter_with_lot()
+  for grams in [70_000, 130_000, 70_000, 0] {
+    _ = counter.show(held([grams]))
+    expect counter.send(each("DELIVERY beto 500", "LOT beto 500")) == ["ERROR busy"]
+    expect counter.send("LOT beto") == ["ERROR bad_mark"]
+  }
+
+  expect counter.show(held([50_000, 0])).last_items(2)
+    == lines_of(3, [50_000]) + ["SUBTOTAL ana sacks=3 net=177900"]
+}
+
+test "a lot takes an unmarked load as it stands" {
+  var counter = Counter.new(10)
+  _ = counter.show(held([70_000, 130_000, 70_000, 120_000]))
+  expect counter.send("LOT ana 700") == ["READY ana"]
+  expect counter.show(held([0]))
+    == lines_of(1, [70_000, 50_000]) + ["SUBTOTAL ana sacks=2 net=118600"]
+}
+
+test "a lot can wait behind a closed delivery" {
+  var counter = counter_with_lot()
+  expect counter.send("DELIVERY carla 700") == ["READY carla"]
+  _ = counter.show(held([70_000, 130_000, 70_000]))
+  expect counter.send("LOT beto 500") == ["WAITING beto"]
+  expect counter.show(held([0])) == [
+    "SACK gross=70000 tare=700 net=69300",
+    "SACK gross=60000 tare=700 net=59300",
+    "TOTAL carla sacks=2 net=128600",
+    "READY beto",
+  ]
+  expect counter.show(held([60_000, 0])) == [
+    "ADDED gross=60000 net=59500",
+    "LINE 1 sacks=1 gross=60000 tare=500 net=59500",
+    "SUBTOTAL beto sacks=1 net=59500",
+  ]
+}
+
+test "the zero point moves between the loads of a lot" {
+  var counter = counter_with_lot()
+  expect counter.show(held([70_000, 200])).last_items(2)
+    == lines_of(1, [70_000]) + ["SUBTOTAL ana sacks=1 net=69300"]
+  expect counter.show(held([60_200, -400])).last_items(3)
+    == lines_of(2, [60_000]) + ["SUBTOTAL ana sacks=2 net=128600", "ZERO low"]
+  expect counter.show(held([50_000])) == ["ERROR below_zero"]
+  expect counter.show(held([0])) == ["ZERO ok"]
+}
+
 // ## Deliveries on a noisy scale
 
 type SackWeight = Int where 41_000 <= it <= 79_000

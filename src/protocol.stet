@@ -8,7 +8,7 @@ import ./zero { Standing }
 pub type Name = Text
   where 1 <= it.size <= 64 and not it.chars.any(c => c.is_space() or c.is_unsafe_to_print())
 
-pub data Mark { name: Name, bag: Bag }
+pub data Mark { name: Name, bag: Bag, is_lot: Bool = false }
 
 pub type Request = reading(Reading) | out_of_range | mark(Mark) | bad_mark
 
@@ -19,6 +19,8 @@ pub type Reply =
   | waiting(Name)
   | change(Change, bag: Bag?)
   | receipt(Name, Receipt)
+  | lines(first: Int, List<Entry>)  // of a lot, numbered from `first`
+  | subtotal(Name, sacks: Int, net: Int)
   | unmarked(gross: Int)
   | zero(Standing)
   | error(Problem)
@@ -26,8 +28,9 @@ pub type Reply =
 // Returns none for a line that isn't part of the protocol.
 pub fn parse(line: [u8]) -> Request? {
   match (try line.utf8()).words().list() {
-    ["DELIVERY", name, bag] => :mark(parse_mark(name, bag) else return :bad_mark)
-    ["DELIVERY", ..] => :bad_mark
+    ["DELIVERY", name, bag] => parse_mark(name, bag, is_lot: false) else :bad_mark
+    ["LOT", name, bag] => parse_mark(name, bag, is_lot: true) else :bad_mark
+    ["DELIVERY" | "LOT", ..] => :bad_mark
     [number] if is_integer(number) => parse_reading(number)
     else => none
   }
@@ -44,8 +47,8 @@ fn parse_reading(number: Str) -> Request {
   :reading(Reading.of(grams) else return :out_of_range)
 }
 
-fn parse_mark(name: Str, bag: Str) -> Mark? {
-  Mark { name: try Name.of(name), bag: try Bag.of(try bag.parse_digits(10)) }
+fn parse_mark(name: Str, bag: Str, is_lot: Bool) -> Request? {
+  :mark(Mark { name: try Name.of(name), bag: try Bag.of(try bag.parse_digits(10)), is_lot })
 }
 
 // Returns the reply's lines, each with its newline.
@@ -58,6 +61,9 @@ pub fn format(reply: Reply) -> Text {
       listing = paid.entries.map(entry => format_entry(entry)).join("\n")
       "{listing}\nTOTAL {name} sacks={paid.sacks()} net={paid.net}\n"
     }
+    :lines(first, entries) =>
+      List.filled_by(entries.size, at => format_line(first + at, entries[at])).join("")
+    :subtotal(name, sacks, net) => "SUBTOTAL {name} sacks={sacks} net={net}\n"
     :unmarked(gross) => "UNMARKED gross={gross}\n"
     :zero(standing) => "ZERO {standing.name}\n"
     :error(problem) => "ERROR {problem.name}\n"
@@ -79,4 +85,8 @@ fn format_change(change: Change, bag: Bag?) -> Text {
 fn format_entry(entry: Entry) -> Text {
   kind = if entry.sacks == 1 { "SACK" } else { "PILE sacks={entry.sacks}" }
   "{kind} gross={entry.gross} tare={entry.tare} net={entry.net}"
+}
+
+fn format_line(number: Int, entry: Entry) -> Text {
+  "LINE {number} sacks={entry.sacks} gross={entry.gross} tare={entry.tare} net={entry.net}\n"
 }

@@ -20,4 +20,7 @@ test "a mark has a name and a bag's weight" {
 
   rest = each("", "ana", "ana 3001", "ana -1", "ana 0.7", "ana maria 700", "a\u{1b}a 700")
   expect parse("DELIVERY {rest}") == :bad_mark
+  expect parse("LOT {rest}") == :bad_mark
 }
+
+expect parse("LOT ana 700") == :mark(Mark { name: "ana", bag: 700, is_lot: true })

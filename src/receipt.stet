@@ -14,7 +14,10 @@ pub fn entry_for(gross: Gross, bag: Bag) -> Entry {
   // Every entry is worth something, and never more than it weighed.
   claim 0 < result.net <= gross
 
-  sacks = gross.ceil_div(heaviest_sack)
+  counted_entry(gross, gross.ceil_div(heaviest_sack), bag)
+}
+
+pub fn counted_entry(gross: Gross, sacks: Int, bag: Bag) -> Entry {
   Entry { sacks, gross, tare: sacks * bag, net: gross - sacks * bag }
 }
 
@@ -28,7 +31,10 @@ pub fn Receipt.new(grosses: [Gross], bag: Bag) -> Receipt {
   claim every i in 0..grosses.size { result.entries[i] == entry_for(grosses[i], bag) }
   claim result.entries.sum(entry => entry.gross) == grosses.sum()
 
-  entries = grosses.map(gross => entry_for(gross, bag))
+  Receipt.of(grosses.map(gross => entry_for(gross, bag)))
+}
+
+pub fn Receipt.of(take entries: List<Entry>) -> Receipt {
   net = entries.sum(entry => entry.net)
   Receipt { entries, net }
 }
