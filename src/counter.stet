@@ -2,7 +2,7 @@
 import ./levels { LevelFilter }
 import ./load { Load }
 import ./lot { Lot }
-import ./protocol { Mark, Reply, Request }
+import ./protocol { Command, Mark, Reply, Request }
 import ./receipt { Receipt }
 import ./settling { Rate, Settled }
 import ./zero { Zero }
@@ -118,6 +118,7 @@ pub fn Counter.handle(edit self, request: Request) -> List<Reply> {
       @desk.waiting = none
       [:error(:bad_mark)]
     }
+    :command(command) => @desk.obey(command)
   }
 }
 
@@ -270,6 +271,10 @@ spec fn held_now(filter: LevelFilter) -> [Reading] {
 
 fn Desk.is_lot(self) -> Bool { @mark is some(mark) and mark.is_lot }
 
+fn Desk.lot_mark(self) -> Mark? {
+  if @is_lot() { @mark } else { none }
+}
+
 // Whether anything has been weighed that has yet to get its total.
 fn Desk.has_coffee(self) -> Bool { @platform is :loaded(_) or not @lot.lines.is_empty() }
 
@@ -297,6 +302,25 @@ fn Desk.begin(edit self, mark: Mark) -> List<Reply> {
   } else {
     [:ready(mark.name), :zero(@zero.standing)]
   }
+}
+
+fn Desk.obey(edit self, command: Command) -> List<Reply> {
+  mark = @lot_mark() else return [:error(:no_lot)]
+  match command {
+    :malformed => [:error(:bad_edit)]
+    :end | :cancel if @platform is :loaded(_) => [:error(:busy)]
+    :end => [:receipt(mark.name, @take_lot().receipt(mark.bag))]
+    :cancel => {
+      _ = @take_lot()
+      [:canceled(mark.name)]
+    }
+  }
+}
+
+// Takes the lot off the desk, and leaves no mark.
+fn Desk.take_lot(edit self) -> Lot {
+  @mark = none
+  replace(edit @lot, Lot.new())
 }
 
 // Leaves out the pauses on the way up if sacks are only being put back. There's no new sack for
@@ -406,7 +430,7 @@ fn Desk.clear(edit self, level: Settled) -> List<Reply> {
 
 // Lists a load that has come off. That ends its delivery, unless it's a lot.
 fn Desk.list(edit self, load: Load) -> List<Reply> {
-  if @mark is some(mark) and mark.is_lot {
+  if @lot_mark() is some(mark) {
     before = @lot.lines.size
     @lot.add(load.final_sacks())
     entries = @lot.lines[before..].map(line => line.entry(mark.bag))

@@ -1043,6 +1043,30 @@ test "each load joins the lot, and gets its lines and a subtotal" {
     "LINE 2 sacks=1 gross=60000 tare=700 net=59300",
     "SUBTOTAL ana sacks=2 net=128600",
   ]
+  expect counter.send("END") == list_of([70_000, 60_000])
+  expect counter.show(held([50_000, 0])) == ["ADDED gross=50000", "UNMARKED gross=50000"]
+  expect counter.send("END") == ["ERROR no_lot"]
+}
+
+test "a lot can be ended or canceled only between its loads" {
+  var counter = counter_with_lot()
+  _ = counter.show(held([70_000, 130_000, 70_000]))
+  for line in ["DELIVERY beto 700", "END", "CANCEL"] { expect counter.send(line) == ["ERROR busy"] }
+  for line in ["END now", "CANCEL ana"] { expect counter.send(line) == ["ERROR bad_edit"] }
+  expect counter.show(held([130_000])) == ["RETURNED gross=60000"]
+  expect counter.show(held([0]))
+    == lines_of(1, [70_000, 60_000]) + ["SUBTOTAL ana sacks=2 net=128600"]
+  expect counter.send("LOT beto 500") == ["ERROR busy"]
+  expect counter.send("DELIVERY dora") == ["ERROR bad_mark"]
+  expect counter.send("CANCEL") == ["CANCELED ana"]
+  expect counter.send("LOT beto 500") == ["READY beto"]
+  expect counter.send("END") == ["TOTAL beto sacks=0 net=0"]
+}
+
+test "a lot's commands leave a plain delivery alone" {
+  var counter = counter_after(held([70_000]))
+  expect counter.send(each("END", "CANCEL", "END now")) == ["ERROR no_lot"]
+  expect counter.show(held([0])) == list_of([70_000])
 }
 
 test "a lot's mark is replaced or canceled like any other, until it has a load" {
@@ -1081,6 +1105,7 @@ test "a lot can wait behind a closed delivery" {
   expect counter.send("DELIVERY carla 700") == ["READY carla"]
   _ = counter.show(held([70_000, 130_000, 70_000]))
   expect counter.send("LOT beto 500") == ["WAITING beto"]
+  expect counter.send("END") == ["ERROR no_lot"]
   expect counter.show(held([0])) == [
     "SACK gross=70000 tare=700 net=69300",
     "SACK gross=60000 tare=700 net=59300",
@@ -1101,6 +1126,7 @@ test "the zero point moves between the loads of a lot" {
   expect counter.show(held([60_200, -400])).last_items(3)
     == lines_of(2, [60_000]) + ["SUBTOTAL ana sacks=2 net=128600", "ZERO low"]
   expect counter.show(held([50_000])) == ["ERROR below_zero"]
+  expect counter.send("END") == list_of([70_000, 60_000])
   expect counter.show(held([0])) == ["ZERO ok"]
 }
 

@@ -10,9 +10,12 @@ pub type Name = Text
 
 pub data Mark { name: Name, bag: Bag, is_lot: Bool = false }
 
-pub type Request = reading(Reading) | out_of_range | mark(Mark) | bad_mark
+// What the buyer asks of a lot.
+pub type Command = end | cancel | malformed
 
-pub type Problem = out_of_range | bad_mark | busy | below_zero | not_clear
+pub type Request = reading(Reading) | out_of_range | mark(Mark) | bad_mark | command(Command)
+
+pub type Problem = out_of_range | bad_mark | busy | below_zero | not_clear | no_lot | bad_edit
 
 pub type Reply =
   | ready(Name)
@@ -21,6 +24,7 @@ pub type Reply =
   | receipt(Name, Receipt)
   | lines(first: Int, List<Entry>)  // of a lot, numbered from `first`
   | subtotal(Name, sacks: Int, net: Int)
+  | canceled(Name)
   | unmarked(gross: Int)
   | zero(Standing)
   | error(Problem)
@@ -31,6 +35,9 @@ pub fn parse(line: [u8]) -> Request? {
     ["DELIVERY", name, bag] => parse_mark(name, bag, is_lot: false) else :bad_mark
     ["LOT", name, bag] => parse_mark(name, bag, is_lot: true) else :bad_mark
     ["DELIVERY" | "LOT", ..] => :bad_mark
+    ["END"] => :command(:end)
+    ["CANCEL"] => :command(:cancel)
+    ["END" | "CANCEL", ..] => :command(:malformed)
     [number] if is_integer(number) => parse_reading(number)
     else => none
   }
@@ -58,12 +65,13 @@ pub fn format(reply: Reply) -> Text {
     :waiting(name) => "WAITING {name}\n"
     :change(change, bag) => "{format_change(change, bag)}\n"
     :receipt(name, paid) => {
-      listing = paid.entries.map(entry => format_entry(entry)).join("\n")
-      "{listing}\nTOTAL {name} sacks={paid.sacks()} net={paid.net}\n"
+      listing = paid.entries.map(entry => format_entry(entry)).join("")
+      "{listing}TOTAL {name} sacks={paid.sacks()} net={paid.net}\n"
     }
     :lines(first, entries) =>
       List.filled_by(entries.size, at => format_line(first + at, entries[at])).join("")
     :subtotal(name, sacks, net) => "SUBTOTAL {name} sacks={sacks} net={net}\n"
+    :canceled(name) => "CANCELED {name}\n"
     :unmarked(gross) => "UNMARKED gross={gross}\n"
     :zero(standing) => "ZERO {standing.name}\n"
     :error(problem) => "ERROR {problem.name}\n"
@@ -84,7 +92,7 @@ fn format_change(change: Change, bag: Bag?) -> Text {
 
 fn format_entry(entry: Entry) -> Text {
   kind = if entry.sacks == 1 { "SACK" } else { "PILE sacks={entry.sacks}" }
-  "{kind} gross={entry.gross} tare={entry.tare} net={entry.net}"
+  "{kind} gross={entry.gross} tare={entry.tare} net={entry.net}\n"
 }
 
 fn format_line(number: Int, entry: Entry) -> Text {
