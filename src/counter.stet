@@ -6,14 +6,14 @@ import ./protocol { Command, Mark, Reply, Request }
 import ./receipt { Receipt }
 import ./settling { Rate, Settled }
 import ./zero { Zero }
-import ./weights { Reading, lightest_sack, tolerance }
+import ./weights { Gross, Reading, lightest_sack, tolerance }
 
 // A load is refused if the scale was low when it went on, since it would weigh short.
 type Platform = clear | loaded(Load) | refused
 
 // A delivery is `closed` by a mark that comes while it's being unloaded, and nothing joins or
 // leaves it after that. If weight still goes on, it's `mixed` with what may be the next farmer's
-// sacks.
+// sacks. A lot is never closed, but its load is mixed by a level that would withdraw sacks.
 type Stage = open | closed | mixed
 
 // All that's known of the delivery. It's told of levels, and never sees a reading.
@@ -394,10 +394,11 @@ fn Desk.weigh(edit self, level: Settled) -> List<Reply> {
 
   weight = @zero.gross(level) else return @clear(level)
   bag = @mark?.bag
+  is_mixing = @is_mixed_by(weight, level.is_held)
   match edit @platform {
     :loaded(_) if @stage is :mixed => []
-    :loaded(load) if @stage is :closed and load.is_reloaded_at(weight, level.is_held) => {
-      // Some of the drops so far may have been the next farmer's, so none of them can cut a pile.
+    :loaded(load) if is_mixing => {
+      // Some of the drops so far may have been the next load's, so none of them can cut a pile.
       load.forget_stops()
       @stage = :mixed
       [:error(:not_clear)]
@@ -413,6 +414,13 @@ fn Desk.weigh(edit self, level: Settled) -> List<Reply> {
       [:change(:added(weight), bag)]
     }
   }
+}
+
+// Whether a level of `weight` brings on what may belong to the next load.
+fn Desk.is_mixed_by(self, weight: Gross, is_held: Bool) -> Bool {
+  :loaded(load) = @platform else return false
+  if @is_lot() { return load.is_withdrawn_at(weight, is_held) }
+  @stage is :closed and load.is_reloaded_at(weight, is_held)
 }
 
 // Handles a level with no sack on the platform, which lists the load if there was one.

@@ -1130,6 +1130,63 @@ test "the zero point moves between the loads of a lot" {
   expect counter.show(held([0])) == ["ZERO ok"]
 }
 
+test "a lot's next load that starts too early withdraws nothing" {
+  var counter = counter_with_lot()
+  expect counter.show(held([70_000, 130_000, 180_000, 130_000, 70_000])).last_items(2)
+    == ["REMOVED gross=50000", "REMOVED gross=60000"]
+  expect counter.show(held([125_000, 55_000, 0, 55_000, 0]))
+    == ["ERROR not_clear"] + lines_of(1, [70_000, 60_000, 50_000]) + [
+      "SUBTOTAL ana sacks=3 net=177900",
+      "ADDED gross=55000 net=54300",
+      "LINE 4 sacks=1 gross=55000 tare=700 net=54300",
+      "SUBTOTAL ana sacks=4 net=232200",
+    ]
+}
+
+test "after ERROR not_clear a lot is still busy, and its piles stay piles" {
+  var counter = counter_with_lot()
+  _ = counter.show(held([179_600, 134_400, 70_700]))
+  expect counter.show(held([100_000])) == ["ERROR not_clear"]
+  expect counter.send(each("DELIVERY beto 700", "LOT beto 700", "END", "CANCEL")) == ["ERROR busy"]
+  expect counter.show(held([179_600, 70_700, 0]))
+    == ["LINE 1 sacks=3 gross=179600 tare=2100 net=177500", "SUBTOTAL ana sacks=3 net=177500"]
+}
+
+test "a lot's sack can be shifted, or put back with a brief lean" {
+  var counter = counter_with_lot()
+  _ = counter.show(held([70_000, 130_000]) + brief([110_000]))
+  expect counter.show(held([130_300])) == ["RETURNED gross=20000", "ADJUSTED gross=300"]
+  _ = counter.show(held([190_300, 130_300, 70_000]))
+  expect counter.show(brief([110_000]) + held([190_300])) == ["RETURNED gross=120300"]
+}
+
+test "a lot's load is weighed like a delivery's, until sacks would be withdrawn" (seed: Int) {
+  var rng = random.new(seed)
+  levels = levels_of(draw_piles(edit rng, 41_000, 75_000), [])
+  stretches = held(levels) + draw_disturbance(edit rng, levels)
+  var plain = counter_after([]), in_lot = counter_with_lot(), mixed_list: List<Text>? = none
+  for stretch in stretches {
+    // What the delivery would list if it were closed now, and weight then went on.
+    var closed = copy plain
+    _ = closed.show(held([5_000]))
+    _ = closed.send("DELIVERY beto 700")
+
+    replies = plain.show([stretch])
+    at = replies.find_where(line => line.starts_with("WITHDRAWN"))
+    if mixed_list is not none {
+      expect in_lot.show([stretch]).is_empty()
+    } else if at is some(found) {
+      expect in_lot.show([stretch]) == replies[..found] + ["ERROR not_clear"]
+      mixed_list = list_in(closed.show(held([2_000_000, 0])).join("\n"))
+    } else {
+      expect in_lot.show([stretch]) == replies
+    }
+  }
+
+  _ = in_lot.show(held([0]))
+  expect in_lot.send("END") == (mixed_list else plain.show(held([0])))
+}
+
 // ## Deliveries on a noisy scale
 
 type SackWeight = Int where 41_000 <= it <= 79_000

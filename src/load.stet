@@ -207,6 +207,11 @@ pub fn Load.is_reloaded_at(self, weight: Gross, is_held: Bool) -> Bool {
     and (weight - @weight() >= lightest_sack or (is_held and weight >= @sacks.sum() - tolerance))
 }
 
+// Whether a level of `weight` would withdraw them.
+pub fn Load.is_withdrawn_at(self, weight: Gross, is_held: Bool) -> Bool {
+  @is_reloaded_at(weight, is_held) and @stops_left_at(weight, is_held) is none
+}
+
 // Has the load listed as if it all came off together.
 pub fn Load.forget_stops(edit self) { @stops.clear() }
 
