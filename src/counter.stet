@@ -308,6 +308,16 @@ fn Desk.obey(edit self, command: Command) -> List<Reply> {
   mark = @lot_mark() else return [:error(:no_lot)]
   match command {
     :malformed => [:error(:bad_edit)]
+    :correct(number, correction) => {
+      line = @lot.correct(number, correction) else return [:error(:bad_edit)]
+      reply: Reply = if line.is_rejected {
+        :rejected(number, line.gross)
+      } else {
+        :lines(number, [line.entry(mark.bag)])
+      }
+
+      [reply, subtotal(@lot, mark)]
+    }
     :end | :cancel if @platform is :loaded(_) => [:error(:busy)]
     :end => [:receipt(mark.name, @take_lot().receipt(mark.bag))]
     :cancel => {

@@ -1045,7 +1045,7 @@ test "each load joins the lot, and gets its lines and a subtotal" {
   ]
   expect counter.send("END") == list_of([70_000, 60_000])
   expect counter.show(held([50_000, 0])) == ["ADDED gross=50000", "UNMARKED gross=50000"]
-  expect counter.send("END") == ["ERROR no_lot"]
+  for line in ["END", "REJECT x"] { expect counter.send(line) == ["ERROR no_lot"] }
 }
 
 test "a lot can be ended or canceled only between its loads" {
@@ -1065,7 +1065,8 @@ test "a lot can be ended or canceled only between its loads" {
 
 test "a lot's commands leave a plain delivery alone" {
   var counter = counter_after(held([70_000]))
-  expect counter.send(each("END", "CANCEL", "END now")) == ["ERROR no_lot"]
+  expect counter.send(each("END", "CANCEL", "END now", "REJECT 1", "KEEP 1", "BAGS 1 1"))
+    == ["ERROR no_lot"]
   expect counter.show(held([0])) == list_of([70_000])
 }
 
@@ -1185,6 +1186,63 @@ test "a lot's load is weighed like a delivery's, until sacks would be withdrawn"
 
   _ = in_lot.show(held([0]))
   expect in_lot.send("END") == (mixed_list else plain.show(held([0])))
+}
+
+test "a line can be rejected and brought back, with or without a load on" {
+  var counter = counter_with_lot()
+  expect counter.show(held([70_700, 179_600, 134_400, 70_700, 0])).last_items(4)
+    == lines_of(1, [70_700, 63_700, 45_200]) + ["SUBTOTAL ana sacks=3 net=177500"]
+  for _ in 0..2 {
+    expect counter.send("REJECT 3") == ["REJECTED 3 gross=45200", "SUBTOTAL ana sacks=2 net=133000"]
+  }
+
+  expect counter.send("BAGS 3 1") == ["ERROR bad_edit"]
+  expect counter.send("REJECT 1") == ["REJECTED 1 gross=70700", "SUBTOTAL ana sacks=1 net=63000"]
+  _ = counter.show(held([55_000]))
+  for _ in 0..2 {
+    expect counter.send("KEEP 1") == lines_of(1, [70_700]) + ["SUBTOTAL ana sacks=2 net=133000"]
+  }
+
+  expect counter.show(held([0])) == lines_of(4, [55_000]) + ["SUBTOTAL ana sacks=3 net=187300"]
+  expect counter.send("END") == list_of([70_700, 63_700, 55_000])
+}
+
+test "the buyer's count of bags outranks the program's" {
+  var counter = counter_with_lot()
+  expect counter.show(held([120_000, 0, 82_000, 0])).filter(line => not line.starts_with("ADDED"))
+    == [
+      "LINE 1 sacks=2 gross=120000 tare=1400 net=118600",
+      "SUBTOTAL ana sacks=2 net=118600",
+      "LINE 2 sacks=2 gross=82000 tare=1400 net=80600",
+      "SUBTOTAL ana sacks=4 net=199200",
+    ]
+  expect counter.send("BAGS 1 4")
+    == ["LINE 1 sacks=4 gross=120000 tare=2800 net=117200", "SUBTOTAL ana sacks=6 net=197800"]
+  expect counter.send("BAGS 2 1") == lines_of(2, [82_000]) + ["SUBTOTAL ana sacks=5 net=198500"]
+  for line in ["BAGS 2 17", "BAGS 2 0", "BAGS 3 1", "REJECT 0", "KEEP", "END now"] {
+    expect counter.send(line) == ["ERROR bad_edit"]
+  }
+
+  expect counter.send("END") == [
+    "PILE sacks=4 gross=120000 tare=2800 net=117200",
+    "SACK gross=82000 tare=700 net=81300",
+    "TOTAL ana sacks=5 net=198500",
+  ]
+}
+
+test "a rejected line keeps its count of bags, and a lot of rejected lines is still a lot" {
+  var counter = counter_with_lot()
+  _ = counter.show(held([80_000, 0]))
+  counted: List<Text> = [
+    "LINE 1 sacks=16 gross=80000 tare=11200 net=68800",
+    "SUBTOTAL ana sacks=16 net=68800",
+  ]
+  expect counter.send("BAGS 1 16") == counted
+  expect counter.send("REJECT 1") == ["REJECTED 1 gross=80000", "SUBTOTAL ana sacks=0 net=0"]
+  expect counter.send("LOT beto 700") == ["ERROR busy"]
+  expect counter.send("KEEP 1") == counted
+  _ = counter.send("REJECT 1")
+  expect counter.send("END") == ["TOTAL ana sacks=0 net=0"]
 }
 
 // ## Deliveries on a noisy scale

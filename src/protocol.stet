@@ -1,5 +1,6 @@
 // The lines that a terminal sends and receives. README.md describes them.
 import ./load { Change }
+import ./lot { Correction }
 import ./receipt { Entry, Receipt }
 import ./weights { Bag, Reading }
 import ./zero { Standing }
@@ -11,7 +12,7 @@ pub type Name = Text
 pub data Mark { name: Name, bag: Bag, is_lot: Bool = false }
 
 // What the buyer asks of a lot.
-pub type Command = end | cancel | malformed
+pub type Command = correct(number: Int, Correction) | end | cancel | malformed
 
 pub type Request = reading(Reading) | out_of_range | mark(Mark) | bad_mark | command(Command)
 
@@ -23,6 +24,7 @@ pub type Reply =
   | change(Change, bag: Bag?)
   | receipt(Name, Receipt)
   | lines(first: Int, List<Entry>)  // of a lot, numbered from `first`
+  | rejected(number: Int, gross: Int)
   | subtotal(Name, sacks: Int, net: Int)
   | canceled(Name)
   | unmarked(gross: Int)
@@ -31,13 +33,13 @@ pub type Reply =
 
 // Returns none for a line that isn't part of the protocol.
 pub fn parse(line: [u8]) -> Request? {
-  match (try line.utf8()).words().list() {
+  words = (try line.utf8()).words().list()
+  match words {
     ["DELIVERY", name, bag] => parse_mark(name, bag, is_lot: false) else :bad_mark
     ["LOT", name, bag] => parse_mark(name, bag, is_lot: true) else :bad_mark
     ["DELIVERY" | "LOT", ..] => :bad_mark
-    ["END"] => :command(:end)
-    ["CANCEL"] => :command(:cancel)
-    ["END" | "CANCEL", ..] => :command(:malformed)
+    ["REJECT" | "KEEP" | "BAGS" | "END" | "CANCEL", ..] =>
+      :command(parse_command(words) else :malformed)
     [number] if is_integer(number) => parse_reading(number)
     else => none
   }
@@ -58,6 +60,18 @@ fn parse_mark(name: Str, bag: Str, is_lot: Bool) -> Request? {
   :mark(Mark { name: try Name.of(name), bag: try Bag.of(try bag.parse_digits(10)), is_lot })
 }
 
+fn parse_command(words: [Str]) -> Command? {
+  match words {
+    ["REJECT", number] => :correct(try number.parse_digits(10), :reject)
+    ["KEEP", number] => :correct(try number.parse_digits(10), :keep)
+    ["BAGS", number, count] =>
+      :correct(try number.parse_digits(10), :bags(try count.parse_digits(10)))
+    ["END"] => :end
+    ["CANCEL"] => :cancel
+    else => none
+  }
+}
+
 // Returns the reply's lines, each with its newline.
 pub fn format(reply: Reply) -> Text {
   match reply {
@@ -70,6 +84,7 @@ pub fn format(reply: Reply) -> Text {
     }
     :lines(first, entries) =>
       List.filled_by(entries.size, at => format_line(first + at, entries[at])).join("")
+    :rejected(number, gross) => "REJECTED {number} gross={gross}\n"
     :subtotal(name, sacks, net) => "SUBTOTAL {name} sacks={sacks} net={net}\n"
     :canceled(name) => "CANCELED {name}\n"
     :unmarked(gross) => "UNMARKED gross={gross}\n"

@@ -24,3 +24,15 @@ test "a mark has a name and a bag's weight" {
 }
 
 expect parse("LOT ana 700") == :mark(Mark { name: "ana", bag: 700, is_lot: true })
+
+test "a correction names a line, and BAGS a count too" {
+  expect parse("REJECT 12") == :command(:correct(12, :reject))
+  expect parse(" KEEP  007 ") == :command(:correct(7, :keep))
+  expect parse("BAGS 2 16") == :command(:correct(2, :bags(16)))
+}
+
+test "a lot's command is one, whatever follows it" {
+  command = each("REJECT", "KEEP", "BAGS 1", "END 1", "CANCEL 1")
+  rest = each("", "x", "-1", "+1", "1.0", "1 1", "99999999999999999999999")
+  expect parse("{command} {rest}") == :command(:malformed)
+}
