@@ -8,7 +8,8 @@ import ./settling { Rate, Settled }
 import ./zero { Zero }
 import ./weights { Gross, Reading, lightest_sack, tolerance }
 
-// A load is refused if the scale was low when it went on, since it would weigh short.
+// A load is refused if the scale was low when it went on, since it would weigh short. So is one
+// that went on when its lot was full.
 type Platform = clear | loaded(Load) | refused
 
 // A delivery is `closed` by a mark that comes while it's being unloaded, and nothing joins or
@@ -418,6 +419,10 @@ fn Desk.weigh(edit self, level: Settled) -> List<Reply> {
     :clear if @zero.standing is :low => {
       @platform = :refused
       [:error(:below_zero)]
+    }
+    :clear if @lot.is_full() => {
+      @platform = :refused
+      [:error(:lot_full)]
     }
     :clear => {
       @platform = :loaded(Load.new(weight, level.is_held))

@@ -1245,6 +1245,30 @@ test "a rejected line keeps its count of bags, and a lot of rejected lines is st
   expect counter.send("END") == ["TOTAL ana sacks=0 net=0"]
 }
 
+test "a lot with a thousand lines, rejected or not, takes no more loads" {
+  set_time_limit(120s)
+  var counter = counter_with_lot()
+  for _ in 0..999 { _ = counter.show(held([50_000, 0])) }
+  expect counter.show(held([50_000, 0])).last_items(2)
+    == lines_of(1000, [50_000]) + ["SUBTOTAL ana sacks=1000 net=49300000"]
+  expect counter.send("REJECT 7")
+    == ["REJECTED 7 gross=50000", "SUBTOTAL ana sacks=999 net=49250700"]
+  expect counter.show(held([50_000, 110_000, 0])) == ["ERROR lot_full"]
+
+  var low = copy counter
+  expect low.show(held([-400, 50_000])) == ["ZERO low", "ERROR below_zero"]
+
+  // A refused load doesn't hold up the end, and isn't weighed for the next mark either.
+  var refused = copy counter
+  expect refused.show(held([50_000])) == ["ERROR lot_full"]
+  expect refused.send("LOT beto 700") == ["ERROR busy"]
+  expect refused.send("CANCEL") == ["CANCELED ana"]
+  expect refused.send("LOT beto 700") == ["READY beto"]
+  expect refused.show(held([110_000, 0, 60_000])) == ["ADDED gross=60000 net=59300"]
+
+  expect counter.send("END") == list_of(List.filled(999, 50_000))
+}
+
 // ## Deliveries on a noisy scale
 
 type SackWeight = Int where 41_000 <= it <= 79_000

@@ -12,6 +12,11 @@ pub type Lot { pub readonly lines: List<Line> = [] }
 
 pub fn Lot.new() -> Lot { Lot {} }
 
+// No load is started once a lot has this many lines, but the last one can take it past that.
+const full_size = 1_000
+
+pub fn Lot.is_full(self) -> Bool { @lines.size >= full_size }
+
 // Gives a line to each weight of a load's list.
 pub fn Lot.add(edit self, grosses: [Gross]) {
   @lines.append(grosses.map(gross => Line { gross, sacks: fewest_bags(gross) }))

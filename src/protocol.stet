@@ -16,7 +16,15 @@ pub type Command = correct(number: Int, Correction) | end | cancel | malformed
 
 pub type Request = reading(Reading) | out_of_range | mark(Mark) | bad_mark | command(Command)
 
-pub type Problem = out_of_range | bad_mark | busy | below_zero | not_clear | no_lot | bad_edit
+pub type Problem =
+  | out_of_range
+  | bad_mark
+  | busy
+  | below_zero
+  | not_clear
+  | lot_full
+  | no_lot
+  | bad_edit
 
 pub type Reply =
   | ready(Name)

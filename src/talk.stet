@@ -10,8 +10,8 @@ const max_line_size = 256
 
 pub const options: listener.Options = listener.Options {
   files_per_connection: 0,
-  // enough for the receipt of a platform full of the lightest sacks
-  memory_per_connection: 96 << 10,
+  // enough for the list of the largest lot, which has 1399 lines
+  memory_per_connection: 256 << 10,
   shutdown_timeout: 4s,
   limits: tasks.Limits { cpu: :per_slice(10s), memory: 2 << 20 },
 }

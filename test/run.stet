@@ -17,6 +17,7 @@ fn main() {
   weigh_largest_load(port)
   separate_most_piles(port)
   close_largest_load(port)
+  correct_largest_lot(port)
   listen_for_a_day(port)
 
   // On Windows, :term is a kill.
@@ -113,6 +114,49 @@ fn close_largest_load(port: net.Port) {
   terminal = net.connect("127.0.0.1", port)
   terminal.add(lines.bytes)
   expect_reply(terminal, expected)
+}
+
+// Takes a lot to one line short of full, adds a full scale of the lightest sacks, and gives every
+// pile the most bags that it can have. That makes the longest list.
+fn correct_largest_lot(port: net.Port) {
+  terminal = net.connect("127.0.0.1", port)
+  terminal.add("LOT most 3000\n".bytes)
+  expect_reply(terminal, "READY most\n")
+  for number in 1..=999 {
+    terminal.add(("2000000\n".repeat(30) + "0\n".repeat(10)).bytes)
+    expect_reply(terminal, """
+      ADDED gross=2000000 net=1925000
+      LINE {number} sacks=25 gross=2000000 tare=75000 net=1925000
+      SUBTOTAL most sacks={25 * number} net={1_925_000 * number}
+
+      """)
+  }
+
+  var lines = "", expected = "ADDED gross=5000 net=2000\n".repeat(400)
+  for count in 1..=400 {
+    lines.add("{5_000 * count}\n".repeat(30))
+    expected.add("LINE {999 + count} sacks=1 gross=5000 tare=3000 net=2000\n")
+  }
+
+  var sacks = 25 * 999 + 400, total = 1_925_000 * 999 + 2_000 * 400
+  terminal.add((lines + "0\n".repeat(10) + "5000\n".repeat(30)).bytes)
+  expect_reply(terminal, "{expected}SUBTOTAL most sacks={sacks} net={total}\nERROR lot_full\n")
+
+  for number in 1..=999 {
+    sacks += 375
+    total -= 375 * 3_000
+    terminal.add("BAGS {number} 400\n".bytes)
+    expect_reply(terminal, """
+      LINE {number} sacks=400 gross=2000000 tare=1200000 net=800000
+      SUBTOTAL most sacks={sacks} net={total}
+
+      """)
+  }
+
+  terminal.add("END\n".bytes)
+  expected = "PILE sacks=400 gross=2000000 tare=1200000 net=800000\n".repeat(999)
+  expected.add("SACK gross=5000 tare=3000 net=2000\n".repeat(400))
+  expect_reply(terminal, "{expected}TOTAL most sacks=400000 net=800000000\n")
 }
 
 // A day of readings from an empty platform has to fit in one connection's memory.
