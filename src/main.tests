@@ -80,6 +80,33 @@ test "a terminal that reconnects under a load can mark it again and finish" with
   })
 }
 
+fn weigh_lot(name: Str, grams: Int) -> Text {
+  _ = send(name, "LOT {name} 0\n")
+  for load in [50_000, grams] { _ = send(name, readings(load, 30) + readings(0, 10)) }
+  _ = send(name, "REJECT 1\n")
+  send(name, "END\n")
+}
+
+test "counters that work at once keep their own lots" with scenarios {
+  with_server(() => {
+    replies = simulate(only: [], () => tasks.map_index(3, i => weigh_lot("c{i}", 60_000 + i)))
+    for i, reply in replies {
+      expect reply == "SACK gross=6000{i} tare=0 net=6000{i}\nTOTAL c{i} sacks=1 net=6000{i}\n"
+    }
+  })
+}
+
+test "a bad command leaves the connection open, and a lot ends with its connection" with scenarios {
+  with_server(() => {
+    expect send("a", "BAGS many\n") == "ERROR no_lot\n"
+    _ = send("a", "LOT ana 0\n{readings(70_000, 30)}{readings(0, 10)}")
+    expect send("a", "BAGS many\n") == "ERROR bad_edit\n"
+    expect send("a", "REJECT 1\n") == "REJECTED 1 gross=70000\nSUBTOTAL ana sacks=0 net=0\n"
+    close("a")
+    expect send("a", "END\n") == "ERROR no_lot\n"
+  })
+}
+
 test "a reading out of range is refused, and settling starts again" with scenarios {
   with_server(() => {
     expect send("a", readings(70_000, 29) + "9999999\n") == "ERROR out_of_range\n"
