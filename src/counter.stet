@@ -31,6 +31,8 @@ type Desk {
     @platform is :loaded(load) and load.stops.is_empty() == (@stage is :mixed)
   }
 
+  claim if @is_lot() { @stage is not :closed and @waiting is none } else { @lot.lines.is_empty() }
+
 pub type Counter {
   filter: LevelFilter,
   desk: Desk = Desk {},
@@ -51,7 +53,8 @@ pub fn Counter.new(rate: Rate) -> Counter { Counter { filter: LevelFilter.new(ra
 spec fn is_list(reply: Reply) -> Bool { reply is :receipt(_, _) | :unmarked(_) }
 
 pub fn Counter.handle(edit self, request: Request) -> List<Reply> {
-  // Each reading goes through `read`, and nothing else weighs anything or ends a delivery.
+  // Each reading goes through `read`, and nothing else weighs anything. Nothing else ends a
+  // delivery either, unless it's a lot.
   claim never uses Desk.weigh except [Counter.read]
   claim never uses Load.new except [Desk.weigh]
   claim never uses Load.move_to except [Desk.weigh]
@@ -60,7 +63,9 @@ pub fn Counter.handle(edit self, request: Request) -> List<Reply> {
   claim if request is not :reading(_) {
     identical(@desk.platform, old @desk.platform)
       and @desk.zero == old @desk.zero
-      and result.all(reply => not is_list(reply) and reply is not :change(_, _))
+      and result.all(reply => reply is not :change(_, _))
+      and (result.all(reply => not is_list(reply))
+        or (request is :command(:end) and (old @desk).is_lot()))
   }
 
   // A marked delivery that's on the platform keeps its mark until it's listed.
@@ -70,17 +75,20 @@ pub fn Counter.handle(edit self, request: Request) -> List<Reply> {
     @desk.mark == old @desk.mark
   }
 
-  // A mark closes a marked delivery just when something is off it, and then waits.
+  // A mark closes a marked delivery just when something is off it, and then waits. A lot is never
+  // closed.
   claim if request is :mark(next)
       and @desk.platform is :loaded(load)
       and old @desk.mark is not none {
-    if old @desk.stage is :open and load.stops.is_empty() {
-      result is [:error(:busy)] and @desk.stage is :open
+    if (old @desk).is_lot() or (old @desk.stage is :open and load.stops.is_empty()) {
+      result is [:error(:busy)] and @desk.stage == old @desk.stage
     } else {
       result == [:waiting(next.name)] and @desk.waiting == next and @desk.stage is not :open
     }
   } else {
-    @desk.stage is :open or old @desk.stage is not :open
+    @desk.stage is :open
+      or old @desk.stage is not :open
+      or (@desk.is_lot() and @desk.stage is :mixed)
   }
 
   // A malformed mark cancels the waiting one, and no reading does.
@@ -90,17 +98,36 @@ pub fn Counter.handle(edit self, request: Request) -> List<Reply> {
   }
 
   // Whatever comes, a closed delivery keeps its mark and its sacks, or is listed at their weight.
-  // So the waiting mark gets its turn only with the platform clear.
+  // So the waiting mark gets its turn only with the platform clear. A lot's mixed load keeps its
+  // sacks too.
   claim if old @desk.stage is not :open and old @desk.platform is :loaded(load) {
     if @desk.platform is :loaded(now) {
       @desk.stage is not :open and @desk.mark == old @desk.mark and now.sacks == load.sacks
+    } else if (old @desk).is_lot() {
+      joins_lot(old @desk, @desk, result)
     } else {
       @desk.platform is :clear
         and @desk.mark == old @desk.waiting
-        and result[0] is :receipt(name, paid)
-        and name == (old @desk.mark)?.name
-        and paid.entries.sum(entry => entry.gross) == load.sacks.sum()
+        and is_paid(result[0], load, old @desk.mark)
     }
+  }
+
+  // Only the buyer's commands change a line of a lot, or take away the mark of one that's begun.
+  claim if request is :reading(_) { joins_lot(old @desk, @desk, result) }
+  claim if request is :command(command) { last Desk.obey(_, command) returned result }
+  claim Desk.obey.calls.size == if request is :command(_) { 1 } else { 0 }
+  claim if request is :mark(_) | :bad_mark | :out_of_range {
+    @desk.lot.lines == old @desk.lot.lines and not result.any(reply => is_of_lot(reply))
+  }
+
+  claim if request is :mark(_) | :bad_mark | :out_of_range and not @desk.lot.lines.is_empty() {
+    @desk.mark == old @desk.mark and result is [:error(_)]
+  }
+
+  // No line loses its number or its gross weight until the buyer ends or cancels the lot.
+  claim if request is not :command(:end | :cancel) {
+    @desk.lot.lines.size >= old @desk.lot.lines.size
+      and every at, line in old @desk.lot.lines { @desk.lot.lines[at].gross == line.gross }
   }
 
   // After a reading that's out of range, settling starts again.
@@ -137,11 +164,19 @@ fn Counter.read(edit self, reading: Reading) -> List<Reply> {
   // Unless the scale's level counts, a reading gets no reply and changes nothing.
   claim if not counts(old @filter, @filter) { result.is_empty() and identical(@desk, old @desk) }
 
-  // A load gets one list, just when the platform clears, and its mark then gives way to any that
-  // was waiting.
-  claim if old @desk.platform is :loaded(load) and clears(old @filter, @filter, old @desk.zero) {
+  // A load of a lot joins it just when the platform clears.
+  claim joins_lot(old @desk, @desk, result)
+  claim if old @desk.platform is :loaded(_) and clears(old @filter, @filter, old @desk.zero) {
+    @desk.platform is :clear
+  }
+
+  // Any other load gets one list then, and its mark gives way to any that was waiting.
+  claim if old @desk.platform is :loaded(load)
+      and clears(old @filter, @filter, old @desk.zero)
+      and not (old @desk).is_lot() {
     result.count(reply => is_list(reply)) == 1
       and identical(result[0], close(load, old @desk.mark))
+      and (old @desk.mark is none or is_paid(result[0], load, old @desk.mark))
       and @desk.platform is :clear
       and @desk.mark == old @desk.waiting
       and @desk.stage is :open
@@ -192,7 +227,8 @@ fn Counter.read(edit self, reading: Reading) -> List<Reply> {
 
     invariant if at > 0
         and old @desk.platform is :loaded(load)
-        and clears(old @filter, @filter, old @desk.zero) {
+        and clears(old @filter, @filter, old @desk.zero)
+        and not (old @desk).is_lot() {
       replies.count(reply => is_list(reply)) == 1
         and identical(replies[0], close(load, old @desk.mark))
         and @desk.platform is :clear
@@ -217,6 +253,7 @@ fn Counter.read(edit self, reading: Reading) -> List<Reply> {
     }
 
     invariant stays_closed(old @desk, @desk)
+    invariant joins_lot(old @desk, @desk, replies)
 
     prove at == 0 or level.grams >= previous + lightest_sack
     prove if at == counted.size - 1 {
@@ -258,12 +295,57 @@ spec fn follows(before: Platform, load: Load, weight: Int, is_held: Bool) -> Boo
 }
 
 // Whether a delivery is closed just if it was before and is still on, and then has the same sacks.
+// A lot's load may get mixed without being closed, and keeps its sacks from then on.
 spec fn stays_closed(before: Desk, after: Desk) -> Bool {
-  if before.stage is :open or after.platform is :clear { return after.stage is :open }
+  if after.platform is :clear { return after.stage is :open }
+  if before.stage is :open {
+    return after.stage is :open or (before.is_lot() and after.stage is :mixed)
+  }
+
   after.stage is not :open
     and before.platform is :loaded(load)
     and after.platform is :loaded(now)
     and now.sacks == load.sacks
+}
+
+// Whether the reply lists the load in full, under the mark's name.
+spec fn is_paid(reply: Reply, load: Load, mark: Mark?) -> Bool {
+  reply is :receipt(name, paid)
+    and name == mark?.name
+    and paid.entries.sum(entry => entry.gross) == load.sacks.sum()
+}
+
+// Whether levels left a lot as it was, apart from a load that cleared. That's added in full, and
+// the terminal is sent just its lines and the new subtotal.
+spec fn joins_lot(before: Desk, after: Desk, replies: [Reply]) -> Bool {
+  mark = before.lot_mark()
+    else return after.lot.lines.is_empty() and not replies.any(reply => is_of_lot(reply))
+  if after.mark != mark or replies.any(reply => reply is :change(:withdrawn(_), _)) { return false }
+  if not (before.platform is :loaded(_) and after.platform is :clear) {
+    return after.lot.lines == before.lot.lines and not replies.any(reply => is_of_lot(reply))
+  }
+
+  known = before.lot.lines.size
+  before.platform is :loaded(load)
+    and replies is [:lines(first, entries), total, ..]
+    and first == known + 1
+    and after.lot.lines.size == known + entries.size
+    and after.lot.lines[..known] == before.lot.lines
+    and lot.are_shown(entries, after.lot.lines[known..], mark.bag)
+    and entries.sum(entry => entry.gross) == load.sacks.sum()
+    and is_subtotal(total, after.lot, mark)
+    and not replies[2..].any(reply => is_of_lot(reply))
+}
+
+spec fn is_of_lot(reply: Reply) -> Bool {
+  reply is :lines(_, _) | :rejected(_, _) | :subtotal(_, _, _)
+}
+
+spec fn is_subtotal(reply: Reply, so_far: Lot, mark: Mark) -> Bool {
+  reply is :subtotal(name, sacks, net)
+    and name == mark.name
+    and sacks == so_far.sacks()
+    and net == so_far.net(mark.bag)
 }
 
 spec fn held_now(filter: LevelFilter) -> [Reading] {
@@ -282,7 +364,7 @@ fn Desk.has_coffee(self) -> Bool { @platform is :loaded(_) or not @lot.lines.is_
 // A mark may come after the first sacks, since farmers don't wait for the buyer to type.
 fn Desk.begin(edit self, mark: Mark) -> List<Reply> {
   // Sacks that are being weighed for one farmer never pass to another.
-  spec is_busy = old @mark is not none and old @platform is :loaded(_)
+  spec is_busy = old @mark is not none and (old @platform is :loaded(_) or old @lot.lines.size > 0)
 
   claim @mark == if is_busy { old @mark } else { some(mark) }
 
@@ -306,6 +388,52 @@ fn Desk.begin(edit self, mark: Mark) -> List<Reply> {
 }
 
 fn Desk.obey(edit self, command: Command) -> List<Reply> {
+  claim (result is [:error(:no_lot)]) == not (old self).is_lot()
+  claim if (old self).is_lot() and command is :malformed { result is [:error(:bad_edit)] }
+  claim if result is [:error(_)] { identical(self, old self) }
+
+  // A correction that's allowed changes just its line, and is followed by the exact subtotal.
+  claim if (old self).lot_mark() is some(marked) and command is :correct(number, correction) {
+    if (old @lot).allows(number, correction) {
+      identical(self, Desk { ..old self, lot: @lot })
+        and lot.is_corrected(old @lot, @lot, number, correction)
+        and result is [reply, total]
+        and is_subtotal(total, @lot, marked)
+        and if correction is :reject {
+          reply == :rejected(number, @lot.lines[number - 1].gross)
+        } else {
+          reply is :lines(first, entries)
+            and first == number
+            and lot.are_shown(entries, [@lot.lines[number - 1]], marked.bag)
+        }
+    } else {
+      result is [:error(:bad_edit)]
+    }
+  }
+
+  // A lot ends just when none of its loads is on, and leaves no mark.
+  claim if (old self).is_lot() and command is :end | :cancel {
+    if @platform is :loaded(_) {
+      result is [:error(:busy)]
+    } else {
+      @mark is none and @lot.lines.is_empty()
+    }
+  }
+
+  // END lists just the lines that aren't rejected, and their total.
+  claim if (old self).lot_mark() is some(marked)
+      and command is :end
+      and @platform is not :loaded(_) {
+    result is [:receipt(name, paid)]
+      and name == marked.name
+      and lot.are_shown(
+        paid.entries,
+        (old @lot).lines.filter(line => not line.is_rejected),
+        marked.bag,
+      )
+      and paid.net == (old @lot).net(marked.bag)
+  }
+
   mark = @lot_mark() else return [:error(:no_lot)]
   match command {
     :malformed => [:error(:bad_edit)]
@@ -330,6 +458,8 @@ fn Desk.obey(edit self, command: Command) -> List<Reply> {
 
 // Takes the lot off the desk, and leaves no mark.
 fn Desk.take_lot(edit self) -> Lot {
+  proved require @platform is not :loaded(_)
+
   @mark = none
   replace(edit @lot, Lot.new())
 }
@@ -359,9 +489,15 @@ fn Desk.weigh(edit self, level: Settled) -> List<Reply> {
     @platform is not :loaded(_)
   }
 
+  // Nor is one started for a lot that has a thousand lines.
+  claim if old @lot.lines.size >= 1_000 and old @platform is not :loaded(_) {
+    @platform is not :loaded(_)
+  }
+
   // Any other load is weighed.
   claim if @platform is :refused {
-    old @platform is :refused or (old @platform is :clear and old @zero.standing is :low)
+    old @platform is :refused
+      or (old @platform is :clear and (old @zero.standing is :low or old @lot.lines.size >= 1_000))
   }
 
   // The scale counts as low from a level below the limit until it's within the limit again.
@@ -382,8 +518,9 @@ fn Desk.weigh(edit self, level: Settled) -> List<Reply> {
     weight == level.grams - old @zero.grams and is_held == level.is_held
   }
 
-  // Only clearing a load makes a list, or uses up the mark.
-  claim if old @platform is :loaded(load) and @platform is :clear {
+  // Only clearing a load makes a list, or uses up the mark. A lot's load joins the lot instead.
+  claim joins_lot(old self, self, result)
+  claim if old @platform is :loaded(load) and @platform is :clear and not (old self).is_lot() {
     result.count(reply => is_list(reply)) == 1
       and identical(result[0], close(load, old @mark))
       and @mark == old @waiting
@@ -402,6 +539,24 @@ fn Desk.weigh(edit self, level: Settled) -> List<Reply> {
   }
 
   claim stays_closed(old self, self)
+
+  // No level takes a sack's weight out of a lot's load, and the one that mixes it takes nothing.
+  claim if @is_lot() and old @platform is :loaded(load) and @platform is :loaded(now) {
+    now.sacks.sum() > load.sacks.sum() - lightest_sack
+      and (@stage is :open or now.sacks == load.sacks)
+  }
+
+  // It's mixed just by a level that would have withdrawn sacks, which gets only an error.
+  claim if @is_lot()
+      and old @stage is :open
+      and old @platform is :loaded(load)
+      and (old @zero).gross(level) is some(weight) {
+    if load.is_withdrawn_at(weight, level.is_held) {
+      @stage is :mixed and not load.stops.is_empty() and result is [:error(:not_clear)]
+    } else {
+      @stage is :open
+    }
+  }
 
   weight = @zero.gross(level) else return @clear(level)
   bag = @mark?.bag
@@ -441,18 +596,28 @@ fn Desk.is_mixed_by(self, weight: Gross, is_held: Bool) -> Bool {
 // Handles a level with no sack on the platform, which lists the load if there was one.
 fn Desk.clear(edit self, level: Settled) -> List<Reply> {
   var replies = List<Reply>()
+  waiting = @waiting.take()
   @stage = :open
   if replace(edit @platform, :clear) is :loaded(load) { replies = @list(load) }
 
   before = @zero.standing
   @zero.follow(level)
   if @zero.standing != before { replies.push(:zero(@zero.standing)) }
-  if @waiting.take() is some(next) { replies.append(@begin(next)) }
+  if waiting is some(next) { replies.append(@begin(next)) }
   replies
 }
 
 // Lists a load that has come off. That ends its delivery, unless it's a lot.
 fn Desk.list(edit self, load: Load) -> List<Reply> {
+  proved require @platform is :clear
+
+  // A lot's load is split into lines just as any other is.
+  claim if (old self).is_lot() {
+    result is [:lines(_, entries), _]
+      and entries.map(entry => entry.gross) == load.final_sacks()
+      and entries.all(entry => entry.sacks == weights.fewest_bags(entry.gross))
+  }
+
   if @lot_mark() is some(mark) {
     before = @lot.lines.size
     @lot.add(load.final_sacks())
@@ -463,8 +628,10 @@ fn Desk.list(edit self, load: Load) -> List<Reply> {
   [close(load, @mark.take())]
 }
 
-fn subtotal(lot: Lot, mark: Mark) -> Reply {
-  paid = lot.receipt(mark.bag)
+fn subtotal(so_far: Lot, mark: Mark) -> Reply {
+  claim is_subtotal(result, so_far, mark)
+
+  paid = so_far.receipt(mark.bag)
   :subtotal(mark.name, paid.sacks(), paid.net)
 }
 

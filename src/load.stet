@@ -152,6 +152,11 @@ pub fn Load.move_to(edit self, weight: Gross, is_held: Bool) -> List<Change> {
   claim (old self).is_reloaded_at(weight, is_held)
     == result.any(change => change is :returned(_) | :withdrawn(_))
 
+  // `is_withdrawn_at` tells which. Any other level takes less than a sack out of the load.
+  claim (old self).is_withdrawn_at(weight, is_held) == result.any(change => change is :withdrawn(_))
+  claim (old self).is_withdrawn_at(weight, is_held)
+    or @sacks.sum() > old @sacks.sum() - lightest_sack
+
   // While sacks are off, the entries change only by a withdrawal, or by a scoop as they come back.
   claim if not old @stops.is_empty() {
     if result is [:withdrawn(_), _] {

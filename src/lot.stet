@@ -9,6 +9,27 @@ pub type Correction = reject | keep | bags(Int)
 
 // A line's number is one more than its index.
 pub type Lot { pub readonly lines: List<Line> = [] }
+  claim every line in @lines { 1 <= line.sacks and line.sacks * lightest_sack <= line.gross }
+
+// The sacks, and the net weight, of the lines that aren't rejected.
+pub spec fn Lot.sacks(self) -> Int {
+  @lines.sum(line => if line.is_rejected { 0 } else { line.sacks })
+}
+
+pub spec fn Lot.net(self, bag: Int) -> Int {
+  @lines.sum(line => if line.is_rejected { 0 } else { line.gross - line.sacks * bag })
+}
+
+// Whether the entries are just these lines, in order and less their bags, and none is rejected.
+pub spec fn are_shown(entries: [Entry], lines: [Line], bag: Int) -> Bool {
+  entries.size == lines.size and every at, line in lines {
+    not line.is_rejected
+      and entries[at].gross == line.gross
+      and entries[at].sacks == line.sacks
+      and entries[at].tare == line.sacks * bag
+      and entries[at].net == line.gross - line.sacks * bag
+  }
+}
 
 pub fn Lot.new() -> Lot { Lot {} }
 
@@ -22,8 +43,32 @@ pub fn Lot.add(edit self, grosses: [Gross]) {
   @lines.append(grosses.map(gross => Line { gross, sacks: fewest_bags(gross) }))
 }
 
+pub spec fn Lot.allows(self, number: Int, correction: Correction) -> Bool {
+  if number < 1 or number > @lines.size { return false }
+  :bags(count) = correction else return true
+  not @lines[number - 1].is_rejected and count >= 1 and count * 5_000 <= @lines[number - 1].gross
+}
+
+// Whether just the numbered line has changed, and only in what the correction names.
+pub spec fn is_corrected(before: Lot, after: Lot, number: Int, correction: Correction) -> Bool {
+  after.lines.size == before.lines.size and every at, line in before.lines {
+    after.lines[at] == match correction {
+      _ if at != number - 1 => line
+      :reject => Line { ..line, is_rejected: true }
+      :keep => Line { ..line, is_rejected: false }
+      :bags(count) => Line { ..line, sacks: count }
+    }
+  }
+}
+
 // Returns the line as it now stands, or none if there's no such line or the change isn't allowed.
 pub fn Lot.correct(edit self, number: Int, correction: Correction) -> Line? {
+  claim if (old self).allows(number, correction) {
+    is_corrected(old self, self, number, correction) and result == @lines[number - 1]
+  } else {
+    result is none and identical(self, old self)
+  }
+
   if not (1 <= number <= @lines.size) { return none }
   edit line = @lines[number - 1]
   match correction {
@@ -42,5 +87,11 @@ pub fn Line.entry(self, bag: Bag) -> Entry { receipt.counted_entry(@gross, @sack
 
 // What's to be paid for so far.
 pub fn Lot.receipt(self, bag: Bag) -> Receipt {
+  claim are_shown(result.entries, @lines.filter(line => not line.is_rejected), bag)
+  claim result.net == @net(bag) and result.entries.sum(entry => entry.sacks) == @sacks()
+
+  // Whatever count of bags the buyer gives, a line is worth something, and no more than it weighed.
+  claim every entry in result.entries { 0 < entry.net <= entry.gross }
+
   Receipt.of(@lines.filter(line => not line.is_rejected).map(line => line.entry(bag)))
 }
