@@ -2,7 +2,8 @@
 
 A TCP server for a coffee cooperative's buying counter. The buyer's terminal streams a platform scale's
 readings to it, and marks each delivery. It reads the steps between steady levels as sacks, ignores
-bumps and brief leaning, and lists each sack less its bag, with a total, when the platform clears.
+bumps and brief leaning, and lists each sack less its bag, with a total, when the platform clears. A
+*lot* is a delivery over many loads, which the buyer can correct before paying.
 
     stet build
     tmp/main --listen 127.0.0.1:7070
@@ -37,6 +38,10 @@ One connection is one scale. Lines are UTF-8, up to 256 bytes, and every weight 
 |-|-|
 | `70720` | A reading, from -2000000 to 2000000. Most get no reply. |
 | `DELIVERY name bag` | A new delivery. The name is one word of up to 64 bytes, and an empty bag weighs 0 to 3000. |
+| `LOT name bag` | The same, for a delivery that lasts until `END` or `CANCEL`. |
+| `REJECT n`, `KEEP n` | Takes line n out of the lot, or brings it back as it was. |
+| `BAGS n count` | Sets how many sacks line n has, from 1 to the number of whole 5 kg in it. The line can't be a rejected one. |
+| `END`, `CANCEL` | Ends the lot with its list and total, or drops it. There's then no mark. |
 
 | The server sends | Meaning |
 |-|-|
@@ -47,15 +52,22 @@ One connection is one scale. Lines are UTF-8, up to 256 bytes, and every weight 
 | `REMOVED gross=` | Something came off. It's taken to be unloading, and is still in the delivery. |
 | `RETURNED gross=` | It was put back, and counts once. |
 | `WITHDRAWN gross=` | Something else went on instead, so what came off is out of the delivery. |
-| `SACK gross= tare= net=` | One line of the final list, which is sent when the platform clears. |
+| `SACK gross= tare= net=` | One line of the final list, which is sent when the platform clears, or at a lot's `END`. |
 | `PILE sacks= gross= tare= net=` | The same, for sacks that went on and came off together. Their number is an estimate. |
 | `TOTAL name sacks= net=` | The end of the list, and of the delivery. **Pay by this,** since `ADDED` is provisional. |
+| `LINE n sacks= gross= tare= net=` | One line of a lot. It's sent when its load clears, and for `KEEP` or `BAGS`. |
+| `REJECTED n gross=` | That line is out of the lot. Its number isn't used again. |
+| `SUBTOTAL name sacks= net=` | The lot so far, less its rejected lines. It follows each load and each correction. |
+| `CANCELED name` | The lot was dropped. |
 | `UNMARKED gross=` | A load came and went with no mark, so there's no list. |
 | `ZERO high`, `low` or `ok` | The unloaded platform is outside the zero limit, or back in it. Sweep it, or zero the scale. |
 | `ERROR out_of_range` | The reading was dropped, and settling starts again. |
-| `ERROR bad_mark` or `busy` | The mark was malformed, or a marked delivery is on the platform with nothing off. |
-| `ERROR not_clear` | Weight went onto a closed delivery. It isn't weighed, so take everything off. |
+| `ERROR bad_mark` or `busy` | The mark was malformed, or a marked delivery is on the platform with nothing off. A lot is busy as "Lots" says. |
+| `ERROR not_clear` | Weight went onto a closed delivery, or would have withdrawn sacks from a lot. It isn't weighed, so take everything off. |
 | `ERROR below_zero` | This load went on after `ZERO low`, and isn't weighed. The mark waits. |
+| `ERROR lot_full` | This load went on when the lot had 1000 lines or more, rejected or not, and isn't weighed. |
+| `ERROR no_lot` | A lot's command came with no lot, or one that's only waiting. |
+| `ERROR bad_edit` | The command was malformed, named no line, or was a `BAGS` that isn't allowed. Nothing changed. |
 | `BYE bad_line`, `idle`, `full` or `shutdown` | The connection is closing. `idle` is a minute of silence. |
 
 ## How it weighs
@@ -74,7 +86,7 @@ One connection is one scale. Lines are UTF-8, up to 256 bytes, and every weight 
 
 Those numbers are in src/weights.stet and src/settling.stet. A reading passes through `settling`,
 `levels`, `zero`, `load` (with `loading`, `unloading` and `withdrawing`), `separating` (with `matching`)
-and `receipt`, which `counter` ties together. NOTES.md has the finer rules.
+and `receipt` or `lot`, which `counter` ties together. NOTES.md has the finer rules.
 
 ## Leans
 A brief lean on a level that's held before and after it changes nothing. One that settles and runs
@@ -86,7 +98,8 @@ It adds no weight, and is kept out of the list, except that:
 - A lean can change the number of bags if it's next to another level that wasn't held, if it happens to
   weigh the same as a sack or a drop, or if sacks come off in other groups than they went on in.
 - A lean can hide a level: the empty platform between two deliveries, or one that a sack is later put
-  back to. Unless the delivery is closed, sacks that have come off are then withdrawn, and aren't paid for.
+  back to. Unless the delivery is closed or is a lot, sacks that have come off are then withdrawn, and
+  aren't paid for.
 
 The line between a lean and a sack that's piled on quickly is 40 kg, since their readings are the same. So
 a real sack that's lighter, and isn't held, is listed with the next unless it comes off by itself.
@@ -96,7 +109,7 @@ Letting each level be held, with nobody on the platform, avoids all of these.
 ## Unloading
 **Unless the delivery is closed, a rise during unloading that isn't a put-back withdraws every sack that's
 off.** So watch for `WITHDRAWN`, and either wait for `TOTAL` or mark the next delivery before its first sack
-goes on.
+goes on. Nothing is withdrawn from a lot, where `REJECT` turns a sack down instead.
 
 Sacks can be put back in the reverse of the order that they came off, if they weigh the same within 200 g.
 One that's only tilted or partly lifted may be set down with a scoop more or less. Beside a pile, that
@@ -119,8 +132,8 @@ Coffee that's taken out just before unloading is paid for, if it's 5 kg or more 
 trimmed from 76 to 70 kg is listed as 70 and 6, with two bags.
 
 ## The next delivery
-A mark that comes while something is off a marked load **closes** that delivery, and gets `WAITING`. Its
-gross weight can't change after that.
+A mark that comes while something is off a marked load **closes** that delivery, unless it's a lot, and gets
+`WAITING`. Its gross weight can't change after that.
 - Unloading is followed as before, until a level would have given `RETURNED` or `WITHDRAWN`. That gives
   `ERROR not_clear`, and no more levels get a reply until the platform clears.
 - After `ERROR not_clear`, the load is listed as if it had all come off together. Piles stay piles even if
@@ -138,6 +151,53 @@ The limits are these:
   weight is right, but a last sack of 70 kg that's replaced by one of 55 is listed as 55 and 15, with two bags.
 - A sack that's off for any reason lets a mark close the delivery, even if it was rejected or is only
   being shifted. It's paid for, and the farmer's other sacks need a delivery of their own.
+
+## Lots
+Here two loads are weighed. The buyer turns down the second sack, and says that the heavy one has one bag:
+
+    exec 3<>/dev/tcp/127.0.0.1/7070
+    echo LOT ana-17 700 >&3
+    for grams in 70700 133900 0 82000 0; do yes $grams | head -30; done >&3
+    printf '%s\n' 'REJECT 2' 'BAGS 3 1' END >&3
+    sed /^TOTAL/q <&3
+
+That prints:
+
+    READY ana-17
+    ADDED gross=70700 net=70000
+    ADDED gross=63200 net=62500
+    LINE 1 sacks=1 gross=70700 tare=700 net=70000
+    LINE 2 sacks=1 gross=63200 tare=700 net=62500
+    SUBTOTAL ana-17 sacks=2 net=132500
+    ADDED gross=82000 net=80600
+    LINE 3 sacks=2 gross=82000 tare=1400 net=80600
+    SUBTOTAL ana-17 sacks=4 net=213100
+    REJECTED 2 gross=63200
+    SUBTOTAL ana-17 sacks=3 net=150600
+    LINE 3 sacks=1 gross=82000 tare=700 net=81300
+    SUBTOTAL ana-17 sacks=2 net=151300
+    SACK gross=70700 tare=700 net=70000
+    SACK gross=82000 tare=700 net=81300
+    TOTAL ana-17 sacks=2 net=151300
+
+- Each load is weighed and split like any other, and gets its numbers when the platform clears.
+- Sacks can be put back, but a level that would have given `WITHDRAWN` gives `ERROR not_clear`. No more
+  levels get a reply until the platform clears, and the load is listed as if it had all come off together.
+- Corrections work with or without a load on, and repeating one is harmless. The count in `BAGS` outranks
+  all that this page says about bags, and the limit of 80 kg.
+- Once a lot has a load on or a line, any mark gets `ERROR busy`, and a malformed one leaves it alone.
+  `END` and `CANCEL` get `ERROR busy` while a load is on, unless that load was refused.
+
+The limits are these:
+- **A sack that's weighed in two loads is paid twice, unless one of its lines is rejected.** It's only for
+  each load that nothing more is paid for than was on the platform at one time. So after `ERROR not_clear`,
+  put on again just the sacks that got no `ADDED`.
+- **A lot whose connection ends gets no total,** and can't be taken up again. A minute of silence ends a
+  connection, so keep the readings coming, and have the terminal keep the lines.
+- A sack that's partly lifted as the next goes on gets `ERROR not_clear` too, and so does the sack after a
+  long lean. The lean gets a line, which can be rejected.
+- A line is rejected whole. To turn down one sack of a pile, reject the pile and weigh the rest again.
+- After `ZERO high`, what lies on the platform is paid for with every load until it's swept.
 
 ## Piles
 Take the sacks off one at a time, and let each level be held. The list is then just those sacks, each
@@ -176,11 +236,11 @@ An *entry* is a step up, of one sack or a pile. A *drop* is a step down.
   settled 5 kg or more below the last one that counted.
 - A load is given only settled levels, less the zero point. Its gross weight is always a level that was
   held since it went on, so no bump or brief lean adds to it.
-- A load gets exactly one list or `UNMARKED`, at the first level that counts and shows under 5 kg. That
-  uses up its mark, which nothing can take over or cancel before then.
-- A mark closes a marked load just when something is off it, and gets `WAITING`. Nothing else closes one,
-  and nothing reopens it. Whatever comes after that, it's listed under its own name, at the gross weight
-  that it had then.
+- A load gets exactly one list or `UNMARKED`, at the first level that counts and shows under 5 kg. Nothing
+  can take over or cancel its mark before then. The list uses up the mark, unless it's a lot's.
+- Outside a lot, a mark closes a marked load just when something is off it, and gets `WAITING`. Nothing else
+  closes one, and nothing reopens it. Whatever comes after that, it's listed under its own name, at the
+  gross weight that it had then.
 - The latest mark is the one that waits, unless a malformed one canceled it. It becomes the delivery's mark
   only as the platform clears, so no sack that was on before then is listed under it.
 - A connection gives each line once to its own counter. Before it reads the next, it makes one send for
@@ -212,11 +272,23 @@ An *entry* is a step up, of one sack or a pile. A *drop* is a step down.
 - Separating piles neither gains nor loses a gram, and a marked load is listed in full under its name.
 - Each net weight is its gross weight less its bags, and is above zero. The total is exactly their sum.
 
+**Lots**
+- A load joins its lot in full as the platform clears, split as any other is, and under the next numbers.
+- A numbered line keeps its number and its gross weight until `END` or `CANCEL`. No reading or mark changes
+  a line, or takes away the mark of a lot that has a line or a load on.
+- A correction is accepted just when it's allowed, and changes only what it names. A command that gets an
+  error changes nothing, and a lot can't be ended or canceled under a load.
+- Each subtotal, and the total, is exactly the sum of the net weights of the lines that aren't rejected.
+  `END` lists just those lines, in order. Each is its gross weight less its bags, and is above zero.
+- A lot never gets `WITHDRAWN`, and no level takes 5 kg or more out of its load. A level that would have
+  withdrawn sacks gets only `ERROR not_clear`, and the load's weight can't change after that.
+- No load is started for a lot that has 1000 lines.
+
 **The zero point**
 - It's never more than 250 g from the scale's own. It moves only to a settled level within that limit,
   with the platform clear.
 - Once a clear platform counts as more than 250 g low, no load is started until it's back within the
-  limit. No other load is refused.
+  limit. No other load is refused, unless its lot is full.
 
 ## What's only tested
 - That the entries which aren't in doubt are whole sacks, whatever people do at the scale. That's tried on
@@ -225,6 +297,9 @@ An *entry* is a step up, of one sack or a pile. A *drop* is a step down.
   lift is taken for one.
 - A closed delivery's replies to levels, their order as the platform clears, and how its weight is split
   into lines. Those are compared with an open delivery's, on drawn loads.
+- A lot's other replies to levels, which are compared with a plain delivery's, and which error a refused
+  load gets. Its commands are also compared with a plain model, down to the printed lines.
+- That a terminal which sends none of a lot's commands gets the answers that it did before there were lots.
 - That a brief lean leaves the gross weight just as it would have been, and that several put-backs in a row
   lose no sack.
 - Which sack a scoop or a spill is put down to, and that it costs no bag.
@@ -234,7 +309,7 @@ An *entry* is a step up, of one sack or a pile. A *drop* is a step down.
   noisy scale, with and without a rest after a lean, and not on a real one.
 - The weights in `ADDED` and the other lines before the list.
 - Reading and printing lines, including that the printed total adds up, and keeping counters apart.
-- The built server, with 100 scales at once, loads of 400 sacks, and a day of readings.
+- The built server, with 100 scales at once, loads of 400 sacks, a lot of 1399 lines, and a day of readings.
 
 The proofs cover calls that return. Overflow and indexes that aren't proved safe are checked at run
 time, where a failure would end only that connection.
