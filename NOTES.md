@@ -1,16 +1,15 @@
 # Notes
 
 ## Open questions
-- A lot's commands get an error "whatever follows them". Does that take in a line that isn't UTF-8, or is
-  over 256 bytes? For now such a line gets `BYE bad_line`, as it does after any other word, and the lot
-  ends with the connection.
+None.
 
 ## Rules that must always hold
-1. No weight is taken from a reading that hasn't settled.
+1. No weight is taken from a reading that hasn't settled, even for `WEIGH`.
 2. A bump or a brief lean never changes what a farmer is paid for. The one exception is a lean that
    settles and runs straight into a step, where the readings are also those of real sacks. It can then
    change which lines and bags are listed, as README.md says under "Leans", but the gross weight is still
    a level that was held. It's the same level, unless the lean hid a real one or passed for one.
+   A level that `WEIGH` takes is held and not brief, here and in every other rule, even if it's a lean.
 3. The delivery total equals the listed net weights exactly, in grams. A lot's total, and each of its
    subtotals, is exactly the sum of the net weights of the lines that aren't rejected.
 4. Each sack of a load is listed once, at its weight less its empty bag.
@@ -30,9 +29,16 @@
 12. No sack is listed under a waiting mark unless the platform has cleared since that mark was sent.
 13. Once a line of a lot is numbered, its gross weight never changes, and only the buyer can take it out.
 14. Nothing is withdrawn from a lot.
-15. A terminal that sends none of a lot's commands gets the answers that it got before there were lots.
+15. A terminal that never sends `WEIGH` gets the answers that it got before there was that key. If it
+    sends none of a lot's commands either, it gets those that it got before there were lots.
+16. Pressing the key again, or leaving the sack on afterwards, never counts a sack twice.
 
 ## Other rules
+- `WEIGH` takes the level at which the scale has settled as of its last reading. If it hasn't settled,
+  there's no weight to take, and the press isn't kept for when it does.
+- The level that `WEIGH` takes stays held for as long as the readings stay within the noise of it. `WEIGH`
+  at a level that's already held gets only `HELD`, and changes nothing.
+- A line that isn't UTF-8, or is over 256 bytes, gets `BYE bad_line` whatever word it begins with.
 - Unless the delivery is closed or is a lot, a rise during unloading that isn't a put-back withdraws the
   sacks that are off. In a lot it gets `ERROR not_clear`, and the load is listed as it was before the rise.
 - To turn down the last sack, reject its line in a lot. Otherwise clear the platform and weigh the rest again.
