@@ -147,7 +147,19 @@ pub fn Counter.handle(edit self, request: Request) -> List<Reply> {
       [:error(:bad_mark)]
     }
     :command(command) => @desk.obey(command)
+    :weigh => @weigh_now()
   }
+}
+
+// Has the level that the scale is showing count as held. Only the wait for that is skipped, and not
+// the settling, so a scale that's still moving has no weight to take.
+fn Counter.weigh_now(edit self) -> List<Reply> {
+  level = @filter.level() else return [:error(:no_weight)]
+  if @desk.zero.gross(level) is none { return [:error(:no_weight)] }
+  if level.is_held { return [:held] }
+
+  @filter.skip_wait(level)
+  @read(level.grams) + [:held]
 }
 
 fn Counter.read(edit self, reading: Reading) -> List<Reply> {

@@ -1269,6 +1269,97 @@ test "a lot with a thousand lines, rejected or not, takes no more loads" {
   expect counter.send("END") == list_of(List.filled(999, 50_000))
 }
 
+// ## The key that weighs now
+
+// Shows these levels briefly, and then presses the key. Returns the replies to both.
+fn Counter.press_at(edit self, levels: [Int]) -> List<Text> {
+  @show(brief(levels)) + @send("WEIGH")
+}
+
+test "a sack that's on and off in two seconds is paid for only if the key is pressed" {
+  var counter = counter_after([])
+  expect counter.show(brief([70_000, 0, 70_000])) == []
+  expect counter.send("WEIGH") == ["ADDED gross=70000 net=69300", "HELD"]
+  expect counter.show(brief([0])) == list_of([70_000])
+}
+
+test "pressing the key again, or leaving the sack on, doesn't count it twice" {
+  var counter = counter_after([])
+  expect counter.press_at([70_000]) == ["ADDED gross=70000 net=69300", "HELD"]
+  expect counter.send("WEIGH") == ["HELD"]
+  expect counter.show(held([70_000]) + brief([70_400])) == []
+  expect counter.send("WEIGH") == ["ADJUSTED gross=400", "HELD"]
+  expect counter.show(held([0])) == list_of([70_400])
+}
+
+test "small sacks that each get the key are listed separately" {
+  var counter = counter_after([])
+  expect counter.press_at([30_000]) == ["ADDED gross=30000 net=29300", "HELD"]
+  expect counter.press_at([55_000]) == ["ADDED gross=25000 net=24300", "HELD"]
+  expect counter.press_at([75_000]) == ["ADDED gross=20000 net=19300", "HELD"]
+  expect counter.show(held([0])) == list_of([30_000, 25_000, 20_000])
+}
+
+test "one press counts the brief levels on the way up" {
+  var counter = counter_after(brief([60_000, 125_000]))
+  expect counter.send("WEIGH")
+    == ["ADDED gross=60000 net=59300", "ADDED gross=65000 net=64300", "HELD"]
+  expect counter.show(held([0])) == list_of([60_000, 65_000])
+}
+
+test "the key puts sacks back, or withdraws them" {
+  var counter = counter_after(held([70_000, 130_000, 70_000]))
+  expect counter.press_at([130_000]) == ["RETURNED gross=60000", "HELD"]
+  expect counter.show(held([70_000])) == ["REMOVED gross=60000"]
+  expect counter.press_at([125_000])
+    == ["WITHDRAWN gross=60000", "ADDED gross=55000 net=54300", "HELD"]
+  expect counter.show(held([0])) == list_of([70_000, 55_000])
+}
+
+test "the key weighs a lot's sacks, and withdraws none" {
+  var counter = counter_after([])
+  expect counter.send("LOT ana 700") == ["READY ana"]
+  expect counter.press_at([70_000]) == ["ADDED gross=70000 net=69300", "HELD"]
+  expect counter.press_at([130_000]) == ["ADDED gross=60000 net=59300", "HELD"]
+  expect counter.show(brief([70_000])) == ["REMOVED gross=60000"]
+  expect counter.send("WEIGH") == ["HELD"]
+  expect counter.press_at([125_000]) == ["ERROR not_clear", "HELD"]
+  expect counter.show(brief([0]))
+    == lines_of(1, [70_000, 60_000]) + ["SUBTOTAL ana sacks=2 net=128600"]
+  expect counter.press_at([55_000]) == ["ADDED gross=55000 net=54300", "HELD"]
+  expect counter.show(brief([0])) == lines_of(3, [55_000]) + ["SUBTOTAL ana sacks=3 net=182900"]
+}
+
+test "the key works with no mark, from exactly 5 kg" {
+  var counter = Counter.new(10)
+  expect counter.send("WEIGH") == ["ERROR no_weight"]
+  expect counter.press_at([4_999]) == ["ERROR no_weight"]
+  expect counter.press_at([5_000]) == ["ADDED gross=5000", "HELD"]
+  expect counter.show(brief([0])) == ["UNMARKED gross=5000"]
+}
+
+test "the key takes nothing from a scale that hasn't settled, then or later" {
+  var counter = counter_after(each(held([0]), brief([60_000]), held([60_000])))
+  _ = counter.show([Stretch { grams: 130_000, count: each(1, 9) }])
+  expect counter.send("WEIGH") == ["ERROR no_weight"]
+  expect counter.show(brief([130_000])) == []
+}
+
+test "nor does it after a reading that's out of range" {
+  var counter = counter_after(brief([70_000]))
+  expect counter.send("9999999") == ["ERROR out_of_range"]
+  expect counter.send("WEIGH") == ["ERROR no_weight"]
+}
+
+test "the key takes the median of the last second, and not the last reading" {
+  var counter = counter_after(brief([69_990]))
+  for grams in [70_040, 70_000, 70_020, 69_980, 70_080] {
+    _ = counter.show([Stretch { grams, count: 2 }])
+  }
+
+  expect counter.send("WEIGH") == ["ADDED gross=70020 net=69320", "HELD"]
+}
+
 // ## Deliveries on a noisy scale
 
 type SackWeight = Int where 41_000 <= it <= 79_000

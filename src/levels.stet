@@ -34,6 +34,9 @@ pub fn LevelFilter.level(self) -> Settled? {
 
 pub fn LevelFilter.interrupt(edit self) { @window.interrupt() }
 
+// Has `level` be held as soon as it's read once more.
+pub fn LevelFilter.skip_wait(edit self, level: Settled) { @window.skip_wait(level) }
+
 // Returns the levels that count as of this reading, oldest first. A level that's held is returned
 // again for each reading that it lasts.
 pub fn LevelFilter.read(edit self, reading: Reading) -> List<Settled> {

@@ -14,7 +14,13 @@ pub data Mark { name: Name, bag: Bag, is_lot: Bool = false }
 // What the buyer asks of a lot.
 pub type Command = correct(number: Int, Correction) | end | cancel | malformed
 
-pub type Request = reading(Reading) | out_of_range | mark(Mark) | bad_mark | command(Command)
+pub type Request =
+  | reading(Reading)
+  | out_of_range
+  | mark(Mark)
+  | bad_mark
+  | command(Command)
+  | weigh
 
 pub type Problem =
   | out_of_range
@@ -25,11 +31,13 @@ pub type Problem =
   | lot_full
   | no_lot
   | bad_edit
+  | no_weight
 
 pub type Reply =
   | ready(Name)
   | waiting(Name)
   | change(Change, bag: Bag?)
+  | held
   | receipt(Name, Receipt)
   | lines(first: Int, List<Entry>)  // of a lot, numbered from `first`
   | rejected(number: Int, gross: Int)
@@ -48,6 +56,7 @@ pub fn parse(line: [u8]) -> Request? {
     ["DELIVERY" | "LOT", ..] => :bad_mark
     ["REJECT" | "KEEP" | "BAGS" | "END" | "CANCEL", ..] =>
       :command(parse_command(words) else :malformed)
+    ["WEIGH"] => :weigh
     [number] if is_integer(number) => parse_reading(number)
     else => none
   }
@@ -86,6 +95,7 @@ pub fn format(reply: Reply) -> Text {
     :ready(name) => "READY {name}\n"
     :waiting(name) => "WAITING {name}\n"
     :change(change, bag) => "{format_change(change, bag)}\n"
+    :held => "HELD\n"
     :receipt(name, paid) => {
       listing = paid.entries.map(entry => format_entry(entry)).join("")
       "{listing}TOTAL {name} sacks={paid.sacks()} net={paid.net}\n"

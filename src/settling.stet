@@ -37,6 +37,11 @@ pub fn Window.interrupt(edit self) {
   @readings.clear()
 }
 
+// Carries on as if the scale had stood at `level` for one reading less than it takes to hold it.
+pub fn Window.skip_wait(edit self, level: Settled) {
+  @readings = List.filled(hold_seconds * @rate - 1, level.grams)
+}
+
 spec fn is_steady(readings: [Reading]) -> Bool {
   every a in readings {
     every b in readings { a - b <= noise }
