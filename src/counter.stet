@@ -148,6 +148,7 @@ pub fn Counter.handle(edit self, request: Request) -> List<Reply> {
     }
     :command(command) => @desk.obey(command)
     :weigh => @weigh_now()
+    :bad_weigh => [:error(:bad_edit)]
   }
 }
 

@@ -1330,6 +1330,27 @@ test "the key weighs a lot's sacks, and withdraws none" {
   expect counter.show(brief([0])) == lines_of(3, [55_000]) + ["SUBTOTAL ana sacks=3 net=182900"]
 }
 
+test "the key needs 5 kg above the zero point, and a scale that isn't low" {
+  var counter = counter_after([])
+  expect counter.send("WEIGH") == ["ERROR no_weight"]
+  expect counter.press_at([3_000]) == ["ERROR no_weight"]
+  expect counter.show(held([200])) == []
+  expect counter.press_at([5_199]) == ["ERROR no_weight"]
+  expect counter.show(brief([70_200])) == []
+  expect counter.send("WEIGH now") == ["ERROR bad_edit"]
+  expect counter.send("WEIGH") == ["ADDED gross=70000 net=69300", "HELD"]
+  expect counter.show(held([-400])) == list_of([70_000]) + ["ZERO low"]
+  expect counter.press_at([50_000]) == ["ERROR below_zero", "HELD"]
+}
+
+test "WEIGH with more words gets the same error in a lot, and weighs nothing" {
+  var counter = counter_with_lot()
+  _ = counter.show(brief([70_000]))
+  expect counter.send("WEIGH now") == ["ERROR bad_edit"]
+  expect counter.show(brief([0])) == []
+  expect counter.send("END") == list_of([])
+}
+
 test "the key works with no mark, from exactly 5 kg" {
   var counter = Counter.new(10)
   expect counter.send("WEIGH") == ["ERROR no_weight"]

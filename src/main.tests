@@ -107,6 +107,26 @@ test "a bad command leaves the connection open, and a lot ends with its connecti
   })
 }
 
+test "the key's errors leave the connection open" with scenarios {
+  with_server(() => {
+    expect send("a", "WEIGH\n") == "ERROR no_weight\n"
+    expect send("a", "{readings(70_000, 10)}WEIGH now\n") == "ERROR bad_edit\n"
+    expect send("a", "WEIGH\r\n") == "ADDED gross=70000\nHELD\n"
+  })
+}
+
+test "a line that's too long or isn't UTF-8 is bad, whatever word it begins with" with scenarios {
+  with_server(() => {
+    for word in ["WEIGH", "END"] {
+      for i, rest in [List.filled(257, u8('x')), [0xff]] {
+        reply = write_bytes("{word} {i}", concat(["{word} ", rest, "\n"]), 1s)
+        expect reply.bytes() == "BYE bad_line\n"
+        expect reply.is_closed()
+      }
+    }
+  })
+}
+
 test "a reading out of range is refused, and settling starts again" with scenarios {
   with_server(() => {
     expect send("a", readings(70_000, 29) + "9999999\n") == "ERROR out_of_range\n"

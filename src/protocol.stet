@@ -21,6 +21,7 @@ pub type Request =
   | bad_mark
   | command(Command)
   | weigh
+  | bad_weigh
 
 pub type Problem =
   | out_of_range
@@ -57,6 +58,7 @@ pub fn parse(line: [u8]) -> Request? {
     ["REJECT" | "KEEP" | "BAGS" | "END" | "CANCEL", ..] =>
       :command(parse_command(words) else :malformed)
     ["WEIGH"] => :weigh
+    ["WEIGH", ..] => :bad_weigh
     [number] if is_integer(number) => parse_reading(number)
     else => none
   }

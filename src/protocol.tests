@@ -36,3 +36,9 @@ test "a lot's command is one, whatever follows it" {
   rest = each("", "x", "-1", "+1", "1.0", "1 1", "99999999999999999999999")
   expect parse("{command} {rest}") == :command(:malformed)
 }
+
+test "WEIGH takes no more words" {
+  expect parse(each("WEIGH", " WEIGH ")) == :weigh
+  expect parse(each("WEIGH now", "WEIGH 70000", "WEIGH WEIGH WEIGH")) == :bad_weigh
+  expect parse(each("weigh", "WEIGHT")) is none
+}
