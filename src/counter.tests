@@ -1674,3 +1674,79 @@ test "whatever the scale shows, no load of a lot is more than was on it, or is l
 
   expect counter.send("END").map(line => field(line, "net")) == nets + [nets.sum()]
 }
+
+// ## The key against a porter who waits
+
+// Draws the next level. Two levels are equal or more than the noise apart, so a level has settled
+// just when its own readings have lasted a second.
+fn draw_level(edit rng: random.Rng, earlier: [Int]) -> Int {
+  last = earlier[earlier.size - 1]
+  match rng.below(6) {
+    0 => 125 * rng.between(-3, 3) + 5_000 * rng.below(2)
+    1 => earlier[rng.below(earlier.size)] + 125 * rng.between(-2, 2)
+    2 => last + 125 * rng.between(-41, 41)
+    3 => max(last - 125 * rng.between(40, 640), 0)
+    else => min(last + 125 * rng.between(40, 960), 1_500_000)
+  }
+}
+
+test "a press gets what holding the level would have, and so does all that follows" (
+  rate: Rate,
+  seed: Int,
+) {
+  var rng = random.new(seed), keyed = Counter.new(rate), patient = Counter.new(rate)
+  var levels: List<Int> = [0], lasted = 0
+  lines = ["DELIVERY ana 700", "LOT beto 500", "DELIVERY", "END", "WEIGH now", "9999999"]
+  for _ in 0..40 {
+    grams = draw_level(edit rng, levels)
+    count = rng.between(1, 4 * rate)
+    lasted = count + if grams == levels[levels.size - 1] { lasted } else { 0 }
+    levels.push(grams)
+    expect keyed.show([Stretch { grams, count }]) == patient.show([Stretch { grams, count }])
+
+    if rng.below(3) == 0 {
+      line = lines[rng.below(lines.size)]
+      if line == "9999999" { lasted = 0 }
+      expect keyed.send(line)
+        == if line == "WEIGH now" { ["ERROR bad_edit"] } else { patient.send(line) }
+    }
+
+    for _ in 0..rng.below(3) {
+      if lasted < rate or grams - patient.desk.zero.grams < 5_000 {
+        expect keyed.send("WEIGH") == ["ERROR no_weight"]
+      } else {
+        wait = max(3 * rate - lasted, 0)
+        lasted += wait
+        expect keyed.send("WEIGH") == patient.show([Stretch { grams, count: wait }]) + ["HELD"]
+      }
+    }
+  }
+
+  cleared = [Stretch { grams: 0, count: 3 * rate }]
+  expect keyed.show(cleared) + keyed.send("END") == patient.show(cleared) + patient.send("END")
+}
+
+test "a key that's pressed at every reading of a noisy scale counts each sack once" (
+  rate: Rate,
+  drift: Drift,
+  seed: Int,
+) {
+  var scale = FakeScale(rate, seed, drift), rng = random.new(seed)
+  sacks = List.filled_by(rng.between(1, 6), _ => rng.between(6_000, 79_000))
+  var off = sacks.map(gross => -gross)
+  rng.shuffle(edit off)
+  scale.rest(3)
+  for grams in sacks + off {
+    scale.bump()
+    scale.heave(grams)
+    scale.rest(rng.between(1, 4))
+  }
+
+  var counter = Counter.new(rate), replies = counter.send("DELIVERY ana 700")
+  for grams in scale.readings {
+    replies.append(counter.send("{grams}") + counter.send("WEIGH"))
+  }
+
+  expect replies.count(line => line.starts_with("ADDED")) == sacks.size
+  expect_just(list_in(replies.join("\n")), [sacks])
+}

@@ -107,6 +107,26 @@ test "a bad command leaves the connection open, and a lot ends with its connecti
   })
 }
 
+fn weigh_quickly(name: Str, grams: Int) -> Text {
+  _ = send(name, "DELIVERY {name} 0\n{readings(grams, 10)}")
+  send(name, "WEIGH\n") + send(name, "{readings(90_000, 10)}{readings(0, 10)}")
+}
+
+test "counters that work at once each have their own key" with scenarios {
+  with_server(() => {
+    replies = simulate(only: [], () => tasks.map_index(3, i => weigh_quickly("c{i}", 60_000 + i)))
+    for i, reply in replies {
+      expect reply == """
+        ADDED gross=6000{i} net=6000{i}
+        HELD
+        SACK gross=6000{i} tare=0 net=6000{i}
+        TOTAL c{i} sacks=1 net=6000{i}
+
+        """
+    }
+  })
+}
+
 test "the key's errors leave the connection open" with scenarios {
   with_server(() => {
     expect send("a", "WEIGH\n") == "ERROR no_weight\n"

@@ -17,6 +17,7 @@ fn main() {
   weigh_largest_load(port)
   separate_most_piles(port)
   close_largest_load(port)
+  press_key_for_largest_load(port)
   correct_largest_lot(port)
   listen_for_a_day(port)
 
@@ -110,6 +111,22 @@ fn close_largest_load(port: net.Port) {
   lines.add("0\n".repeat(10))
   expected.add("SACK gross=5000 tare=700 net=4300\n".repeat(400))
   expected.add("TOTAL most sacks=400 net=1720000\nREADY next-399\n")
+
+  terminal = net.connect("127.0.0.1", port)
+  terminal.add(lines.bytes)
+  expect_reply(terminal, expected)
+}
+
+// Fills the scale with the lightest sacks a second apart, and presses the key twice for each, on
+// the way up and on the way down.
+fn press_key_for_largest_load(port: net.Port) {
+  var lines = "DELIVERY most 700\n", expected = "READY most\n"
+  for count in 1..=400 { lines.add("{5_000 * count}\n".repeat(10) + "WEIGH\nWEIGH\n") }
+  for count in reverse 0..400 { lines.add("{5_000 * count}\n".repeat(10) + "WEIGH\nWEIGH\n") }
+  expected.add("ADDED gross=5000 net=4300\nHELD\nHELD\n".repeat(400))
+  expected.add("REMOVED gross=5000\nHELD\nHELD\n".repeat(399))
+  expected.add("SACK gross=5000 tare=700 net=4300\n".repeat(400))
+  expected.add("TOTAL most sacks=400 net=1720000\n" + "ERROR no_weight\n".repeat(2))
 
   terminal = net.connect("127.0.0.1", port)
   terminal.add(lines.bytes)
