@@ -53,20 +53,29 @@ pub fn Counter.new(rate: Rate) -> Counter { Counter { filter: LevelFilter.new(ra
 spec fn is_list(reply: Reply) -> Bool { reply is :receipt(_, _) | :unmarked(_) }
 
 pub fn Counter.handle(edit self, request: Request) -> List<Reply> {
-  // Each reading goes through `read`, and nothing else weighs anything. Nothing else ends a
-  // delivery either, unless it's a lot.
+  // Each reading goes through `read`, as does the level that the key takes, and nothing else weighs
+  // anything. Nothing else ends a delivery either, unless it's a lot.
   claim never uses Desk.weigh except [Counter.read]
   claim never uses Load.new except [Desk.weigh]
   claim never uses Load.move_to except [Desk.weigh]
   claim if request is :reading(grams) { last Counter.read(_, grams) returned result }
-  claim Counter.read.calls.size == if request is :reading(_) { 1 } else { 0 }
-  claim if request is not :reading(_) {
+  claim if request is not :weigh {
+    Counter.read.calls.size == if request is :reading(_) { 1 } else { 0 }
+  }
+
+  claim if request is not :reading(_) | :weigh {
     identical(@desk.platform, old @desk.platform)
       and @desk.zero == old @desk.zero
       and result.all(reply => reply is not :change(_, _))
       and (result.all(reply => not is_list(reply))
         or (request is :command(:end) and (old @desk).is_lot()))
   }
+
+  // Only the key skips the wait for a level to be held, and a malformed press changes nothing.
+  claim never uses settling.Window.skip_wait except [Counter.weigh_now]
+  claim Counter.weigh_now.calls.size == if request is :weigh { 1 } else { 0 }
+  claim if request is :weigh { last Counter.weigh_now returned result }
+  claim if request is :bad_weigh { result is [:error(:bad_edit)] and identical(self, old self) }
 
   // A marked delivery that's on the platform keeps its mark until it's listed.
   claim if request is not :reading(_)
@@ -93,7 +102,7 @@ pub fn Counter.handle(edit self, request: Request) -> List<Reply> {
 
   // A malformed mark cancels the waiting one, and no reading does.
   claim if request is :bad_mark { @desk.waiting is none }
-  claim if request is :reading(_) | :out_of_range and @desk.platform is :loaded(_) {
+  claim if request is :reading(_) | :out_of_range | :weigh and @desk.platform is :loaded(_) {
     @desk.waiting == old @desk.waiting
   }
 
@@ -113,7 +122,7 @@ pub fn Counter.handle(edit self, request: Request) -> List<Reply> {
   }
 
   // Only the buyer's commands change a line of a lot, or take away the mark of one that's begun.
-  claim if request is :reading(_) { joins_lot(old @desk, @desk, result) }
+  claim if request is :reading(_) | :weigh { joins_lot(old @desk, @desk, result) }
   claim if request is :command(command) { last Desk.obey(_, command) returned result }
   claim Desk.obey.calls.size == if request is :command(_) { 1 } else { 0 }
   claim if request is :mark(_) | :bad_mark | :out_of_range {
@@ -155,6 +164,40 @@ pub fn Counter.handle(edit self, request: Request) -> List<Reply> {
 // Has the level that the scale is showing count as held. Only the wait for that is skipped, and not
 // the settling, so a scale that's still moving has no weight to take.
 fn Counter.weigh_now(edit self) -> List<Reply> {
+  // A press takes just a level that has settled 5 kg or more above the zero point, which is then
+  // held. Any other changes nothing.
+  claim if (old @filter).level() is some(shown) and shown.grams - old @desk.zero.grams >= 5_000 {
+    result is [.., :held]
+      and @filter.level() is some(now)
+      and now.is_held
+      and now.grams == shown.grams
+  } else {
+    result is [:error(:no_weight)] and identical(self, old self)
+  }
+
+  // If that level wasn't held yet, it's weighed once, and gets the replies that a reading would.
+  claim Counter.read.calls.size <= 1
+  claim if (old @filter).level() is some(shown) and not shown.is_held and result is [.., :held] {
+    last Counter.read(_, shown.grams) returned replies
+      and result == replies + [:held]
+      and @filter.counted == shown.grams
+  }
+
+  // If it was, nothing changes. So a second press changes nothing.
+  claim if (old @filter).level() is some(shown) and shown.is_held {
+    identical(self, old self) and result.size == 1
+  }
+
+  // A press never ends a load or moves the zero point under one, or changes a mark or a lot's line.
+  claim if old @desk.platform is :loaded(_) {
+    @desk.platform is :loaded(_) and @desk.zero == old @desk.zero
+  }
+
+  claim not result.any(reply => is_list(reply))
+    and @desk.mark == old @desk.mark
+    and @desk.waiting == old @desk.waiting
+    and @desk.lot.lines == old @desk.lot.lines
+
   level = @filter.level() else return [:error(:no_weight)]
   if @desk.zero.gross(level) is none { return [:error(:no_weight)] }
   if level.is_held { return [:held] }
@@ -212,6 +255,11 @@ fn Counter.read(edit self, reading: Reading) -> List<Reply> {
     now.sacks == load.sacks
   }
 
+  // Leaving a load on never adds a sack to it, even if the scale creeps.
+  claim if old @desk.platform is :loaded(_) and is_left_on(old @filter, @filter) {
+    not result.any(reply => reply is :change(:added(_), _))
+  }
+
   // No level closes a delivery, or changes the sacks of one that's closed.
   claim stays_closed(old @desk, @desk)
 
@@ -265,6 +313,10 @@ fn Counter.read(edit self, reading: Reading) -> List<Reply> {
       now.sacks == load.sacks
     }
 
+    invariant if old @desk.platform is :loaded(_) and is_left_on(old @filter, @filter) {
+      not replies.any(reply => reply is :change(:added(_), _))
+    }
+
     invariant stays_closed(old @desk, @desk)
     invariant joins_lot(old @desk, @desk, replies)
 
@@ -291,6 +343,11 @@ spec fn clears(before: LevelFilter, after: LevelFilter, zero: Zero) -> Bool {
   counts(before, after)
     and after.level() is some(level)
     and level.grams - zero.grams < lightest_sack
+}
+
+// Whether the scale's level is no more than 4 kg above the last that counted.
+spec fn is_left_on(before: LevelFilter, after: LevelFilter) -> Bool {
+  after.level() is some(level) and level.grams <= before.counted + 4_000
 }
 
 // How a load's sum and level follow from a level of `weight`.
@@ -552,6 +609,12 @@ fn Desk.weigh(edit self, level: Settled) -> List<Reply> {
   }
 
   claim stays_closed(old self, self)
+
+  claim if old @platform is :loaded(load)
+      and (old @stage is :mixed
+        or level.grams - old @zero.grams - load.level() < lightest_sack - tolerance) {
+    not result.any(reply => reply is :change(:added(_), _))
+  }
 
   // No level takes a sack's weight out of a lot's load, and the one that mixes it takes nothing.
   claim if @is_lot() and old @platform is :loaded(load) and @platform is :loaded(now) {

@@ -1343,6 +1343,11 @@ test "the key needs 5 kg above the zero point, and a scale that isn't low" {
   expect counter.press_at([50_000]) == ["ERROR below_zero", "HELD"]
 }
 
+test "a brief empty platform on the way up puts a low scale right, as it would for a held level" {
+  var counter = counter_after(held([-10_000]))
+  expect counter.press_at([100, 78_100]) == ["ZERO ok", "ADDED gross=78000 net=77300", "HELD"]
+}
+
 test "WEIGH with more words gets the same error in a lot, and weighs nothing" {
   var counter = counter_with_lot()
   _ = counter.show(brief([70_000]))

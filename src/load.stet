@@ -112,6 +112,9 @@ pub fn Load.move_to(edit self, weight: Gross, is_held: Bool) -> List<Change> {
   claim if old @stops.is_empty() and step >= lightest_sack { @sacks == old @sacks + [step] }
   claim if step <= -lightest_sack { @sacks == old @sacks }
 
+  // A step of less than a sack, allowing for noise, adds none.
+  claim if step < lightest_sack - tolerance { not result.any(change => change is :added(_)) }
+
   // The same goes for the entries that the list is made from.
   claim if old @stops.is_empty() and step >= lightest_sack {
     grosses(@entries) == grosses(old @entries) + [step]

@@ -39,6 +39,9 @@ pub fn Window.interrupt(edit self) {
 
 // Carries on as if the scale had stood at `level` for one reading less than it takes to hold it.
 pub fn Window.skip_wait(edit self, level: Settled) {
+  claim @readings.size == hold_seconds * @rate - 1
+    and every reading in @readings { reading == level.grams }
+
   @readings = List.filled(hold_seconds * @rate - 1, level.grams)
 }
 
