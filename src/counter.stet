@@ -317,6 +317,7 @@ fn Counter.read(edit self, reading: Reading) -> List<Reply> {
       not replies.any(reply => reply is :change(:added(_), _))
     }
 
+    // No level so far has closed the delivery, or disturbed one that's closed or a lot.
     invariant stays_closed(old @desk, @desk)
     invariant joins_lot(old @desk, @desk, replies)
 
