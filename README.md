@@ -39,6 +39,7 @@ One connection is one scale. Lines are UTF-8, up to 256 bytes, and every weight 
 | `70720` | A reading, from -2000000 to 2000000. Most get no reply. |
 | `DELIVERY name bag` | A new delivery. The name is one word of up to 64 bytes, and an empty bag weighs 0 to 3000. |
 | `LOT name bag` | The same, for a delivery that lasts until `END` or `CANCEL`. |
+| `WEIGH` | The level that the scale has settled at counts now, as if it had been held. |
 | `REJECT n`, `KEEP n` | Takes line n out of the lot, or brings it back as it was. |
 | `BAGS n count` | Sets how many sacks line n has, from 1 to the number of whole 5 kg in it. The line can't be a rejected one. |
 | `END`, `CANCEL` | Ends the lot with its list and total, or drops it. There's then no mark. |
@@ -52,6 +53,7 @@ One connection is one scale. Lines are UTF-8, up to 256 bytes, and every weight 
 | `REMOVED gross=` | Something came off. It's taken to be unloading, and is still in the delivery. |
 | `RETURNED gross=` | It was put back, and counts once. |
 | `WITHDRAWN gross=` | Something else went on instead, so what came off is out of the delivery. |
+| `HELD` | `WEIGH` took the level. Any replies to that level come first. |
 | `SACK gross= tare= net=` | One line of the final list, which is sent when the platform clears, or at a lot's `END`. |
 | `PILE sacks= gross= tare= net=` | The same, for sacks that went on and came off together. Their number is an estimate. |
 | `TOTAL name sacks= net=` | The end of the list, and of the delivery. **Pay by this,** since `ADDED` is provisional. |
@@ -66,13 +68,14 @@ One connection is one scale. Lines are UTF-8, up to 256 bytes, and every weight 
 | `ERROR not_clear` | Weight went onto a closed delivery, or would have withdrawn sacks from a lot. It isn't weighed, so take everything off. |
 | `ERROR below_zero` | This load went on after `ZERO low`, and isn't weighed. The mark waits. |
 | `ERROR lot_full` | This load went on when the lot had 1000 lines or more, rejected or not, and isn't weighed. |
+| `ERROR no_weight` | `WEIGH` came when the scale hadn't settled, or showed under 5 kg above the zero point. Nothing changed. |
 | `ERROR no_lot` | A lot's command came with no lot, or one that's only waiting. |
 | `ERROR bad_edit` | The command was malformed, named no line, or was a `BAGS` that isn't allowed. Nothing changed. |
 | `BYE bad_line`, `idle`, `full` or `shutdown` | The connection is closing. `idle` is a minute of silence. |
 
 ## How it weighs
 - A level has **settled** when a second of readings are within 100 g of each other, and it's their
-  median. It's **held** after three seconds.
+  median. It's **held** after three seconds, or as soon as `WEIGH` takes it.
 - Weight that goes on counts once it's held, so wait for `ADDED` before unloading. Sacks can still be
   piled on a second apart. A drop of a sack or more counts once it has settled.
 - A lean of under three seconds is brief, and is ignored. **A longer lean, if it's steady, is taken for a
@@ -87,6 +90,39 @@ One connection is one scale. Lines are UTF-8, up to 256 bytes, and every weight 
 Those numbers are in src/weights.stet and src/settling.stet. A reading passes through `settling`,
 `levels`, `zero`, `load` (with `loading`, `unloading` and `withdrawing`), `separating` (with `matching`)
 and `receipt` or `lot`, which `counter` ties together. NOTES.md has the finer rules.
+
+## The key
+`WEIGH` is for porters who won't wait three seconds. Here each sack is on for a second and a half:
+
+    exec 3<>/dev/tcp/127.0.0.1/7070
+    echo DELIVERY ana-17 700 >&3
+    for grams in 70700 133900; do yes $grams | head -15; echo WEIGH; done >&3
+    yes 0 | head -15 >&3
+    sed /^TOTAL/q <&3
+
+That prints:
+
+    READY ana-17
+    ADDED gross=70700 net=70000
+    HELD
+    ADDED gross=63200 net=62500
+    HELD
+    SACK gross=70700 tare=700 net=70000
+    SACK gross=63200 tare=700 net=62500
+    TOTAL ana-17 sacks=2 net=132500
+
+- It works in a delivery, in a lot and with no mark, as sacks go on and as they come off. All that this
+  page says of a held level goes for one that the key took, and for the brief levels on the way up to it.
+- Pressing it again, or leaving the sack on, doesn't count the sack twice.
+- `WEIGH` with more words after it gets only `ERROR bad_edit`.
+
+The limits are these:
+- **If it's pressed while someone is leaning on the platform, the lean is taken for a sack,** as a long
+  lean is. During unloading, that can withdraw the sacks that are off.
+- **The scale still has to settle, which takes a second.** A press before then gets `ERROR no_weight` and
+  isn't remembered, so press again before the sack comes off.
+- `HELD` doesn't mean that a sack was added. It also follows errors such as `ERROR not_clear` and
+  `ERROR below_zero`, and comes by itself for later presses on such a load. So look for `ADDED`.
 
 ## Leans
 A brief lean on a level that's held before and after it changes nothing. One that settles and runs
@@ -232,10 +268,11 @@ An *entry* is a step up, of one sack or a pile. A *drop* is a step down.
 
 **From a reading to a reply**
 - A settled level is one of the latest readings, and those all agreed within 100 g for a second, or for
-  three if it's held. A reading gets no reply and changes no weight unless the level is then held, or has
+  three if it's held. Only `WEIGH` cuts that short, by having a settled level stand in for the last three
+  seconds of readings. A reading gets no reply and changes no weight unless the level is then held, or has
   settled 5 kg or more below the last one that counted.
 - A load is given only settled levels, less the zero point. Its gross weight is always a level that was
-  held since it went on, so no bump or brief lean adds to it.
+  held since it went on, so no bump or brief lean adds to it, unless the key takes that lean.
 - A load gets exactly one list or `UNMARKED`, at the first level that counts and shows under 5 kg. Nothing
   can take over or cancel its mark before then. The list uses up the mark, unless it's a lot's.
 - Outside a lot, a mark closes a marked load just when something is off it, and gets `WAITING`. Nothing else
@@ -245,6 +282,14 @@ An *entry* is a step up, of one sack or a pile. A *drop* is a step down.
   only as the platform clears, so no sack that was on before then is listed under it.
 - A connection gives each line once to its own counter. Before it reads the next, it makes one send for
   each reply, and it sends nothing else but a goodbye.
+
+**The key**
+- `WEIGH` gets `HELD` just when the scale has settled 5 kg or more above the zero point, and that level is
+  then held. If it wasn't before, it's weighed once, by the same rules as a reading that makes it held.
+- Any other press, or a malformed one, gets only its error and changes nothing.
+- A press at a level that's already held changes nothing, so a second press doesn't. While a load is on, a
+  level that's at most 4 kg above the last one that counted never gets `ADDED`, so a sack that's left on doesn't.
+- A press never ends a load or moves the zero point under one, and changes no mark and no line of a lot.
 
 **Entries**
 - A step of 5 kg or more onto a pile that nothing is off is one more entry of just that weight. A drop of
@@ -299,7 +344,9 @@ An *entry* is a step up, of one sack or a pile. A *drop* is a step down.
   into lines. Those are compared with an open delivery's, on drawn loads.
 - A lot's other replies to levels, which are compared with a plain delivery's, and which error a refused
   load gets. Its commands are also compared with a plain model, down to the printed lines.
-- That a terminal which sends none of a lot's commands gets the answers that it did before there were lots.
+- That a press, and all that follows it, gets just the replies that waiting would have. That's compared with
+  a terminal that waits, on drawn sessions.
+- That a terminal which never sends `WEIGH`, or a lot's commands, gets the answers that it did before those.
 - That a brief lean leaves the gross weight just as it would have been, and that several put-backs in a row
   lose no sack.
 - Which sack a scoop or a spill is put down to, and that it costs no bag.
