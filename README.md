@@ -264,41 +264,49 @@ The limit of that rule is that the scale shows only weights:
   come off together.
 
 ## What's proved
-An *entry* is a step up, of one sack or a pile. A *drop* is a step down.
+A level *counts* when it's held, or has settled 5 kg or more below the last one that counted. Some brief
+levels on the way up to a held one count too. An *entry* is a step up between levels that count, of one sack
+or a pile, and a *drop* is a step down. An entry is *in doubt* if a brief level or a withdrawal may have
+given it the wrong weight.
+
+A *load* lasts until a level that counts shows under 5 kg. **These rules are proved of each load, and not of
+each sack.** Noise can end a load of about 5 kg that's still on, and it's then weighed again (see REVIEWS.md).
 
 **From a reading to a reply**
 - A settled level is one of the latest readings, and those all agreed within 100 g for a second, or for
   three if it's held. Only `WEIGH` cuts that short, by having a settled level stand in for the last three
-  seconds of readings. A reading gets no reply and changes no weight unless the level is then held, or has
-  settled 5 kg or more below the last one that counted.
+  seconds of readings.
+- A reading gets no reply and changes no weight unless the scale's level then counts.
 - A load is given only settled levels, less the zero point. Its gross weight is always a level that was
   held since it went on, so no bump or brief lean adds to it, unless the key takes that lean.
-- A load gets exactly one list or `UNMARKED`, at the first level that counts and shows under 5 kg. Nothing
-  can take over or cancel its mark before then. The list uses up the mark, unless it's a lot's.
+- A load gets exactly one list or `UNMARKED`, as it ends. Nothing can take over or cancel its mark before
+  then. The list uses up the mark, unless it's a lot's.
 - Outside a lot, a mark closes a marked load just when something is off it, and gets `WAITING`. Nothing else
   closes one, and nothing reopens it. Whatever comes after that, it's listed under its own name, at the
   gross weight that it had then.
 - The latest mark is the one that waits, unless a malformed one canceled it. It becomes the delivery's mark
   only as the platform clears, so no sack that was on before then is listed under it.
-- A connection gives each line once to its own counter. Before it reads the next, it makes one send for
-  each reply, and it sends nothing else but a goodbye.
+- A connection gives each line once to its own counter. It sends only that line's replies or a goodbye, and
+  as many replies as there are, before it reads the next. That each goes once and in order is only tested.
 
 **The key**
 - `WEIGH` gets `HELD` just when the scale has settled 5 kg or more above the zero point, and that level is
   then held. If it wasn't before, it's weighed once, by the same rules as a reading that makes it held.
 - Any other press, or a malformed one, gets only its error and changes nothing.
-- A press at a level that's already held changes nothing, so a second press doesn't. While a load is on, a
-  level that's at most 4 kg above the last one that counted never gets `ADDED`, so a sack that's left on doesn't.
+- A press at a level that's already held changes nothing, so a second press doesn't.
+- A sack that's left on gets no second `ADDED` while its load lasts, even if the scale creeps by up to 4 kg
+  from the last level that counted.
 - A press never ends a load or moves the zero point under one, and changes no mark and no line of a lot.
 
 **Entries**
-- A step of 5 kg or more onto a pile that nothing is off is one more entry of just that weight. A drop of
+- While nothing is off a load, a step up of 5 kg or more is one more entry of just that weight. A drop of
   5 kg or more loses no entry. Whenever the entries' sum changes, it's what's on the platform then.
 - Going back to within 200 g of a level that the load came down from withdraws nothing, whatever brief
   levels there were on the way up. Until sacks go back on, no level that was held is forgotten.
-- Any other rise is `RETURNED` only if it's held, and within 5 kg of such a level. What has come off since
-  that level has to be under 5 kg, or else 80 kg or less and unlike a sack: not within 5 kg of an entry that
-  isn't in doubt, not several of those, and beside a pile or an entry in doubt, brief and under 40 kg.
+- Any other rise is `RETURNED` only if it's held and within 5 kg of such a level, and the dip since that
+  level is under 5 kg or doesn't look like whole sacks. It looks like them if it's over 80 kg, is within 5 kg
+  of an entry that isn't in doubt, or is the sum of several. Beside a pile or an entry in doubt, so does any
+  dip that's held or is 40 kg or more.
 - While sacks are off, only a withdrawal changes the entries, or else a shifted sack that's set down. That
   changes one entry by just the scoop. If the top one would be left under 5 kg, it joins the one below.
 - Take one withdrawn drop, in a load whose levels have all been held. If it's within 200 g of an
@@ -312,8 +320,8 @@ An *entry* is a step up, of one sack or a pile. A *drop* is a step down.
   they come off together, it's just those entries.
 - If the drops are held and 80 kg or less, and can be shared out among the entries to within the noise,
   there's one `SACK` line for each drop, and each line is within 200 g of a drop. Entries that are in doubt
-  after a brief level or a withdrawal needn't fit, so long as there are as many drops as entries.
-  None of that applies after `ERROR not_clear`, when the drops aren't used.
+  needn't fit, so long as there are as many drops as entries. This doesn't cover a scoop or a spill that
+  stops the drops fitting, or a load that got `ERROR not_clear`, whose drops aren't used.
 - Separating piles neither gains nor loses a gram, and a marked load is listed in full under its name.
 - Each net weight is its gross weight less its bags, and is above zero. The total is exactly their sum.
 
@@ -325,17 +333,19 @@ An *entry* is a step up, of one sack or a pile. A *drop* is a step down.
   error changes nothing, and a lot can't be ended or canceled under a load.
 - Each subtotal, and the total, is exactly the sum of the net weights of the lines that aren't rejected.
   `END` lists just those lines, in order. Each is its gross weight less its bags, and is above zero.
-- A lot never gets `WITHDRAWN`, and no level takes 5 kg or more out of its load. A level that would have
-  withdrawn sacks gets only `ERROR not_clear`, and the load's weight can't change after that.
+- A lot never gets `WITHDRAWN`, and its load never loses 5 kg or more in one step, though scoops can add up
+  to that. A level that would have withdrawn sacks gets only `ERROR not_clear`, and the load's weight can't
+  change after that.
 - No load is started for a lot that has 1000 lines.
 
 **The zero point**
 - It's never more than 250 g from the scale's own. It moves only to a settled level within that limit,
   with the platform clear.
-- Once a clear platform counts as more than 250 g low, no load is started until it's back within the
-  limit. No other load is refused, unless its lot is full.
+- Once a level that counts is more than 250 g below the scale's own zero, no load is started until one is
+  back within the limit. No other load is refused, unless its lot is full.
 
 ## What's only tested
+- Which brief levels on the way up count, and so that sacks which are piled on quickly get their own entries.
 - That the entries which aren't in doubt are whole sacks, whatever people do at the scale. That's tried on
   drawn loads with a lean, a partial lift or a withdrawal.
 - Which entries are left when several drops are withdrawn, or after a brief level, and that a real partial
@@ -349,7 +359,7 @@ An *entry* is a step up, of one sack or a pile. A *drop* is a step down.
 - That a terminal which never sends `WEIGH`, or a lot's commands, gets the answers that it did before those.
 - That a brief lean leaves the gross weight just as it would have been, and that several put-backs in a row
   lose no sack.
-- Which sack a scoop or a spill is put down to, and that it costs no bag.
+- Which sack a scoop or a spill is put down to, and that it costs no bag. REVIEWS.md has a case where it does.
 - The list when sacks come off in groups, too quickly to be held, or after a scoop or a spill. That's
   tried on drawn loads, and takes in the rest of what "Piles" says above.
 - That bumps and leaning leave the lines and bags unchanged from end to end. That's tried on a simulated
