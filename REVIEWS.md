@@ -64,3 +64,77 @@ These follow README.md or NOTES.md, but can cost someone money. Each was tried.
 - 400 loads of nearly 2,000 kg, in groups and with withdrawals, and a lot of 1399 lines. None took over 40 ms.
 - 200 lots from 50 terminals at a time, a shutdown under a load, and the key at rates 5 and 100.
 - CR LF, tabs, names with accents, bad UTF-8, lines of 256 and 257 bytes, an unfinished last line, and HTTP.
+
+## 2027-01-07, at a748625
+Three more bugs were found, in how a load is followed as it comes off. None needs `WEIGH`. The code hasn't
+changed since the review above, so its two bugs are still open. Cases are written as they are there.
+
+### Bugs
+**1. After a small spill, a sack that's put back unchanged withdraws every other sack that's off.**
+Send levels 70000, 130000, 180000, 130000, 70000, 69700, 129700, 69700 and 0. Sacks of 70, 60 and 50 kg go on,
+and the last two come off. Then 300 g spills from the first, the 60 kg sack is set back on, and all comes off.
+- The right answer is `RETURNED gross=60000`, three sacks and `TOTAL ana sacks=3 net=177900`. README.md says
+  that sacks can be put back in reverse order "if they weigh the same within 200 g", and this one is the same
+  to the gram. NOTES.md says that a change of under 5 kg during unloading costs the farmer nothing. That's
+  also the total with just the spill, or just the put-back.
+- It gave `WITHDRAWN gross=110300`, `ADDED gross=60000 net=59300` and `TOTAL ana sacks=2 net=128300`. The farmer
+  loses the 50 kg sack. With ten sacks, eight of them off, three were paid for.
+- The spill itself gets no reply. The same happens with a drift of 300 g upward, and with the key. A lot gets
+  `ERROR not_clear` instead, and loses no weight.
+
+**2. After a scoop, or on an unswept platform, a pile that comes off whole is cut in two and can cost a bag.**
+Send levels 50000, 190000, 191000, 140000 and 0. A sack of 50 kg goes on, and then two of 70 together. 1 kg is
+scooped into the first, which comes off, and then the pair comes off together.
+- The right answer is one `SACK`, one `PILE` of two and `TOTAL ana sacks=3 net=188900`. NOTES.md says that sacks
+  which go on and come off together are one `PILE`, less the fewest bags that could hold it (and see rule 4).
+- It gave sacks of 50000 and 51000, `PILE sacks=2 gross=90000` and `TOTAL ana sacks=4 net=188200`. So the single
+  sack is listed twice, and the pile is 50 kg short. In a lot, rejecting the pile takes out 90 kg and not 140.
+- It needs no scoop after `ZERO high`. Levels 400, 50400, 190400, 140400 and 400 should give `sacks=3 net=188300`,
+  and gave `sacks=4 net=187600`. README.md allows this only for a spill. No weights have to match, unlike in
+  bug 2 above.
+
+**3. With ordinary noise, a sack that was weighed by itself is listed as two, if some come off together.**
+Send levels 39000, 99040, 128460, 159020, 128460, 98980 and 0. Sacks of 39, 60, 29.5 and 30.5 kg go on singly.
+The last two come off singly, and the first two together. Every level is held, and within 40 g of the truth.
+- The right answer is the four sacks that got `ADDED`, and `TOTAL ana sacks=4 net=156220`. They fit every drop,
+  and README.md says that sacks which were weighed separately stay so if they come off together (and see
+  rule 4). It allows a mix-up of sacks that weigh the same, but no two of these do. Without noise, it's right.
+- It gave sacks of 39000, 29480, 30560, 29420 and 30560, and `TOTAL ana sacks=5 net=155520`. The 60 kg sack is
+  gone, and the two small ones are listed twice. A lot gets the same lines.
+- It's common on large loads. Sacks of 25 to 75 kg were drawn, put on singly and taken off in ones and twos.
+  Extra sacks were listed in 4 of 800 loads of ten, 34 of 800 of fifteen, and 94 of 800 of twenty. With no noise
+  it was 0, 2 and 6. With sacks of 40 to 75 kg it was 1 load in 9,600. I read only a few of these.
+
+### For the owner to decide
+These follow README.md or NOTES.md, or aren't ruled out by them, but can cost someone money. Each was tried.
+- **Sacks that are filled to one weight pass for put-backs, even in a lot.** If porters take one off and put the
+  next on, with the platform never empty, all but two go unpaid and there's no error. Levels 70000, 140050,
+  70050, 140100, 70050, 140000, 69950, 140020, 70070 and 0 are five sacks. They got `RETURNED` three times, and
+  two lines.
+- **`END` is accepted under a sack that has settled but isn't held yet.** In a lot, level 70000, level 0, quick
+  60000, `END`, `LOT bo 700`, quick 60000 and level 0 pay Bo for Ana's last sack.
+- **One stray reading can lose a sack,** though rule 2 says that a bump never changes the pay. 25 readings of
+  70000, one of 70200, 25 of 70000 and level 0 get no reply after five seconds on. Without it, the sack is paid.
+- **A sack that lands under three seconds before an earlier one is lifted is lost.** In a lot, level 70000, quick
+  130000, and levels 60000 and 0 give lines of 60 and 10 kg, for 130 kg of coffee.
+- **A blank line, `70.5` or `end` closes the connection,** so one slip of the terminal leaves a lot with no total.
+- **On an unswept platform, withdrawing the first sack joins the others.** Levels 300, 70300, 115300, 160300,
+  205300, 135300, 185300 and 300 list three weighed sacks of 45 kg as a pile of two. Swept, they stay three.
+- **Trimming a lower sack to under 80 kg doesn't save its second bag.** Levels 81000, 141000, 139000, 79000 and 0
+  list `PILE sacks=2 gross=81000` and a sack of 58000, for sacks of 79 and 60 kg. README.md says that a scoop
+  goes to a lower sack "if that saves a bag", which holds only for a scoop in.
+- **A scale that's low by a sack's weight swallows that sack.** Levels -10000, 0 (a 10 kg sack goes on), 70000
+  and -10000 get `ZERO ok`, and pay for 70 kg of 80.
+
+### What else was tried
+- About 60,000 drawn loads of up to about 40 sacks, with piles, groups, withdrawals, scoops, spills and an unswept
+  platform, and more of four to six sacks to find a short case of bug 3. Where the gross weight was compared with
+  the truth it was right, though those loads had no put-backs. Bug 2 of the first review also comes from a spill
+  or an unswept platform, as in levels 700, 62300, 76300, 123600, 62000, 14700 and 700, which list three sacks as
+  four. Of up to 1,500 loads where piles came off singly beside one pair, 31 got a wrong list. The two that I read had
+  sacks of equal weight, which README.md allows.
+- No fault in 1,000 sessions of eight farmers on one connection, on a scale with ramps, ringing, noise and a
+  drifting zero. They mixed lots, deliveries, waiting marks and the key.
+- No fault with a lot streamed in real time for 70 seconds, a pause of 50, silence in the middle of a line, a
+  terminal that never reads, 1,000 resets under a load, 800 silent callers, or a bad line just after a total.
+- No fault with signs and leading zeros in readings, a huge line number, the most bags, or a second `END`.
