@@ -670,6 +670,39 @@ test "a brief lean before any step never changes the gross weight, or a put-back
   }
 }
 
+// Three sacks go on, and the last two come off.
+const two_off: List<Int> = [70_000, 130_000, 180_000, 130_000, 70_000]
+
+test "a sack that's put back after a spill or a scoop withdraws none that are off" {
+  change = each(-300, 300)
+  is_lot = each(false, true)
+  var counter = if is_lot { counter_with_lot() } else { counter_after([]) }
+  _ = counter.show(held(two_off))
+  expect counter.show(held([70_000 + change])) == []
+  expect counter.show(held([130_000 + change])) == ["RETURNED gross=60000"]
+  expect counter.show(held([70_000 + change])) == ["REMOVED gross=60000"]
+  expect counter.show(held([0]))
+    == if is_lot {
+      lines_of(1, [70_000, 60_000, 50_000]) + ["SUBTOTAL ana sacks=3 net=177900"]
+    } else {
+      list_of([70_000, 60_000, 50_000])
+    }
+}
+
+test "the spill is adjusted once all the sacks are back" {
+  var counter = counter_after(held(two_off + [69_000]))
+  expect counter.show(held([129_000])) == ["RETURNED gross=60000"]
+  expect counter.show(held([179_000])) == ["RETURNED gross=51000", "ADJUSTED gross=-1000"]
+  expect counter.show(held([0])) == list_of([70_000, 60_000, 49_000])
+}
+
+test "a different sack after a spill still withdraws those that are off" {
+  var counter = counter_after(held(two_off + [69_700]))
+  replies = counter.show(held([124_700, 0]))
+  expect replies[0] == "WITHDRAWN gross=110300"
+  expect replies.last() == "TOTAL ana sacks=2 net=123300"
+}
+
 // ## Sacks that are shifted
 
 test "a sack that's partly lifted, and set down 300 g heavier, is still one sack" {
