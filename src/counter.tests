@@ -703,6 +703,46 @@ test "a different sack after a spill still withdraws those that are off" {
   expect replies.last() == "TOTAL ana sacks=2 net=123300"
 }
 
+test "sacks that go back in reverse order are returned, whatever small changes came between" (
+  is_lot: Bool,
+  seed: Int,
+) {
+  var rng = random.new(seed), counter = if is_lot { counter_with_lot() } else { counter_after([]) }
+  heaviest = [9_000, 75_000][rng.below(2)]
+  var on = List.filled_by(rng.between(3, 9), _ => rng.between(5_300, heaviest)), off = List<Int>()
+  _ = counter.show(held(levels_of(singly([[70_000, 75_000] + on]), [])))
+  var level = 145_000 + on.sum(), paid = level
+  for _ in 0..30 {
+    action = rng.below(3)
+    if off.is_empty() or (action == 0 and not on.is_empty()) {
+      off.push(on.remove(rng.below(on.size)))
+      level -= off[off.size - 1]
+      _ = counter.show(if rng.below(2) == 0 { held([level]) } else { brief([level]) })
+    } else if action == 1 {
+      // Scoops that made up for all that's off would be its return.
+      level = min(level + rng.between(-4_500, 4_500), paid - 600)
+      expect counter.show(held([level])) == []
+    } else {
+      back = off.split_off(rng.below(off.size))
+      on.extend(back)
+      level += back.sum()
+      replies = counter.show(held([level, level]))
+      expect replies[0].starts_with("RETURNED")
+      if level < paid - 200 and not off.is_empty() {
+        expect replies == ["RETURNED gross={back.sum()}"]
+      } else {
+        change = level - paid
+        expect replies[1..] == if change.abs() > 100 { ["ADJUSTED gross={change}"] } else { [] }
+        if change.abs() > 100 { paid = level }
+        off.clear()
+      }
+    }
+  }
+
+  replies = counter.show(held([0])) + if is_lot { counter.send("END") } else { [] }
+  expect grosses_in(list_in(replies.join("\n"))).sum() == paid
+}
+
 // ## Sacks that are shifted
 
 test "a sack that's partly lifted, and set down 300 g heavier, is still one sack" {
