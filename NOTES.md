@@ -29,9 +29,10 @@ None.
 12. No sack is listed under a waiting mark unless the platform has cleared since that mark was sent.
 13. Once a line of a lot is numbered, its gross weight never changes, and only the buyer can take it out.
 14. Nothing is withdrawn from a lot.
-15. A terminal that never sends `WEIGH` gets the answers that it got before there was that key. If it
-    sends none of a lot's commands either, it gets those that it got before there were lots.
+15. The key changes no answer to a terminal that never sends `WEIGH`, and lots change none to a terminal
+    that sends none of their commands.
 16. Pressing the key again, or leaving the sack on afterwards, never counts a sack twice.
+17. Putting sacks back unchanged, in reverse order, never withdraws a sack.
 
 ## Other rules
 - `WEIGH` takes the level at which the scale has settled as of its last reading. If it hasn't settled,
@@ -70,6 +71,11 @@ None.
 - A rise to within 200 g of a level that the load came down from is `RETURNED`, even if it's another
   sack, and whatever brief levels were on the way. Sacks that are still off then stay in the delivery,
   unless a new one goes on.
+- So is a rise that's within 200 g of the latest drop, or of the latest few together, whatever smaller
+  changes were held in between. A drop's size may be taken to where it first settled or was first held.
+- When such a rise brings the last sack back, `RETURNED` is all that the platform was short of the load,
+  and `ADJUSTED` is those changes, even if they come to 5 kg or more. A loss goes to the highest entry that
+  it leaves at 5 kg or more. Scoops that make up for all that's off count as its return.
 - If the platform crept between two drops, by changes of under 5 kg, the load came down from anywhere
   between the lowest and the highest levels that were held there.
 - Swapping sacks with no settled level between them looks like one step, of their difference.

@@ -696,6 +696,23 @@ test "the spill is adjusted once all the sacks are back" {
   expect counter.show(held([0])) == list_of([70_000, 60_000, 49_000])
 }
 
+test "small changes that add up to a sack's weight are adjusted too, and add no line" {
+  step = each(-3_000, 3_000)
+  var counter = counter_after(held(two_off + [70_000 + step, 70_000 + 2 * step]))
+  expect counter.show(held([130_000 + 2 * step])) == ["RETURNED gross=60000"]
+  expect counter.show(held([180_000 + 2 * step]))[1..] == ["ADJUSTED gross={2 * step}"]
+  expect counter.show(held([0])) == list_of([70_000, 60_000, 50_000 + 2 * step])
+}
+
+test "a spill while a small top sack is off is put down to a sack that can take it" {
+  expect list_after([70_000, 76_000, 70_000, 67_000, 73_000, 0]) == list_of([67_000, 6_000])
+}
+
+test "a hand on the platform as a sack comes off doesn't hide its weight when it's put back" {
+  expect list_after_lean(two_off[..4], leaning: 72_000, [70_000, 69_700, 129_700, 0])
+    == list_of([70_000, 60_000, 50_000])
+}
+
 test "a different sack after a spill still withdraws those that are off" {
   var counter = counter_after(held(two_off + [69_700]))
   replies = counter.show(held([124_700, 0]))

@@ -4,12 +4,16 @@
 // if something else goes on before the platform clears.
 import ./loading { Entry, grosses }
 import ./separating
-import ./unloading { Stop }
+import ./unloading { Off, Stop, is_undone, off_now }
 import ./withdrawing
-import ./weights { Gross, is_same_weight, lightest_sack, noise, tolerance }
+import ./weights { Gross, heaviest_sack, is_same_weight, lightest_sack, noise, tolerance }
 
 // What a step between two levels was taken to be, and its size in grams.
 pub type Change = added(Gross) | adjusted(Int) | removed(Int) | returned(Int) | withdrawn(Int)
+
+// How far a rise takes the unloading back: to the first `stops` stops, and the first `drops` drops
+// of the last of those.
+data Return { stops: Size, drops: Size = 0 }
 
 pub type Load {
   pub readonly sacks: List<Gross>,      // in the order that they went on
@@ -56,6 +60,23 @@ pub spec fn Load.came_down_from(self, weight: Int) -> Bool {
   not @stops.is_empty()
     and ((weight - @sacks.sum()).abs() <= 2 * noise
       or @stops.any(stop => spans(stop, weight, 2 * noise)))
+}
+
+// Whether a rise to `weight` is what the latest drops took off, within 200 g.
+pub spec fn Load.is_undone_at(self, weight: Int) -> Bool {
+  @is_all_undone_at(weight)
+    or @stops.any(stop => stop.off.any(off => undoes(weight - @level(), off, off_now(@stops))))
+}
+
+// The same, for all of the drops.
+pub spec fn Load.is_all_undone_at(self, weight: Int) -> Bool {
+  not @stops.is_empty() and undoes(weight - @level(), Off {}, off_now(@stops))
+}
+
+spec fn undoes(rise: Int, before: Off, after: Off) -> Bool {
+  rise >= 4_800
+    and ((after.settled - before.settled - rise).abs() <= 200
+      or (after.held - before.held - rise).abs() <= 200)
 }
 
 // Whether `weight` is within a scoop of a level that the load came down from, and what has come off
@@ -176,7 +197,13 @@ pub fn Load.move_to(edit self, weight: Gross, is_held: Bool) -> List<Change> {
 
   grams = weight - @weight()
   if grams <= -lightest_sack {
-    @stops.push(Stop { weight, is_held })
+    Off { settled, held } = off_now(@stops)
+    @stops.push(Stop {
+      weight,
+      is_held,
+      off: [Off { settled: settled - grams, held: held - grams }],
+    })
+
     return [:removed(-grams)]
   }
 
@@ -189,9 +216,13 @@ pub fn Load.move_to(edit self, weight: Gross, is_held: Bool) -> List<Change> {
 
   // A small change while sacks are off only tells us more about the last stop.
   if not @is_reloaded_at(weight, is_held) {
+    edit last = @stops[@stops.size - 1]
+    if not last.is_held and edit last.off.last() is some(off) { off.held -= grams }
     @move_stop(weight)
     return []
   }
+
+  if @drops_left_at(weight) is some(left) { return @put_back(weight, is_held, left) }
 
   if @stops_left_at(weight, is_held) is some(count) {
     off = @sacks.sum() - @weight()
@@ -212,12 +243,15 @@ pub fn Load.move_to(edit self, weight: Gross, is_held: Bool) -> List<Change> {
 // Whether sacks are off, and a level of `weight` would put them back or withdraw them.
 pub fn Load.is_reloaded_at(self, weight: Gross, is_held: Bool) -> Bool {
   not @stops.is_empty()
-    and (weight - @weight() >= lightest_sack or (is_held and weight >= @sacks.sum() - tolerance))
+    and (weight - @weight() >= lightest_sack
+      or (is_held and (weight >= @sacks.sum() - tolerance or @drops_left_at(weight) is not none)))
 }
 
 // Whether a level of `weight` would withdraw them.
 pub fn Load.is_withdrawn_at(self, weight: Gross, is_held: Bool) -> Bool {
-  @is_reloaded_at(weight, is_held) and @stops_left_at(weight, is_held) is none
+  @is_reloaded_at(weight, is_held)
+    and @drops_left_at(weight) is none
+    and @stops_left_at(weight, is_held) is none
 }
 
 // Has the load listed as if it all came off together.
@@ -241,14 +275,20 @@ fn Load.move_stop(edit self, weight: Gross) {
     if were_held_at(level, old @stops) or level == weight { were_held_at(level, @stops) }
   }
 
+  apart = max(weight + lightest_sack, @weight() + 1)
   var moved = Stop { weight, is_held: true }
   for stop in @stops {
-    if stop.weight >= weight + lightest_sack or not stop.is_held { continue }
+    if stop.weight >= apart { continue }
+    moved.off.extend(stop.off)
+    if not stop.is_held { continue }
     moved.below = max(moved.below, weight - stop.weight + stop.below)
     moved.above = max(moved.above, stop.weight + stop.above - weight)
   }
 
-  @stops.retain(stop => stop.weight >= weight + lightest_sack)
+  // Drops are forgotten once scoops have made up for a sack's weight of them, which bounds those.
+  earliest = off_now(@stops).settled - heaviest_sack
+  moved.off.retain(off => off.settled >= earliest)
+  @stops.retain(stop => stop.weight >= apart)
   @stops.push(moved)
 }
 
@@ -256,7 +296,40 @@ fn Load.move_stop(edit self, weight: Gross) {
 pub fn Load.is_put_back(self, weight: Gross) -> Bool {
   claim if @came_down_from(weight) { result }
 
-  not @stops.is_empty() and @stops_left_at(weight, is_held: true) is not none
+  not @stops.is_empty()
+    and (@drops_left_at(weight) is not none or @stops_left_at(weight, is_held: true) is not none)
+}
+
+// If a rise to `weight` is what the latest drops took off, returns the drops that are left. It goes
+// by their sizes and not by levels, so small changes between them make no difference.
+fn Load.drops_left_at(self, weight: Gross) -> Return? {
+  claim (result is not none) == @is_undone_at(weight)
+
+  rise = weight - @weight()
+  if @stops.is_empty() or rise < lightest_sack - tolerance { return none }
+  now = off_now(@stops)
+  if is_undone(Off {}, now, rise) { return Return { stops: 0 } }
+  at = try @stops.find_last_where(stop => stop.off.any(off => is_undone(off, now, rise)))
+  drop = try @stops[at].off.find_last_where(off => is_undone(off, now, rise))
+  Return { stops: at + 1, drops: drop + 1 }
+}
+
+// Takes a rise that undoes all but the drops that are `left`.
+fn Load.put_back(edit self, weight: Gross, is_held: Bool, left: Return) -> List<Change> {
+  grams = weight - @weight()
+  change = weight - @sacks.sum()
+  if left.stops > 0 and change < -tolerance {
+    @stops.truncate(left.stops)
+    @stops[left.stops - 1].off.truncate(left.drops)
+    if is_held or not is_same_weight(weight, @weight()) { @move_stop(weight) }
+    return [:returned(grams)]
+  }
+
+  @stops.clear()
+  if change.abs() <= tolerance { return [:returned(grams)] }
+  loading.adjust_to(edit @entries, weight)
+  _ = stack_to(edit @sacks, weight)
+  [:returned(grams - change), :adjusted(change)]
 }
 
 // If the platform is back at a level that it came down from, returns how many stops it had then.

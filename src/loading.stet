@@ -122,6 +122,21 @@ pub fn stack_to(edit entries: List<Entry>, weight: Gross, is_held: Bool, is_gues
   entries.push(Entry { gross: weight - weight_of(entries), basis })
 }
 
+// Makes the entries add up to `weight`, after scoops and spills while sacks were off. Those add no
+// entry, however much they come to, and are put down to the highest one that can take them.
+pub fn adjust_to(edit entries: List<Entry>, weight: Gross) {
+  claim total(entries) == weight
+
+  grams = weight - weight_of(entries)
+  at = entries.find_last_where(entry => can_take(entry.gross, grams))
+  if at is none and grams < 0 { return stack_to(edit entries, weight, is_held: true) }
+  entries[at else entries.size - 1].gross += grams
+}
+
+fn can_take(gross: Gross, grams: Int) -> Bool {
+  if grams > 0 { has_room(gross, grams) } else { gross + grams >= lightest_sack }
+}
+
 fn has_room(gross: Gross, grams: Int) -> Bool { fewest_bags(gross + grams) == fewest_bags(gross) }
 
 spec fn bags_in(grams: Int) -> Int { (grams + weights.heaviest_sack - 1) / weights.heaviest_sack }

@@ -9,6 +9,21 @@ pub data Stop {
   is_held: Bool,
   below: Int = 0,  // how much lower it was held, before such changes
   above: Int = 0,  // and how much higher
+  // What was off after the drop to it. If it has taken in other stops, theirs come first.
+  off: List<Off> = [],
+}
+
+// The sum of the drops up to some point, without the smaller changes between them. A drop is
+// measured twice: to where the scale first settled, which may include a lean, and to where it was
+// first held, which may include a spill.
+pub data Off { settled: Int = 0, held: Int = 0 }
+
+pub fn off_now(stops: [Stop]) -> Off { stops.last()?.off.last() else Off {} }
+
+// Whether a rise of `grams` is what came off between these two points.
+pub fn is_undone(before: Off, after: Off, grams: Int) -> Bool {
+  is_same_weight(grams, after.settled - before.settled)
+    or is_same_weight(grams, after.held - before.held)
 }
 
 data Item { gross: Gross, is_on: Bool = true }
