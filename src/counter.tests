@@ -1476,6 +1476,41 @@ test "the key takes the median of the last second, and not the last reading" {
   expect counter.send("WEIGH") == ["ADDED gross=70020 net=69320", "HELD"]
 }
 
+// ## Sacks of about 5 kg
+
+test "a sack that wobbles around 5 kg gets one line" {
+  var counter = counter_with_lot()
+  expect counter.show(held([5_010, 4_990, 5_010, 4_990, 5_010, 0]))
+    == ["ADDED gross=5010 net=4310"] + lines_of(1, [5_010]) + ["SUBTOTAL ana sacks=1 net=4310"]
+}
+
+test "so does one that the key took, and one that's left when a heavier sack comes off" {
+  var counter = counter_with_lot()
+  expect counter.press_at([5_010]) == ["ADDED gross=5010 net=4310", "HELD"]
+  expect counter.show(held([4_990, 5_010, 4_990, 5_010])) == []
+  expect counter.show(held([0])) == lines_of(1, [5_010]) + ["SUBTOTAL ana sacks=1 net=4310"]
+  expect counter.show(held([5_010, 75_010]))
+    == ["ADDED gross=5010 net=4310", "ADDED gross=70000 net=69300"]
+  expect counter.show(held([4_990])) == ["REMOVED gross=70020"]
+  expect counter.show(held([5_010])) == []
+  expect counter.show(held([0]))
+    == lines_of(2, [5_010, 70_000]) + ["SUBTOTAL ana sacks=3 net=77920"]
+}
+
+test "a sack that comes off a little under 5 kg is still listed" {
+  var counter = counter_after(held([70_000, 75_010]))
+  expect counter.show(each(held([70_020]), brief([70_020]))) == ["REMOVED gross=4990"]
+  expect counter.show(held([0])) == list_of([70_000, 5_010])
+  expect list_after_stretches(held([5_020]) + brief([40])) == list_of([5_020])
+}
+
+test "what never reached 5 kg is no sack" {
+  var counter = counter_after([])
+  expect counter.show(held([4_990, 0])) == ["ZERO high", "ZERO ok"]
+  expect counter.show(held([70_000, 74_990, 70_000]))[1..]
+    == ["ADJUSTED gross=4990", "ADJUSTED gross=-4990"]
+}
+
 // ## Deliveries on a noisy scale
 
 type SackWeight = Int where 41_000 <= it <= 79_000
