@@ -1511,6 +1511,34 @@ test "what never reached 5 kg is no sack" {
     == ["ADJUSTED gross=4990", "ADJUSTED gross=-4990"]
 }
 
+test "each sack that gets ADDED is listed once, however noise takes it under 5 kg" (
+  is_lot: Bool,
+  seed: Int,
+) {
+  var rng = random.new(seed), counter = if is_lot { counter_with_lot() } else { counter_after([]) }
+  sacks = List.filled_by(rng.between(1, 6), _ => {
+    if rng.below(3) > 0 { rng.between(5_000, 5_060) } else { rng.between(41_000, 75_000) }
+  })
+
+  // A pile makes the list depend on the drops.
+  piles = List.filled_by(rng.below(2), _ => List.filled_by(2, _ => rng.between(41_000, 75_000)))
+  on = shuffled(edit rng, singly([sacks]) + piles)
+  levels = levels_of(on, shuffled(edit rng, singly(on)))
+  for at, level in levels[..levels.size - 1] {
+    is_loading = at < on.size
+    first = if is_loading { level } else { level + rng.between(-50, 50) }
+    step = if rng.below(2) == 0 { counter.press_at([first]) } else { counter.show(held([first])) }
+    expect step[0].starts_with(if is_loading { "ADDED" } else { "REMOVED" })
+    for _ in 0..rng.below(4) {
+      expect counter.show(held([level + rng.between(-50, 50)])) == []
+      expect counter.send("WEIGH") == ["HELD"]
+    }
+  }
+
+  replies = counter.show(brief([rng.between(-50, 50)]))
+  expect_just(if is_lot { counter.send("END") } else { replies }, on)
+}
+
 // ## Deliveries on a noisy scale
 
 type SackWeight = Int where 41_000 <= it <= 79_000
