@@ -33,12 +33,20 @@ None.
     that sends none of their commands.
 16. Pressing the key again, or leaving the sack on afterwards, never counts a sack twice.
 17. Putting sacks back unchanged, in reverse order, never withdraws a sack.
+18. A sack that got `ADDED` and is left on is never counted again because of noise.
+19. No line is under 5 kg, and what never reached 5 kg is no sack.
 
 ## Other rules
 - `WEIGH` takes the level at which the scale has settled as of its last reading. If it hasn't settled,
   there's no weight to take, and the press isn't kept for when it does.
 - The level that `WEIGH` takes stays held for as long as the readings stay within the noise of it. `WEIGH`
   at a level that's already held gets only `HELD`, and changes nothing.
+- A sack stays one, even under 5 kg, down to 200 g below the weight that it was added with or adjusted to,
+  whichever is less. If a fall leaves the top sack between that and 5 kg, there's no reply and it keeps its
+  weight. `WEIGH` gets `HELD`. While it's on, any drop or any load in that range is taken for it.
+- Such a sack is taken to be on if the load has a pile, or until there have been as many drops of up to
+  5.4 kg as there are entries of up to 5.6 kg. If the drops are the list, one that's under 5 kg is made up
+  to 5 kg from its neighbors.
 - A line that isn't UTF-8, or is over 256 bytes, gets `BYE bad_line` whatever word it begins with.
 - Unless the delivery is closed or is a lot, a rise during unloading that isn't a put-back withdraws the
   sacks that are off. In a lot it gets `ERROR not_clear`, and the load is listed as it was before the rise.

@@ -1,12 +1,12 @@
 // One buying counter: its scale's platform, and the delivery that's being weighed.
-import ./levels { LevelFilter }
+import ./levels { LevelFilter, QuickDrop }
 import ./load { Load }
 import ./lot { Lot }
 import ./protocol { Command, Mark, Reply, Request }
 import ./receipt { Receipt }
 import ./settling { Rate, Settled }
 import ./zero { Zero }
-import ./weights { Gross, Reading, lightest_sack, tolerance }
+import ./weights { Gross, Least, Level, Reading, lightest_sack, tolerance }
 
 // A load is refused if the scale was low when it went on, since it would weigh short. So is one
 // that went on when its lot was full.
@@ -199,7 +199,7 @@ fn Counter.weigh_now(edit self) -> List<Reply> {
     and @desk.lot.lines == old @desk.lot.lines
 
   level = @filter.level() else return [:error(:no_weight)]
-  if @desk.zero.gross(level) is none { return [:error(:no_weight)] }
+  if @desk.gross(level) is none { return [:error(:no_weight)] }
   if level.is_held { return [:held] }
 
   @filter.skip_wait(level)
@@ -266,7 +266,7 @@ fn Counter.read(edit self, reading: Reading) -> List<Reply> {
   claim @held == if @desk.platform is :loaded(_) { old @held + held_now(@filter) } else { [] }
 
   var replies = List<Reply>()
-  counted = @desk.levels_to_weigh(@filter.read(reading))
+  counted = @desk.levels_to_weigh(@filter.read(reading, @desk.quick_drop()))
   spec held = @held + held_now(@filter)
   for at, level in counted {
     spec previous = if at == 0 { old @filter.counted } else { counted[at - 1].grams }
@@ -429,6 +429,20 @@ fn Desk.lot_mark(self) -> Mark? {
   if @is_lot() { @mark } else { none }
 }
 
+// The least that a sack may show. Only one that has been added can be under 5 kg.
+fn Desk.least_sack(self) -> Least {
+  if @platform is :loaded(load) { load.least_on() } else { lightest_sack }
+}
+
+// What's on the platform at this level, or none if it's clear.
+fn Desk.gross(self, level: Settled) -> Level? { @zero.gross(level, @least_sack()) }
+
+// The filter measures a drop from the last level, at which such a sack may already have been short.
+fn Desk.quick_drop(self) -> QuickDrop {
+  least = @least_sack()
+  if least < lightest_sack { least - tolerance } else { lightest_sack }
+}
+
 // Whether anything has been weighed that has yet to get its total.
 fn Desk.has_coffee(self) -> Bool { @platform is :loaded(_) or not @lot.lines.is_empty() }
 
@@ -538,7 +552,7 @@ fn Desk.take_lot(edit self) -> Lot {
 // Leaves out the pauses on the way up if sacks are only being put back. There's no new sack for
 // them to separate, and one that's a lean would withdraw the sacks that are off.
 fn Desk.levels_to_weigh(self, take levels: List<Settled>) -> List<Settled> {
-  if levels is [_, .., last] and @platform is :loaded(load) and @zero.gross(last) is some(weight) {
+  if levels is [_, .., last] and @platform is :loaded(load) and @gross(last) is some(weight) {
     if load.is_put_back(weight) { return [last] }
   }
 
@@ -627,7 +641,7 @@ fn Desk.weigh(edit self, level: Settled) -> List<Reply> {
   claim if @is_lot()
       and old @stage is :open
       and old @platform is :loaded(load)
-      and (old @zero).gross(level) is some(weight) {
+      and (old self).gross(level) is some(weight) {
     if load.is_withdrawn_at(weight, level.is_held) {
       @stage is :mixed and not load.stops.is_empty() and result is [:error(:not_clear)]
     } else {
@@ -635,7 +649,7 @@ fn Desk.weigh(edit self, level: Settled) -> List<Reply> {
     }
   }
 
-  weight = @zero.gross(level) else return @clear(level)
+  weight = @gross(level) else return @clear(level)
   bag = @mark?.bag
   is_mixing = @is_mixed_by(weight, level.is_held)
   match edit @platform {
@@ -657,14 +671,14 @@ fn Desk.weigh(edit self, level: Settled) -> List<Reply> {
       [:error(:lot_full)]
     }
     :clear => {
-      @platform = :loaded(Load.new(weight, level.is_held))
-      [:change(:added(weight), bag)]
+      @platform = :loaded(Load.new(Gross(weight), level.is_held))
+      [:change(:added(Gross(weight)), bag)]
     }
   }
 }
 
 // Whether a level of `weight` brings on what may belong to the next load.
-fn Desk.is_mixed_by(self, weight: Gross, is_held: Bool) -> Bool {
+fn Desk.is_mixed_by(self, weight: Level, is_held: Bool) -> Bool {
   :loaded(load) = @platform else return false
   if @is_lot() { return load.is_withdrawn_at(weight, is_held) }
   @stage is :closed and load.is_reloaded_at(weight, is_held)

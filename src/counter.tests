@@ -708,6 +708,14 @@ test "a spill while a small top sack is off is put down to a sack that can take 
   expect list_after([70_000, 76_000, 70_000, 67_000, 73_000, 0]) == list_of([67_000, 6_000])
 }
 
+test "scoops just after quick drops don't make the return of two sacks pass for three" {
+  var counter = counter_after(held([70_000, 130_000, 180_000, 220_000, 226_000, 220_000]))
+  _ = counter.show(held([217_000, 214_000]) + brief([174_000]) + held([177_000]))
+  _ = counter.show(brief([127_000]) + held([130_000]))
+  expect counter.show(held([220_000])) == ["RETURNED gross=90000"]
+  expect counter.show(held([226_000])) == ["RETURNED gross=6000"]
+}
+
 test "a hand on the platform as a sack comes off doesn't hide its weight when it's put back" {
   expect list_after_lean(two_off[..4], leaning: 72_000, [70_000, 69_700, 129_700, 0])
     == list_of([70_000, 60_000, 50_000])
@@ -743,14 +751,18 @@ test "sacks that go back in reverse order are returned, whatever small changes c
       back = off.split_off(rng.below(off.size))
       on.extend(back)
       level += back.sum()
+      :loaded(load) = counter.desk.platform else panic("the load is on")
+      top = load.entries[load.entries.size - 1].gross
       replies = counter.show(held([level, level]))
       expect replies[0].starts_with("RETURNED")
       if level < paid - 200 and not off.is_empty() {
         expect replies == ["RETURNED gross={back.sum()}"]
       } else {
+        // Noise that would leave the top sack under 5 kg isn't adjusted.
         change = level - paid
-        expect replies[1..] == if change.abs() > 100 { ["ADJUSTED gross={change}"] } else { [] }
-        if change.abs() > 100 { paid = level }
+        is_noise = change.abs() <= 100 or (change >= -200 and top + change < 5_000)
+        expect replies[1..] == if is_noise { [] } else { ["ADJUSTED gross={change}"] }
+        if not is_noise { paid = level }
         off.clear()
       }
     }
@@ -1502,6 +1514,45 @@ test "a sack that comes off a little under 5 kg is still listed" {
   expect counter.show(each(held([70_020]), brief([70_020]))) == ["REMOVED gross=4990"]
   expect counter.show(held([0])) == list_of([70_000, 5_010])
   expect list_after_stretches(held([5_020]) + brief([40])) == list_of([5_020])
+}
+
+test "a sack stays one within 200 g of the weight that it was added with, or adjusted to" {
+  levels: List<Int> = each([5_010, 4_810], [5_010, 5_200, 4_810], [5_300, 5_050, 4_850])
+  var counter = counter_after(held(levels[..levels.size - 1]))
+  expect counter.show(held(levels.last_items(1))) == []
+  expect counter.show(brief([40])) == list_of([levels[levels.size - 2]])
+  expect list_after([70_000, 75_010, 74_810, 0]) == list_of([70_000, 5_010])
+}
+
+test "any further from it, and under 5 kg, it's no longer one" {
+  expect list_after([5_010, 4_809]) == list_of([5_010])
+  expect list_after([70_000, 75_010, 74_809, 0]) == list_of([74_809])
+}
+
+test "once such a sack has come off, under 5 kg is a spill or a clear platform again" {
+  var counter = counter_after(held([70_000, 75_010, 70_020]))
+  expect counter.show(held([65_100])) == []
+  expect counter.show(held([4_900])).last_items(2) == ["TOTAL ana sacks=2 net=73610", "ZERO high"]
+}
+
+test "one like it that comes out of a pile isn't taken for it" {
+  expect list_after([5_010, 90_010, 84_980, 4_990, 5_010, 0]) == list_of([5_010, 79_970, 5_030])
+}
+
+test "such a sack can be put back, withdrawn, or left when another is withdrawn" {
+  var counter = counter_after(held([70_000, 75_010, 135_010, 75_010, 70_020, 69_700]))
+  expect counter.show(held([74_690, 134_690]))
+    == ["RETURNED gross=4990", "RETURNED gross=60320", "ADJUSTED gross=-320"]
+  expect counter.show(held([0])) == list_of([70_000, 5_010, 59_680])
+  expect list_after([70_000, 75_010, 70_020, 130_020, 0]) == list_of([70_000, 60_020])
+  expect list_after([5_010, 75_010, 4_990, 64_990, 0]) == list_of([5_010, 59_980])
+}
+
+test "such a sack that's left on keeps the next delivery waiting" {
+  var counter = counter_after(held([5_010, 75_010, 4_990]))
+  expect counter.send("DELIVERY beto 700") == ["WAITING beto"]
+  expect counter.show(held([60_000, 4_990, 5_010])) == ["ERROR not_clear"]
+  expect counter.show(brief([20])) == list_of([5_010, 70_000]) + ["READY beto"]
 }
 
 test "what never reached 5 kg is no sack" {

@@ -4,7 +4,10 @@
 // counts as soon as it settles, so that a platform that's empty for just a moment still ends its
 // delivery.
 import ./settling { Rate, Settled, Window, hold_seconds, settle_seconds }
-import ./weights { Reading, heaviest_sack, lightest_sack }
+import ./weights { Reading, heaviest_sack, lightest_sack, tolerance }
+
+// The smallest drop that counts without being held.
+pub type QuickDrop = Int where lightest_sack - 2 * tolerance <= it <= lightest_sack
 
 pub type LevelFilter {
   pub readonly window: Window,
@@ -39,7 +42,11 @@ pub fn LevelFilter.skip_wait(edit self, level: Settled) { @window.skip_wait(leve
 
 // Returns the levels that count as of this reading, oldest first. A level that's held is returned
 // again for each reading that it lasts.
-pub fn LevelFilter.read(edit self, reading: Reading) -> List<Settled> {
+pub fn LevelFilter.read(
+  edit self,
+  reading: Reading,
+  drop: QuickDrop = lightest_sack,
+) -> List<Settled> {
   // A held level always counts, and nothing heavier counts along with it.
   claim if @window.level(hold_seconds) is some(held) {
     result.last() == held and every level in result { level.grams <= held.grams }
@@ -48,7 +55,7 @@ pub fn LevelFilter.read(edit self, reading: Reading) -> List<Settled> {
   // Until a level is held, all that can count is a drop that has just settled.
   claim if @window.level(hold_seconds) is none {
     every level in result {
-      @window.level(settle_seconds) == level and level.grams <= old @counted - lightest_sack
+      @window.level(settle_seconds) == level and level.grams <= old @counted - drop
     }
   }
 
@@ -61,9 +68,7 @@ pub fn LevelFilter.read(edit self, reading: Reading) -> List<Settled> {
   claim if result.size > 1 { result[0].grams >= old @counted + lightest_sack }
 
   // Such a drop always counts.
-  claim if @level() is some(level) and level.grams <= old @counted - lightest_sack {
-    result == [level]
-  }
+  claim if @level() is some(level) and level.grams <= old @counted - drop { result == [level] }
 
   claim @window.rate == old @window.rate
   claim @window.readings == (old @window.readings + [reading]).last_items(@window.readings.size)
@@ -74,7 +79,7 @@ pub fn LevelFilter.read(edit self, reading: Reading) -> List<Settled> {
   @settled = proof_only(@settled + [level])
   @keep_pauses_below(level.grams)
   @pauses.push(level)
-  if not level.is_held and level.grams > @counted - lightest_sack { return [] }
+  if not level.is_held and level.grams > @counted - drop { return [] }
 
   @counted = level.grams
   replace(edit @pauses, [])

@@ -4,16 +4,14 @@
 // if something else goes on before the platform clears.
 import ./loading { Entry, grosses }
 import ./separating
-import ./unloading { Off, Stop, is_undone, off_now }
+import ./unloading { Off, Return, Stop, off_now, undone_by }
 import ./withdrawing
-import ./weights { Gross, heaviest_sack, is_same_weight, lightest_sack, noise, tolerance }
+import ./weights {
+  Gross, Least, Level, heaviest_sack, is_same_weight, lightest_sack, noise, tolerance,
+}
 
 // What a step between two levels was taken to be, and its size in grams.
 pub type Change = added(Gross) | adjusted(Int) | removed(Int) | returned(Int) | withdrawn(Int)
-
-// How far a rise takes the unloading back: to the first `stops` stops, and the first `drops` drops
-// of the last of those.
-data Return { stops: Size, drops: Size = 0 }
 
 pub type Load {
   pub readonly sacks: List<Gross>,      // in the order that they went on
@@ -25,7 +23,9 @@ pub type Load {
   claim loading.total(@entries) == @sacks.sum()
   claim every stop in @stops { stop.above >= 0 and stop.weight + stop.above <= @sacks.sum() }
   claim every lower in 0..@stops.size {
-    every upper in 0..lower { @stops[upper].weight - @stops[lower].weight >= lightest_sack }
+    every upper in 0..lower {
+      @stops[upper].weight - @stops[lower].weight >= lightest_sack - tolerance
+    }
   }
 
 pub fn Load.new(first: Gross, is_held: Bool) -> Load {
@@ -49,7 +49,22 @@ pub fn Load.final_sacks(self) -> List<Gross> {
     result == separating.listed(@entries, @stops)
   }
 
-  separating.listed(@entries, separating.with_spills_moved(@sacks.sum(), @stops))
+  separating.listed(@entries, separating.with_spills_moved(@sacks.sum(), @widened_stops()))
+}
+
+fn Load.widened_stops(self) -> List<Stop> {
+  unloading.widened(@sacks.sum(), @stops, loading.least_sack(@entries))
+}
+
+// The least that a sack which is still on may show. That's under 5 kg only if one was added at
+// about that weight, and the drops don't account for all that are like it. A pile may have had any
+// number of those.
+pub fn Load.least_on(self) -> Least {
+  least = loading.least_sack(@entries)
+  if least == lightest_sack or @entries.any(entry => entry.gross > heaviest_sack) { return least }
+  small = lightest_sack + 2 * tolerance
+  gone = unloading.drop_sizes(@stops).count(drop => drop <= small)
+  if @entries.count(entry => entry.least() <= small) > gone { least } else { lightest_sack }
 }
 
 // What's on the platform now.
@@ -107,7 +122,7 @@ fn Load.weight(self) -> Int {
   if @stops.last() is some(stop) { stop.weight } else { @sacks.sum() }
 }
 
-pub fn Load.move_to(edit self, weight: Gross, is_held: Bool) -> List<Change> {
+pub fn Load.move_to(edit self, weight: Level, is_held: Bool) -> List<Change> {
   spec step = weight - old @level()
 
   // The sacks always add up to a weight that was on the platform at one time.
@@ -196,7 +211,7 @@ pub fn Load.move_to(edit self, weight: Gross, is_held: Bool) -> List<Change> {
   }
 
   grams = weight - @weight()
-  if grams <= -lightest_sack {
+  if grams <= -@least_on() {
     Off { settled, held } = off_now(@stops)
     @stops.push(Stop {
       weight,
@@ -211,7 +226,8 @@ pub fn Load.move_to(edit self, weight: Gross, is_held: Bool) -> List<Change> {
   if grams < lightest_sack and not is_held { return [] }
 
   if @stops.is_empty() {
-    return if grams.abs() <= noise { [] } else { [@top_up(weight, is_held)] }
+    if grams.abs() <= noise or @is_top_sack_short(grams) { return [] }
+    return [@top_up(Gross(weight), is_held)]
   }
 
   // A small change while sacks are off only tells us more about the last stop.
@@ -229,26 +245,32 @@ pub fn Load.move_to(edit self, weight: Gross, is_held: Bool) -> List<Change> {
     @stops.truncate(count)
     if count > 0 and is_held { @move_stop(weight) }
     if count > 0 or is_same_weight(weight, @sacks.sum()) { return [:returned(grams)] }
-    return [:returned(off), @top_up(weight, is_held)]
+    return [:returned(off), @top_up(Gross(weight), is_held)]
   }
 
   before = @sacks.sum()
-  @sacks = unloading.still_on(@sacks, @stops)
-  @entries = withdrawing.replaced(@entries, @stops, weight, is_held)
+  stops = @widened_stops()
+  @sacks = unloading.still_on(@sacks, stops)
+  @entries = withdrawing.replaced(@entries, stops, Gross(weight), is_held)
   @stops.clear()
   withdrawn = before - @sacks.sum()
-  [:withdrawn(withdrawn), stack_to(edit @sacks, weight)]
+  [:withdrawn(withdrawn), stack_to(edit @sacks, Gross(weight))]
+}
+
+// Whether a small change leaves the top sack under 5 kg, but within the noise of what it weighed.
+fn Load.is_top_sack_short(self, grams: Int) -> Bool {
+  @entries.last() is some(top) and top.least() <= top.gross + grams < lightest_sack
 }
 
 // Whether sacks are off, and a level of `weight` would put them back or withdraw them.
-pub fn Load.is_reloaded_at(self, weight: Gross, is_held: Bool) -> Bool {
+pub fn Load.is_reloaded_at(self, weight: Level, is_held: Bool) -> Bool {
   not @stops.is_empty()
     and (weight - @weight() >= lightest_sack
       or (is_held and (weight >= @sacks.sum() - tolerance or @drops_left_at(weight) is not none)))
 }
 
 // Whether a level of `weight` would withdraw them.
-pub fn Load.is_withdrawn_at(self, weight: Gross, is_held: Bool) -> Bool {
+pub fn Load.is_withdrawn_at(self, weight: Level, is_held: Bool) -> Bool {
   @is_reloaded_at(weight, is_held)
     and @drops_left_at(weight) is none
     and @stops_left_at(weight, is_held) is none
@@ -267,7 +289,7 @@ fn Load.top_up(edit self, weight: Gross, is_held: Bool) -> Change {
 
 // Moves the last stop to a level that's held. It takes in any others that it comes near, so stops
 // stay at least a sack apart, which bounds how many a load can have.
-fn Load.move_stop(edit self, weight: Gross) {
+fn Load.move_stop(edit self, weight: Level) {
   proved require weight <= @sacks.sum()
   claim @sacks == old @sacks and @entries == old @entries
   claim @stops.last() is some(last) and last.weight == weight and last.is_held
@@ -275,7 +297,7 @@ fn Load.move_stop(edit self, weight: Gross) {
     if were_held_at(level, old @stops) or level == weight { were_held_at(level, @stops) }
   }
 
-  apart = max(weight + lightest_sack, @weight() + 1)
+  apart = max(weight + loading.least_sack(@entries), @weight() + 1)
   var moved = Stop { weight, is_held: true }
   for stop in @stops {
     if stop.weight >= apart { continue }
@@ -293,7 +315,7 @@ fn Load.move_stop(edit self, weight: Gross) {
 }
 
 // Whether a rise to a held `weight` would only put back what came off.
-pub fn Load.is_put_back(self, weight: Gross) -> Bool {
+pub fn Load.is_put_back(self, weight: Level) -> Bool {
   claim if @came_down_from(weight) { result }
 
   not @stops.is_empty()
@@ -302,20 +324,16 @@ pub fn Load.is_put_back(self, weight: Gross) -> Bool {
 
 // If a rise to `weight` is what the latest drops took off, returns the drops that are left. It goes
 // by their sizes and not by levels, so small changes between them make no difference.
-fn Load.drops_left_at(self, weight: Gross) -> Return? {
+fn Load.drops_left_at(self, weight: Level) -> Return? {
   claim (result is not none) == @is_undone_at(weight)
 
   rise = weight - @weight()
   if @stops.is_empty() or rise < lightest_sack - tolerance { return none }
-  now = off_now(@stops)
-  if is_undone(Off {}, now, rise) { return Return { stops: 0 } }
-  at = try @stops.find_last_where(stop => stop.off.any(off => is_undone(off, now, rise)))
-  drop = try @stops[at].off.find_last_where(off => is_undone(off, now, rise))
-  Return { stops: at + 1, drops: drop + 1 }
+  undone_by(rise, @stops, off => off.settled) else undone_by(rise, @stops, off => off.held)
 }
 
 // Takes a rise that undoes all but the drops that are `left`.
-fn Load.put_back(edit self, weight: Gross, is_held: Bool, left: Return) -> List<Change> {
+fn Load.put_back(edit self, weight: Level, is_held: Bool, left: Return) -> List<Change> {
   grams = weight - @weight()
   change = weight - @sacks.sum()
   if left.stops > 0 and change < -tolerance {
@@ -327,13 +345,13 @@ fn Load.put_back(edit self, weight: Gross, is_held: Bool, left: Return) -> List<
 
   @stops.clear()
   if change.abs() <= tolerance { return [:returned(grams)] }
-  loading.adjust_to(edit @entries, weight)
-  _ = stack_to(edit @sacks, weight)
+  loading.adjust_to(edit @entries, Gross(weight))
+  _ = stack_to(edit @sacks, Gross(weight))
   [:returned(grams - change), :adjusted(change)]
 }
 
 // If the platform is back at a level that it came down from, returns how many stops it had then.
-fn Load.stops_left_at(self, weight: Gross, is_held: Bool) -> Size? {
+fn Load.stops_left_at(self, weight: Level, is_held: Bool) -> Size? {
   claim if @came_down_from(weight) {
     result is some(count) and (count > 0 or is_same_weight(weight, @sacks.sum()))
   }
@@ -355,7 +373,7 @@ fn Load.stops_left_at(self, weight: Gross, is_held: Bool) -> Size? {
 }
 
 // The same, if a sack was only partly lifted. It may then be set down with a scoop more or less.
-fn Load.stops_left_after_shift(self, weight: Gross) -> Size? {
+fn Load.stops_left_after_shift(self, weight: Level) -> Size? {
   last = try @stops.last()
   var count: Size = 0, above = @sacks.sum()
   if (weight - above).abs() >= lightest_sack {

@@ -1,12 +1,38 @@
 // The entries of a load, which are its steps up, and how far each can be trusted.
-import ./weights { Gross, costs_bag, count_of, fewest_bags, lightest_quick_sack, lightest_sack }
+import ./weights {
+  Gross, Least, Level, costs_bag, count_of, fewest_bags, lightest_quick_sack, lightest_sack,
+  tolerance,
+}
 
 // An entry that was `weighed` lies between two held levels, so it's made of whole sacks. One that's
 // `paused` ends at a level that wasn't held, and may be a lean. One that's `guessed` may not be
 // what it seems, because of a pause below it or a withdrawal.
 pub type Basis = weighed | paused | guessed
 
-pub data Entry { gross: Gross, basis: Basis }
+pub data Entry {
+  gross: Gross,
+  basis: Basis,
+  before_scoops: Gross? = none,  // if any have been put down to it
+}
+
+pub fn Entry.as_added(self) -> Gross { @before_scoops else @gross }
+
+// The least that it may show, and still be what it was.
+pub fn Entry.least(self) -> Level { min(@gross, @as_added()) - tolerance }
+
+fn Entry.scoop(edit self, grams: Int) {
+  @before_scoops = @as_added()
+  @gross += grams
+}
+
+pub fn least_sack(entries: [Entry]) -> Least {
+  claim every entry in entries { result <= entry.least() }
+  claim result == lightest_sack or entries.any(entry => entry.least() == result)
+
+  var least: Least = lightest_sack
+  for entry in entries { least = min(least, entry.least()) }
+  least
+}
 
 pub spec fn total(entries: [Entry]) -> Int { entries.sum(entry => entry.gross) }
 
@@ -85,7 +111,7 @@ pub fn stack_to(edit entries: List<Entry>, weight: Gross, is_held: Bool, is_gues
   grams = weight - weight_of(entries)
   if 0 < grams < lightest_sack
       and entries.find_last_where(entry => has_room(entry.gross, grams)) is some(at) {
-    entries[at].gross += grams
+    entries[at].scoop(grams)
     return
   }
 
@@ -98,6 +124,7 @@ pub fn stack_to(edit entries: List<Entry>, weight: Gross, is_held: Bool, is_gues
     :weighed
   }
 
+  var before_scoops: Gross? = none
   while weight - weight_of(entries) < lightest_sack {
     spec taken = (old entries)[entries.size..]
 
@@ -117,9 +144,10 @@ pub fn stack_to(edit entries: List<Entry>, weight: Gross, is_held: Bool, is_gues
 
     top = entries.pop() else panic("a weight is at least a sack")
     if top.basis is not :weighed { basis = :guessed }
+    before_scoops = top.as_added()
   }
 
-  entries.push(Entry { gross: weight - weight_of(entries), basis })
+  entries.push(Entry { gross: weight - weight_of(entries), basis, before_scoops })
 }
 
 // Makes the entries add up to `weight`, after scoops and spills while sacks were off. Those add no
@@ -130,7 +158,7 @@ pub fn adjust_to(edit entries: List<Entry>, weight: Gross) {
   grams = weight - weight_of(entries)
   at = entries.find_last_where(entry => can_take(entry.gross, grams))
   if at is none and grams < 0 { return stack_to(edit entries, weight, is_held: true) }
-  entries[at else entries.size - 1].gross += grams
+  entries[at else entries.size - 1].scoop(grams)
 }
 
 fn can_take(gross: Gross, grams: Int) -> Bool {

@@ -1,11 +1,11 @@
 // Works out which sacks have come off, in whatever order, from the levels on the way down.
 // That's what the terminal is told was withdrawn. It takes guessing, so the list is made by
 // `separating` instead.
-import ./weights { Gross, heaviest_sack, is_same_weight, lightest_sack, tolerance }
+import ./weights { Gross, Least, Level, heaviest_sack, is_same_weight, lightest_sack, tolerance }
 
 // A level at which the platform stood on the way down. It follows changes of less than a sack.
 pub data Stop {
-  weight: Gross,
+  weight: Level,
   is_held: Bool,
   below: Int = 0,  // how much lower it was held, before such changes
   above: Int = 0,  // and how much higher
@@ -20,10 +20,41 @@ pub data Off { settled: Int = 0, held: Int = 0 }
 
 pub fn off_now(stops: [Stop]) -> Off { stops.last()?.off.last() else Off {} }
 
-// Whether a rise of `grams` is what came off between these two points.
-pub fn is_undone(before: Off, after: Off, grams: Int) -> Bool {
-  is_same_weight(grams, after.settled - before.settled)
-    or is_same_weight(grams, after.held - before.held)
+// How far a rise takes the unloading back: to the first `stops` stops, and the first `drops` drops
+// of the last of those.
+pub data Return { stops: Size, drops: Size = 0 }
+
+// If a rise is what the latest drops took off, by this measure of them, returns those that are
+// left.
+pub fn undone_by(rise: Int, stops: [Stop], measure: fn(Off) -> Int) -> Return? {
+  left = measure(off_now(stops)) - rise
+  if is_same_weight(left, 0) { return Return { stops: 0 } }
+  at = try stops.find_last_where(stop => stop.off.any(off => is_same_weight(left, measure(off))))
+  drop = try stops[at].off.find_last_where(off => is_same_weight(left, measure(off)))
+  Return { stops: at + 1, drops: drop + 1 }
+}
+
+// The size of each drop, as it first settled.
+pub fn drop_sizes(stops: [Stop]) -> List<Int> {
+  sums = stops.flat_map(stop => stop.off.map(off => off.settled))
+  List.filled_by(sums.size, at => sums[at] - (sums.get(at - 1) else 0))
+}
+
+// A sack may show as little as `least` when it comes off, or is left by itself, but no line is
+// under 5 kg. This moves the stops by what such drops lack. Only stops that have been through here
+// can be traced or listed.
+pub fn widened(full: Int, stops: [Stop], least: Least) -> List<Stop> {
+  var moved = List<Stop>()
+  for at, stop in stops {
+    var weight = max(stop.weight, lightest_sack * (stops.size - at))
+    if (stops.get(at - 1)?.weight else full) - stop.weight >= least {
+      weight = min(weight, (moved.last()?.weight else full) - lightest_sack)
+    }
+
+    moved.push(Stop { ..stop, weight: max(weight, lightest_sack) })
+  }
+
+  moved
 }
 
 data Item { gross: Gross, is_on: Bool = true }
@@ -35,7 +66,7 @@ pub fn still_on(sacks: [Gross], stops: [Stop]) -> List<Gross> {
 
   last = stops.last() else return copy sacks
   left = follow(sacks, stops).filter(item => item.is_on).map(item => item.gross)
-  if is_same_weight(left.sum(), last.weight) { left } else { [last.weight] }
+  if is_same_weight(left.sum(), last.weight) { left } else { [Gross(last.weight)] }
 }
 
 // A stop that nothing explains is passed over, since a sack may have been only partly lifted.

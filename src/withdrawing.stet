@@ -137,7 +137,7 @@ fn left_on(entries: [Entry], stops: [Stop]) -> List<Entry> {
   if picked(settled, unloading.still_on(grosses(settled), stops)) is some(whole) { return whole }
 
   (left, parts) = without_entries(settled, drops)
-  without_parts(left, parts, last.weight)
+  without_parts(left, parts, Gross(last.weight))
 }
 
 // Takes out the drops that are entries. Returns the entries and the drops that are left.

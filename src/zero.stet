@@ -1,6 +1,6 @@
 // The zero point, which is what the scale shows with nothing on it.
 import ./settling { Settled }
-import ./weights { Gross, zero_limit }
+import ./weights { Least, Level, zero_limit }
 
 // How the platform last read without a load, compared with the limit.
 pub type Standing = ok | high | low
@@ -11,13 +11,13 @@ pub type Zero { pub readonly grams: Int = 0, pub readonly standing: Standing = :
 
 pub fn Zero.new() -> Zero { Zero {} }
 
-// Returns what's on the platform, or none if that's less than a sack.
-pub fn Zero.gross(self, level: Settled) -> Gross? {
+// Returns what's on the platform, or none if that's less than the `least` that a sack may show.
+pub fn Zero.gross(self, level: Settled, least: Least) -> Level? {
   spec grams = level.grams - @grams
 
-  claim if grams >= weights.lightest_sack { result == grams } else { result is none }
+  claim if grams >= least { result == grams } else { result is none }
 
-  Gross.of(level.grams - @grams)
+  if level.grams - @grams >= least { level.grams - @grams } else { none }
 }
 
 // Takes note of a level without a load. A scale that was low stays so until it's back within the
