@@ -952,6 +952,36 @@ test "a spill at any point as piles come off singly changes no line but by its w
   }
 }
 
+// The list and the total for a sack and then a pile of two.
+fn sack_and_pair(sack: Int, pair: Int) -> List<Text> {
+  [
+    "SACK gross={sack} tare=700 net={sack - 700}",
+    "PILE sacks=2 gross={pair} tare=1400 net={pair - 1_400}",
+    "TOTAL ana sacks=3 net={sack + pair - 2_100}",
+  ]
+}
+
+test "a scoop, a spill or an unswept platform doesn't list a sack again out of a pile" {
+  expect list_after([50_000, 190_000, 191_000, 140_000, 0]) == sack_and_pair(50_000, 141_000)
+  expect list_after([50_000, 190_000, 50_000, 49_000, 0]) == sack_and_pair(50_000, 140_000)
+  expect list_after([400, 50_400, 190_400, 140_400, 400]) == sack_and_pair(50_400, 140_000)
+}
+
+test "nor does it make two of a sack that weighs as much as two others" {
+  expect list_after([60_000, 85_000, 120_000, 121_000, 86_000, 61_000, 0])
+    == list_of([60_000, 25_000, 36_000])
+  expect list_after([700, 62_300, 76_300, 123_600, 62_000, 14_700, 700])
+    == list_of([62_300, 14_000, 47_300])
+}
+
+test "drops that are only near the entries aren't taken for them, with no scoop" {
+  expect list_after([130_000, 192_000, 259_000, 199_000, 129_000, 0])
+    == list_of([70_000, 60_000, 62_000, 67_000])
+  on = held([29_000]) + brief([125_000]) + held([152_000])
+  expect list_after_stretches(on + held([86_000]) + brief([59_000]) + held([0]))
+    == sack_and_pair(29_000, 96_000)[..2] + [list_of([27_000])[0], "TOTAL ana sacks=4 net=149200"]
+}
+
 // ## Deliveries that are closed by the next mark
 
 test "the next delivery's first sack doesn't wipe out the one that's being unloaded" {
