@@ -982,6 +982,47 @@ test "drops that are only near the entries aren't taken for them, with no scoop"
     == sack_and_pair(29_000, 96_000)[..2] + [list_of([27_000])[0], "TOTAL ana sacks=4 net=149200"]
 }
 
+// Draws single sacks and piles. Many weigh as much as two others, or as one another.
+fn draw_entries(edit rng: random.Rng, count: Size) -> List<Int> {
+  List.filled_by(count, _ => match rng.below(4) {
+    0 => 5_000 * rng.between(4, 14)
+    1 => rng.between(90_000, 210_000)
+    else => rng.between(20_000, 70_000)
+  })
+}
+
+test "entries that each come off whole are the list, whatever was scooped or lay there" (
+  seed: Int,
+) {
+  var rng = random.new(seed)
+  for _ in 0..10 {
+    lying = rng.below(2) * rng.between(400, 2_000)
+    var on = List<Int>(), up: List<Int> = [lying]
+    for gross in draw_entries(edit rng, rng.between(2, 8)) {
+      on.push(gross)
+      up.push(lying + on.sum() + rng.between(-50, 50))
+      if rng.below(4) > 0 { continue }
+      on[rng.below(on.size)] += rng.between(-2_000, 2_000)
+      up.push(lying + on.sum() + rng.between(-50, 50))
+    }
+
+    var down = List<Stretch>()
+    rng.shuffle(edit on)
+    while on.size > 1 {
+      on.pop()
+      level = lying + on.sum() + rng.between(-50, 50)
+      down.append(if rng.below(3) == 0 { brief([level]) } else { held([level]) })
+      if rng.below(4) > 0 { continue }
+      on[rng.below(on.size)] += rng.between(-4_000, 2_000)
+      down.append(held([lying + on.sum() + rng.between(-50, 50)]))
+    }
+
+    // What lay there may go with the last entry, or that may leave more behind.
+    left = held([[lying, 0, lying + rng.between(300, 2_000)][rng.below(3)]])
+    expect list_after_stretches(held(up) + down + left) == list_after_stretches(held(up) + left)
+  }
+}
+
 // ## Deliveries that are closed by the next mark
 
 test "the next delivery's first sack doesn't wipe out the one that's being unloaded" {
