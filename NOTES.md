@@ -35,6 +35,7 @@ None.
 17. Putting sacks back unchanged, in reverse order, never withdraws a sack.
 18. A sack that got `ADDED` and is left on is never counted again because of noise.
 19. No line is under 5 kg, and what never reached 5 kg is no sack.
+20. When every entry comes off whole and by itself, a scoop or a spill adds no line to the list.
 
 ## Other rules
 - `WEIGH` takes the level at which the scale has settled as of its last reading. If it hasn't settled,
@@ -91,6 +92,11 @@ None.
 - On the way up, a level that isn't held is passed over if the step to it is under 40 kg, or if it would
   cost a bag. It counts after all if the step before or after it comes off by itself, and their sum doesn't.
 - A lean of up to 100 g is noise, and one of up to 250 g on a clear platform passes for drift.
+- Entries have drops of their own if they can be paired so that, beyond 200 g each, they gained no more in
+  all than was scooped in, and lost no more than was taken out, spilled or lay on the platform. Each change
+  of over 100 g counts for 200 g more. What lay there before the load and is gone after it counts both ways.
+- The list is then those entries, unless one is over 80 kg by no more than the noise and all came off as
+  single sacks. It's then the drops, so that rule 8 holds.
 - If the drops could all be single sacks, they're taken to be, even where one of them weighs as much as
   two small sacks that went on separately.
 - If single sacks are each within 5 kg of an entry, as after a scoop or a spill, they're listed at the

@@ -231,7 +231,8 @@ fn Counter.read(edit self, reading: Reading) -> List<Reply> {
       and clears(old @filter, @filter, old @desk.zero)
       and not (old @desk).is_lot() {
     result.count(reply => is_list(reply)) == 1
-      and identical(result[0], close(load, old @desk.mark))
+      and @filter.level() is some(cleared)
+      and identical(result[0], close(load, (old @desk.zero).lying_at(cleared), old @desk.mark))
       and (old @desk.mark is none or is_paid(result[0], load, old @desk.mark))
       and @desk.platform is :clear
       and @desk.mark == old @desk.waiting
@@ -291,7 +292,8 @@ fn Counter.read(edit self, reading: Reading) -> List<Reply> {
         and clears(old @filter, @filter, old @desk.zero)
         and not (old @desk).is_lot() {
       replies.count(reply => is_list(reply)) == 1
-        and identical(replies[0], close(load, old @desk.mark))
+        and @filter.level() is some(cleared)
+        and identical(replies[0], close(load, (old @desk.zero).lying_at(cleared), old @desk.mark))
         and @desk.platform is :clear
         and @desk.mark == old @desk.waiting
         and @desk.stage is :open
@@ -595,7 +597,7 @@ fn Desk.weigh(edit self, level: Settled) -> List<Reply> {
   }
 
   // A load is given this level, less the zero point, and no other weight.
-  claim before Load.new(first, is_held) {
+  claim before Load.new(first, is_held, _) {
     first == level.grams - old @zero.grams and is_held == level.is_held
   }
 
@@ -607,7 +609,7 @@ fn Desk.weigh(edit self, level: Settled) -> List<Reply> {
   claim joins_lot(old self, self, result)
   claim if old @platform is :loaded(load) and @platform is :clear and not (old self).is_lot() {
     result.count(reply => is_list(reply)) == 1
-      and identical(result[0], close(load, old @mark))
+      and identical(result[0], close(load, (old @zero).lying_at(level), old @mark))
       and @mark == old @waiting
   } else {
     result.count(reply => is_list(reply)) == 0 and @mark == old @mark and @waiting == old @waiting
@@ -671,7 +673,7 @@ fn Desk.weigh(edit self, level: Settled) -> List<Reply> {
       [:error(:lot_full)]
     }
     :clear => {
-      @platform = :loaded(Load.new(Gross(weight), level.is_held))
+      @platform = :loaded(Load.new(Gross(weight), level.is_held, @zero.lying))
       [:change(:added(Gross(weight)), bag)]
     }
   }
@@ -689,7 +691,9 @@ fn Desk.clear(edit self, level: Settled) -> List<Reply> {
   var replies = List<Reply>()
   waiting = @waiting.take()
   @stage = :open
-  if replace(edit @platform, :clear) is :loaded(load) { replies = @list(load) }
+  if replace(edit @platform, :clear) is :loaded(load) {
+    replies = @list(load, @zero.lying_at(level))
+  }
 
   before = @zero.standing
   @zero.follow(level)
@@ -698,25 +702,26 @@ fn Desk.clear(edit self, level: Settled) -> List<Reply> {
   replies
 }
 
-// Lists a load that has come off. That ends its delivery, unless it's a lot.
-fn Desk.list(edit self, load: Load) -> List<Reply> {
+// Lists a load that has come off and has `left` some grams. That ends its delivery, unless it's a
+// lot.
+fn Desk.list(edit self, load: Load, left: Int) -> List<Reply> {
   proved require @platform is :clear
 
   // A lot's load is split into lines just as any other is.
   claim if (old self).is_lot() {
     result is [:lines(_, entries), _]
-      and entries.map(entry => entry.gross) == load.final_sacks()
+      and entries.map(entry => entry.gross) == load.final_sacks(left)
       and entries.all(entry => entry.sacks == weights.fewest_bags(entry.gross))
   }
 
   if @lot_mark() is some(mark) {
     before = @lot.lines.size
-    @lot.add(load.final_sacks())
+    @lot.add(load.final_sacks(left))
     entries = @lot.lines[before..].map(line => line.entry(mark.bag))
     return [:lines(before + 1, entries), subtotal(@lot, mark)]
   }
 
-  [close(load, @mark.take())]
+  [close(load, left, @mark.take())]
 }
 
 fn subtotal(so_far: Lot, mark: Mark) -> Reply {
@@ -726,16 +731,16 @@ fn subtotal(so_far: Lot, mark: Mark) -> Reply {
   :subtotal(mark.name, paid.sacks(), paid.net)
 }
 
-fn close(load: Load, mark: Mark?) -> Reply {
+fn close(load: Load, left: Int, mark: Mark?) -> Reply {
   // A marked load is listed in full, under its own name and with its own bags.
   claim if mark is some(marked) {
     result is :receipt(name, paid)
       and name == marked.name
       and paid.entries.sum(entry => entry.gross) == load.sacks.sum()
-      and paid.entries.map(entry => entry.gross) == load.final_sacks()
+      and paid.entries.map(entry => entry.gross) == load.final_sacks(left)
       and paid.entries.all(entry => entry.net == entry.gross - entry.sacks * marked.bag)
   }
 
   Mark { name, bag, .. } = mark else return :unmarked(load.sacks.sum())
-  :receipt(name, Receipt.new(load.final_sacks(), bag))
+  :receipt(name, Receipt.new(load.final_sacks(left), bag))
 }

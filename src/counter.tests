@@ -974,6 +974,30 @@ test "nor does it make two of a sack that weighs as much as two others" {
     == list_of([62_300, 14_000, 47_300])
 }
 
+test "nor does coffee that's moved between sacks, leaks slowly, or stays on the platform" {
+  expect list_after([50_000, 190_000, 189_000, 190_000, 139_000, 0])
+    == sack_and_pair(50_000, 140_000)
+  expect list_after([50_000, 190_000, 50_000, 49_910, 49_820, 49_730, 49_640, 0])
+    == sack_and_pair(50_000, 140_000)
+  expect list_after([50_000, 190_000, 140_500, 500]) == sack_and_pair(50_000, 140_000)
+}
+
+test "nor does a scoop in a load that's leaned on as it goes on and comes off" {
+  on = held([50_000]) + brief([70_000]) + held([190_000, 191_000])
+  expect list_after_stretches(on + held([140_000]) + brief([30_000]) + held([0]))
+    == sack_and_pair(50_000, 141_000)
+}
+
+test "a scoop excuses only the differences that it could have made" {
+  // The scoop of 3 kg goes into a sack that comes off with another.
+  expect list_after([130_000, 192_000, 259_000, 262_000, 202_000, 132_000, 0])
+    == list_of([70_000, 60_000, 62_000, 70_000])
+}
+
+test "a sack that noise tipped over 80 kg has one bag, after a scoop into another" {
+  expect list_after([80_040, 140_000, 141_000, 79_960, 0]) == list_of([79_960, 61_040])
+}
+
 test "drops that are only near the entries aren't taken for them, with no scoop" {
   expect list_after([130_000, 192_000, 259_000, 199_000, 129_000, 0])
     == list_of([70_000, 60_000, 62_000, 67_000])

@@ -3,6 +3,7 @@
 // A sack that comes off may be the start of unloading, so it stays in the load. It's withdrawn only
 // if something else goes on before the platform clears.
 import ./loading { Entry, grosses }
+import ./scooping { Scoops }
 import ./separating
 import ./unloading { Off, Return, Stop, off_now, undone_by }
 import ./withdrawing
@@ -19,6 +20,7 @@ pub type Load {
   // What the list is made from. Unlike `sacks`, it makes no guess at which pile a withdrawn sack
   // came from, and it says which weights are in doubt.
   entries: List<Entry>,
+  scoops: Scoops,  // up to the level before the last
 }
   claim loading.total(@entries) == @sacks.sum()
   claim every stop in @stops { stop.above >= 0 and stop.weight + stop.above <= @sacks.sum() }
@@ -28,7 +30,7 @@ pub type Load {
     }
   }
 
-pub fn Load.new(first: Gross, is_held: Bool) -> Load {
+pub fn Load.new(first: Gross, is_held: Bool, lying: Int = 0) -> Load {
   claim result.stops.is_empty()
     and result.sacks == [first]
     and result.entries == [Entry { gross: first, basis: loading.basis_above([], is_held) }]
@@ -36,20 +38,34 @@ pub fn Load.new(first: Gross, is_held: Bool) -> Load {
   Load {
     sacks: [first],
     entries: [Entry { gross: first, basis: if is_held { :weighed } else { :paused } }],
+    scoops: Scoops.new(lying),
   }
 }
 
-// The weights to list when the platform has cleared.
-pub fn Load.final_sacks(self) -> List<Gross> {
+// The weights to list when the platform has cleared, with `left` grams lying on it.
+pub fn Load.final_sacks(self, left: Int) -> List<Gross> {
   claim result.sum() == @sacks.sum()
     and result.size >= @entries.count(entry => entry.basis is not :paused)
   claim if every i in 0..@stops.size {
     separating.drop_at(i, @sacks.sum(), @stops) <= weights.heaviest_sack
   } {
-    result == separating.listed(@entries, @stops)
+    result == separating.listed(@entries, @stops, @final_scoops(left))
   }
 
-  separating.listed(@entries, separating.with_spills_moved(@sacks.sum(), @widened_stops()))
+  stops = separating.with_spills_moved(@sacks.sum(), @widened_stops())
+  separating.listed(@entries, stops, @final_scoops(left))
+}
+
+fn Load.final_scoops(self, left: Int) -> Scoops {
+  var scoops = @scoops
+  scoops.follow(@scooped())
+  scoops.finish(left)
+  scoops
+}
+
+// What's on the platform and what has come off it, less what went on.
+fn Load.scooped(self) -> Int {
+  @weight() + off_now(@stops).settled - @entries.sum(entry => entry.as_added())
 }
 
 fn Load.widened_stops(self) -> List<Stop> {
@@ -210,6 +226,7 @@ pub fn Load.move_to(edit self, weight: Level, is_held: Bool) -> List<Change> {
     }
   }
 
+  @scoops.follow(@scooped())
   grams = weight - @weight()
   if grams <= -@least_on() {
     Off { settled, held } = off_now(@stops)

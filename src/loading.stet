@@ -216,7 +216,7 @@ pub fn without_leans(entries: [Entry], drops: [Gross]) -> List<Entry> {
   claim if is_lone { bags(result) == bags_when_held(entries) }
 
   sacks = grosses(entries)
-  var kept = List<Entry>(), lean = 0
+  var kept = List<Entry>(), lean = 0, lean_as_added = 0
   for at, entry in entries {
     invariant total(kept) + lean == total(entries[..at])
     invariant lean == 0
@@ -242,16 +242,21 @@ pub fn without_leans(entries: [Entry], drops: [Gross]) -> List<Entry> {
       == bags_when_held(entries[..at])
         + if entry.basis is :paused { 0 } else { bags_in(pause_before(at, entries) + entry.gross) }
 
-    gross = Gross(lean + entry.gross)
+    var joined = Entry { ..entry, gross: lean + entry.gross }
+    if lean > 0 {
+      joined.before_scoops = Gross.of(lean_as_added + entry.as_added())
+    }
+
     lean = 0
     if entry.basis is not :paused {
-      kept.push(Entry { ..entry, gross })
+      kept.push(joined)
     } else if entries.get(at + 1) is some(next)
         and next.basis is not :weighed
-        and may_be_lean(gross, next.gross, sacks, drops) {
-      lean = gross
+        and may_be_lean(joined.gross, next.gross, sacks, drops) {
+      lean = joined.gross
+      lean_as_added = joined.as_added()
     } else {
-      kept.push(Entry { gross, basis: :guessed })
+      kept.push(Entry { ..joined, basis: :guessed })
     }
   }
 

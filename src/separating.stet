@@ -1,7 +1,8 @@
 // Makes the list of a load's sacks, from the entries that went on and the drops as it came off.
 import ./loading { Entry, grosses }
 import ./matching { Match }
-import ./unloading { Stop, drop_after }
+import ./scooping { Scoops }
+import ./unloading { Stop, drop_after, drop_sizes }
 import ./weights { Gross, bags_for, costs_bag, count_of, heaviest_sack, lightest_sack, tolerance }
 
 // Whether the list has a line for each drop, and each line is one sack within 200 g of a drop.
@@ -13,7 +14,7 @@ spec fn is_just(list: [Gross], drops: [Gross]) -> Bool {
 
 // Returns the weights to list. An entry that's in doubt can't stand against sacks that came off one
 // at a time.
-pub fn listed(entries: [Entry], stops: [Stop]) -> List<Gross> {
+pub fn listed(entries: [Entry], stops: [Stop], scoops: Scoops) -> List<Gross> {
   claim result.sum() == loading.total(entries)
     and result.size >= entries.count(entry => entry.basis is not :paused)
 
@@ -35,13 +36,27 @@ pub fn listed(entries: [Entry], stops: [Stop]) -> List<Gross> {
 
   sacks = grosses(entries)
   sure = loading.weighed(entries)
-  drops = drops_from(sacks.sum(), without_leans(sacks, stops))
+  counted = without_leans(sacks, stops)
+  drops = drops_from(sacks.sum(), counted)
   if sure.size < sacks.size <= drops.size
       and (may_be_single(sure, drops) or are_roughly_single(sure, sacks, drops, stops)) {
     return one_by_one(sacks, drops, error: tolerance)
   }
 
-  separated(grosses(loading.without_leans(entries, drops)), stops)
+  // If a scoop is all that keeps each entry from having a drop of its own, no other reading of the
+  // drops is considered. It may also be why a brief stop passed for a lean.
+  kept = loading.without_leans(entries, drops)
+  on = kept.map(entry => Int(entry.as_added()))
+  are_whole = scoops.explain(on, drop_sizes(stops)) or scoops.explain(on, drop_sizes(counted))
+  if are_whole and not may_be_single(grosses(kept), drops) { return whole(grosses(kept), drops) }
+
+  separated(grosses(kept), stops)
+}
+
+// Lists entries that each came off whole. One that noise has tipped over 80 kg is still one sack.
+fn whole(sacks: [Gross], drops: [Gross]) -> List<Gross> {
+  is_tipped = sacks.any(gross => gross > heaviest_sack) and matching.look_single(sacks, drops)
+  if is_tipped { drops.reversed() } else { copy sacks }
 }
 
 // Returns the sacks, with any that went on together and came off separately listed separately.

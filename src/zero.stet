@@ -5,7 +5,11 @@ import ./weights { Least, Level, zero_limit }
 // How the platform last read without a load, compared with the limit.
 pub type Standing = ok | high | low
 
-pub type Zero { pub readonly grams: Int = 0, pub readonly standing: Standing = :ok }
+pub type Zero {
+  pub readonly grams: Int = 0,
+  pub readonly standing: Standing = :ok,
+  pub readonly lying: Int = 0,  // what lay on the platform at the last level without a load
+}
   // The limit is from the scale's own zero, so small moves can't add up to a large one.
   claim -zero_limit <= @grams <= zero_limit
 
@@ -36,4 +40,9 @@ pub fn Zero.follow(edit self, level: Settled) {
   } else {
     @standing = if level.grams < 0 or @standing is :low { :low } else { :high }
   }
+
+  @lying = @lying_at(level)
 }
+
+// What lies on the platform at a level without a load.
+pub fn Zero.lying_at(self, level: Settled) -> Int { max(level.grams - @grams, 0) }

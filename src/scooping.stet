@@ -1,0 +1,49 @@
+// Keeps count of the coffee that's scooped or spilled around a load's sacks, which is how far an
+// entry may differ from its own drop.
+import ./weights { noise, tolerance }
+
+pub type Scoops {
+  net: Int = 0,      // what all the changes come to
+  counted: Int = 0,  // and what they came to when the last was counted
+  gained: Int = 0,   // the most that sacks may have gained in all
+  lost: Int = 0,     // and lost
+  lying: Int,        // what lay on the platform before the load
+}
+
+pub fn Scoops.new(lying: Int) -> Scoops { Scoops { lying } }
+
+// Takes note that the changes now come to `net`. Noise isn't counted, but a slow leak adds up.
+pub fn Scoops.follow(edit self, net: Int) {
+  @net = net
+  if (net - @counted).abs() <= noise { return }
+  @count(net - @counted)
+  @counted = net
+}
+
+// Takes note of what's `left` on the platform once the load is off. What lay there before was
+// weighed with the first sack, and any of it that's gone came off with another. Any more that's
+// left has leaked from a sack.
+pub fn Scoops.finish(edit self, left: Int) {
+  @net -= left
+  @count(-max(@lying, left))
+  @count(max(@lying - left, 0))
+}
+
+// A change is measured with noise too.
+fn Scoops.count(edit self, grams: Int) {
+  if grams > noise { @gained += grams + tolerance }
+  if grams < -noise { @lost += tolerance - grams }
+}
+
+// Whether each entry can have had a drop of its own. They're given as they went `on` and came
+// `off`, without any scoop or spill. The last drop, to the empty platform, is whatever remains.
+pub fn Scoops.explain(self, on: [Int], off: [Int]) -> Bool {
+  if on.size != off.size + 1 { return false }
+
+  // No other way to pair them needs less to have been gained, or less to have been lost.
+  entries = on.sorted()
+  drops = (off + [on.sum() + @net - off.sum()]).sorted()
+  changes = List.filled_by(on.size, at => drops[at] - entries[at])
+  changes.sum(grams => max(grams - tolerance, 0)) <= @gained
+    and changes.sum(grams => max(-grams - tolerance, 0)) <= @lost
+}
