@@ -97,6 +97,8 @@ None.
   of over 100 g counts for 200 g more. What lay there before the load and is gone after it counts both ways.
 - The list is then those entries, unless one is over 80 kg by no more than the noise and all came off as
   single sacks. It's then the drops, so that rule 8 holds.
+- If a scoop joined a small top sack to the entry below, and each had a drop of its own after all, the list
+  is the drops where it would otherwise have more lines than those.
 - If the drops could all be single sacks, they're taken to be, even where one of them weighs as much as
   two small sacks that went on separately.
 - If single sacks are each within 5 kg of an entry, as after a scoop or a spill, they're listed at the

@@ -988,6 +988,17 @@ test "nor does a scoop in a load that's leaned on as it goes on and comes off" {
     == sack_and_pair(50_000, 141_000)
 }
 
+test "nor does a scoop that was taken to have emptied a small top sack" {
+  expect list_after([50_000, 190_000, 196_000, 193_000, 187_000, 47_000, 0])
+    == sack_and_pair(47_000, 140_000)[..2] + [list_of([6_000])[0], "TOTAL ana sacks=4 net=190200"]
+}
+
+test "nor do two such scoops" {
+  on: List<Int> = [50_000, 190_000, 196_000, 193_000, 200_000, 196_000]
+  expect grosses_in(list_after(on + [190_000, 183_000, 140_000, 0]))
+    == [6_000, 7_000, 43_000, 140_000]
+}
+
 test "a scoop excuses only the differences that it could have made" {
   // The scoop of 3 kg goes into a sack that comes off with another.
   expect list_after([130_000, 192_000, 259_000, 262_000, 202_000, 132_000, 0])

@@ -12,16 +12,24 @@ pub type Basis = weighed | paused | guessed
 pub data Entry {
   gross: Gross,
   basis: Basis,
-  before_scoops: Gross? = none,  // if any have been put down to it
+  // The steps that it went on in, if it isn't just one of them any more. A scoop may have changed
+  // it, or seemed to empty a later one.
+  made_of: List<Gross> = [],
 }
 
-pub fn Entry.as_added(self) -> Gross { @before_scoops else @gross }
+pub fn Entry.steps(self) -> List<Gross> {
+  if @made_of.is_empty() { [@gross] } else { @made_of }
+}
+
+pub fn Entry.as_added(self) -> Int {
+  if @made_of.is_empty() { @gross } else { @made_of.sum() }
+}
 
 // The least that it may show, and still be what it was.
-pub fn Entry.least(self) -> Level { min(@gross, @as_added()) - tolerance }
+pub fn Entry.least(self) -> Level { min(@gross, @made_of.first() else @gross) - tolerance }
 
 fn Entry.scoop(edit self, grams: Int) {
-  @before_scoops = @as_added()
+  @made_of = @steps()
   @gross += grams
 }
 
@@ -124,7 +132,7 @@ pub fn stack_to(edit entries: List<Entry>, weight: Gross, is_held: Bool, is_gues
     :weighed
   }
 
-  var before_scoops: Gross? = none
+  var made_of = List<Gross>()
   while weight - weight_of(entries) < lightest_sack {
     spec taken = (old entries)[entries.size..]
 
@@ -144,10 +152,12 @@ pub fn stack_to(edit entries: List<Entry>, weight: Gross, is_held: Bool, is_gues
 
     top = entries.pop() else panic("a weight is at least a sack")
     if top.basis is not :weighed { basis = :guessed }
-    before_scoops = top.as_added()
+    made_of = top.steps() + made_of
   }
 
-  entries.push(Entry { gross: weight - weight_of(entries), basis, before_scoops })
+  // The load can't still have more sacks than this, which bounds the steps that are kept.
+  made_of.truncate(weight / lightest_sack)
+  entries.push(Entry { gross: weight - weight_of(entries), basis, made_of })
 }
 
 // Makes the entries add up to `weight`, after scoops and spills while sacks were off. Those add no
@@ -216,7 +226,7 @@ pub fn without_leans(entries: [Entry], drops: [Gross]) -> List<Entry> {
   claim if is_lone { bags(result) == bags_when_held(entries) }
 
   sacks = grosses(entries)
-  var kept = List<Entry>(), lean = 0, lean_as_added = 0
+  var kept = List<Entry>(), lean = 0, lean_steps = List<Gross>()
   for at, entry in entries {
     invariant total(kept) + lean == total(entries[..at])
     invariant lean == 0
@@ -242,21 +252,19 @@ pub fn without_leans(entries: [Entry], drops: [Gross]) -> List<Entry> {
       == bags_when_held(entries[..at])
         + if entry.basis is :paused { 0 } else { bags_in(pause_before(at, entries) + entry.gross) }
 
-    var joined = Entry { ..entry, gross: lean + entry.gross }
-    if lean > 0 {
-      joined.before_scoops = Gross.of(lean_as_added + entry.as_added())
-    }
+    var step = Entry { ..entry, gross: lean + entry.gross }
+    if lean > 0 { step.made_of = lean_steps + entry.steps() }
 
     lean = 0
     if entry.basis is not :paused {
-      kept.push(joined)
+      kept.push(step)
     } else if entries.get(at + 1) is some(next)
         and next.basis is not :weighed
-        and may_be_lean(joined.gross, next.gross, sacks, drops) {
-      lean = joined.gross
-      lean_as_added = joined.as_added()
+        and may_be_lean(step.gross, next.gross, sacks, drops) {
+      lean = step.gross
+      lean_steps = step.steps()
     } else {
-      kept.push(Entry { ..joined, basis: :guessed })
+      kept.push(Entry { ..step, basis: :guessed })
     }
   }
 

@@ -44,13 +44,27 @@ pub fn listed(entries: [Entry], stops: [Stop], scoops: Scoops) -> List<Gross> {
   }
 
   // If a scoop is all that keeps each entry from having a drop of its own, no other reading of the
-  // drops is considered. It may also be why a brief stop passed for a lean.
+  // drops is considered.
   kept = loading.without_leans(entries, drops)
-  on = kept.map(entry => Int(entry.as_added()))
-  are_whole = scoops.explain(on, drop_sizes(stops)) or scoops.explain(on, drop_sizes(counted))
-  if are_whole and not may_be_single(grosses(kept), drops) { return whole(grosses(kept), drops) }
+  on = kept.map(entry => entry.as_added())
+  if have_own_drops(on, stops, counted, scoops) and not may_be_single(grosses(kept), drops) {
+    return whole(grosses(kept), drops)
+  }
 
-  separated(grosses(kept), stops)
+  // A small entry that a scoop seemed to empty may have had its own drop all the same.
+  list = separated(grosses(kept), stops)
+  steps = kept.flat_map(entry => entry.steps().map(gross => Int(gross)))
+  if list.size > steps.size and have_own_drops(steps, stops, counted, scoops) {
+    return if drops.size > kept.size { drops.reversed() } else { grosses(kept) }
+  }
+
+  list
+}
+
+// It tries all the stops as well as those that `counted`, since a scoop can be why a brief one
+// passed for a lean.
+fn have_own_drops(on: [Int], stops: [Stop], counted: [Stop], scoops: Scoops) -> Bool {
+  scoops.explain(on, drop_sizes(stops)) or scoops.explain(on, drop_sizes(counted))
 }
 
 // Lists entries that each came off whole. One that noise has tipped over 80 kg is still one sack.
