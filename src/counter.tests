@@ -382,6 +382,11 @@ test "small sacks that come off together stay separate among any piles" (seed: I
   expect_just(list_after(levels_of(on, off)), on)
 }
 
+test "noise doesn't make two of a sack that came off with another" {
+  expect list_after([39_000, 99_040, 128_460, 159_020, 128_460, 98_980, 0])
+    == list_of([39_000, 60_040, 29_420, 30_560])
+}
+
 // No two sets of these weigh within 2 kg of each other, so a weight shows which sacks it's of. And
 // no two of them are light enough together to pass for one.
 const telltale_sacks: List<Int> = [33_800, 52_800, 62_700, 68_700, 71_500, 74_400]
