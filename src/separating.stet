@@ -86,6 +86,16 @@ pub fn separated(sacks: [Gross], stops: [Stop]) -> List<Gross> {
     }
   }
 
+  // Entries that can be shared out whole among the drops are the list. `owners` says which drop
+  // each was in. A sack that noise tipped over 80 kg may be listed as it came off.
+  claim if stops.all(stop => stop.is_held) and drops_from(sacks.sum(), stops) returns off {
+    every owners: List<Int> {
+      if off.size <= sacks.size and matching.add_up(sacks, off, owners) {
+        result == sacks or (result == off.reversed() and off.size == sacks.size)
+      }
+    }
+  }
+
   drops = drops_from(sacks.sum(), without_leans(sacks, stops))
   if stops.is_empty() { return copy sacks }
   if exactly(sacks, drops) is some(found) { return found }

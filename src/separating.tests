@@ -1,3 +1,5 @@
+import random
+
 fn stops_at(levels: [Gross], is_held: Bool = false) -> List<Stop> {
   levels.map(weight => Stop { weight, is_held })
 }
@@ -93,4 +95,25 @@ test "a sack that's left behind by the rest of its pile counts only if it's held
 test "piles are separated after another comes off whole, however quickly" {
   expect separated([130_000, 127_000, 140_000], stops_at([257_000, 195_000, 127_000, 67_000]))
     == [67_000, 60_000, 68_000, 62_000, 140_000]
+}
+
+test "entries that come off whole are the list, in any groups and with any noise" (seed: Int) {
+  var rng = random.new(seed)
+  for count in [5, 10, 15, 20, 20, 25] {
+    // One of them may be a pile.
+    var on =
+      List.filled_by(count, at => rng.between(25_000, if at == 0 { 150_000 } else { 75_000 }))
+    up = List.filled_by(count, at => on[..at + 1].sum() + rng.between(-50, 50))
+    entries = List.filled_by(count, at => Gross(up[at] - (up.get(at - 1) else 0)))
+
+    var down = List<Gross>()
+    most = rng.between(2, 3)
+    rng.shuffle(edit on)
+    while on.size > most {
+      on.truncate(on.size - rng.between(1, most))
+      down.push(on.sum() + rng.between(-50, 50))
+    }
+
+    expect separated(entries, stops_at(down, is_held: true)) == entries
+  }
 }
