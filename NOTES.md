@@ -99,6 +99,8 @@ None.
   single sacks. It's then the drops, so that rule 8 holds.
 - If a scoop joined a small top sack to the entry below, and each had a drop of its own after all, the list
   is the drops where it would otherwise have more lines than those.
+- If the entries can be shared out whole among the drops, with each step off by up to 100 g, the list is
+  those entries. So it is if that can't be ruled out in a million tries.
 - If the drops could all be single sacks, they're taken to be, even where one of them weighs as much as
   two small sacks that went on separately.
 - If single sacks are each within 5 kg of an entry, as after a scoop or a spill, they're listed at the

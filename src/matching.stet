@@ -35,6 +35,13 @@ pub spec fn are_single(drops: [Gross], entries: [Gross], owners: [Int]) -> Bool 
     and every id, entry in entries { entry - noise <= heaviest_sack * owned(drops, owners, id) }
 }
 
+// Whether each entry is in one of the drops, and each drop is just its entries.
+pub spec fn are_whole(entries: [Gross], drops: [Gross], owners: [Int]) -> Bool {
+  drops.size <= entries.size
+    and add_up(entries, drops, owners)
+    and every at in 0..entries.size { 0 <= (owners.get(at) else -1) < drops.size }
+}
+
 // Whether the drops look like one sack each, going only by their sizes and their number.
 pub fn look_single(entries: [Gross], drops: [Gross]) -> Bool {
   claim if result {
@@ -63,14 +70,34 @@ pub fn look_single(entries: [Gross], drops: [Gross]) -> Bool {
 
 // Whether each of `totals` may be the sum of some of `parts`, with no part used twice. It's false
 // only if that has been ruled out.
-pub fn may_add_up(parts: [Gross], totals: [Gross]) -> Bool {
+pub fn may_add_up(parts: [Gross], totals: [Gross], tries: Int = max_tries) -> Bool {
   claim every owners: List<Int> {
     if add_up(parts, totals, owners) { result }
   }
 
   var search = Search.new(totals, parts, error: noise, may_join: false)
+  search.tries_left = tries
 
   search.match_rest()
+}
+
+// Whether each entry may have come off whole, alone or with others. It's false only if that has
+// been ruled out, and no pile is separated until it is. So this search gets more tries than most.
+pub fn may_be_whole(entries: [Gross], drops: [Gross]) -> Bool {
+  claim every owners: List<Int> {
+    if are_whole(entries, drops, owners) { result }
+  }
+
+  // Among sacks that are much alike, the search would be slow to find an entry that fits no drop.
+  lightest = entries.min() else lightest_sack
+  drops.size <= entries.size
+    and entries.all(entry => drops.any(drop => could_hold(drop, entry, lightest)))
+    and may_add_up(entries, drops, tries: 10 * max_tries)
+}
+
+// Whether a drop is the entry by itself, or has room for one more as well.
+fn could_hold(drop: Gross, entry: Gross, lightest: Gross) -> Bool {
+  is_same_weight(drop, entry) or drop >= entry + lightest - 3 * noise
 }
 
 // Finds a match in which each entry came off whole, alone or with others, or in drops of its own.

@@ -26,3 +26,14 @@ test "an entry isn't split into drops that are other entries" {
 test "there's no match if a drop has part of a pile and something else" {
   expect find([133_900, 60_000], [63_200, 130_700]) is none
 }
+
+test "entries may have come off whole unless that's ruled out" {
+  expect may_be_whole([39_000, 60_040, 29_420, 30_560], [30_560, 29_480, 98_980])
+  expect not may_be_whole([130_000, 62_000, 67_000], [60_000, 70_000, 129_000])
+}
+
+test "a pile that fits no drop is ruled out, however many sacks are alike" {
+  singles = List.filled(24, Gross(69_000))
+  drops = singles[..16] + List.filled(4, Gross(138_000))
+  expect not may_be_whole(singles + [138_300], [69_150, 69_150] + drops)
+}

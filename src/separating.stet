@@ -90,7 +90,7 @@ pub fn separated(sacks: [Gross], stops: [Stop]) -> List<Gross> {
   // each was in. A sack that noise tipped over 80 kg may be listed as it came off.
   claim if stops.all(stop => stop.is_held) and drops_from(sacks.sum(), stops) returns off {
     every owners: List<Int> {
-      if off.size <= sacks.size and matching.add_up(sacks, off, owners) {
+      if matching.are_whole(sacks, off, owners) {
         result == sacks or (result == off.reversed() and off.size == sacks.size)
       }
     }
@@ -121,6 +121,13 @@ fn exactly(sacks: [Gross], drops: [Gross]) -> List<Gross>? {
     }
   }
 
+  claim every owners: List<Int> {
+    if matching.are_whole(sacks, drops, owners) {
+      result is some(found)
+        and (found == sacks or (found == drops.reversed() and drops.size == sacks.size))
+    }
+  }
+
   prove every owners: List<Int> {
     if matching.are_single(drops, sacks, owners) and sacks.size == drops.size {
       every gross in sacks {
@@ -133,6 +140,9 @@ fn exactly(sacks: [Gross], drops: [Gross]) -> List<Gross>? {
 
   // If every sack may have come off by itself, no other reading of the drops is considered.
   if may_be_single(sacks, drops) { return one_by_one(sacks, drops) }
+
+  // Nor is one if every entry may have come off whole, even where another would fit more closely.
+  if matching.may_be_whole(sacks, drops) { return copy sacks }
 
   // The last part is left to be the remainder, which takes up the noise.
   Match { is_whole, parts } = try matching.find(sacks, drops)
