@@ -43,12 +43,21 @@ pub type Counter {
   claim if @desk.platform is :loaded(load) { @held.has(load.sacks.sum() + @desk.zero.grams) }
 
   // The desk keeps up with the last level that counted.
-  claim (@desk.platform is :clear) == (@filter.counted - @desk.zero.grams < lightest_sack)
+  claim fits(@desk.platform, @filter.counted - @desk.zero.grams)
   claim if @desk.platform is :loaded(load) and @desk.stage is not :mixed {
     @filter.counted - @desk.zero.grams <= load.level() + tolerance
   }
 
 pub fn Counter.new(rate: Rate) -> Counter { Counter { filter: LevelFilter.new(rate) } }
+
+// Whether the platform can be in this state with `grams` on it. Under 5 kg, only a load can be on.
+spec fn fits(platform: Platform, grams: Int) -> Bool {
+  match platform {
+    :clear => grams < lightest_sack
+    :loaded(_) => grams >= lightest_sack - tolerance
+    :refused => grams >= lightest_sack
+  }
+}
 
 spec fn is_list(reply: Reply) -> Bool { reply is :receipt(_, _) | :unmarked(_) }
 
@@ -164,9 +173,10 @@ pub fn Counter.handle(edit self, request: Request) -> List<Reply> {
 // Has the level that the scale is showing count as held. Only the wait for that is skipped, and not
 // the settling, so a scale that's still moving has no weight to take.
 fn Counter.weigh_now(edit self) -> List<Reply> {
-  // A press takes just a level that has settled 5 kg or more above the zero point, which is then
-  // held. Any other changes nothing.
-  claim if (old @filter).level() is some(shown) and shown.grams - old @desk.zero.grams >= 5_000 {
+  // A press takes just a level that has settled with a sack on the platform, which is then held.
+  // Any other changes nothing.
+  claim if (old @filter).level() is some(shown)
+      and shown.grams - old @desk.zero.grams >= (old @desk).least_sack() {
     result is [.., :held]
       and @filter.level() is some(now)
       and now.is_held
@@ -218,17 +228,19 @@ fn Counter.read(edit self, reading: Reading) -> List<Reply> {
   }
 
   // Unless the scale's level counts, a reading gets no reply and changes nothing.
-  claim if not counts(old @filter, @filter) { result.is_empty() and identical(@desk, old @desk) }
+  claim if not counts(old @filter, @filter, old @desk) {
+    result.is_empty() and identical(@desk, old @desk)
+  }
 
   // A load of a lot joins it just when the platform clears.
   claim joins_lot(old @desk, @desk, result)
-  claim if old @desk.platform is :loaded(_) and clears(old @filter, @filter, old @desk.zero) {
+  claim if old @desk.platform is :loaded(_) and clears(old @filter, @filter, old @desk) {
     @desk.platform is :clear
   }
 
   // Any other load gets one list then, and its mark gives way to any that was waiting.
   claim if old @desk.platform is :loaded(load)
-      and clears(old @filter, @filter, old @desk.zero)
+      and clears(old @filter, @filter, old @desk)
       and not (old @desk).is_lot() {
     result.count(reply => is_list(reply)) == 1
       and @filter.level() is some(cleared)
@@ -244,16 +256,20 @@ fn Counter.read(edit self, reading: Reading) -> List<Reply> {
   }
 
   // While it's on, it stays a load and the zero point stays put.
-  claim if old @desk.platform is :loaded(_) and not clears(old @filter, @filter, old @desk.zero) {
+  claim if old @desk.platform is :loaded(_) and not clears(old @filter, @filter, old @desk) {
     @desk.platform is :loaded(_) and @desk.zero == old @desk.zero
   }
 
   // Putting sacks back withdraws nothing, whatever brief levels there were on the way.
   claim if old @desk.platform is :loaded(load)
       and @filter.level() is some(level)
-      and load.came_down_from(level.grams - old @desk.zero.grams)
+      and load.is_back_at(level.grams - old @desk.zero.grams)
       and @desk.platform is :loaded(now) {
     now.sacks == load.sacks
+  }
+
+  claim if @filter.level() is some(level) and puts_back(old @desk, level) {
+    not result.any(reply => reply is :change(:withdrawn(_), _))
   }
 
   // Leaving a load on never adds a sack to it, even if the scale creeps.
@@ -273,7 +289,7 @@ fn Counter.read(edit self, reading: Reading) -> List<Reply> {
     spec previous = if at == 0 { old @filter.counted } else { counted[at - 1].grams }
 
     invariant if at == 0 { replies.is_empty() and identical(@desk, old @desk) }
-    invariant (@desk.platform is :clear) == (previous - @desk.zero.grams < lightest_sack)
+    invariant fits(@desk.platform, previous - @desk.zero.grams)
 
     // A pause may be the load's sum for now, since a higher level is sure to follow.
     invariant if @desk.platform is :loaded(load) {
@@ -289,7 +305,7 @@ fn Counter.read(edit self, reading: Reading) -> List<Reply> {
 
     invariant if at > 0
         and old @desk.platform is :loaded(load)
-        and clears(old @filter, @filter, old @desk.zero)
+        and clears(old @filter, @filter, old @desk)
         and not (old @desk).is_lot() {
       replies.count(reply => is_list(reply)) == 1
         and @filter.level() is some(cleared)
@@ -303,16 +319,19 @@ fn Counter.read(edit self, reading: Reading) -> List<Reply> {
         and @desk.waiting == old @desk.waiting
     }
 
-    invariant if old @desk.platform is :loaded(_)
-        and not clears(old @filter, @filter, old @desk.zero) {
+    invariant if old @desk.platform is :loaded(_) and not clears(old @filter, @filter, old @desk) {
       @desk.platform is :loaded(_) and @desk.zero == old @desk.zero
     }
 
     invariant if old @desk.platform is :loaded(load)
         and @filter.level() is some(last)
-        and load.came_down_from(last.grams - old @desk.zero.grams)
+        and load.is_back_at(last.grams - old @desk.zero.grams)
         and @desk.platform is :loaded(now) {
       now.sacks == load.sacks
+    }
+
+    invariant if @filter.level() is some(last) and puts_back(old @desk, last) {
+      not replies.any(reply => reply is :change(:withdrawn(_), _))
     }
 
     invariant if old @desk.platform is :loaded(_) and is_left_on(old @filter, @filter) {
@@ -326,7 +345,7 @@ fn Counter.read(edit self, reading: Reading) -> List<Reply> {
     prove at == 0 or level.grams >= previous + lightest_sack
     prove if at == counted.size - 1 {
       (level.is_held and held.has(level.grams))
-        or (at == 0 and not level.is_held and level.grams <= previous - lightest_sack)
+        or (at == 0 and not level.is_held and level.grams <= previous - (old @desk).quick_drop())
     }
 
     replies.append(@desk.weigh(level))
@@ -337,15 +356,22 @@ fn Counter.read(edit self, reading: Reading) -> List<Reply> {
 }
 
 // Whether the scale's level is held, or has settled at least a sack below the last that counted.
-spec fn counts(before: LevelFilter, after: LevelFilter) -> Bool {
-  after.level() is some(level) and (level.is_held or level.grams <= before.counted - lightest_sack)
+spec fn counts(before: LevelFilter, after: LevelFilter, desk: Desk) -> Bool {
+  after.level() is some(level)
+    and (level.is_held or level.grams <= before.counted - desk.quick_drop())
 }
 
 // Whether such a level shows less than a sack on the platform.
-spec fn clears(before: LevelFilter, after: LevelFilter, zero: Zero) -> Bool {
-  counts(before, after)
+spec fn clears(before: LevelFilter, after: LevelFilter, desk: Desk) -> Bool {
+  counts(before, after, desk)
     and after.level() is some(level)
-    and level.grams - zero.grams < lightest_sack
+    and level.grams - desk.zero.grams < desk.least_sack()
+}
+
+// Whether a level is one that the load came down from, or a rise of what the latest drops took off.
+spec fn puts_back(desk: Desk, level: Settled) -> Bool {
+  weight = level.grams - desk.zero.grams
+  desk.platform is :loaded(load) and (load.came_down_from(weight) or load.is_undone_at(weight))
 }
 
 // Whether the scale's level is no more than 4 kg above the last that counted.
@@ -569,7 +595,7 @@ fn Desk.weigh(edit self, level: Settled) -> List<Reply> {
       and @platform is :clear)
 
   // The platform is clear exactly when it holds less than a sack.
-  claim (@platform is :clear) == (level.grams - old @zero.grams < weights.lightest_sack)
+  claim (@platform is :clear) == (level.grams - old @zero.grams < (old self).least_sack())
 
   // No load is started on a scale that reads low.
   claim if old @zero.standing is :low and old @platform is not :loaded(_) {
@@ -616,9 +642,13 @@ fn Desk.weigh(edit self, level: Settled) -> List<Reply> {
   }
 
   claim if old @platform is :loaded(load)
-      and load.came_down_from(level.grams - old @zero.grams)
+      and load.is_back_at(level.grams - old @zero.grams)
       and @platform is :loaded(now) {
     now.sacks == load.sacks
+  }
+
+  claim if puts_back(old self, level) {
+    not result.any(reply => reply is :change(:withdrawn(_), _))
   }
 
   claim if @platform is :loaded(load) and @stage is not :mixed {
@@ -633,9 +663,11 @@ fn Desk.weigh(edit self, level: Settled) -> List<Reply> {
     not result.any(reply => reply is :change(:added(_), _))
   }
 
-  // No level takes a sack's weight out of a lot's load, and the one that mixes it takes nothing.
+  // No level takes a sack's weight out of a lot's load, except for the spills while its sacks were
+  // off. The one that mixes it takes nothing.
   claim if @is_lot() and old @platform is :loaded(load) and @platform is :loaded(now) {
-    now.sacks.sum() > load.sacks.sum() - lightest_sack
+    (now.sacks.sum() > load.sacks.sum() - lightest_sack
+        or load.is_all_undone_at(level.grams - old @zero.grams))
       and (@stage is :open or now.sacks == load.sacks)
   }
 

@@ -46,9 +46,9 @@ pub fn Load.new(first: Gross, is_held: Bool, lying: Int = 0) -> Load {
 pub fn Load.final_sacks(self, left: Int) -> List<Gross> {
   claim result.sum() == @sacks.sum()
     and result.size >= @entries.count(entry => entry.basis is not :paused)
-  claim if every i in 0..@stops.size {
+  claim if (every i in 0..@stops.size {
     separating.drop_at(i, @sacks.sum(), @stops) <= weights.heaviest_sack
-  } {
+  }) and unloading.are_wide(@sacks.sum(), @stops, loading.least_sack(@entries)) {
     result == separating.listed(@entries, @stops, @final_scoops(left))
   }
 
@@ -76,6 +76,16 @@ fn Load.widened_stops(self) -> List<Stop> {
 // about that weight, and the drops don't account for all that are like it. A pile may have had any
 // number of those.
 pub fn Load.least_on(self) -> Least {
+  // What never reached 5 kg is no sack.
+  claim result == lightest_sack or @entries.any(entry => entry.least() == result)
+
+  // Until there's been a drop that could be such a sack, each one has its 200 g.
+  claim if unloading.drop_sizes(@stops).all(drop => drop > 5_400) {
+    every entry in @entries {
+      result <= entry.gross - 200 and result <= entry.steps()[0] - 200
+    }
+  }
+
   least = loading.least_sack(@entries)
   if least == lightest_sack or @entries.any(entry => entry.gross > heaviest_sack) { return least }
   small = lightest_sack + 2 * tolerance
@@ -104,6 +114,12 @@ pub spec fn Load.is_all_undone_at(self, weight: Int) -> Bool {
   not @stops.is_empty() and undoes(weight - @level(), Off {}, off_now(@stops))
 }
 
+// Whether a level of `weight` puts sacks back, and leaves no small changes to be adjusted.
+pub spec fn Load.is_back_at(self, weight: Int) -> Bool {
+  (@came_down_from(weight) or (@is_undone_at(weight) and weight <= @sacks.sum() + 2 * noise))
+    and not @is_all_undone_at(weight)
+}
+
 spec fn undoes(rise: Int, before: Off, after: Off) -> Bool {
   rise >= 4_800
     and ((after.settled - before.settled - rise).abs() <= 200
@@ -119,9 +135,9 @@ spec fn Load.was_shifted(self, weight: Int) -> Bool {
 
 spec fn Load.is_shift(self, from: Int, to: Int) -> Bool {
   last = @stops.last() else return false
-  dip = from - last.weight
   (to - from).abs() < lightest_sack
-    and (dip < lightest_sack or not withdrawing.may_be_sacks(@entries, Gross(dip), last.is_held))
+    and not (Gross.of(from - last.weight) is some(dip)
+      and withdrawing.may_be_sacks(@entries, dip, last.is_held))
 }
 
 spec fn spans(stop: Stop, weight: Int, error: Int) -> Bool {
@@ -140,6 +156,8 @@ fn Load.weight(self) -> Int {
 
 pub fn Load.move_to(edit self, weight: Level, is_held: Bool) -> List<Change> {
   spec step = weight - old @level()
+  spec least = (old self).least_on()
+  spec is_undone = (old self).is_undone_at(weight)
 
   // The sacks always add up to a weight that was on the platform at one time.
   claim @sacks == old @sacks or (@sacks.sum() == weight and @stops.is_empty())
@@ -151,7 +169,7 @@ pub fn Load.move_to(edit self, weight: Level, is_held: Bool) -> List<Change> {
 
   // The load keeps up with the platform, apart from noise and a brief rise.
   claim if is_held or step <= 0 { weight <= @level() + 2 * noise }
-  claim if old @stops.is_empty() and step > -lightest_sack { @stops.is_empty() }
+  claim if old @stops.is_empty() and step > -least { @stops.is_empty() }
 
   // They never add up to less than a level that's held, apart from noise.
   claim if is_held {
@@ -162,7 +180,7 @@ pub fn Load.move_to(edit self, weight: Level, is_held: Bool) -> List<Change> {
 
   // A step up on a full pile is one more sack, and taking sacks off loses none.
   claim if old @stops.is_empty() and step >= lightest_sack { @sacks == old @sacks + [step] }
-  claim if step <= -lightest_sack { @sacks == old @sacks }
+  claim if step <= -least { @sacks == old @sacks }
 
   // A step of less than a sack, allowing for noise, adds none.
   claim if step < lightest_sack - tolerance { not result.any(change => change is :added(_)) }
@@ -172,7 +190,7 @@ pub fn Load.move_to(edit self, weight: Level, is_held: Bool) -> List<Change> {
     grosses(@entries) == grosses(old @entries) + [step]
   }
 
-  claim if step <= -lightest_sack { @entries == old @entries }
+  claim if step <= -least { @entries == old @entries }
 
   // The new entry is weighed only if the levels above and below it were both held.
   claim if old @stops.is_empty() and step >= lightest_sack {
@@ -181,13 +199,20 @@ pub fn Load.move_to(edit self, weight: Level, is_held: Bool) -> List<Change> {
   }
 
   // Each drop is one more stop, and the last stop is marked as held once it has been.
-  claim if step <= -lightest_sack { @stops == old @stops + [Stop { weight, is_held }] }
+  claim if step <= -least {
+    result == [:removed(-step)]
+      and @stops.last() is some(last)
+      and @stops == old @stops + [Stop { weight, is_held, off: last.off }]
+      and last.off is [off]
+      and off.settled == off_now(old @stops).settled - step
+  }
+
   claim if is_held and step.abs() <= noise and weight < old @sacks.sum() - 2 * noise {
     @stops.last() is some(last) and last.weight == weight and last.is_held
   }
 
   // Until sacks go back on, the stops remember every level that's held.
-  claim if step < lightest_sack and not @stops.is_empty() {
+  claim if step < lightest_sack and not is_undone and not @stops.is_empty() {
     every level: Int {
       if were_held_at(level, old @stops) or (is_held and level == weight) {
         were_held_at(level, @stops)
@@ -195,11 +220,25 @@ pub fn Load.move_to(edit self, weight: Level, is_held: Bool) -> List<Change> {
     }
   }
 
-  // Putting sacks back withdraws nothing.
-  claim if (old self).came_down_from(weight) { @sacks == old @sacks and @entries == old @entries }
+  // A top sack that's still within 200 g of its weight isn't lost by falling under 5 kg.
+  claim if old @stops.is_empty()
+      and (old @entries).last() is some(top)
+      and top.least() <= top.gross + step < lightest_sack {
+    @entries == old @entries
+  }
+
+  // Putting sacks back withdraws nothing. Small changes are adjusted only once all are back.
+  claim if is_undone and (is_held or step >= lightest_sack) { result is [:returned(_), ..] }
+  claim if is_undone or (old self).came_down_from(weight) {
+    not result.any(change => change is :withdrawn(_) | :added(_))
+  }
+
+  claim if (old self).is_back_at(weight) { @sacks == old @sacks and @entries == old @entries }
 
   // Any other rise is a return only if what was off can't have been sacks that were swapped.
-  claim if result is [:returned(_), ..] and not (old self).came_down_from(weight) {
+  claim if result is [:returned(_), ..]
+      and not is_undone
+      and not (old self).came_down_from(weight) {
     is_held and (old self).was_shifted(weight)
   }
 
@@ -207,20 +246,28 @@ pub fn Load.move_to(edit self, weight: Level, is_held: Bool) -> List<Change> {
   claim (old self).is_reloaded_at(weight, is_held)
     == result.any(change => change is :returned(_) | :withdrawn(_))
 
-  // `is_withdrawn_at` tells which. Any other level takes less than a sack out of the load.
+  // `is_withdrawn_at` tells which. Any other level takes less than a sack out of the load, unless
+  // that's the sum of the spills while sacks were off.
   claim (old self).is_withdrawn_at(weight, is_held) == result.any(change => change is :withdrawn(_))
   claim (old self).is_withdrawn_at(weight, is_held)
+    or (old self).is_all_undone_at(weight)
     or @sacks.sum() > old @sacks.sum() - lightest_sack
 
   // While sacks are off, the entries change only by a withdrawal, or by a scoop as they come back.
   claim if not old @stops.is_empty() {
     if result is [:withdrawn(_), _] {
-      @entries == withdrawing.replaced(old @entries, old @stops, weight, is_held)
+      Gross.of(weight) is some(gross)
+        and @entries
+          == withdrawing.replaced(old @entries, (old self).widened_stops(), gross, is_held)
     } else if result is [:returned(_), :adjusted(scoop)] {
-      is_held
-        and scoop == weight - old @sacks.sum()
-        and scoop.abs() < lightest_sack
-        and loading.is_scooped(@entries, old @entries, scoop)
+      scoop == weight - old @sacks.sum()
+        and if is_undone {
+          loading.is_adjusted(@entries, old @entries, scoop)
+        } else {
+          is_held
+            and scoop.abs() < lightest_sack
+            and loading.is_scooped(@entries, old @entries, scoop)
+        }
     } else {
       @entries == old @entries
     }
@@ -333,7 +380,7 @@ fn Load.move_stop(edit self, weight: Level) {
 
 // Whether a rise to a held `weight` would only put back what came off.
 pub fn Load.is_put_back(self, weight: Level) -> Bool {
-  claim if @came_down_from(weight) { result }
+  claim if @came_down_from(weight) or @is_undone_at(weight) { result }
 
   not @stops.is_empty()
     and (@drops_left_at(weight) is not none or @stops_left_at(weight, is_held: true) is not none)
@@ -343,6 +390,7 @@ pub fn Load.is_put_back(self, weight: Level) -> Bool {
 // by their sizes and not by levels, so small changes between them make no difference.
 fn Load.drops_left_at(self, weight: Level) -> Return? {
   claim (result is not none) == @is_undone_at(weight)
+  claim if result is some(left) and left.stops == 0 { @is_all_undone_at(weight) }
 
   rise = weight - @weight()
   if @stops.is_empty() or rise < lightest_sack - tolerance { return none }

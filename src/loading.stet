@@ -160,10 +160,22 @@ pub fn stack_to(edit entries: List<Entry>, weight: Gross, is_held: Bool, is_gues
   entries.push(Entry { gross: weight - weight_of(entries), basis, made_of })
 }
 
+// Whether `after` is `before` with `grams` put down to one entry. Only a loss that no entry can
+// take may do anything else.
+pub spec fn is_adjusted(after: [Entry], before: [Entry], grams: Int) -> Bool {
+  if before.all(entry => entry.gross + grams < lightest_sack) { return after.size <= before.size }
+  after.size == before.size and any at in 0..before.size {
+    after[at].gross == before[at].gross + grams
+      and after[at].basis == before[at].basis
+      and every other in 0..before.size { other == at or after[other] == before[other] }
+  }
+}
+
 // Makes the entries add up to `weight`, after scoops and spills while sacks were off. Those add no
 // entry, however much they come to, and are put down to the highest one that can take them.
 pub fn adjust_to(edit entries: List<Entry>, weight: Gross) {
   claim total(entries) == weight
+  claim is_adjusted(entries, old entries, weight - total(old entries))
 
   grams = weight - weight_of(entries)
   at = entries.find_last_where(entry => can_take(entry.gross, grams))

@@ -90,6 +90,16 @@ pub fn may_be_whole(entries: [Gross], drops: [Gross]) -> Bool {
 
   // Among sacks that are much alike, the search would be slow to find an entry that fits no drop.
   lightest = entries.min() else lightest_sack
+  prove every owners: List<Int> {
+    if are_whole(entries, drops, owners) {
+      every entry in entries {
+        any drop in drops { could_hold(drop, entry, lightest) }
+      }
+    }
+  } by {
+    each_has_a_drop(entries, drops, owners, lightest)
+  }
+
   drops.size <= entries.size
     and entries.all(entry => drops.any(drop => could_hold(drop, entry, lightest)))
     and may_add_up(entries, drops, tries: 10 * max_tries)

@@ -34,6 +34,26 @@ pub fn listed(entries: [Entry], stops: [Stop], scoops: Scoops) -> List<Gross> {
     }
   }
 
+  // Held entries that can be shared out whole among held drops get a line each, and no more.
+  claim if stops.all(stop => stop.is_held)
+      and entries.all(entry => entry.basis is :weighed)
+      and drops_from(grosses(entries).sum(), stops) returns off {
+    every owners: List<Int> {
+      if matching.are_whole(grosses(entries), off, owners) {
+        result == grosses(entries) or (result == off.reversed() and off.size == entries.size)
+      }
+    }
+  }
+
+  // So do those that scoops and spills are enough to pair with the drops.
+  claim if stops.all(stop => stop.is_held)
+      and entries.all(entry => entry.basis is :weighed)
+      and drops_from(grosses(entries).sum(), stops) returns off
+      and off.size <= entries.size
+      and scoops.explain(entries.map(entry => entry.as_added()), drop_sizes(stops)) {
+    result == grosses(entries) or (result == off.reversed() and off.size == entries.size)
+  }
+
   sacks = grosses(entries)
   sure = loading.weighed(entries)
   counted = without_leans(sacks, stops)
@@ -54,7 +74,7 @@ pub fn listed(entries: [Entry], stops: [Stop], scoops: Scoops) -> List<Gross> {
   // A small entry that a scoop seemed to empty may have had its own drop all the same.
   list = separated(grosses(kept), stops)
   steps = kept.flat_map(entry => entry.steps().map(gross => Int(gross)))
-  if list.size > steps.size and have_own_drops(steps, stops, counted, scoops) {
+  if list.size > max(steps.size, drops.size) and have_own_drops(steps, stops, counted, scoops) {
     return if drops.size > kept.size { drops.reversed() } else { grosses(kept) }
   }
 
@@ -84,6 +104,12 @@ pub fn separated(sacks: [Gross], stops: [Stop]) -> List<Gross> {
         is_just(result, off) and (result == off.reversed() or result == sacks)
       }
     }
+  }
+
+  claim if stops.all(stop => stop.is_held)
+      and drops_from(sacks.sum(), stops) returns off
+      and may_be_single(sacks, off) {
+    result == sacks or result == off.reversed()
   }
 
   // Entries that can be shared out whole among the drops are the list. `owners` says which drop

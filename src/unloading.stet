@@ -28,9 +28,10 @@ pub data Return { stops: Size, drops: Size = 0 }
 // left.
 pub fn undone_by(rise: Int, stops: [Stop], measure: fn(Off) -> Int) -> Return? {
   left = measure(off_now(stops)) - rise
-  if is_same_weight(left, 0) { return Return { stops: 0 } }
-  at = try stops.find_last_where(stop => stop.off.any(off => is_same_weight(left, measure(off))))
-  drop = try stops[at].off.find_last_where(off => is_same_weight(left, measure(off)))
+  (low, high) = (left - tolerance, left + tolerance)
+  if low <= 0 <= high { return Return { stops: 0 } }
+  at = try stops.find_last_where(stop => stop.off.any(off => low <= measure(off) <= high))
+  drop = try stops[at].off.find_last_where(off => low <= measure(off) <= high)
   Return { stops: at + 1, drops: drop + 1 }
 }
 
@@ -40,12 +41,24 @@ pub fn drop_sizes(stops: [Stop]) -> List<Int> {
   List.filled_by(sums.size, at => sums[at] - (sums.get(at - 1) else 0))
 }
 
+// Whether no drop is a sack that showed under 5 kg.
+pub spec fn are_wide(full: Int, stops: [Stop], least: Int) -> Bool {
+  every at, stop in stops {
+    stop.weight >= lightest_sack * (stops.size - at)
+      and not (least <= (stops.get(at - 1)?.weight else full) - stop.weight < lightest_sack)
+  }
+}
+
 // A sack may show as little as `least` when it comes off, or is left by itself, but no line is
 // under 5 kg. This moves the stops by what such drops lack. Only stops that have been through here
 // can be traced or listed.
 pub fn widened(full: Int, stops: [Stop], least: Least) -> List<Stop> {
+  claim if are_wide(full, stops, least) { result == stops }
+
   var moved = List<Stop>()
   for at, stop in stops {
+    invariant if are_wide(full, stops, least) { moved == stops[..at] }
+
     var weight = max(stop.weight, lightest_sack * (stops.size - at))
     if (stops.get(at - 1)?.weight else full) - stop.weight >= least {
       weight = min(weight, (moved.last()?.weight else full) - lightest_sack)

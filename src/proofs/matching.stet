@@ -126,3 +126,42 @@ pub proof fn single_drops(entries: [Gross], drops: [Gross], owners: [Int]) {
     some_drop(drops, owners, id, drops.size)
   }
 }
+
+// ## Finding each entry its drop
+
+// A share is just the entry at `mine`, or is at least that and the lightest.
+proof fn alone_or_more(
+  entries: [Gross],
+  owners: [Int],
+  id: Int,
+  mine: Int,
+  lightest: Gross,
+  size: Int,
+) {
+  require 0 <= size <= entries.size, 0 <= mine < entries.size, owners.get(mine) == id
+  require every entry in entries { lightest <= entry }
+
+  spec low =
+    range_list(0, size).sum(at => if owners.get(at) == id { entries[at] + -noise } else { 0 })
+  spec high =
+    range_list(0, size).sum(at => if owners.get(at) == id { entries[at] + noise } else { 0 })
+  spec own_low = if mine < size { entries[mine] - noise } else { 0 }
+  spec own_high = if mine < size { entries[mine] + noise } else { 0 }
+
+  claim (low == own_low and high == own_high) or low >= own_low + lightest - noise
+
+  if size > 0 { alone_or_more(entries, owners, id, mine, lightest, size - 1) }
+}
+
+proof fn each_has_a_drop(entries: [Gross], drops: [Gross], owners: [Int], lightest: Gross) {
+  require are_whole(entries, drops, owners), every entry in entries { lightest <= entry }
+  claim every entry in entries {
+    any drop in drops { could_hold(drop, entry, lightest) }
+  }
+
+  prove every at, entry in entries {
+    owners.get(at) is some(id) and 0 <= id < drops.size and could_hold(drops[id], entry, lightest)
+  } by {
+    alone_or_more(entries, owners, owners.get(at) else -1, at, lightest, entries.size)
+  }
+}
