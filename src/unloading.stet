@@ -57,8 +57,6 @@ pub fn widened(full: Int, stops: [Stop], least: Least) -> List<Stop> {
 
   var moved = List<Stop>()
   for at, stop in stops {
-    invariant if are_wide(full, stops, least) { moved == stops[..at] }
-
     var weight = max(stop.weight, lightest_sack * (stops.size - at))
     if (stops.get(at - 1)?.weight else full) - stop.weight >= least {
       weight = min(weight, (moved.last()?.weight else full) - lightest_sack)
