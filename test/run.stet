@@ -16,6 +16,8 @@ fn main() {
   serve_many_scales(port)
   weigh_largest_load(port)
   separate_most_piles(port)
+  put_back_largest_load(port)
+  lift_most_short_sacks(port)
   close_largest_load(port)
   press_key_for_largest_load(port)
   correct_largest_lot(port)
@@ -89,6 +91,43 @@ fn separate_most_piles(port: net.Port) {
   expected.add("REMOVED gross=5000\n".repeat(399))
   expected.add("SACK gross=5000 tare=700 net=4300\n".repeat(400))
   expected.add("TOTAL piles sacks=400 net=1720000\n")
+
+  terminal = net.connect("127.0.0.1", port)
+  terminal.add(lines.bytes)
+  expect_reply(terminal, expected)
+}
+
+// Takes all but one sack off a full scale, spills from that one, and puts the rest back. They then
+// come off in twos.
+fn put_back_largest_load(port: net.Port) {
+  var lines = "DELIVERY most 700\n"
+  for count in 2..=400 { lines.add("{5_000 * count}\n".repeat(30)) }
+  for count in reverse 2..400 { lines.add("{5_000 * count}\n".repeat(10)) }
+  for count in 2..=400 { lines.add("{5_000 * count - 300}\n".repeat(30)) }
+  for count in reverse 1..200 { lines.add("{10_000 * count - 300}\n".repeat(10)) }
+  lines.add("0\n".repeat(10))
+
+  var expected = "READY most\nADDED gross=10000 net=9300\n"
+  expected.add("ADDED gross=5000 net=4300\n".repeat(398) + "REMOVED gross=5000\n".repeat(398))
+  expected.add("RETURNED gross=5000\n".repeat(397) + "RETURNED gross=5300\nADJUSTED gross=-300\n")
+  expected.add("REMOVED gross=10000\n".repeat(199) + "SACK gross=9700 tare=700 net=9000\n")
+  expected.add("SACK gross=5000 tare=700 net=4300\n".repeat(398))
+  expected.add("TOTAL most sacks=399 net=1720400\n")
+
+  terminal = net.connect("127.0.0.1", port)
+  terminal.add(lines.bytes)
+  expect_reply(terminal, expected)
+}
+
+// Fills the scale with the lightest sacks, and has noise take every other drop under 5 kg.
+fn lift_most_short_sacks(port: net.Port) {
+  var lines = "DELIVERY most 700\n", expected = "READY most\n"
+  for count in 1..=400 { lines.add("{5_000 * count}\n".repeat(30)) }
+  for count in reverse 0..400 { lines.add("{5_000 * count - 40 * (count % 2)}\n".repeat(10)) }
+  expected.add("ADDED gross=5000 net=4300\n".repeat(400))
+  expected.add("REMOVED gross=5040\nREMOVED gross=4960\n".repeat(199) + "REMOVED gross=5040\n")
+  expected.add("SACK gross=5000 tare=700 net=4300\n".repeat(400))
+  expected.add("TOTAL most sacks=400 net=1720000\n")
 
   terminal = net.connect("127.0.0.1", port)
   terminal.add(lines.bytes)
