@@ -467,6 +467,8 @@ fn Desk.gross(self, level: Settled) -> Level? { @zero.gross(level, @least_sack()
 
 // The filter measures a drop from the last level, at which such a sack may already have been short.
 fn Desk.quick_drop(self) -> QuickDrop {
+  claim result <= @least_sack() and (result == 5_000) == (@least_sack() == 5_000)
+
   least = @least_sack()
   if least < lightest_sack { least - tolerance } else { lightest_sack }
 }

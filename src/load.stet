@@ -273,7 +273,9 @@ pub fn Load.move_to(edit self, weight: Level, is_held: Bool) -> List<Change> {
     }
   }
 
+  // This counts any scoop or spill at the last level. `final_scoops` does so for the very last.
   @scoops.follow(@scooped())
+
   grams = weight - @weight()
   if grams <= -@least_on() {
     Off { settled, held } = off_now(@stops)

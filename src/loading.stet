@@ -26,7 +26,11 @@ pub fn Entry.as_added(self) -> Int {
 }
 
 // The least that it may show, and still be what it was.
-pub fn Entry.least(self) -> Level { min(@gross, @made_of.first() else @gross) - tolerance }
+pub fn Entry.least(self) -> Level {
+  claim result == min(@gross, @steps()[0]) - 200
+
+  min(@gross, @made_of.first() else @gross) - tolerance
+}
 
 fn Entry.scoop(edit self, grams: Int) {
   @made_of = @steps()
