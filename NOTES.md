@@ -1,7 +1,9 @@
 # Notes
 
 ## Open questions
-None.
+- Should a scoop or a spill count if its level wasn't held? It's taken not to, since a brief level may be a
+  hand on the platform, and rule 2 comes first. So rules 17 and 20 are of changes that were held. Levels 70000,
+  130000, 180000, 130000, 70000, a quick 69700 and 129700 still withdraw, as a sack that's 300 g lighter does.
 
 ## Rules that must always hold
 1. No weight is taken from a reading that hasn't settled, even for `WEIGH`.
@@ -9,6 +11,7 @@ None.
    settles and runs straight into a step, where the readings are also those of real sacks. It can then
    change which lines and bags are listed, as README.md says under "Leans", but the gross weight is still
    a level that was held. It's the same level, unless the lean hid a real one or passed for one.
+   A bump starts a level's three seconds again, so this is of sacks that stay on until their `ADDED`.
    A level that `WEIGH` takes is held and not brief, here and in every other rule, even if it's a lean.
 3. The delivery total equals the listed net weights exactly, in grams. A lot's total, and each of its
    subtotals, is exactly the sum of the net weights of the lines that aren't rejected.

@@ -1,4 +1,6 @@
 # Reviews
+The five bugs below have since been fixed. The points for the owner are settled as built, and README.md gives
+them as limits.
 
 ## 2027-01-07, at 12a1bd0
 Two bugs were found. Neither needs `WEIGH`, and both happen with it too.
