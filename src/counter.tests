@@ -2010,6 +2010,14 @@ fn draw_level(edit rng: random.Rng, earlier: [Int]) -> Int {
   }
 }
 
+// Under 5 kg, a level shows a sack only if holding it wouldn't end the load that's on.
+fn Counter.shows_sack(self, grams: Int, rate: Rate) -> Bool {
+  if grams - @desk.zero.grams >= 5_000 { return true }
+  var waited = copy self
+  _ = waited.show([Stretch { grams, count: 3 * rate }])
+  waited.desk.platform is :loaded(_)
+}
+
 test "a press gets what holding the level would have, and so does all that follows" (
   rate: Rate,
   seed: Int,
@@ -2032,7 +2040,7 @@ test "a press gets what holding the level would have, and so does all that follo
     }
 
     for _ in 0..rng.below(3) {
-      if lasted < rate or grams - patient.desk.zero.grams < 5_000 {
+      if lasted < rate or not patient.shows_sack(grams, rate) {
         expect keyed.send("WEIGH") == ["ERROR no_weight"]
       } else {
         wait = max(3 * rate - lasted, 0)
