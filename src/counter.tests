@@ -1,19 +1,16 @@
 import random
-import ./fake_scale { FakeScale }
-import ./weights { Bag }
-
-// Plays a script of lines, and returns the replies. A number stands for a level that's held.
-fn play(script: [Str]) -> Text {
-  var counter = Counter.new(10), replies = ""
-  for line in script {
-    request = protocol.parse(line) else panic("not a request")
-    for _ in 0..(if request is :reading(_) { 30 } else { 1 }) {
-      for reply in counter.handle(request) { replies.add(protocol.format(reply)) }
-    }
-  }
-
-  replies.trim_end()
+import ./sessions/drawing {
+  draw_comings_and_goings, draw_disturbance, draw_piles, levels_of, shuffled, singly, unlike_sacks,
 }
+import ./sessions/driving {
+  Stretch, Terminal, brief, delivery_after, held, list_after, list_after_brief,
+  list_after_stretches, new_lot, play,
+}
+import ./sessions/fake_scale { FakeScale }
+import ./sessions/lists {
+  expect_just, expect_nearly, field, grosses_in, lines_of, list_in, list_of, sack_and_pair,
+}
+import ./weights { Bag }
 
 test "a delivery lists each sack less its bag, and then the total" {
   expect play(["DELIVERY ana 700", "0", "70700", "133910", "70700", "0", "0"]) == """
@@ -145,24 +142,6 @@ test "the highest reading on the lowest zero is still a load" {
 
 // ## Piles
 
-// The list and the total of a delivery with these levels, each of which is held.
-fn list_after(levels: [Int]) -> List<Text> {
-  script = "0\nDELIVERY ana 700\n{levels.map(grams => "{grams}").join("\n")}"
-  list_in(play(script.lines()))
-}
-
-fn list_in(replies: Str) -> List<Text> {
-  replies.lines()
-    .filter(line => ["SACK", "PILE", "TOTAL"].any(word => line.starts_with(word)))
-    .map(line => "{line}")
-}
-
-// The list and the total that these sacks should get.
-fn list_of(sacks: [Int]) -> List<Text> {
-  sacks.map(gross => "SACK gross={gross} tare=700 net={gross - 700}")
-    + ["TOTAL ana sacks={sacks.size} net={sacks.sum() - 700 * sacks.size}"]
-}
-
 test "piles that come off one sack at a time are listed as those sacks" {
   expect list_after([196_300, 320_000, 249_000, 194_300, 123_700, 66_100, 0])
     == list_of([66_100, 57_600, 70_600, 54_700, 71_000])
@@ -228,13 +207,6 @@ test "sacks that were weighed separately stay so when a sack is withdrawn from a
     == list_of([52_000, 55_000, 53_000, 65_000, 60_000])
 }
 
-// Each weighs a different number of kilograms, so that none passes for another or for two.
-fn unlike_sacks(edit rng: random.Rng) -> List<Int> {
-  var sacks = List.filled_by(39, i => 41_000 + 1_000 * i)
-  rng.shuffle(edit sacks)
-  sacks
-}
-
 test "any single sacks stay on the list when any sack is withdrawn from a pile" (seed: Int) {
   var rng = random.new(seed)
   for _ in 0..10 {
@@ -247,64 +219,13 @@ test "any single sacks stay on the list when any sack is withdrawn from a pile" 
   }
 }
 
-// A level, and how many readings it lasts.
-data Stretch { grams: Int, count: Size }
-
-fn held(levels: [Int]) -> List<Stretch> { levels.map(grams => Stretch { grams, count: 30 }) }
-
-fn brief(levels: [Int]) -> List<Stretch> { levels.map(grams => Stretch { grams, count: 15 }) }
-
-// Sends one line, and returns the lines that come back.
-fn Counter.send(edit self, line: Str) -> List<Text> {
-  request = protocol.parse(line) else panic("not a request")
-  @handle(request).flat_map(reply => protocol.format(reply).lines().map(each => "{each}"))
-}
-
-// The same for the readings of these stretches.
-fn Counter.show(edit self, stretches: [Stretch]) -> List<Text> {
-  var replies = List<Text>()
-  for Stretch { grams, count } in stretches {
-    line = "{grams}"
-    for _ in 0..count { replies.append(@send(line)) }
-  }
-
-  replies
-}
-
-// A counter at which ana's delivery has got as far as these stretches.
-fn counter_after(stretches: [Stretch]) -> Counter {
-  var counter = Counter.new(10)
-  _ = counter.show(held([0]))
-  _ = counter.send("DELIVERY ana 700")
-  _ = counter.show(stretches)
-  counter
-}
-
-// The same as list_after, for levels that needn't be held.
-fn list_after_stretches(stretches: [Stretch]) -> List<Text> {
-  var counter = Counter.new(10), replies = ""
-  _ = counter.handle(:mark(Mark { name: "ana", bag: 700 }))
-  for Stretch { grams, count } in stretches {
-    for _ in 0..count {
-      for reply in counter.handle(:reading(grams)) { replies.add(protocol.format(reply)) }
-    }
-  }
-
-  list_in(replies)
-}
-
-// The same as list_after, with a level that lasts a second and a half between the held ones.
-fn list_after_lean(on: [Int], leaning: Int, off: [Int]) -> List<Text> {
-  list_after_stretches(held(on) + brief([leaning]) + held(off))
-}
-
 test "a brief lean as a pile is lifted off isn't a sack" {
-  expect list_after_lean([0, 140_000], leaning: 20_000, [0])
+  expect list_after_brief([0, 140_000], briefly: 20_000, [0])
     == ["PILE sacks=2 gross=140000 tare=1400 net=138600", "TOTAL ana sacks=2 net=138600"]
 }
 
 test "a brief lean as two single sacks are lifted together doesn't move the line between them" {
-  expect list_after_lean([50_000, 101_000, 153_000], leaning: 80_000, [50_000, 0])
+  expect list_after_brief([50_000, 101_000, 153_000], briefly: 80_000, [50_000, 0])
     == list_of([50_000, 51_000, 52_000])
 }
 
@@ -315,47 +236,7 @@ test "leans as two sacks in a row are lifted don't make a third" {
 
 test "a sack that's just starting to lift isn't taken to have been scooped" {
   // The brief level is a sack below the last that was held, but not below the sack's weight.
-  expect list_after_lean([70_000, 70_100], leaning: 65_100, [0]) == list_of([70_000])
-}
-
-// The levels as these groups of sacks go on, and then as those come off.
-fn levels_of(on: [List<Int>], off: [List<Int>]) -> List<Int> {
-  var levels = List<Int>()
-  for group in on { levels.push((levels.last() else 0) + group.sum()) }
-  for group in off { levels.push((levels.last() else 0) - group.sum()) }
-  levels
-}
-
-// Draws piles of up to five sacks, and leaves room on the scale for a few more.
-fn draw_piles(edit rng: random.Rng, lightest: Int, heaviest: Int) -> List<List<Int>> {
-  var piles = List<List<Int>>()
-  for _ in 0..rng.between(2, 10) {
-    piles.push(List.filled_by(rng.between(1, 5), _ => rng.between(lightest, heaviest)))
-    if piles.sum(pile => pile.sum()) > 1_400_000 { break }
-  }
-
-  piles
-}
-
-fn singly(groups: [List<Int>]) -> List<List<Int>> {
-  groups.flat_map(group => group.map(gross => [gross]))
-}
-
-fn shuffled(edit rng: random.Rng, take groups: List<List<Int>>) -> List<List<Int>> {
-  rng.shuffle(edit groups)
-  groups
-}
-
-fn grosses_in(list: [Text]) -> List<Int> {
-  list[..list.size - 1].map(line => field(line, "gross")).sorted()
-}
-
-// Expects a line for each of these sacks, within 200 g, and one bag for each.
-fn expect_just(list: [Text], groups: [List<Int>]) {
-  sacks = groups.flat_map(group => group).sorted()
-  listed = grosses_in(list)
-  expect listed.size == sacks.size and field(list[sacks.size], "sacks") == sacks.size
-  for i, gross in sacks { expect (listed[i] - gross).abs() <= 200 }
+  expect list_after_brief([70_000, 70_100], briefly: 65_100, [0]) == list_of([70_000])
 }
 
 test "any piles that come off singly, in any order, are listed as just their sacks" (seed: Int) {
@@ -453,7 +334,7 @@ test "a brief lean as anything is lifted off never changes the total" (seed: Int
     lean = rng.between(5_000, min(lifted - 5_000, 90_000))
     on: List<Int> = [0, below, below + lifted]
     plain = list_after(on + [below, 0])
-    leaned_on = list_after_lean(on, leaning: below + lean, [below, 0])
+    leaned_on = list_after_brief(on, briefly: below + lean, [below, 0])
     expect leaned_on.last() == plain.last()
 
     // The lines can differ only where the drop before the lean looks like one sack of a pile.
@@ -465,13 +346,13 @@ test "a brief lean as anything is lifted off never changes the total" (seed: Int
 
 test "sacks that come off singly are the list, though one was partly lifted as the next went on" {
   off: List<Int> = [190_000, 130_000, 70_000, 0]
-  expect list_after_lean([70_000, 130_000], leaning: 100_000, off)
+  expect list_after_brief([70_000, 130_000], briefly: 100_000, off)
     == list_of([70_000, 60_000, 60_000])
   expect list_after([70_000, 130_000, 100_000] + off) == list_of([70_000, 60_000, 60_000])
 }
 
 test "sacks that come off singly are the list, though a lean ran into their pile" {
-  expect list_after_lean([0], leaning: each(20_000, 45_000, 62_000), [121_000, 60_000, 0])
+  expect list_after_brief([0], briefly: each(20_000, 45_000, 62_000), [121_000, 60_000, 0])
     == list_of([60_000, 61_000])
 }
 
@@ -498,23 +379,23 @@ test "what's left of a pile and a small sack put on after it stay two, if lifted
 
 test "a sack that's partly lifted as the next goes on isn't withdrawn" {
   next = each(40_000, 60_000)
-  expect list_after_lean([70_000, 130_000], leaning: 100_000, [130_000 + next, 0])
+  expect list_after_brief([70_000, 130_000], briefly: 100_000, [130_000 + next, 0])
     == list_of([70_000, 60_000, next])
 }
 
 test "a sack that's partly lifted beside a pile costs no bag" {
-  expect list_after_lean([70_000, 200_000], leaning: 170_000, [260_000, 0])
+  expect list_after_brief([70_000, 200_000], briefly: 170_000, [260_000, 0])
     == list_after([70_000, 200_000, 260_000, 0])
 }
 
 test "a sack that's swapped quickly is withdrawn, by itself or from a pile" {
-  expect list_after_lean([70_000, 110_000], leaning: 70_000, [145_000, 0])
+  expect list_after_brief([70_000, 110_000], briefly: 70_000, [145_000, 0])
     == list_of([70_000, 75_000])
-  expect list_after_lean([130_000], leaning: 70_000, [145_000, 0]) == list_of([70_000, 75_000])
+  expect list_after_brief([130_000], briefly: 70_000, [145_000, 0]) == list_of([70_000, 75_000])
 }
 
 test "a sack that's swapped quickly from a light pile is put right as they come off singly" {
-  expect list_after_lean([70_000, 130_000], leaning: 105_000, [150_000, 105_000, 70_000, 0])
+  expect list_after_brief([70_000, 130_000], briefly: 105_000, [150_000, 105_000, 70_000, 0])
     == list_of([70_000, 35_000, 45_000])
 }
 
@@ -561,12 +442,12 @@ test "a brief lean that runs into a pile isn't a sack" {
 }
 
 test "a lean of 40 kg or more that runs into a pile passes for its first sack, with the same bags" {
-  expect list_after_lean([0], leaning: 40_000, [110_000, 0]) == list_of([40_000, 70_000])
-  expect list_after_lean([0], leaning: 39_999, [110_000, 0]) == list_after([110_000, 0])
+  expect list_after_brief([0], briefly: 40_000, [110_000, 0]) == list_of([40_000, 70_000])
+  expect list_after_brief([0], briefly: 39_999, [110_000, 0]) == list_after([110_000, 0])
 }
 
 test "a hand that stays on a sack until the next lands costs no bag" {
-  expect list_after_lean([0], leaning: 85_000, [140_000, 0]) == list_after([140_000, 0])
+  expect list_after_brief([0], briefly: 85_000, [140_000, 0]) == list_after([140_000, 0])
 }
 
 test "a small sack that's piled on quickly is listed if it comes off by itself" {
@@ -576,7 +457,7 @@ test "a small sack that's piled on quickly is listed if it comes off by itself" 
 }
 
 test "a lean stays out of the list when a sack is then withdrawn" {
-  expect list_after_lean([0], leaning: 20_000, [140_000, 75_000, 125_000, 0])
+  expect list_after_brief([0], briefly: 20_000, [140_000, 75_000, 125_000, 0])
     == list_of([75_000, 50_000])
 }
 
@@ -587,14 +468,14 @@ test "a heavy lean that cut a pile in two makes no sack when one is then withdra
 }
 
 test "a small sack that's piled on quickly stays when the next is withdrawn" {
-  expect list_after_lean([0], leaning: 20_000, [90_000, 20_000, 70_000, 0])
+  expect list_after_brief([0], briefly: 20_000, [90_000, 20_000, 70_000, 0])
     == list_of([20_000, 50_000])
 }
 
 test "a lean within the noise of the sack that follows it is part of that sack's level" {
-  expect list_after_lean([0], leaning: 70_100, [70_000, 0]) == list_of([70_100])
-  expect list_after_lean([0], leaning: 69_950, [70_000, 0]) == list_of([70_000])
-  expect list_after_lean([0], leaning: 70_101, [70_000, 0]) == list_of([70_000])
+  expect list_after_brief([0], briefly: 70_100, [70_000, 0]) == list_of([70_100])
+  expect list_after_brief([0], briefly: 69_950, [70_000, 0]) == list_of([70_000])
+  expect list_after_brief([0], briefly: 70_101, [70_000, 0]) == list_of([70_000])
 }
 
 test "a brief lean as anything goes on never changes the total" (seed: Int) {
@@ -606,7 +487,7 @@ test "a brief lean as anything goes on never changes the total" (seed: Int) {
 
     // A lean within the noise of the pile is half of its level, whose median is the higher half.
     plain = list_after([below, below + (if added < lean <= added + 100 { lean } else { added }), 0])
-    leaned_on = list_after_lean([0, below], leaning: below + lean, [below + added, 0])
+    leaned_on = list_after_brief([0, below], briefly: below + lean, [below + added, 0])
     expect leaned_on.last() == plain.last()
 
     // The lines can differ only where a heavy lean looks like the first sack of a pile.
@@ -618,13 +499,14 @@ test "a brief lean as anything goes on never changes the total" (seed: Int) {
 
 test "a brief lean as two sacks are put back doesn't withdraw the one that's still off" {
   unloaded = [70_000, 130_000, 185_000, 235_000, 185_000, 130_000, 70_000]
-  expect list_after_lean(unloaded, leaning: 90_000, [185_000, 0])
+  expect list_after_brief(unloaded, briefly: 90_000, [185_000, 0])
     == list_of([70_000, 60_000, 55_000, 50_000])
 }
 
 test "a brief lean as three sacks are put back doesn't make them a pile" {
-  expect list_after_lean([60_000, 105_000, 151_000, 198_000, 60_000], leaning: 80_000, [198_000, 0])
-    == list_of([60_000, 45_000, 46_000, 47_000])
+  expect list_after_brief([60_000, 105_000, 151_000, 198_000, 60_000], briefly: 80_000, [
+    198_000, 0,
+  ]) == list_of([60_000, 45_000, 46_000, 47_000])
 }
 
 test "a small change while sacks are off doesn't hide that the next one is put back" {
@@ -638,28 +520,6 @@ test "a sack that's eased up and set down again withdraws none that are off" {
     == list_of([70_000, 60_000, 50_000])
 }
 
-// Draws the levels of a load in which sacks go on, come off and are put back, alone or together.
-// All are whole kilograms.
-fn draw_comings_and_goings(edit rng: random.Rng) -> List<Int> {
-  var levels: List<Int> = [0], earlier = List<Int>()
-  for _ in 0..12 {
-    level = levels[levels.size - 1]
-    grams = 1_000 * rng.between(41, 150)
-    action = rng.below(5)
-    if action < 2 and level > grams + 5_000 {
-      earlier.push(level)
-      levels.push(level - grams)
-    } else if action < 4 and not earlier.is_empty() {
-      levels.push(earlier.split_off(rng.below(earlier.size))[0])
-    } else {
-      earlier.clear()
-      levels.push(level + grams)
-    }
-  }
-
-  levels + [0]
-}
-
 test "a brief lean before any step never changes the gross weight, or a put-back" (seed: Int) {
   var rng = random.new(seed)
   levels = draw_comings_and_goings(edit rng)
@@ -667,7 +527,7 @@ test "a brief lean before any step never changes the gross weight, or a put-back
   for at in 1..levels.size {
     // The odd half kilogram keeps the lean from weighing the same as a real level.
     leaning = min(levels[at - 1], levels[at]) + 1_000 * rng.between(0, 89) + 500
-    leaned_on = list_after_lean(levels[..at], leaning, levels[at..])
+    leaned_on = list_after_brief(levels[..at], leaning, levels[at..])
     expect grosses_in(leaned_on).sum() == grosses_in(plain).sum()
 
     is_just_put_back = at > 1 and levels[at - 1] < levels[at] and levels[at - 2] == levels[at]
@@ -681,12 +541,12 @@ const two_off: List<Int> = [70_000, 130_000, 180_000, 130_000, 70_000]
 test "a sack that's put back after a spill or a scoop withdraws none that are off" {
   change = each(-300, 300)
   is_lot = each(false, true)
-  var counter = if is_lot { counter_with_lot() } else { counter_after([]) }
-  _ = counter.show(held(two_off))
-  expect counter.show(held([70_000 + change])) == []
-  expect counter.show(held([130_000 + change])) == ["RETURNED gross=60000"]
-  expect counter.show(held([70_000 + change])) == ["REMOVED gross=60000"]
-  expect counter.show(held([0]))
+  var terminal = if is_lot { new_lot() } else { delivery_after([]) }
+  _ = terminal.show(held(two_off))
+  expect terminal.show(held([70_000 + change])) == []
+  expect terminal.show(held([130_000 + change])) == ["RETURNED gross=60000"]
+  expect terminal.show(held([70_000 + change])) == ["REMOVED gross=60000"]
+  expect terminal.show(held([0]))
     == if is_lot {
       lines_of(1, [70_000, 60_000, 50_000]) + ["SUBTOTAL ana sacks=3 net=177900"]
     } else {
@@ -695,18 +555,18 @@ test "a sack that's put back after a spill or a scoop withdraws none that are of
 }
 
 test "the spill is adjusted once all the sacks are back" {
-  var counter = counter_after(held(two_off + [69_000]))
-  expect counter.show(held([129_000])) == ["RETURNED gross=60000"]
-  expect counter.show(held([179_000])) == ["RETURNED gross=51000", "ADJUSTED gross=-1000"]
-  expect counter.show(held([0])) == list_of([70_000, 60_000, 49_000])
+  var terminal = delivery_after(held(two_off + [69_000]))
+  expect terminal.show(held([129_000])) == ["RETURNED gross=60000"]
+  expect terminal.show(held([179_000])) == ["RETURNED gross=51000", "ADJUSTED gross=-1000"]
+  expect terminal.show(held([0])) == list_of([70_000, 60_000, 49_000])
 }
 
 test "small changes that add up to a sack's weight are adjusted too, and add no line" {
   step = each(-3_000, 3_000)
-  var counter = counter_after(held(two_off + [70_000 + step, 70_000 + 2 * step]))
-  expect counter.show(held([130_000 + 2 * step])) == ["RETURNED gross=60000"]
-  expect counter.show(held([180_000 + 2 * step]))[1..] == ["ADJUSTED gross={2 * step}"]
-  expect counter.show(held([0])) == list_of([70_000, 60_000, 50_000 + 2 * step])
+  var terminal = delivery_after(held(two_off + [70_000 + step, 70_000 + 2 * step]))
+  expect terminal.show(held([130_000 + 2 * step])) == ["RETURNED gross=60000"]
+  expect terminal.show(held([180_000 + 2 * step]))[1..] == ["ADJUSTED gross={2 * step}"]
+  expect terminal.show(held([0])) == list_of([70_000, 60_000, 50_000 + 2 * step])
 }
 
 test "a spill while a small top sack is off is put down to a sack that can take it" {
@@ -714,21 +574,21 @@ test "a spill while a small top sack is off is put down to a sack that can take 
 }
 
 test "scoops just after quick drops don't make the return of two sacks pass for three" {
-  var counter = counter_after(held([70_000, 130_000, 180_000, 220_000, 226_000, 220_000]))
-  _ = counter.show(held([217_000, 214_000]) + brief([174_000]) + held([177_000]))
-  _ = counter.show(brief([127_000]) + held([130_000]))
-  expect counter.show(held([220_000])) == ["RETURNED gross=90000"]
-  expect counter.show(held([226_000])) == ["RETURNED gross=6000"]
+  var terminal = delivery_after(held([70_000, 130_000, 180_000, 220_000, 226_000, 220_000]))
+  _ = terminal.show(held([217_000, 214_000]) + brief([174_000]) + held([177_000]))
+  _ = terminal.show(brief([127_000]) + held([130_000]))
+  expect terminal.show(held([220_000])) == ["RETURNED gross=90000"]
+  expect terminal.show(held([226_000])) == ["RETURNED gross=6000"]
 }
 
 test "a hand on the platform as a sack comes off doesn't hide its weight when it's put back" {
-  expect list_after_lean(two_off[..4], leaning: 72_000, [70_000, 69_700, 129_700, 0])
+  expect list_after_brief(two_off[..4], briefly: 72_000, [70_000, 69_700, 129_700, 0])
     == list_of([70_000, 60_000, 50_000])
 }
 
 test "a different sack after a spill still withdraws those that are off" {
-  var counter = counter_after(held(two_off + [69_700]))
-  replies = counter.show(held([124_700, 0]))
+  var terminal = delivery_after(held(two_off + [69_700]))
+  replies = terminal.show(held([124_700, 0]))
   expect replies[0] == "WITHDRAWN gross=110300"
   expect replies.last() == "TOTAL ana sacks=2 net=123300"
 }
@@ -737,28 +597,28 @@ test "sacks that go back in reverse order are returned, whatever small changes c
   is_lot: Bool,
   seed: Int,
 ) {
-  var rng = random.new(seed), counter = if is_lot { counter_with_lot() } else { counter_after([]) }
+  var rng = random.new(seed), terminal = if is_lot { new_lot() } else { delivery_after([]) }
   heaviest = [9_000, 75_000][rng.below(2)]
   var on = List.filled_by(rng.between(3, 9), _ => rng.between(5_300, heaviest)), off = List<Int>()
-  _ = counter.show(held(levels_of(singly([[70_000, 75_000] + on]), [])))
+  _ = terminal.show(held(levels_of(singly([[70_000, 75_000] + on]), [])))
   var level = 145_000 + on.sum(), paid = level
   for _ in 0..30 {
     action = rng.below(3)
     if off.is_empty() or (action == 0 and not on.is_empty()) {
       off.push(on.remove(rng.below(on.size)))
       level -= off[off.size - 1]
-      _ = counter.show(if rng.below(2) == 0 { held([level]) } else { brief([level]) })
+      _ = terminal.show(if rng.below(2) == 0 { held([level]) } else { brief([level]) })
     } else if action == 1 {
       // Scoops that made up for all that's off would be its return.
       level = min(level + rng.between(-4_500, 4_500), paid - 600)
-      expect counter.show(held([level])) == []
+      expect terminal.show(held([level])) == []
     } else {
       back = off.split_off(rng.below(off.size))
       on.extend(back)
       level += back.sum()
-      :loaded(load) = counter.desk.platform else panic("the load is on")
+      :loaded(load) = terminal.counter.desk.platform else panic("the load is on")
       top = load.entries[load.entries.size - 1].gross
-      replies = counter.show(held([level, level]))
+      replies = terminal.show(held([level, level]))
       expect replies[0].starts_with("RETURNED")
       if level < paid - 200 and not off.is_empty() {
         expect replies == ["RETURNED gross={back.sum()}"]
@@ -773,8 +633,8 @@ test "sacks that go back in reverse order are returned, whatever small changes c
     }
   }
 
-  replies = counter.show(held([0])) + if is_lot { counter.send("END") } else { [] }
-  expect grosses_in(list_in(replies.join("\n"))).sum() == paid
+  replies = terminal.show(held([0])) + if is_lot { terminal.send("END") } else { [] }
+  expect grosses_in(list_in(replies)).sum() == paid
 }
 
 // ## Sacks that are shifted
@@ -782,16 +642,16 @@ test "sacks that go back in reverse order are returned, whatever small changes c
 test "a sack that's partly lifted, and set down 300 g heavier, is still one sack" {
   dip = each(brief([40_000]), held([40_000]))
   expect list_after_stretches(held([70_000]) + dip + held([70_300, 0])) == list_of([70_300])
-  expect list_after_lean([70_000, 130_000], leaning: 100_000, [130_300, 0])
+  expect list_after_brief([70_000, 130_000], briefly: 100_000, [130_300, 0])
     == list_of([70_000, 60_300])
 }
 
 test "a small top sack that's shifted and left under 5 kg joins the one below, as after any scoop" {
-  expect list_after_lean([70_000, 76_000], leaning: 46_000, [73_000, 0]) == list_of([73_000])
+  expect list_after_brief([70_000, 76_000], briefly: 46_000, [73_000, 0]) == list_of([73_000])
 }
 
 test "shifting a sack during unloading withdraws none that are off" {
-  expect list_after_lean([70_000, 130_000, 180_000, 130_000], leaning: 100_000, [129_700, 0])
+  expect list_after_brief([70_000, 130_000, 180_000, 130_000], briefly: 100_000, [129_700, 0])
     == list_of([70_000, 60_000, 50_000])
 }
 
@@ -807,14 +667,14 @@ test "the terminal is told that a shifted sack came back, and by how much it cha
 test "sacks that are swapped for one of nearly the last one's weight are withdrawn" {
   expect list_after([70_000, 130_000, 180_000, 130_000, 70_000, 129_000, 0])
     == list_of([70_000, 59_000])
-  expect list_after_lean([130_000, 180_000, 130_000], leaning: 70_000, [129_000, 0])
+  expect list_after_brief([130_000, 180_000, 130_000], briefly: 70_000, [129_000, 0])
     == list_of([70_000, 59_000])
 }
 
 test "so are two sacks, if a spill keeps the second from matching its entry" {
   on = held([70_000, 130_000, 180_000, 130_000, 69_500])
-  var counter = counter_after(on)
-  replies = counter.show(held([128_000, 0]))
+  var terminal = delivery_after(on)
+  replies = terminal.show(held([128_000, 0]))
   expect replies[0].starts_with("WITHDRAWN")
   expect replies.last() == "TOTAL ana sacks=2 net=126600"
 }
@@ -825,7 +685,7 @@ test "so are three sacks, if the last two come off together" {
 }
 
 test "so are two sacks, if the second went on too quickly to be weighed by itself" {
-  expect list_after_lean([0], leaning: 70_000, [130_000, 180_000, 130_000, 70_000, 128_000, 0])
+  expect list_after_brief([0], briefly: 70_000, [130_000, 180_000, 130_000, 70_000, 128_000, 0])
     == list_of([70_000, 58_000])
 }
 
@@ -857,7 +717,7 @@ test "a partial lift that's set down again, at any time, changes nothing in the 
     change = rng.between(300, 4_999) * (2 * rng.below(2) - 1)
     after = levels[at - 1..].map(grams => if grams == 0 { 0 } else { grams + change })
     dip = min(levels[at - 1], after[0]) - rng.between(5_000, 31_000)
-    expect list_after_lean(levels[..at], leaning: dip, after) == list_after(levels[..at] + after)
+    expect list_after_brief(levels[..at], briefly: dip, after) == list_after(levels[..at] + after)
   }
 }
 
@@ -873,13 +733,6 @@ fn scoop_any(edit rng: random.Rng, edit sacks: List<Int>) {
   at = rng.below(sacks.size)
   grams = rng.between(300, 4_500)
   sacks[at] += if sacks[at] + grams <= 80_000 and rng.below(2) == 0 { grams } else { -grams }
-}
-
-// Expects a line and a bag for each of these sacks, each within a scoop.
-fn expect_nearly(list: [Text], sacks: [Int]) {
-  listed = grosses_in(list)
-  expect listed.size == sacks.size and field(list[sacks.size], "sacks") == sacks.size
-  for i, gross in sacks.sorted() { expect (listed[i] - gross).abs() < 5_000 }
 }
 
 test "a scoop into or out of any sack changes no line but by its weight" (seed: Int) {
@@ -955,15 +808,6 @@ test "a spill at any point as piles come off singly changes no line but by its w
     list = list_after(levels[..first + 1] + spilled + levels[last + 1..])
     expect_nearly(list, off.flat_map(group => group))
   }
-}
-
-// The list and the total for a sack and then a pile of two.
-fn sack_and_pair(sack: Int, pair: Int) -> List<Text> {
-  [
-    "SACK gross={sack} tare=700 net={sack - 700}",
-    "PILE sacks=2 gross={pair} tare=1400 net={pair - 1_400}",
-    "TOTAL ana sacks=3 net={sack + pair - 2_100}",
-  ]
 }
 
 test "a scoop, a spill or an unswept platform doesn't list a sack again out of a pile" {
@@ -1066,9 +910,9 @@ test "entries that each come off whole are the list, whatever was scooped or lay
 // ## Deliveries that are closed by the next mark
 
 test "the next delivery's first sack doesn't wipe out the one that's being unloaded" {
-  var counter = counter_after(held([70_000, 130_000, 180_000, 130_000, 70_000]))
-  waiting = counter.send("DELIVERY beto 700")
-  replies = counter.show(held([125_000, 55_000, 0, 55_000, 0]))
+  var terminal = delivery_after(held([70_000, 130_000, 180_000, 130_000, 70_000]))
+  waiting = terminal.send("DELIVERY beto 700")
+  replies = terminal.show(held([125_000, 55_000, 0, 55_000, 0]))
   expect replies
     == ["ERROR not_clear"] + list_of([70_000, 60_000, 50_000]) + [
       "READY beto",
@@ -1080,9 +924,9 @@ test "the next delivery's first sack doesn't wipe out the one that's being unloa
 }
 
 test "nor do the next delivery's sacks, if the platform was empty for too short a time" {
-  var counter = counter_after(held([70_000, 130_000, 180_000, 130_000, 70_000]))
-  waiting = counter.send("DELIVERY beto 700")
-  replies = counter.show([Stretch { grams: 0, count: 5 }] + held([55_000, 120_000, 0]))
+  var terminal = delivery_after(held([70_000, 130_000, 180_000, 130_000, 70_000]))
+  waiting = terminal.send("DELIVERY beto 700")
+  replies = terminal.show([Stretch { grams: 0, count: 5 }] + held([55_000, 120_000, 0]))
   expect replies
     == ["REMOVED gross=15000", "ERROR not_clear"]
       + list_of([70_000, 60_000, 50_000])
@@ -1091,11 +935,11 @@ test "nor do the next delivery's sacks, if the platform was empty for too short 
 }
 
 test "a next delivery that waits its turn leaves the piles to be separated" {
-  var counter = counter_after(held([70_700, 179_600, 134_400]))
-  expect counter.send("DELIVERY beto 500") == ["WAITING beto"]
-  expect counter.show(held([70_700, 0]))
+  var terminal = delivery_after(held([70_700, 179_600, 134_400]))
+  expect terminal.send("DELIVERY beto 500") == ["WAITING beto"]
+  expect terminal.show(held([70_700, 0]))
     == ["REMOVED gross=63700"] + list_of([70_700, 63_700, 45_200]) + ["READY beto"]
-  expect counter.show(held([60_000, 0])) == [
+  expect terminal.show(held([60_000, 0])) == [
     "ADDED gross=60000 net=59500",
     "SACK gross=60000 tare=500 net=59500",
     "TOTAL beto sacks=1 net=59500",
@@ -1103,9 +947,9 @@ test "a next delivery that waits its turn leaves the piles to be separated" {
 }
 
 test "a long lean on a closed delivery leaves its piles as they went on" {
-  var counter = counter_after(held([70_700, 179_600, 134_400]))
-  expect counter.send("DELIVERY beto 500") == ["WAITING beto"]
-  expect counter.show(held([159_400, 134_400, 70_700, 3_000])) == [
+  var terminal = delivery_after(held([70_700, 179_600, 134_400]))
+  expect terminal.send("DELIVERY beto 500") == ["WAITING beto"]
+  expect terminal.show(held([159_400, 134_400, 70_700, 3_000])) == [
     "ERROR not_clear",
     "SACK gross=70700 tare=700 net=70000",
     "PILE sacks=2 gross=108900 tare=1400 net=107500",
@@ -1117,15 +961,15 @@ test "a long lean on a closed delivery leaves its piles as they went on" {
 }
 
 test "a waiting mark can be replaced or canceled, and the delivery stays closed" {
-  var counter = counter_after(held([70_000, 130_000]))
-  expect counter.send("DELIVERY beto 700") == ["ERROR busy"]
-  expect counter.show(held([70_000])) == ["REMOVED gross=60000"]
-  expect counter.send("DELIVERY beto 700") == ["WAITING beto"]
-  expect counter.send("DELIVERY carla 700") == ["WAITING carla"]
-  expect counter.send("DELIVERY dora") == ["ERROR bad_mark"]
-  expect counter.show(held([130_000])) == ["ERROR not_clear"]
-  expect counter.show(held([0])) == list_of([70_000, 60_000])
-  expect counter.show(held([60_000, 0])) == ["ADDED gross=60000", "UNMARKED gross=60000"]
+  var terminal = delivery_after(held([70_000, 130_000]))
+  expect terminal.send("DELIVERY beto 700") == ["ERROR busy"]
+  expect terminal.show(held([70_000])) == ["REMOVED gross=60000"]
+  expect terminal.send("DELIVERY beto 700") == ["WAITING beto"]
+  expect terminal.send("DELIVERY carla 700") == ["WAITING carla"]
+  expect terminal.send("DELIVERY dora") == ["ERROR bad_mark"]
+  expect terminal.show(held([130_000])) == ["ERROR not_clear"]
+  expect terminal.show(held([0])) == list_of([70_000, 60_000])
+  expect terminal.show(held([60_000, 0])) == ["ADDED gross=60000", "UNMARKED gross=60000"]
 }
 
 // Draws the levels of a load, up to a point at which something has just come off.
@@ -1136,39 +980,18 @@ fn draw_half_unloaded(edit rng: random.Rng) -> List<Int> {
   if last < 10_000 { copy kept } else { kept + [rng.between(5_000, last - 5_000)] }
 }
 
-// Draws whatever may happen after these levels, short of the platform clearing.
-fn draw_disturbance(edit rng: random.Rng, levels: [Int]) -> List<Stretch> {
-  var stretches = List<Stretch>(), grams = levels[levels.size - 1]
-  for _ in 0..rng.between(1, 6) {
-    grams = match rng.below(4) {
-      0 => levels[rng.between(1, levels.size - 1)] + rng.between(0, 1) * rng.between(0, 400)
-      1 => max(grams + rng.between(-5_100, 5_100), 5_000)
-      2 => max(grams - rng.between(5_000, 80_000), 5_000)
-      else => grams + rng.between(5_000, 120_000)
-    }
-
-    if rng.below(5) == 0 {
-      stretches.push(Stretch { grams: 0, count: rng.between(1, 9) })
-    }
-
-    stretches.push(Stretch { grams, count: if rng.below(3) == 0 { 15 } else { 30 } })
-  }
-
-  stretches
-}
-
 test "nothing that follows the next mark changes whose load it is, or its weight" (seed: Int) {
   var rng = random.new(seed)
   levels = draw_half_unloaded(edit rng)
-  var counter = counter_after(held(levels)), replies = counter.send("DELIVERY beto 500")
+  var terminal = delivery_after(held(levels)), replies = terminal.send("DELIVERY beto 500")
   for stretch in draw_disturbance(edit rng, levels) {
-    replies.append(counter.show([stretch]))
+    replies.append(terminal.show([stretch]))
     if rng.below(4) == 0 {
-      replies.append(counter.send(if rng.below(2) == 0 { "DELIVERY carla 0" } else { "DELIVERY" }))
+      replies.append(terminal.send(if rng.below(2) == 0 { "DELIVERY carla 0" } else { "DELIVERY" }))
     }
   }
 
-  list = list_in((replies + counter.show(held([0]))).join("\n"))
+  list = list_in(replies + terminal.show(held([0])))
   expect list[list.size - 1].starts_with("TOTAL ana ")
   expect grosses_in(list).sum() == grosses_in(list_after(levels + [0])).sum()
 }
@@ -1177,7 +1000,7 @@ test "a closed delivery is followed like an open one, until weight goes on" (see
   var rng = random.new(seed)
   on = levels_of(draw_piles(edit rng, 41_000, 75_000), [])
   levels = on + [rng.between(5_000, on[on.size - 1] - 5_000)]
-  var open = counter_after(held(levels)), closed = counter_after(held(levels))
+  var open = delivery_after(held(levels)), closed = delivery_after(held(levels))
   expect closed.send("DELIVERY beto 500") == ["WAITING beto"]
 
   stretches = draw_disturbance(edit rng, levels) + held([0])
@@ -1192,63 +1015,47 @@ test "a closed delivery is followed like an open one, until weight goes on" (see
 }
 
 test "a mark waits even after ERROR not_clear, and its delivery can be closed in turn" {
-  var counter = counter_after(held([70_000, 130_000, 70_000]))
-  expect counter.send("DELIVERY beto 700") == ["WAITING beto"]
-  expect counter.show(held([125_000, 190_000])) == ["ERROR not_clear"]
-  expect counter.send("9999999") == ["ERROR out_of_range"]
-  expect counter.send("DELIVERY carla 0") == ["WAITING carla"]
-  expect counter.show(brief([0])) == list_of([70_000, 60_000]) + ["READY carla"]
-  expect counter.show(held([55_000])) == ["ADDED gross=55000 net=55000"]
-  expect counter.send("DELIVERY dora 0") == ["ERROR busy"]
-  _ = counter.show(held([120_000, 55_000]))
-  expect counter.send("DELIVERY dora 0") == ["WAITING dora"]
-  expect counter.show(held([0])).last_items(2) == ["TOTAL carla sacks=2 net=120000", "READY dora"]
+  var terminal = delivery_after(held([70_000, 130_000, 70_000]))
+  expect terminal.send("DELIVERY beto 700") == ["WAITING beto"]
+  expect terminal.show(held([125_000, 190_000])) == ["ERROR not_clear"]
+  expect terminal.send("9999999") == ["ERROR out_of_range"]
+  expect terminal.send("DELIVERY carla 0") == ["WAITING carla"]
+  expect terminal.show(brief([0])) == list_of([70_000, 60_000]) + ["READY carla"]
+  expect terminal.show(held([55_000])) == ["ADDED gross=55000 net=55000"]
+  expect terminal.send("DELIVERY dora 0") == ["ERROR busy"]
+  _ = terminal.show(held([120_000, 55_000]))
+  expect terminal.send("DELIVERY dora 0") == ["WAITING dora"]
+  expect terminal.show(held([0])).last_items(2) == ["TOTAL carla sacks=2 net=120000", "READY dora"]
 }
 
 test "a brief lean on a closed delivery changes nothing" {
-  var counter = counter_after(held([70_700, 179_600, 134_400]))
-  _ = counter.send("DELIVERY beto 700")
-  expect counter.show(brief([each(159_400, 179_600)]) + held([134_400, 70_700, 0]))
+  var terminal = delivery_after(held([70_700, 179_600, 134_400]))
+  _ = terminal.send("DELIVERY beto 700")
+  expect terminal.show(brief([each(159_400, 179_600)]) + held([134_400, 70_700, 0]))
     == ["REMOVED gross=63700"] + list_of([70_700, 63_700, 45_200]) + ["READY beto"]
 }
 
 test "a malformed mark closes no delivery, and nor does a load's first mark" {
-  var counter = Counter.new(10)
-  _ = counter.show(held([70_000, 130_000, 70_000]))
-  expect counter.send("DELIVERY ana 700") == ["READY ana"]
-  expect counter.send("DELIVERY beto") == ["ERROR bad_mark"]
-  expect counter.show(held([130_000])) == ["RETURNED gross=60000"]
-  expect counter.send("DELIVERY beto 700") == ["ERROR busy"]
+  var terminal = Terminal.new()
+  _ = terminal.show(held([70_000, 130_000, 70_000]))
+  expect terminal.send("DELIVERY ana 700") == ["READY ana"]
+  expect terminal.send("DELIVERY beto") == ["ERROR bad_mark"]
+  expect terminal.show(held([130_000])) == ["RETURNED gross=60000"]
+  expect terminal.send("DELIVERY beto 700") == ["ERROR busy"]
 }
 
 test "a lighter sack that replaces the last one looks like unloading" {
-  var counter = counter_after(held([70_000, 130_000, 70_000]))
-  _ = counter.send("DELIVERY beto 700")
-  expect counter.show(held([55_000, 0]))
+  var terminal = delivery_after(held([70_000, 130_000, 70_000]))
+  _ = terminal.send("DELIVERY beto 700")
+  expect terminal.show(held([55_000, 0]))
     == ["REMOVED gross=15000"] + list_of([55_000, 15_000, 60_000]) + ["READY beto"]
 }
 
 // ## Lots
 
-// A counter at which ana's lot has just been marked.
-fn counter_with_lot() -> Counter {
-  var counter = Counter.new(10)
-  _ = counter.show(held([0]))
-  expect counter.send("LOT ana 700") == ["READY ana"]
-  counter
-}
-
-// The lines that these sacks should get in ana's lot, numbered from `first`.
-fn lines_of(first: Int, sacks: [Int]) -> List<Text> {
-  List.filled_by(
-    sacks.size,
-    at => "LINE {first + at} sacks=1 gross={sacks[at]} tare=700 net={sacks[at] - 700}",
-  )
-}
-
 test "each load joins the lot, and gets its lines and a subtotal" {
-  var counter = counter_with_lot()
-  expect counter.show(held([70_000, 0, 60_000, 0])) == [
+  var terminal = new_lot()
+  expect terminal.show(held([70_000, 0, 60_000, 0])) == [
     "ADDED gross=70000 net=69300",
     "LINE 1 sacks=1 gross=70000 tare=700 net=69300",
     "SUBTOTAL ana sacks=1 net=69300",
@@ -1256,77 +1063,80 @@ test "each load joins the lot, and gets its lines and a subtotal" {
     "LINE 2 sacks=1 gross=60000 tare=700 net=59300",
     "SUBTOTAL ana sacks=2 net=128600",
   ]
-  expect counter.send("END") == list_of([70_000, 60_000])
-  expect counter.show(held([50_000, 0])) == ["ADDED gross=50000", "UNMARKED gross=50000"]
-  for line in ["END", "REJECT x"] { expect counter.send(line) == ["ERROR no_lot"] }
+  expect terminal.send("END") == list_of([70_000, 60_000])
+  expect terminal.show(held([50_000, 0])) == ["ADDED gross=50000", "UNMARKED gross=50000"]
+  for line in ["END", "REJECT x"] { expect terminal.send(line) == ["ERROR no_lot"] }
 }
 
 test "a lot can be ended or canceled only between its loads" {
-  var counter = counter_with_lot()
-  _ = counter.show(held([70_000, 130_000, 70_000]))
-  for line in ["DELIVERY beto 700", "END", "CANCEL"] { expect counter.send(line) == ["ERROR busy"] }
-  for line in ["END now", "CANCEL ana"] { expect counter.send(line) == ["ERROR bad_edit"] }
-  expect counter.show(held([130_000])) == ["RETURNED gross=60000"]
-  expect counter.show(held([0]))
+  var terminal = new_lot()
+  _ = terminal.show(held([70_000, 130_000, 70_000]))
+  for line in ["DELIVERY beto 700", "END", "CANCEL"] {
+    expect terminal.send(line) == ["ERROR busy"]
+  }
+
+  for line in ["END now", "CANCEL ana"] { expect terminal.send(line) == ["ERROR bad_edit"] }
+  expect terminal.show(held([130_000])) == ["RETURNED gross=60000"]
+  expect terminal.show(held([0]))
     == lines_of(1, [70_000, 60_000]) + ["SUBTOTAL ana sacks=2 net=128600"]
-  expect counter.send("LOT beto 500") == ["ERROR busy"]
-  expect counter.send("DELIVERY dora") == ["ERROR bad_mark"]
-  expect counter.send("CANCEL") == ["CANCELED ana"]
-  expect counter.send("LOT beto 500") == ["READY beto"]
-  expect counter.send("END") == ["TOTAL beto sacks=0 net=0"]
+  expect terminal.send("LOT beto 500") == ["ERROR busy"]
+  expect terminal.send("DELIVERY dora") == ["ERROR bad_mark"]
+  expect terminal.send("CANCEL") == ["CANCELED ana"]
+  expect terminal.send("LOT beto 500") == ["READY beto"]
+  expect terminal.send("END") == ["TOTAL beto sacks=0 net=0"]
 }
 
 test "a lot's commands leave a plain delivery alone" {
-  var counter = counter_after(held([70_000]))
-  expect counter.send(each("END", "CANCEL", "END now", "REJECT 1", "KEEP 1", "BAGS 1 1"))
+  var terminal = delivery_after(held([70_000]))
+  expect terminal.send(each("END", "CANCEL", "END now", "REJECT 1", "KEEP 1", "BAGS 1 1"))
     == ["ERROR no_lot"]
-  expect counter.show(held([0])) == list_of([70_000])
+  expect terminal.show(held([0])) == list_of([70_000])
 }
 
 test "a lot's mark is replaced or canceled like any other, until it has a load" {
-  var counter = counter_with_lot()
-  expect counter.send("LOT beto 500") == ["READY beto"]
-  expect counter.send("LOT carla") == ["ERROR bad_mark"]
-  expect counter.show(held([60_000, 0])) == ["ADDED gross=60000", "UNMARKED gross=60000"]
+  var terminal = new_lot()
+  expect terminal.send("LOT beto 500") == ["READY beto"]
+  expect terminal.send("LOT carla") == ["ERROR bad_mark"]
+  expect terminal.show(held([60_000, 0])) == ["ADDED gross=60000", "UNMARKED gross=60000"]
 
-  _ = counter.send("LOT dora 0")
-  expect counter.show(held([-400, 50_000])) == ["ZERO low", "ERROR below_zero"]
-  expect counter.send("LOT eva 0") == ["READY eva", "ZERO low"]
+  _ = terminal.send("LOT dora 0")
+  expect terminal.show(held([-400, 50_000])) == ["ZERO low", "ERROR below_zero"]
+  expect terminal.send("LOT eva 0") == ["READY eva", "ZERO low"]
 }
 
 test "no mark disturbs a lot that has a load on or a line" {
-  var counter = counter_with_lot()
+  var terminal = new_lot()
   for grams in [70_000, 130_000, 70_000, 0] {
-    _ = counter.show(held([grams]))
-    expect counter.send(each("DELIVERY beto 500", "LOT beto 500")) == ["ERROR busy"]
-    expect counter.send("LOT beto") == ["ERROR bad_mark"]
+    _ = terminal.show(held([grams]))
+    expect terminal.send(each("DELIVERY beto 500", "LOT beto 500")) == ["ERROR busy"]
+    expect terminal.send("LOT beto") == ["ERROR bad_mark"]
   }
 
-  expect counter.show(held([50_000, 0])).last_items(2)
+  expect terminal.show(held([50_000, 0])).last_items(2)
     == lines_of(3, [50_000]) + ["SUBTOTAL ana sacks=3 net=177900"]
 }
 
 test "a lot takes an unmarked load as it stands" {
-  var counter = Counter.new(10)
-  _ = counter.show(held([70_000, 130_000, 70_000, 120_000]))
-  expect counter.send("LOT ana 700") == ["READY ana"]
-  expect counter.show(held([0]))
+  var terminal = Terminal.new()
+  _ = terminal.show(held([70_000, 130_000, 70_000, 120_000]))
+  expect terminal.send("LOT ana 700") == ["READY ana"]
+  expect terminal.show(held([0]))
     == lines_of(1, [70_000, 50_000]) + ["SUBTOTAL ana sacks=2 net=118600"]
 }
 
 test "a lot can wait behind a closed delivery" {
-  var counter = counter_with_lot()
-  expect counter.send("DELIVERY carla 700") == ["READY carla"]
-  _ = counter.show(held([70_000, 130_000, 70_000]))
-  expect counter.send("LOT beto 500") == ["WAITING beto"]
-  expect counter.send("END") == ["ERROR no_lot"]
-  expect counter.show(held([0])) == [
+  var terminal = new_lot()
+  expect terminal.send("DELIVERY carla 700") == ["READY carla"]
+  _ = terminal.show(held([70_000, 130_000, 70_000]))
+  expect terminal.send("LOT beto 500") == ["WAITING beto"]
+  expect terminal.send("END") == ["ERROR no_lot"]
+  expect terminal.show(held([0])) == [
     "SACK gross=70000 tare=700 net=69300",
     "SACK gross=60000 tare=700 net=59300",
     "TOTAL carla sacks=2 net=128600",
     "READY beto",
   ]
-  expect counter.show(held([60_000, 0])) == [
+  expect terminal.show(held([60_000, 0])) == [
     "ADDED gross=60000 net=59500",
     "LINE 1 sacks=1 gross=60000 tare=500 net=59500",
     "SUBTOTAL beto sacks=1 net=59500",
@@ -1334,21 +1144,21 @@ test "a lot can wait behind a closed delivery" {
 }
 
 test "the zero point moves between the loads of a lot" {
-  var counter = counter_with_lot()
-  expect counter.show(held([70_000, 200])).last_items(2)
+  var terminal = new_lot()
+  expect terminal.show(held([70_000, 200])).last_items(2)
     == lines_of(1, [70_000]) + ["SUBTOTAL ana sacks=1 net=69300"]
-  expect counter.show(held([60_200, -400])).last_items(3)
+  expect terminal.show(held([60_200, -400])).last_items(3)
     == lines_of(2, [60_000]) + ["SUBTOTAL ana sacks=2 net=128600", "ZERO low"]
-  expect counter.show(held([50_000])) == ["ERROR below_zero"]
-  expect counter.send("END") == list_of([70_000, 60_000])
-  expect counter.show(held([0])) == ["ZERO ok"]
+  expect terminal.show(held([50_000])) == ["ERROR below_zero"]
+  expect terminal.send("END") == list_of([70_000, 60_000])
+  expect terminal.show(held([0])) == ["ZERO ok"]
 }
 
 test "a lot's next load that starts too early withdraws nothing" {
-  var counter = counter_with_lot()
-  expect counter.show(held([70_000, 130_000, 180_000, 130_000, 70_000])).last_items(2)
+  var terminal = new_lot()
+  expect terminal.show(held([70_000, 130_000, 180_000, 130_000, 70_000])).last_items(2)
     == ["REMOVED gross=50000", "REMOVED gross=60000"]
-  expect counter.show(held([125_000, 55_000, 0, 55_000, 0]))
+  expect terminal.show(held([125_000, 55_000, 0, 55_000, 0]))
     == ["ERROR not_clear"] + lines_of(1, [70_000, 60_000, 50_000]) + [
       "SUBTOTAL ana sacks=3 net=177900",
       "ADDED gross=55000 net=54300",
@@ -1358,27 +1168,27 @@ test "a lot's next load that starts too early withdraws nothing" {
 }
 
 test "after ERROR not_clear a lot is still busy, and its piles stay piles" {
-  var counter = counter_with_lot()
-  _ = counter.show(held([179_600, 134_400, 70_700]))
-  expect counter.show(held([100_000])) == ["ERROR not_clear"]
-  expect counter.send(each("DELIVERY beto 700", "LOT beto 700", "END", "CANCEL")) == ["ERROR busy"]
-  expect counter.show(held([179_600, 70_700, 0]))
+  var terminal = new_lot()
+  _ = terminal.show(held([179_600, 134_400, 70_700]))
+  expect terminal.show(held([100_000])) == ["ERROR not_clear"]
+  expect terminal.send(each("DELIVERY beto 700", "LOT beto 700", "END", "CANCEL")) == ["ERROR busy"]
+  expect terminal.show(held([179_600, 70_700, 0]))
     == ["LINE 1 sacks=3 gross=179600 tare=2100 net=177500", "SUBTOTAL ana sacks=3 net=177500"]
 }
 
 test "a lot's sack can be shifted, or put back with a brief lean" {
-  var counter = counter_with_lot()
-  _ = counter.show(held([70_000, 130_000]) + brief([110_000]))
-  expect counter.show(held([130_300])) == ["RETURNED gross=20000", "ADJUSTED gross=300"]
-  _ = counter.show(held([190_300, 130_300, 70_000]))
-  expect counter.show(brief([110_000]) + held([190_300])) == ["RETURNED gross=120300"]
+  var terminal = new_lot()
+  _ = terminal.show(held([70_000, 130_000]) + brief([110_000]))
+  expect terminal.show(held([130_300])) == ["RETURNED gross=20000", "ADJUSTED gross=300"]
+  _ = terminal.show(held([190_300, 130_300, 70_000]))
+  expect terminal.show(brief([110_000]) + held([190_300])) == ["RETURNED gross=120300"]
 }
 
 test "a lot's load is weighed like a delivery's, until sacks would be withdrawn" (seed: Int) {
   var rng = random.new(seed)
   levels = levels_of(draw_piles(edit rng, 41_000, 75_000), [])
   stretches = held(levels) + draw_disturbance(edit rng, levels)
-  var plain = counter_after([]), in_lot = counter_with_lot(), mixed_list: List<Text>? = none
+  var plain = delivery_after([]), in_lot = new_lot(), mixed_list: List<Text>? = none
   for stretch in stretches {
     // What the delivery would list if it were closed now, and weight then went on.
     var closed = copy plain
@@ -1391,7 +1201,7 @@ test "a lot's load is weighed like a delivery's, until sacks would be withdrawn"
       expect in_lot.show([stretch]).is_empty()
     } else if at is some(found) {
       expect in_lot.show([stretch]) == replies[..found] + ["ERROR not_clear"]
-      mixed_list = list_in(closed.show(held([2_000_000, 0])).join("\n"))
+      mixed_list = list_in(closed.show(held([2_000_000, 0])))
     } else {
       expect in_lot.show([stretch]) == replies
     }
@@ -1402,41 +1212,42 @@ test "a lot's load is weighed like a delivery's, until sacks would be withdrawn"
 }
 
 test "a line can be rejected and brought back, with or without a load on" {
-  var counter = counter_with_lot()
-  expect counter.show(held([70_700, 179_600, 134_400, 70_700, 0])).last_items(4)
+  var terminal = new_lot()
+  expect terminal.show(held([70_700, 179_600, 134_400, 70_700, 0])).last_items(4)
     == lines_of(1, [70_700, 63_700, 45_200]) + ["SUBTOTAL ana sacks=3 net=177500"]
   for _ in 0..2 {
-    expect counter.send("REJECT 3") == ["REJECTED 3 gross=45200", "SUBTOTAL ana sacks=2 net=133000"]
+    expect terminal.send("REJECT 3")
+      == ["REJECTED 3 gross=45200", "SUBTOTAL ana sacks=2 net=133000"]
   }
 
-  expect counter.send("BAGS 3 1") == ["ERROR bad_edit"]
-  expect counter.send("REJECT 1") == ["REJECTED 1 gross=70700", "SUBTOTAL ana sacks=1 net=63000"]
-  _ = counter.show(held([55_000]))
+  expect terminal.send("BAGS 3 1") == ["ERROR bad_edit"]
+  expect terminal.send("REJECT 1") == ["REJECTED 1 gross=70700", "SUBTOTAL ana sacks=1 net=63000"]
+  _ = terminal.show(held([55_000]))
   for _ in 0..2 {
-    expect counter.send("KEEP 1") == lines_of(1, [70_700]) + ["SUBTOTAL ana sacks=2 net=133000"]
+    expect terminal.send("KEEP 1") == lines_of(1, [70_700]) + ["SUBTOTAL ana sacks=2 net=133000"]
   }
 
-  expect counter.show(held([0])) == lines_of(4, [55_000]) + ["SUBTOTAL ana sacks=3 net=187300"]
-  expect counter.send("END") == list_of([70_700, 63_700, 55_000])
+  expect terminal.show(held([0])) == lines_of(4, [55_000]) + ["SUBTOTAL ana sacks=3 net=187300"]
+  expect terminal.send("END") == list_of([70_700, 63_700, 55_000])
 }
 
 test "the buyer's count of bags outranks the program's" {
-  var counter = counter_with_lot()
-  expect counter.show(held([120_000, 0, 82_000, 0])).filter(line => not line.starts_with("ADDED"))
+  var terminal = new_lot()
+  expect terminal.show(held([120_000, 0, 82_000, 0])).filter(line => not line.starts_with("ADDED"))
     == [
       "LINE 1 sacks=2 gross=120000 tare=1400 net=118600",
       "SUBTOTAL ana sacks=2 net=118600",
       "LINE 2 sacks=2 gross=82000 tare=1400 net=80600",
       "SUBTOTAL ana sacks=4 net=199200",
     ]
-  expect counter.send("BAGS 1 4")
+  expect terminal.send("BAGS 1 4")
     == ["LINE 1 sacks=4 gross=120000 tare=2800 net=117200", "SUBTOTAL ana sacks=6 net=197800"]
-  expect counter.send("BAGS 2 1") == lines_of(2, [82_000]) + ["SUBTOTAL ana sacks=5 net=198500"]
+  expect terminal.send("BAGS 2 1") == lines_of(2, [82_000]) + ["SUBTOTAL ana sacks=5 net=198500"]
   for line in ["BAGS 2 17", "BAGS 2 0", "BAGS 3 1", "REJECT 0", "KEEP", "END now"] {
-    expect counter.send(line) == ["ERROR bad_edit"]
+    expect terminal.send(line) == ["ERROR bad_edit"]
   }
 
-  expect counter.send("END") == [
+  expect terminal.send("END") == [
     "PILE sacks=4 gross=120000 tare=2800 net=117200",
     "SACK gross=82000 tare=700 net=81300",
     "TOTAL ana sacks=5 net=198500",
@@ -1444,194 +1255,189 @@ test "the buyer's count of bags outranks the program's" {
 }
 
 test "a rejected line keeps its count of bags, and a lot of rejected lines is still a lot" {
-  var counter = counter_with_lot()
-  _ = counter.show(held([80_000, 0]))
+  var terminal = new_lot()
+  _ = terminal.show(held([80_000, 0]))
   counted: List<Text> = [
     "LINE 1 sacks=16 gross=80000 tare=11200 net=68800",
     "SUBTOTAL ana sacks=16 net=68800",
   ]
-  expect counter.send("BAGS 1 16") == counted
-  expect counter.send("REJECT 1") == ["REJECTED 1 gross=80000", "SUBTOTAL ana sacks=0 net=0"]
-  expect counter.send("LOT beto 700") == ["ERROR busy"]
-  expect counter.send("KEEP 1") == counted
-  _ = counter.send("REJECT 1")
-  expect counter.send("END") == ["TOTAL ana sacks=0 net=0"]
+  expect terminal.send("BAGS 1 16") == counted
+  expect terminal.send("REJECT 1") == ["REJECTED 1 gross=80000", "SUBTOTAL ana sacks=0 net=0"]
+  expect terminal.send("LOT beto 700") == ["ERROR busy"]
+  expect terminal.send("KEEP 1") == counted
+  _ = terminal.send("REJECT 1")
+  expect terminal.send("END") == ["TOTAL ana sacks=0 net=0"]
 }
 
 test "a lot with a thousand lines, rejected or not, takes no more loads" {
   set_time_limit(120s)
-  var counter = counter_with_lot()
-  for _ in 0..999 { _ = counter.show(held([50_000, 0])) }
-  expect counter.show(held([50_000, 0])).last_items(2)
+  var terminal = new_lot()
+  for _ in 0..999 { _ = terminal.show(held([50_000, 0])) }
+  expect terminal.show(held([50_000, 0])).last_items(2)
     == lines_of(1000, [50_000]) + ["SUBTOTAL ana sacks=1000 net=49300000"]
-  expect counter.send("REJECT 7")
+  expect terminal.send("REJECT 7")
     == ["REJECTED 7 gross=50000", "SUBTOTAL ana sacks=999 net=49250700"]
-  expect counter.show(held([50_000, 110_000, 0])) == ["ERROR lot_full"]
+  expect terminal.show(held([50_000, 110_000, 0])) == ["ERROR lot_full"]
 
-  var low = copy counter
+  var low = copy terminal
   expect low.show(held([-400, 50_000])) == ["ZERO low", "ERROR below_zero"]
 
   // A refused load doesn't hold up the end, and isn't weighed for the next mark either.
-  var refused = copy counter
+  var refused = copy terminal
   expect refused.show(held([50_000])) == ["ERROR lot_full"]
   expect refused.send("LOT beto 700") == ["ERROR busy"]
   expect refused.send("CANCEL") == ["CANCELED ana"]
   expect refused.send("LOT beto 700") == ["READY beto"]
   expect refused.show(held([110_000, 0, 60_000])) == ["ADDED gross=60000 net=59300"]
 
-  expect counter.send("END") == list_of(List.filled(999, 50_000))
+  expect terminal.send("END") == list_of(List.filled(999, 50_000))
 }
 
 // ## The key that weighs now
 
-// Shows these levels briefly, and then presses the key. Returns the replies to both.
-fn Counter.press_at(edit self, levels: [Int]) -> List<Text> {
-  @show(brief(levels)) + @send("WEIGH")
-}
-
 test "a sack that's on and off in two seconds is paid for only if the key is pressed" {
-  var counter = counter_after([])
-  expect counter.show(brief([70_000, 0, 70_000])) == []
-  expect counter.send("WEIGH") == ["ADDED gross=70000 net=69300", "HELD"]
-  expect counter.show(brief([0])) == list_of([70_000])
+  var terminal = delivery_after([])
+  expect terminal.show(brief([70_000, 0, 70_000])) == []
+  expect terminal.send("WEIGH") == ["ADDED gross=70000 net=69300", "HELD"]
+  expect terminal.show(brief([0])) == list_of([70_000])
 }
 
 test "pressing the key again, or leaving the sack on, doesn't count it twice" {
-  var counter = counter_after([])
-  expect counter.press_at([70_000]) == ["ADDED gross=70000 net=69300", "HELD"]
-  expect counter.send("WEIGH") == ["HELD"]
-  expect counter.show(held([70_000]) + brief([70_400])) == []
-  expect counter.send("WEIGH") == ["ADJUSTED gross=400", "HELD"]
-  expect counter.show(held([0])) == list_of([70_400])
+  var terminal = delivery_after([])
+  expect terminal.press_at([70_000]) == ["ADDED gross=70000 net=69300", "HELD"]
+  expect terminal.send("WEIGH") == ["HELD"]
+  expect terminal.show(held([70_000]) + brief([70_400])) == []
+  expect terminal.send("WEIGH") == ["ADJUSTED gross=400", "HELD"]
+  expect terminal.show(held([0])) == list_of([70_400])
 }
 
 test "small sacks that each get the key are listed separately" {
-  var counter = counter_after([])
-  expect counter.press_at([30_000]) == ["ADDED gross=30000 net=29300", "HELD"]
-  expect counter.press_at([55_000]) == ["ADDED gross=25000 net=24300", "HELD"]
-  expect counter.press_at([75_000]) == ["ADDED gross=20000 net=19300", "HELD"]
-  expect counter.show(held([0])) == list_of([30_000, 25_000, 20_000])
+  var terminal = delivery_after([])
+  expect terminal.press_at([30_000]) == ["ADDED gross=30000 net=29300", "HELD"]
+  expect terminal.press_at([55_000]) == ["ADDED gross=25000 net=24300", "HELD"]
+  expect terminal.press_at([75_000]) == ["ADDED gross=20000 net=19300", "HELD"]
+  expect terminal.show(held([0])) == list_of([30_000, 25_000, 20_000])
 }
 
 test "one press counts the brief levels on the way up" {
-  var counter = counter_after(brief([60_000, 125_000]))
-  expect counter.send("WEIGH")
+  var terminal = delivery_after(brief([60_000, 125_000]))
+  expect terminal.send("WEIGH")
     == ["ADDED gross=60000 net=59300", "ADDED gross=65000 net=64300", "HELD"]
-  expect counter.show(held([0])) == list_of([60_000, 65_000])
+  expect terminal.show(held([0])) == list_of([60_000, 65_000])
 }
 
 test "the key puts sacks back, or withdraws them" {
-  var counter = counter_after(held([70_000, 130_000, 70_000]))
-  expect counter.press_at([130_000]) == ["RETURNED gross=60000", "HELD"]
-  expect counter.show(held([70_000])) == ["REMOVED gross=60000"]
-  expect counter.press_at([125_000])
+  var terminal = delivery_after(held([70_000, 130_000, 70_000]))
+  expect terminal.press_at([130_000]) == ["RETURNED gross=60000", "HELD"]
+  expect terminal.show(held([70_000])) == ["REMOVED gross=60000"]
+  expect terminal.press_at([125_000])
     == ["WITHDRAWN gross=60000", "ADDED gross=55000 net=54300", "HELD"]
-  expect counter.show(held([0])) == list_of([70_000, 55_000])
+  expect terminal.show(held([0])) == list_of([70_000, 55_000])
 }
 
 test "the key weighs a lot's sacks, and withdraws none" {
-  var counter = counter_after([])
-  expect counter.send("LOT ana 700") == ["READY ana"]
-  expect counter.press_at([70_000]) == ["ADDED gross=70000 net=69300", "HELD"]
-  expect counter.press_at([130_000]) == ["ADDED gross=60000 net=59300", "HELD"]
-  expect counter.show(brief([70_000])) == ["REMOVED gross=60000"]
-  expect counter.send("WEIGH") == ["HELD"]
-  expect counter.press_at([125_000]) == ["ERROR not_clear", "HELD"]
-  expect counter.show(brief([0]))
+  var terminal = delivery_after([])
+  expect terminal.send("LOT ana 700") == ["READY ana"]
+  expect terminal.press_at([70_000]) == ["ADDED gross=70000 net=69300", "HELD"]
+  expect terminal.press_at([130_000]) == ["ADDED gross=60000 net=59300", "HELD"]
+  expect terminal.show(brief([70_000])) == ["REMOVED gross=60000"]
+  expect terminal.send("WEIGH") == ["HELD"]
+  expect terminal.press_at([125_000]) == ["ERROR not_clear", "HELD"]
+  expect terminal.show(brief([0]))
     == lines_of(1, [70_000, 60_000]) + ["SUBTOTAL ana sacks=2 net=128600"]
-  expect counter.press_at([55_000]) == ["ADDED gross=55000 net=54300", "HELD"]
-  expect counter.show(brief([0])) == lines_of(3, [55_000]) + ["SUBTOTAL ana sacks=3 net=182900"]
+  expect terminal.press_at([55_000]) == ["ADDED gross=55000 net=54300", "HELD"]
+  expect terminal.show(brief([0])) == lines_of(3, [55_000]) + ["SUBTOTAL ana sacks=3 net=182900"]
 }
 
 test "the key needs 5 kg above the zero point, and a scale that isn't low" {
-  var counter = counter_after([])
-  expect counter.send("WEIGH") == ["ERROR no_weight"]
-  expect counter.press_at([3_000]) == ["ERROR no_weight"]
-  expect counter.show(held([200])) == []
-  expect counter.press_at([5_199]) == ["ERROR no_weight"]
-  expect counter.show(brief([70_200])) == []
-  expect counter.send("WEIGH now") == ["ERROR bad_edit"]
-  expect counter.send("WEIGH") == ["ADDED gross=70000 net=69300", "HELD"]
-  expect counter.show(held([-400])) == list_of([70_000]) + ["ZERO low"]
-  expect counter.press_at([50_000]) == ["ERROR below_zero", "HELD"]
+  var terminal = delivery_after([])
+  expect terminal.send("WEIGH") == ["ERROR no_weight"]
+  expect terminal.press_at([3_000]) == ["ERROR no_weight"]
+  expect terminal.show(held([200])) == []
+  expect terminal.press_at([5_199]) == ["ERROR no_weight"]
+  expect terminal.show(brief([70_200])) == []
+  expect terminal.send("WEIGH now") == ["ERROR bad_edit"]
+  expect terminal.send("WEIGH") == ["ADDED gross=70000 net=69300", "HELD"]
+  expect terminal.show(held([-400])) == list_of([70_000]) + ["ZERO low"]
+  expect terminal.press_at([50_000]) == ["ERROR below_zero", "HELD"]
 }
 
 test "a brief empty platform on the way up puts a low scale right, as it would for a held level" {
-  var counter = counter_after(held([-10_000]))
-  expect counter.press_at([100, 78_100]) == ["ZERO ok", "ADDED gross=78000 net=77300", "HELD"]
+  var terminal = delivery_after(held([-10_000]))
+  expect terminal.press_at([100, 78_100]) == ["ZERO ok", "ADDED gross=78000 net=77300", "HELD"]
 }
 
 test "WEIGH with more words gets the same error in a lot, and weighs nothing" {
-  var counter = counter_with_lot()
-  _ = counter.show(brief([70_000]))
-  expect counter.send("WEIGH now") == ["ERROR bad_edit"]
-  expect counter.show(brief([0])) == []
-  expect counter.send("END") == list_of([])
+  var terminal = new_lot()
+  _ = terminal.show(brief([70_000]))
+  expect terminal.send("WEIGH now") == ["ERROR bad_edit"]
+  expect terminal.show(brief([0])) == []
+  expect terminal.send("END") == list_of([])
 }
 
 test "the key works with no mark, from exactly 5 kg" {
-  var counter = Counter.new(10)
-  expect counter.send("WEIGH") == ["ERROR no_weight"]
-  expect counter.press_at([4_999]) == ["ERROR no_weight"]
-  expect counter.press_at([5_000]) == ["ADDED gross=5000", "HELD"]
-  expect counter.show(brief([0])) == ["UNMARKED gross=5000"]
+  var terminal = Terminal.new()
+  expect terminal.send("WEIGH") == ["ERROR no_weight"]
+  expect terminal.press_at([4_999]) == ["ERROR no_weight"]
+  expect terminal.press_at([5_000]) == ["ADDED gross=5000", "HELD"]
+  expect terminal.show(brief([0])) == ["UNMARKED gross=5000"]
 }
 
 test "the key takes nothing from a scale that hasn't settled, then or later" {
-  var counter = counter_after(each(held([0]), brief([60_000]), held([60_000])))
-  _ = counter.show([Stretch { grams: 130_000, count: each(1, 9) }])
-  expect counter.send("WEIGH") == ["ERROR no_weight"]
-  expect counter.show(brief([130_000])) == []
+  var terminal = delivery_after(each(held([0]), brief([60_000]), held([60_000])))
+  _ = terminal.show([Stretch { grams: 130_000, count: each(1, 9) }])
+  expect terminal.send("WEIGH") == ["ERROR no_weight"]
+  expect terminal.show(brief([130_000])) == []
 }
 
 test "nor does it after a reading that's out of range" {
-  var counter = counter_after(brief([70_000]))
-  expect counter.send("9999999") == ["ERROR out_of_range"]
-  expect counter.send("WEIGH") == ["ERROR no_weight"]
+  var terminal = delivery_after(brief([70_000]))
+  expect terminal.send("9999999") == ["ERROR out_of_range"]
+  expect terminal.send("WEIGH") == ["ERROR no_weight"]
 }
 
 test "the key takes the median of the last second, and not the last reading" {
-  var counter = counter_after(brief([69_990]))
+  var terminal = delivery_after(brief([69_990]))
   for grams in [70_040, 70_000, 70_020, 69_980, 70_080] {
-    _ = counter.show([Stretch { grams, count: 2 }])
+    _ = terminal.show([Stretch { grams, count: 2 }])
   }
 
-  expect counter.send("WEIGH") == ["ADDED gross=70020 net=69320", "HELD"]
+  expect terminal.send("WEIGH") == ["ADDED gross=70020 net=69320", "HELD"]
 }
 
 // ## Sacks of about 5 kg
 
 test "a sack that wobbles around 5 kg gets one line" {
-  var counter = counter_with_lot()
-  expect counter.show(held([5_010, 4_990, 5_010, 4_990, 5_010, 0]))
+  var terminal = new_lot()
+  expect terminal.show(held([5_010, 4_990, 5_010, 4_990, 5_010, 0]))
     == ["ADDED gross=5010 net=4310"] + lines_of(1, [5_010]) + ["SUBTOTAL ana sacks=1 net=4310"]
 }
 
 test "so does one that the key took, and one that's left when a heavier sack comes off" {
-  var counter = counter_with_lot()
-  expect counter.press_at([5_010]) == ["ADDED gross=5010 net=4310", "HELD"]
-  expect counter.show(held([4_990, 5_010, 4_990, 5_010])) == []
-  expect counter.show(held([0])) == lines_of(1, [5_010]) + ["SUBTOTAL ana sacks=1 net=4310"]
-  expect counter.show(held([5_010, 75_010]))
+  var terminal = new_lot()
+  expect terminal.press_at([5_010]) == ["ADDED gross=5010 net=4310", "HELD"]
+  expect terminal.show(held([4_990, 5_010, 4_990, 5_010])) == []
+  expect terminal.show(held([0])) == lines_of(1, [5_010]) + ["SUBTOTAL ana sacks=1 net=4310"]
+  expect terminal.show(held([5_010, 75_010]))
     == ["ADDED gross=5010 net=4310", "ADDED gross=70000 net=69300"]
-  expect counter.show(held([4_990])) == ["REMOVED gross=70020"]
-  expect counter.show(held([5_010])) == []
-  expect counter.show(held([0]))
+  expect terminal.show(held([4_990])) == ["REMOVED gross=70020"]
+  expect terminal.show(held([5_010])) == []
+  expect terminal.show(held([0]))
     == lines_of(2, [5_010, 70_000]) + ["SUBTOTAL ana sacks=3 net=77920"]
 }
 
 test "a sack that comes off a little under 5 kg is still listed" {
-  var counter = counter_after(held([70_000, 75_010]))
-  expect counter.show(each(held([70_020]), brief([70_020]))) == ["REMOVED gross=4990"]
-  expect counter.show(held([0])) == list_of([70_000, 5_010])
+  var terminal = delivery_after(held([70_000, 75_010]))
+  expect terminal.show(each(held([70_020]), brief([70_020]))) == ["REMOVED gross=4990"]
+  expect terminal.show(held([0])) == list_of([70_000, 5_010])
   expect list_after_stretches(held([5_020]) + brief([40])) == list_of([5_020])
 }
 
 test "a sack stays one within 200 g of the weight that it was added with, or adjusted to" {
   levels: List<Int> = each([5_010, 4_810], [5_010, 5_200, 4_810], [5_300, 5_050, 4_850])
-  var counter = counter_after(held(levels[..levels.size - 1]))
-  expect counter.show(held(levels.last_items(1))) == []
-  expect counter.show(brief([40])) == list_of([levels[levels.size - 2]])
+  var terminal = delivery_after(held(levels[..levels.size - 1]))
+  expect terminal.show(held(levels.last_items(1))) == []
+  expect terminal.show(brief([40])) == list_of([levels[levels.size - 2]])
   expect list_after([70_000, 75_010, 74_810, 0]) == list_of([70_000, 5_010])
 }
 
@@ -1641,9 +1447,9 @@ test "any further from it, and under 5 kg, it's no longer one" {
 }
 
 test "once such a sack has come off, under 5 kg is a spill or a clear platform again" {
-  var counter = counter_after(held([70_000, 75_010, 70_020]))
-  expect counter.show(held([65_100])) == []
-  expect counter.show(held([4_900])).last_items(2) == ["TOTAL ana sacks=2 net=73610", "ZERO high"]
+  var terminal = delivery_after(held([70_000, 75_010, 70_020]))
+  expect terminal.show(held([65_100])) == []
+  expect terminal.show(held([4_900])).last_items(2) == ["TOTAL ana sacks=2 net=73610", "ZERO high"]
 }
 
 test "one like it that comes out of a pile isn't taken for it" {
@@ -1651,25 +1457,25 @@ test "one like it that comes out of a pile isn't taken for it" {
 }
 
 test "such a sack can be put back, withdrawn, or left when another is withdrawn" {
-  var counter = counter_after(held([70_000, 75_010, 135_010, 75_010, 70_020, 69_700]))
-  expect counter.show(held([74_690, 134_690]))
+  var terminal = delivery_after(held([70_000, 75_010, 135_010, 75_010, 70_020, 69_700]))
+  expect terminal.show(held([74_690, 134_690]))
     == ["RETURNED gross=4990", "RETURNED gross=60320", "ADJUSTED gross=-320"]
-  expect counter.show(held([0])) == list_of([70_000, 5_010, 59_680])
+  expect terminal.show(held([0])) == list_of([70_000, 5_010, 59_680])
   expect list_after([70_000, 75_010, 70_020, 130_020, 0]) == list_of([70_000, 60_020])
   expect list_after([5_010, 75_010, 4_990, 64_990, 0]) == list_of([5_010, 59_980])
 }
 
 test "such a sack that's left on keeps the next delivery waiting" {
-  var counter = counter_after(held([5_010, 75_010, 4_990]))
-  expect counter.send("DELIVERY beto 700") == ["WAITING beto"]
-  expect counter.show(held([60_000, 4_990, 5_010])) == ["ERROR not_clear"]
-  expect counter.show(brief([20])) == list_of([5_010, 70_000]) + ["READY beto"]
+  var terminal = delivery_after(held([5_010, 75_010, 4_990]))
+  expect terminal.send("DELIVERY beto 700") == ["WAITING beto"]
+  expect terminal.show(held([60_000, 4_990, 5_010])) == ["ERROR not_clear"]
+  expect terminal.show(brief([20])) == list_of([5_010, 70_000]) + ["READY beto"]
 }
 
 test "what never reached 5 kg is no sack" {
-  var counter = counter_after([])
-  expect counter.show(held([4_990, 0])) == ["ZERO high", "ZERO ok"]
-  expect counter.show(held([70_000, 74_990, 70_000]))[1..]
+  var terminal = delivery_after([])
+  expect terminal.show(held([4_990, 0])) == ["ZERO high", "ZERO ok"]
+  expect terminal.show(held([70_000, 74_990, 70_000]))[1..]
     == ["ADJUSTED gross=4990", "ADJUSTED gross=-4990"]
 }
 
@@ -1677,7 +1483,7 @@ test "each sack that gets ADDED is listed once, however noise takes it under 5 k
   is_lot: Bool,
   seed: Int,
 ) {
-  var rng = random.new(seed), counter = if is_lot { counter_with_lot() } else { counter_after([]) }
+  var rng = random.new(seed), terminal = if is_lot { new_lot() } else { delivery_after([]) }
   sacks = List.filled_by(rng.between(1, 6), _ => {
     if rng.below(3) > 0 { rng.between(5_000, 5_060) } else { rng.between(41_000, 75_000) }
   })
@@ -1689,16 +1495,16 @@ test "each sack that gets ADDED is listed once, however noise takes it under 5 k
   for at, level in levels[..levels.size - 1] {
     is_loading = at < on.size
     first = if is_loading { level } else { level + rng.between(-50, 50) }
-    step = if rng.below(2) == 0 { counter.press_at([first]) } else { counter.show(held([first])) }
+    step = if rng.below(2) == 0 { terminal.press_at([first]) } else { terminal.show(held([first])) }
     expect step[0].starts_with(if is_loading { "ADDED" } else { "REMOVED" })
     for _ in 0..rng.below(4) {
-      expect counter.show(held([level + rng.between(-50, 50)])) == []
-      expect counter.send("WEIGH") == ["HELD"]
+      expect terminal.show(held([level + rng.between(-50, 50)])) == []
+      expect terminal.send("WEIGH") == ["HELD"]
     }
   }
 
-  replies = counter.show(brief([rng.between(-50, 50)]))
-  expect_just(if is_lot { counter.send("END") } else { replies }, on)
+  replies = terminal.show(brief([rng.between(-50, 50)]))
+  expect_just(if is_lot { terminal.send("END") } else { replies }, on)
 }
 
 // ## Deliveries on a noisy scale
@@ -1723,21 +1529,18 @@ fn FakeScale.take_turn(edit self, turn: Turn, grams: Int) {
   @heave(grams)
 }
 
-// Expects one receipt, which lists just these sacks in some order.
+// Expects one list, which has just these sacks in some order.
 fn expect_sacks(scale: FakeScale, rate: Rate, sacks: [Int], error: Int) {
-  var counter = Counter.new(rate), receipts = List<Receipt>()
-  _ = counter.handle(:mark(Mark { name: "ana", bag: 700 }))
-  for grams in scale.readings {
-    for reply in counter.handle(:reading(grams)) {
-      if reply is :receipt(_, paid) { receipts.push(paid) }
-    }
-  }
+  var terminal = Terminal.new(rate), replies = terminal.send("DELIVERY ana 700")
+  for grams in scale.readings { replies.append(terminal.send("{grams}")) }
 
-  expect receipts.size == 1
-  nets = receipts[0].entries.map(entry => entry.net).sorted()
+  list = list_in(replies)
+  expect list.find_where(line => line.starts_with("TOTAL")) == list.size - 1
+  nets = list[..list.size - 1].map(line => field(line, "net")).sorted()
   expect nets.size == sacks.size
   for i, gross in sacks.sorted() { expect (nets[i] - (gross - 700)).abs() <= error }
-  expect (receipts[0].net - (sacks.sum() - 700 * sacks.size)).abs() <= 2 * fake_scale.jitter
+  total = field(list[list.size - 1], "net")
+  expect (total - (sacks.sum() - 700 * sacks.size)).abs() <= 2 * fake_scale.jitter
 }
 
 test "bumps, leaning and the order of unloading don't change the sacks" (
@@ -1813,30 +1616,20 @@ type Kilograms = Int where -10 <= it <= 300
 type Offset = Int where -300 <= it <= 300
 type Action = mark(Bag) | hold(Kilograms, Offset) | pause(Kilograms, Offset) | clear(Offset)
 
-fn field(line: Str, name: Str) -> Int {
-  line.words().filter_map(word => word.strip_prefix("{name}=")?.to_int()).first()
-    else panic("no such field")
-}
-
 test "the printed total adds up, and is never more than was on the platform" (
   actions: List<Action>,
 ) {
-  var counter = Counter.new(5), highest = 0, listed_net = 0, listed_gross = 0
+  var terminal = Terminal.new(5), highest = 0, listed_net = 0, listed_gross = 0
   for action in actions + [:clear(0)] {
-    (request, count): (Request, Int) = match action {
-      :mark(bag) => (:mark(Mark { name: "ana", bag }), 1)
-      :hold(kilograms, grams) => (:reading(kilograms * 1000 + grams), 15)
-      :pause(kilograms, grams) => (:reading(kilograms * 1000 + grams), 5)
-      :clear(grams) => (:reading(grams), 15)
+    (sent, count) = match action {
+      :mark(bag) => ("DELIVERY ana {bag}", 1)
+      :hold(kilograms, grams) => ("{kilograms * 1000 + grams}", 15)
+      :pause(kilograms, grams) => ("{kilograms * 1000 + grams}", 5)
+      :clear(grams) => ("{grams}", 15)
     }
 
-    if request is :reading(grams) { highest = max(highest, grams) }
-    var text = ""
-    for _ in 0..count {
-      for reply in counter.handle(request) { text.add(protocol.format(reply)) }
-    }
-
-    for line in text.lines() {
+    if sent.to_int() is some(grams) { highest = max(highest, grams) }
+    for line in terminal.send(sent, count) {
       if line.starts_with("SACK") or line.starts_with("PILE") {
         expect field(line, "net") == field(line, "gross") - field(line, "tare")
         listed_net += field(line, "net")
@@ -1946,21 +1739,21 @@ fn ModelLot.finish(edit self, is_paid: Bool) -> List<Text> {
 }
 
 test "a lot agrees with a plain model, whatever the buyer does" (deeds: List<Deed>) {
-  var counter = counter_with_lot(), model = ModelLot { bag: 700 }
+  var terminal = new_lot(), model = ModelLot { bag: 700 }
   for deed in [Deed.put(1), :put(4), :lift] + deeds + [:lift, :end] {
     match deed {
-      :start(bag) => expect counter.send("LOT ana {bag}") == model.mark(bag)
-      :mistype => expect counter.send("LOT ana") == model.mark(none)
+      :start(bag) => expect terminal.send("LOT ana {bag}") == model.mark(bag)
+      :mistype => expect terminal.send("LOT ana") == model.mark(none)
       :put(which) => if model.on.size < 20 {
         model.on.push([5_000, 14_999, 15_000, 80_000, 80_001][which])
-        expect counter.show(held([model.on.sum()])) is [added] and added.starts_with("ADDED")
+        expect terminal.show(held([model.on.sum()])) is [added] and added.starts_with("ADDED")
       }
-      :lift => expect counter.show(held([0])) == model.lift()
-      :reject(n) => expect counter.send("REJECT {n}") == model.correct(n, true, none)
-      :keep(n) => expect counter.send("KEEP {n}") == model.correct(n, false, none)
-      :bags(n, count) => expect counter.send("BAGS {n} {count}") == model.correct(n, false, count)
-      :end => expect counter.send("END") == model.finish(is_paid: true)
-      :cancel => expect counter.send("CANCEL") == model.finish(is_paid: false)
+      :lift => expect terminal.show(held([0])) == model.lift()
+      :reject(n) => expect terminal.send("REJECT {n}") == model.correct(n, true, none)
+      :keep(n) => expect terminal.send("KEEP {n}") == model.correct(n, false, none)
+      :bags(n, count) => expect terminal.send("BAGS {n} {count}") == model.correct(n, false, count)
+      :end => expect terminal.send("END") == model.finish(is_paid: true)
+      :cancel => expect terminal.send("CANCEL") == model.finish(is_paid: false)
     }
   }
 }
@@ -1968,7 +1761,7 @@ test "a lot agrees with a plain model, whatever the buyer does" (deeds: List<Dee
 test "whatever the scale shows, no load of a lot is more than was on it, or is lost" (
   actions: List<Action>,
 ) {
-  var counter = counter_with_lot(), highest = 0, nets = List<Int>()
+  var terminal = new_lot(), highest = 0, nets = List<Int>()
   for action in actions + [:clear(0)] {
     stretches = match action {
       :mark(_) => List<Stretch>()
@@ -1979,7 +1772,7 @@ test "whatever the scale shows, no load of a lot is more than was on it, or is l
 
     var load = 0
     for stretch in stretches { highest = max(highest, stretch.grams) }
-    for line in counter.show(stretches) {
+    for line in terminal.show(stretches) {
       expect not line.starts_with("WITHDRAWN")
       if line.starts_with("LINE") {
         nets.push(field(line, "net"))
@@ -1992,7 +1785,7 @@ test "whatever the scale shows, no load of a lot is more than was on it, or is l
     }
   }
 
-  expect counter.send("END").map(line => field(line, "net")) == nets + [nets.sum()]
+  expect terminal.send("END").map(line => field(line, "net")) == nets + [nets.sum()]
 }
 
 // ## The key against a porter who waits
@@ -2011,18 +1804,18 @@ fn draw_level(edit rng: random.Rng, earlier: [Int]) -> Int {
 }
 
 // Under 5 kg, a level shows a sack only if holding it wouldn't end the load that's on.
-fn Counter.shows_sack(self, grams: Int, rate: Rate) -> Bool {
-  if grams - @desk.zero.grams >= 5_000 { return true }
-  var waited = copy self
+fn shows_sack(terminal: Terminal, grams: Int, rate: Rate) -> Bool {
+  if grams - terminal.counter.desk.zero.grams >= 5_000 { return true }
+  var waited = copy terminal
   _ = waited.show([Stretch { grams, count: 3 * rate }])
-  waited.desk.platform is :loaded(_)
+  waited.counter.desk.platform is :loaded(_)
 }
 
 test "a press gets what holding the level would have, and so does all that follows" (
   rate: Rate,
   seed: Int,
 ) {
-  var rng = random.new(seed), keyed = Counter.new(rate), patient = Counter.new(rate)
+  var rng = random.new(seed), keyed = Terminal.new(rate), patient = Terminal.new(rate)
   var levels: List<Int> = [0], lasted = 0
   lines = ["DELIVERY ana 700", "LOT beto 500", "DELIVERY", "END", "WEIGH now", "9999999"]
   for _ in 0..40 {
@@ -2040,7 +1833,7 @@ test "a press gets what holding the level would have, and so does all that follo
     }
 
     for _ in 0..rng.below(3) {
-      if lasted < rate or not patient.shows_sack(grams, rate) {
+      if lasted < rate or not shows_sack(patient, grams, rate) {
         expect keyed.send("WEIGH") == ["ERROR no_weight"]
       } else {
         wait = max(3 * rate - lasted, 0)
@@ -2070,11 +1863,11 @@ test "a key that's pressed at every reading of a noisy scale counts each sack on
     scale.rest(rng.between(1, 4))
   }
 
-  var counter = Counter.new(rate), replies = counter.send("DELIVERY ana 700")
+  var terminal = Terminal.new(rate), replies = terminal.send("DELIVERY ana 700")
   for grams in scale.readings {
-    replies.append(counter.send("{grams}") + counter.send("WEIGH"))
+    replies.append(terminal.send("{grams}") + terminal.send("WEIGH"))
   }
 
   expect replies.count(line => line.starts_with("ADDED")) == sacks.size
-  expect_just(list_in(replies.join("\n")), [sacks])
+  expect_just(list_in(replies), [sacks])
 }
