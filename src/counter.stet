@@ -10,7 +10,7 @@ import ./weights { Gross, Least, Level, Reading, lightest_sack, tolerance }
 
 // A load is refused if the scale was low when it went on, since it would weigh short. So is one
 // that went on when its lot was full.
-type Platform = clear | loaded(Load) | refused
+pub type Platform = clear | loaded(Load) | refused
 
 // A delivery is `closed` by a mark that comes while it's being unloaded, and nothing joins or
 // leaves it after that. If weight still goes on, it's `mixed` with what may be the next farmer's
@@ -18,7 +18,7 @@ type Platform = clear | loaded(Load) | refused
 type Stage = open | closed | mixed
 
 // All that's known of the delivery. It's told of levels, and never sees a reading.
-type Desk {
+pub type Desk {
   zero: Zero = Zero.new(),
   mark: Mark? = none,  // whose delivery this is, until its total is sent
   platform: Platform = :clear,
