@@ -28,7 +28,7 @@ test "with no pile to have come from, the entries that are heavy enough become o
   expect left_of([20_000, 52_000, 15_000], [62_000]) == [20_000, 27_000, 15_000]
 }
 
-test "so does an entry that may be what was withdrawn, but for a scoop" {
+test "an entry that may be what was withdrawn, but for a scoop, joins the heavier ones" {
   expect left_of([20_000, 52_000, 55_000], [109_000]) == [109_000]
   expect left_of([20_000, 52_000, 15_000], [69_000]) == [69_000]
 }

@@ -26,7 +26,7 @@ test "the next delivery's first sack doesn't wipe out the one that's being unloa
   expect waiting == ["WAITING beto"]
 }
 
-test "nor do the next delivery's sacks, if the platform was empty for too short a time" {
+test "a closed delivery keeps its sacks if the platform is empty for too short a time" {
   var terminal = delivery_after(held([70_000, 130_000, 180_000, 130_000, 70_000]))
   waiting = terminal.send("DELIVERY beto 700")
   replies = terminal.show([Stretch { grams: 0, count: 5 }] + held([55_000, 120_000, 0]))

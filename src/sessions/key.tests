@@ -99,7 +99,7 @@ test "a brief empty platform on the way up puts a low scale right, as it would f
   expect terminal.press_at([100, 78_100]) == ["ZERO ok", "ADDED gross=78000 net=77300", "HELD"]
 }
 
-test "WEIGH with more words gets the same error in a lot, and weighs nothing" {
+test "WEIGH with more words gets ERROR bad_edit in a lot, and weighs nothing" {
   var terminal = new_lot()
   _ = terminal.show(brief([70_000]))
   expect terminal.send("WEIGH now") == ["ERROR bad_edit"]
@@ -122,7 +122,7 @@ test "the key takes nothing from a scale that hasn't settled, then or later" {
   expect terminal.show(brief([130_000])) == []
 }
 
-test "nor does it after a reading that's out of range" {
+test "the key takes nothing just after a reading that's out of range" {
   var terminal = delivery_after(brief([70_000]))
   expect terminal.send("9999999") == ["ERROR out_of_range"]
   expect terminal.send("WEIGH") == ["ERROR no_weight"]

@@ -65,7 +65,7 @@ test "sacks that are piled on a second apart keep their order, however they come
     == list_of([45_000, 44_000, 51_000])
 }
 
-test "a lean as those sacks are lifted together doesn't make them fewer" {
+test "a lean as quickly piled sacks are lifted together doesn't make them fewer" {
   on = brief([45_000, 89_000]) + held([140_000])
   expect list_after_stretches(on + brief([65_000, 0])) == list_of([45_000, 44_000, 51_000])
 }

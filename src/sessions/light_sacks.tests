@@ -10,7 +10,7 @@ test "a sack that wobbles around 5 kg gets one line" {
     == ["ADDED gross=5010 net=4310"] + lines_of(1, [5_010]) + ["SUBTOTAL ana sacks=1 net=4310"]
 }
 
-test "so does one that the key took, and one that's left when a heavier sack comes off" {
+test "a sack of about 5 kg gets one line if the key took it, or a heavier sack leaves it alone" {
   var terminal = new_lot()
   expect terminal.press_at([5_010]) == ["ADDED gross=5010 net=4310", "HELD"]
   expect terminal.show(held([4_990, 5_010, 4_990, 5_010])) == []
@@ -38,22 +38,22 @@ test "a sack stays one within 200 g of the weight that it was added with, or adj
   expect list_after([70_000, 75_010, 74_810, 0]) == list_of([70_000, 5_010])
 }
 
-test "any further from it, and under 5 kg, it's no longer one" {
+test "a sack that's under 5 kg, and over 200 g under its weight, is no longer a sack" {
   expect list_after([5_010, 4_809]) == list_of([5_010])
   expect list_after([70_000, 75_010, 74_809, 0]) == list_of([74_809])
 }
 
-test "once such a sack has come off, under 5 kg is a spill or a clear platform again" {
+test "once a sack of about 5 kg is off, under 5 kg is a spill or a clear platform again" {
   var terminal = delivery_after(held([70_000, 75_010, 70_020]))
   expect terminal.show(held([65_100])) == []
   expect terminal.show(held([4_900])).last_items(2) == ["TOTAL ana sacks=2 net=73610", "ZERO high"]
 }
 
-test "one like it that comes out of a pile isn't taken for it" {
+test "a sack of about 5 kg from a pile isn't taken for one that went on by itself" {
   expect list_after([5_010, 90_010, 84_980, 4_990, 5_010, 0]) == list_of([5_010, 79_970, 5_030])
 }
 
-test "such a sack can be put back, withdrawn, or left when another is withdrawn" {
+test "a sack of about 5 kg can be put back, withdrawn, or left when another is withdrawn" {
   var terminal = delivery_after(held([70_000, 75_010, 135_010, 75_010, 70_020, 69_700]))
   expect terminal.show(held([74_690, 134_690]))
     == ["RETURNED gross=4990", "RETURNED gross=60320", "ADJUSTED gross=-320"]
@@ -62,7 +62,7 @@ test "such a sack can be put back, withdrawn, or left when another is withdrawn"
   expect list_after([5_010, 75_010, 4_990, 64_990, 0]) == list_of([5_010, 59_980])
 }
 
-test "such a sack that's left on keeps the next delivery waiting" {
+test "a sack of about 5 kg that's left on keeps the next delivery waiting" {
   var terminal = delivery_after(held([5_010, 75_010, 4_990]))
   expect terminal.send("DELIVERY beto 700") == ["WAITING beto"]
   expect terminal.show(held([60_000, 4_990, 5_010])) == ["ERROR not_clear"]

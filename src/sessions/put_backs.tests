@@ -65,14 +65,14 @@ test "a sack that's put back after a spill or a scoop withdraws none that are of
     }
 }
 
-test "the spill is adjusted once all the sacks are back" {
+test "a spill while sacks are off is adjusted once they're all back" {
   var terminal = delivery_after(held(two_off + [69_000]))
   expect terminal.show(held([129_000])) == ["RETURNED gross=60000"]
   expect terminal.show(held([179_000])) == ["RETURNED gross=51000", "ADJUSTED gross=-1000"]
   expect terminal.show(held([0])) == list_of([70_000, 60_000, 49_000])
 }
 
-test "small changes that add up to a sack's weight are adjusted too, and add no line" {
+test "small changes that add up to 5 kg while sacks are off are adjusted, and add no line" {
   step = each(-3_000, 3_000)
   var terminal = delivery_after(held(two_off + [70_000 + step, 70_000 + 2 * step]))
   expect terminal.show(held([130_000 + 2 * step])) == ["RETURNED gross=60000"]
@@ -182,7 +182,7 @@ test "sacks that are swapped for one of nearly the last one's weight are withdra
     == list_of([70_000, 59_000])
 }
 
-test "so are two sacks, if a spill keeps the second from matching its entry" {
+test "two swapped sacks are withdrawn, though a spill keeps the second from matching its entry" {
   on = held([70_000, 130_000, 180_000, 130_000, 69_500])
   var terminal = delivery_after(on)
   replies = terminal.show(held([128_000, 0]))
@@ -190,12 +190,12 @@ test "so are two sacks, if a spill keeps the second from matching its entry" {
   expect replies.last() == "TOTAL ana sacks=2 net=126600"
 }
 
-test "so are three sacks, if the last two come off together" {
+test "three swapped sacks are withdrawn, though the last two come off together" {
   expect list_after([70_000, 100_000, 135_000, 190_000, 135_000, 70_000, 133_000, 0])
     == list_of([70_000, 63_000])
 }
 
-test "so are two sacks, if the second went on too quickly to be weighed by itself" {
+test "two swapped sacks are withdrawn, though the second wasn't weighed by itself" {
   expect list_after_brief([0], briefly: 70_000, [130_000, 180_000, 130_000, 70_000, 128_000, 0])
     == list_of([70_000, 58_000])
 }

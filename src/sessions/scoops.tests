@@ -77,7 +77,7 @@ test "a spill just after a nearly full sack comes off doesn't stop piles being s
   expect list == list_of([76_000, 74_000, 56_000, 79_000])
 }
 
-test "nor does it cut a sack that wasn't there out of a pile" {
+test "a spill just after a nearly full sack comes off cuts no made-up sack out of a pile" {
   list = list_after([62_600, 192_900, 272_200, 192_600, 189_800, 139_200, 59_900, 0])
   expect list == list_of([59_900, 79_300, 53_400, 79_600])
 }
@@ -106,14 +106,14 @@ test "a scoop, a spill or an unswept platform doesn't list a sack again out of a
   expect list_after([400, 50_400, 190_400, 140_400, 400]) == sack_and_pair(50_400, 140_000)
 }
 
-test "nor does it make two of a sack that weighs as much as two others" {
+test "a scoop or an unswept platform doesn't halve a sack that weighs as much as two others" {
   expect list_after([60_000, 85_000, 120_000, 121_000, 86_000, 61_000, 0])
     == list_of([60_000, 25_000, 36_000])
   expect list_after([700, 62_300, 76_300, 123_600, 62_000, 14_700, 700])
     == list_of([62_300, 14_000, 47_300])
 }
 
-test "nor does coffee that's moved between sacks, leaks slowly, or stays on the platform" {
+test "coffee that's moved between sacks, leaks slowly or stays on the platform cuts no pile" {
   expect list_after([50_000, 190_000, 189_000, 190_000, 139_000, 0])
     == sack_and_pair(50_000, 140_000)
   expect list_after([50_000, 190_000, 50_000, 49_910, 49_820, 49_730, 49_640, 0])
@@ -121,18 +121,18 @@ test "nor does coffee that's moved between sacks, leaks slowly, or stays on the 
   expect list_after([50_000, 190_000, 140_500, 500]) == sack_and_pair(50_000, 140_000)
 }
 
-test "nor does a scoop in a load that's leaned on as it goes on and comes off" {
+test "a scoop cuts no pile in a load that's leaned on as it goes on and comes off" {
   on = held([50_000]) + brief([70_000]) + held([190_000, 191_000])
   expect list_after_stretches(on + held([140_000]) + brief([30_000]) + held([0]))
     == sack_and_pair(50_000, 141_000)
 }
 
-test "nor does a scoop that was taken to have emptied a small top sack" {
+test "a scoop that was taken to have emptied a small top sack cuts no pile" {
   expect list_after([50_000, 190_000, 196_000, 193_000, 187_000, 47_000, 0])
     == sack_and_pair(47_000, 140_000)[..2] + [list_of([6_000])[0], "TOTAL ana sacks=4 net=190200"]
 }
 
-test "nor do two such scoops" {
+test "two scoops that were each taken to have emptied a small top sack cut no pile" {
   on: List<Int> = [50_000, 190_000, 196_000, 193_000, 200_000, 196_000]
   expect grosses_in(list_after(on + [190_000, 183_000, 140_000, 0]))
     == [6_000, 7_000, 43_000, 140_000]
