@@ -63,6 +63,14 @@ test "a long lean on a closed delivery leaves its piles as they went on" {
   ]
 }
 
+test "a sack that's put back after a spill gets ERROR not_clear, once the delivery is closed" {
+  var terminal = delivery_after(held([70_000, 130_000, 180_000, 130_000, 70_000]))
+  expect terminal.send("DELIVERY beto 700") == ["WAITING beto"]
+  expect terminal.show(held([69_700])) == []
+  expect terminal.show(held([129_700])) == ["ERROR not_clear"]
+  expect terminal.show(held([0])) == list_of([70_000, 60_000, 50_000]) + ["READY beto"]
+}
+
 test "a waiting mark can be replaced or canceled, and the delivery stays closed" {
   var terminal = delivery_after(held([70_000, 130_000]))
   expect terminal.send("DELIVERY beto 700") == ["ERROR busy"]

@@ -1,5 +1,5 @@
 // A plain delivery: its mark, its replies and the zero point.
-import ./driving { play }
+import ./driving { Stretch, delivery_after, held, play }
 
 test "a delivery lists each sack less its bag, and then the total" {
   expect play(["DELIVERY ana 700", "0", "70700", "133910", "70700", "0", "0"]) == """
@@ -127,4 +127,10 @@ test "a scale that reads low weighs nothing until it's put right, and the mark w
 
 test "the highest reading on the lowest zero is still a load" {
   expect play(["-250", "2000000"]) == "ADDED gross=2000250"
+}
+
+test "one stray reading starts a sack's three seconds again" {
+  var terminal = delivery_after([])
+  steady = Stretch { grams: 70_000, count: 25 }
+  expect terminal.show([steady, Stretch { grams: 70_200, count: 1 }, steady] + held([0])) == []
 }

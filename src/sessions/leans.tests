@@ -2,7 +2,7 @@
 // in doubt.
 import random
 import ./drawing { levels_of, shuffled, singly, unlike_sacks }
-import ./driving { brief, held, list_after, list_after_brief, list_after_stretches }
+import ./driving { brief, delivery_after, held, list_after, list_after_brief, list_after_stretches }
 import ./lists { expect_just, list_of }
 
 type Mishap = lean | partial_lift | withdrawal
@@ -84,6 +84,13 @@ test "a sack that's partly lifted as the next goes on isn't withdrawn" {
   next = each(40_000, 60_000)
   expect list_after_brief([70_000, 130_000], briefly: 100_000, [130_000 + next, 0])
     == list_of([70_000, 60_000, next])
+}
+
+test "a partial lift that the terminal is told was withdrawn still leaves its sack on the list" {
+  var terminal = delivery_after(held([70_000, 130_000]))
+  expect terminal.show(brief([100_000])) == ["REMOVED gross=30000"]
+  expect terminal.show(held([190_000])) == ["WITHDRAWN gross=30000", "ADDED gross=90000 net=88600"]
+  expect terminal.show(held([0])) == list_of([70_000, 60_000, 60_000])
 }
 
 test "a sack that's partly lifted beside a pile costs no bag" {

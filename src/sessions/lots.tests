@@ -37,6 +37,15 @@ test "a lot can be ended or canceled only between its loads" {
   expect terminal.send("END") == ["TOTAL beto sacks=0 net=0"]
 }
 
+test "END before a sack's ADDED leaves that sack for the next lot" {
+  var terminal = new_lot()
+  _ = terminal.show(held([70_000, 0]) + brief([60_000]))
+  expect terminal.send("END") == list_of([70_000])
+  expect terminal.send("LOT beto 700") == ["READY beto"]
+  expect terminal.show(brief([60_000])) == ["ADDED gross=60000 net=59300"]
+  expect terminal.show(held([0])) == lines_of(1, [60_000]) + ["SUBTOTAL beto sacks=1 net=59300"]
+}
+
 test "a lot's commands leave a plain delivery alone" {
   var terminal = delivery_after(held([70_000]))
   expect terminal.send(each("END", "CANCEL", "END now", "REJECT 1", "KEEP 1", "BAGS 1 1"))

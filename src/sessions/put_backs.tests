@@ -65,6 +65,26 @@ test "a sack that's put back after a spill or a scoop withdraws none that are of
     }
 }
 
+test "a spill that isn't held keeps a sack that's put back from being known" {
+  var terminal = delivery_after(held(two_off) + brief([69_700]))
+  expect terminal.show(held([129_700])) == ["WITHDRAWN gross=110000", "ADDED gross=59700 net=59000"]
+  expect terminal.show(held([0])).last() == "TOTAL ana sacks=2 net=128300"
+}
+
+test "a spill that the key takes is allowed for when a sack is put back" {
+  var terminal = delivery_after(held(two_off))
+  expect terminal.press_at([69_700]) == ["HELD"]
+  expect terminal.show(held([129_700])) == ["RETURNED gross=60000"]
+  expect terminal.show(held([0])).last() == "TOTAL ana sacks=3 net=177900"
+}
+
+test "a scoop while a sack is off goes to the entry that has room for it" {
+  var terminal = delivery_after(held([60_000, 139_000, 60_000]))
+  expect terminal.show(held([62_000])) == []
+  expect terminal.show(held([141_000])) == ["RETURNED gross=77000", "ADJUSTED gross=2000"]
+  expect terminal.show(held([0])) == list_of([62_000, 79_000])
+}
+
 test "a spill while sacks are off is adjusted once they're all back" {
   var terminal = delivery_after(held(two_off + [69_000]))
   expect terminal.show(held([129_000])) == ["RETURNED gross=60000"]

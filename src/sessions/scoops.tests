@@ -1,7 +1,7 @@
 // Coffee that's scooped in or out, spills, or lies on an unswept platform.
 import random
 import ./drawing { draw_piles, levels_of, shuffled, singly }
-import ./driving { Stretch, brief, held, list_after, list_after_stretches }
+import ./driving { Stretch, brief, delivery_after, held, list_after, list_after_stretches }
 import ./lists { expect_nearly, grosses_in, list_of, sack_and_pair }
 
 // Puts a scoop into or out of any of the sacks, which stays within 80 kg.
@@ -23,6 +23,25 @@ fn draw_entries(edit rng: random.Rng, count: Size) -> List<Int> {
 test "a scoop into a lower sack doesn't make the top one a pile" {
   off = each(held([63_000, 0]), held([78_000, 0]), held([0]))
   expect list_after_stretches(held([60_000, 138_000, 141_000]) + off) == list_of([63_000, 78_000])
+}
+
+test "a scoop into a lower sack stays with it when the top one is withdrawn" {
+  var terminal = delivery_after(held([60_000, 138_000]))
+  expect terminal.show(held([141_000])) == ["ADJUSTED gross=3000"]
+  expect terminal.show(held([63_000])) == ["REMOVED gross=78000"]
+  expect terminal.show(held([113_000])) == ["WITHDRAWN gross=78000", "ADDED gross=50000 net=49300"]
+  expect terminal.show(held([0])) == list_of([63_000, 50_000])
+}
+
+test "trimming a lower sack to under 80 kg doesn't save its second bag" {
+  var terminal = delivery_after(held([81_000, 141_000]))
+  expect terminal.show(held([139_000])) == ["ADJUSTED gross=-2000"]
+  expect terminal.show(held([79_000])) == ["REMOVED gross=60000"]
+  expect terminal.show(held([0])) == [
+    "PILE sacks=2 gross=81000 tare=1400 net=79600",
+    "SACK gross=58000 tare=700 net=57300",
+    "TOTAL ana sacks=3 net=136900",
+  ]
 }
 
 test "a scoop into or out of any sack changes no line but by its weight" (seed: Int) {
