@@ -6,7 +6,7 @@ import ./protocol { Command, Mark, Reply, Request }
 import ./receipt { Receipt }
 import ./settling { Rate, Settled }
 import ./zero { Zero }
-import ./weights { Gross, Least, Level, Reading, lightest_sack, tolerance }
+import ./weights { Gross, Least, Weight, Reading, lightest_sack, tolerance }
 
 // A load is refused if the scale was low when it went on, since it would weigh short. So is one
 // that went on when its lot was full.
@@ -411,7 +411,7 @@ spec fn stays_closed(before: Desk, after: Desk) -> Bool {
 spec fn is_paid(reply: Reply, load: Load, mark: Mark?) -> Bool {
   reply is :receipt(name, paid)
     and name == mark?.name
-    and paid.entries.sum(entry => entry.gross) == load.sacks.sum()
+    and paid.rows.sum(row => row.gross) == load.sacks.sum()
 }
 
 // Whether levels left a lot as it was, apart from a load that cleared. That's added in full, and
@@ -426,12 +426,12 @@ spec fn joins_lot(before: Desk, after: Desk, replies: [Reply]) -> Bool {
 
   known = before.lot.lines.size
   before.platform is :loaded(load)
-    and replies is [:lines(first, entries), total, ..]
+    and replies is [:lines(first, rows), total, ..]
     and first == known + 1
-    and after.lot.lines.size == known + entries.size
+    and after.lot.lines.size == known + rows.size
     and after.lot.lines[..known] == before.lot.lines
-    and lot.are_shown(entries, after.lot.lines[known..], mark.bag)
-    and entries.sum(entry => entry.gross) == load.sacks.sum()
+    and lot.are_shown(rows, after.lot.lines[known..], mark.bag)
+    and rows.sum(row => row.gross) == load.sacks.sum()
     and is_subtotal(total, after.lot, mark)
     and not replies[2..].any(reply => is_of_lot(reply))
 }
@@ -463,7 +463,7 @@ fn Desk.least_sack(self) -> Least {
 }
 
 // What's on the platform at this level, or none if it's clear.
-fn Desk.gross(self, level: Settled) -> Level? { @zero.gross(level, @least_sack()) }
+fn Desk.gross(self, level: Settled) -> Weight? { @zero.gross(level, @least_sack()) }
 
 // The filter measures a drop from the last level, at which such a sack may already have been short.
 fn Desk.quick_drop(self) -> QuickDrop {
@@ -517,9 +517,9 @@ fn Desk.obey(edit self, command: Command) -> List<Reply> {
         and if correction is :reject {
           reply == :rejected(number, @lot.lines[number - 1].gross)
         } else {
-          reply is :lines(first, entries)
+          reply is :lines(first, rows)
             and first == number
-            and lot.are_shown(entries, [@lot.lines[number - 1]], marked.bag)
+            and lot.are_shown(rows, [@lot.lines[number - 1]], marked.bag)
         }
     } else {
       result is [:error(:bad_edit)]
@@ -542,7 +542,7 @@ fn Desk.obey(edit self, command: Command) -> List<Reply> {
     result is [:receipt(name, paid)]
       and name == marked.name
       and lot.are_shown(
-        paid.entries,
+        paid.rows,
         (old @lot).lines.filter(line => not line.is_rejected),
         marked.bag,
       )
@@ -557,7 +557,7 @@ fn Desk.obey(edit self, command: Command) -> List<Reply> {
       reply: Reply = if line.is_rejected {
         :rejected(number, line.gross)
       } else {
-        :lines(number, [line.entry(mark.bag)])
+        :lines(number, [line.row(mark.bag)])
       }
 
       [reply, subtotal(@lot, mark)]
@@ -596,7 +596,8 @@ fn Desk.weigh(edit self, level: Settled) -> List<Reply> {
       and level.grams.abs() <= weights.zero_limit
       and @platform is :clear)
 
-  // The platform is clear exactly when it holds less than a sack.
+  // The platform is clear just when it shows under 5 kg, and under the least that a sack which is
+  // still on may show.
   claim (@platform is :clear) == (level.grams - old @zero.grams < (old self).least_sack())
 
   // No load is started on a scale that reads low.
@@ -714,7 +715,7 @@ fn Desk.weigh(edit self, level: Settled) -> List<Reply> {
 }
 
 // Whether a level of `weight` brings on what may belong to the next load.
-fn Desk.is_mixed_by(self, weight: Level, is_held: Bool) -> Bool {
+fn Desk.is_mixed_by(self, weight: Weight, is_held: Bool) -> Bool {
   :loaded(load) = @platform else return false
   if @is_lot() { return load.is_withdrawn_at(weight, is_held) }
   @stage is :closed and load.is_reloaded_at(weight, is_held)
@@ -743,16 +744,16 @@ fn Desk.list(edit self, load: Load, left: Int) -> List<Reply> {
 
   // A lot's load is split into lines just as any other is.
   claim if (old self).is_lot() {
-    result is [:lines(_, entries), _]
-      and entries.map(entry => entry.gross) == load.final_sacks(left)
-      and entries.all(entry => entry.sacks == weights.fewest_bags(entry.gross))
+    result is [:lines(_, rows), _]
+      and rows.map(row => row.gross) == load.final_sacks(left)
+      and rows.all(row => row.sacks == weights.fewest_bags(row.gross))
   }
 
   if @lot_mark() is some(mark) {
     before = @lot.lines.size
     @lot.add(load.final_sacks(left))
-    entries = @lot.lines[before..].map(line => line.entry(mark.bag))
-    return [:lines(before + 1, entries), subtotal(@lot, mark)]
+    rows = @lot.lines[before..].map(line => line.row(mark.bag))
+    return [:lines(before + 1, rows), subtotal(@lot, mark)]
   }
 
   [close(load, left, @mark.take())]
@@ -770,9 +771,9 @@ fn close(load: Load, left: Int, mark: Mark?) -> Reply {
   claim if mark is some(marked) {
     result is :receipt(name, paid)
       and name == marked.name
-      and paid.entries.sum(entry => entry.gross) == load.sacks.sum()
-      and paid.entries.map(entry => entry.gross) == load.final_sacks(left)
-      and paid.entries.all(entry => entry.net == entry.gross - entry.sacks * marked.bag)
+      and paid.rows.sum(row => row.gross) == load.sacks.sum()
+      and paid.rows.map(row => row.gross) == load.final_sacks(left)
+      and paid.rows.all(row => row.net == row.gross - row.sacks * marked.bag)
   }
 
   Mark { name, bag, .. } = mark else return :unmarked(load.sacks.sum())

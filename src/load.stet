@@ -8,7 +8,7 @@ import ./separating
 import ./unloading { Off, Return, Stop, off_now, undone_by }
 import ./withdrawing
 import ./weights {
-  Gross, Least, Level, heaviest_sack, is_same_weight, lightest_sack, noise, tolerance,
+  Gross, Least, Weight, heaviest_sack, is_same_weight, lightest_sack, noise, tolerance,
 }
 
 // What a step between two levels was taken to be, and its size in grams.
@@ -154,7 +154,7 @@ fn Load.weight(self) -> Int {
   if @stops.last() is some(stop) { stop.weight } else { @sacks.sum() }
 }
 
-pub fn Load.move_to(edit self, weight: Level, is_held: Bool) -> List<Change> {
+pub fn Load.move_to(edit self, weight: Weight, is_held: Bool) -> List<Change> {
   spec step = weight - old @level()
   spec least = (old self).least_on()
   spec is_undone = (old self).is_undone_at(weight)
@@ -329,14 +329,14 @@ fn Load.is_top_sack_short(self, grams: Int) -> Bool {
 }
 
 // Whether sacks are off, and a level of `weight` would put them back or withdraw them.
-pub fn Load.is_reloaded_at(self, weight: Level, is_held: Bool) -> Bool {
+pub fn Load.is_reloaded_at(self, weight: Weight, is_held: Bool) -> Bool {
   not @stops.is_empty()
     and (weight - @weight() >= lightest_sack
       or (is_held and (weight >= @sacks.sum() - tolerance or @drops_left_at(weight) is not none)))
 }
 
 // Whether a level of `weight` would withdraw them.
-pub fn Load.is_withdrawn_at(self, weight: Level, is_held: Bool) -> Bool {
+pub fn Load.is_withdrawn_at(self, weight: Weight, is_held: Bool) -> Bool {
   @is_reloaded_at(weight, is_held)
     and @drops_left_at(weight) is none
     and @stops_left_at(weight, is_held) is none
@@ -355,7 +355,7 @@ fn Load.top_up(edit self, weight: Gross, is_held: Bool) -> Change {
 
 // Moves the last stop to a level that's held. It takes in any others that it comes near, so stops
 // stay at least a sack apart, which bounds how many a load can have.
-fn Load.move_stop(edit self, weight: Level) {
+fn Load.move_stop(edit self, weight: Weight) {
   proved require weight <= @sacks.sum()
   claim @sacks == old @sacks and @entries == old @entries
   claim @stops.last() is some(last) and last.weight == weight and last.is_held
@@ -381,7 +381,7 @@ fn Load.move_stop(edit self, weight: Level) {
 }
 
 // Whether a rise to a held `weight` would only put back what came off.
-pub fn Load.is_put_back(self, weight: Level) -> Bool {
+pub fn Load.is_put_back(self, weight: Weight) -> Bool {
   claim if @came_down_from(weight) or @is_undone_at(weight) { result }
 
   not @stops.is_empty()
@@ -390,7 +390,7 @@ pub fn Load.is_put_back(self, weight: Level) -> Bool {
 
 // If a rise to `weight` is what the latest drops took off, returns the drops that are left. It goes
 // by their sizes and not by levels, so small changes between them make no difference.
-fn Load.drops_left_at(self, weight: Level) -> Return? {
+fn Load.drops_left_at(self, weight: Weight) -> Return? {
   claim (result is not none) == @is_undone_at(weight)
   claim if result is some(left) and left.stops == 0 { @is_all_undone_at(weight) }
 
@@ -400,7 +400,7 @@ fn Load.drops_left_at(self, weight: Level) -> Return? {
 }
 
 // Takes a rise that undoes all but the drops that are `left`.
-fn Load.put_back(edit self, weight: Level, is_held: Bool, left: Return) -> List<Change> {
+fn Load.put_back(edit self, weight: Weight, is_held: Bool, left: Return) -> List<Change> {
   grams = weight - @weight()
   change = weight - @sacks.sum()
   if left.stops > 0 and change < -tolerance {
@@ -418,7 +418,7 @@ fn Load.put_back(edit self, weight: Level, is_held: Bool, left: Return) -> List<
 }
 
 // If the platform is back at a level that it came down from, returns how many stops it had then.
-fn Load.stops_left_at(self, weight: Level, is_held: Bool) -> Size? {
+fn Load.stops_left_at(self, weight: Weight, is_held: Bool) -> Size? {
   claim if @came_down_from(weight) {
     result is some(count) and (count > 0 or is_same_weight(weight, @sacks.sum()))
   }
@@ -440,7 +440,7 @@ fn Load.stops_left_at(self, weight: Level, is_held: Bool) -> Size? {
 }
 
 // The same, if a sack was only partly lifted. It may then be set down with a scoop more or less.
-fn Load.stops_left_after_shift(self, weight: Level) -> Size? {
+fn Load.stops_left_after_shift(self, weight: Weight) -> Size? {
   last = try @stops.last()
   var count: Size = 0, above = @sacks.sum()
   if (weight - above).abs() >= lightest_sack {

@@ -1,6 +1,6 @@
 // The entries of a load, which are its steps up, and how far each can be trusted.
 import ./weights {
-  Gross, Least, Level, costs_bag, count_of, fewest_bags, lightest_quick_sack, lightest_sack,
+  Gross, Least, Weight, costs_bag, count_of, fewest_bags, lightest_quick_sack, lightest_sack,
   tolerance,
 }
 
@@ -26,7 +26,7 @@ pub fn Entry.as_added(self) -> Int {
 }
 
 // The least that it may show, and still be what it was.
-pub fn Entry.least(self) -> Level {
+pub fn Entry.least(self) -> Weight {
   claim result == min(@gross, @steps()[0]) - 200
 
   min(@gross, @made_of.first() else @gross) - tolerance

@@ -1,6 +1,6 @@
 // The numbered lines of a lot, which is a delivery that lasts over many loads. The buyer can
 // correct them before paying.
-import ./receipt { Entry, Receipt }
+import ./receipt { Row, Receipt }
 import ./weights { Bag, Gross, fewest_bags, lightest_sack }
 
 pub data Line { gross: Gross, sacks: Int, is_rejected: Bool = false }
@@ -20,14 +20,14 @@ pub spec fn Lot.net(self, bag: Int) -> Int {
   @lines.sum(line => if line.is_rejected { 0 } else { line.gross - line.sacks * bag })
 }
 
-// Whether the entries are just these lines, in order and less their bags, and none is rejected.
-pub spec fn are_shown(entries: [Entry], lines: [Line], bag: Int) -> Bool {
-  entries.size == lines.size and every at, line in lines {
+// Whether the rows are just these lines, in order and less their bags, and none is rejected.
+pub spec fn are_shown(rows: [Row], lines: [Line], bag: Int) -> Bool {
+  rows.size == lines.size and every at, line in lines {
     not line.is_rejected
-      and entries[at].gross == line.gross
-      and entries[at].sacks == line.sacks
-      and entries[at].tare == line.sacks * bag
-      and entries[at].net == line.gross - line.sacks * bag
+      and rows[at].gross == line.gross
+      and rows[at].sacks == line.sacks
+      and rows[at].tare == line.sacks * bag
+      and rows[at].net == line.gross - line.sacks * bag
   }
 }
 
@@ -83,15 +83,15 @@ pub fn Lot.correct(edit self, number: Int, correction: Correction) -> Line? {
   line
 }
 
-pub fn Line.entry(self, bag: Bag) -> Entry { receipt.counted_entry(@gross, @sacks, bag) }
+pub fn Line.row(self, bag: Bag) -> Row { receipt.counted_row(@gross, @sacks, bag) }
 
 // What's to be paid for so far.
 pub fn Lot.receipt(self, bag: Bag) -> Receipt {
-  claim are_shown(result.entries, @lines.filter(line => not line.is_rejected), bag)
-  claim result.net == @net(bag) and result.entries.sum(entry => entry.sacks) == @sacks()
+  claim are_shown(result.rows, @lines.filter(line => not line.is_rejected), bag)
+  claim result.net == @net(bag) and result.rows.sum(row => row.sacks) == @sacks()
 
   // Whatever count of bags the buyer gives, a line is worth something, and no more than it weighed.
-  claim every entry in result.entries { 0 < entry.net <= entry.gross }
+  claim every row in result.rows { 0 < row.net <= row.gross }
 
-  Receipt.of(@lines.filter(line => not line.is_rejected).map(line => line.entry(bag)))
+  Receipt.of(@lines.filter(line => not line.is_rejected).map(line => line.row(bag)))
 }

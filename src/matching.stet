@@ -5,8 +5,10 @@ part proofs/matching
 
 import ./weights { Gross, fewest_bags, heaviest_sack, is_same_weight, lightest_sack, noise }
 
-// How many steps one search may try, so that no load holds up its total.
-const max_tries = 100_000
+// How many steps a search may try, so that no load holds up its total. No pile is separated until
+// it's ruled out that the entries came off whole, so that search gets more.
+const usual_tries = 100_000
+const tries_for_whole = 1_000_000
 
 // The entries that came off whole, and the drops that the other entries were split into.
 pub data Match { is_whole: List<Bool>, parts: List<Gross> }
@@ -70,7 +72,7 @@ pub fn look_single(entries: [Gross], drops: [Gross]) -> Bool {
 
 // Whether each of `totals` may be the sum of some of `parts`, with no part used twice. It's false
 // only if that has been ruled out.
-pub fn may_add_up(parts: [Gross], totals: [Gross], tries: Int = max_tries) -> Bool {
+pub fn may_add_up(parts: [Gross], totals: [Gross], tries: Int = usual_tries) -> Bool {
   claim every owners: List<Int> {
     if add_up(parts, totals, owners) { result }
   }
@@ -82,7 +84,7 @@ pub fn may_add_up(parts: [Gross], totals: [Gross], tries: Int = max_tries) -> Bo
 }
 
 // Whether each entry may have come off whole, alone or with others. It's false only if that has
-// been ruled out, and no pile is separated until it is. So this search gets more tries than most.
+// been ruled out.
 pub fn may_be_whole(entries: [Gross], drops: [Gross]) -> Bool {
   claim every owners: List<Int> {
     if are_whole(entries, drops, owners) { result }
@@ -102,7 +104,7 @@ pub fn may_be_whole(entries: [Gross], drops: [Gross]) -> Bool {
 
   drops.size <= entries.size
     and entries.all(entry => drops.any(drop => could_hold(drop, entry, lightest)))
-    and may_add_up(entries, drops, tries: 10 * max_tries)
+    and may_add_up(entries, drops, tries: tries_for_whole)
 }
 
 // Whether a drop is the entry by itself, or has room for one more as well.
@@ -174,7 +176,7 @@ type Search {
   drops: List<Step>,
   error: Int,      // how far off each step may be
   may_join: Bool,  // whether a drop may be several entries
-  tries_left: Int = max_tries,
+  tries_left: Int = usual_tries,
 }
 
 fn Search.new(entries: [Gross], drops: [Gross], error: Int, may_join: Bool) -> Search {

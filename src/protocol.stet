@@ -1,7 +1,7 @@
 // The lines that a terminal sends and receives. README.md describes them.
 import ./load { Change }
 import ./lot { Correction }
-import ./receipt { Entry, Receipt }
+import ./receipt { Row, Receipt }
 import ./weights { Bag, Reading }
 import ./zero { Standing }
 
@@ -40,7 +40,7 @@ pub type Reply =
   | change(Change, bag: Bag?)
   | held
   | receipt(Name, Receipt)
-  | lines(first: Int, List<Entry>)  // of a lot, numbered from `first`
+  | lines(first: Int, List<Row>)  // of a lot, numbered from `first`
   | rejected(number: Int, gross: Int)
   | subtotal(Name, sacks: Int, net: Int)
   | canceled(Name)
@@ -99,11 +99,11 @@ pub fn format(reply: Reply) -> Text {
     :change(change, bag) => "{format_change(change, bag)}\n"
     :held => "HELD\n"
     :receipt(name, paid) => {
-      listing = paid.entries.map(entry => format_entry(entry)).join("")
+      listing = paid.rows.map(row => format_row(row)).join("")
       "{listing}TOTAL {name} sacks={paid.sacks()} net={paid.net}\n"
     }
-    :lines(first, entries) =>
-      List.filled_by(entries.size, at => format_line(first + at, entries[at])).join("")
+    :lines(first, rows) =>
+      List.filled_by(rows.size, at => format_line(first + at, rows[at])).join("")
     :rejected(number, gross) => "REJECTED {number} gross={gross}\n"
     :subtotal(name, sacks, net) => "SUBTOTAL {name} sacks={sacks} net={net}\n"
     :canceled(name) => "CANCELED {name}\n"
@@ -116,7 +116,7 @@ pub fn format(reply: Reply) -> Text {
 fn format_change(change: Change, bag: Bag?) -> Text {
   match change {
     :added(gross) if bag is some(known) =>
-      "ADDED gross={gross} net={receipt.entry_for(gross, known).net}"
+      "ADDED gross={gross} net={receipt.row_for(gross, known).net}"
     :added(gross) => "ADDED gross={gross}"
     :adjusted(gross) => "ADJUSTED gross={gross}"
     :removed(gross) => "REMOVED gross={gross}"
@@ -125,11 +125,11 @@ fn format_change(change: Change, bag: Bag?) -> Text {
   }
 }
 
-fn format_entry(entry: Entry) -> Text {
-  kind = if entry.sacks == 1 { "SACK" } else { "PILE sacks={entry.sacks}" }
-  "{kind} gross={entry.gross} tare={entry.tare} net={entry.net}\n"
+fn format_row(row: Row) -> Text {
+  kind = if row.sacks == 1 { "SACK" } else { "PILE sacks={row.sacks}" }
+  "{kind} gross={row.gross} tare={row.tare} net={row.net}\n"
 }
 
-fn format_line(number: Int, entry: Entry) -> Text {
-  "LINE {number} sacks={entry.sacks} gross={entry.gross} tare={entry.tare} net={entry.net}\n"
+fn format_line(number: Int, row: Row) -> Text {
+  "LINE {number} sacks={row.sacks} gross={row.gross} tare={row.tare} net={row.net}\n"
 }

@@ -1,11 +1,11 @@
 // Works out which sacks have come off, in whatever order, from the levels on the way down.
 // That's what the terminal is told was withdrawn. It takes guessing, so the list is made by
 // `separating` instead.
-import ./weights { Gross, Least, Level, heaviest_sack, is_same_weight, lightest_sack, tolerance }
+import ./weights { Gross, Least, Weight, heaviest_sack, is_same_weight, lightest_sack, tolerance }
 
 // A level at which the platform stood on the way down. It follows changes of less than a sack.
 pub data Stop {
-  weight: Level,
+  weight: Weight,
   is_held: Bool,
   below: Int = 0,  // how much lower it was held, before such changes
   above: Int = 0,  // and how much higher

@@ -39,11 +39,12 @@ pub const zero_limit = 250
 // What one or more sacks weigh, bags and all.
 pub type Gross = Int where lightest_sack <= it <= capacity + zero_limit
 
-// What a load shows. Noise can take a sack that has been added a little under the lightest.
-pub type Level = Int where lightest_sack - tolerance <= it <= capacity + zero_limit
+// What's on the platform, which is a settled level less the zero point. Noise can take a sack that
+// has been added a little under the lightest.
+pub type Weight = Int where lightest_sack - tolerance <= it <= capacity + zero_limit
 
 // The least that any sack of a load may show.
-pub type Least = Level where it <= lightest_sack
+pub type Least = Weight where it <= lightest_sack
 
 // What an empty bag weighs.
 pub type Bag = Int where 0 <= it <= 3_000

@@ -1,6 +1,6 @@
 // The zero point, which is what the scale shows with nothing on it.
 import ./settling { Settled }
-import ./weights { Least, Level, zero_limit }
+import ./weights { Least, Weight, zero_limit }
 
 // How the platform last read without a load, compared with the limit.
 pub type Standing = ok | high | low
@@ -16,7 +16,7 @@ pub type Zero {
 pub fn Zero.new() -> Zero { Zero {} }
 
 // Returns what's on the platform, or none if that's less than the `least` that a sack may show.
-pub fn Zero.gross(self, level: Settled, least: Least) -> Level? {
+pub fn Zero.gross(self, level: Settled, least: Least) -> Weight? {
   spec grams = level.grams - @grams
 
   claim if grams >= least { result == grams } else { result is none }

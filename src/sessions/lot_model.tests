@@ -16,7 +16,7 @@ type Deed =
   | end
   | cancel
 
-// The ticket's rules for lots, for loads that are lifted off all at once.
+// README.md's rules for lots, for loads that are lifted off all at once.
 type ModelLot {
   bag: Int? = none,
   on: List<Int> = [],
