@@ -1,41 +1,19 @@
-// One buying counter: its scale's platform, and the delivery that's being weighed.
-import ./levels { LevelFilter, QuickDrop }
-import ./load { Load }
-import ./lot { Lot }
-import ./protocol { Command, Mark, Reply, Request }
-import ./receipt { Receipt }
-import ./settling { Rate, Settled }
-import ./zero { Zero }
-import ./weights { Gross, Least, Weight, Reading, lightest_sack, tolerance }
+// One buying counter. It turns its scale's readings into levels for the desk, and passes on the
+// terminal's other requests.
+part claims/counter
 
-// A load is refused if the scale was low when it went on, since it would weigh short. So is one
-// that went on when its lot was full.
-pub type Platform = clear | loaded(Load) | refused
-
-// A delivery is `closed` by a mark that comes while it's being unloaded, and nothing joins or
-// leaves it after that. If weight still goes on, it's `mixed` with what may be the next farmer's
-// sacks. A lot is never closed, but its load is mixed by a level that would withdraw sacks.
-type Stage = open | closed | mixed
-
-// All that's known of the delivery. It's told of levels, and never sees a reading.
-pub type Desk {
-  zero: Zero = Zero.new(),
-  mark: Mark? = none,  // whose delivery this is, until its total is sent
-  platform: Platform = :clear,
-  stage: Stage = :open,
-  waiting: Mark? = none,  // whose delivery follows one that's closed
-  lot: Lot = Lot.new(),   // It has lines only while the mark is a lot's.
+import ./desk {
+  Desk, Platform, close, is_list, is_of_lot, is_paid, joins_lot, puts_back, stays_closed,
 }
-  claim if @stage is :open { @waiting is none } else { @mark is not none }
-  claim if @stage is not :open {
-    @platform is :loaded(load) and load.stops.is_empty() == (@stage is :mixed)
-  }
-
-  claim if @is_lot() { @stage is not :closed and @waiting is none } else { @lot.lines.is_empty() }
+import ./levels { LevelFilter }
+import ./load { Load }
+import ./protocol { Reply, Request }
+import ./settling { Rate }
+import ./weights { Reading, lightest_sack, tolerance }
 
 pub type Counter {
   filter: LevelFilter,
-  desk: Desk = Desk {},
+  desk: Desk = Desk.new(),
   // The levels that have been held since the load went on.
   held: ProofOnly<List<Reading>> = proof_only([]),
 }
@@ -49,17 +27,6 @@ pub type Counter {
   }
 
 pub fn Counter.new(rate: Rate) -> Counter { Counter { filter: LevelFilter.new(rate) } }
-
-// Whether the platform can be in this state with `grams` on it. Under 5 kg, only a load can be on.
-spec fn fits(platform: Platform, grams: Int) -> Bool {
-  match platform {
-    :clear => grams < lightest_sack
-    :loaded(_) => grams >= lightest_sack - tolerance
-    :refused => grams >= lightest_sack
-  }
-}
-
-spec fn is_list(reply: Reply) -> Bool { reply is :receipt(_, _) | :unmarked(_) }
 
 pub fn Counter.handle(edit self, request: Request) -> List<Reply> {
   // Each reading goes through `read`, as does the level that the key takes, and nothing else weighs
@@ -159,9 +126,7 @@ pub fn Counter.handle(edit self, request: Request) -> List<Reply> {
     }
     :mark(mark) => @desk.begin(mark)
     :bad_mark => {
-      // The buyer has moved on, so the next sacks mustn't go to a mark that was still waiting.
-      if not @desk.has_coffee() { @desk.mark = none }
-      @desk.waiting = none
+      @desk.cancel_mark()
       [:error(:bad_mark)]
     }
     :command(command) => @desk.obey(command)
@@ -353,429 +318,4 @@ fn Counter.read(edit self, reading: Reading) -> List<Reply> {
 
   @held = proof_only(if @desk.platform is :loaded(_) { held } else { [] })
   replies
-}
-
-// Whether the scale's level is held, or has settled at least a sack below the last that counted.
-spec fn counts(before: LevelFilter, after: LevelFilter, desk: Desk) -> Bool {
-  after.level() is some(level)
-    and (level.is_held or level.grams <= before.counted - desk.quick_drop())
-}
-
-// Whether such a level shows less than a sack on the platform.
-spec fn clears(before: LevelFilter, after: LevelFilter, desk: Desk) -> Bool {
-  counts(before, after, desk)
-    and after.level() is some(level)
-    and level.grams - desk.zero.grams < desk.least_sack()
-}
-
-// Whether a level is one that the load came down from, or a rise of what the latest drops took off.
-spec fn puts_back(desk: Desk, level: Settled) -> Bool {
-  weight = level.grams - desk.zero.grams
-  desk.platform is :loaded(load) and (load.came_down_from(weight) or load.is_undone_at(weight))
-}
-
-// Whether the scale's level is no more than 4 kg above the last that counted.
-spec fn is_left_on(before: LevelFilter, after: LevelFilter) -> Bool {
-  after.level() is some(level) and level.grams <= before.counted + 4_000
-}
-
-// How a load's sum and level follow from a level of `weight`.
-spec fn follows(before: Platform, load: Load, weight: Int, is_held: Bool) -> Bool {
-  is_topped = load.sacks.sum() == weight and load.stops.is_empty()
-  :loaded(earlier) = before else return before is :clear and is_topped
-  is_kept = load.sacks.sum() == earlier.sacks.sum()
-  step = weight - earlier.level()
-  if is_held or step <= 0 {
-    if weight > load.level() + tolerance { return false }
-  }
-
-  if not is_held and step < lightest_sack { return is_kept }
-  is_topped or (is_kept and not (earlier.stops.is_empty() and step >= lightest_sack))
-}
-
-// Whether a delivery is closed just if it was before and is still on, and then has the same sacks.
-// A lot's load may get mixed without being closed, and keeps its sacks from then on.
-spec fn stays_closed(before: Desk, after: Desk) -> Bool {
-  if after.platform is :clear { return after.stage is :open }
-  if before.stage is :open {
-    return after.stage is :open or (before.is_lot() and after.stage is :mixed)
-  }
-
-  after.stage is not :open
-    and before.platform is :loaded(load)
-    and after.platform is :loaded(now)
-    and now.sacks == load.sacks
-}
-
-// Whether the reply lists the load in full, under the mark's name.
-spec fn is_paid(reply: Reply, load: Load, mark: Mark?) -> Bool {
-  reply is :receipt(name, paid)
-    and name == mark?.name
-    and paid.rows.sum(row => row.gross) == load.sacks.sum()
-}
-
-// Whether levels left a lot as it was, apart from a load that cleared. That's added in full, and
-// the terminal is sent just its lines and the new subtotal.
-spec fn joins_lot(before: Desk, after: Desk, replies: [Reply]) -> Bool {
-  mark = before.lot_mark()
-    else return after.lot.lines.is_empty() and not replies.any(reply => is_of_lot(reply))
-  if after.mark != mark or replies.any(reply => reply is :change(:withdrawn(_), _)) { return false }
-  if not (before.platform is :loaded(_) and after.platform is :clear) {
-    return after.lot.lines == before.lot.lines and not replies.any(reply => is_of_lot(reply))
-  }
-
-  known = before.lot.lines.size
-  before.platform is :loaded(load)
-    and replies is [:lines(first, rows), total, ..]
-    and first == known + 1
-    and after.lot.lines.size == known + rows.size
-    and after.lot.lines[..known] == before.lot.lines
-    and lot.are_shown(rows, after.lot.lines[known..], mark.bag)
-    and rows.sum(row => row.gross) == load.sacks.sum()
-    and is_subtotal(total, after.lot, mark)
-    and not replies[2..].any(reply => is_of_lot(reply))
-}
-
-spec fn is_of_lot(reply: Reply) -> Bool {
-  reply is :lines(_, _) | :rejected(_, _) | :subtotal(_, _, _)
-}
-
-spec fn is_subtotal(reply: Reply, so_far: Lot, mark: Mark) -> Bool {
-  reply is :subtotal(name, sacks, net)
-    and name == mark.name
-    and sacks == so_far.sacks()
-    and net == so_far.net(mark.bag)
-}
-
-spec fn held_now(filter: LevelFilter) -> [Reading] {
-  if filter.level() is some(level) and level.is_held { [level.grams] } else { [] }
-}
-
-fn Desk.is_lot(self) -> Bool { @mark is some(mark) and mark.is_lot }
-
-fn Desk.lot_mark(self) -> Mark? {
-  if @is_lot() { @mark } else { none }
-}
-
-// The least that a sack may show. Only one that has been added can be under 5 kg.
-fn Desk.least_sack(self) -> Least {
-  if @platform is :loaded(load) { load.least_on() } else { lightest_sack }
-}
-
-// What's on the platform at this level, or none if it's clear.
-fn Desk.gross(self, level: Settled) -> Weight? { @zero.gross(level, @least_sack()) }
-
-// The filter measures a drop from the last level, at which such a sack may already have been short.
-fn Desk.quick_drop(self) -> QuickDrop {
-  claim result <= @least_sack() and (result == 5_000) == (@least_sack() == 5_000)
-
-  least = @least_sack()
-  if least < lightest_sack { least - tolerance } else { lightest_sack }
-}
-
-// Whether anything has been weighed that has yet to get its total.
-fn Desk.has_coffee(self) -> Bool { @platform is :loaded(_) or not @lot.lines.is_empty() }
-
-// A mark may come after the first sacks, since farmers don't wait for the buyer to type.
-fn Desk.begin(edit self, mark: Mark) -> List<Reply> {
-  // Sacks that are being weighed for one farmer never pass to another.
-  spec is_busy = old @mark is not none and (old @platform is :loaded(_) or old @lot.lines.size > 0)
-
-  claim @mark == if is_busy { old @mark } else { some(mark) }
-
-  if @is_lot() and @has_coffee() { return [:error(:busy)] }
-  if @mark is not none and @platform is :loaded(load) {
-    if @stage is :open {
-      if load.stops.is_empty() { return [:error(:busy)] }
-      @stage = :closed
-    }
-
-    @waiting = mark
-    return [:waiting(mark.name)]
-  }
-
-  @mark = mark
-  if @zero.standing is :ok {
-    [:ready(mark.name)]
-  } else {
-    [:ready(mark.name), :zero(@zero.standing)]
-  }
-}
-
-fn Desk.obey(edit self, command: Command) -> List<Reply> {
-  claim (result is [:error(:no_lot)]) == not (old self).is_lot()
-  claim if (old self).is_lot() and command is :malformed { result is [:error(:bad_edit)] }
-  claim if result is [:error(_)] { identical(self, old self) }
-
-  // A correction that's allowed changes just its line, and is followed by the exact subtotal.
-  claim if (old self).lot_mark() is some(marked) and command is :correct(number, correction) {
-    if (old @lot).allows(number, correction) {
-      identical(self, Desk { ..old self, lot: @lot })
-        and lot.is_corrected(old @lot, @lot, number, correction)
-        and result is [reply, total]
-        and is_subtotal(total, @lot, marked)
-        and if correction is :reject {
-          reply == :rejected(number, @lot.lines[number - 1].gross)
-        } else {
-          reply is :lines(first, rows)
-            and first == number
-            and lot.are_shown(rows, [@lot.lines[number - 1]], marked.bag)
-        }
-    } else {
-      result is [:error(:bad_edit)]
-    }
-  }
-
-  // A lot ends just when none of its loads is on, and leaves no mark.
-  claim if (old self).is_lot() and command is :end | :cancel {
-    if @platform is :loaded(_) {
-      result is [:error(:busy)]
-    } else {
-      @mark is none and @lot.lines.is_empty()
-    }
-  }
-
-  // END lists just the lines that aren't rejected, and their total.
-  claim if (old self).lot_mark() is some(marked)
-      and command is :end
-      and @platform is not :loaded(_) {
-    result is [:receipt(name, paid)]
-      and name == marked.name
-      and lot.are_shown(
-        paid.rows,
-        (old @lot).lines.filter(line => not line.is_rejected),
-        marked.bag,
-      )
-      and paid.net == (old @lot).net(marked.bag)
-  }
-
-  mark = @lot_mark() else return [:error(:no_lot)]
-  match command {
-    :malformed => [:error(:bad_edit)]
-    :correct(number, correction) => {
-      line = @lot.correct(number, correction) else return [:error(:bad_edit)]
-      reply: Reply = if line.is_rejected {
-        :rejected(number, line.gross)
-      } else {
-        :lines(number, [line.row(mark.bag)])
-      }
-
-      [reply, subtotal(@lot, mark)]
-    }
-    :end | :cancel if @platform is :loaded(_) => [:error(:busy)]
-    :end => [:receipt(mark.name, @take_lot().receipt(mark.bag))]
-    :cancel => {
-      _ = @take_lot()
-      [:canceled(mark.name)]
-    }
-  }
-}
-
-// Takes the lot off the desk, and leaves no mark.
-fn Desk.take_lot(edit self) -> Lot {
-  proved require @platform is not :loaded(_)
-
-  @mark = none
-  replace(edit @lot, Lot.new())
-}
-
-// Leaves out the pauses on the way up if sacks are only being put back. There's no new sack for
-// them to separate, and one that's a lean would withdraw the sacks that are off.
-fn Desk.levels_to_weigh(self, take levels: List<Settled>) -> List<Settled> {
-  if levels is [_, .., last] and @platform is :loaded(load) and @gross(last) is some(weight) {
-    if load.is_put_back(weight) { return [last] }
-  }
-
-  levels
-}
-
-fn Desk.weigh(edit self, level: Settled) -> List<Reply> {
-  // The zero point moves only to a level within the limit, and that leaves the platform clear.
-  claim @zero.grams == old @zero.grams
-    or (@zero.grams == level.grams
-      and level.grams.abs() <= weights.zero_limit
-      and @platform is :clear)
-
-  // The platform is clear just when it shows under 5 kg, and under the least that a sack which is
-  // still on may show.
-  claim (@platform is :clear) == (level.grams - old @zero.grams < (old self).least_sack())
-
-  // No load is started on a scale that reads low.
-  claim if old @zero.standing is :low and old @platform is not :loaded(_) {
-    @platform is not :loaded(_)
-  }
-
-  // Nor is one started for a lot that has a thousand lines.
-  claim if old @lot.lines.size >= 1_000 and old @platform is not :loaded(_) {
-    @platform is not :loaded(_)
-  }
-
-  // Any other load is weighed.
-  claim if @platform is :refused {
-    old @platform is :refused
-      or (old @platform is :clear and (old @zero.standing is :low or old @lot.lines.size >= 1_000))
-  }
-
-  // The scale counts as low from a level below the limit until it's within the limit again.
-  claim if @platform is :clear {
-    (@zero.standing is :low)
-      == (level.grams < -weights.zero_limit
-        or (old @zero.standing is :low and level.grams > weights.zero_limit))
-  } else {
-    @zero == old @zero
-  }
-
-  // A load is given this level, less the zero point, and no other weight.
-  claim before Load.new(first, is_held, _) {
-    first == level.grams - old @zero.grams and is_held == level.is_held
-  }
-
-  claim before Load.move_to(_, weight, is_held) {
-    weight == level.grams - old @zero.grams and is_held == level.is_held
-  }
-
-  // Only clearing a load makes a list, or uses up the mark. A lot's load joins the lot instead.
-  claim joins_lot(old self, self, result)
-  claim if old @platform is :loaded(load) and @platform is :clear and not (old self).is_lot() {
-    result.count(reply => is_list(reply)) == 1
-      and identical(result[0], close(load, (old @zero).lying_at(level), old @mark))
-      and @mark == old @waiting
-  } else {
-    result.count(reply => is_list(reply)) == 0 and @mark == old @mark and @waiting == old @waiting
-  }
-
-  claim if old @platform is :loaded(load)
-      and load.is_back_at(level.grams - old @zero.grams)
-      and @platform is :loaded(now) {
-    now.sacks == load.sacks
-  }
-
-  claim if puts_back(old self, level) {
-    not result.any(reply => reply is :change(:withdrawn(_), _))
-  }
-
-  claim if @platform is :loaded(load) and @stage is not :mixed {
-    follows(old @platform, load, level.grams - @zero.grams, level.is_held)
-  }
-
-  claim stays_closed(old self, self)
-
-  claim if old @platform is :loaded(load)
-      and (old @stage is :mixed
-        or level.grams - old @zero.grams - load.level() < lightest_sack - tolerance) {
-    not result.any(reply => reply is :change(:added(_), _))
-  }
-
-  // No level takes a sack's weight out of a lot's load, except for the spills while its sacks were
-  // off. The one that mixes it takes nothing.
-  claim if @is_lot() and old @platform is :loaded(load) and @platform is :loaded(now) {
-    (now.sacks.sum() > load.sacks.sum() - lightest_sack
-        or load.is_all_undone_at(level.grams - old @zero.grams))
-      and (@stage is :open or now.sacks == load.sacks)
-  }
-
-  // It's mixed just by a level that would have withdrawn sacks, which gets only an error.
-  claim if @is_lot()
-      and old @stage is :open
-      and old @platform is :loaded(load)
-      and (old self).gross(level) is some(weight) {
-    if load.is_withdrawn_at(weight, level.is_held) {
-      @stage is :mixed and not load.stops.is_empty() and result is [:error(:not_clear)]
-    } else {
-      @stage is :open
-    }
-  }
-
-  weight = @gross(level) else return @clear(level)
-  bag = @mark?.bag
-  is_mixing = @is_mixed_by(weight, level.is_held)
-  match edit @platform {
-    :loaded(_) if @stage is :mixed => []
-    :loaded(load) if is_mixing => {
-      // Some of the drops so far may have been the next load's, so none of them can cut a pile.
-      load.forget_stops()
-      @stage = :mixed
-      [:error(:not_clear)]
-    }
-    :loaded(load) => load.move_to(weight, level.is_held).map(change => Reply.change(change, bag))
-    :refused => []
-    :clear if @zero.standing is :low => {
-      @platform = :refused
-      [:error(:below_zero)]
-    }
-    :clear if @lot.is_full() => {
-      @platform = :refused
-      [:error(:lot_full)]
-    }
-    :clear => {
-      @platform = :loaded(Load.new(Gross(weight), level.is_held, @zero.lying))
-      [:change(:added(Gross(weight)), bag)]
-    }
-  }
-}
-
-// Whether a level of `weight` brings on what may belong to the next load.
-fn Desk.is_mixed_by(self, weight: Weight, is_held: Bool) -> Bool {
-  :loaded(load) = @platform else return false
-  if @is_lot() { return load.is_withdrawn_at(weight, is_held) }
-  @stage is :closed and load.is_reloaded_at(weight, is_held)
-}
-
-// Handles a level with no sack on the platform, which lists the load if there was one.
-fn Desk.clear(edit self, level: Settled) -> List<Reply> {
-  var replies = List<Reply>()
-  waiting = @waiting.take()
-  @stage = :open
-  if replace(edit @platform, :clear) is :loaded(load) {
-    replies = @list(load, @zero.lying_at(level))
-  }
-
-  before = @zero.standing
-  @zero.follow(level)
-  if @zero.standing != before { replies.push(:zero(@zero.standing)) }
-  if waiting is some(next) { replies.append(@begin(next)) }
-  replies
-}
-
-// Lists a load that has come off and has `left` some grams. That ends its delivery, unless it's a
-// lot.
-fn Desk.list(edit self, load: Load, left: Int) -> List<Reply> {
-  proved require @platform is :clear
-
-  // A lot's load is split into lines just as any other is.
-  claim if (old self).is_lot() {
-    result is [:lines(_, rows), _]
-      and rows.map(row => row.gross) == load.final_sacks(left)
-      and rows.all(row => row.sacks == weights.fewest_bags(row.gross))
-  }
-
-  if @lot_mark() is some(mark) {
-    before = @lot.lines.size
-    @lot.add(load.final_sacks(left))
-    rows = @lot.lines[before..].map(line => line.row(mark.bag))
-    return [:lines(before + 1, rows), subtotal(@lot, mark)]
-  }
-
-  [close(load, left, @mark.take())]
-}
-
-fn subtotal(so_far: Lot, mark: Mark) -> Reply {
-  claim is_subtotal(result, so_far, mark)
-
-  paid = so_far.receipt(mark.bag)
-  :subtotal(mark.name, paid.sacks(), paid.net)
-}
-
-fn close(load: Load, left: Int, mark: Mark?) -> Reply {
-  // A marked load is listed in full, under its own name and with its own bags.
-  claim if mark is some(marked) {
-    result is :receipt(name, paid)
-      and name == marked.name
-      and paid.rows.sum(row => row.gross) == load.sacks.sum()
-      and paid.rows.map(row => row.gross) == load.final_sacks(left)
-      and paid.rows.all(row => row.net == row.gross - row.sacks * marked.bag)
-  }
-
-  Mark { name, bag, .. } = mark else return :unmarked(load.sacks.sum())
-  :receipt(name, Receipt.new(load.final_sacks(left), bag))
 }
