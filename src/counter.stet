@@ -3,12 +3,12 @@
 part claims/counter
 
 import ./desk {
-  Desk, Platform, close, is_list, is_of_lot, is_paid, joins_lot, puts_back, stays_closed,
+  Desk, Platform, close, is_list, is_of_lot, is_paid, joins_lot, keeps_put_backs, stays_closed,
 }
 import ./levels { LevelFilter }
 import ./load { Load }
 import ./protocol { Reply, Request }
-import ./settling { Rate }
+import ./settling { Rate, Settled }
 import ./weights { Reading, lightest_sack, tolerance }
 
 pub type Counter {
@@ -197,54 +197,7 @@ fn Counter.read(edit self, reading: Reading) -> List<Reply> {
     result.is_empty() and identical(@desk, old @desk)
   }
 
-  // A load of a lot joins it just when the platform clears.
-  claim joins_lot(old @desk, @desk, result)
-  claim if old @desk.platform is :loaded(_) and clears(old @filter, @filter, old @desk) {
-    @desk.platform is :clear
-  }
-
-  // Any other load gets one list then, and its mark gives way to any that was waiting.
-  claim if old @desk.platform is :loaded(load)
-      and clears(old @filter, @filter, old @desk)
-      and not (old @desk).is_lot() {
-    result.count(reply => is_list(reply)) == 1
-      and @filter.level() is some(cleared)
-      and identical(result[0], close(load, (old @desk.zero).lying_at(cleared), old @desk.mark))
-      and (old @desk.mark is none or is_paid(result[0], load, old @desk.mark))
-      and @desk.platform is :clear
-      and @desk.mark == old @desk.waiting
-      and @desk.stage is :open
-  } else {
-    result.count(reply => is_list(reply)) == 0
-      and @desk.mark == old @desk.mark
-      and @desk.waiting == old @desk.waiting
-  }
-
-  // While it's on, it stays a load and the zero point stays put.
-  claim if old @desk.platform is :loaded(_) and not clears(old @filter, @filter, old @desk) {
-    @desk.platform is :loaded(_) and @desk.zero == old @desk.zero
-  }
-
-  // Putting sacks back withdraws nothing, whatever brief levels there were on the way.
-  claim if old @desk.platform is :loaded(load)
-      and @filter.level() is some(level)
-      and load.is_back_at(level.grams - old @desk.zero.grams)
-      and @desk.platform is :loaded(now) {
-    now.sacks == load.sacks
-  }
-
-  claim if @filter.level() is some(level) and puts_back(old @desk, level) {
-    not result.any(reply => reply is :change(:withdrawn(_), _))
-  }
-
-  // Leaving a load on never adds a sack to it, even if the scale creeps.
-  claim if old @desk.platform is :loaded(_) and is_left_on(old @filter, @filter) {
-    not result.any(reply => reply is :change(:added(_), _))
-  }
-
-  // No level closes a delivery, or changes the sacks of one that's closed.
-  claim stays_closed(old @desk, @desk)
-
+  claim keeps_rules(old self, @filter, @desk, result)
   claim @held == if @desk.platform is :loaded(_) { old @held + held_now(@filter) } else { [] }
 
   var replies = List<Reply>()
@@ -253,59 +206,13 @@ fn Counter.read(edit self, reading: Reading) -> List<Reply> {
   for at, level in counted {
     spec previous = if at == 0 { old @filter.counted } else { counted[at - 1].grams }
 
-    invariant if at == 0 { replies.is_empty() and identical(@desk, old @desk) }
-    invariant fits(@desk.platform, previous - @desk.zero.grams)
-
-    // A pause may be the load's sum for now, since a higher level is sure to follow.
-    invariant if @desk.platform is :loaded(load) {
-      (held.has(load.sacks.sum() + @desk.zero.grams)
-          or (0 < at < counted.size
-            and @desk.stage is :open
-            and load.stops.is_empty()
-            and load.sacks.sum() + @desk.zero.grams == previous))
-        and (0 < at < counted.size
-          or @desk.stage is :mixed
-          or previous - @desk.zero.grams <= load.level() + tolerance)
-    }
-
-    invariant if at > 0
-        and old @desk.platform is :loaded(load)
-        and clears(old @filter, @filter, old @desk)
-        and not (old @desk).is_lot() {
-      replies.count(reply => is_list(reply)) == 1
-        and @filter.level() is some(cleared)
-        and identical(replies[0], close(load, (old @desk.zero).lying_at(cleared), old @desk.mark))
-        and @desk.platform is :clear
-        and @desk.mark == old @desk.waiting
-        and @desk.stage is :open
+    invariant if at == 0 {
+      replies.is_empty() and identical(@desk, old @desk)
     } else {
-      replies.count(reply => is_list(reply)) == 0
-        and @desk.mark == old @desk.mark
-        and @desk.waiting == old @desk.waiting
+      keeps_rules(old self, @filter, @desk, replies)
     }
 
-    invariant if old @desk.platform is :loaded(_) and not clears(old @filter, @filter, old @desk) {
-      @desk.platform is :loaded(_) and @desk.zero == old @desk.zero
-    }
-
-    invariant if old @desk.platform is :loaded(load)
-        and @filter.level() is some(last)
-        and load.is_back_at(last.grams - old @desk.zero.grams)
-        and @desk.platform is :loaded(now) {
-      now.sacks == load.sacks
-    }
-
-    invariant if @filter.level() is some(last) and puts_back(old @desk, last) {
-      not replies.any(reply => reply is :change(:withdrawn(_), _))
-    }
-
-    invariant if old @desk.platform is :loaded(_) and is_left_on(old @filter, @filter) {
-      not replies.any(reply => reply is :change(:added(_), _))
-    }
-
-    // No level so far has closed the delivery, or disturbed one that's closed or a lot.
-    invariant stays_closed(old @desk, @desk)
-    invariant joins_lot(old @desk, @desk, replies)
+    invariant keeps_up(@desk, previous, held, is_pause: 0 < at < counted.size)
 
     prove at == 0 or level.grams >= previous + lightest_sack
     prove if at == counted.size - 1 {

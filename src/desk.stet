@@ -160,16 +160,7 @@ pub fn Desk.weigh(edit self, level: Settled) -> List<Reply> {
     result.count(reply => is_list(reply)) == 0 and @mark == old @mark and @waiting == old @waiting
   }
 
-  claim if old @platform is :loaded(load)
-      and load.is_back_at(level.grams - old @zero.grams)
-      and @platform is :loaded(now) {
-    now.sacks == load.sacks
-  }
-
-  claim if puts_back(old self, level) {
-    not result.any(reply => reply is :change(:withdrawn(_), _))
-  }
-
+  claim keeps_put_backs(old self, self, result, level)
   claim if @platform is :loaded(load) and @stage is not :mixed {
     follows(old @platform, load, level.grams - @zero.grams, level.is_held)
   }

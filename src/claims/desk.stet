@@ -15,10 +15,18 @@ spec fn follows(before: Platform, load: Load, weight: Int, is_held: Bool) -> Boo
   is_topped or (is_kept and not (earlier.stops.is_empty() and step >= lightest_sack))
 }
 
-// Whether a level is one that the load came down from, or a rise of what the latest drops took off.
-pub spec fn puts_back(desk: Desk, level: Settled) -> Bool {
-  weight = level.grams - desk.zero.grams
-  desk.platform is :loaded(load) and (load.came_down_from(weight) or load.is_undone_at(weight))
+// Putting sacks back withdraws nothing. That's a level that the load came down from, or a rise of
+// what the latest drops took off. Unless there's a change to be adjusted, the sacks stay as they
+// were.
+pub spec fn keeps_put_backs(before: Desk, after: Desk, replies: [Reply], level: Settled) -> Bool {
+  :loaded(load) = before.platform else return true
+  weight = level.grams - before.zero.grams
+  if load.is_back_at(weight) and after.platform is :loaded(now) and now.sacks != load.sacks {
+    return false
+  }
+
+  not (load.came_down_from(weight) or load.is_undone_at(weight))
+    or not replies.any(reply => reply is :change(:withdrawn(_), _))
 }
 
 // Whether a delivery is closed just if it was before and is still on, and then has the same sacks.
