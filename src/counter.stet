@@ -6,6 +6,7 @@ import ./desk {
   Desk, Platform, close, is_list, is_of_lot, is_paid, joins_lot, keeps_put_backs, stays_closed,
 }
 import ./levels { LevelFilter }
+import ./light_sacks { quick_drop }
 import ./load { Load }
 import ./protocol { Reply, Request }
 import ./settling { Rate, Settled }
@@ -201,7 +202,8 @@ fn Counter.read(edit self, reading: Reading) -> List<Reply> {
   claim @held == if @desk.platform is :loaded(_) { old @held + held_now(@filter) } else { [] }
 
   var replies = List<Reply>()
-  counted = @desk.levels_to_weigh(@filter.read(reading, @desk.quick_drop()))
+  drop = quick_drop(@desk.least_sack())
+  counted = @desk.levels_to_weigh(@filter.read(reading, drop))
   spec held = @held + held_now(@filter)
   for at, level in counted {
     spec previous = if at == 0 { old @filter.counted } else { counted[at - 1].grams }
@@ -217,7 +219,7 @@ fn Counter.read(edit self, reading: Reading) -> List<Reply> {
     prove at == 0 or level.grams >= previous + lightest_sack
     prove if at == counted.size - 1 {
       (level.is_held and held.has(level.grams))
-        or (at == 0 and not level.is_held and level.grams <= previous - (old @desk).quick_drop())
+        or (at == 0 and not level.is_held and level.grams <= previous - drop)
     }
 
     replies.append(@desk.weigh(level))

@@ -2,14 +2,14 @@
 // never sees a reading.
 part commands, claims/desk
 
-import ./levels { QuickDrop }
+import ./light_sacks { Least }
 import ./load { Load }
 import ./lot { Lot }
 import ./protocol { Command, Mark, Reply }
 import ./receipt { Receipt }
 import ./settling { Settled }
 import ./zero { Zero }
-import ./weights { Gross, Least, Weight, lightest_sack, tolerance }
+import ./weights { Gross, Weight, lightest_sack, tolerance }
 
 // A load is refused if the scale was low when it went on, since it would weigh short. So is one
 // that went on when its lot was full.
@@ -43,21 +43,13 @@ fn Desk.lot_mark(self) -> Mark? {
   if @is_lot() { @mark } else { none }
 }
 
-// The least that a sack may show. Only one that has been added can be under 5 kg.
+// The least that counts as a sack just now, with or without a load on.
 pub fn Desk.least_sack(self) -> Least {
-  if @platform is :loaded(load) { load.least_on() } else { lightest_sack }
+  if @platform is :loaded(load) { load.least_sack() } else { lightest_sack }
 }
 
 // What's on the platform at this level, or none if it's clear.
 pub fn Desk.gross(self, level: Settled) -> Weight? { @zero.gross(level, @least_sack()) }
-
-// The filter measures a drop from the last level, at which such a sack may already have been short.
-pub fn Desk.quick_drop(self) -> QuickDrop {
-  claim result <= @least_sack() and (result == 5_000) == (@least_sack() == 5_000)
-
-  least = @least_sack()
-  if least < lightest_sack { least - tolerance } else { lightest_sack }
-}
 
 // Whether anything has been weighed that has yet to get its total.
 fn Desk.has_coffee(self) -> Bool { @platform is :loaded(_) or not @lot.lines.is_empty() }

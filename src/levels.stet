@@ -3,11 +3,9 @@
 // Leaning only adds weight, so a rise has to be held before it counts. A drop of a sack or more
 // counts as soon as it settles, so that a platform that's empty for just a moment still ends its
 // delivery.
+import ./light_sacks { QuickDrop }
 import ./settling { Rate, Settled, Window, hold_seconds, settle_seconds }
-import ./weights { Reading, heaviest_sack, lightest_sack, tolerance }
-
-// The smallest drop that counts without being held.
-pub type QuickDrop = Int where lightest_sack - 2 * tolerance <= it <= lightest_sack
+import ./weights { Reading, heaviest_sack, lightest_sack }
 
 pub type LevelFilter {
   pub readonly window: Window,
@@ -42,11 +40,7 @@ pub fn LevelFilter.skip_wait(edit self, level: Settled) { @window.skip_wait(leve
 
 // Returns the levels that count as of this reading, oldest first. A level that's held is returned
 // again for each reading that it lasts.
-pub fn LevelFilter.read(
-  edit self,
-  reading: Reading,
-  drop: QuickDrop = lightest_sack,
-) -> List<Settled> {
+pub fn LevelFilter.read(edit self, reading: Reading, drop: QuickDrop) -> List<Settled> {
   // A held level always counts, and nothing heavier counts along with it.
   claim if @window.level(hold_seconds) is some(held) {
     result.last() == held and every level in result { level.grams <= held.grams }

@@ -4,7 +4,7 @@ fn counted_levels(stretches: [(Int, Int)]) -> List<Int> {
   var filter = LevelFilter.new(10), levels: List<Int> = [0]
   for (kilograms, count) in stretches {
     for _ in 0..count {
-      for level in filter.read(kilograms * 1000) { levels.push(level.grams / 1000) }
+      for level in filter.read(kilograms * 1000, drop: 5_000) { levels.push(level.grams / 1000) }
     }
   }
 

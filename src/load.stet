@@ -2,14 +2,13 @@
 //
 // A sack that comes off may be the start of unloading, so it stays in the load. It's withdrawn only
 // if something else goes on before the platform clears.
+import ./light_sacks { Least }
 import ./loading { Entry, grosses }
 import ./scooping { Scoops }
 import ./separating
 import ./unloading { Off, Return, Stop, off_now, undone_by }
 import ./withdrawing
-import ./weights {
-  Gross, Least, Weight, heaviest_sack, is_same_weight, lightest_sack, noise, tolerance,
-}
+import ./weights { Gross, Weight, heaviest_sack, is_same_weight, lightest_sack, noise, tolerance }
 
 // What a step between two levels was taken to be, and its size in grams.
 pub type Change = added(Gross) | adjusted(Int) | removed(Int) | returned(Int) | withdrawn(Int)
@@ -48,11 +47,11 @@ pub fn Load.final_sacks(self, left: Int) -> List<Gross> {
     and result.size >= @entries.count(entry => entry.basis is not :paused)
   claim if (every i in 0..@stops.size {
     separating.drop_at(i, @sacks.sum(), @stops) <= weights.heaviest_sack
-  }) and unloading.are_wide(@sacks.sum(), @stops, loading.least_sack(@entries)) {
+  }) and light_sacks.are_wide(@sacks.sum(), @stops, light_sacks.least_of_all(@entries)) {
     result == separating.listed(@entries, @stops, @final_scoops(left))
   }
 
-  stops = separating.with_spills_moved(@sacks.sum(), @widened_stops())
+  stops = separating.with_spills_moved(@sacks.sum(), light_sacks.widened(@entries, @stops))
   separating.listed(@entries, stops, @final_scoops(left))
 }
 
@@ -68,30 +67,9 @@ fn Load.scooped(self) -> Int {
   @weight() + off_now(@stops).settled - @entries.sum(entry => entry.as_added())
 }
 
-fn Load.widened_stops(self) -> List<Stop> {
-  unloading.widened(@sacks.sum(), @stops, loading.least_sack(@entries))
-}
-
-// The least that a sack which is still on may show. That's under 5 kg only if one was added at
-// about that weight, and the drops don't account for all that are like it. A pile may have had any
-// number of those.
-pub fn Load.least_on(self) -> Least {
-  // What never reached 5 kg is no sack.
-  claim result == lightest_sack or @entries.any(entry => entry.least() == result)
-
-  // Until there's been a drop that could be such a sack, each one has its 200 g.
-  claim if unloading.drop_sizes(@stops).all(drop => drop > 5_400) {
-    every entry in @entries {
-      result <= entry.gross - 200 and result <= entry.steps()[0] - 200
-    }
-  }
-
-  least = loading.least_sack(@entries)
-  if least == lightest_sack or @entries.any(entry => entry.gross > heaviest_sack) { return least }
-  small = lightest_sack + 2 * tolerance
-  gone = unloading.drop_sizes(@stops).count(drop => drop <= small)
-  if @entries.count(entry => entry.least() <= small) > gone { least } else { lightest_sack }
-}
+// The least that counts as a sack just now. A drop of less is a scoop, and under it the platform is
+// clear.
+pub fn Load.least_sack(self) -> Least { light_sacks.least_still_on(@entries, @stops) }
 
 // What's on the platform now.
 pub spec fn Load.level(self) -> Int { @stops.last()?.weight else @sacks.sum() }
@@ -156,7 +134,7 @@ fn Load.weight(self) -> Int {
 
 pub fn Load.move_to(edit self, weight: Weight, is_held: Bool) -> List<Change> {
   spec step = weight - old @level()
-  spec least = (old self).least_on()
+  spec least = (old self).least_sack()
   spec is_undone = (old self).is_undone_at(weight)
 
   // The sacks always add up to a weight that was on the platform at one time.
@@ -223,7 +201,7 @@ pub fn Load.move_to(edit self, weight: Weight, is_held: Bool) -> List<Change> {
   // A top sack that's still within 200 g of its weight isn't lost by falling under 5 kg.
   claim if old @stops.is_empty()
       and (old @entries).last() is some(top)
-      and top.least() <= top.gross + step < lightest_sack {
+      and light_sacks.least_of(top) <= top.gross + step < lightest_sack {
     @entries == old @entries
   }
 
@@ -257,8 +235,12 @@ pub fn Load.move_to(edit self, weight: Weight, is_held: Bool) -> List<Change> {
   claim if not old @stops.is_empty() {
     if result is [:withdrawn(_), _] {
       Gross.of(weight) is some(gross)
-        and @entries
-          == withdrawing.replaced(old @entries, (old self).widened_stops(), gross, is_held)
+        and @entries == withdrawing.replaced(
+          old @entries,
+          light_sacks.widened(old @entries, old @stops),
+          gross,
+          is_held,
+        )
     } else if result is [:returned(_), :adjusted(scoop)] {
       scoop == weight - old @sacks.sum()
         and if is_undone {
@@ -277,7 +259,7 @@ pub fn Load.move_to(edit self, weight: Weight, is_held: Bool) -> List<Change> {
   @scoops.follow(@scooped())
 
   grams = weight - @weight()
-  if grams <= -@least_on() {
+  if grams <= -@least_sack() {
     Off { settled, held } = off_now(@stops)
     @stops.push(Stop {
       weight,
@@ -292,7 +274,7 @@ pub fn Load.move_to(edit self, weight: Weight, is_held: Bool) -> List<Change> {
   if grams < lightest_sack and not is_held { return [] }
 
   if @stops.is_empty() {
-    if grams.abs() <= noise or @is_top_sack_short(grams) { return [] }
+    if grams.abs() <= noise or light_sacks.is_top_sack_short(@entries, grams) { return [] }
     return [@top_up(Gross(weight), is_held)]
   }
 
@@ -315,17 +297,12 @@ pub fn Load.move_to(edit self, weight: Weight, is_held: Bool) -> List<Change> {
   }
 
   before = @sacks.sum()
-  stops = @widened_stops()
+  stops = light_sacks.widened(@entries, @stops)
   @sacks = unloading.still_on(@sacks, stops)
   @entries = withdrawing.replaced(@entries, stops, Gross(weight), is_held)
   @stops.clear()
   withdrawn = before - @sacks.sum()
   [:withdrawn(withdrawn), stack_to(edit @sacks, Gross(weight))]
-}
-
-// Whether a small change leaves the top sack under 5 kg, but within the noise of what it weighed.
-fn Load.is_top_sack_short(self, grams: Int) -> Bool {
-  @entries.last() is some(top) and top.least() <= top.gross + grams < lightest_sack
 }
 
 // Whether sacks are off, and a level of `weight` would put them back or withdraw them.
@@ -363,7 +340,7 @@ fn Load.move_stop(edit self, weight: Weight) {
     if were_held_at(level, old @stops) or level == weight { were_held_at(level, @stops) }
   }
 
-  apart = max(weight + loading.least_sack(@entries), @weight() + 1)
+  apart = max(weight + light_sacks.least_of_all(@entries), @weight() + 1)
   var moved = Stop { weight, is_held: true }
   for stop in @stops {
     if stop.weight >= apart { continue }

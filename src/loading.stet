@@ -1,7 +1,6 @@
 // The entries of a load, which are its steps up, and how far each can be trusted.
 import ./weights {
-  Gross, Least, Weight, costs_bag, count_of, fewest_bags, lightest_quick_sack, lightest_sack,
-  tolerance,
+  Gross, costs_bag, count_of, fewest_bags, lightest_quick_sack, lightest_sack, tolerance,
 }
 
 // An entry that was `weighed` lies between two held levels, so it's made of whole sacks. One that's
@@ -25,25 +24,9 @@ pub fn Entry.as_added(self) -> Int {
   if @made_of.is_empty() { @gross } else { @made_of.sum() }
 }
 
-// The least that it may show, and still be what it was.
-pub fn Entry.least(self) -> Weight {
-  claim result == min(@gross, @steps()[0]) - 200
-
-  min(@gross, @made_of.first() else @gross) - tolerance
-}
-
 fn Entry.scoop(edit self, grams: Int) {
   @made_of = @steps()
   @gross += grams
-}
-
-pub fn least_sack(entries: [Entry]) -> Least {
-  claim every entry in entries { result <= entry.least() }
-  claim result == lightest_sack or entries.any(entry => entry.least() == result)
-
-  var least: Least = lightest_sack
-  for entry in entries { least = min(least, entry.least()) }
-  least
 }
 
 pub spec fn total(entries: [Entry]) -> Int { entries.sum(entry => entry.gross) }

@@ -1,7 +1,7 @@
 // Works out which sacks have come off, in whatever order, from the levels on the way down.
 // That's what the terminal is told was withdrawn. It takes guessing, so the list is made by
 // `separating` instead.
-import ./weights { Gross, Least, Weight, heaviest_sack, is_same_weight, lightest_sack, tolerance }
+import ./weights { Gross, Weight, heaviest_sack, is_same_weight, lightest_sack, tolerance }
 
 // A level at which the platform stood on the way down. It follows changes of less than a sack.
 pub data Stop {
@@ -39,33 +39,6 @@ pub fn undone_by(rise: Int, stops: [Stop], measure: fn(Off) -> Int) -> Return? {
 pub fn drop_sizes(stops: [Stop]) -> List<Int> {
   sums = stops.flat_map(stop => stop.off.map(off => off.settled))
   List.filled_by(sums.size, at => sums[at] - (sums.get(at - 1) else 0))
-}
-
-// Whether no drop is a sack that showed under 5 kg.
-pub spec fn are_wide(full: Int, stops: [Stop], least: Int) -> Bool {
-  every at, stop in stops {
-    stop.weight >= lightest_sack * (stops.size - at)
-      and not (least <= (stops.get(at - 1)?.weight else full) - stop.weight < lightest_sack)
-  }
-}
-
-// A sack may show as little as `least` when it comes off, or is left by itself, but no line is
-// under 5 kg. This moves the stops by what such drops lack. Only stops that have been through here
-// can be traced or listed.
-pub fn widened(full: Int, stops: [Stop], least: Least) -> List<Stop> {
-  claim if are_wide(full, stops, least) { result == stops }
-
-  var moved = List<Stop>()
-  for at, stop in stops {
-    var weight = max(stop.weight, lightest_sack * (stops.size - at))
-    if (stops.get(at - 1)?.weight else full) - stop.weight >= least {
-      weight = min(weight, (moved.last()?.weight else full) - lightest_sack)
-    }
-
-    moved.push(Stop { ..stop, weight: max(weight, lightest_sack) })
-  }
-
-  moved
 }
 
 data Item { gross: Gross, is_on: Bool = true }

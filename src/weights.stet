@@ -43,8 +43,5 @@ pub type Gross = Int where lightest_sack <= it <= capacity + zero_limit
 // has been added a little under the lightest.
 pub type Weight = Int where lightest_sack - tolerance <= it <= capacity + zero_limit
 
-// The least that any sack of a load may show.
-pub type Least = Weight where it <= lightest_sack
-
 // What an empty bag weighs.
 pub type Bag = Int where 0 <= it <= 3_000

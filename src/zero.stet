@@ -1,6 +1,7 @@
 // The zero point, which is what the scale shows with nothing on it.
+import ./light_sacks { Least }
 import ./settling { Settled }
-import ./weights { Least, Weight, zero_limit }
+import ./weights { Weight, zero_limit }
 
 // How the platform last read without a load, compared with the limit.
 pub type Standing = ok | high | low

@@ -50,7 +50,7 @@ spec fn adds_nothing_left_on(before: Counter, filter: LevelFilter, replies: [Rep
 // Whether the scale's level is held, or has settled at least a sack below the last that counted.
 spec fn counts(before: LevelFilter, after: LevelFilter, desk: Desk) -> Bool {
   after.level() is some(level)
-    and (level.is_held or level.grams <= before.counted - desk.quick_drop())
+    and (level.is_held or level.grams <= before.counted - quick_drop(desk.least_sack()))
 }
 
 // Whether such a level shows less than a sack on the platform.
