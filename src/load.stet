@@ -6,6 +6,7 @@ import ./light_sacks { Least }
 import ./loading { Entry, grosses }
 import ./scooping { Scoops }
 import ./separating
+import ./tracing
 import ./unloading { Off, Return, Stop, off_now, undone_by }
 import ./withdrawing
 import ./weights { Gross, Weight, heaviest_sack, is_same_weight, lightest_sack, noise, tolerance }
@@ -46,12 +47,12 @@ pub fn Load.final_sacks(self, left: Int) -> List<Gross> {
   claim result.sum() == @sacks.sum()
     and result.size >= @entries.count(entry => entry.basis is not :paused)
   claim if (every i in 0..@stops.size {
-    separating.drop_at(i, @sacks.sum(), @stops) <= weights.heaviest_sack
+    unloading.drop_at(i, @sacks.sum(), @stops) <= weights.heaviest_sack
   }) and light_sacks.are_wide(@sacks.sum(), @stops, light_sacks.least_of_all(@entries)) {
     result == separating.listed(@entries, @stops, @final_scoops(left))
   }
 
-  stops = separating.with_spills_moved(@sacks.sum(), light_sacks.widened(@entries, @stops))
+  stops = unloading.with_spills_moved(@sacks.sum(), light_sacks.widened(@entries, @stops))
   separating.listed(@entries, stops, @final_scoops(left))
 }
 
@@ -298,7 +299,7 @@ pub fn Load.move_to(edit self, weight: Weight, is_held: Bool) -> List<Change> {
 
   before = @sacks.sum()
   stops = light_sacks.widened(@entries, @stops)
-  @sacks = unloading.still_on(@sacks, stops)
+  @sacks = tracing.still_on(@sacks, stops)
   @entries = withdrawing.replaced(@entries, stops, Gross(weight), is_held)
   @stops.clear()
   withdrawn = before - @sacks.sum()

@@ -2,7 +2,7 @@
 import ./loading { Entry, grosses }
 import ./matching { Match }
 import ./scooping { Scoops }
-import ./unloading { Stop, drop_after, drop_sizes }
+import ./unloading { Stop, drop_sizes, drops_from }
 import ./weights { Gross, bags_for, costs_bag, count_of, heaviest_sack, lightest_sack, tolerance }
 
 // Whether the list has a line for each drop, and each line is one sack within 200 g of a drop.
@@ -207,61 +207,6 @@ fn are_roughly_single(sure: [Gross], sacks: [Gross], drops: [Gross], stops: [Sto
     and matching.find(sacks, drops) is none
 }
 
-// What's on the platform after `count` drops from `full`.
-spec fn level_at(count: Int, full: Int, stops: [Stop]) -> Int {
-  if count <= 0 { full } else if count <= stops.size { stops[count - 1].weight } else { 0 }
-}
-
-pub spec fn drop_at(at: Int, full: Int, stops: [Stop]) -> Int {
-  level_at(at, full, stops) - level_at(at + 1, full, stops)
-}
-
-// A spill is counted with the drop before it. If that makes a sack too heavy to be one, this moves
-// it to the next drop that has room for it.
-pub fn with_spills_moved(full: Int, stops: [Stop]) -> List<Stop> {
-  spec are_light = every i in 0..stops.size { drop_at(i, full, stops) <= heaviest_sack }
-
-  claim if are_light { result == stops }
-
-  var moved = List<Stop>(), above = full, carried = 0
-  for at, stop in stops {
-    invariant if are_light {
-      moved == stops[..at] and carried == 0 and above == level_at(at, full, stops)
-    }
-
-    drop = above - stop.weight
-    spill = carried + stop.above
-    carried = if spill < lightest_sack and drop - spill <= heaviest_sack < drop { spill } else { 0 }
-    above = stop.weight + carried
-    moved.push(Stop { ..stop, weight: Gross(above) })
-  }
-
-  moved
-}
-
-// Returns the drops from `full` to the empty platform. One that's less than a sack joins the next.
-fn drops_from(full: Int, stops: [Stop]) -> List<Gross> {
-  spec are_apart = every i in 0..=stops.size {
-    lightest_sack <= drop_at(i, full, stops) <= weights.capacity + weights.zero_limit
-  }
-
-  claim result.sum() == full
-  claim if are_apart {
-    result.size == stops.size + 1 and every i, drop in result { drop == drop_at(i, full, stops) }
-  }
-
-  var drops = List<Gross>(), above = full
-  for stop in stops {
-    invariant drops.sum() + above == full
-
-    drops.push(Gross.of(above - stop.weight) else continue)
-    above = stop.weight
-  }
-
-  drops.push(Gross(above))
-  drops
-}
-
 // Leaves out the brief stops that may be someone leaning on the platform as a load was lifted:
 // those that would cost a bag, and those that follow a drop of several sacks.
 fn without_leans(sacks: [Gross], stops: [Stop]) -> List<Stop> {
@@ -270,7 +215,7 @@ fn without_leans(sacks: [Gross], stops: [Stop]) -> List<Stop> {
   var kept = List<Stop>()
   for at, stop in stops {
     before = (kept.last()?.weight else sacks.sum()) - stop.weight
-    after = drop_after(stops, at)
+    after = stop.weight - (stops.get(at + 1)?.weight else 0)
     follows_group = (stops.get(at - 1)?.weight else sacks.sum()) - stop.weight > heaviest_sack
     is_doubtful = not stop.is_held and (costs_bag(before, after) or follows_group)
     if not is_doubtful or is_backed_up(sacks, stops, before, after) { kept.push(stop) }

@@ -1,7 +1,5 @@
-// Works out which sacks have come off, in whatever order, from the levels on the way down.
-// That's what the terminal is told was withdrawn. It takes guessing, so the list is made by
-// `separating` instead.
-import ./weights { Gross, Weight, heaviest_sack, is_same_weight, lightest_sack, tolerance }
+// The record of a load's way down, and the drops that are read from it.
+import ./weights { Gross, Weight, heaviest_sack, lightest_sack, tolerance }
 
 // A level at which the platform stood on the way down. It follows changes of less than a sack.
 pub data Stop {
@@ -41,110 +39,57 @@ pub fn drop_sizes(stops: [Stop]) -> List<Int> {
   List.filled_by(sums.size, at => sums[at] - (sums.get(at - 1) else 0))
 }
 
-data Item { gross: Gross, is_on: Bool = true }
-
-// Returns the sacks that are still on at the last stop. If no sacks explain that level, what's left
-// is known only by its weight, and is returned as one.
-pub fn still_on(sacks: [Gross], stops: [Stop]) -> List<Gross> {
-  claim if stops.last() is some(last) { (result.sum() - last.weight).abs() <= tolerance }
-
-  last = stops.last() else return copy sacks
-  left = follow(sacks, stops).filter(item => item.is_on).map(item => item.gross)
-  if is_same_weight(left.sum(), last.weight) { left } else { [Gross(last.weight)] }
+// What's on the platform after `count` drops from `full`.
+spec fn level_at(count: Int, full: Int, stops: [Stop]) -> Int {
+  if count <= 0 { full } else if count <= stops.size { stops[count - 1].weight } else { 0 }
 }
 
-// A stop that nothing explains is passed over, since a sack may have been only partly lifted.
-fn follow(sacks: [Gross], stops: [Stop]) -> List<Item> {
-  claim result.sum(item => item.gross) == sacks.sum() and result.size >= sacks.size
+pub spec fn drop_at(at: Int, full: Int, stops: [Stop]) -> Int {
+  level_at(at, full, stops) - level_at(at + 1, full, stops)
+}
 
-  var items = sacks.map(gross => Item { gross }), above = sacks.sum()
-  for at, stop in stops {
-    invariant items.sum(item => item.gross) == sacks.sum() and items.size >= sacks.size
+// Returns the drops from `full` to the empty platform. One that's less than a sack joins the next.
+pub fn drops_from(full: Int, stops: [Stop]) -> List<Gross> {
+  spec are_apart = every i in 0..=stops.size {
+    lightest_sack <= drop_at(i, full, stops) <= weights.capacity + weights.zero_limit
+  }
 
-    grams = above - stop.weight
-    match explain(items, grams, stops[at..]) else continue {
-      :one(i) => items[i].is_on = false
-      :two(i, j) => {
-        items[i].is_on = false
-        items[j].is_on = false
-      }
-      :part_of(i) => {
-        items[i].gross -= grams
-        items.insert(i + 1, Item { gross: grams, is_on: false })
-      }
-    }
+  claim result.sum() == full
+  claim if are_apart {
+    result.size == stops.size + 1 and every i, drop in result { drop == drop_at(i, full, stops) }
+  }
 
+  var drops = List<Gross>(), above = full
+  for stop in stops {
+    invariant drops.sum() + above == full
+
+    drops.push(Gross.of(above - stop.weight) else continue)
     above = stop.weight
   }
 
-  items
+  drops.push(Gross(above))
+  drops
 }
 
-// Which items a drop took off.
-type Explanation = one(Size) | two(Size, Size) | part_of(Size)
+// A spill is counted with the drop before it. If that makes a sack too heavy to be one, this moves
+// it to the next drop that has room for it.
+pub fn with_spills_moved(full: Int, stops: [Stop]) -> List<Stop> {
+  spec are_light = every i in 0..stops.size { drop_at(i, full, stops) <= heaviest_sack }
 
-// Explains the drop of `grams` that ended at the first of `stops`.
-fn explain(items: [Item], grams: Int, stops: [Stop]) -> Explanation? {
-  if find_one(items, grams) is some(i) { return :one(i) }
-  if find_two(items, grams) is some((i, j)) { return :two(i, j) }
-  :part_of(try find_pile(items, grams, stops))
-}
+  claim if are_light { result == stops }
 
-// Finds the item that a sack of `grams` was part of, when it came off at the first of `stops`.
-fn find_pile(items: [Item], grams: Int, stops: [Stop]) -> Size? {
-  later = List.filled_by(stops.size, at => drop_after(stops, at))
-  if grams < lightest_sack or may_be_lean(stops[0], grams, later[0]) { return none }
-
-  var best: Size? = none, best_rank = (Int.max_value(), true)
-  for i, item in items {
-    rest = item.gross - grams
-    may_be_one_sack = item.gross <= heaviest_sack
-    if not item.is_on or rest < lightest_sack { continue }
-    if may_be_one_sack and not stops[0].is_held { continue }
-
-    // The best sign is that the rest of it comes off later, and the next best is its size.
-    var error = tolerance + 1
-    for drop in later { error = min(error, (drop - rest).abs()) }
-    if (error, may_be_one_sack) <= best_rank {
-      best = i
-      best_rank = (error, may_be_one_sack)
+  var moved = List<Stop>(), above = full, carried = 0
+  for at, stop in stops {
+    invariant if are_light {
+      moved == stops[..at] and carried == 0 and above == level_at(at, full, stops)
     }
+
+    drop = above - stop.weight
+    spill = carried + stop.above
+    carried = if spill < lightest_sack and drop - spill <= heaviest_sack < drop { spill } else { 0 }
+    above = stop.weight + carried
+    moved.push(Stop { ..stop, weight: Gross(above) })
   }
 
-  best
-}
-
-// The step down from a stop to the next one, or to the empty platform.
-pub fn drop_after(stops: [Stop], at: Size) -> Int {
-  if at + 1 < stops.size { stops[at].weight - stops[at + 1].weight } else { stops[at].weight }
-}
-
-// Whether a stop between these two drops was brief, and partway down what could be a single sack.
-fn may_be_lean(stop: Stop, drop_before: Int, next_drop: Int) -> Bool {
-  not stop.is_held and drop_before + next_drop <= heaviest_sack
-}
-
-// Finds the sack on the platform that's closest to `grams`, and the highest if several are.
-fn find_one(items: [Item], grams: Int) -> Size? {
-  var best: Size? = none, best_error = tolerance
-  for i, item in items {
-    error = (item.gross - grams).abs()
-    if item.is_on and error <= best_error {
-      best = i
-      best_error = error
-    }
-  }
-
-  best
-}
-
-// Finds two sacks on the platform that add up to `grams`, starting from the top.
-fn find_two(items: [Item], grams: Int) -> (Size, Size)? {
-  for upper, item in reverse items {
-    if item.is_on and find_one(items[..upper], grams - item.gross) is some(lower) {
-      return (lower, upper)
-    }
-  }
-
-  none
+  moved
 }

@@ -2,6 +2,7 @@
 import ./loading { Entry, grosses }
 import ./matching
 import ./separating
+import ./tracing
 import ./unloading { Stop }
 import ./weights {
   Gross, bags_for, heaviest_sack, is_same_weight, lightest_quick_sack, lightest_sack, noise,
@@ -134,7 +135,7 @@ fn left_on(entries: [Entry], stops: [Stop]) -> List<Entry> {
   last = stops.last() else return copy entries
   drops = separating.withdrawn_drops(grosses(entries), stops)
   settled = loading.without_leans(entries, drops)
-  if picked(settled, unloading.still_on(grosses(settled), stops)) is some(whole) { return whole }
+  if picked(settled, tracing.still_on(grosses(settled), stops)) is some(whole) { return whole }
 
   (left, parts) = without_entries(settled, drops)
   without_parts(left, parts, Gross(last.weight))

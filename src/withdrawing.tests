@@ -1,7 +1,9 @@
+import ./unloading { stops_at }
+
 // The weights that are left of entries that were all weighed, after these levels were held.
 fn left_of(sacks: [Gross], levels: [Gross]) -> List<Gross> {
   entries = sacks.map(gross => Entry { gross, basis: :weighed })
-  grosses(left_on(entries, levels.map(weight => Stop { weight, is_held: true })))
+  grosses(left_on(entries, stops_at(sacks.sum(), levels, is_held: true)))
 }
 
 test "a sack is withdrawn from the piles, and single sacks stay separate" {
