@@ -20,7 +20,7 @@ pub type Load {
   // What the list is made from. Unlike `sacks`, it makes no guess at which pile a withdrawn sack
   // came from, and it says which weights are in doubt.
   entries: List<Entry>,
-  scoops: Scoops,  // up to the level before the last
+  scoops: Scoops,
 }
   claim loading.total(@entries) == @sacks.sum()
   claim every stop in @stops { stop.above >= 0 and stop.weight + stop.above <= @sacks.sum() }
@@ -49,18 +49,11 @@ pub fn Load.final_sacks(self, left: Int) -> List<Gross> {
   claim if (every i in 0..@stops.size {
     unloading.drop_at(i, @sacks.sum(), @stops) <= weights.heaviest_sack
   }) and light_sacks.are_wide(@sacks.sum(), @stops, light_sacks.least_of_all(@entries)) {
-    result == separating.listed(@entries, @stops, @final_scoops(left))
+    result == separating.listed(@entries, @stops, @scoops.finished(left))
   }
 
   stops = unloading.with_spills_moved(@sacks.sum(), light_sacks.widened(@entries, @stops))
-  separating.listed(@entries, stops, @final_scoops(left))
-}
-
-fn Load.final_scoops(self, left: Int) -> Scoops {
-  var scoops = @scoops
-  scoops.follow(@scooped())
-  scoops.finish(left)
-  scoops
+  separating.listed(@entries, stops, @scoops.finished(left))
 }
 
 // What's on the platform and what has come off it, less what went on.
@@ -256,9 +249,12 @@ pub fn Load.move_to(edit self, weight: Weight, is_held: Bool) -> List<Change> {
     }
   }
 
-  // This counts any scoop or spill at the last level. `final_scoops` does so for the very last.
+  changes = @step_to(weight, is_held)
   @scoops.follow(@scooped())
+  changes
+}
 
+fn Load.step_to(edit self, weight: Weight, is_held: Bool) -> List<Change> {
   grams = weight - @weight()
   if grams <= -@least_sack() {
     Off { settled, held } = off_now(@stops)

@@ -20,13 +20,14 @@ pub fn Scoops.follow(edit self, net: Int) {
   @counted = net
 }
 
-// Takes note of what's `left` on the platform once the load is off. What lay there before was
-// weighed with the first sack, and any of it that's gone came off with another. Any more that's
-// left has leaked from a sack.
-pub fn Scoops.finish(edit self, left: Int) {
-  @net -= left
-  @count(-max(@lying, left))
-  @count(max(@lying - left, 0))
+// Returns the count once the load is off, and has `left` some grams on the platform. What lay there
+// before was weighed with the first sack, and any of it that's gone came off with another. Any more
+// that's left has leaked from a sack.
+pub fn Scoops.finished(self, left: Int) -> Scoops {
+  var scoops = Scoops { ..self, net: @net - left }
+  scoops.count(-max(@lying, left))
+  scoops.count(max(@lying - left, 0))
+  scoops
 }
 
 // A change is measured with noise too.
