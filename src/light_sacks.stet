@@ -28,17 +28,17 @@ pub fn least_of_all(entries: [Entry]) -> Least {
 }
 
 // Only a sack of under 5.2 kg can show under 5 kg, and it can come off up to 200 g heavier than it
-// went on. So a heavier drop than this isn't such a sack.
-const heaviest_light_drop = lightest_sack + 2 * tolerance
+// went on. So a heavier lift than this isn't such a sack.
+const heaviest_light_lift = lightest_sack + 2 * tolerance
 
 // The least that a sack which is still on may show. That's 5 kg again once every entry that could
-// make a light drop has had one. A pile could make any number of them.
+// make a light lift has had one. A pile could make any number of them.
 pub fn least_still_on(entries: [Entry], stops: [Stop]) -> Least {
   // What never reached 5 kg is no sack.
   claim result == lightest_sack or entries.any(entry => least_of(entry) == result)
 
-  // Until there's been a drop that could be such a sack, each one has its 200 g.
-  claim if unloading.drop_sizes(stops).all(drop => drop > 5_400) {
+  // Until there's been a lift that could be such a sack, each one has its 200 g.
+  claim if stops.all(stop => stop.lifts.all(lift => lift.settled > 5_400)) {
     every entry in entries {
       result <= entry.gross - 200 and result <= entry.steps()[0] - 200
     }
@@ -46,8 +46,8 @@ pub fn least_still_on(entries: [Entry], stops: [Stop]) -> Least {
 
   least = least_of_all(entries)
   if least == lightest_sack or entries.any(entry => entry.gross > heaviest_sack) { return least }
-  light = entries.count(entry => least_of(entry) <= heaviest_light_drop)
-  gone = unloading.drop_sizes(stops).count(drop => drop <= heaviest_light_drop)
+  light = entries.count(entry => least_of(entry) <= heaviest_light_lift)
+  gone = stops.sum(stop => stop.lifts.count(lift => lift.settled <= heaviest_light_lift))
   if light > gone { least } else { lightest_sack }
 }
 

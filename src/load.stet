@@ -7,7 +7,7 @@ import ./loading { Entry, grosses }
 import ./scooping { Scoops }
 import ./separating
 import ./tracing
-import ./unloading { Off, Return, Stop, off_now, undone_by }
+import ./unloading { Lift, Stop, lifts, undoes }
 import ./withdrawing
 import ./weights { Gross, Weight, heaviest_sack, is_same_weight, lightest_sack, noise, tolerance }
 
@@ -58,7 +58,8 @@ pub fn Load.final_sacks(self, left: Int) -> List<Gross> {
 
 // What's on the platform and what has come off it, less what went on.
 fn Load.scooped(self) -> Int {
-  @weight() + off_now(@stops).settled - @entries.sum(entry => entry.as_added())
+  lifted = @stops.sum(stop => stop.lifts.sum(lift => lift.settled))
+  @weight() + lifted - @entries.sum(entry => entry.as_added())
 }
 
 // The least that counts as a sack just now. A drop of less is a scoop, and under it the platform is
@@ -75,27 +76,21 @@ pub spec fn Load.came_down_from(self, weight: Int) -> Bool {
       or @stops.any(stop => spans(stop, weight, 2 * noise)))
 }
 
-// Whether a rise to `weight` is what the latest drops took off, within 200 g.
+// Whether a rise to `weight` is what the latest lifts took off, within 200 g.
 pub spec fn Load.is_undone_at(self, weight: Int) -> Bool {
-  @is_all_undone_at(weight)
-    or @stops.any(stop => stop.off.any(off => undoes(weight - @level(), off, off_now(@stops))))
+  all = lifts(@stops)
+  any first in 0..all.size { undoes(weight - @level(), all[first..]) }
 }
 
-// The same, for all of the drops.
+// The same, for all of the lifts.
 pub spec fn Load.is_all_undone_at(self, weight: Int) -> Bool {
-  not @stops.is_empty() and undoes(weight - @level(), Off {}, off_now(@stops))
+  undoes(weight - @level(), lifts(@stops))
 }
 
 // Whether a level of `weight` puts sacks back, and leaves no small changes to be adjusted.
 pub spec fn Load.is_back_at(self, weight: Int) -> Bool {
   (@came_down_from(weight) or (@is_undone_at(weight) and weight <= @sacks.sum() + 2 * noise))
     and not @is_all_undone_at(weight)
-}
-
-spec fn undoes(rise: Int, before: Off, after: Off) -> Bool {
-  rise >= 4_800
-    and ((after.settled - before.settled - rise).abs() <= 200
-      or (after.held - before.held - rise).abs() <= 200)
 }
 
 // Whether `weight` is within a scoop of a level that the load came down from, and what has come off
@@ -174,9 +169,9 @@ pub fn Load.move_to(edit self, weight: Weight, is_held: Bool) -> List<Change> {
   claim if step <= -least {
     result == [:removed(-step)]
       and @stops.last() is some(last)
-      and @stops == old @stops + [Stop { weight, is_held, off: last.off }]
-      and last.off is [off]
-      and off.settled == off_now(old @stops).settled - step
+      and @stops == old @stops + [Stop { weight, is_held, lifts: last.lifts }]
+      and last.lifts is [lift]
+      and lift.settled == -step
   }
 
   claim if is_held and step.abs() <= noise and weight < old @sacks.sum() - 2 * noise {
@@ -257,13 +252,7 @@ pub fn Load.move_to(edit self, weight: Weight, is_held: Bool) -> List<Change> {
 fn Load.step_to(edit self, weight: Weight, is_held: Bool) -> List<Change> {
   grams = weight - @weight()
   if grams <= -@least_sack() {
-    Off { settled, held } = off_now(@stops)
-    @stops.push(Stop {
-      weight,
-      is_held,
-      off: [Off { settled: settled - grams, held: held - grams }],
-    })
-
+    @stops.push(Stop { weight, is_held, lifts: [Lift { settled: -grams, held: -grams }] })
     return [:removed(-grams)]
   }
 
@@ -278,7 +267,7 @@ fn Load.step_to(edit self, weight: Weight, is_held: Bool) -> List<Change> {
   // A small change while sacks are off only tells us more about the last stop.
   if not @is_reloaded_at(weight, is_held) {
     edit last = @stops[@stops.size - 1]
-    if not last.is_held and edit last.off.last() is some(off) { off.held -= grams }
+    if not last.is_held and edit last.lifts.last() is some(lift) { lift.held -= grams }
     @move_stop(weight)
     return []
   }
@@ -341,15 +330,18 @@ fn Load.move_stop(edit self, weight: Weight) {
   var moved = Stop { weight, is_held: true }
   for stop in @stops {
     if stop.weight >= apart { continue }
-    moved.off.extend(stop.off)
+    moved.lifts.extend(stop.lifts)
     if not stop.is_held { continue }
     moved.below = max(moved.below, weight - stop.weight + stop.below)
     moved.above = max(moved.above, stop.weight + stop.above - weight)
   }
 
-  // Drops are forgotten once scoops have made up for a sack's weight of them, which bounds those.
-  earliest = off_now(@stops).settled - heaviest_sack
-  moved.off.retain(off => off.settled >= earliest)
+  // Old lifts are no longer told apart once scoops have made up for a sack's weight since, which
+  // bounds how many a stop can have.
+  while moved.lifts[1..].sum(lift => lift.settled) > heaviest_sack {
+    moved.lifts = unloading.with_first_joined(moved.lifts, 2)
+  }
+
   @stops.retain(stop => stop.weight >= apart)
   @stops.push(moved)
 }
@@ -362,24 +354,21 @@ pub fn Load.is_put_back(self, weight: Weight) -> Bool {
     and (@drops_left_at(weight) is not none or @stops_left_at(weight, is_held: true) is not none)
 }
 
-// If a rise to `weight` is what the latest drops took off, returns the drops that are left. It goes
+// If a rise to `weight` is what the latest lifts took off, returns how many lifts are left. It goes
 // by their sizes and not by levels, so small changes between them make no difference.
-fn Load.drops_left_at(self, weight: Weight) -> Return? {
+fn Load.drops_left_at(self, weight: Weight) -> Size? {
   claim (result is not none) == @is_undone_at(weight)
-  claim if result is some(left) and left.stops == 0 { @is_all_undone_at(weight) }
+  claim if result == 0 { @is_all_undone_at(weight) }
 
-  rise = weight - @weight()
-  if @stops.is_empty() or rise < lightest_sack - tolerance { return none }
-  undone_by(rise, @stops, off => off.settled) else undone_by(rise, @stops, off => off.held)
+  unloading.first_undone(weight - @weight(), @stops)
 }
 
 // Takes a rise that undoes all but the drops that are `left`.
-fn Load.put_back(edit self, weight: Weight, is_held: Bool, left: Return) -> List<Change> {
+fn Load.put_back(edit self, weight: Weight, is_held: Bool, left: Size) -> List<Change> {
   grams = weight - @weight()
   change = weight - @sacks.sum()
-  if left.stops > 0 and change < -tolerance {
-    @stops.truncate(left.stops)
-    @stops[left.stops - 1].off.truncate(left.drops)
+  if left > 0 and change < -tolerance {
+    unloading.undo_lifts(edit @stops, lifts(@stops).size - left)
     if is_held or not is_same_weight(weight, @weight()) { @move_stop(weight) }
     return [:returned(grams)]
   }

@@ -63,7 +63,7 @@ test "wandering up and down doesn't pile up stops" {
     for level in [60_000, 64_000, 68_000] { _ = load.move_to(level, is_held: true) }
   }
 
-  expect load.stops.size == 1 and load.stops[0].off.size < 20
+  expect load.stops.size == 1 and load.stops[0].lifts.size < 20
 }
 
 test "one sack of a pile can be withdrawn" {

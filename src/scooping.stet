@@ -1,5 +1,6 @@
 // Keeps count of the coffee that's scooped or spilled around a load's sacks, which is how far an
-// entry may differ from its own drop.
+// entry may differ from its own lift.
+import ./unloading { Lift }
 import ./weights { noise, tolerance }
 
 pub type Scoops {
@@ -36,15 +37,16 @@ fn Scoops.count(edit self, grams: Int) {
   if grams < -noise { @lost += tolerance - grams }
 }
 
-// Whether each entry can have had a drop of its own. They're given as they went `on` and came
-// `off`, without any scoop or spill. The last drop, to the empty platform, is whatever remains.
-pub fn Scoops.explain(self, on: [Int], off: [Int]) -> Bool {
-  if on.size != off.size + 1 { return false }
+// Whether each entry can have had a lift of its own. The entries are given as they went `on`,
+// before any scoop or spill. The last lift, to the empty platform, is whatever remains.
+pub fn Scoops.explain(self, on: [Int], lifts: [Lift]) -> Bool {
+  if on.size != lifts.size + 1 { return false }
 
   // No other way to pair them needs less to have been gained, or less to have been lost.
   entries = on.sorted()
-  drops = (off + [on.sum() + @net - off.sum()]).sorted()
-  changes = List.filled_by(on.size, at => drops[at] - entries[at])
+  sizes = lifts.map(lift => lift.settled)
+  off = (sizes + [on.sum() + @net - sizes.sum()]).sorted()
+  changes = List.filled_by(on.size, at => off[at] - entries[at])
   changes.sum(grams => max(grams - tolerance, 0)) <= @gained
     and changes.sum(grams => max(-grams - tolerance, 0)) <= @lost
 }

@@ -2,7 +2,7 @@
 import ./loading { Entry, grosses }
 import ./matching { Match }
 import ./scooping { Scoops }
-import ./unloading { Stop, drop_sizes, drops_from }
+import ./unloading { Stop, Lift, drops_from, lifts }
 import ./weights { Gross, bags_for, costs_bag, count_of, heaviest_sack, lightest_sack, tolerance }
 
 // Whether the list has a line for each drop, and each line is one sack within 200 g of a drop.
@@ -50,7 +50,7 @@ pub fn listed(entries: [Entry], stops: [Stop], scoops: Scoops) -> List<Gross> {
       and entries.all(entry => entry.basis is :weighed)
       and drops_from(grosses(entries).sum(), stops) returns off
       and off.size <= entries.size
-      and scoops.explain(entries.map(entry => entry.as_added()), drop_sizes(stops)) {
+      and scoops.explain(entries.map(entry => entry.as_added()), lifts(stops)) {
     result == grosses(entries) or (result == off.reversed() and off.size == entries.size)
   }
 
@@ -84,7 +84,7 @@ pub fn listed(entries: [Entry], stops: [Stop], scoops: Scoops) -> List<Gross> {
 // It tries all the stops as well as those that `counted`, since a scoop can be why a brief one
 // passed for a lean.
 fn have_own_drops(on: [Int], stops: [Stop], counted: [Stop], scoops: Scoops) -> Bool {
-  scoops.explain(on, drop_sizes(stops)) or scoops.explain(on, drop_sizes(counted))
+  scoops.explain(on, lifts(stops)) or scoops.explain(on, lifts(counted))
 }
 
 // Lists entries that each came off whole. One that noise has tipped over 80 kg is still one sack.
@@ -212,13 +212,23 @@ fn are_roughly_single(sure: [Gross], sacks: [Gross], drops: [Gross], stops: [Sto
 fn without_leans(sacks: [Gross], stops: [Stop]) -> List<Stop> {
   claim if stops.all(stop => stop.is_held) { result == stops }
 
-  var kept = List<Stop>()
+  var kept = List<Stop>(), passed = List<Lift>()
   for at, stop in stops {
     before = (kept.last()?.weight else sacks.sum()) - stop.weight
     after = stop.weight - (stops.get(at + 1)?.weight else 0)
     follows_group = (stops.get(at - 1)?.weight else sacks.sum()) - stop.weight > heaviest_sack
     is_doubtful = not stop.is_held and (costs_bag(before, after) or follows_group)
-    if not is_doubtful or is_backed_up(sacks, stops, before, after) { kept.push(stop) }
+    if is_doubtful and not is_backed_up(sacks, stops, before, after) {
+      passed.extend(stop.lifts)
+    } else if passed.is_empty() {
+      kept.push(stop)
+    } else {
+      // The lifts down to a lean were only the start of the next one.
+      count = passed.size + 1
+      passed.extend(stop.lifts)
+      kept.push(Stop { ..stop, lifts: unloading.with_first_joined(passed, count) })
+      passed.clear()
+    }
   }
 
   kept

@@ -1,5 +1,10 @@
-// The record of a load's way down, and the drops that are read from it.
-import ./weights { Gross, Weight, heaviest_sack, lightest_sack, tolerance }
+// The record of a load's way down. What came off is measured in two ways, which differ only if
+// coffee was scooped or spilled:
+// - A *lift* is what one step took off, and nothing else. Use `lifts` to recognize a sack, as when
+//   it goes back on.
+// - A *drop* is all the way from one stop to the next. The drops add up to the load, so use
+//   `drops_from` to make lines of it.
+import ./weights { Gross, Weight, heaviest_sack, is_same_weight, lightest_sack, tolerance }
 
 // A level at which the platform stood on the way down. It follows changes of less than a sack.
 pub data Stop {
@@ -7,36 +12,66 @@ pub data Stop {
   is_held: Bool,
   below: Int = 0,  // how much lower it was held, before such changes
   above: Int = 0,  // and how much higher
-  // What was off after the drop to it. If it has taken in other stops, theirs come first.
-  off: List<Off> = [],
+  // The lift that led to it. If it has taken in other stops, theirs come first.
+  lifts: List<Lift> = [],
 }
 
-// The sum of the drops up to some point, without the smaller changes between them. A drop is
-// measured twice: to where the scale first settled, which may include a lean, and to where it was
-// first held, which may include a spill.
-pub data Off { settled: Int = 0, held: Int = 0 }
+// A lift's size is taken twice: to where the scale first settled, which may include a lean, and to
+// where it was first held, which may include a spill.
+pub data Lift { settled: Int, held: Int }
 
-pub fn off_now(stops: [Stop]) -> Off { stops.last()?.off.last() else Off {} }
+// Every lift that hasn't been put back, oldest first.
+pub fn lifts(stops: [Stop]) -> List<Lift> { stops.flat_map(stop => stop.lifts) }
 
-// How far a rise takes the unloading back: to the first `stops` stops, and the first `drops` drops
-// of the last of those.
-pub data Return { stops: Size, drops: Size = 0 }
-
-// If a rise is what the latest drops took off, by this measure of them, returns those that are
-// left.
-pub fn undone_by(rise: Int, stops: [Stop], measure: fn(Off) -> Int) -> Return? {
-  left = measure(off_now(stops)) - rise
-  (low, high) = (left - tolerance, left + tolerance)
-  if low <= 0 <= high { return Return { stops: 0 } }
-  at = try stops.find_last_where(stop => stop.off.any(off => low <= measure(off) <= high))
-  drop = try stops[at].off.find_last_where(off => low <= measure(off) <= high)
-  Return { stops: at + 1, drops: drop + 1 }
+// Returns the lifts with the first `count` of them made into one.
+pub fn with_first_joined(several: [Lift], count: Size) -> List<Lift> {
+  first = several[..count]
+  [Lift { settled: first.sum(lift => lift.settled), held: first.sum(lift => lift.held) }]
+    + several[count..]
 }
 
-// The size of each drop, as it first settled.
-pub fn drop_sizes(stops: [Stop]) -> List<Int> {
-  sums = stops.flat_map(stop => stop.off.map(off => off.settled))
-  List.filled_by(sums.size, at => sums[at] - (sums.get(at - 1) else 0))
+// Whether a rise is what these lifts took off, within 200 g.
+pub spec fn undoes(rise: Int, undone: [Lift]) -> Bool {
+  rise >= 4_800
+    and ((undone.sum(lift => lift.settled) - rise).abs() <= 200
+      or (undone.sum(lift => lift.held) - rise).abs() <= 200)
+}
+
+// If a rise is what the latest lifts took off, returns the position of the first of those.
+pub fn first_undone(rise: Int, stops: [Stop]) -> Size? {
+  spec all = lifts(stops)
+
+  claim if result is some(first) {
+    first < all.size and undoes(rise, all[first..])
+  } else {
+    every first in 0..all.size { not undoes(rise, all[first..]) }
+  }
+
+  if rise < lightest_sack - tolerance { return none }
+  off = lifts(stops)
+  tail_of(rise, off.map(lift => lift.settled)) else tail_of(rise, off.map(lift => lift.held))
+}
+
+// Finds where the sizes that add up to `grams` begin. They're all of them if they can be, and
+// otherwise as few of the last as possible.
+fn tail_of(grams: Int, sizes: [Int]) -> Size? {
+  if is_same_weight(sizes.sum(), grams) { return 0 }
+  var sum = 0
+  for at, size in reverse sizes {
+    sum += size
+    if is_same_weight(sum, grams) { return at }
+  }
+
+  none
+}
+
+// Takes the latest `count` lifts off the record, along with each stop that's left with none.
+pub fn undo_lifts(edit stops: List<Stop>, count: Size) {
+  for _ in 0..count {
+    edit last = stops[stops.size - 1]
+    last.lifts.pop()
+    if last.lifts.is_empty() { stops.pop() }
+  }
 }
 
 // What's on the platform after `count` drops from `full`.
