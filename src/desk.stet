@@ -87,11 +87,14 @@ pub fn Desk.cancel_mark(edit self) {
   @waiting = none
 }
 
-// Leaves out the pauses on the way up if sacks are only being put back. There's no new sack for
-// them to separate, and one that's a lean would withdraw the sacks that are off.
+// Leaves out the pauses on the way up if sacks are off, and the last level withdraws none of them.
+// They're only being put back, so there's no new sack for a pause to separate, and one that's a
+// lean would withdraw them.
 pub fn Desk.levels_to_weigh(self, take levels: List<Settled>) -> List<Settled> {
   if levels is [_, .., last] and @platform is :loaded(load) and @gross(last) is some(weight) {
-    if load.is_put_back(weight) { return [last] }
+    if not load.stops.is_empty() and load.move_for(weight, is_held: true) is not :withdrawal {
+      return [last]
+    }
   }
 
   levels
@@ -178,7 +181,7 @@ pub fn Desk.weigh(edit self, level: Settled) -> List<Reply> {
       and old @stage is :open
       and old @platform is :loaded(load)
       and (old self).gross(level) is some(weight) {
-    if load.is_withdrawn_at(weight, level.is_held) {
+    if load.move_for(weight, level.is_held) is :withdrawal {
       @stage is :mixed and not load.stops.is_empty() and result is [:error(:not_clear)]
     } else {
       @stage is :open
@@ -216,8 +219,12 @@ pub fn Desk.weigh(edit self, level: Settled) -> List<Reply> {
 // Whether a level of `weight` brings on what may belong to the next load.
 fn Desk.is_mixed_by(self, weight: Weight, is_held: Bool) -> Bool {
   :loaded(load) = @platform else return false
-  if @is_lot() { return load.is_withdrawn_at(weight, is_held) }
-  @stage is :closed and load.is_reloaded_at(weight, is_held)
+  if load.stops.is_empty() or not (@is_lot() or @stage is :closed) { return false }
+  match load.move_for(weight, is_held) {
+    :withdrawal => true
+    :some_back(_, _) | :all_back(_) => @stage is :closed
+    :nothing | :top_up | :lift | :creep => false
+  }
 }
 
 // Handles a level with no sack on the platform, which lists the load if there was one.

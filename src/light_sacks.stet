@@ -51,6 +51,14 @@ pub fn least_still_on(entries: [Entry], stops: [Stop]) -> Least {
   if light > gone { least } else { lightest_sack }
 }
 
+// Whether a fall of `grams` takes a sack off, and isn't only a scoop.
+pub fn is_lift(grams: Int, entries: [Entry], stops: [Stop]) -> Bool {
+  claim result == (grams >= least_still_on(entries, stops))
+
+  // Most readings are nowhere near, and needn't look at the entries.
+  grams >= lightest_sack - tolerance and grams >= least_still_on(entries, stops)
+}
+
 // The smallest fall from the last level that counts without being held.
 pub type QuickDrop = Int where lightest_sack - 2 * tolerance <= it <= lightest_sack
 

@@ -9,10 +9,25 @@ import ./separating
 import ./tracing
 import ./unloading { Lift, Stop, lifts, undoes }
 import ./withdrawing
-import ./weights { Gross, Weight, heaviest_sack, is_same_weight, lightest_sack, noise, tolerance }
+import ./weights { Gross, Weight, is_same_weight, lightest_sack, noise, tolerance }
 
 // What a step between two levels was taken to be, and its size in grams.
 pub type Change = added(Gross) | adjusted(Int) | removed(Int) | returned(Int) | withdrawn(Int)
+
+// What a level does to a load.
+pub type Move =
+  | nothing  // It's noise, or a small change that isn't held.
+  | top_up   // Nothing is off, and a sack goes on or one is scooped.
+  | lift     // A sack or more comes off.
+  | creep    // Sacks are off, and the platform changes by less than one.
+  // The latest `count` lifts are put back, and others are still off.
+  | some_back(count: Size, Sign)
+  | all_back(Sign)  // All that came off is put back.
+  | withdrawal      // Something else goes on instead.
+
+// How a put-back is known. The rise is the `size` of the latest lifts, which a scoop or a spill in
+// between doesn't change. Or else it ends at a `level` that the load came down from.
+pub type Sign = size | level
 
 pub type Load {
   pub readonly sacks: List<Gross>,      // in the order that they went on
@@ -121,10 +136,67 @@ fn Load.weight(self) -> Int {
   if @stops.last() is some(stop) { stop.weight } else { @sacks.sum() }
 }
 
+// Decides what a level of `weight` would do to the load.
+pub fn Load.move_for(self, weight: Weight, is_held: Bool) -> Move {
+  grams = weight - @weight()
+  if light_sacks.is_lift(-grams, @entries, @stops) { return :lift }
+
+  // The filter measures from the last level and not from the load, so noise can let such a step by.
+  if grams < lightest_sack and not is_held { return :nothing }
+
+  if @stops.is_empty() {
+    is_noise = grams.abs() <= noise or light_sacks.is_top_sack_short(@entries, grams)
+    return if is_noise { :nothing } else { :top_up }
+  }
+
+  if @back_by_size(weight) is some(move) { return move }
+  if grams < lightest_sack and weight < @sacks.sum() - tolerance { return :creep }
+  @back_by_level(weight) else @back_from_shift(weight, is_held) else :withdrawal
+}
+
+// Finds the put-back if a rise to `weight` is what the latest lifts took off. Scoops may have made
+// up for the others.
+fn Load.back_by_size(self, weight: Weight) -> Move? {
+  first = try unloading.first_undone(weight - @weight(), @stops)
+  if first == 0 or weight >= @sacks.sum() - tolerance { return :all_back(:size) }
+  :some_back(lifts(@stops).size - first, :size)
+}
+
+// Finds it if the platform is back at a level that it came down from.
+fn Load.back_by_level(self, weight: Weight) -> Move? {
+  if is_same_weight(weight, @sacks.sum()) { return :all_back(:level) }
+  at = try @stops.find_last_where(
+    stop => -stop.below - tolerance <= weight - stop.weight <= stop.above + tolerance
+  )
+  @back_to_stop(at)
+}
+
+// Finds it if a sack was only partly lifted from such a level. It may then be set down with a scoop
+// more or less.
+fn Load.back_from_shift(self, weight: Weight, is_held: Bool) -> Move? {
+  if not is_held { return none }
+  if (weight - @sacks.sum()).abs() < lightest_sack {
+    return if @is_partial_lift_from(@sacks.sum()) { :all_back(:level) } else { none }
+  }
+
+  at = try @stops.find_last_where(
+    stop => stop.is_held and (weight - stop.weight).abs() < lightest_sack
+  )
+  if @is_partial_lift_from(@stops[at].weight) { @back_to_stop(at) } else { none }
+}
+
+fn Load.is_partial_lift_from(self, above: Int) -> Bool {
+  @stops.last() is some(last)
+    and withdrawing.is_partial_lift(@entries, above - last.weight, last.is_held)
+}
+
+fn Load.back_to_stop(self, at: Size) -> Move { :some_back(lifts(@stops[at + 1..]).size, :level) }
+
 pub fn Load.move_to(edit self, weight: Weight, is_held: Bool) -> List<Change> {
   spec step = weight - old @level()
   spec least = (old self).least_sack()
   spec is_undone = (old self).is_undone_at(weight)
+  spec move = (old self).move_for(weight, is_held)
 
   // The sacks always add up to a weight that was on the platform at one time.
   claim @sacks == old @sacks or (@sacks.sum() == weight and @stops.is_empty())
@@ -209,14 +281,13 @@ pub fn Load.move_to(edit self, weight: Weight, is_held: Bool) -> List<Change> {
     is_held and (old self).was_shifted(weight)
   }
 
-  // `is_reloaded_at` tells beforehand whether a level puts sacks back or withdraws them.
-  claim (old self).is_reloaded_at(weight, is_held)
-    == result.any(change => change is :returned(_) | :withdrawn(_))
+  // `move_for` tells beforehand whether a level puts sacks back or withdraws them.
+  claim (move is :some_back(_, _) | :all_back(_)) == result.any(change => change is :returned(_))
+  claim (move is :withdrawal) == result.any(change => change is :withdrawn(_))
 
-  // `is_withdrawn_at` tells which. Any other level takes less than a sack out of the load, unless
-  // that's the sum of the spills while sacks were off.
-  claim (old self).is_withdrawn_at(weight, is_held) == result.any(change => change is :withdrawn(_))
-  claim (old self).is_withdrawn_at(weight, is_held)
+  // Any other level takes less than a sack out of the load, unless that's the sum of the spills
+  // while sacks were off.
+  claim move is :withdrawal
     or (old self).is_all_undone_at(weight)
     or @sacks.sum() > old @sacks.sum() - lightest_sack
 
@@ -244,76 +315,91 @@ pub fn Load.move_to(edit self, weight: Weight, is_held: Bool) -> List<Change> {
     }
   }
 
-  changes = @step_to(weight, is_held)
+  changes = match @move_for(weight, is_held) {
+    :nothing => return []
+    :top_up => @top_up(Gross(weight), is_held)
+    :lift => @lift(weight, is_held)
+    :creep => return @creep(weight)
+    :some_back(count, sign) => @put_some_back(weight, is_held, count, sign)
+    :all_back(sign) => @put_all_back(weight, sign)
+    :withdrawal => @withdraw(Gross(weight), is_held)
+  }
+
   @scoops.follow(@scooped())
   changes
 }
 
-fn Load.step_to(edit self, weight: Weight, is_held: Bool) -> List<Change> {
-  grams = weight - @weight()
-  if grams <= -@least_sack() {
-    @stops.push(Stop { weight, is_held, lifts: [Lift { settled: -grams, held: -grams }] })
-    return [:removed(-grams)]
-  }
-
-  // The filter measures from the last level and not from the load, so noise can let such a step by.
-  if grams < lightest_sack and not is_held { return [] }
-
-  if @stops.is_empty() {
-    if grams.abs() <= noise or light_sacks.is_top_sack_short(@entries, grams) { return [] }
-    return [@top_up(Gross(weight), is_held)]
-  }
-
-  // A small change while sacks are off only tells us more about the last stop.
-  if not @is_reloaded_at(weight, is_held) {
-    edit last = @stops[@stops.size - 1]
-    if not last.is_held and edit last.lifts.last() is some(lift) { lift.held -= grams }
-    @move_stop(weight)
-    return []
-  }
-
-  if @drops_left_at(weight) is some(left) { return @put_back(weight, is_held, left) }
-
-  if @stops_left_at(weight, is_held) is some(count) {
-    off = @sacks.sum() - @weight()
-    @stops.truncate(count)
-    if count > 0 and is_held { @move_stop(weight) }
-    if count > 0 or is_same_weight(weight, @sacks.sum()) { return [:returned(grams)] }
-    return [:returned(off), @top_up(Gross(weight), is_held)]
-  }
-
-  before = @sacks.sum()
-  stops = light_sacks.widened(@entries, @stops)
-  @sacks = tracing.still_on(@sacks, stops)
-  @entries = withdrawing.replaced(@entries, stops, Gross(weight), is_held)
-  @stops.clear()
-  withdrawn = before - @sacks.sum()
-  [:withdrawn(withdrawn), stack_to(edit @sacks, Gross(weight))]
-}
-
-// Whether sacks are off, and a level of `weight` would put them back or withdraw them.
-pub fn Load.is_reloaded_at(self, weight: Weight, is_held: Bool) -> Bool {
-  not @stops.is_empty()
-    and (weight - @weight() >= lightest_sack
-      or (is_held and (weight >= @sacks.sum() - tolerance or @drops_left_at(weight) is not none)))
-}
-
-// Whether a level of `weight` would withdraw them.
-pub fn Load.is_withdrawn_at(self, weight: Weight, is_held: Bool) -> Bool {
-  @is_reloaded_at(weight, is_held)
-    and @drops_left_at(weight) is none
-    and @stops_left_at(weight, is_held) is none
-}
-
-// Has the load listed as if it all came off together.
-pub fn Load.forget_stops(edit self) { @stops.clear() }
-
-// Takes a step while nothing is off.
-fn Load.top_up(edit self, weight: Gross, is_held: Bool) -> Change {
+fn Load.top_up(edit self, weight: Gross, is_held: Bool) -> List<Change> {
   proved require @stops.is_empty()
 
   loading.stack_to(edit @entries, weight, is_held)
-  stack_to(edit @sacks, weight)
+  [stack_to(edit @sacks, weight)]
+}
+
+fn Load.lift(edit self, weight: Weight, is_held: Bool) -> List<Change> {
+  proved require @level() - weight >= lightest_sack - tolerance
+
+  grams = @weight() - weight
+  @stops.push(Stop { weight, is_held, lifts: [Lift { settled: grams, held: grams }] })
+  [:removed(grams)]
+}
+
+// A small change while sacks are off only tells us more about the last stop. One comes with every
+// reading that's held, so it's added to the scoops without working out `scooped` again.
+fn Load.creep(edit self, weight: Weight) -> List<Change> {
+  proved require weight <= @sacks.sum()
+
+  grams = weight - @weight()
+  edit last = @stops[@stops.size - 1]
+  if not last.is_held and edit last.lifts.last() is some(lift) { lift.held -= grams }
+  @move_stop(weight)
+  @scoops.add(grams)
+  []
+}
+
+fn Load.put_some_back(
+  edit self,
+  weight: Weight,
+  is_held: Bool,
+  count: Size,
+  sign: Sign,
+) -> List<Change> {
+  proved require weight <= @sacks.sum()
+
+  grams = weight - @weight()
+  unloading.undo_lifts(edit @stops, count)
+
+  // A brief level doesn't move the stop that it came back to, unless there was a scoop in between.
+  if is_held or (sign is :size and not is_same_weight(weight, @weight())) { @move_stop(weight) }
+  [:returned(grams)]
+}
+
+// Whatever was scooped or spilled while the sacks were off is adjusted now.
+fn Load.put_all_back(edit self, weight: Weight, sign: Sign) -> List<Change> {
+  grams = weight - @weight()
+  change = weight - @sacks.sum()
+  @stops.clear()
+  if change.abs() <= tolerance { return [:returned(grams)] }
+
+  match sign {
+    // There may have been several changes, and they add no entry however much they come to.
+    :size => loading.adjust_to(edit @entries, Gross(weight))
+    // A sack was shifted, and its change is like any other scoop.
+    :level => loading.stack_to(edit @entries, Gross(weight), is_held: true)
+  }
+
+  _ = stack_to(edit @sacks, Gross(weight))
+  [:returned(grams - change), :adjusted(change)]
+}
+
+fn Load.withdraw(edit self, weight: Gross, is_held: Bool) -> List<Change> {
+  before = @sacks.sum()
+  stops = light_sacks.widened(@entries, @stops)
+  @sacks = tracing.still_on(@sacks, stops)
+  @entries = withdrawing.replaced(@entries, stops, weight, is_held)
+  @stops.clear()
+  withdrawn = before - @sacks.sum()
+  [:withdrawn(withdrawn), stack_to(edit @sacks, weight)]
 }
 
 // Moves the last stop to a level that's held. It takes in any others that it comes near, so stops
@@ -327,99 +413,14 @@ fn Load.move_stop(edit self, weight: Weight) {
   }
 
   apart = max(weight + light_sacks.least_of_all(@entries), @weight() + 1)
-  var moved = Stop { weight, is_held: true }
-  for stop in @stops {
-    if stop.weight >= apart { continue }
-    moved.lifts.extend(stop.lifts)
-    if not stop.is_held { continue }
-    moved.below = max(moved.below, weight - stop.weight + stop.below)
-    moved.above = max(moved.above, stop.weight + stop.above - weight)
-  }
-
-  // Old lifts are no longer told apart once scoops have made up for a sack's weight since, which
-  // bounds how many a stop can have.
-  while moved.lifts[1..].sum(lift => lift.settled) > heaviest_sack {
-    moved.lifts = unloading.with_first_joined(moved.lifts, 2)
-  }
-
-  @stops.retain(stop => stop.weight >= apart)
+  first_near = @stops.partition_point(stop => stop.weight >= apart)
+  moved = unloading.merged(@stops[first_near..], weight)
+  @stops.truncate(first_near)
   @stops.push(moved)
 }
 
-// Whether a rise to a held `weight` would only put back what came off.
-pub fn Load.is_put_back(self, weight: Weight) -> Bool {
-  claim if @came_down_from(weight) or @is_undone_at(weight) { result }
-
-  not @stops.is_empty()
-    and (@drops_left_at(weight) is not none or @stops_left_at(weight, is_held: true) is not none)
-}
-
-// If a rise to `weight` is what the latest lifts took off, returns how many lifts are left. It goes
-// by their sizes and not by levels, so small changes between them make no difference.
-fn Load.drops_left_at(self, weight: Weight) -> Size? {
-  claim (result is not none) == @is_undone_at(weight)
-  claim if result == 0 { @is_all_undone_at(weight) }
-
-  unloading.first_undone(weight - @weight(), @stops)
-}
-
-// Takes a rise that undoes all but the drops that are `left`.
-fn Load.put_back(edit self, weight: Weight, is_held: Bool, left: Size) -> List<Change> {
-  grams = weight - @weight()
-  change = weight - @sacks.sum()
-  if left > 0 and change < -tolerance {
-    unloading.undo_lifts(edit @stops, lifts(@stops).size - left)
-    if is_held or not is_same_weight(weight, @weight()) { @move_stop(weight) }
-    return [:returned(grams)]
-  }
-
-  @stops.clear()
-  if change.abs() <= tolerance { return [:returned(grams)] }
-  loading.adjust_to(edit @entries, Gross(weight))
-  _ = stack_to(edit @sacks, Gross(weight))
-  [:returned(grams - change), :adjusted(change)]
-}
-
-// If the platform is back at a level that it came down from, returns how many stops it had then.
-fn Load.stops_left_at(self, weight: Weight, is_held: Bool) -> Size? {
-  claim if @came_down_from(weight) {
-    result is some(count) and (count > 0 or is_same_weight(weight, @sacks.sum()))
-  }
-
-  claim if result == 0 and not is_same_weight(weight, @sacks.sum()) {
-    is_held and (weight - @sacks.sum()).abs() < lightest_sack
-  }
-
-  claim if result is not none and not @stops.is_empty() and not @came_down_from(weight) {
-    is_held and @was_shifted(weight)
-  }
-
-  if is_same_weight(weight, @sacks.sum()) { return 0 }
-  at = @stops.find_last_where(
-    stop => -stop.below - tolerance <= weight - stop.weight <= stop.above + tolerance
-  )
-  if at is some(found) { return found + 1 }
-  if is_held { @stops_left_after_shift(weight) } else { none }
-}
-
-// The same, if a sack was only partly lifted. It may then be set down with a scoop more or less.
-fn Load.stops_left_after_shift(self, weight: Weight) -> Size? {
-  last = try @stops.last()
-  var count: Size = 0, above = @sacks.sum()
-  if (weight - above).abs() >= lightest_sack {
-    at = try @stops.find_last_where(
-      stop => stop.is_held and (weight - stop.weight).abs() < lightest_sack
-    )
-    count = at + 1
-    above = @stops[at].weight
-  }
-
-  if withdrawing.is_partial_lift(@entries, above - last.weight, last.is_held) {
-    count
-  } else {
-    none
-  }
-}
+// Has the load listed as if it all came off together.
+pub fn Load.forget_stops(edit self) { @stops.clear() }
 
 // Makes the sacks add up to `weight`. The difference is a new sack if it's large enough. Otherwise
 // it's coffee that was scooped into or out of the top sack.

@@ -21,6 +21,8 @@ pub fn Scoops.follow(edit self, net: Int) {
   @counted = net
 }
 
+pub fn Scoops.add(edit self, grams: Int) { @follow(@net + grams) }
+
 // Returns the count once the load is off, and has `left` some grams on the platform. What lay there
 // before was weighed with the first sack, and any of it that's gone came off with another. Any more
 // that's left has leaked from a sack.

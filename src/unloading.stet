@@ -30,6 +30,25 @@ pub fn with_first_joined(several: [Lift], count: Size) -> List<Lift> {
     + several[count..]
 }
 
+// Returns one stop that's held at `weight`, and remembers all that these stops did.
+pub fn merged(stops: [Stop], weight: Weight) -> Stop {
+  var moved = Stop { weight, is_held: true }
+  for stop in stops {
+    moved.lifts.extend(stop.lifts)
+    if not stop.is_held { continue }
+    moved.below = max(moved.below, weight - stop.weight + stop.below)
+    moved.above = max(moved.above, stop.weight + stop.above - weight)
+  }
+
+  // Old lifts are no longer told apart once scoops have made up for a sack's weight since, which
+  // bounds how many a stop can have.
+  while moved.lifts[1..].sum(lift => lift.settled) > heaviest_sack {
+    moved.lifts = with_first_joined(moved.lifts, 2)
+  }
+
+  moved
+}
+
 // Whether a rise is what these lifts took off, within 200 g.
 pub spec fn undoes(rise: Int, undone: [Lift]) -> Bool {
   rise >= 4_800
