@@ -19,7 +19,7 @@ pub type Counter {
   held: ProofOnly<List<Reading>> = proof_only([]),
 }
   // A load always adds up to one of those levels, so no lean adds a gram to it.
-  claim if @desk.platform is :loaded(load) { @held.has(load.sacks.sum() + @desk.zero.grams) }
+  claim if @desk.platform is :loaded(load) { @held.has(load.total() + @desk.zero.grams) }
 
   // The desk keeps up with the last level that counted.
   claim fits(@desk.platform, @filter.counted - @desk.zero.grams)
@@ -88,7 +88,7 @@ pub fn Counter.handle(edit self, request: Request) -> List<Reply> {
   // sacks too.
   claim if old @desk.stage is not :open and old @desk.platform is :loaded(load) {
     if @desk.platform is :loaded(now) {
-      @desk.stage is not :open and @desk.mark == old @desk.mark and now.sacks == load.sacks
+      @desk.stage is not :open and @desk.mark == old @desk.mark and now.reported == load.reported
     } else if (old @desk).is_lot() {
       joins_lot(old @desk, @desk, result)
     } else {

@@ -171,9 +171,9 @@ pub fn Desk.weigh(edit self, level: Settled) -> List<Reply> {
   // No level takes a sack's weight out of a lot's load, except for the spills while its sacks were
   // off. The one that mixes it takes nothing.
   claim if @is_lot() and old @platform is :loaded(load) and @platform is :loaded(now) {
-    (now.sacks.sum() > load.sacks.sum() - lightest_sack
+    (now.total() > load.total() - lightest_sack
         or load.is_all_undone_at(level.grams - old @zero.grams))
-      and (@stage is :open or now.sacks == load.sacks)
+      and (@stage is :open or now.reported == load.reported)
   }
 
   // It's mixed just by a level that would have withdrawn sacks, which gets only an error.
@@ -270,11 +270,11 @@ pub fn close(load: Load, left: Int, mark: Mark?) -> Reply {
   claim if mark is some(marked) {
     result is :receipt(name, paid)
       and name == marked.name
-      and paid.rows.sum(row => row.gross) == load.sacks.sum()
+      and paid.rows.sum(row => row.gross) == load.total()
       and paid.rows.map(row => row.gross) == load.final_sacks(left)
       and paid.rows.all(row => row.net == row.gross - row.sacks * marked.bag)
   }
 
-  Mark { name, bag, .. } = mark else return :unmarked(load.sacks.sum())
+  Mark { name, bag, .. } = mark else return :unmarked(load.gross())
   :receipt(name, Receipt.new(load.final_sacks(left), bag))
 }

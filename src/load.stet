@@ -30,44 +30,48 @@ pub type Move =
 pub type Sign = size | level
 
 pub type Load {
-  pub readonly sacks: List<Gross>,      // in the order that they went on
-  pub readonly stops: List<Stop> = [],  // the levels since sacks began to come off
-  // What the list is made from. Unlike `sacks`, it makes no guess at which pile a withdrawn sack
-  // came from, and it says which weights are in doubt.
+  // What the list is made from. It can correct an earlier reply, puts a scoop down to the sack with
+  // room for it, and never guesses which pile a withdrawn sack came from.
   entries: List<Entry>,
+  // The same weight, cut up as the terminal was told of it. A withdrawal's replies are worked out
+  // from these, so that they follow on from those that were already sent.
+  pub readonly reported: List<Gross>,
+  pub readonly stops: List<Stop> = [],  // the levels since sacks began to come off
   scoops: Scoops,
 }
-  claim loading.total(@entries) == @sacks.sum()
-  claim every stop in @stops { stop.above >= 0 and stop.weight + stop.above <= @sacks.sum() }
+  claim loading.total(@entries) == @reported.sum()
+  claim every stop in @stops {
+    stop.above >= 0 and stop.weight + stop.above <= @reported.sum()
+  }
   claim every lower in 0..@stops.size {
     every upper in 0..lower {
       @stops[upper].weight - @stops[lower].weight >= lightest_sack - tolerance
     }
   }
 
-pub fn Load.new(first: Gross, is_held: Bool, lying: Int = 0) -> Load {
+pub fn Load.new(first: Gross, is_held: Bool, lying: Int) -> Load {
   claim result.stops.is_empty()
-    and result.sacks == [first]
+    and result.reported == [first]
     and result.entries == [Entry { gross: first, basis: loading.basis_above([], is_held) }]
 
   Load {
-    sacks: [first],
     entries: [Entry { gross: first, basis: if is_held { :weighed } else { :paused } }],
+    reported: [first],
     scoops: Scoops.new(lying),
   }
 }
 
 // The weights to list when the platform has cleared, with `left` grams lying on it.
 pub fn Load.final_sacks(self, left: Int) -> List<Gross> {
-  claim result.sum() == @sacks.sum()
+  claim result.sum() == @total()
     and result.size >= @entries.count(entry => entry.basis is not :paused)
   claim if (every i in 0..@stops.size {
-    unloading.drop_at(i, @sacks.sum(), @stops) <= weights.heaviest_sack
-  }) and light_sacks.are_wide(@sacks.sum(), @stops, light_sacks.least_of_all(@entries)) {
+    unloading.drop_at(i, @total(), @stops) <= weights.heaviest_sack
+  }) and light_sacks.are_wide(@total(), @stops, light_sacks.least_of_all(@entries)) {
     result == separating.listed(@entries, @stops, @scoops.finished(left))
   }
 
-  stops = unloading.with_spills_moved(@sacks.sum(), light_sacks.widened(@entries, @stops))
+  stops = unloading.with_spills_moved(@gross(), light_sacks.widened(@entries, @stops))
   separating.listed(@entries, stops, @scoops.finished(left))
 }
 
@@ -81,13 +85,16 @@ fn Load.scooped(self) -> Int {
 // clear.
 pub fn Load.least_sack(self) -> Least { light_sacks.least_still_on(@entries, @stops) }
 
+// What the load weighs, with any sacks that are off.
+pub spec fn Load.total(self) -> Int { @reported.sum() }
+
 // What's on the platform now.
-pub spec fn Load.level(self) -> Int { @stops.last()?.weight else @sacks.sum() }
+pub spec fn Load.level(self) -> Int { @stops.last()?.weight else @total() }
 
 // Whether sacks are off, and the platform stood at `weight` as they came off, or just before.
 pub spec fn Load.came_down_from(self, weight: Int) -> Bool {
   not @stops.is_empty()
-    and ((weight - @sacks.sum()).abs() <= 2 * noise
+    and ((weight - @total()).abs() <= 2 * noise
       or @stops.any(stop => spans(stop, weight, 2 * noise)))
 }
 
@@ -104,15 +111,14 @@ pub spec fn Load.is_all_undone_at(self, weight: Int) -> Bool {
 
 // Whether a level of `weight` puts sacks back, and leaves no small changes to be adjusted.
 pub spec fn Load.is_back_at(self, weight: Int) -> Bool {
-  (@came_down_from(weight) or (@is_undone_at(weight) and weight <= @sacks.sum() + 2 * noise))
+  (@came_down_from(weight) or (@is_undone_at(weight) and weight <= @total() + 2 * noise))
     and not @is_all_undone_at(weight)
 }
 
 // Whether `weight` is within a scoop of a level that the load came down from, and what has come off
 // since then can't have been whole sacks.
 spec fn Load.was_shifted(self, weight: Int) -> Bool {
-  @is_shift(@sacks.sum(), weight)
-    or @stops.any(stop => stop.is_held and @is_shift(stop.weight, weight))
+  @is_shift(@total(), weight) or @stops.any(stop => stop.is_held and @is_shift(stop.weight, weight))
 }
 
 spec fn Load.is_shift(self, from: Int, to: Int) -> Bool {
@@ -130,10 +136,18 @@ spec fn were_held_at(weight: Int, stops: [Stop]) -> Bool {
   stops.any(stop => stop.is_held and spans(stop, weight, 0))
 }
 
+// What the load weighs, with any sacks that are off.
+pub fn Load.gross(self) -> Int {
+  claim result == @total()
+
+  @reported.sum()
+}
+
+// What's on the platform now.
 fn Load.weight(self) -> Int {
   claim result == @level()
 
-  if @stops.last() is some(stop) { stop.weight } else { @sacks.sum() }
+  if @stops.last() is some(stop) { stop.weight } else { @gross() }
 }
 
 // Decides what a level of `weight` would do to the load.
@@ -150,7 +164,7 @@ pub fn Load.move_for(self, weight: Weight, is_held: Bool) -> Move {
   }
 
   if @back_by_size(weight) is some(move) { return move }
-  if grams < lightest_sack and weight < @sacks.sum() - tolerance { return :creep }
+  if grams < lightest_sack and weight < @gross() - tolerance { return :creep }
   @back_by_level(weight) else @back_from_shift(weight, is_held) else :withdrawal
 }
 
@@ -158,13 +172,13 @@ pub fn Load.move_for(self, weight: Weight, is_held: Bool) -> Move {
 // up for the others.
 fn Load.back_by_size(self, weight: Weight) -> Move? {
   first = try unloading.first_undone(weight - @weight(), @stops)
-  if first == 0 or weight >= @sacks.sum() - tolerance { return :all_back(:size) }
+  if first == 0 or weight >= @gross() - tolerance { return :all_back(:size) }
   :some_back(lifts(@stops).size - first, :size)
 }
 
 // Finds it if the platform is back at a level that it came down from.
 fn Load.back_by_level(self, weight: Weight) -> Move? {
-  if is_same_weight(weight, @sacks.sum()) { return :all_back(:level) }
+  if is_same_weight(weight, @gross()) { return :all_back(:level) }
   at = try @stops.find_last_where(
     stop => -stop.below - tolerance <= weight - stop.weight <= stop.above + tolerance
   )
@@ -175,8 +189,8 @@ fn Load.back_by_level(self, weight: Weight) -> Move? {
 // more or less.
 fn Load.back_from_shift(self, weight: Weight, is_held: Bool) -> Move? {
   if not is_held { return none }
-  if (weight - @sacks.sum()).abs() < lightest_sack {
-    return if @is_partial_lift_from(@sacks.sum()) { :all_back(:level) } else { none }
+  if (weight - @gross()).abs() < lightest_sack {
+    return if @is_partial_lift_from(@gross()) { :all_back(:level) } else { none }
   }
 
   at = try @stops.find_last_where(
@@ -199,11 +213,11 @@ pub fn Load.move_to(edit self, weight: Weight, is_held: Bool) -> List<Change> {
   spec move = (old self).move_for(weight, is_held)
 
   // The sacks always add up to a weight that was on the platform at one time.
-  claim @sacks == old @sacks or (@sacks.sum() == weight and @stops.is_empty())
+  claim @reported == old @reported or (@total() == weight and @stops.is_empty())
 
   // A brief level changes them only by a step up of a sack or more.
   claim if not is_held and step < lightest_sack {
-    @sacks == old @sacks and @entries == old @entries
+    @reported == old @reported and @entries == old @entries
   }
 
   // The load keeps up with the platform, apart from noise and a brief rise.
@@ -211,15 +225,11 @@ pub fn Load.move_to(edit self, weight: Weight, is_held: Bool) -> List<Change> {
   claim if old @stops.is_empty() and step > -least { @stops.is_empty() }
 
   // They never add up to less than a level that's held, apart from noise.
-  claim if is_held {
-    weight <= @sacks.sum() + 2 * noise
-  } else {
-    weight < @sacks.sum() + lightest_sack
-  }
+  claim if is_held { weight <= @total() + 2 * noise } else { weight < @total() + lightest_sack }
 
   // A step up on a full pile is one more sack, and taking sacks off loses none.
-  claim if old @stops.is_empty() and step >= lightest_sack { @sacks == old @sacks + [step] }
-  claim if step <= -least { @sacks == old @sacks }
+  claim if old @stops.is_empty() and step >= lightest_sack { @reported == old @reported + [step] }
+  claim if step <= -least { @reported == old @reported }
 
   // A step of less than a sack, allowing for noise, adds none.
   claim if step < lightest_sack - tolerance { not result.any(change => change is :added(_)) }
@@ -246,7 +256,7 @@ pub fn Load.move_to(edit self, weight: Weight, is_held: Bool) -> List<Change> {
       and lift.settled == -step
   }
 
-  claim if is_held and step.abs() <= noise and weight < old @sacks.sum() - 2 * noise {
+  claim if is_held and step.abs() <= noise and weight < old @total() - 2 * noise {
     @stops.last() is some(last) and last.weight == weight and last.is_held
   }
 
@@ -272,7 +282,7 @@ pub fn Load.move_to(edit self, weight: Weight, is_held: Bool) -> List<Change> {
     not result.any(change => change is :withdrawn(_) | :added(_))
   }
 
-  claim if (old self).is_back_at(weight) { @sacks == old @sacks and @entries == old @entries }
+  claim if (old self).is_back_at(weight) { @reported == old @reported and @entries == old @entries }
 
   // Any other rise is a return only if what was off can't have been sacks that were swapped.
   claim if result is [:returned(_), ..]
@@ -289,7 +299,7 @@ pub fn Load.move_to(edit self, weight: Weight, is_held: Bool) -> List<Change> {
   // while sacks were off.
   claim move is :withdrawal
     or (old self).is_all_undone_at(weight)
-    or @sacks.sum() > old @sacks.sum() - lightest_sack
+    or @total() > old @total() - lightest_sack
 
   // While sacks are off, the entries change only by a withdrawal, or by a scoop as they come back.
   claim if not old @stops.is_empty() {
@@ -302,7 +312,7 @@ pub fn Load.move_to(edit self, weight: Weight, is_held: Bool) -> List<Change> {
           is_held,
         )
     } else if result is [:returned(_), :adjusted(scoop)] {
-      scoop == weight - old @sacks.sum()
+      scoop == weight - old @total()
         and if is_undone {
           loading.is_adjusted(@entries, old @entries, scoop)
         } else {
@@ -333,7 +343,7 @@ fn Load.top_up(edit self, weight: Gross, is_held: Bool) -> List<Change> {
   proved require @stops.is_empty()
 
   loading.stack_to(edit @entries, weight, is_held)
-  [stack_to(edit @sacks, weight)]
+  [report(edit @reported, weight)]
 }
 
 fn Load.lift(edit self, weight: Weight, is_held: Bool) -> List<Change> {
@@ -347,7 +357,7 @@ fn Load.lift(edit self, weight: Weight, is_held: Bool) -> List<Change> {
 // A small change while sacks are off only tells us more about the last stop. One comes with every
 // reading that's held, so it's added to the scoops without working out `scooped` again.
 fn Load.creep(edit self, weight: Weight) -> List<Change> {
-  proved require weight <= @sacks.sum()
+  proved require weight <= @total()
 
   grams = weight - @weight()
   edit last = @stops[@stops.size - 1]
@@ -364,7 +374,7 @@ fn Load.put_some_back(
   count: Size,
   sign: Sign,
 ) -> List<Change> {
-  proved require weight <= @sacks.sum()
+  proved require weight <= @total()
 
   grams = weight - @weight()
   unloading.undo_lifts(edit @stops, count)
@@ -377,7 +387,7 @@ fn Load.put_some_back(
 // Whatever was scooped or spilled while the sacks were off is adjusted now.
 fn Load.put_all_back(edit self, weight: Weight, sign: Sign) -> List<Change> {
   grams = weight - @weight()
-  change = weight - @sacks.sum()
+  change = weight - @gross()
   @stops.clear()
   if change.abs() <= tolerance { return [:returned(grams)] }
 
@@ -388,25 +398,25 @@ fn Load.put_all_back(edit self, weight: Weight, sign: Sign) -> List<Change> {
     :level => loading.stack_to(edit @entries, Gross(weight), is_held: true)
   }
 
-  _ = stack_to(edit @sacks, Gross(weight))
+  _ = report(edit @reported, Gross(weight))
   [:returned(grams - change), :adjusted(change)]
 }
 
 fn Load.withdraw(edit self, weight: Gross, is_held: Bool) -> List<Change> {
-  before = @sacks.sum()
+  before = @gross()
   stops = light_sacks.widened(@entries, @stops)
-  @sacks = tracing.still_on(@sacks, stops)
+  @reported = tracing.still_on(@reported, stops)
   @entries = withdrawing.replaced(@entries, stops, weight, is_held)
   @stops.clear()
-  withdrawn = before - @sacks.sum()
-  [:withdrawn(withdrawn), stack_to(edit @sacks, weight)]
+  withdrawn = before - @gross()
+  [:withdrawn(withdrawn), report(edit @reported, weight)]
 }
 
 // Moves the last stop to a level that's held. It takes in any others that it comes near, so stops
 // stay at least a sack apart, which bounds how many a load can have.
 fn Load.move_stop(edit self, weight: Weight) {
-  proved require weight <= @sacks.sum()
-  claim @sacks == old @sacks and @entries == old @entries
+  proved require weight <= @total()
+  claim @reported == old @reported and @entries == old @entries
   claim @stops.last() is some(last) and last.weight == weight and last.is_held
   claim every level: Int {
     if were_held_at(level, old @stops) or level == weight { were_held_at(level, @stops) }
@@ -422,16 +432,17 @@ fn Load.move_stop(edit self, weight: Weight) {
 // Has the load listed as if it all came off together.
 pub fn Load.forget_stops(edit self) { @stops.clear() }
 
-// Makes the sacks add up to `weight`. The difference is a new sack if it's large enough. Otherwise
-// it's coffee that was scooped into or out of the top sack.
-fn stack_to(edit sacks: List<Gross>, weight: Gross) -> Change {
-  spec step = weight - old sacks.sum()
+// Makes the reported sacks add up to `weight`, and returns what to tell the terminal. The
+// difference is a new sack if it's large enough. Otherwise it was scooped into or out of the top
+// sack.
+fn report(edit reported: List<Gross>, weight: Gross) -> Change {
+  spec step = weight - old reported.sum()
 
-  claim sacks.sum() == weight
-  claim if step >= lightest_sack { sacks == old sacks + [step] }
+  claim reported.sum() == weight
+  claim if step >= lightest_sack { reported == old reported + [step] }
 
-  difference = weight - sacks.sum()
-  while weight - sacks.sum() < lightest_sack { sacks.pop() }
-  sacks.push(weight - sacks.sum())
+  difference = weight - reported.sum()
+  while weight - reported.sum() < lightest_sack { reported.pop() }
+  reported.push(weight - reported.sum())
   if difference >= lightest_sack { :added(difference) } else { :adjusted(difference) }
 }

@@ -3,9 +3,9 @@ part of desk
 
 // How a load's sum and level follow from a level of `weight`.
 spec fn follows(before: Platform, load: Load, weight: Int, is_held: Bool) -> Bool {
-  is_topped = load.sacks.sum() == weight and load.stops.is_empty()
+  is_topped = load.total() == weight and load.stops.is_empty()
   :loaded(earlier) = before else return before is :clear and is_topped
-  is_kept = load.sacks.sum() == earlier.sacks.sum()
+  is_kept = load.total() == earlier.total()
   step = weight - earlier.level()
   if is_held or step <= 0 {
     if weight > load.level() + tolerance { return false }
@@ -21,7 +21,7 @@ spec fn follows(before: Platform, load: Load, weight: Int, is_held: Bool) -> Boo
 pub spec fn keeps_put_backs(before: Desk, after: Desk, replies: [Reply], level: Settled) -> Bool {
   :loaded(load) = before.platform else return true
   weight = level.grams - before.zero.grams
-  if load.is_back_at(weight) and after.platform is :loaded(now) and now.sacks != load.sacks {
+  if load.is_back_at(weight) and after.platform is :loaded(now) and now.reported != load.reported {
     return false
   }
 
@@ -40,7 +40,7 @@ pub spec fn stays_closed(before: Desk, after: Desk) -> Bool {
   after.stage is not :open
     and before.platform is :loaded(load)
     and after.platform is :loaded(now)
-    and now.sacks == load.sacks
+    and now.reported == load.reported
 }
 
 pub spec fn is_list(reply: Reply) -> Bool { reply is :receipt(_, _) | :unmarked(_) }
@@ -49,7 +49,7 @@ pub spec fn is_list(reply: Reply) -> Bool { reply is :receipt(_, _) | :unmarked(
 pub spec fn is_paid(reply: Reply, load: Load, mark: Mark?) -> Bool {
   reply is :receipt(name, paid)
     and name == mark?.name
-    and paid.rows.sum(row => row.gross) == load.sacks.sum()
+    and paid.rows.sum(row => row.gross) == load.total()
 }
 
 // Whether levels left a lot as it was, apart from a load that cleared. That's added in full, and
@@ -69,7 +69,7 @@ pub spec fn joins_lot(before: Desk, after: Desk, replies: [Reply]) -> Bool {
     and after.lot.lines.size == known + rows.size
     and after.lot.lines[..known] == before.lot.lines
     and lot.are_shown(rows, after.lot.lines[known..], mark.bag)
-    and rows.sum(row => row.gross) == load.sacks.sum()
+    and rows.sum(row => row.gross) == load.total()
     and is_subtotal(total, after.lot, mark)
     and not replies[2..].any(reply => is_of_lot(reply))
 }
