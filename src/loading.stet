@@ -1,7 +1,5 @@
 // The entries of a load, which are its steps up, and how far each can be trusted.
-import ./weights {
-  Gross, costs_bag, count_of, fewest_bags, lightest_quick_sack, lightest_sack, tolerance,
-}
+import ./weights { Gross, fewest_bags, lightest_sack }
 
 // An entry that was `weighed` lies between two held levels, so it's made of whole sacks. One that's
 // `paused` ends at a level that wasn't held, and may be a lean. One that's `guessed` may not be
@@ -176,109 +174,8 @@ fn can_take(gross: Gross, grams: Int) -> Bool {
 
 fn has_room(gross: Gross, grams: Int) -> Bool { fewest_bags(gross + grams) == fewest_bags(gross) }
 
-spec fn bags_in(grams: Int) -> Int { (grams + weights.heaviest_sack - 1) / weights.heaviest_sack }
-
-spec fn bags(entries: [Entry]) -> Int { entries.sum(entry => bags_in(entry.gross)) }
-
-spec fn pause_before(at: Int, entries: [Entry]) -> Int {
-  if 0 < at <= entries.size and entries[at - 1].basis is :paused {
-    entries[at - 1].gross
-  } else {
-    0
-  }
+pub spec fn bags_in(grams: Int) -> Int {
+  (grams + weights.heaviest_sack - 1) / weights.heaviest_sack
 }
 
-// The bags that there would have been with only the held levels, if no two pauses are in a row.
-spec fn bags_when_held(entries: [Entry]) -> Int {
-  last = entries.last() else return 0
-  below = entries[..entries.size - 1]
-  lean = pause_before(below.size, entries)
-  bags_when_held(below) + if last.basis is :paused { 0 } else { bags_in(lean + last.gross) }
-}
-
-// Whether each pause is followed by a held level, and neither of their steps came off by itself.
-spec fn are_lone_leans(entries: [Entry], drops: [Gross]) -> Bool {
-  every at, entry in entries {
-    if entry.basis is :paused {
-      at + 1 < entries.size and entries[at + 1].basis is :guessed and every drop in drops {
-        (drop - entry.gross).abs() > weights.tolerance
-          and (drop - entries[at + 1].gross).abs() > weights.tolerance
-      }
-    }
-  }
-}
-
-// Joins each paused entry to the next if it may have been a lean that ran into it. That's one that
-// is light or would cost a bag, unless the drops show that the two are separate.
-pub fn without_leans(entries: [Entry], drops: [Gross]) -> List<Entry> {
-  spec is_lone = are_lone_leans(entries, drops)
-
-  claim total(result) == total(entries)
-
-  // An entry that ended at a held level keeps its line, and one that was weighed is untouched.
-  claim result.size >= entries.count(entry => entry.basis is not :paused)
-  claim result.filter(entry => entry.basis is :weighed)
-    == entries.filter(entry => entry.basis is :weighed)
-  claim if entries.all(entry => entry.basis is not :paused) { result == entries }
-
-  // Leans that each run into a held level are charged no bag, unless a drop seems to back one up.
-  claim if is_lone { bags(result) == bags_when_held(entries) }
-
-  sacks = grosses(entries)
-  var kept = List<Entry>(), lean = 0, lean_steps = List<Gross>()
-  for at, entry in entries {
-    invariant total(kept) + lean == total(entries[..at])
-    invariant lean == 0
-      or (0 < at < entries.size
-        and entries[at - 1].basis is :paused
-        and entries[at].basis is not :weighed)
-    invariant kept.size >= entries[..at].count(each => each.basis is not :paused)
-    invariant kept.filter(each => each.basis is :weighed)
-      == entries[..at].filter(each => each.basis is :weighed)
-    invariant if entries.all(each => each.basis is not :paused) { kept == entries[..at] }
-
-    invariant if is_lone { lean == 0 or lean == pause_before(at, entries) }
-    invariant if is_lone {
-      bags(kept) == bags_when_held(entries[..at]) + bags_in(pause_before(at, entries) - lean)
-    }
-
-    invariant if is_lone and lean == 0 and at < entries.size {
-      bags_in(pause_before(at, entries)) + bags_in(entries[at].gross)
-        == bags_in(pause_before(at, entries) + entries[at].gross)
-    }
-
-    prove bags_when_held(entries[..at + 1])
-      == bags_when_held(entries[..at])
-        + if entry.basis is :paused { 0 } else { bags_in(pause_before(at, entries) + entry.gross) }
-
-    var step = Entry { ..entry, gross: lean + entry.gross }
-    if lean > 0 { step.made_of = lean_steps + entry.steps() }
-
-    lean = 0
-    if entry.basis is not :paused {
-      kept.push(step)
-    } else if entries.get(at + 1) is some(next)
-        and next.basis is not :weighed
-        and may_be_lean(step.gross, next.gross, sacks, drops) {
-      lean = step.gross
-      lean_steps = step.steps()
-    } else {
-      kept.push(Entry { ..step, basis: :guessed })
-    }
-  }
-
-  kept
-}
-
-fn may_be_lean(paused: Gross, next: Gross, sacks: [Gross], drops: [Gross]) -> Bool {
-  claim if every drop in drops {
-    (drop - paused).abs() > weights.tolerance and (drop - next).abs() > weights.tolerance
-  } {
-    result
-      == (paused < lightest_quick_sack or bags_in(paused) + bags_in(next) != bags_in(paused + next))
-  }
-
-  came_off_apart = count_of(paused + next, drops) <= count_of(paused + next, sacks)
-    and [paused, next].any(gross => count_of(gross, drops) >= max(count_of(gross, sacks), 1))
-  (paused < lightest_quick_sack or costs_bag(paused, next)) and not came_off_apart
-}
+pub spec fn bags(entries: [Entry]) -> Int { entries.sum(entry => bags_in(entry.gross)) }

@@ -112,6 +112,11 @@ fn could_hold(drop: Gross, entry: Gross, lightest: Gross) -> Bool {
   is_same_weight(drop, entry) or drop >= entry + lightest - 3 * noise
 }
 
+// Whether a drop looks like one sack, and can't be made of whole entries.
+pub fn is_from_pile(drop: Gross, entries: [Gross]) -> Bool {
+  drop <= heaviest_sack and not may_add_up(entries, [drop])
+}
+
 // Finds a match in which each entry came off whole, alone or with others, or in drops of its own.
 pub fn find(entries: [Gross], drops: [Gross]) -> Match? {
   // A close match is likelier than one that needs all the noise.

@@ -1,9 +1,10 @@
 // Makes the list of a load's sacks, from the entries that went on and the drops as it came off.
+import ./leaning { join_leans, skip_leans }
 import ./loading { Entry, grosses }
 import ./matching { Match }
 import ./scooping { Scoops }
-import ./unloading { Stop, Lift, drops_from, lifts }
-import ./weights { Gross, bags_for, costs_bag, count_of, heaviest_sack, lightest_sack, tolerance }
+import ./unloading { Stop, drops_from, lifts }
+import ./weights { Gross, bags_for, count_of, heaviest_sack, lightest_sack, tolerance }
 
 // Whether the list has a line for each drop, and each line is one sack within 200 g of a drop.
 spec fn is_just(list: [Gross], drops: [Gross]) -> Bool {
@@ -56,7 +57,7 @@ pub fn listed(entries: [Entry], stops: [Stop], scoops: Scoops) -> List<Gross> {
 
   sacks = grosses(entries)
   sure = loading.weighed(entries)
-  counted = without_leans(sacks, stops)
+  counted = skip_leans(sacks, stops)
   drops = drops_from(sacks.sum(), counted)
   if sure.size < sacks.size <= drops.size
       and (may_be_single(sure, drops) or are_roughly_single(sure, sacks, drops, stops)) {
@@ -65,7 +66,7 @@ pub fn listed(entries: [Entry], stops: [Stop], scoops: Scoops) -> List<Gross> {
 
   // If a scoop is all that keeps each entry from having a drop of its own, no other reading of the
   // drops is considered.
-  kept = loading.without_leans(entries, drops)
+  kept = join_leans(entries, drops)
   on = kept.map(entry => entry.as_added())
   if have_own_drops(on, stops, counted, scoops) and not may_be_single(grosses(kept), drops) {
     return whole(grosses(kept), drops)
@@ -122,7 +123,7 @@ pub fn separated(sacks: [Gross], stops: [Stop]) -> List<Gross> {
     }
   }
 
-  drops = drops_from(sacks.sum(), without_leans(sacks, stops))
+  drops = drops_from(sacks.sum(), skip_leans(sacks, stops))
   if stops.is_empty() { return copy sacks }
   if exactly(sacks, drops) is some(found) { return found }
   rough = roughly(sacks, drops)
@@ -207,41 +208,6 @@ fn are_roughly_single(sure: [Gross], sacks: [Gross], drops: [Gross], stops: [Sto
     and matching.find(sacks, drops) is none
 }
 
-// Leaves out the brief stops that may be someone leaning on the platform as a load was lifted:
-// those that would cost a bag, and those that follow a drop of several sacks.
-fn without_leans(sacks: [Gross], stops: [Stop]) -> List<Stop> {
-  claim if stops.all(stop => stop.is_held) { result == stops }
-
-  var kept = List<Stop>(), passed = List<Lift>()
-  for at, stop in stops {
-    before = (kept.last()?.weight else sacks.sum()) - stop.weight
-    after = stop.weight - (stops.get(at + 1)?.weight else 0)
-    follows_group = (stops.get(at - 1)?.weight else sacks.sum()) - stop.weight > heaviest_sack
-    is_doubtful = not stop.is_held and (costs_bag(before, after) or follows_group)
-    if is_doubtful and not is_backed_up(sacks, stops, before, after) {
-      passed.extend(stop.lifts)
-    } else if passed.is_empty() {
-      kept.push(stop)
-    } else {
-      // The lifts down to a lean were only the start of the next one.
-      count = passed.size + 1
-      passed.extend(stop.lifts)
-      kept.push(Stop { ..stop, lifts: unloading.with_first_joined(passed, count) })
-      passed.clear()
-    }
-  }
-
-  kept
-}
-
-// Whether the entries show that two drops in a row are separate: there's an entry to spare for one
-// of them, and none for their sum.
-fn is_backed_up(sacks: [Gross], stops: [Stop], before: Int, after: Int) -> Bool {
-  drops = drops_from(sacks.sum(), stops)
-  count_of(before + after, sacks) <= count_of(before + after, drops)
-    and [before, after].any(drop => count_of(drop, sacks) >= max(count_of(drop, drops), 1))
-}
-
 // Lists sacks that each came off by itself. If they're the entries, give or take `error`, they keep
 // the weights and the order that they went on with. By default that allows for a scoop or a spill.
 fn one_by_one(sacks: [Gross], drops: [Gross], error: Int = lightest_sack - 1) -> List<Gross> {
@@ -271,12 +237,7 @@ fn one_by_one(sacks: [Gross], drops: [Gross], error: Int = lightest_sack - 1) ->
 fn split_only_pile(sacks: [Gross], drops: [Gross]) -> List<Gross> {
   is_whole = sacks.map(gross => gross <= heaviest_sack or count_of(gross, drops) > 0)
   if is_whole.count(whole => not whole) != 1 { return copy sacks }
-  split(sacks, is_whole, drops.filter(drop => is_from_pile(drop, sacks)))
-}
-
-// Whether a drop looks like one sack, and can't be made of whole entries.
-pub fn is_from_pile(drop: Gross, sacks: [Gross]) -> Bool {
-  drop <= heaviest_sack and not matching.may_add_up(sacks, [drop])
+  split(sacks, is_whole, drops.filter(drop => matching.is_from_pile(drop, sacks)))
 }
 
 // Replaces the entries that aren't whole with `parts` and a remainder, if that separates anything.
@@ -293,16 +254,4 @@ fn split(sacks: [Gross], is_whole: [Bool], parts: [Gross]) -> List<Gross> {
   remainder = Gross.of(sacks.sum() - listed.sum()) else return copy sacks
   listed.insert(first, remainder)
   if listed.size > sacks.size { listed } else { copy sacks }
-}
-
-// Returns the drops down to the last stop, which counts however brief it was.
-pub fn withdrawn_drops(sacks: [Gross], stops: [Stop]) -> List<Gross> {
-  claim if stops is [stop] and lightest_sack <= sacks.sum() - stop.weight <= weights.capacity {
-    result == [sacks.sum() - stop.weight]
-  }
-
-  last = stops.last() else return []
-  counted = without_leans(sacks, stops[..stops.size - 1] + [Stop { ..last, is_held: true }])
-  drops = drops_from(sacks.sum(), counted)
-  copy drops[..drops.size - 1]
 }

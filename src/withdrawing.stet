@@ -1,7 +1,7 @@
 // Works out which entries are left when sacks are withdrawn from a load.
+import ./leaning
 import ./loading { Entry, grosses }
 import ./matching
-import ./separating
 import ./tracing
 import ./unloading { Stop }
 import ./weights {
@@ -81,7 +81,7 @@ pub fn is_partial_lift(entries: [Entry], dip: Int, is_held: Bool) -> Bool {
   sure = loading.weighed(entries)
   may_have_pile = sure.size < entries.size or sure.any(gross => gross > heaviest_sack)
   if may_have_pile and (is_held or drop >= lightest_quick_sack) { return false }
-  separating.is_from_pile(drop, sure) and sure.all(gross => (gross - drop).abs() >= lightest_sack)
+  matching.is_from_pile(drop, sure) and sure.all(gross => (gross - drop).abs() >= lightest_sack)
 }
 
 // Returns the entries if the last stop was only a sack that was partly lifted as the next went on.
@@ -127,18 +127,30 @@ fn left_on(entries: [Entry], stops: [Stop]) -> List<Entry> {
   // A sack from a pile leaves the single sacks separate, unless some of those weigh just as much.
   claim if is_one_drop
       and is_of_pile(drop, entries)
-      and separating.is_from_pile(drop, grosses(entries)) {
+      and matching.is_from_pile(drop, grosses(entries)) {
     are_untouched(result, entries, level)
       or (keeps_singles(result, entries) and loading.total(result) == level)
   }
 
   last = stops.last() else return copy entries
-  drops = separating.withdrawn_drops(grosses(entries), stops)
-  settled = loading.without_leans(entries, drops)
+  drops = withdrawn_drops(grosses(entries), stops)
+  settled = leaning.join_leans(entries, drops)
   if picked(settled, tracing.still_on(grosses(settled), stops)) is some(whole) { return whole }
 
   (left, parts) = without_entries(settled, drops)
   without_parts(left, parts, Gross(last.weight))
+}
+
+// Returns the drops down to the last stop, which counts however brief it was.
+fn withdrawn_drops(sacks: [Gross], stops: [Stop]) -> List<Gross> {
+  claim if stops is [stop] and lightest_sack <= sacks.sum() - stop.weight <= weights.capacity {
+    result == [sacks.sum() - stop.weight]
+  }
+
+  last = stops.last() else return []
+  counted = leaning.skip_leans(sacks, stops[..stops.size - 1] + [Stop { ..last, is_held: true }])
+  drops = unloading.drops_from(sacks.sum(), counted)
+  copy drops[..drops.size - 1]
 }
 
 // Takes out the drops that are entries. Returns the entries and the drops that are left.
@@ -194,7 +206,7 @@ fn without_parts(entries: [Entry], parts: [Gross], weight: Gross) -> List<Entry>
   claim if parts is [part]
       and is_of_pile(part, entries)
       and loading.total(entries) - part == weight
-      and separating.is_from_pile(part, grosses(entries)) {
+      and matching.is_from_pile(part, grosses(entries)) {
     keeps_singles(result, entries) and loading.total(result) == weight
   }
 
@@ -205,7 +217,7 @@ fn without_parts(entries: [Entry], parts: [Gross], weight: Gross) -> List<Entry>
   all_as_one = Entry { gross: weight, basis: :guessed }
 
   // A drop of several sacks may have taken any entry with it.
-  if not parts.all(part => separating.is_from_pile(part, grosses(entries))) { return [all_as_one] }
+  if not parts.all(part => matching.is_from_pile(part, grosses(entries))) { return [all_as_one] }
 
   holds_part = max(lightest + lightest_sack, heaviest_sack + 1)
   too_light = lightest - lightest_sack
