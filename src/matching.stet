@@ -44,8 +44,9 @@ pub spec fn are_whole(entries: [Gross], drops: [Gross], owners: [Int]) -> Bool {
     and every at in 0..entries.size { 0 <= (owners.get(at) else -1) < drops.size }
 }
 
-// Whether the drops look like one sack each, going only by their sizes and their number.
-pub fn look_single(entries: [Gross], drops: [Gross]) -> Bool {
+// Whether the drops could be the entries' sacks, one each, going only by their sizes and their
+// number. It doesn't try to add them up.
+pub fn have_sizes_of_sacks(entries: [Gross], drops: [Gross]) -> Bool {
   claim if result {
     drops.size >= entries.size and drops.all(drop => drop <= heaviest_sack)
   }
@@ -126,7 +127,7 @@ pub fn find(entries: [Gross], drops: [Gross]) -> Match? {
 
     // A search that was cut short hasn't checked the split entries, so they need to look right.
     parts = not_whole(search.drops)
-    if search.tries_left > 0 or look_single(not_whole(search.entries), parts) {
+    if search.tries_left > 0 or have_sizes_of_sacks(not_whole(search.entries), parts) {
       is_whole = search.entries.sorted_by(step => step.at).map(step => step.fate is :whole)
       return Match { is_whole, parts }
     }

@@ -1,4 +1,5 @@
 // Makes the list of a load's sacks, from the entries that went on and the drops as it came off.
+// `listed` has the rules in their order, and the rest of this file follows that order.
 import ./leaning { join_leans, skip_leans }
 import ./loading { Entry, grosses }
 import ./matching { Match }
@@ -6,15 +7,7 @@ import ./scooping { Scoops }
 import ./unloading { Stop, drops_from, lifts }
 import ./weights { Gross, bags_for, count_of, heaviest_sack, lightest_sack, tolerance }
 
-// Whether the list has a line for each drop, and each line is one sack within 200 g of a drop.
-spec fn is_just(list: [Gross], drops: [Gross]) -> Bool {
-  list.size == drops.size and every gross in list {
-    gross <= heaviest_sack and any drop in drops { (drop - gross).abs() <= tolerance }
-  }
-}
-
-// Returns the weights to list. An entry that's in doubt can't stand against sacks that came off one
-// at a time.
+// Returns the weights to list.
 pub fn listed(entries: [Entry], stops: [Stop], scoops: Scoops) -> List<Gross> {
   claim result.sum() == loading.total(entries)
     and result.size >= entries.count(entry => entry.basis is not :paused)
@@ -55,104 +48,100 @@ pub fn listed(entries: [Entry], stops: [Stop], scoops: Scoops) -> List<Gross> {
     result == grosses(entries) or (result == off.reversed() and off.size == entries.size)
   }
 
-  sacks = grosses(entries)
-  sure = loading.weighed(entries)
-  counted = skip_leans(sacks, stops)
-  drops = drops_from(sacks.sum(), counted)
-  if sure.size < sacks.size <= drops.size
-      and (may_be_single(sure, drops) or are_roughly_single(sure, sacks, drops, stops)) {
-    return one_by_one(sacks, drops, error: tolerance)
-  }
-
-  // If a scoop is all that keeps each entry from having a drop of its own, no other reading of the
-  // drops is considered.
+  // Leans are left out before any rule is tried. Joining one to its entry can change which brief
+  // stops the entries back up, so rules 4 to 7 take the drops as they are after that.
+  full = loading.weight_of(entries)
+  counted = skip_leans(grosses(entries), stops)
+  drops = drops_from(full, counted)
   kept = join_leans(entries, drops)
-  on = kept.map(entry => entry.as_added())
-  if have_own_drops(on, stops, counted, scoops) and not may_be_single(grosses(kept), drops) {
-    return whole(grosses(kept), drops)
+  sacks = grosses(kept)
+  rechecked = if kept.size == entries.size {
+    copy drops
+  } else {
+    drops_from(full, skip_leans(sacks, stops))
   }
 
-  // A small entry that a scoop seemed to empty may have had its own drop all the same.
-  list = separated(grosses(kept), stops)
+  // Of rules 1 to 7, the first that fits makes the list.
+  // 1. If everything came off together, the entries are all that's known.
+  if stops.is_empty() { return sacks }
+
+  // 2. An entry that's in doubt can't stand against sacks that came off one at a time.
+  if are_single_despite_doubt(entries, drops, stops) {
+    return one_by_one(grosses(entries), drops, error: tolerance)
+  }
+
+  // 3. If only scoops and spills keep each entry from having a lift of its own, they came off
+  //    whole.
+  if have_own_lifts(kept.map(entry => entry.as_added()), stops, counted, scoops)
+      and not add_up_as_single_sacks(sacks, drops) {
+    return if is_tipped_by_noise(sacks, drops) { drops.reversed() } else { sacks }
+  }
+
+  // 4. If every sack may have come off by itself, it did.
+  // 5. If every entry may have come off whole, it did, even where rule 6 would fit more closely.
+  // 6. If each entry came off either whole or in drops of its own, those that didn't are separated.
+  // 7. The drops don't fit the entries, so separate only what's safe to.
+  list = as_single_sacks(sacks, rechecked)
+    else as_whole_entries(sacks, rechecked)
+    else as_whole_or_split(sacks, rechecked)
+    else as_misfits(sacks, rechecked, stops)
+
+  // 8. This overrules 4 to 7, if they made more lines than there were steps up or down. A small
+  // entry that a scoop seemed to empty may have had its own lift all the same.
   steps = kept.flat_map(entry => entry.steps().map(gross => Int(gross)))
-  if list.size > max(steps.size, drops.size) and have_own_drops(steps, stops, counted, scoops) {
-    return if drops.size > kept.size { drops.reversed() } else { grosses(kept) }
+  if list.size > max(steps.size, drops.size) and have_own_lifts(steps, stops, counted, scoops) {
+    return if drops.size > kept.size { drops.reversed() } else { sacks }
   }
 
   list
 }
 
+// Whether the list has a line for each drop, and each line is one sack within 200 g of a drop.
+spec fn is_just(list: [Gross], drops: [Gross]) -> Bool {
+  list.size == drops.size and every gross in list {
+    gross <= heaviest_sack and any drop in drops { (drop - gross).abs() <= tolerance }
+  }
+}
+
+// ## Rules 2 and 3
+
+// Whether some entry is in doubt, and the drops are single sacks as far as the others can tell.
+fn are_single_despite_doubt(entries: [Entry], drops: [Gross], stops: [Stop]) -> Bool {
+  sure = loading.weighed(entries)
+  if not (sure.size < entries.size <= drops.size) { return false }
+  if add_up_as_single_sacks(sure, drops) { return true }
+
+  // After a scoop or a spill, even the sure entries don't quite add up. Held drops of the right
+  // sizes are then enough, unless they fit all the entries in some other way.
+  stops.all(stop => stop.is_held)
+    and matching.have_sizes_of_sacks(sure, drops)
+    and matching.find(grosses(entries), drops) is none
+}
+
 // It tries all the stops as well as those that `counted`, since a scoop can be why a brief one
 // passed for a lean.
-fn have_own_drops(on: [Int], stops: [Stop], counted: [Stop], scoops: Scoops) -> Bool {
+fn have_own_lifts(on: [Int], stops: [Stop], counted: [Stop], scoops: Scoops) -> Bool {
   scoops.explain(on, lifts(stops)) or scoops.explain(on, lifts(counted))
 }
 
-// Lists entries that each came off whole. One that noise has tipped over 80 kg is still one sack.
-fn whole(sacks: [Gross], drops: [Gross]) -> List<Gross> {
-  is_tipped = sacks.any(gross => gross > heaviest_sack) and matching.look_single(sacks, drops)
-  if is_tipped { drops.reversed() } else { copy sacks }
+// Whether an entry is over 80 kg only by noise, and came off as one sack. It gets one bag.
+fn is_tipped_by_noise(sacks: [Gross], drops: [Gross]) -> Bool {
+  sacks.any(gross => gross > heaviest_sack) and matching.have_sizes_of_sacks(sacks, drops)
 }
 
-// Returns the sacks, with any that went on together and came off separately listed separately.
-pub fn separated(sacks: [Gross], stops: [Stop]) -> List<Gross> {
-  // Separating sacks neither gains nor loses a gram, and never joins two.
-  claim result.sum() == sacks.sum() and result.size >= sacks.size
-  claim if stops.is_empty() { result == sacks }
-  claim if stops.all(stop => stop.is_held) and drops_from(sacks.sum(), stops) returns off {
-    every owners: List<Int> {
-      if matching.are_single(off, sacks, owners) {
-        is_just(result, off) and (result == off.reversed() or result == sacks)
-      }
-    }
-  }
+// ## Rules 4 to 6, for drops that fit the entries to within the noise
 
-  claim if stops.all(stop => stop.is_held)
-      and drops_from(sacks.sum(), stops) returns off
-      and may_be_single(sacks, off) {
-    result == sacks or result == off.reversed()
-  }
-
-  // Entries that can be shared out whole among the drops are the list. `owners` says which drop
-  // each was in. A sack that noise tipped over 80 kg may be listed as it came off.
-  claim if stops.all(stop => stop.is_held) and drops_from(sacks.sum(), stops) returns off {
-    every owners: List<Int> {
-      if matching.are_whole(sacks, off, owners) {
-        result == sacks or (result == off.reversed() and off.size == sacks.size)
-      }
-    }
-  }
-
-  drops = drops_from(sacks.sum(), skip_leans(sacks, stops))
-  if stops.is_empty() { return copy sacks }
-  if exactly(sacks, drops) is some(found) { return found }
-  rough = roughly(sacks, drops)
-  held_drops = drops_from(sacks.sum(), stops.filter(stop => stop.is_held))
-  if held_drops == drops { return rough }
-
-  // Leans are one reason why drops don't fit. So brief stops may cut only a pile, for no more bags.
-  by_held = exactly(sacks, held_drops) else roughly(sacks, held_drops)
-  has_pile = sacks.any(gross => gross > heaviest_sack)
-  if has_pile and bags_for(rough) <= bags_for(by_held) { rough } else { by_held }
-}
-
-// Returns the sacks if the drops fit the entries, to within the noise.
-fn exactly(sacks: [Gross], drops: [Gross]) -> List<Gross>? {
+fn as_single_sacks(sacks: [Gross], drops: [Gross]) -> List<Gross>? {
   proved require drops.sum() == sacks.sum()
-  claim if result is some(found) { found.sum() == sacks.sum() and found.size >= sacks.size }
-  claim every owners: List<Int> {
-    if matching.are_single(drops, sacks, owners) {
-      result is some(found)
-        and is_just(found, drops)
-        and (found == drops.reversed() or found == sacks)
-    }
+  claim if result is some(found) {
+    found.sum() == sacks.sum()
+      and found.size >= sacks.size
+      and drops.size >= sacks.size
+      and (found == sacks or found == drops.reversed())
   }
 
   claim every owners: List<Int> {
-    if matching.are_whole(sacks, drops, owners) {
-      result is some(found)
-        and (found == sacks or (found == drops.reversed() and drops.size == sacks.size))
-    }
+    if matching.are_single(drops, sacks, owners) { result is some(found) and is_just(found, drops) }
   }
 
   prove every owners: List<Int> {
@@ -165,30 +154,11 @@ fn exactly(sacks: [Gross], drops: [Gross]) -> List<Gross>? {
     matching.single_drops(sacks, drops, owners)
   }
 
-  // If every sack may have come off by itself, no other reading of the drops is considered.
-  if may_be_single(sacks, drops) { return one_by_one(sacks, drops) }
-
-  // Nor is one if every entry may have come off whole, even where another would fit more closely.
-  if matching.may_be_whole(sacks, drops) { return copy sacks }
-
-  // The last part is left to be the remainder, which takes up the noise.
-  Match { is_whole, parts } = try matching.find(sacks, drops)
-  split(sacks, is_whole, parts[..max(parts.size - 1, 0)])
+  if add_up_as_single_sacks(sacks, drops) { one_by_one(sacks, drops) } else { none }
 }
 
-// After a scoop or a spill, single sacks don't quite add up to the entries.
-fn roughly(sacks: [Gross], drops: [Gross]) -> List<Gross> {
-  proved require drops.sum() == sacks.sum()
-  claim result.sum() == sacks.sum() and result.size >= sacks.size
-
-  if matching.look_single(sacks, drops) {
-    one_by_one(sacks, drops)
-  } else {
-    split_only_pile(sacks, drops)
-  }
-}
-
-fn may_be_single(sacks: [Gross], drops: [Gross]) -> Bool {
+// Whether the drops have the sizes of single sacks, and can also be shared out among the entries.
+fn add_up_as_single_sacks(sacks: [Gross], drops: [Gross]) -> Bool {
   claim if result {
     drops.size >= sacks.size and drops.all(drop => drop <= heaviest_sack)
   }
@@ -197,15 +167,7 @@ fn may_be_single(sacks: [Gross], drops: [Gross]) -> Bool {
     if matching.are_single(drops, sacks, owners) { result }
   }
 
-  matching.look_single(sacks, drops) and matching.may_add_up(drops, sacks)
-}
-
-// After a scoop or a spill, even the entries that are `sure` don't quite fit. Held drops that look
-// single are then taken to be, unless they fit all the entries in some other way.
-fn are_roughly_single(sure: [Gross], sacks: [Gross], drops: [Gross], stops: [Stop]) -> Bool {
-  stops.all(stop => stop.is_held)
-    and matching.look_single(sure, drops)
-    and matching.find(sacks, drops) is none
+  matching.have_sizes_of_sacks(sacks, drops) and matching.may_add_up(drops, sacks)
 }
 
 // Lists sacks that each came off by itself. If they're the entries, give or take `error`, they keep
@@ -232,12 +194,21 @@ fn one_by_one(sacks: [Gross], drops: [Gross], error: Int = lightest_sack - 1) ->
   }
 }
 
-// Sacks came off in other groups than they went on in. So piles are left as they went on, unless
-// there's only one that the single sacks could have come from.
-fn split_only_pile(sacks: [Gross], drops: [Gross]) -> List<Gross> {
-  is_whole = sacks.map(gross => gross <= heaviest_sack or count_of(gross, drops) > 0)
-  if is_whole.count(whole => not whole) != 1 { return copy sacks }
-  split(sacks, is_whole, drops.filter(drop => matching.is_from_pile(drop, sacks)))
+fn as_whole_entries(sacks: [Gross], drops: [Gross]) -> List<Gross>? {
+  claim if result is some(found) { found == sacks }
+  claim every owners: List<Int> {
+    if matching.are_whole(sacks, drops, owners) { result is not none }
+  }
+
+  if matching.may_be_whole(sacks, drops) { copy sacks } else { none }
+}
+
+fn as_whole_or_split(sacks: [Gross], drops: [Gross]) -> List<Gross>? {
+  claim if result is some(found) { found.sum() == sacks.sum() and found.size >= sacks.size }
+
+  // The last part is left to be the remainder, which takes up the noise.
+  Match { is_whole, parts } = try matching.find(sacks, drops)
+  split(sacks, is_whole, parts[..max(parts.size - 1, 0)])
 }
 
 // Replaces the entries that aren't whole with `parts` and a remainder, if that separates anything.
@@ -254,4 +225,44 @@ fn split(sacks: [Gross], is_whole: [Bool], parts: [Gross]) -> List<Gross> {
   remainder = Gross.of(sacks.sum() - listed.sum()) else return copy sacks
   listed.insert(first, remainder)
   if listed.size > sacks.size { listed } else { copy sacks }
+}
+
+// ## Rule 7, for drops that don't fit
+
+// Leans are one reason why drops don't fit. So brief stops may cut only a pile, and for no more
+// bags than rules 4 to 7 charge with just the held ones.
+fn as_misfits(sacks: [Gross], drops: [Gross], stops: [Stop]) -> List<Gross> {
+  proved require drops.sum() == sacks.sum()
+  claim result.sum() == sacks.sum() and result.size >= sacks.size
+
+  by_all = guessed(sacks, drops)
+  held = drops_from(sacks.sum(), stops.filter(stop => stop.is_held))
+  if held == drops { return by_all }
+
+  by_held = as_single_sacks(sacks, held)
+    else as_whole_entries(sacks, held)
+    else as_whole_or_split(sacks, held)
+    else guessed(sacks, held)
+  has_pile = sacks.any(gross => gross > heaviest_sack)
+  if has_pile and bags_for(by_all) <= bags_for(by_held) { by_all } else { by_held }
+}
+
+// After a scoop or a spill, single sacks have the right sizes though they don't quite add up.
+fn guessed(sacks: [Gross], drops: [Gross]) -> List<Gross> {
+  proved require drops.sum() == sacks.sum()
+  claim result.sum() == sacks.sum() and result.size >= sacks.size
+
+  if matching.have_sizes_of_sacks(sacks, drops) {
+    one_by_one(sacks, drops)
+  } else {
+    split_only_pile(sacks, drops)
+  }
+}
+
+// Sacks came off in other groups than they went on in. So piles are left as they went on, unless
+// there's only one that the single sacks could have come from.
+fn split_only_pile(sacks: [Gross], drops: [Gross]) -> List<Gross> {
+  is_whole = sacks.map(gross => gross <= heaviest_sack or count_of(gross, drops) > 0)
+  if is_whole.count(whole => not whole) != 1 { return copy sacks }
+  split(sacks, is_whole, drops.filter(drop => matching.is_from_pile(drop, sacks)))
 }

@@ -3,7 +3,8 @@ import ./unloading { stops_at }
 
 // The list for these entries, if they come down by these levels and then the platform clears.
 fn list_for(sacks: [Gross], levels: [Gross], is_held: Bool = false) -> List<Gross> {
-  separated(sacks, stops_at(sacks.sum(), levels, is_held))
+  entries = sacks.map(gross => Entry { gross, basis: :weighed })
+  listed(entries, stops_at(sacks.sum(), levels, is_held), Scoops.new(lying: 0))
 }
 
 test "sacks that went on together are separated as they come off" {
