@@ -57,6 +57,18 @@ test "a sack that's set down again during unloading doesn't withdraw those befor
   expect reported_after(levels) == [70_000, 62_000, 40_000]
 }
 
+test "a brief put-back that's known by its size moves its stop by the scoop in between" {
+  var load = load_after([220_000, 122_000, 58_000, 60_000])
+  expect load.move_to(124_000, is_held: false) == [:returned(64_000)]
+  expect load.move_to(207_000, is_held: true) == [:withdrawn(96_000), :added(83_000)]
+}
+
+test "a brief put-back that's known by its level leaves its stop where it was last held" {
+  var load = load_after([385_000, 306_000, 301_200])
+  expect load.move_to(306_200, is_held: false) == [:returned(5_000)]
+  expect load.move_to(391_200, is_held: true) == [:withdrawn(83_800), :added(90_000)]
+}
+
 test "a spill during unloading costs nothing" {
   expect reported_after([70_000, 132_000, 70_000, 69_000]) == [70_000, 62_000]
 }
@@ -92,5 +104,6 @@ test "going back to any level that was held on the way down loses no sack" (seed
 
     _ = load.move_to(passed[passed.size - 1], is_held: true)
     expect load.reported == [70_000, 62_000, 40_000, 68_000]
+    expect load.scoops.net == load.scooped()
   }
 }

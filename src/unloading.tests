@@ -12,3 +12,8 @@ test "a rise undoes the latest lifts that add up to it, within 200 g" {
   expect first_undone(130_000, stops) == 1 and first_undone(180_000, stops) == 0
   expect first_undone(each(60_000, 69_799, 70_201, 110_000), stops) is none
 }
+
+test "a stop's old lifts become one when over 80 kg has come off since" {
+  stops = stops_at(300_000, [290_000, 270_000, 240_000, 190_000], is_held: true)
+  expect merged(stops, 295_000).lifts.map(lift => lift.settled) == [30_000, 30_000, 50_000]
+}

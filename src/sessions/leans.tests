@@ -3,7 +3,7 @@
 import random
 import ./drawing { levels_of, shuffled, singly, unlike_sacks }
 import ./driving { brief, delivery_after, held, list_after, list_after_brief, list_after_stretches }
-import ./lists { expect_just, list_of }
+import ./lists { expect_just, grosses_in, list_of }
 
 type Mishap = lean | partial_lift | withdrawal
 
@@ -162,6 +162,12 @@ test "a small sack that's piled on quickly is listed if it comes off by itself" 
   on = held([60_000]) + brief([80_000]) + held([150_000])
   off = each(held([130_000, 0]), brief([80_000, 60_000, 0]))
   expect list_after_stretches(on + off) == list_of([60_000, 20_000, 70_000])
+}
+
+test "a brief stop counts if it matches an entry, once a lean has been joined to that" {
+  on = brief([10_000]) + held([82_000, 193_000])
+  list = list_after_stretches(on + held([175_000]) + brief([82_000]) + held([0]))
+  expect grosses_in(list) == [18_000, 82_000, 93_000]
 }
 
 test "a lean stays out of the list when a sack is then withdrawn" {
