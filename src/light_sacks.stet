@@ -53,7 +53,7 @@ pub fn least_still_on(entries: [Entry], stops: [Stop]) -> Least {
 
 // Whether a fall of `grams` takes a sack off, and isn't only a scoop.
 pub fn is_lift(grams: Int, entries: [Entry], stops: [Stop]) -> Bool {
-  claim result == (grams >= least_still_on(entries, stops))
+  claim if least_still_on(entries, stops) returns least { result == (grams >= least) }
 
   // Most readings are nowhere near, and needn't look at the entries.
   grams >= lightest_sack - tolerance and grams >= least_still_on(entries, stops)

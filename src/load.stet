@@ -165,12 +165,12 @@ fn Load.put_all_back(edit self, weight: Weight, sign: Sign) -> List<Change> {
 }
 
 fn Load.withdraw(edit self, weight: Gross, is_held: Bool) -> List<Change> {
-  before = @gross()
   stops = light_sacks.widened(@entries, @stops)
-  @reported = tracing.still_on(@reported, stops)
-  @entries = withdrawing.replaced(@entries, stops, weight, is_held)
+  left = tracing.still_on(@reported, stops)
+  withdrawn = @gross() - left.sum()
   @stops.clear()
-  withdrawn = before - @gross()
+  @entries = withdrawing.replaced(@entries, stops, weight, is_held)
+  @reported = left
   [:withdrawn(withdrawn), report(edit @reported, weight)]
 }
 

@@ -18,6 +18,9 @@ pub type Sign = size | level
 
 // Returns what a level of `weight` would do. The first rule that fits wins.
 pub fn Load.move_for(self, weight: Weight, is_held: Bool) -> Move {
+  // Putting sacks back is never taken for a withdrawal.
+  claim if @came_down_from(weight) or @is_undone_at(weight) { result is not :withdrawal }
+
   grams = weight - @weight()
   if light_sacks.is_lift(-grams, @entries, @stops) { return :lift }
 
@@ -37,6 +40,15 @@ pub fn Load.move_for(self, weight: Weight, is_held: Bool) -> Move {
 // Finds the put-back if a rise to `weight` is what the latest lifts took off. Scoops may have made
 // up for the others.
 fn Load.back_by_size(self, weight: Weight) -> Move? {
+  claim (result is not none) == @is_undone_at(weight)
+  claim if result is some(move) {
+    match move {
+      :all_back(sign) => sign is :size and (@is_all_undone_at(weight) or weight >= @total() - 200)
+      :some_back(_, _) => weight < @total() - 200
+      else => false
+    }
+  }
+
   first = try unloading.first_undone(weight - @weight(), @stops)
   if first == 0 or weight >= @gross() - tolerance { return :all_back(:size) }
   :some_back(lifts(@stops).size - first, :size)
@@ -44,6 +56,8 @@ fn Load.back_by_size(self, weight: Weight) -> Move? {
 
 // Finds the put-back if the platform is back at a level that it came down from.
 fn Load.back_by_level(self, weight: Weight) -> Move? {
+  claim if not @stops.is_empty() { (result is not none) == @came_down_from(weight) }
+
   if is_same_weight(weight, @gross()) { return :all_back(:level) }
   at = try @stops.find_last_where(
     stop => -stop.below - tolerance <= weight - stop.weight <= stop.above + tolerance
@@ -54,6 +68,8 @@ fn Load.back_by_level(self, weight: Weight) -> Move? {
 // Finds the put-back if a sack was only partly lifted from a level that was held. It may then be
 // set down with a scoop more or less.
 fn Load.back_from_shift(self, weight: Weight, is_held: Bool) -> Move? {
+  claim if result is not none { is_held and @was_shifted(weight) }
+
   if not is_held { return none }
   if (weight - @gross()).abs() < lightest_sack {
     return if @is_partial_lift_from(@gross()) { :all_back(:level) } else { none }

@@ -74,9 +74,18 @@ pub fn first_undone(rise: Int, stops: [Stop]) -> Size? {
 // Finds where the sizes that add up to `grams` begin. They're all of them if they can be, and
 // otherwise as few of the last as possible.
 fn tail_of(grams: Int, sizes: [Int]) -> Size? {
+  claim if result is some(first) {
+    (first == 0 or first < sizes.size) and (sizes[first..].sum() - grams).abs() <= tolerance
+  } else {
+    every first in 0..sizes.size { (sizes[first..].sum() - grams).abs() > tolerance }
+  }
+
   if is_same_weight(sizes.sum(), grams) { return 0 }
   var sum = 0
   for at, size in reverse sizes {
+    invariant sum == sizes[at..].sum()
+    invariant every first in at..sizes.size { (sizes[first..].sum() - grams).abs() > tolerance }
+
     sum += size
     if is_same_weight(sum, grams) { return at }
   }

@@ -79,7 +79,7 @@ spec fn keeps_up(after: Desk, level: Int, held: [Reading], is_pause: Bool) -> Bo
   weight = level - after.zero.grams
   :loaded(load) = after.platform else return fits(after.platform, weight)
   fits(after.platform, weight)
-    and (held.has(load.total() + after.zero.grams)
+    and (held.any(grams => grams == load.total() + after.zero.grams)
       or (is_pause and after.stage is :open and load.stops.is_empty() and load.total() == weight))
     and (is_pause or after.stage is :mixed or weight <= load.level() + tolerance)
 }
