@@ -3,7 +3,8 @@
 part claims/counter
 
 import ./desk {
-  Desk, Platform, close, is_list, is_of_lot, is_paid, joins_lot, keeps_put_backs, stays_closed,
+  Desk, Platform, final_reply, is_list, is_of_lot, is_paid, joins_lot, keeps_put_backs,
+  stays_closed,
 }
 import ./levels { LevelFilter }
 import ./light_sacks { quick_drop }
@@ -175,7 +176,7 @@ fn Counter.weigh_now(edit self) -> List<Reply> {
     and @desk.lot.lines == old @desk.lot.lines
 
   level = @filter.level() else return [:error(:no_weight)]
-  if @desk.gross(level) is none { return [:error(:no_weight)] }
+  if @desk.weight_at(level) is none { return [:error(:no_weight)] }
   if level.is_held { return [:held] }
 
   @filter.skip_wait(level)
@@ -198,6 +199,7 @@ fn Counter.read(edit self, reading: Reading) -> List<Reply> {
     result.is_empty() and identical(@desk, old @desk)
   }
 
+  // The loop keeps these rules from its first level on. They're in claims/counter.stet.
   claim keeps_rules(old self, @filter, @desk, result)
   claim @held == if @desk.platform is :loaded(_) { old @held + held_now(@filter) } else { [] }
 

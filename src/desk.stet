@@ -49,7 +49,7 @@ pub fn Desk.least_sack(self) -> Least {
 }
 
 // What's on the platform at this level, or none if it's clear.
-pub fn Desk.gross(self, level: Settled) -> Weight? { @zero.gross(level, @least_sack()) }
+pub fn Desk.weight_at(self, level: Settled) -> Weight? { @zero.weight_at(level, @least_sack()) }
 
 // Whether anything has been weighed that has yet to get its total.
 fn Desk.has_coffee(self) -> Bool { @platform is :loaded(_) or not @lot.lines.is_empty() }
@@ -91,7 +91,7 @@ pub fn Desk.cancel_mark(edit self) {
 // They're only being put back, so there's no new sack for a pause to separate, and one that's a
 // lean would withdraw them.
 pub fn Desk.levels_to_weigh(self, take levels: List<Settled>) -> List<Settled> {
-  if levels is [_, .., last] and @platform is :loaded(load) and @gross(last) is some(weight) {
+  if levels is [_, .., last] and @platform is :loaded(load) and @weight_at(last) is some(weight) {
     if not load.stops.is_empty() and load.move_for(weight, is_held: true) is not :withdrawal {
       return [last]
     }
@@ -149,7 +149,7 @@ pub fn Desk.weigh(edit self, level: Settled) -> List<Reply> {
   claim joins_lot(old self, self, result)
   claim if old @platform is :loaded(load) and @platform is :clear and not (old self).is_lot() {
     result.count(reply => is_list(reply)) == 1
-      and identical(result[0], close(load, (old @zero).lying_at(level), old @mark))
+      and identical(result[0], final_reply(load, (old @zero).lying_at(level), old @mark))
       and @mark == old @waiting
   } else {
     result.count(reply => is_list(reply)) == 0 and @mark == old @mark and @waiting == old @waiting
@@ -162,6 +162,7 @@ pub fn Desk.weigh(edit self, level: Settled) -> List<Reply> {
 
   claim stays_closed(old self, self)
 
+  // A rise of less than a sack adds none, and nor does any level once the load is mixed.
   claim if old @platform is :loaded(load)
       and (old @stage is :mixed
         or level.grams - old @zero.grams - load.level() < lightest_sack - tolerance) {
@@ -180,7 +181,7 @@ pub fn Desk.weigh(edit self, level: Settled) -> List<Reply> {
   claim if @is_lot()
       and old @stage is :open
       and old @platform is :loaded(load)
-      and (old self).gross(level) is some(weight) {
+      and (old self).weight_at(level) is some(weight) {
     if load.move_for(weight, level.is_held) is :withdrawal {
       @stage is :mixed and not load.stops.is_empty() and result is [:error(:not_clear)]
     } else {
@@ -188,7 +189,7 @@ pub fn Desk.weigh(edit self, level: Settled) -> List<Reply> {
     }
   }
 
-  weight = @gross(level) else return @clear(level)
+  weight = @weight_at(level) else return @clear(level)
   bag = @mark?.bag
   is_mixing = @is_mixed_by(weight, level.is_held)
   match edit @platform {
@@ -262,10 +263,11 @@ fn Desk.list(edit self, load: Load, left: Int) -> List<Reply> {
     return [:lines(before + 1, rows), subtotal(@lot, mark)]
   }
 
-  [close(load, left, @mark.take())]
+  [final_reply(load, left, @mark.take())]
 }
 
-pub fn close(load: Load, left: Int, mark: Mark?) -> Reply {
+// The list of a load that isn't a lot's, or `UNMARKED` if it has no mark.
+pub fn final_reply(load: Load, left: Int, mark: Mark?) -> Reply {
   // A marked load is listed in full, under its own name and with its own bags.
   claim if mark is some(marked) {
     result is :receipt(name, paid)

@@ -48,7 +48,7 @@ pub fn Load.new(first: Gross, is_held: Bool, lying: Int) -> Load {
   }
 }
 
-// The least that counts as a sack just now. A drop of less is a scoop, and under it the platform is
+// The least that counts as a sack just now. A fall of less is a scoop, and under it the platform is
 // clear.
 pub fn Load.least_sack(self) -> Least { light_sacks.least_still_on(@entries, @stops) }
 

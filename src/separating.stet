@@ -70,8 +70,8 @@ pub fn listed(entries: [Entry], stops: [Stop], scoops: Scoops) -> List<Gross> {
     return one_by_one(grosses(entries), drops, error: tolerance)
   }
 
-  // 3. If only scoops and spills keep each entry from having a lift of its own, they came off
-  //    whole.
+  // 3. If each entry had a lift of its own, give or take the scoops and spills, it came off whole.
+  // That gives way to rule 4 if the drops add up without those.
   if have_own_lifts(kept.map(entry => entry.as_added()), stops, counted, scoops)
       and not add_up_as_single_sacks(sacks, drops) {
     return if is_tipped_by_noise(sacks, drops) { drops.reversed() } else { sacks }
@@ -159,14 +159,6 @@ fn as_single_sacks(sacks: [Gross], drops: [Gross]) -> List<Gross>? {
 
 // Whether the drops have the sizes of single sacks, and can also be shared out among the entries.
 fn add_up_as_single_sacks(sacks: [Gross], drops: [Gross]) -> Bool {
-  claim if result {
-    drops.size >= sacks.size and drops.all(drop => drop <= heaviest_sack)
-  }
-
-  claim every owners: List<Int> {
-    if matching.are_single(drops, sacks, owners) { result }
-  }
-
   matching.have_sizes_of_sacks(sacks, drops) and matching.may_add_up(drops, sacks)
 }
 

@@ -17,7 +17,7 @@ pub type Zero {
 pub fn Zero.new() -> Zero { Zero {} }
 
 // Returns what's on the platform, or none if that's less than the `least` that a sack may show.
-pub fn Zero.gross(self, level: Settled, least: Least) -> Weight? {
+pub fn Zero.weight_at(self, level: Settled, least: Least) -> Weight? {
   spec grams = level.grams - @grams
 
   claim if grams >= least { result == grams } else { result is none }

@@ -4,16 +4,15 @@ part of counter
 // The rules that a reading keeps. It found the counter as it was `before`, and has left it with
 // this filter and this desk.
 spec fn keeps_rules(before: Counter, filter: LevelFilter, after: Desk, replies: [Reply]) -> Bool {
+  if filter.level() is some(level) and not keeps_put_backs(before.desk, after, replies, level) {
+    return false
+  }
+
   is_cleared = clears(before.filter, filter, before.desk)
   ends_when_cleared(before.desk, after, is_cleared)
     and lists_once(before.desk, after, replies, if is_cleared { filter.level() } else { none })
     and joins_lot(before.desk, after, replies)
     and stays_closed(before.desk, after)
-    and if filter.level() is some(level) {
-      keeps_put_backs(before.desk, after, replies, level)
-    } else {
-      true
-    }
     and adds_nothing_left_on(before, filter, replies)
 }
 
@@ -30,7 +29,7 @@ spec fn lists_once(before: Desk, after: Desk, replies: [Reply], cleared: Settled
   lists = replies.count(reply => is_list(reply))
   if before.platform is :loaded(load) and cleared is some(level) and not before.is_lot() {
     lists == 1
-      and identical(replies[0], close(load, before.zero.lying_at(level), before.mark))
+      and identical(replies[0], final_reply(load, before.zero.lying_at(level), before.mark))
       and (before.mark is none or is_paid(replies[0], load, before.mark))
       and after.mark == before.waiting
       and after.stage is :open

@@ -16,7 +16,7 @@ spec fn follows(before: Platform, load: Load, weight: Int, is_held: Bool) -> Boo
 }
 
 // Putting sacks back withdraws nothing. That's a level that the load came down from, or a rise of
-// what the latest drops took off. Unless there's a change to be adjusted, the sacks stay as they
+// what the latest lifts took off. Unless there's a change to be adjusted, the sacks stay as they
 // were.
 pub spec fn keeps_put_backs(before: Desk, after: Desk, replies: [Reply], level: Settled) -> Bool {
   :loaded(load) = before.platform else return true

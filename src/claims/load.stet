@@ -6,12 +6,9 @@ part of load
 // that's held. It keeps up with the platform, apart from noise and a brief rise.
 spec fn follows_platform(before: Load, after: Load, weight: Int, is_held: Bool) -> Bool {
   (after.reported == before.reported or (after.total() == weight and after.stops.is_empty()))
-    and if is_held {
-      weight <= after.total() + 2 * noise
-    } else {
-      weight < after.total() + lightest_sack
-    }
-    and if is_held or weight <= before.level() { weight <= after.level() + 2 * noise } else { true }
+    and weight < after.total() + lightest_sack
+    and (weight <= after.total() + 2 * noise or not is_held)
+    and (weight <= after.level() + 2 * noise or (not is_held and weight > before.level()))
 }
 
 // While nothing is off, a step up of 5 kg or more is one more sack. Its entry is weighed only if
@@ -55,8 +52,8 @@ spec fn records_lift(
   grams = before.level() - weight
   if grams < before.least_sack() { return not before.stops.is_empty() or after.stops.is_empty() }
   has_same_sacks(before, after)
-    and changes is [:removed(reported)]
-    and reported == grams
+    and changes is [:removed(off)]
+    and off == grams
     and after.stops is [.., last]
     and after.stops == before.stops + [last]
     and last.weight == weight
