@@ -66,13 +66,16 @@ README.md explains the words that are used here, such as *held*, *brief*, *entry
 ### Sacks of about 5 kg
 - A sack stays one, even under 5 kg, down to 200 g below the weight that it was added with or adjusted to,
   whichever is less. If a fall leaves the top sack between that and 5 kg, there's no reply and it keeps its
-  weight. `WEIGH` gets `HELD`. While it's on, any drop or any load in that range is taken for it.
+  weight. `WEIGH` gets `HELD`. While it's on, any drop or any load in that range is taken for it, and a level
+  counts without being held if it's as little as 4.6 kg below the last.
 - Such a sack is taken to be on if the load has a pile, or until there have been as many drops of up to
   5.4 kg as there are entries of up to 5.6 kg. If the drops are the list, one that's under 5 kg is made up
   to 5 kg from its neighbors.
 
 ### Leans
 - A lean of up to 100 g is noise, and one of up to 250 g on a clear platform passes for drift.
+- A brief lean between two held levels of one weight gets no reply. One that runs straight into a step may be
+  reported as `ADDED` or `REMOVED`, even where it's kept out of the list.
 - A step up of 80 kg or less is cut into two sacks only by a level that was held.
 - On the way up, a level that isn't held is passed over if the step to it is under 40 kg, or if it would
   cost a bag. On the way down, it's passed over if it would cost a bag, or if over 80 kg has just come off.
@@ -91,9 +94,10 @@ README.md explains the words that are used here, such as *held*, *brief*, *entry
 - When a rise of that second kind brings the last sack back, `RETURNED` is all that the platform was short
   of the load, and `ADJUSTED` is those changes, even if they come to 5 kg or more. A loss goes to the highest
   entry that it leaves at 5 kg or more. Scoops that make up for all that's off count as its return.
-- A dip that's 5 kg or more from every entry, and then comes back to within 5 kg of the held level where
-  it began, is a sack that was shifted. It's `RETURNED`, with a small change. If the load has a pile or an
-  entry in doubt, the dip also has to be brief and under 40 kg, since it could be a swap.
+- A dip that comes back to within 5 kg of the held level where it began is a sack that was shifted, if it's
+  80 kg or less, is 5 kg or more from every entry, and isn't the sum of several. It's `RETURNED`, with a small
+  change. If the load has a pile or an entry in doubt, the dip also has to be brief and under 40 kg, since it
+  could be a swap.
 - A brief dip that's no entry, followed by a rise to a sack or more above where it began, is a sack that
   was partly lifted. The list withdraws nothing, though the terminal was told `WITHDRAWN`. If the load has a
   pile, the dip is taken for a withdrawal unless that would cost a bag.
@@ -104,6 +108,7 @@ README.md explains the words that are used here, such as *held*, *brief*, *entry
   Any of these can still be separated as it comes off.
 
 ### The list
+Leans are left out first. `listed`, in src/separating.stet, shows which of these rules wins.
 - An entry is in doubt if a level beside it wasn't held, or if it may have been or held a withdrawn sack,
   or was left inexact by one. If such a load comes off singly, the list is the drops, unless each is
   within 200 g of an entry.
